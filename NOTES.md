@@ -1,0 +1,63 @@
+# Notes
+
+## Open questions about the spec
+
+- **Which answer wins a tie?** The spec says only that the balance keeps the most explanations. Of
+  answers that keep equally many, it gives the one that leaves more weights under suspicion, so a
+  tie never hands a team the win. After that the order is: level, left pan sinks, right pan sinks.
+- **When does "while playing" end?** We took the careful reading. A team's weighings are hidden from
+  everyone else until the tray closes, even from teams that have finished. Otherwise a spare account
+  could finish badly and copy the best team. Only the scores show earlier, to those who have finished.
+- **How small may a tray be?** Three weights. With two, no weighing can say which is the odd one.
+- **Does a weighing count if its answer is already known?** No: it's refused, and costs nothing.
+  So every weighing rules something out, and every game ends.
+
+## Rules that must always hold
+
+### The balance
+- At least one explanation fits every answer that a team has been given.
+- The balance gives an answer that keeps the most explanations.
+- The same weighings, in the same order, always get the same answers, whoever makes them.
+- A team wins when, and only when, all the explanations that are left name the same weight. It
+  needn't know whether that one is heavy or light.
+- A weighing is never changed or taken back, and none is made after the win.
+
+### Playing
+- Only the player whose turn it is can weigh, and only while the tray is open.
+- A team plays a tray once. Nobody plays a tray for two teams, even if they change teams.
+- Nobody joins a team unless they asked to and one of its members let them in.
+- A team that needed fewer weighings is ranked higher. Teams that needed equally many share a place.
+
+### Who sees and does what
+- A **visitor** can only sign in, join, or reset a password.
+- A **player** sees the trays, the teams and who is on them, and the results of closed trays. They
+  start or join a team, and play with it.
+- While a tray is open, nobody sees a team's weighings but those who are playing in that game.
+  Nobody sees its score either, until they've solved the tray themselves.
+- A team's talk is only ever seen by those who played in that game.
+- An **editor** also posts, rewords, closes and removes trays, and invites and disables players.
+  There's no secret for an editor to know, so they may play, and see no more of a game than anyone.
+- An **admin** is an editor who also gives out roles.
+- A tray's puzzle never changes once it's posted, and a closed tray never reopens.
+
+## Other rules that a user would notice
+
+- Both pans hold the same number of weights, and at least one. An editor may limit how many fit.
+- A tray's par is the fewest weighings that can beat the balance on it.
+- A tray closes at the time that its editor chose, or when an editor closes it early. A team that
+  hasn't solved it by then gets no place. A tray can only be removed if no team has begun it.
+- A person is on one team at a time, and asks to join one at a time. A team may have one member.
+- No two teams have the same name, whatever its capitals.
+- A member can leave, or remove a teammate who joined after them. Disabling an account takes it off
+  its team. Either way they keep their seat in any game that has begun.
+- A team whose last member has gone can't be joined. Its results stay. If it has none, its name is
+  free again.
+- Beginning a tray seats every teammate who hasn't played it for another team. Whoever began goes
+  first, and the rest follow in the order that they joined. A later teammate can take a seat at the
+  back until the tray is solved.
+- A player can pass their turn. Once a turn has waited ten minutes, any teammate can skip it.
+  Neither counts as a weighing.
+- Any player in a game can write to the others or suggest a weighing, while the tray is open. The
+  latest 50 messages are shown.
+- The league covers the last ten trays to close. It ranks teams by how many of those they solved,
+  and then by how few weighings over par they needed.
