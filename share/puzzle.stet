@@ -11,3 +11,65 @@ pub data Puzzle { size: TraySize, pan_limit: PanLimit = 6 }
 
 // Whether the pans are too small for some weighing that the tray would allow.
 pub fn Puzzle.has_small_pans(self) -> Bool { @pan_limit < @size / 2 }
+
+// A weight is known by its position on the tray.
+pub type Weight = Int where 0 <= it < max_weights
+
+pub type Fault = heavy | light
+
+// One way that things could be, such as "the third weight is light".
+pub data Explanation { weight: Weight, fault: Fault }
+
+pub fn Puzzle.explanations(self) -> List<Explanation> {
+  claim every explanation: Explanation { result.has(explanation) == (explanation.weight < @size) }
+  claim result.size == 2 * @size
+
+  var all = List<Explanation>()
+  for weight in 0..@size {
+    all.push(Explanation { weight, fault: :heavy })
+    all.push(Explanation { weight, fault: :light })
+  }
+
+  all
+}
+
+pub type Place = tray | left | right
+
+// Where each weight is, so no weight can be on both pans.
+pub data Weighing { places: List<Place> } where places.size <= max_weights
+
+pub fn Weighing.place_of(self, weight: Weight) -> Place {
+  if weight < @places.size { @places[weight] } else { :tray }
+}
+
+pub fn Weighing.count_on(self, place: Place) -> Int { @places.count(it => it == place) }
+
+// Returns why this puzzle doesn't allow the weighing, or none if it does.
+pub fn Puzzle.objection_to(self, weighing: Weighing) -> Text? {
+  claim (result is none)
+    == (weighing.places.size == @size
+      and weighing.count_on(:left) == weighing.count_on(:right)
+      and 1 <= weighing.count_on(:left) <= @pan_limit)
+
+  (left, right) = (weighing.count_on(:left), weighing.count_on(:right))
+  if weighing.places.size != @size { return "This tray has {@size} weights." }
+  if max(left, right) > @pan_limit { return "Each pan holds only {@pan_limit}." }
+  if left != right { return "Put the same number of weights on each pan." }
+  if left == 0 { return "Put some weights on the pans." }
+  none
+}
+
+pub type Answer = level | left_sinks | right_sinks
+
+// What an ordinary balance would do, if the weight in this place had this fault.
+pub table tilt(place: Place, fault: Fault) -> Answer {
+  :tray  | _      => :level
+  :left  | :heavy => :left_sinks
+  :left  | :light => :right_sinks
+  :right | :heavy => :right_sinks
+  :right | :light => :left_sinks
+}
+
+pub fn Explanation.predicts(self, weighing: Weighing) -> Answer {
+  tilt(weighing.place_of(@weight), @fault)
+}

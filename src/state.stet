@@ -20,11 +20,7 @@ pub data Wording { title: Title, note: Note }
 // A puzzle that an editor has posted. It doesn't say which weight is odd, since none is.
 pub data Tray { wording: Wording, puzzle: Puzzle, closes_at: Moment }
 
-pub fn Tray.is_open(self, now: Moment) -> Bool {
-  claim result == (now < @closes_at)
-
-  now < @closes_at
-}
+pub fn Tray.is_open(self, now: Moment) -> Bool { now < @closes_at }
 
 pub data TrayIndexes { closing: store.Index<Moment> }
 

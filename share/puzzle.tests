@@ -1,0 +1,39 @@
+// Reads a weighing such as "LL.RR.", which has a character for each weight.
+pub fn pans(layout: Str) -> Weighing {
+  Weighing {
+    places: layout.bytes.map(letter => match letter {
+      'L' => Place.left
+      'R' => Place.right
+      else => Place.tray
+    }),
+  }
+}
+
+test "an explanation predicts what the pans' masses would do" (
+  weighing: Weighing,
+  explanation: Explanation,
+) {
+  // An ordinary weight adds nothing, since both pans have equally many.
+  var excess_on_left = 0
+  for weight, place in weighing.places {
+    if weight != explanation.weight { continue }
+    excess = if explanation.fault == :heavy { 1 } else { -1 }
+    if place == :left { excess_on_left += excess }
+    if place == :right { excess_on_left -= excess }
+  }
+
+  expect explanation.predicts(weighing) == match excess_on_left {
+    1 => Answer.left_sinks
+    0 => Answer.level
+    else => Answer.right_sinks
+  }
+}
+
+test "a weighing that isn't allowed is told why" {
+  puzzle = Puzzle { size: 6, pan_limit: 2 }
+  expect puzzle.objection_to(pans("LL.RR.")) is none
+  expect puzzle.objection_to(pans("......")) == "Put some weights on the pans."
+  expect puzzle.objection_to(pans("LL.R..")) == "Put the same number of weights on each pan."
+  expect puzzle.objection_to(pans("LLLRRR")) == "Each pan holds only 2."
+  expect puzzle.objection_to(pans("L.....R")) == "This tray has 6 weights."
+}
