@@ -3,8 +3,16 @@
 /* Brass and ink. The build works out the page's other colors from this one. */
 @palette { color: #9a6a12; gray: warm; buttons: ink }
 
-:root { --font-heading: "Iowan Old Style", "Palatino Linotype", Palatino, Charter, Georgia, serif }
+:root {
+  --font-heading: "Iowan Old Style", "Palatino Linotype", Palatino, Charter, Georgia, serif;
+  --brass: #e0b653;
+  --brass-dark: #8a6417;
+  --wood: #6b4423;
+  --felt: light-dark(#1f4a3c, #17372d);
+}
 
+h1, h2, h3 { overflow-wrap: anywhere }
+.note { max-width: 48rem; white-space: pre-line; overflow-wrap: anywhere }
 .brand { font-family: var(--font-heading) }
 .short-form { max-width: 28rem }
 

@@ -18,7 +18,7 @@ pub type Note = Text where it.char_count() <= 300, "Keep the note to 300 charact
 pub data Wording { title: Title, note: Note }
 
 // A puzzle that an editor has posted. It doesn't say which weight is odd, since none is.
-pub data Tray { wording: Wording, puzzle: Puzzle, closes_at: Moment }
+pub data Tray { wording: Wording, puzzle: Puzzle, par: Int, closes_at: Moment }
 
 pub fn Tray.is_open(self, now: Moment) -> Bool { now < @closes_at }
 

@@ -8,6 +8,7 @@ fn tray_closing_in(time: Duration) -> Tray {
   Tray {
     wording: Wording { title: "A dozen", note: "" },
     puzzle: Puzzle { size: 12 },
+    par: 3,
     closes_at: start + time,
   }
 }

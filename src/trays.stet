@@ -1,17 +1,50 @@
 // The trays that editors have posted.
-import server/backend { Now, User }
+import server/backend { Now, Staff, Tx, User }
 import ../share/puzzle { Puzzle }
+import ../share/terms { Term }
+import ./access
+import ./solver
 import ./state { State, Tray }
 
 pub type Wording = state.Wording
 
-pub data ShownTray { key id: Text, wording: Wording, puzzle: Puzzle, closes_at: Moment }
+pub data ShownTray {
+  key id: Text,
+  wording: Wording,
+  puzzle: Puzzle,
+  par: Int,
+  closes_at: Moment,
+  is_open: Bool,
+}
 
-fn shown(id: Str, tray: Tray) -> ShownTray {
-  ShownTray { id, wording: tray.wording, puzzle: tray.puzzle, closes_at: tray.closes_at }
+pub fn shown(id: Str, tray: Tray, now: Moment) -> ShownTray {
+  Tray { wording, puzzle, par, closes_at } = tray
+  ShownTray { id, wording, puzzle, par, closes_at, is_open: tray.is_open(now) }
 }
 
 // The one that closes soonest is first.
 export query open(_user: User, db: State, now: Now) -> List<ShownTray> {
-  db.trays.all_by(it => it.closing).after(now).map(row => shown(row.key(), row.value()))
+  db.trays.all_by(it => it.closing).after(now).map(row => shown(row.key(), row.value(), now))
+}
+
+export query one(_user: User, db: State, now: Now, id: Text) -> ShownTray {
+  shown(id, access.tray(db, id), now)
+}
+
+// Lets an editor see how hard a puzzle is before they post it.
+export query par_for(_editor: Staff, puzzle: Puzzle) -> Int { solver.par(puzzle) }
+
+// Returns the new tray's id.
+export mutation post(
+  _editor: Staff,
+  edit db: State,
+  edit tx: Tx,
+  wording: Wording,
+  puzzle: Puzzle,
+  term: Term,
+) -> Text {
+  id = tx.new_id()
+  tray = Tray { wording, puzzle, par: solver.par(puzzle), closes_at: tx.now + term.length }
+  db.trays.insert(id, tray)
+  id
 }

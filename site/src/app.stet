@@ -6,8 +6,10 @@ import ./layout { Layout }
 import ./account_screen
 import ./home_screen
 import ./people_screen
+import ./post_screen
 import ./reset_screens
 import ./sign_in { SignInForm }
+import ./tray_screen
 
 // The page's settings, which an ordinary app leaves as they are.
 const config = site.Config {}

@@ -1,0 +1,15 @@
+.tray-cards {
+  display: grid;
+  grid-template-columns: repeat(auto-fill, minmax(min(20rem, 100%), 1fr));
+  gap: 1rem;
+  padding: 0;
+  list-style: none;
+}
+
+.tray-cards:empty { display: none }
+.tray-cards > li { position: relative; margin: 0; --weight-size: 1.6rem; --gap: 0.75rem }
+.tray-cards > li:hover { border-color: var(--brass-dark) }
+.tray-cards h2 a { color: inherit; text-decoration: none }
+
+/* The title's link covers its whole card. */
+.tray-cards h2 a::after { content: ""; position: absolute; inset: 0 }

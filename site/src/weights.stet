@@ -1,0 +1,25 @@
+// Pictures of the brass weights.
+import ../../share/puzzle { TraySize, Weight }
+import ./words
+
+// For use inside an <svg>. It's 40 wide and 48 high, and stands on the point (x, y).
+pub view WeightShape(weight: Weight, x: F64 = 0.0, y: F64 = 0.0) {
+  <g class="weight-shape" transform="translate({x} {y})">
+    <path d="M-4 -34v-4a7 5.5 0 1 1 8 0v4z"/>
+    <path d="M-13 -35h26q4 0 4.5 4l2.5 28q0 3 -3 3h-34q-3 0 -3 -3l2.5 -28q.5 -4 4.5 -4z"/>
+    <path class="shine" d="M-13 -30l-2 25"/>
+    <text y="-11">{words.letter(weight)}</text>
+  </g>
+}
+
+pub view WeightPicture(weight: Weight) {
+  <svg class="weight" viewBox="-21 -49 42 50" aria-hidden="true">
+    <WeightShape weight={weight}/>
+  </svg>
+}
+
+pub view TrayPicture(size: TraySize) {
+  <div class="tray-picture" role="img" aria-label="A tray of {size} weights">
+    for weight in 0..size { <WeightPicture weight={weight}/> }
+  </div>
+}
