@@ -4,6 +4,7 @@ import server/two_worlds
 import ./account { joined, signed_in }
 import ./main { play }
 import ./people { invited }
+import ./teams { TeamName, ask, recruit }
 import ./trays { post_tray }
 
 // This fails if a user can see or change what's another's, or use what's only for staff. It finds
@@ -13,6 +14,8 @@ test "each route keeps users apart" with scenarios {
   access_test.run(play, set_up_users, [
     :shared("/_calls/account/join"),
     :shared("/_calls/reset/*"),
+    :shared("/_calls/teams/others"),
+    :shared("/_calls/teams/ask_to_join"),
     :shared("/_calls/trays/open"),
     :shared("/_calls/trays/one"),
   ])
@@ -48,8 +51,12 @@ fn set_up_users(name: Str) -> Customer {
   ((clerk, _), (leaver, leaver_id)) =
     (invited("clerk-{name}", :editor), invited("left-{name}", :editor))
   _ = post_tray("Tray of {name}")
+  user.send(Server.teams.start(TeamName.of("Team {name}") else panic("that's short enough")))
+  mate = recruit("mate-{name}", user)
+  applicant = joined("new-{name}")
+  ask(applicant, "Team {name}")
   Customer {
-    people: [user],
+    people: [user, mate, applicant],
     staff: [copy admin, copy clerk],  // They may see every user's data.
     staff_only: ["/_calls/people/*", "/_calls/trays/post", "/_calls/trays/par_for"],
     refused: [(signed_out, "/_calls/account/my_name"), (clerk, only_for_admins)],

@@ -6,6 +6,7 @@ import ./account_mail
 import ./people
 import ./reset
 import ./state { database }
+import ./teams
 import ./trays
 
 // To keep one user from filling the server, add `calls_per_tenant` (`stet doc OVERLOAD`).
@@ -20,6 +21,7 @@ pub fn add(edit router: backend.Router) {
   account.add_routes(edit router)
   people.add_routes(edit router)
   reset.add_routes(edit router)
+  teams.add_routes(edit router)
   trays.add_routes(edit router)
   backend.add_sign_out(edit router, database)
   router.background(() => account_mail.send_codes(database))

@@ -1,5 +1,6 @@
 // What the server saves, and the rules that it follows. Rows are held in memory, and each change is
 // synced to a log on disk before the reply is sent.
+import unicode
 import server/members
 import server/saved_state
 import server/store
@@ -28,13 +29,57 @@ pub TrayIndexes is store.Indexes<Text, Tray> {
   fn add_keys(edit self, _id: Text, tray: Tray) { @closing.add(tray.closes_at) }
 }
 
+pub type TeamName = Text
+  where not it.is_blank() and it.char_count() <= 40, "Enter a name of up to 40 characters."
+
+pub data Team { name: TeamName }
+pub data TeamIndexes { name: store.Index<Text> }
+
+pub TeamIndexes is store.Indexes<Text, Team> {
+  fn add_keys(edit self, _id: Text, team: Team) { @name.add_unique(unicode.name_key(team.name)) }
+}
+
+pub data Membership { team_id: Text, since: Moment }
+pub data MembershipIndexes { team: store.Index<Text> }
+
+pub MembershipIndexes is store.Indexes<Text, Membership> {
+  fn add_keys(edit self, _person_id: Text, membership: Membership) { @team.add(membership.team_id) }
+}
+
+pub data RequestIndexes { team: store.Index<Text> }
+
+pub RequestIndexes is store.Indexes<Text, Text> {
+  fn add_keys(edit self, _person_id: Text, team_id: Text) { @team.add(team_id) }
+}
+
 pub type State {
   // By user id. Show these to others, and not email addresses.
   pub names: store.Table<Text, UserName> = store.Table(),
   pub trays: store.Table<Text, Tray, store.InMemory, TrayIndexes> = store.Table(),  // by id
+  pub teams: store.Table<Text, Team, store.InMemory, TeamIndexes> = store.Table(),  // by id
+
+  // These are by user id, so a person is on one team, or asking to join one, at a time.
+  pub memberships: store.Table<Text, Membership, store.InMemory, MembershipIndexes> = store.Table(),
+  pub requests: store.Table<Text, Text, store.InMemory, RequestIndexes> = store.Table(),
 }
 
 pub State is store.Tables
+
+pub fn State.team_of(self, person_id: Str) -> Text? { @memberships.get(person_id)?.team_id }
+
+pub fn State.team_name(self, team_id: Str) -> Text {
+  @teams.get(team_id)?.name else panic("a team stays while it has members or games")
+}
+
+// Their ids, in the order that they joined.
+pub fn State.members_of(self, team_id: Str) -> List<Text> {
+  members = @memberships.all_with_key(it => it.team, team_id).to_list()
+  members.sorted_by(member => member.1.since).map(member => member.0)
+}
+
+pub fn State.applicants_to(self, team_id: Str) -> List<Text> {
+  @requests.all_with_key(it => it.team, team_id).keys()
+}
 
 pub const database = saved_state.Database<State>.new()
 
@@ -57,7 +102,7 @@ pub State is saved_state.Stored {
   // This runs after every change, whichever mutation, job or sign-up made it. If a rule is broken,
   // nothing is saved. `stet prove` shows that no mutation breaks one that has a `proved require`.
   fn rules(before: State, after: State, edit tx: saved_state.Tx) {
-    State { names, trays } = after
+    State { names, trays, teams: _, memberships, requests } = after
     is_editor = tx.role >= Role.editor.rank()
 
     only_own_name = names.all_changes(before.names, (member_id, _, _) => member_id == tx.user_id)
@@ -66,5 +111,22 @@ pub State is saved_state.Stored {
     by_editors = trays.all_changes(before.trays, (_, _, _) => is_editor)
     kept_by_editors = tx.keeps_rule("only an editor can post or change a tray", by_editors)
     proved require kept_by_editors
+
+    own_requests = requests.all_changes(before.requests, (person_id, _, request) => {
+      request is none or person_id == tx.user_id
+    })
+
+    kept_own_requests = tx.keeps_rule("nobody asks to join a team for someone else", own_requests)
+    proved require kept_own_requests
+
+    were_let_in = memberships.all_changes(before.memberships, (person_id, _, membership) => {
+      team_id = membership?.team_id else return true
+      is_founder = person_id == tx.user_id and not before.teams.has(team_id)
+      is_founder
+        or (before.requests.get(person_id) == team_id and before.team_of(tx.user_id) == team_id)
+    })
+
+    kept_were_let_in = tx.keeps_rule("joining a team takes a request and a welcome", were_let_in)
+    proved require kept_were_let_in
   }
 }

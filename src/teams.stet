@@ -1,0 +1,96 @@
+// Starting a team, joining one and leaving it.
+import calls
+import unicode
+import server/backend { Tx, User }
+import ./access
+import ./account
+import ./state { Membership, State, Team }
+
+pub type TeamName = state.TeamName
+
+pub data Teammate { key id: Text, name: Text, is_me: Bool, may_remove: Bool }
+pub data Applicant { key id: Text, name: Text }
+pub data MyTeam { name: Text, members: List<Teammate>, applicants: List<Applicant> }
+pub data OtherTeam { key id: Text, name: Text, members: List<Text>, has_asked: Bool }
+
+export query mine(user: User, db: State) -> MyTeam? {
+  team_id = try db.team_of(user.id)
+  members = db.members_of(team_id).map(id => Teammate {
+    id,
+    name: account.name_of(db, id),
+    is_me: id == user.id,
+    may_remove: access.may_remove(db, user, id),
+  })
+
+  applicants = db.applicants_to(team_id).map(id => Applicant { id, name: account.name_of(db, id) })
+  MyTeam { name: db.team_name(team_id), members, applicants }
+}
+
+// These are in the order of their names.
+export query others(user: User, db: State) -> List<OtherTeam> {
+  ids = db.teams.all_by(it => it.name).keys().filter(id => db.team_of(user.id) != id)
+  teams = ids.map(id => OtherTeam {
+    id,
+    name: db.team_name(id),
+    members: db.members_of(id).map(member => account.name_of(db, member)),
+    has_asked: db.requests.get(user.id) == id,
+  })
+
+  teams.filter(team => not team.members.is_empty())
+}
+
+export mutation start(edit db: State, edit tx: Tx, name: TeamName) {
+  check_has_no_team(db, tx.user_id)
+  if db.teams.find(it => it.name, unicode.name_key(name)) is not none {
+    fail calls.invalid("Another team has that name.", field: "name")
+  }
+
+  team_id = tx.new_id()
+  db.teams.insert(team_id, Team { name })
+  db.memberships.put(tx.user_id, Membership { team_id, since: tx.now })
+  db.requests.remove(tx.user_id)
+}
+
+// This replaces any request to another team.
+export mutation ask_to_join(edit db: State, edit tx: Tx, team_id: Text) {
+  check_has_no_team(db, tx.user_id)
+  if db.members_of(team_id).is_empty() { fail calls.not_found("That team has broken up.") }
+  db.requests.put(tx.user_id, team_id)
+}
+
+fn check_has_no_team(db: State, person_id: Str) {
+  if db.memberships.has(person_id) { fail calls.invalid("You're already on a team.") }
+}
+
+export mutation stop_asking(edit db: State, edit tx: Tx) { db.requests.remove(tx.user_id) }
+
+export mutation let_in(edit db: State, edit tx: Tx, person_id: Text) {
+  team_id = access.team_asked_for(db, tx, person_id)
+  db.memberships.put(person_id, Membership { team_id, since: tx.now })
+  db.requests.remove(person_id)
+}
+
+export mutation turn_away(edit db: State, edit tx: Tx, person_id: Text) {
+  _ = access.team_asked_for(db, tx, person_id)
+  db.requests.remove(person_id)
+}
+
+export mutation leave(edit db: State, edit tx: Tx) { take_off_team(edit db, tx.user_id) }
+
+export mutation remove(user: User, edit db: State, person_id: Text) {
+  if not access.may_remove(db, user, person_id) {
+    fail calls.forbidden("You can only remove a teammate who joined after you.")
+  }
+
+  take_off_team(edit db, person_id)
+}
+
+pub fn take_off_team(edit db: State, person_id: Str) {
+  db.requests.remove(person_id)
+  team_id = db.team_of(person_id) else return
+  db.memberships.remove(person_id)
+  if not db.members_of(team_id).is_empty() { return }
+
+  for applicant in db.applicants_to(team_id) { db.requests.remove(applicant) }
+  db.teams.remove(team_id)
+}

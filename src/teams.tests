@@ -1,0 +1,123 @@
+import tasks
+import server/scenarios { TestClient }
+import ./account { joined, signed_in }
+import ./main { play }
+import ./people { invited }
+
+with scenarios
+
+// Has someone join the app and start a team.
+pub fn founder(name: Str, team: TeamName) -> TestClient {
+  person = joined(name)
+  person.send(Server.teams.start(team))
+  person
+}
+
+// Has someone join the app, and be let into the team that `host` is on.
+pub fn recruit(name: Str, host: TestClient) -> TestClient {
+  person = joined(name)
+  move_to_team(person, host)
+  person
+}
+
+pub fn move_to_team(person: TestClient, host: TestClient) {
+  person.send(Server.teams.leave())
+  ask(person, my_team(host).name)
+  host.send(Server.teams.let_in(my_team(host).applicants[0].id))
+}
+
+pub fn id_of_team(outsider: TestClient, name: Str) -> Text {
+  teams = outsider.send(Server.teams.others())
+  copy (teams.first_where(it => it.name == name) else panic("it isn't listed")).id
+}
+
+pub fn ask(person: TestClient, team: Str) {
+  person.send(Server.teams.ask_to_join(id_of_team(person, team)))
+}
+
+pub fn my_team(member: TestClient) -> MyTeam {
+  member.send(Server.teams.mine()) else panic("they have no team")
+}
+
+test "only a member of the team that was asked can let someone in, or turn them away" {
+  play(() => {
+    (ann, cy, bo) = (founder("ann", "Owls"), founder("cy", "Foxes"), joined("bo"))
+    ask(bo, "Owls")
+    bo_id = my_team(ann).applicants[0].id
+    for outsider in [cy, copy bo] {
+      expect outsider.send(Server.teams.let_in(bo_id)) fails e and e.kind is :not_found
+      expect outsider.send(Server.teams.turn_away(bo_id)) fails e and e.kind is :not_found
+    }
+
+    ann.send(Server.teams.let_in(bo_id))
+    expect my_team(bo).members.map(it => it.name) == ["ann", "bo"]
+    expect my_team(ann).applicants.is_empty()
+  })
+}
+
+test "someone who has changed their mind can't be let in from a screen that's behind" {
+  play(() => {
+    (ann, _, bo) = (founder("ann", "Owls"), founder("cy", "Foxes"), joined("bo"))
+    ask(bo, "Owls")
+    bo_id = my_team(ann).applicants[0].id
+    match each(0..3) {
+      0 => bo.send(Server.teams.stop_asking())
+      1 => ask(bo, "Foxes")
+      else => bo.send(Server.teams.start("Moles"))
+    }
+
+    expect ann.send(Server.teams.let_in(bo_id)) fails e and e.message.contains("no longer asking")
+  })
+}
+
+test "a person is on one team at a time" {
+  play(() => {
+    (ann, _) = (founder("ann", "Owls"), founder("cy", "Foxes"))
+    expect ann.send(Server.teams.start("Moles")) fails e and e.message.contains("already on a team")
+    expect ask(ann, "Foxes") fails e and e.message.contains("already on a team")
+  })
+}
+
+test "of three people who race for one name, one gets it" {
+  play(() => {
+    simulate(only: [], () => {
+      people = [joined("ann"), joined("bo"), joined("cy")]
+      names: List<TeamName> = ["Owls", "owls", " OWLS"]
+      replies = tasks.map_index(3, i => people[i].post_call(Server.teams.start(names[i])))
+      expect replies.count(reply => reply.contains("Another team has that name.")) == 2
+    })
+  })
+}
+
+test "a member can remove only a teammate who joined after them" {
+  play(() => {
+    (ann, cy) = (founder("ann", "Owls"), founder("cy", "Foxes"))
+    bo = recruit("bo", ann)
+    [first, second] = my_team(ann).members else panic("there are two")
+    expect bo.send(Server.teams.remove(first.id)) fails e and e.kind is :forbidden
+    expect cy.send(Server.teams.remove(second.id)) fails e and e.kind is :forbidden
+    ann.send(Server.teams.remove(second.id))
+    expect bo.send(Server.teams.mine()) is none
+  })
+}
+
+test "when its last member leaves, a team can't be joined, and its name is free" {
+  play(() => {
+    (ann, bo) = (founder("ann", "Owls"), joined("bo"))
+    owls = id_of_team(bo, "Owls")
+    ann.send(Server.teams.leave())
+    expect bo.send(Server.teams.others()).is_empty()
+    expect bo.send(Server.teams.ask_to_join(owls)) fails e and e.message.contains("broken up")
+    bo.send(Server.teams.start("Owls"))
+  })
+}
+
+test "disabling an account takes it off its team" {
+  play(() => {
+    (ann, ann_id) = invited("ann")
+    ann.send(Server.teams.start("Owls"))
+    bo = recruit("bo", ann)
+    signed_in("admin").send(Server.people.set_disabled(ann_id, true))
+    expect my_team(bo).members.map(it => it.name) == ["bo"]
+  })
+}
