@@ -1,5 +1,6 @@
 import tasks
-import server/scenarios { TestClient }
+import test_tabs { css }
+import server/scenarios { TestClient, becomes_true, wait }
 import ./account { joined, signed_in }
 import ./main { play }
 import ./people { invited }
@@ -119,5 +120,45 @@ test "disabling an account takes it off its team" {
     bo = recruit("bo", ann)
     signed_in("admin").send(Server.people.set_disabled(ann_id, true))
     expect my_team(bo).members.map(it => it.name) == ["bo"]
+  })
+}
+
+// ## Through the page
+
+test "one player starts a team, and another asks, is let in and leaves" with test_tabs {
+  play(() => {
+    (ann, bo) = (joined("ann").open_tab("/"), joined("bo").open_tab("/teams"))
+    expect bo.is_visible("There are no other teams yet.")
+    ann.click("Start or join one.")
+    ann.type("Team name", "Owls")
+    ann.click("Start the team")
+    wait(2s)
+    bo.click("Ask to join Owls")
+    expect bo.is_visible("Waiting to be let in")
+
+    wait(2s)
+    expect ann.texts(css("nav .badge")) == ["1"]
+    ann.click("Let bo in")
+    expect becomes_true(3s, () => bo.texts(css(".members li > div")) == ["ann", "bo"])
+    expect ann.is_visible("Remove bo") and not bo.is_visible("Remove ann")
+    expect joined("cy").open_tab("/teams").texts(css(".other-teams small")) == ["ann and bo"]
+
+    wait(2s)
+    bo.click("Leave the team")
+    bo.click("Leave")
+    expect bo.is_visible("Ask to join Owls")
+  })
+}
+
+test "a member turns one person away, and removes another" with test_tabs {
+  play(() => {
+    ann = founder("ann", "Owls")
+    _ = recruit("bo", ann)
+    ask(joined("cy"), "Owls")
+    tab = ann.open_tab("/teams")
+    tab.click("Turn cy away")
+    tab.click("Remove bo")
+    tab.click("Remove")
+    expect my_team(ann).members.size == 1 and my_team(ann).applicants.is_empty()
   })
 }

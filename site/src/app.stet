@@ -9,6 +9,7 @@ import ./people_screen
 import ./post_screen
 import ./reset_screens
 import ./sign_in { SignInForm }
+import ./teams_screen
 import ./tray_screen
 
 // The page's settings, which an ordinary app leaves as they are.

@@ -1,6 +1,7 @@
 // The first screen, which lists the trays.
 import icons { Icon }
 import ../../src/account
+import ../../src/teams
 import ../../src/trays { ShownTray }
 import ./layout { Shell }
 import ./tray_screen { TrayFacts }
@@ -8,6 +9,7 @@ import ./weights { TrayPicture }
 
 view HomeScreen() at "/" in Shell {
   live open = await Server.trays.open()
+  live team = await Server.teams.mine()
   live is_editor = await Server.account.is_editor()
 
   <header>
@@ -19,6 +21,9 @@ view HomeScreen() at "/" in Shell {
       <a class="button primary" href="/new-tray"><Icon name={icons.plus}/>"Post a tray"</a>
     }
   </header>
+  if @team is none {
+    <p class="alert"><span>"You need a team to play. " <a href="/teams">"Start or join one."</a></span></p>
+  }
   if @open.is_empty() { <p class="empty">"No tray is open just now."</p> }
   <ul class="tray-cards">
     for tray in @open { <TrayCard tray={tray}/> }

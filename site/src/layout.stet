@@ -2,7 +2,9 @@
 import avatar { Avatar }
 import icons { Icon }
 import router
+import widgets/dialog
 import ../../src/account
+import ../../src/teams
 import ./sign_in { SignInAgain }
 
 // Goes around every screen.
@@ -24,6 +26,8 @@ pub view Lobby(children: view()) in Layout { <main class="flow narrow">children(
 pub view Shell(children: view()) in Layout {
   live name = await Server.account.my_name()
   live is_editor = await Server.account.is_editor()
+  live team = await Server.teams.mine()
+  live applicant_count = @team?.applicants.size else 0
   live section = router.segments().first() else "trays"
 
   task live { await Server.follow_changes() }
@@ -35,6 +39,13 @@ pub view Shell(children: view()) in Layout {
         <a href="/" aria-current={if @section == "trays" { "page" }}>
           <Icon name={icons.weight}/>
           "Trays"
+        </a>
+        <a href="/teams" aria-current={if @section == "teams" { "page" }}>
+          <Icon name={icons.users}/>
+          "Teams"
+          if @applicant_count > 0 {
+            <span class="badge warning" title="Asking to join">"{@applicant_count}"</span>
+          }
         </a>
         if @is_editor {
           <a href="/people" aria-current={if @section == "people" { "page" }}>
@@ -49,6 +60,7 @@ pub view Shell(children: view()) in Layout {
       </div>
     </header>
     <main class="flow">children()</main>
+    <dialog.ConfirmDialog/>
   </div>
 }
 

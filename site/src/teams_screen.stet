@@ -1,0 +1,120 @@
+// A player's own team, and the others that there are.
+import avatar { Avatar }
+import locale
+import widgets/dialog
+import ../../src/teams { Applicant, MyTeam, OtherTeam, Teammate }
+import ./layout { Field, Shell }
+
+view TeamsScreen() at "/teams" in Shell {
+  live mine = await Server.teams.mine()
+  live others = await Server.teams.others()
+
+  <title>"Teams"</title>
+  <h1>"Teams"</h1>
+  <div class="columns">
+    <div>
+      if @mine is some(team) { <MyTeamCard team={team}/> } else { <StartForm/> }
+    </div>
+    <div class="stack">
+      <h2>if @mine is none { "Or join one" } else { "The competition" }</h2>
+      if @others.is_empty() { <p class="empty">"There are no other teams yet."</p> }
+      <ul class="list other-teams">
+        for team in @others { <OtherTeamRow team={team} may_ask={@mine is none}/> }
+      </ul>
+    </div>
+  </div>
+}
+
+view StartForm() {
+  <form class="card" on.submit={await Server.teams.start(form)}>
+    <h2>"Start a team"</h2>
+    <p class="muted">"You can play on your own, or let others in when they ask."</p>
+    <Field label="Team name" name="name" required autocomplete="off"/>
+    <button class="primary">"Start the team"</button>
+  </form>
+}
+
+view MyTeamCard(team: MyTeam) {
+  fn leave() {
+    detail = "You keep your seat in any game that has begun, and can't play that tray again."
+    if await dialog.confirm("Leave {team.name}?", detail: detail, accept: "Leave") {
+      await Server.teams.leave()
+    }
+  }
+
+  <div class="card stack">
+    <div class="row">
+      <h2>{team.name}</h2>
+      <button class="ghost small end" on.click={await leave()}>"Leave the team"</button>
+    </div>
+    <ul class="list members" tabindex="-1">
+      for member in team.members { <MemberRow member={member}/> }
+    </ul>
+    if team.applicants.is_empty() {
+      <p class="muted">"Others can ask to join from this screen, and any of you can let them in."</p>
+    } else {
+      <h3>"Asking to join"</h3>
+      <ul class="list applicants">
+        for applicant in team.applicants { <ApplicantRow applicant={applicant}/> }
+      </ul>
+    }
+  </div>
+}
+
+view MemberRow(member: Teammate) {
+  fn remove() {
+    if await dialog.confirm("Remove {member.name}?", accept: "Remove", is_destructive: true) {
+      await Server.teams.remove(member.id)
+    }
+  }
+
+  <li>
+    <Avatar name={member.name}/>
+    <div>{member.name}</div>
+    if member.is_me { <span class="badge">"You"</span> }
+    if member.may_remove {
+      <button class="ghost small" aria-label="Remove {member.name}" on.click={await remove()}>
+        "Remove"
+      </button>
+    }
+  </li>
+}
+
+view ApplicantRow(applicant: Applicant) {
+  <li>
+    <Avatar name={applicant.name}/>
+    <div>{applicant.name}</div>
+    <button
+      class="ghost small"
+      aria-label="Turn {applicant.name} away"
+      on.click={await Server.teams.turn_away(applicant.id)}
+    >
+      "Turn away"
+    </button>
+    <button
+      class="primary small"
+      aria-label="Let {applicant.name} in"
+      on.click={await Server.teams.let_in(applicant.id)}
+    >
+      "Let in"
+    </button>
+  </li>
+}
+
+view OtherTeamRow(team: OtherTeam, may_ask: Bool) {
+  <li>
+    <div><strong>{team.name}</strong><small>{locale.list(team.members)}</small></div>
+    if team.has_asked {
+      <span class="badge warning">"Waiting to be let in"</span>
+      <button class="ghost small" on.click={await Server.teams.stop_asking()}>"Withdraw"</button>
+    } else if may_ask {
+      <button
+        class="small"
+        aria-label="Ask to join {team.name}"
+        on.click={await Server.teams.ask_to_join(team.id)}
+      >
+        "Ask to join"
+      </button>
+    }
+  </li>
+}
