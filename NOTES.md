@@ -54,7 +54,7 @@
   free again.
 - Beginning a tray seats every teammate who hasn't played it for another team. Whoever began goes
   first, and the rest follow in the order that they joined. A later teammate can take a seat at the
-  back until the tray is solved.
+  back, or just look on if the tray is already solved.
 - A player can pass their turn. Once a turn has waited ten minutes, any teammate can skip it.
   Neither counts as a weighing.
 - Any player in a game can write to the others or suggest a weighing, while the tray is open. The

@@ -2,6 +2,8 @@
 // test the user themselves.
 import calls
 import server/backend { Tx, User }
+import server/private_rows
+import ./game { Game }
 import ./state { State, Tray }
 
 // ## Trays
@@ -9,6 +11,12 @@ import ./state { State, Tray }
 // Everyone who is signed in may see every tray.
 pub fn tray(db: State, id: Str) -> Tray {
   db.trays.get(id) else fail calls.not_found("There's no such tray. It may have been removed.")
+}
+
+pub fn open_tray(db: State, tx: Tx, id: Str) -> Tray {
+  found = tray(db, id)
+  if not found.is_open(tx.now) { fail calls.invalid("This tray has closed.") }
+  found
 }
 
 // ## Teams
@@ -27,4 +35,28 @@ pub fn may_remove(db: State, user: User, person_id: Str) -> Bool {
   mine = db.memberships.get(user.id) else return false
   theirs = db.memberships.get(person_id) else return false
   mine.team_id == theirs.team_id and mine.since < theirs.since
+}
+
+// ## Games
+
+// The game that the user has a seat in, with its team's id.
+pub fn own_game(db: State, user: User, tray_id: Str) -> (Text, Game)? {
+  seated_game(db, user.id, tray_id)
+}
+
+pub fn game_to_change(db: State, tx: Tx, tray_id: Str) -> (Text, Game) {
+  _ = open_tray(db, tx, tray_id)
+  seated_game(db, tx.user_id, tray_id) else fail calls.forbidden("You aren't playing this tray.")
+}
+
+fn seated_game(db: State, person_id: Str, tray_id: Str) -> (Text, Game)? {
+  claim if result is some((team_id, game)) {
+    db.seats.row((tray_id, person_id)) == team_id
+      and db.games.row((tray_id, team_id)) is some(stored)
+      and stored.read(private_rows.read_as(team_id)) == game
+  }
+
+  team_id = try db.seats.get((tray_id, person_id))
+  stored = try db.games.get((tray_id, team_id))
+  (team_id, try stored.read(private_rows.read_as(team_id)))
 }

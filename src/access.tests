@@ -2,6 +2,7 @@ import server/access_test { Customer }
 import server/scenarios { anonymous }
 import server/two_worlds
 import ./account { joined, signed_in }
+import ./games { play_alone, this_turn }
 import ./main { play }
 import ./people { invited }
 import ./teams { TeamName, ask, recruit }
@@ -14,6 +15,7 @@ test "each route keeps users apart" with scenarios {
   access_test.run(play, set_up_users, [
     :shared("/_calls/account/join"),
     :shared("/_calls/reset/*"),
+    :shared_input("/_calls/games/*", "tray_id"),
     :shared("/_calls/teams/others"),
     :shared("/_calls/teams/ask_to_join"),
     :shared("/_calls/trays/open"),
@@ -50,11 +52,13 @@ fn set_up_users(name: Str) -> Customer {
   expect signed_out.post("/_calls/sign_out", "").status() == 204
   ((clerk, _), (leaver, leaver_id)) =
     (invited("clerk-{name}", :editor), invited("left-{name}", :editor))
-  _ = post_tray("Tray of {name}")
+  tray = post_tray("Tray of {name}")
   user.send(Server.teams.start(TeamName.of("Team {name}") else panic("that's short enough")))
   mate = recruit("mate-{name}", user)
   applicant = joined("new-{name}")
   ask(applicant, "Team {name}")
+  play_alone(user, tray, ["LR.........."])
+  mate.send(Server.games.end_turn(this_turn(mate, tray)))
   Customer {
     people: [user, mate, applicant],
     staff: [copy admin, copy clerk],  // They may see every user's data.

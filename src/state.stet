@@ -2,9 +2,11 @@
 // synced to a log on disk before the reply is sent.
 import unicode
 import server/members
+import server/private_rows { Private }
 import server/saved_state
 import server/store
 import ../share/puzzle { Puzzle }
+import ./game { Game }
 import ./roles { Role }
 
 // A form shows the message that follows each `where`.
@@ -52,6 +54,15 @@ pub RequestIndexes is store.Indexes<Text, Text> {
   fn add_keys(edit self, _person_id: Text, team_id: Text) { @team.add(team_id) }
 }
 
+// A tray's id, and then a team's.
+pub type GameKey = (Text, Text)
+
+pub data GameIndexes { team: store.Index<Text> }
+
+pub GameIndexes is store.Indexes<GameKey, Private<Game>> {
+  fn add_keys(edit self, _key: GameKey, stored: Private<Game>) { @team.add(stored.owner) }
+}
+
 pub type State {
   // By user id. Show these to others, and not email addresses.
   pub names: store.Table<Text, UserName> = store.Table(),
@@ -61,6 +72,12 @@ pub type State {
   // These are by user id, so a person is on one team, or asking to join one, at a time.
   pub memberships: store.Table<Text, Membership, store.InMemory, MembershipIndexes> = store.Table(),
   pub requests: store.Table<Text, Text, store.InMemory, RequestIndexes> = store.Table(),
+
+  // The team that a person plays a tray for, by the tray's id and then theirs.
+  pub seats: store.Table<(Text, Text), Text> = store.Table(),
+
+  // Each is owned by its team, and only access.stet can look inside it.
+  pub games: store.Table<GameKey, Private<Game>, store.InMemory, GameIndexes> = store.Table(),
 }
 
 pub State is store.Tables
@@ -102,7 +119,7 @@ pub State is saved_state.Stored {
   // This runs after every change, whichever mutation, job or sign-up made it. If a rule is broken,
   // nothing is saved. `stet prove` shows that no mutation breaks one that has a `proved require`.
   fn rules(before: State, after: State, edit tx: saved_state.Tx) {
-    State { names, trays, teams: _, memberships, requests } = after
+    State { names, trays, teams: _, memberships, requests, seats: _, games: _ } = after
     is_editor = tx.role >= Role.editor.rank()
 
     only_own_name = names.all_changes(before.names, (member_id, _, _) => member_id == tx.user_id)

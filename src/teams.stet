@@ -92,5 +92,6 @@ pub fn take_off_team(edit db: State, person_id: Str) {
   if not db.members_of(team_id).is_empty() { return }
 
   for applicant in db.applicants_to(team_id) { db.requests.remove(applicant) }
-  db.teams.remove(team_id)
+  has_played = db.games.count_by(it => it.team, team_id) > 0
+  if not has_played { db.teams.remove(team_id) }
 }

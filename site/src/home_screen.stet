@@ -22,7 +22,9 @@ view HomeScreen() at "/" in Shell {
     }
   </header>
   if @team is none {
-    <p class="alert"><span>"You need a team to play. " <a href="/teams">"Start or join one."</a></span></p>
+    <p class="alert">
+      <span>"You need a team to play. " <a href="/teams">"Start or join one."</a></span>
+    </p>
   }
   if @open.is_empty() { <p class="empty">"No tray is open just now."</p> }
   <ul class="tray-cards">

@@ -16,7 +16,9 @@ view TeamsScreen() at "/teams" in Shell {
       if @mine is some(team) { <MyTeamCard team={team}/> } else { <StartForm/> }
     </div>
     <div class="stack">
-      <h2>if @mine is none { "Or join one" } else { "The competition" }</h2>
+      <h2>
+        if @mine is none { "Or join one" } else { "The competition" }
+      </h2>
       if @others.is_empty() { <p class="empty">"There are no other teams yet."</p> }
       <ul class="list other-teams">
         for team in @others { <OtherTeamRow team={team} may_ask={@mine is none}/> }
@@ -51,7 +53,9 @@ view MyTeamCard(team: MyTeam) {
       for member in team.members { <MemberRow member={member}/> }
     </ul>
     if team.applicants.is_empty() {
-      <p class="muted">"Others can ask to join from this screen, and any of you can let them in."</p>
+      <p class="muted">
+        "Others can ask to join from this screen, and any of you can let them in."
+      </p>
     } else {
       <h3>"Asking to join"</h3>
       <ul class="list applicants">

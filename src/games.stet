@@ -1,0 +1,123 @@
+// Playing a tray: sitting down to it, and taking turns.
+import calls { Seen }
+import server/backend { Now, Tx, User }
+import server/private_rows { Private }
+import ../share/puzzle { Explanation, Weighing, Weight }
+import ./access
+import ./account
+import ./game { Game }
+import ./state { State, Tray }
+
+// The turn that a player was looking at. A call that was meant for an earlier one is refused.
+pub data Turn { tray_id: Text, number: Int }
+
+pub data Player { key id: Text, name: Text, is_me: Bool }
+
+// `players` begins with the one whose turn it is.
+pub data MyGame {
+  team_name: Text,
+  players: List<Player>,
+  turn: Turn,
+  may_skip: Bool,
+  fitting: List<Explanation>,
+  culprit: Weight?,
+}
+
+// How someone stands with a tray.
+pub type Seating =
+  | no_team
+  | not_begun(team_name: Text)
+  | begun_without_me(team_name: Text)
+  | seated(game: MyGame)
+
+export query mine(user: User, db: State, now: Now, tray_id: Text) -> Seating {
+  _ = access.tray(db, tray_id)
+  if access.own_game(db, user, tray_id) is some((team_id, game)) {
+    return :seated(MyGame {
+      team_name: db.team_name(team_id),
+      players: game.players.map(id => Player {
+        id,
+        name: account.name_of(db, id),
+        is_me: id == user.id,
+      }),
+      turn: Turn { tray_id, number: game.turn },
+      may_skip: not game.is_turn_of(user.id) and game.has_kept_waiting(now),
+      fitting: game.inquiry.fitting(),
+      culprit: game.inquiry.culprit(),
+    })
+  }
+
+  team_id = db.team_of(user.id) else return :no_team
+  team_name = db.team_name(team_id)
+  if db.games.has((tray_id, team_id)) {
+    :begun_without_me(team_name)
+  } else {
+    :not_begun(team_name)
+  }
+}
+
+// Begins the team's game, or joins it if a teammate already has.
+export mutation sit_down(edit db: State, edit tx: Tx, tray_id: Text) {
+  tray = access.open_tray(db, tx, tray_id)
+  if db.seats.has((tray_id, tx.user_id)) { return }
+  team_id = db.team_of(tx.user_id) else fail calls.invalid("Start or join a team first.")
+  db.seats.insert((tray_id, tx.user_id), team_id)
+  if db.games.has((tray_id, team_id)) {
+    join_late(edit db, tx, tray_id)
+  } else {
+    begin(edit db, tx, tray_id, tray, team_id)
+  }
+}
+
+fn begin(edit db: State, tx: Tx, tray_id: Str, tray: Tray, team_id: Str) {
+  var players: List<Text> = [tx.user_id]
+  for person_id in db.members_of(team_id) {
+    if db.seats.has((tray_id, person_id)) { continue }
+    db.seats.insert((tray_id, person_id), team_id)
+    players.push(person_id)
+  }
+
+  save(edit db, tray_id, team_id, Game(tray.puzzle, players, tx.now))
+}
+
+// Someone who comes after the win can look at the game, but isn't one of its players.
+fn join_late(edit db: State, tx: Tx, tray_id: Str) {
+  (team_id, game) = access.game_to_change(db, tx, tray_id)
+  if game.inquiry.is_solved() { return }
+  save(edit db, tray_id, team_id, Game { ..game, players: game.players + [tx.user_id] })
+}
+
+export mutation weigh(edit db: State, edit tx: Tx, seen: Seen<Turn>, weighing: Weighing) {
+  (team_id, game) = game_at_turn(db, tx, seen)
+  if not game.is_turn_of(tx.user_id) { fail calls.forbidden("It isn't your turn.") }
+  if game.inquiry.objection_to(weighing) is some(objection) { fail calls.invalid(objection) }
+  save(edit db, seen.value.tray_id, team_id, game.after_weighing(weighing, tx.now))
+}
+
+// Passes the caller's own turn, or skips that of a teammate who has kept the others waiting.
+export mutation end_turn(edit db: State, edit tx: Tx, seen: Seen<Turn>) {
+  (team_id, game) = game_at_turn(db, tx, seen)
+  if not game.is_turn_of(tx.user_id) and not game.has_kept_waiting(tx.now) {
+    fail calls.forbidden("Give your teammate ten minutes before you skip their turn.")
+  }
+
+  save(edit db, seen.value.tray_id, team_id, game.after_turn(tx.now))
+}
+
+fn game_at_turn(db: State, tx: Tx, seen: Seen<Turn>) -> (Text, Game) {
+  tray_id = seen.value.tray_id
+  (team_id, game) = access.game_to_change(db, tx, tray_id)
+  if game.inquiry.is_solved() {
+    fail calls.invalid("Your team has already found the odd weight.")
+  }
+
+  seen.check_unchanged(
+    Turn { tray_id, number: game.turn },
+    message: "That turn is over. Have another look at the balance.",
+  )
+  (team_id, game)
+}
+
+fn save(edit db: State, tray_id: Str, team_id: Str, take game: Game) {
+  db.games.put((tray_id, team_id), Private(team_id, game))
+}

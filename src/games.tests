@@ -1,0 +1,188 @@
+import tasks
+import server/scenarios { TestClient, kill, start, wait }
+import ../share/puzzle { Puzzle, pans }
+import ./account { joined }
+import ./main { play }
+import ./teams { founder, move_to_team, recruit }
+import ./trays { post_tray }
+
+with scenarios
+
+// These beat the balance on a dozen weights, and name the fourth.
+pub const dozen_in_three: [Str] = ["LLLLRRRR....", "LLR.LR..R...", "......LR...."]
+
+pub fn my_game(player: TestClient, tray_id: Str) -> MyGame {
+  :seated(game) = player.send(Server.games.mine(tray_id)) else panic("they have no seat")
+  game
+}
+
+pub fn this_turn(player: TestClient, tray_id: Str) -> Seen<Turn> {
+  Seen.of(my_game(player, tray_id).turn)
+}
+
+pub fn take_turn(player: TestClient, tray_id: Str, layout: Str) {
+  player.send(Server.games.weigh(this_turn(player, tray_id), pans(layout)))
+}
+
+// Has a team of one begin a tray and make these weighings.
+pub fn play_alone(player: TestClient, tray_id: Str, layouts: [Str]) {
+  player.send(Server.games.sit_down(tray_id))
+  for layout in layouts { take_turn(player, tray_id, layout) }
+}
+
+// Ann and Bo are the Owls, and Ann has begun a tray of a dozen weights.
+pub fn owls_at_play() -> (TestClient, TestClient, Text) {
+  (ann, tray) = (founder("ann", "Owls"), post_tray("A dozen"))
+  bo = recruit("bo", ann)
+  ann.send(Server.games.sit_down(tray))
+  (ann, bo, tray)
+}
+
+fn queue(player: TestClient, tray_id: Str) -> List<Text> {
+  my_game(player, tray_id).players.map(it => it.name)
+}
+
+test "teammates take turns until one weight is left, and then can't weigh again" {
+  play(() => {
+    (ann, bo, tray) = owls_at_play()
+    expect take_turn(bo, tray, dozen_in_three[0]) fails e and e.message == "It isn't your turn."
+    take_turn(ann, tray, dozen_in_three[0])
+    expect take_turn(ann, tray, dozen_in_three[1]) fails e and e.message == "It isn't your turn."
+    take_turn(bo, tray, dozen_in_three[1])
+    expect my_game(ann, tray).culprit is none
+    take_turn(ann, tray, dozen_in_three[2])
+    expect my_game(bo, tray).culprit == 3
+    expect take_turn(bo, tray, "L..R........") fails e and e.message.contains("already found")
+  })
+}
+
+test "a weighing that's refused doesn't use up the turn" {
+  play(() => {
+    (ann, bo, tray) = owls_at_play()
+    take_turn(ann, tray, "LR..........")
+    for layout in ["LR..........", "LLR.........", "............", "..LR"] {
+      expect take_turn(bo, tray, layout) fails e and e.kind is :invalid
+    }
+
+    expect queue(bo, tray) == ["bo", "ann"]
+  })
+}
+
+test "a turn can be passed at once, but skipped only after ten minutes" {
+  play(() => {
+    (ann, bo, tray) = owls_at_play()
+    wait(1h)
+    ann.send(Server.games.end_turn(this_turn(ann, tray)))
+    wait(9m)
+    expect not my_game(ann, tray).may_skip
+    expect ann.send(Server.games.end_turn(this_turn(ann, tray))) fails e and e.kind is :forbidden
+    wait(1m)
+    expect my_game(ann, tray).may_skip and not my_game(bo, tray).may_skip
+    ann.send(Server.games.end_turn(this_turn(ann, tray)))
+    expect queue(bo, tray) == ["ann", "bo"]
+  })
+}
+
+test "a weighing from a screen that's a round behind is refused" {
+  play(() => {
+    (ann, bo, tray) = owls_at_play()
+    stale = this_turn(ann, tray)
+    take_turn(ann, tray, "LR..........")
+    take_turn(bo, tray, "..LR........")
+    expect ann.send(Server.games.weigh(stale, pans("....LR......"))) fails e
+      and e.message.contains("That turn is over")
+  })
+}
+
+test "when a weighing races two skips, just one of them ends the turn" {
+  play(() => {
+    (ann, bo, tray) = owls_at_play()
+    cy = recruit("cy", ann)
+    cy.send(Server.games.sit_down(tray))
+    wait(10m)
+    turn = this_turn(ann, tray)
+    simulate(only: [], () => {
+      replies = tasks.map_index(3, i => match i {
+        0 => ann.post_call(Server.games.weigh(turn, pans("LR..........")))
+        1 => bo.post_call(Server.games.end_turn(turn))
+        else => cy.post_call(Server.games.end_turn(turn))
+      })
+
+      expect replies.count(reply => reply.status() == 200) == 1
+      expect queue(ann, tray) == ["bo", "cy", "ann"]
+    })
+  })
+}
+
+test "teammates who begin at the same moment end up in one game" {
+  play(() => {
+    (ann, tray) = (founder("ann", "Owls"), post_tray("A dozen"))
+    players = [recruit("bo", ann), copy ann]
+    simulate(only: [], () => {
+      _ = tasks.map_index(2, i => players[i].send(Server.games.sit_down(tray)))
+      expect queue(ann, tray).sorted() == ["ann", "bo"]
+    })
+  })
+}
+
+test "a weighing counts once, even if the server crashes or its disk fails" {
+  play(() => {
+    (ann, _, tray) = owls_at_play()
+    weighing = Server.games.weigh(this_turn(ann, tray), pans("LR.........."))
+    same_call = ann.with_header("idempotency-key", "first-weighing")
+    _ = simulate(() => same_call.post_call(weighing))
+    same_call.send(weighing)
+    kill()
+    start([])
+    expect my_game(ann, tray).turn.number == 1 and my_game(ann, tray).fitting.size == 20
+  })
+}
+
+test "someone who changes teams keeps their seat, and doesn't get a second" {
+  play(() => {
+    (_, bo, tray) = owls_at_play()
+    cy = founder("cy", "Foxes")
+    move_to_team(bo, cy)
+    cy.send(Server.games.sit_down(tray))
+    bo.send(Server.games.sit_down(tray))
+    expect queue(cy, tray) == ["cy"] and my_game(bo, tray).team_name == "Owls"
+  })
+}
+
+test "leaving a bad game for a new team doesn't give a second try" {
+  play(() => {
+    (ann, tray) = (founder("ann", "Owls"), post_tray("A dozen"))
+    play_alone(ann, tray, ["LR.........."])
+    ann.send(Server.teams.leave())
+    expect ann.send(Server.teams.start("Owls")) fails e and e.message.contains("has that name")
+    ann.send(Server.teams.start("New owls"))
+    ann.send(Server.games.sit_down(tray))
+    expect my_game(ann, tray).team_name == "Owls" and my_game(ann, tray).fitting.size == 20
+  })
+}
+
+test "a teammate who comes after the win can look, but isn't a player" {
+  play(() => {
+    (ann, tray) = (founder("ann", "Owls"), post_tray("A dozen"))
+    play_alone(ann, tray, dozen_in_three)
+    bo = recruit("bo", ann)
+    expect bo.send(Server.games.mine(tray)) == :begun_without_me("Owls")
+    bo.send(Server.games.sit_down(tray))
+    expect queue(bo, tray) == ["ann"]
+  })
+}
+
+test "nobody plays without a team or a seat, or after the tray has closed" {
+  play(() => {
+    (ann, _, tray) = owls_at_play()
+    (stranger, turn) = (joined("mal"), this_turn(ann, tray))
+    expect stranger.send(Server.games.sit_down(tray)) fails e and e.message.contains("a team first")
+    weighing = Server.games.weigh(turn, pans("LR.........."))
+    expect stranger.send(weighing) fails e and e.kind is :forbidden
+
+    wait(24h)
+    for call in [weighing, Server.games.end_turn(turn), Server.games.sit_down(tray)] {
+      expect ann.send(call) fails e and e.message == "This tray has closed."
+    }
+  })
+}
