@@ -8,6 +8,7 @@ import server/store
 import ../share/puzzle { Puzzle }
 import ./game { Game }
 import ./roles { Role }
+import ./rules
 
 // A form shows the message that follows each `where`.
 pub type UserName = Text
@@ -119,7 +120,7 @@ pub State is saved_state.Stored {
   // This runs after every change, whichever mutation, job or sign-up made it. If a rule is broken,
   // nothing is saved. `stet prove` shows that no mutation breaks one that has a `proved require`.
   fn rules(before: State, after: State, edit tx: saved_state.Tx) {
-    State { names, trays, teams: _, memberships, requests, seats: _, games: _ } = after
+    State { names, trays, teams: _, memberships, requests, seats, games } = after
     is_editor = tx.role >= Role.editor.rank()
 
     only_own_name = names.all_changes(before.names, (member_id, _, _) => member_id == tx.user_id)
@@ -128,6 +129,15 @@ pub State is saved_state.Stored {
     by_editors = trays.all_changes(before.trays, (_, _, _) => is_editor)
     kept_by_editors = tx.keeps_rule("only an editor can post or change a tray", by_editors)
     proved require kept_by_editors
+
+    same_terms = trays.all_changes(before.trays, (id, old_tray, new_tray) => {
+      was = old_tray else return true
+      now = new_tray else return games.count_under(id) == 0
+      rules.keeps_its_terms(was, now)
+    })
+
+    kept_same_terms = tx.keeps_rule("a tray keeps its puzzle, and never reopens", same_terms)
+    proved require kept_same_terms
 
     own_requests = requests.all_changes(before.requests, (person_id, _, request) => {
       request is none or person_id == tx.user_id
@@ -138,12 +148,31 @@ pub State is saved_state.Stored {
 
     were_let_in = memberships.all_changes(before.memberships, (person_id, _, membership) => {
       team_id = membership?.team_id else return true
-      is_founder = person_id == tx.user_id and not before.teams.has(team_id)
-      is_founder
-        or (before.requests.get(person_id) == team_id and before.team_of(tx.user_id) == team_id)
+      rules.was_let_in(before, tx, person_id, team_id)
     })
 
     kept_were_let_in = tx.keeps_rule("joining a team takes a request and a welcome", were_let_in)
     proved require kept_were_let_in
+
+    one_seat = seats.all_changes(before.seats, (key, old_team, new_team) => {
+      old_team is none
+        and new_team == before.team_of(key.1)
+        and new_team == before.team_of(tx.user_id)
+    })
+
+    kept_one_seat = tx.keeps_rule("a person plays a tray for one team, their own", one_seat)
+    proved require kept_one_seat
+
+    fair_play = games.all_changes(before.games, (key, old_game, new_game) => {
+      (tray_id, team_id) = key
+      reader = private_rows.read_as(team_id)
+      tray = trays.get(tray_id) else return false
+      now = new_game?.read(reader) else return false
+      seats.get((tray_id, tx.user_id)) == team_id
+        and rules.is_fair_play(old_game?.read(reader), now, tray, tx)
+    })
+
+    kept_fair_play = tx.keeps_rule("a game goes forward, turn by turn, while it's open", fair_play)
+    proved require kept_fair_play
   }
 }

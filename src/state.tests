@@ -1,6 +1,8 @@
 // These tests break each rule in `State.rules` on purpose. The mutations never do, so nothing else
 // would notice if a rule were weakened or removed. The same works for a rule that you add.
 
+import ../share/puzzle { TraySize, pans }
+
 const editor = Role.editor.rank()
 const start = Moment.epoch()
 
@@ -14,7 +16,7 @@ fn tray_closing_in(time: Duration) -> Tray {
 }
 
 // One tray is open, and one has just closed. Ann and Bo are the Owls, Cy is the Foxes, and Di is
-// asking to join the Owls.
+// asking to join the Owls. The Owls have made a weighing on each tray, and it's Bo's turn.
 fn sample_state() -> State {
   var sample = State {}
   sample.trays.insert("open", tray_closing_in(1h))
@@ -26,7 +28,20 @@ fn sample_state() -> State {
   }
 
   sample.requests.insert("di", "owls")
+  for tray in ["open", "closed"] {
+    for person in ["ann", "bo"] { sample.seats.insert((tray, person), "owls") }
+    put_game(edit sample, tray, "owls", after_one_weighing())
+  }
+
   sample
+}
+
+fn new_game(size: TraySize = 12) -> Game { Game(Puzzle { size }, ["ann", "bo"], start) }
+
+fn after_one_weighing() -> Game { new_game().after_weighing(pans("LR.........."), start) }
+
+fn put_game(edit db: State, tray_id: Str, team_id: Str, game: Game) {
+  db.games.put((tray_id, team_id), Private(team_id, game))
 }
 
 fn put_on_team(edit db: State, person_id: Str, team_id: Str) {
@@ -63,4 +78,53 @@ test "joining a team takes a request and a welcome" {
   expect broken_rule("bo", db => put_on_team(edit db, "di", "owls")) == ""
   (caller, person, team) = each(("di", "di", "owls"), ("cy", "di", "owls"), ("cy", "di", "foxes"))
   expect broken_rule(caller, db => put_on_team(edit db, person, team)).contains("a welcome")
+}
+
+test "a tray keeps its puzzle, and never reopens" {
+  expect broken_rule("ed", editor, db => db.trays.put("closed", tray_closing_in(1h)))
+    .contains("reopens")
+  smaller = Tray { ..tray_closing_in(1h), puzzle: Puzzle { size: 3 } }
+  expect broken_rule("ed", editor, db => db.trays.put("open", smaller)).contains("keeps its puzzle")
+  expect broken_rule("ed", editor, db => db.trays.remove("open")).contains("keeps its puzzle")
+}
+
+test "a person plays a tray for one team, their own" {
+  expect broken_rule("cy", db => db.seats.put(("open", "cy"), "foxes")) == ""
+  expect broken_rule("cy", db => db.seats.put(("open", "cy"), "owls")).contains("one team")
+  expect broken_rule("ann", db => db.seats.put(("open", "cy"), "foxes")).contains("one team")
+  expect broken_rule("ann", db => db.seats.remove(("open", "ann"))).contains("one team")
+}
+
+fn may_save(user_id: Str, game: Game, tray_id: Str = "open") -> Bool {
+  broken_rule(user_id, db => put_game(edit db, tray_id, "owls", game)) == ""
+}
+
+test "only the player whose turn it is can weigh or pass, and only on an open tray" {
+  game = after_one_weighing()
+  next = each(game.after_weighing(pans("..LR........"), start), game.after_turn(start))
+  expect may_save("bo", next)
+  expect not may_save(each("ann", "cy"), next)
+  expect not may_save("bo", next, tray_id: "closed")
+}
+
+test "a weighing ends the turn, and is never changed or taken back" {
+  game = after_one_weighing()
+  twice = game.after_weighing(pans("..LR........"), start)
+  expect not may_save("bo", Game { ..twice, players: game.players })
+  expect not may_save("bo", new_game())
+
+  rewritten = new_game().after_weighing(pans("LLRR........"), start)
+  expect not may_save("bo", rewritten.after_weighing(pans("....LR......"), start))
+  expect broken_rule("bo", db => db.games.remove(("open", "owls"))).contains("goes forward")
+}
+
+test "a game begins with the tray's own puzzle, and no weighings" {
+  (game, is_allowed) =
+    each((new_game(), true), (new_game(size: 3), false), (after_one_weighing(), false))
+  broken = broken_rule("cy", db => {
+    db.seats.put(("open", "cy"), "foxes")
+    put_game(edit db, "open", "foxes", game)
+  })
+
+  expect (broken == "") == is_allowed
 }

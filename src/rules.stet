@@ -1,0 +1,42 @@
+// How a row may change. `State.rules` applies these to every change, whichever mutation made it.
+import server/saved_state { Tx }
+import ./game { Game, patience }
+import ./state { State, Tray }
+
+// A tray can close sooner than it would have, but never later.
+pub fn keeps_its_terms(was: Tray, now: Tray) -> Bool {
+  now.puzzle == was.puzzle and now.par == was.par and now.closes_at <= was.closes_at
+}
+
+pub fn was_let_in(before: State, tx: Tx, person_id: Str, team_id: Str) -> Bool {
+  is_founder = person_id == tx.user_id and not before.teams.has(team_id)
+  is_founder or (before.requests.get(person_id) == team_id and before.team_of(tx.user_id) == team_id)
+}
+
+// `was` is none for a game that's just beginning.
+pub fn is_fair_play(was: Game?, now: Game, tray: Tray, tx: Tx) -> Bool {
+  if tx.now >= tray.closes_at { return false }
+  earlier = was else return now.inquiry.puzzle == tray.puzzle and now.inquiry.steps.is_empty()
+  keeps_weighings(earlier, now, tx) and respects_turn(earlier, now, tx)
+}
+
+// The weighings so far stay, and the player whose turn it is may add one, which ends their turn.
+fn keeps_weighings(was: Game, now: Game, tx: Tx) -> Bool {
+  if now.inquiry == was.inquiry { return true }
+  count = was.inquiry.steps.size
+  was.players[0] == tx.user_id
+    and now.inquiry.puzzle == was.inquiry.puzzle
+    and now.inquiry.steps.size == count + 1
+    and now.inquiry.steps[..count] == was.inquiry.steps
+    and has_moved_on(was, now)
+}
+
+// A newcomer can join the back of the queue. Otherwise it moves only when its first player says
+// so, or has kept the others waiting.
+fn respects_turn(was: Game, now: Game, tx: Tx) -> Bool {
+  if now.players == was.players + [tx.user_id] { return now.turn_began == was.turn_began }
+  may_end = was.players[0] == tx.user_id or tx.now >= was.turn_began + patience
+  may_end and has_moved_on(was, now) and now.turn_began == tx.now
+}
+
+fn has_moved_on(was: Game, now: Game) -> Bool { now.players == was.players[1..] + [was.players[0]] }
