@@ -1,7 +1,7 @@
 // Who may see and do what. Queries and mutations get their rows from these functions, and don't
 // test the user themselves.
 import calls
-import server/backend { Tx, User }
+import server/backend { Now, Tx, User }
 import server/private_rows
 import ./game { Game }
 import ./state { State, Tray }
@@ -16,6 +16,12 @@ pub fn tray(db: State, id: Str) -> Tray {
 pub fn open_tray(db: State, tx: Tx, id: Str) -> Tray {
   found = tray(db, id)
   if not found.is_open(tx.now) { fail calls.invalid("This tray has closed.") }
+  found
+}
+
+pub fn closed_tray(db: State, now: Now, id: Str) -> Tray {
+  found = tray(db, id)
+  if found.is_open(now) { fail calls.forbidden("You can see that once the tray has closed.") }
   found
 }
 
@@ -59,4 +65,15 @@ fn seated_game(db: State, person_id: Str, tray_id: Str) -> (Text, Game)? {
   team_id = try db.seats.get((tray_id, person_id))
   stored = try db.games.get((tray_id, team_id))
   (team_id, try stored.read(private_rows.read_as(team_id)))
+}
+
+pub fn game_to_review(db: State, user: User, now: Now, tray_id: Str, team_id: Str) -> Game {
+  claim if succeeds {
+    db.seats.row((tray_id, user.id)) == team_id
+      or (db.trays.row(tray_id) is some(posted) and posted.closes_at <= now)
+  }
+
+  if db.seats.get((tray_id, user.id)) != team_id { _ = closed_tray(db, now, tray_id) }
+  stored = db.games.get((tray_id, team_id))
+  stored?.read(private_rows.read_as(team_id)) else fail calls.not_found("That team didn't play.")
 }

@@ -2,10 +2,11 @@
 import calls { Seen }
 import server/backend { Now, Tx, User }
 import server/private_rows { Private }
-import ../share/puzzle { Explanation, Weighing, Weight }
+import ../share/puzzle { Explanation, Weighing }
 import ./access
 import ./account
 import ./game { Game }
+import ./review { Review }
 import ./state { State, Tray }
 
 // The turn that a player was looking at. A call that was meant for an earlier one is refused.
@@ -20,7 +21,7 @@ pub data MyGame {
   turn: Turn,
   may_skip: Bool,
   fitting: List<Explanation>,
-  culprit: Weight?,
+  review: Review,
 }
 
 // How someone stands with a tray.
@@ -43,7 +44,7 @@ export query mine(user: User, db: State, now: Now, tray_id: Text) -> Seating {
       turn: Turn { tray_id, number: game.turn },
       may_skip: not game.is_turn_of(user.id) and game.has_kept_waiting(now),
       fitting: game.inquiry.fitting(),
-      culprit: game.inquiry.culprit(),
+      review: review.of_game(db, game),
     })
   }
 

@@ -49,9 +49,9 @@ test "teammates take turns until one weight is left, and then can't weigh again"
     take_turn(ann, tray, dozen_in_three[0])
     expect take_turn(ann, tray, dozen_in_three[1]) fails e and e.message == "It isn't your turn."
     take_turn(bo, tray, dozen_in_three[1])
-    expect my_game(ann, tray).culprit is none
+    expect my_game(ann, tray).review.culprit is none
     take_turn(ann, tray, dozen_in_three[2])
-    expect my_game(bo, tray).culprit == 3
+    expect my_game(bo, tray).review.culprit == 3
     expect take_turn(bo, tray, "L..R........") fails e and e.message.contains("already found")
   })
 }

@@ -6,6 +6,7 @@ import ./account_mail
 import ./games
 import ./people
 import ./reset
+import ./review
 import ./state { database }
 import ./teams
 import ./trays
@@ -23,6 +24,7 @@ pub fn add(edit router: backend.Router) {
   games.add_routes(edit router)
   people.add_routes(edit router)
   reset.add_routes(edit router)
+  review.add_routes(edit router)
   teams.add_routes(edit router)
   trays.add_routes(edit router)
   backend.add_sign_out(edit router, database)
