@@ -12,6 +12,9 @@ pub data Puzzle { size: TraySize, pan_limit: PanLimit = 6 }
 // Whether the pans are too small for some weighing that the tray would allow.
 pub fn Puzzle.has_small_pans(self) -> Bool { @pan_limit < @size / 2 }
 
+// The most weights that can go on one pan, and leave enough for the other.
+pub fn Puzzle.pan_capacity(self) -> Int { min(@pan_limit, @size / 2) }
+
 // A weight is known by its position on the tray.
 pub type Weight = Int where 0 <= it < max_weights
 
@@ -33,6 +36,20 @@ pub fn Puzzle.explanations(self) -> List<Explanation> {
   all
 }
 
+// What some explanations say about one weight.
+pub type Suspicion = either | heavy | light | sound
+
+pub fn suspicion_of(weight: Weight, explanations: [Explanation]) -> Suspicion {
+  may_be_heavy = explanations.has(Explanation { weight, fault: :heavy })
+  may_be_light = explanations.has(Explanation { weight, fault: :light })
+  match (may_be_heavy, may_be_light) {
+    (true, true) => :either
+    (true, false) => :heavy
+    (false, true) => :light
+    (false, false) => :sound
+  }
+}
+
 pub type Place = tray | left | right
 
 // Where each weight is, so no weight can be on both pans.
@@ -43,6 +60,25 @@ pub fn Weighing.place_of(self, weight: Weight) -> Place {
 }
 
 pub fn Weighing.count_on(self, place: Place) -> Int { @places.count(it => it == place) }
+
+pub fn Weighing.is_empty(self) -> Bool { @places.all(it => it == :tray) }
+
+pub fn Weighing.weights_on(self, place: Place) -> List<Weight> {
+  var weights = List<Weight>()
+  for weight, its_place in @places {
+    if its_place == place { weights.push(weight) }
+  }
+
+  weights
+}
+
+pub fn Weighing.moving(self, weight: Weight, place: Place) -> Weighing {
+  var places = copy @places
+  places[weight] = place
+  Weighing { places }
+}
+
+pub fn Puzzle.empty_pans(self) -> Weighing { Weighing { places: List.filled(@size, Place.tray) } }
 
 // Returns why this puzzle doesn't allow the weighing, or none if it does.
 pub fn Puzzle.objection_to(self, weighing: Weighing) -> Text? {

@@ -11,6 +11,7 @@
   --felt: light-dark(#1f4a3c, #17372d);
 }
 
+h2 { font-family: var(--font-heading); font-size: 1.25rem }
 h1, h2, h3 { overflow-wrap: anywhere }
 .note { max-width: 48rem; white-space: pre-line; overflow-wrap: anywhere }
 .brand { font-family: var(--font-heading) }

@@ -21,7 +21,10 @@ pub fn open_tray(db: State, tx: Tx, id: Str) -> Tray {
 
 pub fn closed_tray(db: State, now: Now, id: Str) -> Tray {
   found = tray(db, id)
-  if found.is_open(now) { fail calls.forbidden("You can see that once the tray has closed.") }
+  if found.is_open(now) {
+    fail calls.forbidden("You can see that once the tray has closed.")
+  }
+
   found
 }
 

@@ -76,6 +76,7 @@ fn begin(edit db: State, tx: Tx, tray_id: Str, tray: Tray, team_id: Str) {
   var players: List<Text> = [tx.user_id]
   for person_id in db.members_of(team_id) {
     invariant db.seats.row((tray_id, tx.user_id)) == team_id
+
     if db.seats.has((tray_id, person_id)) { continue }
     db.seats.insert((tray_id, person_id), team_id)
     players.push(person_id)

@@ -1,4 +1,5 @@
 import tasks
+import test_tabs { BrowserTab, css }
 import server/scenarios { TestClient, kill, start, wait }
 import ../share/puzzle { Puzzle, pans }
 import ./account { joined }
@@ -184,5 +185,111 @@ test "nobody plays without a team or a seat, or after the tray has closed" {
     for call in [weighing, Server.games.end_turn(turn), Server.games.sit_down(tray)] {
       expect ann.send(call) fails e and e.message == "This tray has closed."
     }
+  })
+}
+
+// ## Through the page
+
+pub fn load_pans(tab: BrowserTab, left: Str, right: Str) {
+  for letter in left.chars { tab.click("{letter} on the left pan") }
+  for letter in right.chars { tab.click("{letter} on the right pan") }
+}
+
+fn on_pans(tab: BrowserTab) -> Text {
+  "{tab.texts(css(".pan.left text")).join("")}|{tab.texts(css(".pan.right text")).join("")}"
+}
+
+test "two teammates solve a dozen, and each sees every answer" with test_tabs {
+  play(() => {
+    (founding, tray) = (founder("ann", "Owls"), post_tray("A dozen"))
+    (bo, ann) = (recruit("bo", founding).open_tab("/trays/{tray}"), founding.open_tab("/"))
+    ann.click("A dozen")
+    ann.click("Begin")
+    expect ann.texts(css(".caption")) == ["All 24 explanations fit."]
+    load_pans(ann, "ABCD", "EFGH")
+    ann.click("Weigh")
+    wait(3s)
+
+    expect ann.is_visible("bo's turn")
+      and not ann.is_visible("Weigh")
+      and bo.is_visible("Your turn")
+    expect on_pans(bo) == "ABCD|EFGH" and bo.count(css(".scale.left_sinks")) == 1
+    expect bo.texts(css(".caption"))
+      == ["Last weighing: A B C D against E F G H, and the left pan sank. 8 of 24 still fit."]
+    expect bo.texts(css(".suspicion")).join(" ")
+      == "heavy? heavy? heavy? heavy? light? light? light? light? sound sound sound sound"
+    load_pans(bo, "ABE", "CFI")
+    expect on_pans(bo) == "ABE|CFI" and bo.count(css(".scale.level")) == 1
+    bo.click("Weigh")
+    wait(3s)
+
+    expect ann.is_visible("Owls · weighing 3") and on_pans(ann) == "ABE|CFI"
+    load_pans(ann, "D", "I")
+    load_pans(ann, "G", "J")
+    ann.click("Weigh")
+    wait(3s)
+    for tab in [ann, bo] {
+      expect tab.is_visible("It's H, and it's light")
+      expect tab.is_visible("Owls found it in 3 weighings, on par.")
+    }
+  })
+}
+
+test "the page explains a weighing that can't be made" with test_tabs {
+  play(() => {
+    (ann, tray) = (founder("ann", "Owls"), post_tray("Small", Puzzle { size: 8, pan_limit: 2 }))
+    play_alone(ann, tray, ["LR......"])
+    tab = ann.open_tab("/trays/{tray}")
+    load_pans(tab, "CD", "E")
+    expect tab.is_disabled("Weigh") and tab.is_disabled("F on the left pan")
+    expect tab.is_visible("Put the same number of weights on each pan.")
+    tab.click("C on the left pan")
+    expect on_pans(tab) == "D|E" and not tab.is_disabled("Weigh")
+
+    tab.click("Clear")
+    load_pans(tab, "A", "B")
+    tab.click("Weigh")
+    expect tab.has_text(css("body"), "That can't rule anything out, so it wasn't counted.")
+  })
+}
+
+test "a weighing counts once, whatever the network does" with test_tabs {
+  play(() => {
+    (ann, tray) = (founder("ann", "Owls"), post_tray("A dozen"))
+    play_alone(ann, tray, [])
+    tab = ann.open_tab("/trays/{tray}")
+    load_pans(tab, "A", "B")
+    tab.set_network(each(:lost_request(1), :lost_reply(1), :repeat(5s)))
+    tab.click("Weigh")
+    wait(45s)
+    expect tab.is_visible("Owls · weighing 2") and tab.count(css("[role=alert]", text: "turn")) == 0
+  })
+}
+
+test "a latecomer takes a seat, and teammates pass and skip turns" with test_tabs {
+  play(() => {
+    (ann, _, tray) = owls_at_play()
+    cy = recruit("cy", ann).open_tab("/trays/{tray}")
+    cy.click("Take a seat")
+    ann.open_tab("/trays/{tray}").click("Pass to bo")
+    wait(3s)
+    expect cy.texts(css(".queue li > span:last-child")) == ["bo", "cy", "ann"]
+    expect not cy.is_visible("Skip bo's turn")
+    wait(11m)
+    cy.click("Skip bo's turn")
+    expect cy.is_visible("Your turn")
+  })
+}
+
+test "the balance goes away when the tray closes" with test_tabs {
+  play(() => {
+    (ann, tray) = (founder("ann", "Owls"), post_tray("Quick", term: :hour))
+    play_alone(ann, tray, ["LR.........."])
+    wait(3590s)
+    tab = ann.open_tab("/trays/{tray}")
+    expect tab.is_visible("Weigh")
+    wait(15s)
+    expect tab.is_visible("The tray closed before Owls found the odd weight.")
+    expect not tab.is_visible("Weigh")
   })
 }

@@ -18,7 +18,11 @@ import ./routes
 import ./state { database }
 
 // Only these can look inside a saved game, and each in access.stet claims whom it does that for.
-claim never uses private_rows.read_as except [access.seated_game, access.game_to_review, state.State.rules]
+claim never uses private_rows.read_as except [
+  access.seated_game,
+  access.game_to_review,
+  state.State.rules,
+]
 
 fn main() {
   system.private_file_modes()  // so that this machine's other users can't read what it saves

@@ -10,7 +10,8 @@ pub fn keeps_its_terms(was: Tray, now: Tray) -> Bool {
 
 pub fn was_let_in(before: State, tx: Tx, person_id: Str, team_id: Str) -> Bool {
   is_founder = person_id == tx.user_id and not before.teams.has(team_id)
-  is_founder or (before.requests.get(person_id) == team_id and before.team_of(tx.user_id) == team_id)
+  is_founder
+    or (before.requests.get(person_id) == team_id and before.team_of(tx.user_id) == team_id)
 }
 
 // `was` is none for a game that's just beginning.

@@ -1,9 +1,6 @@
 // Finds the fewest weighings that beat the balance. That number is a tray's par.
-import ../share/puzzle { Explanation, Place, Puzzle, Weighing, Weight }
+import ../share/puzzle { Puzzle, Suspicion, Weighing, Weight, suspicion_of }
 import ./inquiry { Inquiry }
-
-// What's known about a weight.
-type Status = either | heavy | light | sound
 
 // The search goes a weighing at a time, so the first win that it finds is a shortest one.
 pub fn best_inquiry(puzzle: Puzzle) -> Inquiry {
@@ -25,29 +22,18 @@ pub fn best_inquiry(puzzle: Puzzle) -> Inquiry {
 
 pub fn par(puzzle: Puzzle) -> Int { best_inquiry(puzzle).steps.size }
 
-// The weights that have each status. The balance treats those in one group alike, so all that
-// matters is how many there are, and how many go on each pan.
+// The weights that are under each suspicion. The balance treats those in one group alike, so all
+// that matters is how many there are, and how many go on each pan.
 fn groups(so_far: Inquiry) -> List<List<Weight>> {
   fitting = so_far.fitting()
-  var grouped = List.filled(Status.all.size, List<Weight>())
-  for weight in 0..so_far.puzzle.size { grouped[Int(status_of(weight, fitting))].push(weight) }
+  var grouped = List.filled(Suspicion.all.size, List<Weight>())
+  for weight in 0..so_far.puzzle.size { grouped[Int(suspicion_of(weight, fitting))].push(weight) }
   grouped
-}
-
-fn status_of(weight: Weight, fitting: [Explanation]) -> Status {
-  may_be_heavy = fitting.has(Explanation { weight, fault: :heavy })
-  may_be_light = fitting.has(Explanation { weight, fault: :light })
-  match (may_be_heavy, may_be_light) {
-    (true, true) => :either
-    (true, false) => :heavy
-    (false, true) => :light
-    (false, false) => :sound
-  }
 }
 
 // One weighing for each way to share out the groups evenly, with the smallest first.
 fn distinct_weighings(so_far: Inquiry) -> List<Weighing> {
-  var weighings: List<Weighing> = [Weighing { places: List.filled(so_far.puzzle.size, Place.tray) }]
+  var weighings: List<Weighing> = [so_far.puzzle.empty_pans()]
   for group in groups(so_far) { weighings = weighings.flat_map(it => with_group(it, group)) }
   weighings.retain(it => it.count_on(:left) == it.count_on(:right))
   weighings.sorted_by(it => it.count_on(:left))

@@ -1,3 +1,4 @@
+import ../share/puzzle { Explanation, Place }
 import ./balance
 
 test "with roomy pans, par is two for up to four weights, and three for up to a dozen" {

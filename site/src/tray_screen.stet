@@ -1,11 +1,15 @@
-// One tray.
+// One tray, as it stands for this player.
+import ../../src/games { MyGame, Seating }
 import ../../src/trays { ShownTray }
 import ./layout { Shell }
-import ./weights { TrayPicture }
+import ./playing { Playing }
+import ./scale { Scale }
+import ./weights { TrayPicture, WeightPicture }
 import ./words
 
 view TrayScreen(id: Text) at "/trays/{id}" in Shell {
   live tray = await Server.trays.one(id)
+  live seating = await Server.games.mine(id)
 
   <title>{@tray.wording.title}</title>
   <header>
@@ -15,11 +19,63 @@ view TrayScreen(id: Text) at "/trays/{id}" in Shell {
     </hgroup>
   </header>
   if not @tray.wording.note.is_blank() { <p class="note">{@tray.wording.note}</p> }
-  <TrayPicture size={@tray.puzzle.size}/>
+  if @seating is :seated(game) {
+    if game.review.culprit is none and @tray.is_open {
+      <Playing puzzle={@tray.puzzle} game={game}/>
+    } else {
+      <Outcome tray={@tray} game={game}/>
+    }
+  } else if @tray.is_open {
+    <Doorway tray={@tray} seating={@seating}/>
+  }
 }
 
 pub view TrayFacts(tray: ShownTray) {
   live closing = "{if tray.is_open { "closes" } else { "closed" }} {words.moment(tray.closes_at)}"
 
   <p class="facts muted">"{words.puzzle_summary(tray.puzzle)} · par {tray.par} · {@closing}"</p>
+}
+
+// What someone sees of an open tray before they have a seat.
+view Doorway(tray: ShownTray, seating: Seating) {
+  <TrayPicture size={tray.puzzle.size}/>
+  <div class="stack doorway">
+    match seating {
+      :not_begun(team_name) => {
+        <p>"Your team gets one try. Beginning seats all of {team_name}, and you go first."</p>
+        <button class="primary" on.click={await Server.games.sit_down(tray.id)}>"Begin"</button>
+      }
+      :begun_without_me(team_name) => {
+        <p>"{team_name} began this tray before you joined. You can only play it for one team."</p>
+        <button class="primary" on.click={await Server.games.sit_down(tray.id)}>
+          "Take a seat"
+        </button>
+      }
+      else => {
+        <p>"You need a team to play, even if it's a team of one."</p>
+        <a class="button primary" href="/teams">"Start or join a team"</a>
+      }
+    }
+  </div>
+}
+
+view Outcome(tray: ShownTray, game: MyGame) {
+  live count = game.review.rounds.size
+
+  if game.review.culprit is some(weight) {
+    <div class="outcome" role="status">
+      if game.review.rounds.last() is some(round) {
+        <Scale weighing={round.weighing} answer={round.answer}/>
+      }
+      <div>
+        <WeightPicture weight={weight}/>
+        <h2>{words.verdict(weight, game.fitting)}</h2>
+        <p>
+          "{game.team_name} found it in {words.weighings(@count)}, {words.against_par(@count - tray.par)}."
+        </p>
+      </div>
+    </div>
+  } else {
+    <p class="alert">"The tray closed before {game.team_name} found the odd weight."</p>
+  }
 }

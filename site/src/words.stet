@@ -1,6 +1,6 @@
 // How the page words the puzzle.
 import locale
-import ../../share/puzzle { Puzzle, Weight }
+import ../../share/puzzle { Answer, Explanation, Puzzle, Suspicion, Weighing, Weight, suspicion_of }
 
 pub fn letter(weight: Weight) -> Text { "ABCDEFGHIJKL"[weight..weight + 1] }
 
@@ -13,4 +13,42 @@ pub fn puzzle_summary(puzzle: Puzzle) -> Text {
 
 pub fn moment(at: Moment) -> Text {
   "{locale.moment_date(at, :month_and_day)}, {locale.moment_time(at)}"
+}
+
+fn letters(weights: [Weight]) -> Text { weights.map(letter).join(" ") }
+
+pub fn weighing(pans: Weighing) -> Text {
+  "{letters(pans.weights_on(:left))} against {letters(pans.weights_on(:right))}"
+}
+
+pub fn weighed(pans: Weighing, given: Answer) -> Text { "{weighing(pans)}, and {answer(given)}" }
+
+pub table answer(given: Answer) -> Str {
+  :level       => "the pans stayed level"
+  :left_sinks  => "the left pan sank"
+  :right_sinks => "the right pan sank"
+}
+
+pub table suspicion(held: Suspicion) -> Str {
+  :either => "either?"
+  :heavy  => "heavy?"
+  :light  => "light?"
+  :sound  => "sound"
+}
+
+pub fn still_fitting(count: Int, puzzle: Puzzle) -> Text {
+  total = 2 * puzzle.size
+  if count == total { "All {total} explanations fit." } else { "{count} of {total} still fit." }
+}
+
+pub fn verdict(culprit: Weight, fitting: [Explanation]) -> Text {
+  match suspicion_of(culprit, fitting) {
+    :heavy => "It's {letter(culprit)}, and it's heavy"
+    :light => "It's {letter(culprit)}, and it's light"
+    else => "It's {letter(culprit)}, whether heavy or light"
+  }
+}
+
+pub fn against_par(over: Int) -> Text {
+  if over == 0 { "on par" } else { "{over} over par" }
 }

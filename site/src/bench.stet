@@ -1,0 +1,87 @@
+// The balance and the tray, where a player loads the pans and weighs.
+import calls
+import icons { Icon }
+import ../../share/puzzle { Place, Puzzle, Suspicion, Weighing, Weight, suspicion_of }
+import ../../src/games { MyGame, Turn }
+import ./scale { Scale }
+import ./weights { WeightPicture }
+import ./words
+
+// `draft` is what this player has put on the pans. While that's nothing, the last weighing shows.
+pub view Bench(puzzle: Puzzle, game: MyGame, edit draft: Weighing) {
+  live last = game.review.rounds.last()
+  live on_show = if @draft.is_empty() { @last } else { none }
+
+  <div class="bench">
+    <div class="stage">
+      <Scale weighing={@on_show?.weighing else @draft} answer={@on_show?.answer}/>
+    </div>
+    <p class="caption" role="status">
+      if @last is some(round) {
+        <span>"Last weighing: {words.weighed(round.weighing, round.answer)}. "</span>
+      }
+      <strong>{words.still_fitting(game.fitting.size, puzzle)}</strong>
+    </p>
+    <ul class="tiles">
+      for weight in 0..puzzle.size {
+        <Tile
+          puzzle={puzzle}
+          weight={weight}
+          suspicion={suspicion_of(weight, game.fitting)}
+          draft={edit @draft}
+        />
+      }
+    </ul>
+  </div>
+  <div class="controls">
+    <button class="ghost" disabled={@draft.is_empty()} on.click={@draft = puzzle.empty_pans()}>
+      "Clear"
+    </button>
+    <p class="muted">
+      if game.players[0].is_me {
+        {puzzle.objection_to(@draft) else ""}
+      } else {
+        "You can try things out while it's {game.players[0].name}'s turn."
+      }
+    </p>
+    if game.players[0].is_me {
+      <WeighButton
+        key={game.turn.number}
+        turn={game.turn}
+        weighing={@draft}
+        disabled={puzzle.objection_to(@draft) is not none}
+      />
+    }
+  </div>
+}
+
+view Tile(puzzle: Puzzle, weight: Weight, suspicion: Suspicion, edit draft: Weighing) {
+  live place = @draft.place_of(weight)
+
+  <li class="tile is-{suspicion.name}" class.away={@place != :tray}>
+    <WeightPicture weight={weight}/>
+    <span class="suspicion">{words.suspicion(suspicion)}</span>
+    <div class="sides">
+      for pan in [Place.left, Place.right] key pan {
+        <button
+          class="plain"
+          aria-label="{words.letter(weight)} on the {pan.name} pan"
+          aria-pressed={@place == pan}
+          disabled={@place != pan and @draft.count_on(pan) >= puzzle.pan_capacity()}
+          on.click={@draft = @draft.moving(weight, if @place == pan { :tray } else { pan })}
+        >
+          <Icon name={if pan == :left { icons.arrow_up_left } else { icons.arrow_up_right }}/>
+        </button>
+      }
+    </div>
+  </li>
+}
+
+view WeighButton(turn: Turn, weighing: Weighing, ...button) {
+  live decision = calls.deciding_on(turn)
+
+  <button class="primary" on.click={await Server.games.weigh(@decision.seen, weighing)} ...>
+    <Icon name={icons.scale}/>
+    "Weigh"
+  </button>
+}
