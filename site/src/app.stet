@@ -8,6 +8,7 @@ import ./home_screen
 import ./people_screen
 import ./post_screen
 import ./reset_screens
+import ./review_screens
 import ./sign_in { SignInForm }
 import ./teams_screen
 import ./tray_screen

@@ -1,10 +1,11 @@
 // One tray, as it stands for this player.
-import ../../src/games { MyGame, Seating }
+import ../../src/games { Seating }
 import ../../src/trays { ShownTray }
 import ./layout { Shell }
+import ./outcome { Outcome }
 import ./playing { Playing }
-import ./scale { Scale }
-import ./weights { TrayPicture, WeightPicture }
+import ./rounds { Rounds }
+import ./weights { TrayPicture }
 import ./words
 
 view TrayScreen(id: Text) at "/trays/{id}" in Shell {
@@ -23,7 +24,10 @@ view TrayScreen(id: Text) at "/trays/{id}" in Shell {
     if game.review.culprit is none and @tray.is_open {
       <Playing puzzle={@tray.puzzle} game={game}/>
     } else {
-      <Outcome tray={@tray} game={game}/>
+      <Outcome tray={@tray} who={game.team_name} review={game.review}/>
+    }
+    if not game.review.rounds.is_empty() {
+      <Rounds title="Your weighings" size={@tray.puzzle.size} review={game.review}/>
     }
   } else if @tray.is_open {
     <Doorway tray={@tray} seating={@seating}/>
@@ -57,25 +61,4 @@ view Doorway(tray: ShownTray, seating: Seating) {
       }
     }
   </div>
-}
-
-view Outcome(tray: ShownTray, game: MyGame) {
-  live count = game.review.rounds.size
-
-  if game.review.culprit is some(weight) {
-    <div class="outcome" role="status">
-      if game.review.rounds.last() is some(round) {
-        <Scale weighing={round.weighing} answer={round.answer}/>
-      }
-      <div>
-        <WeightPicture weight={weight}/>
-        <h2>{words.verdict(weight, game.fitting)}</h2>
-        <p>
-          "{game.team_name} found it in {words.weighings(@count)}, {words.against_par(@count - tray.par)}."
-        </p>
-      </div>
-    </div>
-  } else {
-    <p class="alert">"The tray closed before {game.team_name} found the odd weight."</p>
-  }
 }

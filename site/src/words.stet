@@ -1,6 +1,8 @@
 // How the page words the puzzle.
 import locale
-import ../../share/puzzle { Answer, Explanation, Puzzle, Suspicion, Weighing, Weight, suspicion_of }
+import ../../share/puzzle {
+  Answer, Explanation, Puzzle, Suspicion, Weighing, Weight, max_weights, suspicion_of,
+}
 
 pub fn letter(weight: Weight) -> Text { "ABCDEFGHIJKL"[weight..weight + 1] }
 
@@ -39,6 +41,21 @@ pub table suspicion(held: Suspicion) -> Str {
 pub fn still_fitting(count: Int, puzzle: Puzzle) -> Text {
   total = 2 * puzzle.size
   if count == total { "All {total} explanations fit." } else { "{count} of {total} still fit." }
+}
+
+// As in "A B heavy; E light; I J either way".
+pub fn explanations(listed: [Explanation]) -> Text {
+  var parts = List<Text>()
+  for (held, label) in [(Suspicion.heavy, "heavy"), (:light, "light"), (:either, "either way")] {
+    var weights = List<Weight>()
+    for weight in 0..max_weights {
+      if suspicion_of(weight, listed) == held { weights.push(weight) }
+    }
+
+    if not weights.is_empty() { parts.push("{letters(weights)} {label}") }
+  }
+
+  parts.join("; ")
 }
 
 pub fn verdict(culprit: Weight, fitting: [Explanation]) -> Text {

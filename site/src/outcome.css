@@ -1,0 +1,17 @@
+.outcome {
+  display: flex;
+  flex-wrap: wrap-reverse;
+  align-items: center;
+  justify-content: center;
+  gap: 0.5rem 3rem;
+  padding: 1rem 1rem 0;
+  border-radius: calc(var(--radius) * 1.5);
+  border-bottom: 6px solid var(--wood);
+  background: var(--felt);
+  color: #f4eddc;
+  --weight-size: 4rem;
+}
+
+.outcome > :global(svg) { max-width: 26rem }
+.outcome > div { display: grid; justify-items: center; gap: 0.4rem; padding-bottom: 1rem; text-align: center }
+.outcome h2 { font-size: 1.75rem }

@@ -1,0 +1,86 @@
+// A game's weighings, each with what it ruled out.
+import ../../share/puzzle { Answer, Explanation, Fault, TraySize }
+import ../../src/review { Review, Round }
+import ./words
+
+view RoundList(size: TraySize, review: Review) {
+  if review.rounds.is_empty() { <p class="empty">"Nothing was weighed."</p> }
+  <ol class="rounds">
+    for i, round in review.rounds key i {
+      <li class="card round">
+        <div class="stack">
+          <div>
+            <small class="muted byline">
+              "Weighing {i + 1}"
+              if review.weighers.get(i) is some(name) { ", by {name}" }
+            </small>
+            <h3>{words.weighed(round.weighing, round.answer)}</h3>
+          </div>
+          <Choices round={round}/>
+        </div>
+        <div class="stack">
+          <Chart size={size} round={round}/>
+          <p class="ruled-out">
+            <strong>"Ruled out {round.ruled_out.size}, leaving {round.fitting.size}: "</strong>
+            {words.explanations(round.ruled_out)}
+          </p>
+        </div>
+      </li>
+    }
+  </ol>
+}
+
+// Shows why the balance answered as it did.
+view Choices(round: Round) {
+  live total = round.ruled_out.size + round.fitting.size
+
+  <dl class="choices" aria-label="How many explanations each answer would keep">
+    for choice in round.choices key choice.answer {
+      <div class.given={choice.answer == round.answer}>
+        <dt>{choice_label(choice.answer)}</dt>
+        <dd class="bar"><span style.width="{100 * choice.kept / @total}%"></span></dd>
+        <dd class="kept">"keeps {choice.kept}"</dd>
+      </div>
+    }
+  </dl>
+}
+
+table choice_label(answer: Answer) -> Str {
+  :left_sinks  => "Left sinks"
+  :level       => "Level"
+  :right_sinks => "Right sinks"
+}
+
+// A cell for each explanation. The sentence below it says the same to a screen reader.
+view Chart(size: TraySize, round: Round) {
+  <div class="chart" aria-hidden="true">
+    for fault in Fault.all key fault {
+      <div class="if-{fault.name}">
+        <small>{fault.name}</small>
+        for weight in 0..size {
+          explanation = Explanation { weight, fault }
+          <span
+            class.fits={round.fitting.has(explanation)}
+            class.cut={round.ruled_out.has(explanation)}
+          >
+            {words.letter(weight)}
+          </span>
+        }
+      </div>
+    }
+  </div>
+}
+
+pub view Rounds(title: Str, size: TraySize, review: Review) {
+  <section>
+    <header>
+      <h2>{title}</h2>
+      <p class="chart legend" aria-hidden="true">
+        <span class="fits"></span>"still fits"
+        <span class="cut"></span>"ruled out here"
+        <span></span>"ruled out earlier"
+      </p>
+    </header>
+    <RoundList size={size} review={review}/>
+  </section>
+}
