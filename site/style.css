@@ -24,3 +24,6 @@ h1, h2, h3 { overflow-wrap: anywhere }
 .sign-in-again > .row { order: -1 }
 .sign-in-again::backdrop { background: var(--background) }
 fieldset[name=code] { display: contents }
+
+/* A player's own team stands out in a table. */
+tr:has(.mine) { --row-background: color-mix(in srgb, var(--brass) 16%, var(--background)) }

@@ -80,3 +80,39 @@ pub fn game_to_review(db: State, user: User, now: Now, tray_id: Str, team_id: St
   stored = db.games.get((tray_id, team_id))
   stored?.read(private_rows.read_as(team_id)) else fail calls.not_found("That team didn't play.")
 }
+
+// ## Scores
+
+// All that's told of a game before its review is.
+pub data Score { team_id: Text, players: List<Text>, weighings: Int, is_solved: Bool }
+
+// Once the tray has closed, this has every team. Until then it's none, unless the user has solved
+// the tray, and then has just the teams that have too.
+pub fn scores(db: State, user: User, now: Now, tray_id: Str) -> List<Score>? {
+  spec is_closed = db.trays.row(tray_id) is some(posted) and posted.closes_at <= now
+  claim if succeeds and result is some(shown) and not is_closed {
+    has_solved(db, user, tray_id) and every score in shown { score.is_solved }
+  }
+
+  is_open = tray(db, tray_id).is_open(now)
+  if is_open and not has_solved(db, user, tray_id) { return none }
+  all = db.games.all().under(tray_id).values().map(stored => {
+    game = stored.read(private_rows.read_as(stored.owner)) else panic("its owner can read it")
+    score_of(stored.owner, game)
+  })
+
+  all.filter(score => score.is_solved or not is_open)
+}
+
+fn has_solved(db: State, user: User, tray_id: Str) -> Bool {
+  own_game(db, user, tray_id) is some((_, game)) and game.inquiry.is_solved()
+}
+
+fn score_of(team_id: Str, game: Game) -> Score {
+  Score {
+    team_id,
+    players: game.players,
+    weighings: game.inquiry.steps.size,
+    is_solved: game.inquiry.is_solved(),
+  }
+}

@@ -17,6 +17,7 @@ test "each route keeps users apart" with scenarios {
     :shared("/_calls/reset/*"),
     :shared_input("/_calls/games/*", "tray_id"),
     :shared_input("/_calls/review/*", "tray_id"),
+    :shared_input("/_calls/standings/of_tray", "tray_id"),
     :shared("/_calls/teams/others"),
     :shared("/_calls/teams/ask_to_join"),
     :shared("/_calls/trays/open"),

@@ -21,6 +21,7 @@ import ./state { database }
 claim never uses private_rows.read_as except [
   access.seated_game,
   access.game_to_review,
+  access.scores,
   state.State.rules,
 ]
 

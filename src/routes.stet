@@ -7,6 +7,7 @@ import ./games
 import ./people
 import ./reset
 import ./review
+import ./standings
 import ./state { database }
 import ./teams
 import ./trays
@@ -25,6 +26,7 @@ pub fn add(edit router: backend.Router) {
   people.add_routes(edit router)
   reset.add_routes(edit router)
   review.add_routes(edit router)
+  standings.add_routes(edit router)
   teams.add_routes(edit router)
   trays.add_routes(edit router)
   backend.add_sign_out(edit router, database)

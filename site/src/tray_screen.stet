@@ -5,12 +5,15 @@ import ./layout { Shell }
 import ./outcome { Outcome }
 import ./playing { Playing }
 import ./rounds { Rounds }
+import ./standings_table { StandingsTable }
 import ./weights { TrayPicture }
 import ./words
+import ../../src/standings
 
 view TrayScreen(id: Text) at "/trays/{id}" in Shell {
   live tray = await Server.trays.one(id)
   live seating = await Server.games.mine(id)
+  live standings = await Server.standings.of_tray(id)
 
   <title>{@tray.wording.title}</title>
   <header>
@@ -26,11 +29,12 @@ view TrayScreen(id: Text) at "/trays/{id}" in Shell {
     } else {
       <Outcome tray={@tray} who={game.team_name} review={game.review}/>
     }
-    if not game.review.rounds.is_empty() {
-      <Rounds title="Your weighings" size={@tray.puzzle.size} review={game.review}/>
-    }
   } else if @tray.is_open {
     <Doorway tray={@tray} seating={@seating}/>
+  }
+  if @standings is some(rows) { <StandingsTable tray={@tray} standings={rows}/> }
+  if @seating is :seated(game) and not game.review.rounds.is_empty() {
+    <Rounds title="Your weighings" size={@tray.puzzle.size} review={game.review}/>
   }
 }
 

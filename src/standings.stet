@@ -1,0 +1,49 @@
+// How the teams did on one tray.
+import fields
+import server/backend { Now, User }
+import ./access { Score }
+import ./account
+import ./state { State }
+
+// A team that didn't solve the tray has no place.
+pub data Standing {
+  place: Int?,
+  team_id: Text,
+  team_name: Text,
+  players: List<Text>,
+  weighings: Int,
+  is_mine: Bool,
+}
+
+pub Standing is fields.Fields
+
+// It's none for someone who may not see the scores yet.
+export query of_tray(user: User, db: State, now: Now, tray_id: Text) -> List<Standing>? {
+  scores = try access.scores(db, user, now, tray_id)
+  standings = scores.map(score => Standing {
+    place: place_of(score, scores),
+    team_id: score.team_id,
+    team_name: db.team_name(score.team_id),
+    players: score.players.map(id => account.name_of(db, id)).sorted(),
+    weighings: score.weighings,
+    is_mine: db.seats.get((tray_id, user.id)) == score.team_id,
+  })
+
+  standings.sorted_by(it => (it.place is none, it.weighings, it.team_name[..]))
+}
+
+// Teams that tie share a place, and the next place is left out, as in 1, 1, 3.
+pub fn place_of(score: Score, scores: [Score]) -> Int? {
+  claim (result is not none) == score.is_solved
+
+  if not score.is_solved { return none }
+  1 + scores.count(other => other.is_solved and other.weighings < score.weighings)
+}
+
+// No team is placed behind one that needed more weighings, or level with it.
+pub proof fn fewer_weighings_rank_higher(scores: [Score], ours: Score, theirs: Score) {
+  require scores.has(ours) and scores.has(theirs) and ours.is_solved and theirs.is_solved
+  claim place_of(ours, scores) is some(our_place)
+    and place_of(theirs, scores) is some(their_place)
+    and (our_place < their_place) == (ours.weighings < theirs.weighings)
+}
