@@ -19,6 +19,10 @@ pub Standing is fields.Fields
 
 // It's none for someone who may not see the scores yet.
 export query of_tray(user: User, db: State, now: Now, tray_id: Text) -> List<Standing>? {
+  ranked(db, user, now, tray_id)
+}
+
+pub fn ranked(db: State, user: User, now: Now, tray_id: Str) -> List<Standing>? {
   scores = try access.scores(db, user, now, tray_id)
   standings = scores.map(score => Standing {
     place: place_of(score, scores),

@@ -83,6 +83,17 @@ pub type State {
 
 pub State is store.Tables
 
+// The one that closed last is first.
+pub fn State.closed_trays(
+  self,
+  now: Moment,
+) -> store.Iter<Text, Tray, store.InMemory, store.ByIndex<Moment>> {
+  from self
+  claim not result.has_started
+
+  @trays.all_by(it => it.closing).through(now).reversed()
+}
+
 pub fn State.team_of(self, person_id: Str) -> Text? { @memberships.get(person_id)?.team_id }
 
 pub fn State.team_name(self, team_id: Str) -> Text {

@@ -22,11 +22,6 @@ pub fn shown(id: Str, tray: Tray, now: Moment) -> ShownTray {
   ShownTray { id, wording, puzzle, par, closes_at, is_open: tray.is_open(now) }
 }
 
-// The one that closes soonest is first.
-export query open(_user: User, db: State, now: Now) -> List<ShownTray> {
-  db.trays.all_by(it => it.closing).after(now).map(row => shown(row.key(), row.value(), now))
-}
-
 export query one(_user: User, db: State, now: Now, id: Text) -> ShownTray {
   shown(id, access.tray(db, id), now)
 }

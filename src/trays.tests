@@ -3,6 +3,7 @@ import server/scenarios { anonymous, wait }
 import ./account { join_by_form, joined, signed_in }
 import ./main { play }
 import ./people { invited }
+import ./lobby
 
 with scenarios
 
@@ -16,7 +17,7 @@ test "a new server has no trays, and a visitor can't ask for them" with test_tab
     tab = open_tab("/")
     join_by_form(tab, "ann")
     expect tab.is_visible("No tray is open just now.")
-    expect anonymous().send(Server.trays.open()) fails e and e.kind is :signed_out
+    expect anonymous().send(Server.lobby.open()) fails e and e.kind is :signed_out
   })
 }
 
@@ -67,8 +68,8 @@ test "open trays are listed by how soon they close, until they do" {
   play(() => {
     ann = joined("ann")
     _ = (post_tray("Slow", term: :week), post_tray("Quick", term: :hour))
-    expect ann.send(Server.trays.open()).map(it => "{it.wording.title}") == ["Quick", "Slow"]
+    expect ann.send(Server.lobby.open()).map(it => "{it.tray.wording.title}") == ["Quick", "Slow"]
     wait(1h)
-    expect ann.send(Server.trays.open()).map(it => "{it.wording.title}") == ["Slow"]
+    expect ann.send(Server.lobby.open()).map(it => "{it.tray.wording.title}") == ["Slow"]
   })
 }

@@ -13,3 +13,7 @@
 
 /* The title's link covers its whole card. */
 .tray-cards h2 a::after { content: ""; position: absolute; inset: 0 }
+
+.closed a { font-weight: 600 }
+.winners { display: flex; align-items: center; gap: 0.4rem }
+.winners :global(svg) { flex: none; color: var(--primary-text) }

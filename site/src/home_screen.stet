@@ -1,14 +1,16 @@
 // The first screen, which lists the trays.
 import icons { Icon }
+import locale
 import ../../src/account
+import ../../src/lobby { ClosedTray, OpenTray, Progress }
 import ../../src/teams
-import ../../src/trays { ShownTray }
 import ./layout { Shell }
 import ./tray_screen { TrayFacts }
 import ./weights { TrayPicture }
 
-view HomeScreen() at "/" in Shell {
-  live open = await Server.trays.open()
+view HomeScreen(before: Text? = none) at "/" in Shell {
+  live open = await Server.lobby.open()
+  live closed = await Server.lobby.closed(before)
   live team = await Server.teams.mine()
   live is_editor = await Server.account.is_editor()
 
@@ -28,16 +30,64 @@ view HomeScreen() at "/" in Shell {
   }
   if @open.is_empty() { <p class="empty">"No tray is open just now."</p> }
   <ul class="tray-cards">
-    for tray in @open { <TrayCard tray={tray}/> }
+    for listed in @open key listed.tray.id { <TrayCard listed={listed}/> }
   </ul>
+  if not @closed.trays.is_empty() {
+    <section>
+      <h2>"Closed trays"</h2>
+      <ul class="list closed">
+        for listed in @closed.trays key listed.tray.id { <ClosedRow listed={listed}/> }
+      </ul>
+      <nav class="row">
+        if before is not none { <a href="/">"Newest trays"</a> }
+        if @closed.next is some(next) { <a href="/?before={next}" class="end">"Older trays"</a> }
+      </nav>
+    </section>
+  }
 }
 
-view TrayCard(tray: ShownTray) {
+view TrayCard(listed: OpenTray) {
+  live tray = listed.tray
+
   <li class="card stack">
-    <TrayPicture size={tray.puzzle.size}/>
+    <TrayPicture size={@tray.puzzle.size}/>
     <div>
-      <h2><a href="/trays/{tray.id}">{tray.wording.title}</a></h2>
-      <TrayFacts tray={tray}/>
+      <h2><a href="/trays/{@tray.id}">{@tray.wording.title}</a></h2>
+      <TrayFacts tray={@tray}/>
     </div>
+    <div class="row">
+      <ProgressBadge progress={listed.progress}/>
+      <small class="muted end team-count">
+        if listed.team_count == 0 {
+          "No teams yet"
+        } else {
+          {listed.team_count.with_noun("team", "teams")}
+        }
+      </small>
+    </div>
+  </li>
+}
+
+view ProgressBadge(progress: Progress) {
+  match progress {
+    :no_seat => <span class="badge">"Not begun"</span>
+    :my_turn => <span class="badge warning">"Your turn"</span>
+    :waiting_for(name) => <span class="badge">"Waiting for {name}"</span>
+    :solved(weighings) => <span class="badge success">"Solved in {weighings}"</span>
+  }
+}
+
+view ClosedRow(listed: ClosedTray) {
+  <li>
+    <div>
+      <a href="/trays/{listed.tray.id}">{listed.tray.wording.title}</a>
+      <TrayFacts tray={listed.tray}/>
+    </div>
+    if listed.my_place is some(place) { <span class="badge">"Your place: {place}"</span> }
+    if listed.winners.is_empty() {
+      <span class="winners muted">"Nobody solved it"</span>
+    } else {
+      <span class="winners"><Icon name={icons.trophy}/>{locale.list(listed.winners)}</span>
+    }
   </li>
 }

@@ -1,0 +1,52 @@
+// The lists of trays on the first screen.
+import server/backend { Now, User }
+import ./access
+import ./account
+import ./standings
+import ./state { State }
+import ./trays { ShownTray }
+
+// How far the user's own game has got.
+pub type Progress = no_seat | my_turn | waiting_for(name: Text) | solved(weighings: Int)
+
+// `team_count` is how many teams have begun it, which says nothing of how they're doing.
+pub data OpenTray { tray: ShownTray, team_count: Int, progress: Progress }
+pub data ClosedTray { tray: ShownTray, winners: List<Text>, my_place: Int? }
+
+// `next` is what to pass as `before` for the following page, if there is one.
+pub data ClosedPage { trays: List<ClosedTray>, next: Text? }
+
+const page_size = 10
+
+// The one that closes soonest is first.
+export query open(user: User, db: State, now: Now) -> List<OpenTray> {
+  db.trays.all_by(it => it.closing).after(now).map(row => OpenTray {
+    tray: trays.shown(row.key(), row.value(), now),
+    team_count: db.games.count_under(row.key()),
+    progress: progress_of(db, user, row.key()),
+  })
+}
+
+fn progress_of(db: State, user: User, tray_id: Str) -> Progress {
+  (_, game) = access.own_game(db, user, tray_id) else return :no_seat
+  if game.inquiry.is_solved() { return :solved(game.inquiry.steps.size) }
+  if game.is_turn_of(user.id) {
+    :my_turn
+  } else {
+    :waiting_for(account.name_of(db, game.players[0]))
+  }
+}
+
+// The one that closed last is first.
+export query closed(user: User, db: State, now: Now, before: Text?) -> ClosedPage {
+  page = db.closed_trays(now).page(before else "", page_size, (id, tray) => {
+    results = standings.ranked(db, user, now, id) else panic("anyone may see a closed tray's")
+    ClosedTray {
+      tray: trays.shown(id, tray, now),
+      winners: results.filter(it => it.place == 1).map(it => it.team_name),
+      my_place: results.first_where(it => it.is_mine)?.place,
+    }
+  })
+
+  ClosedPage { trays: page.items, next: page.next }
+}

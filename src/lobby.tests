@@ -1,0 +1,57 @@
+import test_tabs { css }
+import server/scenarios { wait }
+import ./account { joined }
+import ./games { dozen_in_three, play_alone, take_turn }
+import ./main { play }
+import ./standings { dozen_in_four }
+import ./teams { founder, recruit }
+import ./trays { post_tray }
+
+with scenarios, test_tabs
+
+test "each open tray says how the player's own game stands, and the soonest to close is first" {
+  play(() => {
+    ann = founder("ann", "Owls")
+    play_alone(ann, post_tray("Done", term: :month), dozen_in_four)
+    bo = recruit("bo", ann)
+    (mine, his) = (post_tray("Mine", term: :day), post_tray("His", term: :week))
+    _ = post_tray("Fresh", term: :hour)
+    for tray in [copy mine, his] { bo.send(Server.games.sit_down(tray)) }
+    take_turn(bo, mine, "LR..........")
+    play_alone(founder("cy", "Foxes"), mine, [])
+
+    tab = ann.open_tab("/")
+    expect tab.texts(css(".tray-cards h2")) == ["Fresh", "Mine", "His", "Done"]
+    expect tab.texts(css(".tray-cards .badge"))
+      == ["Not begun", "Your turn", "Waiting for bo", "Solved in 4"]
+    expect tab.texts(css(".team-count")) == ["No teams yet", "2 teams", "1 team", "1 team"]
+  })
+}
+
+test "a closed tray names its winners, and the player's place" {
+  play(() => {
+    (mole, tray) = (founder("mo", "Moles"), post_tray("A dozen"))
+    _ = post_tray("Unplayed", term: :hour)
+    play_alone(mole, tray, dozen_in_four)
+    play_alone(founder("ann", "Owls"), tray, dozen_in_three)
+    play_alone(founder("cy", "Foxes"), tray, dozen_in_three)
+    wait(24h)
+
+    tab = mole.open_tab("/")
+    expect tab.is_visible("No tray is open just now.")
+    expect tab.texts(css(".closed a")) == ["A dozen", "Unplayed"]
+    expect tab.texts(css(".winners")) == ["Foxes and Owls", "Nobody solved it"]
+    expect tab.texts(css(".closed .badge")) == ["Your place: 3"]
+  })
+}
+
+test "older trays are on further pages" {
+  play(() => {
+    for number in 1..=12 { _ = post_tray("Tray {number}", term: :hour) }
+    wait(1h)
+    tab = joined("ann").open_tab("/")
+    expect tab.count(css(".closed a")) == 10
+    tab.click("Older trays")
+    expect tab.texts(css(".closed a")) == ["Tray 2", "Tray 1"]
+  })
+}
