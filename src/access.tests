@@ -20,6 +20,7 @@ test "each route keeps users apart" with scenarios {
     :shared_input("/_calls/standings/of_tray", "tray_id"),
     :shared("/_calls/teams/others"),
     :shared("/_calls/teams/ask_to_join"),
+    :shared("/_calls/league/*"),
     :shared("/_calls/lobby/*"),
     :shared("/_calls/trays/one"),
   ])

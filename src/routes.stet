@@ -4,6 +4,7 @@ import server/http
 import ./account
 import ./account_mail
 import ./games
+import ./league
 import ./lobby
 import ./people
 import ./reset
@@ -24,6 +25,7 @@ pub fn config() -> http.Config {
 pub fn add(edit router: backend.Router) {
   account.add_routes(edit router)
   games.add_routes(edit router)
+  league.add_routes(edit router)
   lobby.add_routes(edit router)
   people.add_routes(edit router)
   reset.add_routes(edit router)

@@ -5,6 +5,7 @@ import site
 import ./layout { Layout }
 import ./account_screen
 import ./home_screen
+import ./league_screen
 import ./people_screen
 import ./post_screen
 import ./reset_screens

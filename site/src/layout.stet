@@ -47,6 +47,10 @@ pub view Shell(children: view()) in Layout {
             <span class="badge warning" title="Asking to join">"{@applicant_count}"</span>
           }
         </a>
+        <a href="/league" aria-current={if @section == "league" { "page" }}>
+          <Icon name={icons.trophy}/>
+          "League"
+        </a>
         if @is_editor {
           <a href="/people" aria-current={if @section == "people" { "page" }}>
             <Icon name={icons.contact}/>

@@ -1,0 +1,44 @@
+// The teams' results over the latest closed trays.
+import extra/data_table
+import ../../src/league { LeagueRow }
+import ./layout { Shell }
+import ./standings_table { Place }
+
+view LeagueScreen() at "/league" in Shell {
+  live latest = await Server.league.latest()
+
+  <title>"League"</title>
+  <hgroup>
+    <h1>"League"</h1>
+    <p>
+      "Over the last ten trays to close: the most solved, and then the fewest weighings over par."
+    </p>
+  </hgroup>
+  if @latest.is_empty() {
+    <p class="empty">"The league begins when a tray that someone has played closes."</p>
+  } else {
+    <LeagueTable rows={@latest}/>
+  }
+}
+
+view LeagueTable(rows: List<LeagueRow>) {
+  live columns = [
+    data_table.column("place", "Place", width: 90, cell_class: "card-top"),
+    data_table.column("team_name", "Team", cell_class: "card-top wrap"),
+    data_table.column("record.solved", "Solved"),
+    data_table.column("record.over_par", "Over par"),
+    data_table.column("record.played", "Played"),
+  ]
+  live table = data_table.table(rows, it => it.team_id, @columns)
+
+  <data_table.Table table={@table} label="League">
+    view cell(row, field) {
+      match field {
+        "place" => <Place place={row.place}/>
+        "team_name" => <strong class.mine={row.is_mine}>{row.team_name}</strong>
+        else => "{@table.cell_text(row, field)}"
+      }
+    }
+  </data_table.Table>
+  if @table.page_count > 1 { <data_table.Footer table={@table}/> }
+}

@@ -1,0 +1,56 @@
+import test_tabs { css }
+import server/scenarios { wait }
+import ../share/puzzle { Puzzle }
+import ./account { joined }
+import ./games { dozen_in_three, play_alone }
+import ./main { play }
+import ./standings { dozen_in_four }
+import ./teams { founder }
+import ./trays { post_tray }
+
+with scenarios
+
+test "the league goes by trays solved, and then by weighings over par" with test_tabs {
+  play(() => {
+    (dozen, four) = (post_tray("A dozen"), post_tray("Four", Puzzle { size: 4 }))
+    (owl, fox, mole) = (founder("ann", "Owls"), founder("cy", "Foxes"), founder("mo", "Moles"))
+    play_alone(mole, dozen, dozen_in_four)
+    play_alone(mole, four, ["LLRR", "LR..", "..LR"])
+    play_alone(owl, dozen, dozen_in_three)
+    play_alone(fox, dozen, ["LR.........."])
+    play_alone(fox, four, ["LR..", "L.R."])
+    play_alone(founder("bea", "Bats"), dozen, dozen_in_four)
+    play_alone(owl, post_tray("Still open", term: :week), dozen_in_three)
+    wait(24h)
+
+    tab = owl.open_tab("/")
+    tab.click("League")
+    expect tab.texts(css("tbody td")).chunks(5).map(row => row.join(" ")) == [
+      "1 Moles 2 2 2",
+      "2 Foxes 1 0 2",
+      "2 Owls 1 0 1",
+      "4 Bats 1 1 1",
+    ]
+    expect tab.texts(css(".mine")) == ["Owls"]
+  })
+}
+
+test "a tray drops out of the league once ten more have closed" {
+  play(() => {
+    ann = founder("ann", "Owls")
+    play_alone(ann, post_tray("Oldest", term: :hour), dozen_in_three)
+    for number in 1..=9 { _ = post_tray("Tray {number}", term: :hour) }
+    _ = post_tray("Newest", term: :day)
+    wait(1h)
+    expect ann.send(Server.league.latest()).size == 1
+    wait(23h)
+    expect ann.send(Server.league.latest()).is_empty()
+  })
+}
+
+test "an empty league says when it will fill" with test_tabs {
+  play(() => {
+    tab = joined("ann").open_tab("/league")
+    expect tab.is_visible("The league begins when a tray that someone has played closes.")
+  })
+}
