@@ -57,7 +57,7 @@
   back, or just look on if the tray is already solved.
 - A player can pass their turn. Once a turn has waited ten minutes, any teammate can skip it.
   Neither counts as a weighing.
-- Any player in a game can write to the others or suggest a weighing, while the tray is open. The
-  latest 50 messages are shown.
+- Any player in a game can write to the others or suggest a weighing, until the game ends. The
+  latest 50 messages are shown beside the balance.
 - The league covers the last ten trays to close. It ranks teams by how many of those they solved,
   and then by how few weighings over par they needed.

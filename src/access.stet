@@ -4,7 +4,7 @@ import calls
 import server/backend { Now, Tx, User }
 import server/private_rows
 import ./game { Game }
-import ./state { State, Tray }
+import ./state { Message, State, Tray }
 
 // ## Trays
 
@@ -58,6 +58,15 @@ pub fn game_to_change(db: State, tx: Tx, tray_id: Str) -> (Text, Game) {
   seated_game(db, tx.user_id, tray_id) else fail calls.forbidden("You aren't playing this tray.")
 }
 
+pub fn game_under_way(db: State, tx: Tx, tray_id: Str) -> (Text, Game) {
+  (team_id, game) = game_to_change(db, tx, tray_id)
+  if game.inquiry.is_solved() {
+    fail calls.invalid("Your team has already found the odd weight.")
+  }
+
+  (team_id, game)
+}
+
 fn seated_game(db: State, person_id: Str, tray_id: Str) -> (Text, Game)? {
   claim if result is some((team_id, game)) {
     db.seats.row((tray_id, person_id)) == team_id
@@ -79,6 +88,21 @@ pub fn game_to_review(db: State, user: User, now: Now, tray_id: Str, team_id: St
   if db.seats.get((tray_id, user.id)) != team_id { _ = closed_tray(db, now, tray_id) }
   stored = db.games.get((tray_id, team_id))
   stored?.read(private_rows.read_as(team_id)) else fail calls.not_found("That team didn't play.")
+}
+
+// The newest messages in the user's own game, with their ids.
+pub fn messages(db: State, user: User, tray_id: Str, limit: Int) -> List<(Text, Message)> {
+  spec seat = db.seats.row((tray_id, user.id))
+  claim every shown in result {
+    seat is some(team_id) and any key: (Text, Text, Text) {
+      db.messages.row(key) is some(stored) and stored.read(private_rows.read_as(team_id)) == shown.1
+    }
+  }
+
+  team_id = db.seats.get((tray_id, user.id)) else return []
+  reader = private_rows.read_as(team_id)
+  rows = db.messages.all().under((tray_id, team_id)).reversed().limit(limit).to_list()
+  rows.filter_map(((key, stored)) => (key.2, try stored.read(reader)))
 }
 
 // ## Scores

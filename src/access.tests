@@ -1,10 +1,12 @@
 import server/access_test { Customer }
 import server/scenarios { anonymous }
 import server/two_worlds
+import ../share/puzzle { pans }
 import ./account { joined, signed_in }
 import ./games { play_alone, this_turn }
 import ./main { play }
 import ./people { invited }
+import ./talk { MessageText }
 import ./teams { TeamName, ask, recruit }
 import ./trays { post_tray }
 
@@ -18,6 +20,7 @@ test "each route keeps users apart" with scenarios {
     :shared_input("/_calls/games/*", "tray_id"),
     :shared_input("/_calls/review/*", "tray_id"),
     :shared_input("/_calls/standings/of_tray", "tray_id"),
+    :shared_input("/_calls/talk/*", "tray_id"),
     :shared("/_calls/teams/others"),
     :shared("/_calls/teams/ask_to_join"),
     :shared("/_calls/league/*"),
@@ -62,6 +65,8 @@ fn set_up_users(name: Str) -> Customer {
   ask(applicant, "Team {name}")
   play_alone(user, tray, ["LR.........."])
   mate.send(Server.games.end_turn(this_turn(mate, tray)))
+  user.send(Server.talk.say(tray, MessageText.of("Plan of {name}") else panic("it's short")))
+  user.send(Server.talk.suggest(tray, pans("..LR........")))
   Customer {
     people: [user, mate, applicant],
     staff: [copy admin, copy clerk],  // They may see every user's data.

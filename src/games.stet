@@ -111,11 +111,7 @@ export mutation end_turn(edit db: State, edit tx: Tx, seen: Seen<Turn>) {
 
 fn game_at_turn(db: State, tx: Tx, seen: Seen<Turn>) -> (Text, Game) {
   tray_id = seen.value.tray_id
-  (team_id, game) = access.game_to_change(db, tx, tray_id)
-  if game.inquiry.is_solved() {
-    fail calls.invalid("Your team has already found the odd weight.")
-  }
-
+  (team_id, game) = access.game_under_way(db, tx, tray_id)
   seen.check_unchanged(
     Turn { tray_id, number: game.turn },
     message: "That turn is over. Have another look at the balance.",

@@ -11,6 +11,7 @@ import ./reset
 import ./review
 import ./standings
 import ./state { database }
+import ./talk
 import ./teams
 import ./trays
 
@@ -31,6 +32,7 @@ pub fn add(edit router: backend.Router) {
   reset.add_routes(edit router)
   review.add_routes(edit router)
   standings.add_routes(edit router)
+  talk.add_routes(edit router)
   teams.add_routes(edit router)
   trays.add_routes(edit router)
   backend.add_sign_out(edit router, database)

@@ -5,7 +5,7 @@ import server/members
 import server/private_rows { Private }
 import server/saved_state
 import server/store
-import ../share/puzzle { Puzzle }
+import ../share/puzzle { Puzzle, Weighing }
 import ./game { Game }
 import ./roles { Role }
 import ./rules
@@ -64,6 +64,12 @@ pub GameIndexes is store.Indexes<GameKey, Private<Game>> {
   fn add_keys(edit self, _key: GameKey, stored: Private<Game>) { @team.add(stored.owner) }
 }
 
+pub type MessageText = Text
+  where not it.is_blank() and it.char_count() <= 500, "Write a message of up to 500 characters."
+
+pub type Content = says(MessageText) | suggests(Weighing)
+pub data Message { author_id: Text, sent_at: Moment, content: Content }
+
 pub type State {
   // By user id. Show these to others, and not email addresses.
   pub names: store.Table<Text, UserName> = store.Table(),
@@ -77,8 +83,10 @@ pub type State {
   // The team that a person plays a tray for, by the tray's id and then theirs.
   pub seats: store.Table<(Text, Text), Text> = store.Table(),
 
-  // Each is owned by its team, and only access.stet can look inside it.
+  // These rows are owned by their team, and only access.stet can look inside them. A message's key
+  // is its game's, and then its own id.
   pub games: store.Table<GameKey, Private<Game>, store.InMemory, GameIndexes> = store.Table(),
+  pub messages: store.Table<(Text, Text, Text), Private<Message>> = store.Table(),
 }
 
 pub State is store.Tables
@@ -131,7 +139,7 @@ pub State is saved_state.Stored {
   // This runs after every change, whichever mutation, job or sign-up made it. If a rule is broken,
   // nothing is saved. `stet prove` shows that no mutation breaks one that has a `proved require`.
   fn rules(before: State, after: State, edit tx: saved_state.Tx) {
-    State { names, trays, teams: _, memberships, requests, seats, games } = after
+    State { names, trays, teams: _, memberships, requests, seats, games, messages } = after
     is_editor = tx.role >= Role.editor.rank()
 
     only_own_name = names.all_changes(before.names, (member_id, _, _) => member_id == tx.user_id)
@@ -185,5 +193,15 @@ pub State is saved_state.Stored {
 
     kept_fair_play = tx.keeps_rule("a game goes forward, turn by turn, while it's open", fair_play)
     proved require kept_fair_play
+
+    own_words = messages.all_changes(before.messages, (key, old_message, new_message) => {
+      (tray_id, team_id, _) = key
+      old_message is none
+        and seats.get((tray_id, tx.user_id)) == team_id
+        and new_message?.read(private_rows.read_as(team_id))?.author_id == tx.user_id
+    })
+
+    kept_own_words = tx.keeps_rule("a player writes only as themselves, in their game", own_words)
+    proved require kept_own_words
   }
 }

@@ -128,3 +128,12 @@ test "a game begins with the tray's own puzzle, and no weighings" {
 
   expect (broken == "") == is_allowed
 }
+
+fn may_write(user_id: Str, author_id: Str) -> Bool {
+  message = Private("owls", Message { author_id, sent_at: start, content: :says("Hello") })
+  broken_rule(user_id, db => db.messages.put(("open", "owls", "1"), message)) == ""
+}
+
+test "a player writes only as themselves, in their game" {
+  expect may_write("ann", "ann") and not may_write("ann", "bo") and not may_write("cy", "cy")
+}

@@ -40,5 +40,5 @@
 .sides button:disabled { opacity: 0.35 }
 .sides button:focus-visible { outline: 2px solid #fff; outline-offset: 1px }
 
-.controls { display: grid; grid-template-columns: auto 1fr auto; align-items: center; gap: 0.75rem }
-.controls > p { max-width: none; text-align: end }
+.controls { display: flex; flex-wrap: wrap; align-items: center; justify-content: end; gap: 0.5rem }
+.controls > p { flex: 1 1 16rem; max-width: none; min-height: 1lh }

@@ -1,8 +1,10 @@
 // The balance and the tray, where a player loads the pans and weighs.
 import calls
 import icons { Icon }
+import widgets/toasts
 import ../../share/puzzle { Place, Puzzle, Suspicion, Weighing, Weight, suspicion_of }
 import ../../src/games { MyGame, Turn }
+import ../../src/talk
 import ./scale { Scale }
 import ./weights { WeightPicture }
 import ./words
@@ -33,23 +35,41 @@ pub view Bench(puzzle: Puzzle, game: MyGame, edit draft: Weighing) {
       }
     </ul>
   </div>
+  <Controls puzzle={puzzle} game={game} draft={edit @draft}/>
+}
+
+view Controls(puzzle: Puzzle, game: MyGame, edit draft: Weighing) {
+  live objection = puzzle.objection_to(@draft)
+  live is_my_turn = game.players[0].is_me
+
   <div class="controls">
+    <p class="muted">
+      if not @is_my_turn and @draft.is_empty() {
+        "It's {game.players[0].name}'s turn, but you can load the pans and suggest a weighing."
+      } else {
+        {@objection else ""}
+      }
+    </p>
     <button class="ghost" disabled={@draft.is_empty()} on.click={@draft = puzzle.empty_pans()}>
       "Clear"
     </button>
-    <p class="muted">
-      if game.players[0].is_me {
-        {puzzle.objection_to(@draft) else ""}
-      } else {
-        "You can try things out while it's {game.players[0].name}'s turn."
-      }
-    </p>
-    if game.players[0].is_me {
+    if game.players.size > 1 {
+      <button
+        disabled={@objection is not none}
+        on.click={
+          await Server.talk.suggest(game.turn.tray_id, @draft)
+          toasts.show("Your suggestion is in the team talk.", kind: :success)
+        }
+      >
+        "Suggest"
+      </button>
+    }
+    if @is_my_turn {
       <WeighButton
         key={game.turn.number}
         turn={game.turn}
         weighing={@draft}
-        disabled={puzzle.objection_to(@draft) is not none}
+        disabled={@objection is not none}
       />
     }
   </div>

@@ -3,6 +3,7 @@ import avatar { Avatar }
 import icons { Icon }
 import router
 import widgets/dialog
+import widgets/toasts
 import ../../src/account
 import ../../src/teams
 import ./sign_in { SignInAgain }
@@ -65,6 +66,7 @@ pub view Shell(children: view()) in Layout {
     </header>
     <main class="flow">children()</main>
     <dialog.ConfirmDialog/>
+    <toasts.ToastList/>
   </div>
 }
 

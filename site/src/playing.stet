@@ -4,6 +4,7 @@ import calls
 import ../../share/puzzle { Puzzle }
 import ../../src/games { MyGame, Turn }
 import ./bench { Bench }
+import ./team_talk { TeamTalk }
 
 pub view Playing(puzzle: Puzzle, game: MyGame) {
   var draft = puzzle.empty_pans()
@@ -18,7 +19,12 @@ pub view Playing(puzzle: Puzzle, game: MyGame) {
 
   <div class="playing">
     <div class="stack"><Bench puzzle={puzzle} game={game} draft={edit @draft}/></div>
-    <aside class="stack"><Turns game={game}/></aside>
+    <aside class="stack">
+      <Turns game={game}/>
+      if game.players.size > 1 {
+        <TeamTalk tray_id={game.turn.tray_id} on.choose={@draft = value}/>
+      }
+    </aside>
   </div>
 }
 

@@ -1,0 +1,42 @@
+// What the players in a game say to each other, and the weighings that they suggest.
+import calls
+import server/backend { Tx, User }
+import server/private_rows { Private }
+import ../share/puzzle { Weighing }
+import ./access
+import ./account
+import ./state { Message, State }
+
+pub type MessageText = state.MessageText
+pub type Content = state.Content
+
+pub data ShownMessage { key id: Text, author: Text, sent_at: Moment, content: Content }
+
+const messages_shown = 50
+
+// The oldest is first.
+export query latest(user: User, db: State, tray_id: Text) -> List<ShownMessage> {
+  newest_first = access.messages(db, user, tray_id, messages_shown)
+  newest_first.reversed().map(((id, message)) => ShownMessage {
+    id,
+    author: account.name_of(db, message.author_id),
+    sent_at: message.sent_at,
+    content: message.content,
+  })
+}
+
+export mutation say(edit db: State, edit tx: Tx, tray_id: Text, text: MessageText) {
+  (team_id, _) = access.game_under_way(db, tx, tray_id)
+  add(edit db, edit tx, tray_id, team_id, :says(text))
+}
+
+export mutation suggest(edit db: State, edit tx: Tx, tray_id: Text, weighing: Weighing) {
+  (team_id, game) = access.game_under_way(db, tx, tray_id)
+  if game.inquiry.objection_to(weighing) is some(objection) { fail calls.invalid(objection) }
+  add(edit db, edit tx, tray_id, team_id, :suggests(weighing))
+}
+
+fn add(edit db: State, edit tx: Tx, tray_id: Str, team_id: Str, take content: Content) {
+  message = Message { author_id: tx.user_id, sent_at: tx.now, content }
+  db.messages.insert((tray_id, team_id, tx.new_id()), Private(team_id, message))
+}

@@ -1,0 +1,60 @@
+import test_tabs { css }
+import server/scenarios { wait }
+import ../share/puzzle { pans }
+import ./account { signed_in }
+import ./games { load_pans, owls_at_play, play_alone }
+import ./main { play }
+import ./teams { founder }
+
+with scenarios
+
+test "a teammate suggests a weighing, and the player whose turn it is makes it" with test_tabs {
+  play(() => {
+    (first, second, tray) = owls_at_play()
+    (ann, bo) = (first.open_tab("/trays/{tray}"), second.open_tab("/trays/{tray}"))
+    bo.type("Message", "Thirds, surely")
+    bo.click("Send")
+    load_pans(bo, "ABCD", "IJKL")
+    bo.click("Suggest")
+    wait(3s)
+    expect bo.value("Message") == ""
+    expect ann.texts(css(".messages p")) == ["Thirds, surely", "How about A B C D against I J K L?"]
+    expect ann.texts(css(".messages strong")) == ["bo", "bo"]
+
+    ann.click("Load A B C D against I J K L")
+    ann.click("Weigh")
+    expect ann.texts(css(".round h3")) == ["A B C D against I J K L, and the left pan sank"]
+  })
+}
+
+test "nobody else reads a team's talk, even after the tray has closed" {
+  play(() => {
+    (ann, bo, tray) = owls_at_play()
+    rival = founder("cy", "Foxes")
+    play_alone(rival, tray, [])
+    ann.send(Server.talk.say(tray, "Start with thirds"))
+    expect signed_in("admin").send(Server.talk.say(tray, "Hello")) fails e and e.kind is :forbidden
+
+    wait(each(0s, 24h))
+    expect bo.send(Server.talk.latest(tray)).size == 1
+    for outsider in [rival, signed_in("admin")] {
+      expect outsider.send(Server.talk.latest(tray)).is_empty()
+    }
+  })
+}
+
+test "a suggestion has to be a weighing that could be made" {
+  play(() => {
+    (_, bo, tray) = owls_at_play()
+    expect bo.send(Server.talk.suggest(tray, pans("LLR........."))) fails e and e.kind is :invalid
+  })
+}
+
+test "the latest fifty messages are shown, in order" {
+  play(() => {
+    (ann, _, tray) = owls_at_play()
+    for number in 1..=52 { ann.send(Server.talk.say(tray, "{number}")) }
+    shown = ann.send(Server.talk.latest(tray)).map(it => it.content)
+    expect shown.size == 50 and shown[0] == :says("3") and shown[49] == :says("52")
+  })
+}
