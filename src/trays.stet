@@ -1,4 +1,5 @@
 // The trays that editors have posted.
+import calls { Edit, Seen }
 import server/backend { Now, Staff, Tx, User }
 import ../share/puzzle { Puzzle }
 import ../share/terms { Term }
@@ -42,4 +43,28 @@ export mutation post(
   tray = Tray { wording, puzzle, par: solver.par(puzzle), closes_at: tx.now + term.length }
   db.trays.insert(id, tray)
   id
+}
+
+export mutation reword(_editor: Staff, edit db: State, id: Text, change: Edit<Wording>) -> Wording {
+  var tray = access.tray(db, id)
+  tray.wording = change.over(tray.wording)
+  db.trays.put(id, tray)
+  tray.wording
+}
+
+export mutation close(_editor: Staff, edit db: State, edit tx: Tx, seen: Seen<ShownTray>) {
+  id = seen.value.id
+  tray = access.open_tray(db, tx, id)
+  seen.check_unchanged(shown(id, tray, tx.now))
+  db.trays.put(id, Tray { ..tray, closes_at: tx.now })
+}
+
+export mutation remove(_editor: Staff, edit db: State, edit tx: Tx, seen: Seen<ShownTray>) {
+  id = seen.value.id
+  seen.check_unchanged(shown(id, access.tray(db, id), tx.now))
+  if db.games.count_under(id) > 0 {
+    fail calls.invalid("A team has begun this tray, so it can't be removed.")
+  }
+
+  db.trays.remove(id)
 }

@@ -3,6 +3,8 @@ import server/scenarios { anonymous, wait }
 import ./account { join_by_form, joined, signed_in }
 import ./main { play }
 import ./people { invited }
+import ./teams { founder }
+import ./games { play_alone, take_turn }
 import ./lobby
 
 with scenarios
@@ -71,5 +73,60 @@ test "open trays are listed by how soon they close, until they do" {
     expect ann.send(Server.lobby.open()).map(it => "{it.tray.wording.title}") == ["Quick", "Slow"]
     wait(1h)
     expect ann.send(Server.lobby.open()).map(it => "{it.tray.wording.title}") == ["Slow"]
+  })
+}
+
+test "an editor rewords a tray, and closes it early" with test_tabs {
+  play(() => {
+    (ann, tray) = (founder("ann", "Owls"), post_tray("A dozn"))
+    play_alone(ann, tray, [])
+    tab = signed_in("admin").open_tab("/trays/{tray}")
+    tab.click("Edit")
+    tab.click("Change the wording")
+    tab.type("Title", "A dozen")
+    tab.click("Save")
+    expect tab.texts(css("h1")) == ["A dozen"]
+
+    tab.click("Edit")
+    tab.click("Close the tray now")
+    tab.click("Close it")
+    expect tab.is_visible("Final standings")
+    expect take_turn(ann, tray, "LR..........") fails e and e.message == "This tray has closed."
+  })
+}
+
+test "an editor removes a tray, but not once a team has begun it" with test_tabs {
+  play(() => {
+    (tray, is_begun) = (post_tray("A dozen"), each(false, true))
+    tab = signed_in("admin").open_tab("/trays/{tray}")
+    tab.click("Edit")
+    tab.click("Remove the tray")
+    if is_begun { play_alone(founder("ann", "Owls"), tray, []) }
+    tab.click("Remove it")
+    expect tab.has_text(css("body"), "so it can't be removed") == is_begun
+    expect tab.is_visible("No tray is open just now.") == not is_begun
+  })
+}
+
+test "one editor's rewording doesn't overwrite another's" {
+  play(() => {
+    (admin, id) = (signed_in("admin"), post_tray("First"))
+    seen = admin.send(Server.trays.one(id)).wording
+    _ = admin.send(Server.trays.reword(id, Edit.of(seen, Wording { title: "Second", note: "" })))
+    late = Server.trays.reword(id, Edit.of(seen, Wording { title: "Third", note: "" }))
+    expect invited("ed", :editor).0.send(late) fails e and e.code == "changed_elsewhere"
+  })
+}
+
+test "a player can't reword, close or remove a tray" with test_tabs {
+  play(() => {
+    (ann, id) = (joined("ann"), post_tray("A dozen"))
+    tray = ann.send(Server.trays.one(id))
+    expect not ann.open_tab("/trays/{id}").is_visible("Edit")
+    rewording = Server.trays.reword(id, Edit.of(tray.wording, tray.wording))
+    expect ann.send(rewording) fails e and e.kind is :forbidden
+    for call in [Server.trays.close(Seen.of(tray)), Server.trays.remove(Seen.of(tray))] {
+      expect ann.send(call) fails e and e.kind is :forbidden
+    }
   })
 }

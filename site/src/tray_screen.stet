@@ -1,4 +1,5 @@
 // One tray, as it stands for this player.
+import ../../src/account
 import ../../src/games { Seating }
 import ../../src/trays { ShownTray }
 import ./layout { Shell }
@@ -6,6 +7,7 @@ import ./outcome { Outcome }
 import ./playing { Playing }
 import ./rounds { Rounds }
 import ./standings_table { StandingsTable }
+import ./tray_tools { TrayTools }
 import ./weights { TrayPicture }
 import ./words
 import ../../src/standings
@@ -14,6 +16,7 @@ view TrayScreen(id: Text) at "/trays/{id}" in Shell {
   live tray = await Server.trays.one(id)
   live seating = await Server.games.mine(id)
   live standings = await Server.standings.of_tray(id)
+  live is_editor = await Server.account.is_editor()
 
   <title>{@tray.wording.title}</title>
   <header>
@@ -21,6 +24,7 @@ view TrayScreen(id: Text) at "/trays/{id}" in Shell {
       <h1>{@tray.wording.title}</h1>
       <TrayFacts tray={@tray}/>
     </hgroup>
+    if @is_editor { <TrayTools tray={@tray}/> }
   </header>
   if not @tray.wording.note.is_blank() { <p class="note">{@tray.wording.note}</p> }
   if @seating is :seated(game) {
