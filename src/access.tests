@@ -1,14 +1,15 @@
 import server/access_test { Customer }
-import server/scenarios { anonymous }
+import server/scenarios { Reply, TestClient, anonymous }
 import server/two_worlds
-import ../share/puzzle { pans }
+import ../share/puzzle { Puzzle, pans }
 import ./account { joined, signed_in }
-import ./games { play_alone, this_turn }
+import ./games { play_alone, take_turn, this_turn }
 import ./main { play }
 import ./people { invited }
 import ./talk { MessageText }
-import ./teams { TeamName, ask, recruit }
-import ./trays { post_tray }
+import ./teams { TeamName, ask, founder, recruit }
+import ./trays { close_tray, post_tray }
+import ./review
 
 // This fails if a user can see or change what's another's, or use what's only for staff. It finds
 // each export by itself. What's meant for everyone is listed here.
@@ -18,7 +19,8 @@ test "each route keeps users apart" with scenarios {
     :shared("/_calls/account/join"),
     :shared("/_calls/reset/*"),
     :shared_input("/_calls/games/*", "tray_id"),
-    :shared_input("/_calls/review/*", "tray_id"),
+    :shared_input("/_calls/review/of_team", "tray_id"),
+    :shared("/_calls/review/of_par"),
     :shared_input("/_calls/standings/of_tray", "tray_id"),
     :shared_input("/_calls/talk/*", "tray_id"),
     :shared("/_calls/teams/others"),
@@ -29,10 +31,9 @@ test "each route keeps users apart" with scenarios {
   ])
 }
 
-// The test above lets a `:shared` route send anything. This one plays a scene twice, changing only
-// a secret, and fails if any route then sends an outsider something different. Copy it for each
-// thing that your app hides, such as a private title or a bid.
-test "only staff can tell what a member's email address is" with scenarios {
+// The test above lets a `:shared` route send anything. Each of these plays a scene twice, changing
+// only a secret, and fails if any route then sends an outsider something different.
+test "only an editor can tell what a member's email address is" with scenarios {
   set_time_limit(5m)
   two_worlds.run(play, worlds => {
     (admin, (bo, _)) = (signed_in("admin"), invited("bo"))
@@ -43,6 +44,64 @@ test "only staff can tell what a member's email address is" with scenarios {
       () => admin.post_call(Server.people.invite("Ann", "amy@example.com", :player)),
     )
   })
+}
+
+test "while a tray is open, nobody else can tell what a team weighed, or whether it has won"
+    with scenarios {
+  set_time_limit(5m)
+  two_worlds.run(
+    play,
+    worlds => {
+      (ann, cy, tray) = rivals_on_four_weights()
+      _ = worlds.secretly_either(
+        owner: ann,
+        outsiders: [cy, joined("di"), signed_in("admin"), anonymous()],
+        () => post_weighing(ann, tray, "L.R."),  // This wins.
+        () => post_weighing(ann, tray, "..LR"),
+      )
+    },
+    except: ["POST /_calls/trays/close"],  // Closing is meant to open the reviews.
+  )
+}
+
+test "a team that has finished can't tell how another reached its score" with scenarios {
+  set_time_limit(5m)
+  two_worlds.run(play, worlds => {
+    (ann, cy, tray) = rivals_on_four_weights()
+    take_turn(cy, tray, "L.R.")
+    _ = worlds.secretly_either(
+      owner: ann,
+      outsiders: [cy],
+      () => post_weighing(ann, tray, "L.R."),
+      () => post_weighing(ann, tray, "L..R"),
+    )
+  })
+}
+
+test "nobody else can tell that a team has talked, even after the tray closes" with scenarios {
+  set_time_limit(5m)
+  two_worlds.run(play, worlds => {
+    (ann, cy, tray) = rivals_on_four_weights()
+    admin = signed_in("admin")
+    _ = worlds.secretly(
+      owner: ann,
+      outsiders: [cy, copy admin],
+      () => ann.post_call(Server.talk.say(tray, "Try C next")),
+    )
+    close_tray(tray)
+  })
+}
+
+// Ann and Cy are on different teams, and each has made the same first weighing.
+fn rivals_on_four_weights() -> (TestClient, TestClient, Text) {
+  (ann, cy) = (founder("ann", "Owls"), founder("cy", "Foxes"))
+  tray = post_tray("Four", Puzzle { size: 4 })
+  for player in [copy ann, copy cy] { play_alone(player, tray, ["LR.."]) }
+  (ann, cy, tray)
+}
+
+fn post_weighing(player: TestClient, tray_id: Str, layout: Str) -> Reply {
+  player.post_call(Server.games.weigh(this_turn(player, tray_id), pans(layout)))
 }
 
 // List what a lower role may use after `except`, so that a route that's added later is refused too.
@@ -67,6 +126,9 @@ fn set_up_users(name: Str) -> Customer {
   mate.send(Server.games.end_turn(this_turn(mate, tray)))
   user.send(Server.talk.say(tray, MessageText.of("Plan of {name}") else panic("it's short")))
   user.send(Server.talk.suggest(tray, pans("..LR........")))
+  closed = post_tray("Closed tray of {name}", Puzzle { size: 3 })
+  close_tray(closed)
+  _ = user.send(Server.review.of_par(closed))
   Customer {
     people: [user, mate, applicant],
     staff: [copy admin, copy clerk],  // They may see every user's data.

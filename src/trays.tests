@@ -14,6 +14,11 @@ pub fn post_tray(title: Str, puzzle: Puzzle = Puzzle { size: 12 }, term: Term = 
   signed_in("admin").send(Server.trays.post(Wording { title, note: "" }, puzzle, term))
 }
 
+pub fn close_tray(id: Str) {
+  admin = signed_in("admin")
+  admin.send(Server.trays.close(Seen.of(admin.send(Server.trays.one(id)))))
+}
+
 test "a new server has no trays, and a visitor can't ask for them" with test_tabs {
   play(() => {
     tab = open_tab("/")
