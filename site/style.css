@@ -15,6 +15,15 @@ h2 { font-family: var(--font-heading); font-size: 1.25rem }
 h1, h2, h3 { overflow-wrap: anywhere }
 .note { max-width: 48rem; white-space: pre-line; overflow-wrap: anywhere }
 .brand { font-family: var(--font-heading) }
+
+/* The green cloth that the balance stands on. */
+.felt {
+  border-radius: calc(var(--radius) * 1.5);
+  border-bottom: 6px solid var(--wood);
+  background: var(--felt);
+  color: #f4eddc;
+}
+
 .short-form { max-width: 28rem }
 
 .sign-in { width: 100%; max-width: 24rem; margin-inline: auto }

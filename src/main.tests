@@ -1,6 +1,7 @@
 // Scenes run the real main on a simulated network, disk and clock.
+import test_tabs { css, open_tab }
 import server/scenarios
-import ./account { joined }  // so that stet eval has it
+import ./account { joined }
 
 // Starts the server and runs a scene. Put any settings that the server needs here, as in "LIMIT=5".
 pub fn play(scene: fn()) {
@@ -13,4 +14,14 @@ pub fn play(scene: fn()) {
   ]
 
   scenarios.run(main, settings: settings, scene)
+}
+
+test "a visitor is told what the game is, and a player can read the guide"
+    with scenarios, test_tabs {
+  play(() => {
+    expect open_tab("/").texts(css("h1")) == ["The Contrary Balance"]
+    tab = joined("ann").open_tab("/")
+    tab.click("Guide")
+    expect tab.texts(css("h1")) == ["How to play"]
+  })
 }

@@ -4,17 +4,16 @@ import calls { CallError }
 import site
 import ./layout { Layout }
 import ./account_screen
+import ./guide { Welcome }
 import ./home_screen
 import ./league_screen
 import ./people_screen
 import ./post_screen
 import ./reset_screens
 import ./review_screens
-import ./sign_in { SignInForm }
 import ./teams_screen
 import ./tray_screen
 
-// The page's settings, which an ordinary app leaves as they are.
 const config = site.Config {}
 
 // This takes a screen's place if there's no such address, or if a query that the screen awaits is
@@ -22,7 +21,7 @@ const config = site.Config {}
 view ErrorPage(error: CallError) at else in Layout {
   // If a session has just ended, the layout is already offering a sign-in.
   if error.kind is :signed_out and not Server.session_ended {
-    <main class="flow narrow"><SignInForm/></main>
+    <Welcome/>
   } else {
     <main class="flow narrow">
       <h1>{error.message}</h1>

@@ -1,9 +1,5 @@
 .bench {
   overflow: hidden;
-  border-radius: calc(var(--radius) * 1.5);
-  border-bottom: 6px solid var(--wood);
-  background: var(--felt);
-  color: #f4eddc;
   container-type: inline-size;
 }
 

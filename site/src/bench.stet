@@ -14,7 +14,7 @@ pub view Bench(puzzle: Puzzle, game: MyGame, edit draft: Weighing) {
   live last = game.review.rounds.last()
   live on_show = if @draft.is_empty() { @last } else { none }
 
-  <div class="bench">
+  <div class="felt bench">
     <div class="stage">
       <Scale weighing={@on_show?.weighing else @draft} answer={@on_show?.answer}/>
     </div>

@@ -52,6 +52,10 @@ pub view Shell(children: view()) in Layout {
           <Icon name={icons.trophy}/>
           "League"
         </a>
+        <a href="/how-to-play" aria-current={if @section == "how-to-play" { "page" }}>
+          <Icon name={icons.book_open}/>
+          "Guide"
+        </a>
         if @is_editor {
           <a href="/people" aria-current={if @section == "people" { "page" }}>
             <Icon name={icons.contact}/>

@@ -5,10 +5,6 @@
   justify-content: center;
   gap: 0.5rem 3rem;
   padding: 1rem 1rem 0;
-  border-radius: calc(var(--radius) * 1.5);
-  border-bottom: 6px solid var(--wood);
-  background: var(--felt);
-  color: #f4eddc;
   --weight-size: 4rem;
 }
 

@@ -9,7 +9,7 @@ pub view Outcome(tray: ShownTray, who: Str, review: Review) {
   live count = review.rounds.size
 
   if review.culprit is some(weight) and review.rounds.last() is some(round) {
-    <div class="outcome" role="status">
+    <div class="felt outcome" role="status">
       <Scale weighing={round.weighing} answer={round.answer}/>
       <div>
         <WeightPicture weight={weight}/>
