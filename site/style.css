@@ -24,6 +24,8 @@ h1, h2, h3 { overflow-wrap: anywhere }
   color: #f4eddc;
 }
 
+.columns { --gap: 2.5rem }
+.columns > * { --gap: 1rem }
 .short-form { max-width: 28rem }
 
 .sign-in { width: 100%; max-width: 24rem; margin-inline: auto }
@@ -36,3 +38,8 @@ fieldset[name=code] { display: contents }
 
 /* A player's own team stands out in a table. */
 tr:has(.mine) { --row-background: color-mix(in srgb, var(--brass) 16%, var(--background)) }
+
+/* The standings and the league stay tables on a phone, so their cells have to be tighter. */
+@media (max-width: 40rem) {
+  main table :is(th, td) { min-width: 0; padding-inline: 0.3rem }
+}

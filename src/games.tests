@@ -214,8 +214,9 @@ test "two teammates solve a dozen, and each sees every answer" with test_tabs {
       and not ann.is_visible("Weigh")
       and bo.is_visible("Your turn")
     expect on_pans(bo) == "ABCD|EFGH" and bo.count(css(".scale.left_sinks")) == 1
-    expect bo.texts(css(".caption"))
-      == ["Last weighing: A B C D against E F G H, and the left pan sank. 8 of 24 still fit."]
+    expect bo.texts(css(".caption")) == [
+      "Last weighing: A B C D against E F G H, and the left pan sank. 8 of 24 explanations still fit.",
+    ]
     expect bo.texts(css(".suspicion")).join(" ")
       == "heavy? heavy? heavy? heavy? light? light? light? light? sound sound sound sound"
     load_pans(bo, "ABE", "CFI")

@@ -25,11 +25,11 @@ test "the league goes by trays solved, and then by weighings over par" with test
 
     tab = owl.open_tab("/")
     tab.click("League")
-    expect tab.texts(css("tbody td")).chunks(5).map(row => row.join(" ")) == [
-      "1 Moles 2 2 2",
-      "2 Foxes 1 0 2",
-      "2 Owls 1 0 1",
-      "4 Bats 1 1 1",
+    expect tab.texts(css("tbody td")).chunks(4).map(row => row.join(" | ")) == [
+      "1 | Moles | 2 of 2 | 2",
+      "2 | Foxes | 1 of 2 | 0",
+      "2 | Owls | 1 of 1 | 0",
+      "4 | Bats | 1 of 1 | 1",
     ]
     expect tab.texts(css(".mine")) == ["Owls"]
   })

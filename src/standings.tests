@@ -41,8 +41,8 @@ test "ties share a place, and a team that didn't finish has none" with test_tabs
     tab = mole.open_tab("/trays/{tray}")
     expect tab.texts(css("tbody .place")) == ["1", "1", "3", "–"]
     expect tab.texts(css("tbody strong")) == ["Foxes", "Owls", "Moles", "Bats"]
-    expect tab.texts(css("tbody .score"))
-      == ["3, on par", "3, on par", "4, 1 over par", "1, unsolved"]
+    expect tab.texts(css("tbody .score")) == ["3", "3", "4", "1"]
+    expect tab.texts(css("tbody .against-par")) == ["on par", "on par", "1 over par", "unsolved"]
     expect tab.texts(css("tbody tr:has(.mine) strong")) == ["Moles"]
 
     tab.click("Review Owls")

@@ -18,7 +18,7 @@ test "a teammate suggests a weighing, and the player whose turn it is makes it" 
     bo.click("Suggest")
     wait(3s)
     expect bo.value("Message") == ""
-    expect ann.texts(css(".messages p")) == ["Thirds, surely", "How about A B C D against I J K L?"]
+    expect ann.texts(css(".messages p")) == ["Thirds, surely", "A B C D against I J K L?"]
     expect ann.texts(css(".messages strong")) == ["bo", "bo"]
 
     ann.click("Load A B C D against I J K L")

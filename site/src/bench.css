@@ -4,7 +4,7 @@
 }
 
 .stage { padding: 1rem 0.5rem 0; background: radial-gradient(60% 90% at 50% 30%, #ffffff1f, transparent) }
-.caption { max-width: none; padding: 0.6rem 1rem; background: #0005; text-align: center }
+.caption { margin: 0; max-width: none; padding: 0.6rem 1rem; background: #0005; text-align: center }
 
 .tiles {
   display: flex;
@@ -37,4 +37,4 @@
 .sides button:focus-visible { outline: 2px solid #fff; outline-offset: 1px }
 
 .controls { display: flex; flex-wrap: wrap; align-items: center; justify-content: end; gap: 0.5rem }
-.controls > p { flex: 1 1 16rem; max-width: none; min-height: 1lh }
+.controls > p { flex: 1 1 21rem; max-width: none; margin: 0; min-height: 1lh }

@@ -44,10 +44,12 @@ view Controls(puzzle: Puzzle, game: MyGame, edit draft: Weighing) {
 
   <div class="controls">
     <p class="muted">
-      if not @is_my_turn and @draft.is_empty() {
-        "It's {game.players[0].name}'s turn, but you can load the pans and suggest a weighing."
-      } else {
+      if not @draft.is_empty() {
         {@objection else ""}
+      } else if @is_my_turn {
+        "It's your turn. Use the arrows to put weights on the pans."
+      } else {
+        "It's {game.players[0].name}'s turn, but you can load the pans and suggest a weighing."
       }
     </p>
     <button class="ghost" disabled={@draft.is_empty()} on.click={@draft = puzzle.empty_pans()}>

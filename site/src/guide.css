@@ -18,7 +18,7 @@
   padding: 1.5rem 1.5rem 0;
 }
 
-.poster h1 { font-size: clamp(1.8rem, 6vw, 2.8rem) }
+.poster h1 { margin: 0; font-size: clamp(1.8rem, 6vw, 2.8rem) }
 .poster p { font-size: 1.1rem }
 
 .steps { display: grid; align-content: start; gap: 1.5rem; margin: 0; padding-inline-start: 1.75rem }

@@ -39,7 +39,7 @@ view GuideScreen() at "/how-to-play" in Shell {
       <li>
         <h2>"The balance is contrary"</h2>
         <p>
-          "No weight was picked in advance. The balance gives whichever answer leaves the most explanations standing. It never contradicts itself, and every team that weighs as you do gets the same answers."
+          "No weight was picked in advance. The balance gives whichever answer leaves the most explanations standing, and on a tie, the most suspects. It never contradicts itself, and every team that weighs as you do gets the same answers."
         </p>
       </li>
       <li>

@@ -83,11 +83,11 @@ view ClosedRow(listed: ClosedTray) {
       <a href="/trays/{listed.tray.id}">{listed.tray.wording.title}</a>
       <TrayFacts tray={listed.tray}/>
     </div>
-    if listed.my_place is some(place) { <span class="badge">"Your place: {place}"</span> }
     if listed.winners.is_empty() {
-      <span class="winners muted">"Nobody solved it"</span>
+      <div class="winners muted">"Nobody solved it"</div>
     } else {
-      <span class="winners"><Icon name={icons.trophy}/>{locale.list(listed.winners)}</span>
+      <div class="winners"><Icon name={icons.trophy}/>{locale.list(listed.winners)}</div>
     }
+    if listed.my_place is some(place) { <span class="badge">"Your place: {place}"</span> }
   </li>
 }

@@ -23,19 +23,19 @@ view LeagueScreen() at "/league" in Shell {
 
 view LeagueTable(rows: List<LeagueRow>) {
   live columns = [
-    data_table.column("place", "Place", width: 90, cell_class: "card-top"),
-    data_table.column("team_name", "Team", cell_class: "card-top wrap"),
+    data_table.column("place", "Place", sortable: false, width: 64),
+    data_table.column("team_name", "Team", cell_class: "wrap"),
     data_table.column("record.solved", "Solved"),
     data_table.column("record.over_par", "Over par"),
-    data_table.column("record.played", "Played"),
   ]
   live table = data_table.table(rows, it => it.team_id, @columns)
 
-  <data_table.Table table={@table} label="League">
+  <data_table.Table table={@table} label="League" cards={false}>
     view cell(row, field) {
       match field {
         "place" => <Place place={row.place}/>
         "team_name" => <strong class.mine={row.is_mine}>{row.team_name}</strong>
+        "record.solved" => "{row.record.solved} of {row.record.played}"
         else => "{@table.cell_text(row, field)}"
       }
     }

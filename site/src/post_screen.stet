@@ -36,12 +36,18 @@ view PostForm() {
       <Field label="Title" name="title" required autocomplete="off"/>
       <div><label>"A note for the teams" <textarea name="note"></textarea></label></div>
       <label>
-        "Weights"
-        <input type="range" min="3" max={max_weights} value={edit @size}/>
+        "Weights: {@size}"
+        <input type="range" aria-label="Weights" min="3" max={max_weights} value={edit @size}/>
       </label>
       <label>
-        "Most weights on a pan"
-        <input type="range" min="1" max={max_weights / 2} value={edit @pan_limit}/>
+        "Most weights on a pan: {@pan_limit}"
+        <input
+          type="range"
+          aria-label="Most weights on a pan"
+          min="1"
+          max={max_weights / 2}
+          value={edit @pan_limit}
+        />
       </label>
       <label>
         "Open for"

@@ -9,6 +9,8 @@
   --gap: 0.7rem;
 }
 
+.round h3 { margin: 0.1rem 0 0; font-size: 1.05rem }
+
 .choices { display: grid; gap: 0.3rem; margin: 0; color: var(--muted-foreground); font-size: 0.9em }
 .choices > div { display: grid; grid-template-columns: 5.5rem 1fr 4.5rem; align-items: center; gap: 0.5rem }
 .choices dt, .choices dd { margin: 0; color: inherit; font-weight: inherit }

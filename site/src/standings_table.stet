@@ -7,10 +7,9 @@ import ./words
 
 pub view StandingsTable(tray: ShownTray, standings: List<Standing>) {
   live columns = [
-    data_table.column("place", "Place", width: 90, cell_class: "card-top"),
-    data_table.column("team_name", "Team", cell_class: "card-top wrap"),
+    data_table.column("place", "Place", sortable: false, width: 64),
+    data_table.column("team_name", "Team", sortable: false, cell_class: "wrap"),
     data_table.column("weighings", "Weighings", sortable: false),
-    data_table.actions_column("Review", width: 100),
   ]
   live table = data_table.table(standings, it => it.team_id, @columns)
 
@@ -25,6 +24,9 @@ pub view StandingsTable(tray: ShownTray, standings: List<Standing>) {
         <a class="button" href="/trays/{tray.id}/par">"See a perfect game"</a>
       }
     </header>
+    if not tray.is_open and not standings.is_empty() {
+      <p class="muted">"Choose a team to see what each of its weighings ruled out."</p>
+    }
     <data_table.Table
       table={@table}
       label="Standings"
@@ -41,19 +43,29 @@ view Cell(tray: ShownTray, standing: Standing, field: Str) {
   match field {
     "place" => <Place place={standing.place}/>
     "team_name" => {
-      <strong class.mine={standing.is_mine}>{standing.team_name}</strong>
-      <small class="players muted">{locale.list(standing.players)}</small>
+      <strong class.mine={standing.is_mine}>
+        if tray.is_open {
+          {standing.team_name}
+        } else {
+          <a
+            href="/trays/{tray.id}/teams/{standing.team_id}"
+            aria-label="Review {standing.team_name}"
+          >
+            {standing.team_name}
+          </a>
+        }
+      </strong>
+      <small class="muted">{locale.list(standing.players)}</small>
     }
-    "weighings" => {
-      over_par = words.against_par(standing.weighings - tray.par)
-      <span class="score">
-        "{standing.weighings}, {if standing.place is none { "unsolved" } else { over_par }}"
-      </span>
-    }
-    else => if not tray.is_open {
-      <a href="/trays/{tray.id}/teams/{standing.team_id}" aria-label="Review {standing.team_name}">
-        "Review"
-      </a>
+    else => {
+      <b class="score">"{standing.weighings}"</b>
+      <small class="muted against-par">
+        if standing.place is none {
+          "unsolved"
+        } else {
+          {words.against_par(standing.weighings - tray.par)}
+        }
+      </small>
     }
   }
 }

@@ -13,4 +13,5 @@
   background: color-mix(in srgb, var(--brass) 18%, transparent);
 }
 
+.messages p { margin: 0 }
 .suggestion button { flex: none }

@@ -50,7 +50,7 @@ view MessageRow(message: ShownMessage, on.choose: Weighing) {
       :says(text) => <p>{text}</p>
       :suggests(weighing) => {
         <div class="suggestion">
-          <p>"How about {words.weighing(weighing)}?"</p>
+          <p>"{words.weighing(weighing)}?"</p>
           <button
             class="small"
             aria-label="Load {words.weighing(weighing)}"

@@ -1,1 +1,2 @@
-.doorway { justify-items: center; align-items: center; text-align: center }
+.doorway { justify-items: center; align-items: center; text-align: center; --weight-size: 4rem }
+.doorway > :global(.tray-picture) { width: 100%; padding-top: 3rem }

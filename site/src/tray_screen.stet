@@ -50,8 +50,8 @@ pub view TrayFacts(tray: ShownTray) {
 
 // What someone sees of an open tray before they have a seat.
 view Doorway(tray: ShownTray, seating: Seating) {
-  <TrayPicture size={tray.puzzle.size}/>
   <div class="stack doorway">
+    <TrayPicture size={tray.puzzle.size}/>
     match seating {
       :not_begun(team_name) => {
         <p>"Your team gets one try. Beginning seats all of {team_name}, and you go first."</p>

@@ -6,6 +6,7 @@
 
 .tray-picture {
   display: flex;
+  align-items: end;
   justify-content: center;
   gap: 0.2rem;
   padding: 1rem 0.75rem 0.5rem;

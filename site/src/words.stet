@@ -40,7 +40,11 @@ pub table suspicion(held: Suspicion) -> Str {
 
 pub fn still_fitting(count: Int, puzzle: Puzzle) -> Text {
   total = 2 * puzzle.size
-  if count == total { "All {total} explanations fit." } else { "{count} of {total} still fit." }
+  if count == total {
+    "All {total} explanations fit."
+  } else {
+    "{count} of {total} explanations still fit."
+  }
 }
 
 // As in "A B heavy; E light; I J either way".

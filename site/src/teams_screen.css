@@ -1,0 +1,1 @@
+.members > li, .applicants > li { align-items: center }
