@@ -267,7 +267,7 @@ test "a weighing counts once, whatever the network does" with test_tabs {
   })
 }
 
-test "a latecomer takes a seat, and teammates pass and skip turns" with test_tabs {
+test "a latecomer takes a seat at the back, and a player passes their turn" with test_tabs {
   play(() => {
     (ann, _, tray) = owls_at_play()
     cy = recruit("cy", ann).open_tab("/trays/{tray}")
@@ -275,10 +275,18 @@ test "a latecomer takes a seat, and teammates pass and skip turns" with test_tab
     ann.open_tab("/trays/{tray}").click("Pass to bo")
     wait(3s)
     expect cy.texts(css(".queue li > span:last-child")) == ["bo", "cy", "ann"]
-    expect not cy.is_visible("Skip bo's turn")
-    wait(11m)
-    cy.click("Skip bo's turn")
-    expect cy.is_visible("Your turn")
+  })
+}
+
+test "a button to skip a teammate appears once their turn has waited ten minutes" with test_tabs {
+  play(() => {
+    (_, bo, tray) = owls_at_play()
+    wait(590s)
+    tab = bo.open_tab("/trays/{tray}")
+    expect not tab.is_visible("Skip ann's turn")
+    wait(15s)
+    tab.click("Skip ann's turn")
+    expect tab.is_visible("Your turn")
   })
 }
 
