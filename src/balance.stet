@@ -25,6 +25,14 @@ pub fn answer_to(fitting: [Explanation], weighing: Weighing) -> Answer {
   // It never paints itself into a corner.
   claim if fitting.size > 0 { kept_by(fitting, weighing, result).size > 0 }
 
+  // It never concedes a win that an equally good answer would have put off.
+  claim every other: Answer {
+    if kept_by(fitting, weighing, other).size == kept_by(fitting, weighing, result).size
+        and culprit(kept_by(fitting, weighing, result)) is not none {
+      culprit(kept_by(fitting, weighing, other)) is not none
+    }
+  }
+
   level = kept_by(fitting, weighing, :level)
   left = kept_by(fitting, weighing, :left_sinks)
   right = kept_by(fitting, weighing, :right_sinks)

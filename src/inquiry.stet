@@ -54,6 +54,7 @@ pub fn Inquiry.objection_to(self, weighing: Weighing) -> Text? {
 
 pub fn Inquiry.after(self, weighing: Weighing) -> Inquiry {
   require @objection_to(weighing) is none
+  claim never panics  // So the `where` can't refuse a weighing that has no objection.
   claim result.puzzle == @puzzle
   claim result.steps
     == @steps + [Step { weighing, answer: balance.answer_to(@fitting(), weighing) }]
@@ -86,6 +87,17 @@ proof fn some_fits_first(inquiry: Inquiry, count: Int) {
   survivor = balance.kept_by(before, step.weighing, step.answer)[0]
   prove before.has(survivor)
   prove fitting_after(inquiry.puzzle, inquiry.steps[..count]).has(survivor)
+}
+
+// The balance is as unhelpful as it can be: no other answer to any of the weighings would have
+// left more explanations.
+pub proof fn each_answer_kept_the_most(inquiry: Inquiry, index: Int, other: Answer) {
+  require 0 <= index < inquiry.steps.size
+
+  spec before = fitting_after(inquiry.puzzle, inquiry.steps[..index])
+  spec step = inquiry.steps[index]
+  claim before.count(it => it.predicts(step.weighing) == other)
+    <= before.count(it => it.predicts(step.weighing) == step.answer)
 }
 
 // No team wins by luck while another weight could still be the odd one, and no team that has
