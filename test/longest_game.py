@@ -1,0 +1,77 @@
+#!/usr/bin/env python3
+"""Runs the largest puzzles through the built server.
+
+It posts a dozen weights with every size of pan, plays a game that clears one weight at a time,
+restarts the server, and reads the review back.
+"""
+import contextlib
+import http.cookiejar
+import json
+import os
+import subprocess
+import time
+import urllib.request
+import uuid
+
+URL = os.environ["URL"].rstrip("/")
+ADMIN = {"email": "admin@example.com", "password": "a-long-test-password"}
+browser = urllib.request.build_opener(
+    urllib.request.ProxyHandler({}), urllib.request.HTTPCookieProcessor(http.cookiejar.CookieJar())
+)
+
+
+def call(export, **arguments):
+    headers = {"Content-Type": "application/json", "Idempotency-Key": str(uuid.uuid4()), "Origin": URL}
+    request = urllib.request.Request(f"{URL}/_calls/{export}", json.dumps(arguments).encode(), headers)
+    with browser.open(request, timeout=30) as reply:
+        return json.loads(reply.read() or "null")
+
+
+def wait_until_up():
+    for _ in range(300):
+        with contextlib.suppress(OSError):
+            return browser.open(f"{URL}/healthz", timeout=1).close()
+        time.sleep(0.1)
+    raise SystemExit("the server didn't start")
+
+
+@contextlib.contextmanager
+def server():
+    settings = {"ADMIN_EMAIL": ADMIN["email"], "ADMIN_PASSWORD": ADMIN["password"]}
+    process = subprocess.Popen([os.environ["PROGRAM"]], env=os.environ | settings)
+    try:
+        wait_until_up()
+        call("account/sign_in", **ADMIN)
+        yield
+    finally:
+        process.terminate()
+        process.wait()
+
+
+def post_dozen(pan_limit):
+    wording = {"title": "W" * 60, "note": "n" * 300}
+    return call("trays/post", wording=wording, puzzle={"size": 12, "pan_limit": pan_limit}, term="day")
+
+
+def weigh_first_against(tray, turn, other):
+    places = ["left"] + ["right" if weight == other else "tray" for weight in range(1, 12)]
+    call("games/weigh", seen={"tray_id": tray, "number": turn}, weighing={"places": places})
+
+
+with server():
+    trays = [post_dozen(pan_limit) for pan_limit in range(1, 7)]
+    pars = [call("trays/one", id=tray)["par"] for tray in trays]
+    assert pars == [6, 4, 4, 3, 3, 3], pars
+
+    call("teams/start", name="Snails")
+    call("games/sit_down", tray_id=trays[0])
+    for turn in range(10):
+        weigh_first_against(trays[0], turn, turn + 1)
+
+with server():
+    [standing] = call("standings/of_tray", tray_id=trays[0])
+    assert (standing["place"], standing["weighings"]) == (1, 10), standing
+
+    review = call("review/of_team", tray_id=trays[0], team_id=standing["team_id"])["review"]
+    assert [len(each["ruled_out"]) for each in review["rounds"]] == [4] + [2] * 9, review
+    assert review["culprit"] == 11, review
