@@ -302,3 +302,19 @@ test "the balance goes away when the tray closes" with test_tabs {
     expect not tab.is_visible("Weigh")
   })
 }
+
+test "the pan that sank is drawn lower, and the screen fits a phone" with test_tabs {
+  play(() => {
+    // A to E may be heavy, and F to J light, so the pan that has four of the first sinks.
+    (second, has_left_sunk) = each(("LLLL.RR...RR", true), ("RRRR.LL...LL", false))
+    (ann, tray) = (founder("ann", "Owls"), post_tray("A dozen"))
+    play_alone(ann, tray, ["LLLLLRRRRR..", second])
+    tab = ann.open_tab("/trays/{tray}")
+    (left, right) = (tab.bounding_box(css(".pan.left")), tab.bounding_box(css(".pan.right")))
+    expect left.x + left.width < right.x
+    expect if has_left_sunk { left.y > right.y + 20.0 } else { right.y > left.y + 20.0 }
+
+    tab.resize(360, 740)
+    expect not tab.overflows_horizontally(css("html"))
+  })
+}

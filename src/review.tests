@@ -61,6 +61,12 @@ test "a review shows each weighing, and what it ruled out" with scenarios, test_
     expect tab.texts(css(".round:last-child .if-heavy .cut")) == ["A", "B", "C"]
     expect tab.texts(css(".round:last-child .if-light .cut")) == ["E", "F"]
     expect tab.texts(css(".round:last-child .fits")) == ["D", "G", "H"]
+    bar = tab.attribute(css(".round:last-child .choices > :last-child .bar span"), "style")
+    expect bar?.contains("width: 25%") == true
+
+    take_turn(ann, tray, dozen_in_three[2])
+    tab.reload()
+    expect tab.is_visible("It's D, and it's heavy")
   })
 }
 

@@ -113,6 +113,15 @@ test "when its last member leaves, a team can't be joined, and its name is free"
   })
 }
 
+test "members are listed in the order that they joined the team" {
+  play(() => {
+    (cy, ann) = (joined("cy"), founder("ann", "Owls"))
+    _ = recruit("bo", ann)
+    move_to_team(cy, ann)
+    expect my_team(ann).members.map(it => it.name) == ["ann", "bo", "cy"]
+  })
+}
+
 test "disabling an account takes it off its team" {
   play(() => {
     (ann, ann_id) = invited("ann")
