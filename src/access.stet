@@ -4,7 +4,8 @@ import calls
 import server/backend { Now, Tx, User }
 import server/private_rows
 import ./game { Game }
-import ./state { Message, State, Tray }
+import ./rows { Message, Tray }
+import ./state { State }
 
 // ## Trays
 
@@ -101,8 +102,8 @@ pub fn messages(db: State, user: User, tray_id: Str, limit: Int) -> List<(Text, 
 
   team_id = db.seats.get((tray_id, user.id)) else return []
   reader = private_rows.read_as(team_id)
-  rows = db.messages.all().under((tray_id, team_id)).reversed().limit(limit).to_list()
-  rows.filter_map(((key, stored)) => (key.2, try stored.read(reader)))
+  newest = db.messages.all().under((tray_id, team_id)).reversed().limit(limit).to_list()
+  newest.filter_map(((key, stored)) => (key.2, try stored.read(reader)))
 }
 
 // ## Scores

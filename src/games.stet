@@ -7,7 +7,8 @@ import ./access
 import ./account
 import ./game { Game }
 import ./review { Review }
-import ./state { State, Tray }
+import ./rows { Tray }
+import ./state { State }
 
 // The turn that a player was looking at. A call that was meant for an earlier one is refused.
 pub data Turn { tray_id: Text, number: Int }

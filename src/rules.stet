@@ -1,7 +1,8 @@
 // How a row may change. `State.rules` applies these to every change, whichever mutation made it.
 import server/saved_state { Tx }
 import ./game { Game, patience }
-import ./state { State, Tray }
+import ./rows { Tray }
+import ./state { State }
 
 // A tray can close sooner than it would have, but never later.
 pub fn keeps_its_terms(was: Tray, now: Tray) -> Bool {

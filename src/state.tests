@@ -1,7 +1,8 @@
 // These tests break each rule in `State.rules` on purpose. The mutations never do, so nothing else
 // would notice if a rule were weakened or removed. The same works for a rule that you add.
 
-import ../share/puzzle { TraySize, pans }
+import ../share/puzzle { Puzzle, TraySize, pans }
+import ./rows { Wording }
 
 const editor = Role.editor.rank()
 const start = Moment.epoch()

@@ -5,10 +5,11 @@ import server/private_rows { Private }
 import ../share/puzzle { Weighing }
 import ./access
 import ./account
-import ./state { Message, State }
+import ./rows { Message }
+import ./state { State }
 
-pub type MessageText = state.MessageText
-pub type Content = state.Content
+pub type MessageText = rows.MessageText
+pub type Content = rows.Content
 
 pub data ShownMessage { key id: Text, author: Text, sent_at: Moment, content: Content }
 

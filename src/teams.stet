@@ -4,9 +4,10 @@ import unicode
 import server/backend { Tx, User }
 import ./access
 import ./account
-import ./state { Membership, State, Team }
+import ./rows { Membership, Team }
+import ./state { State }
 
-pub type TeamName = state.TeamName
+pub type TeamName = rows.TeamName
 
 pub data Teammate { key id: Text, name: Text, is_me: Bool, may_remove: Bool }
 pub data Applicant { key id: Text, name: Text }

@@ -4,10 +4,11 @@ import server/backend { Now, Staff, Tx, User }
 import ../share/puzzle { Puzzle }
 import ../share/terms { Term }
 import ./access
+import ./rows { Tray }
 import ./solver
-import ./state { State, Tray }
+import ./state { State }
 
-pub type Wording = state.Wording
+pub type Wording = rows.Wording
 
 pub data ShownTray {
   key id: Text,

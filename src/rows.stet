@@ -1,0 +1,66 @@
+// The rows that the server saves, and their indexes. A game's row is in game.stet.
+import unicode
+import server/private_rows { Private }
+import server/store
+import ../share/puzzle { Puzzle, Weighing }
+import ./game { Game }
+
+// A form shows the message that follows each `where`.
+pub type UserName = Text
+  where not it.is_blank() and it.char_count() <= 100, "Enter a name of up to 100 characters."
+
+pub type Title = Text
+  where not it.is_blank() and it.char_count() <= 60, "Enter a title of up to 60 characters."
+
+pub type Note = Text where it.char_count() <= 300, "Keep the note to 300 characters."
+
+pub data Wording { title: Title, note: Note }
+
+// A puzzle that an editor has posted. It doesn't say which weight is odd, since none is.
+pub data Tray { wording: Wording, puzzle: Puzzle, par: Int, closes_at: Moment }
+
+pub fn Tray.is_open(self, now: Moment) -> Bool { now < @closes_at }
+
+pub data TrayIndexes { closing: store.Index<Moment> }
+
+pub TrayIndexes is store.Indexes<Text, Tray> {
+  fn add_keys(edit self, _id: Text, tray: Tray) { @closing.add(tray.closes_at) }
+}
+
+pub type TeamName = Text
+  where not it.is_blank() and it.char_count() <= 40, "Enter a name of up to 40 characters."
+
+pub data Team { name: TeamName }
+pub data TeamIndexes { name: store.Index<Text> }
+
+pub TeamIndexes is store.Indexes<Text, Team> {
+  fn add_keys(edit self, _id: Text, team: Team) { @name.add_unique(unicode.name_key(team.name)) }
+}
+
+pub data Membership { team_id: Text, since: Moment }
+pub data MembershipIndexes { team: store.Index<Text> }
+
+pub MembershipIndexes is store.Indexes<Text, Membership> {
+  fn add_keys(edit self, _person_id: Text, membership: Membership) { @team.add(membership.team_id) }
+}
+
+pub data RequestIndexes { team: store.Index<Text> }
+
+pub RequestIndexes is store.Indexes<Text, Text> {
+  fn add_keys(edit self, _person_id: Text, team_id: Text) { @team.add(team_id) }
+}
+
+// A tray's id, and then a team's.
+pub type GameKey = (Text, Text)
+
+pub data GameIndexes { team: store.Index<Text> }
+
+pub GameIndexes is store.Indexes<GameKey, Private<Game>> {
+  fn add_keys(edit self, _key: GameKey, stored: Private<Game>) { @team.add(stored.owner) }
+}
+
+pub type MessageText = Text
+  where not it.is_blank() and it.char_count() <= 500, "Write a message of up to 500 characters."
+
+pub type Content = says(MessageText) | suggests(Weighing)
+pub data Message { author_id: Text, sent_at: Moment, content: Content }
