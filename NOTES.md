@@ -8,6 +8,9 @@
 - **When does "while playing" end?** We took the careful reading. A team's weighings are hidden from
   everyone else until the tray closes, even from teams that have finished. Otherwise a spare account
   could finish badly and copy the best team. Only the scores show earlier, to those who have finished.
+- **Should two trays be allowed to have the same puzzle?** They may. But the same weighings always
+  get the same answers, so a closed tray's reviews also solve any later one with the same number of
+  weights and size of pan. Editors can vary those two, and nothing else.
 - **How small may a tray be?** Three weights. With two, no weighing can say which is the odd one.
 - **Does a weighing count if its answer is already known?** No: it's refused, and costs nothing.
   So every weighing rules something out, and every game ends.
@@ -33,7 +36,8 @@
 - A **player** sees the trays, the teams and who is on them, and the results of closed trays. They
   start or join a team, and play with it.
 - While a tray is open, nobody sees a team's weighings but those who are playing in that game.
-  Nobody sees its score either, until they've solved the tray themselves.
+  Nobody sees its score either, until they've solved the tray themselves. Anyone can see how many
+  teams have begun it.
 - A team's talk is only ever seen by those who played in that game.
 - An **editor** also posts, rewords, closes and removes trays, and invites and disables players.
   There's no secret for an editor to know, so they may play, and see no more of a game than anyone.
