@@ -19,7 +19,7 @@ say how saved data may change, and src/access.stet who may see it. The page is i
 
 ## What's proved
 
-For every game that can be saved (src/inquiry.stet):
+For every game that can be saved:
 - At least one explanation fits all of its answers.
 - No other answer to a weighing would have kept more explanations, and the balance doesn't concede
   a win when an answer that keeps as many would put it off.
@@ -27,8 +27,8 @@ For every game that can be saved (src/inquiry.stet):
 - It's won exactly when all the explanations that fit name one weight.
 - A review's "ruled out" is exactly what fitted before a weighing and doesn't after it.
 
-Those all rest on one small table of which way a pan tips. It's only tested, against a model that
-adds up real masses.
+Those all rest on a few lines that say which answer an explanation predicts. They're only tested,
+against a model that adds up real masses.
 
 For every mutation, including any that's added later (src/state.stet):
 - A weighing is added only by the player whose turn it is, while the tray is open, and ends their

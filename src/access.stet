@@ -51,10 +51,14 @@ pub fn may_remove(db: State, user: User, person_id: Str) -> Bool {
 
 // The game that the user has a seat in, with its team's id.
 pub fn own_game(db: State, user: User, tray_id: Str) -> (Text, Game)? {
+  claim if result is some((team_id, _)) { db.seats.row((tray_id, user.id)) == team_id }
+
   seated_game(db, user.id, tray_id)
 }
 
 pub fn game_to_change(db: State, tx: Tx, tray_id: Str) -> (Text, Game) {
+  claim if succeeds { db.seats.row((tray_id, tx.user_id)) == result.0 }
+
   _ = open_tray(db, tx, tray_id)
   seated_game(db, tx.user_id, tray_id) else fail calls.forbidden("You aren't playing this tray.")
 }
@@ -116,7 +120,9 @@ pub data Score { team_id: Text, players: List<Text>, weighings: Int, is_solved: 
 pub fn scores(db: State, user: User, now: Now, tray_id: Str) -> List<Score>? {
   spec is_closed = db.trays.row(tray_id) is some(posted) and posted.closes_at <= now
   claim if succeeds and result is some(shown) and not is_closed {
-    has_solved(db, user, tray_id) and every score in shown { score.is_solved }
+    own_game(db, user, tray_id) is some((_, own))
+      and own.inquiry.culprit() is not none
+      and every score in shown { score.is_solved }
   }
 
   is_open = tray(db, tray_id).is_open(now)

@@ -3,7 +3,7 @@ import ../share/puzzle { Puzzle, Weighing }
 import ./inquiry { Inquiry }
 
 // How long a turn has to wait before a teammate may skip it.
-pub const patience = 10m
+const patience = 10m
 
 // `players` is a queue of user ids, and it's the first one's turn. `turn` counts every turn that
 // has ended, so a call can say which one it was meant for. `weighers` has who made each weighing.

@@ -109,6 +109,8 @@ pub proof fn a_win_leaves_no_doubt(inquiry: Inquiry, weight: Weight) {
     }
   }
 
+  claim inquiry.is_solved() == any odd: Weight { inquiry.culprit() == odd }
+
   some_explanation_fits(inquiry)
 }
 

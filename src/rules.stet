@@ -1,6 +1,6 @@
 // How a row may change. `State.rules` applies these to every change, whichever mutation made it.
 import server/saved_state { Tx }
-import ./game { Game, patience }
+import ./game { Game }
 import ./rows { Tray }
 import ./state { State }
 
@@ -37,7 +37,7 @@ fn keeps_weighings(was: Game, now: Game, tx: Tx) -> Bool {
 // so, or has kept the others waiting.
 fn respects_turn(was: Game, now: Game, tx: Tx) -> Bool {
   if now.players == was.players + [tx.user_id] { return now.turn_began == was.turn_began }
-  may_end = was.players[0] == tx.user_id or tx.now >= was.turn_began + patience
+  may_end = was.players[0] == tx.user_id or tx.now >= was.turn_began + 10m
   may_end and has_moved_on(was, now) and now.turn_began == tx.now
 }
 
