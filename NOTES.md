@@ -2,28 +2,21 @@
 
 ## Open questions about the spec
 
-- **Which answer wins a tie?** The spec says only that the balance keeps the most explanations. Of
-  answers that keep equally many, it gives the one that leaves more weights under suspicion, so a
-  tie never hands a team the win. After that the order is: level, left pan sinks, right pan sinks.
-- **When does "while playing" end?** We took the careful reading. A team's weighings are hidden from
-  everyone else until the tray closes, even from teams that have finished. Otherwise a spare account
-  could finish badly and copy the best team. Only the scores show earlier, to those who have finished.
-- **Should two trays be allowed to have the same puzzle?** They may. But the same weighings always
-  get the same answers, so a closed tray's reviews also solve any later one with the same number of
-  weights and size of pan. Editors can vary those two, and nothing else.
-- **How small may a tray be?** Three weights. With two, no weighing can say which is the odd one.
-- **Does a weighing count if its answer is already known?** No: it's refused, and costs nothing.
-  So every weighing rules something out, and every game ends.
+None.
 
 ## Rules that must always hold
 
 ### The balance
 - At least one explanation fits every answer that a team has been given.
-- The balance gives an answer that keeps the most explanations.
+- The balance gives an answer that keeps the most explanations. Of answers that keep equally many,
+  it gives the one that leaves more weights under suspicion, so a tie never hands a team the win.
+  After that the order is: level, left pan sinks, right pan sinks.
 - The same weighings, in the same order, always get the same answers, whoever makes them.
 - A team wins when, and only when, all the explanations that are left name the same weight. It
   needn't know whether that one is heavy or light.
 - A weighing is never changed or taken back, and none is made after the win.
+- A weighing whose answer is already known is refused, and costs nothing. So every weighing rules
+  something out, and every game ends.
 
 ### Playing
 - Only the player whose turn it is can weigh, and only while the tray is open.
@@ -35,9 +28,9 @@
 - A **visitor** can only sign in, join, or reset a password.
 - A **player** sees the trays, the teams and who is on them, and the results of closed trays. They
   start or join a team, and play with it.
-- While a tray is open, nobody sees a team's weighings but those who are playing in that game.
-  Nobody sees its score either, until they've solved the tray themselves. Anyone can see how many
-  teams have begun it.
+- While a tray is open, nobody sees a team's weighings but those who are playing in that game, not
+  even a team that has finished. Nobody sees its score either, until they've solved the tray
+  themselves. Anyone can see how many teams have begun it.
 - A team's talk is only ever seen by those who played in that game.
 - An **editor** also posts, rewords, closes and removes trays, and invites and disables players.
   There's no secret for an editor to know, so they may play, and see no more of a game than anyone.
@@ -46,6 +39,9 @@
 
 ## Other rules that a user would notice
 
+- A tray has at least three weights. With two, no weighing can say which is the odd one.
+- Two trays may have the same puzzle, which is just the number of weights and the size of a pan. A
+  closed tray's reviews then solve the later one too.
 - Both pans hold the same number of weights, and at least one. An editor may limit how many fit.
 - A tray's par is the fewest weighings that can beat the balance on it.
 - A tray closes at the time that its editor chose, or when an editor closes it early. A team that
