@@ -39,7 +39,7 @@ pub fn owls_at_play() -> (TestClient, TestClient, Text) {
   (ann, bo, tray)
 }
 
-fn queue(player: TestClient, tray_id: Str) -> List<Text> {
+pub fn queue(player: TestClient, tray_id: Str) -> List<Text> {
   my_game(player, tray_id).players.map(it => it.name)
 }
 
