@@ -49,15 +49,21 @@ pub fn may_remove(db: State, user: User, person_id: Str) -> Bool {
 
 // ## Games
 
+// Whether they've had a seat with this team on this tray, and are on the team now.
+spec fn plays_for(db: State, person_id: Str, tray_id: Str, team_id: Str) -> Bool {
+  db.seats.row((tray_id, person_id)) == team_id
+    and db.memberships.row(person_id)?.team_id == team_id
+}
+
 // The game that the user has a seat in, with its team's id.
 pub fn own_game(db: State, user: User, tray_id: Str) -> (Text, Game)? {
-  claim if result is some((team_id, _)) { db.seats.row((tray_id, user.id)) == team_id }
+  claim if result is some((team_id, _)) { plays_for(db, user.id, tray_id, team_id) }
 
   seated_game(db, user.id, tray_id)
 }
 
 pub fn game_to_change(db: State, tx: Tx, tray_id: Str) -> (Text, Game) {
-  claim if succeeds { db.seats.row((tray_id, tx.user_id)) == result.0 }
+  claim if succeeds { plays_for(db, tx.user_id, tray_id, result.0) }
 
   _ = open_tray(db, tx, tray_id)
   seated_game(db, tx.user_id, tray_id) else fail calls.forbidden("You aren't playing this tray.")
@@ -74,7 +80,7 @@ pub fn game_under_way(db: State, tx: Tx, tray_id: Str) -> (Text, Game) {
 
 fn seated_game(db: State, person_id: Str, tray_id: Str) -> (Text, Game)? {
   claim if result is some((team_id, game)) {
-    db.seats.row((tray_id, person_id)) == team_id
+    plays_for(db, person_id, tray_id, team_id)
       and db.games.row((tray_id, team_id)) is some(stored)
       and stored.read(private_rows.read_as(team_id)) == game
   }
@@ -86,7 +92,7 @@ fn seated_game(db: State, person_id: Str, tray_id: Str) -> (Text, Game)? {
 
 pub fn game_to_review(db: State, user: User, now: Now, tray_id: Str, team_id: Str) -> Game {
   claim if succeeds {
-    db.seats.row((tray_id, user.id)) == team_id
+    plays_for(db, user.id, tray_id, team_id)
       or (db.trays.row(tray_id) is some(posted) and posted.closes_at <= now)
   }
 
@@ -99,7 +105,7 @@ pub fn game_to_review(db: State, user: User, now: Now, tray_id: Str, team_id: St
 pub fn messages(db: State, user: User, tray_id: Str, limit: Int) -> List<(Text, Message)> {
   spec seat = db.seats.row((tray_id, user.id))
   claim every shown in result {
-    seat is some(team_id) and any key: (Text, Text, Text) {
+    seat is some(team_id) and plays_for(db, user.id, tray_id, team_id) and any key: (Text, Text, Text) {
       db.messages.row(key) is some(stored) and stored.read(private_rows.read_as(team_id)) == shown.1
     }
   }

@@ -7,7 +7,7 @@ import ./games { play_alone, take_turn, this_turn }
 import ./main { play }
 import ./people { invited }
 import ./talk { MessageText }
-import ./teams { TeamName, ask, founder, recruit }
+import ./teams { TeamName, ask, founder, move_to_team, recruit }
 import ./trays { close_tray, post_tray }
 import ./review
 
@@ -89,6 +89,27 @@ test "nobody else can tell that a team has talked, even after the tray closes" w
       () => ann.post_call(Server.talk.say(tray, "Try C next")),
     )
     close_tray(tray)
+  })
+}
+
+test "someone who is off a team can't tell what it has weighed or said since, or whether it has won"
+    with scenarios {
+  set_time_limit(5m)
+  two_worlds.run(play, worlds => {
+    (ann, cy, tray) = rivals_on_four_weights()
+    (bo, di) = (recruit("bo", ann), recruit("di", ann))
+    for player in [copy bo, copy di] { player.send(Server.games.sit_down(tray)) }
+    move_to_team(bo, cy)
+    di.send(Server.teams.leave())
+    _ = worlds.secretly_either(
+      owner: ann,
+      outsiders: [bo, di],
+      () => post_weighing(ann, tray, "L.R."),  // This wins.
+      () => {
+        ann.send(Server.talk.say(tray, "Try C next"))
+        post_weighing(ann, tray, "..LR")
+      },
+    )
   })
 }
 

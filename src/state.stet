@@ -130,6 +130,7 @@ pub State is saved_state.Stored {
       tray = trays.get(tray_id) else return false
       now = new_game?.read(reader) else return false
       seats.get((tray_id, tx.user_id)) == team_id
+        and after.team_of(tx.user_id) == team_id
         and rules.is_fair_play(old_game?.read(reader), now, tray, tx)
     })
 
@@ -140,6 +141,7 @@ pub State is saved_state.Stored {
       (tray_id, team_id, _) = key
       old_message is none
         and seats.get((tray_id, tx.user_id)) == team_id
+        and after.team_of(tx.user_id) == team_id
         and new_message?.read(private_rows.read_as(team_id))?.author_id == tx.user_id
     })
 

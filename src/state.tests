@@ -51,7 +51,10 @@ fn put_on_team(edit db: State, person_id: Str, team_id: Str) {
 
 // Returns the name of the rule that stops `user_id` from making this edit, or "" if none does.
 fn broken_rule(user_id: Str, role: Int = 0, make_edit: fn(edit State)) -> Text {
-  before = sample_state()
+  rule_broken_from(sample_state(), user_id, role, make_edit)
+}
+
+fn rule_broken_from(before: State, user_id: Str, role: Int = 0, make_edit: fn(edit State)) -> Text {
   var after = copy before, tx = saved_state.fake_tx(user_id, start, role)
   make_edit(edit after)
   saved_state.run_rules(before, after, edit tx)
@@ -137,4 +140,15 @@ fn may_write(user_id: Str, author_id: Str) -> Bool {
 
 test "a player writes only as themselves, in their game" {
   expect may_write("ann", "ann") and not may_write("ann", "bo") and not may_write("cy", "cy")
+}
+
+test "someone who is off the team can't move its game or write in it, though they had a seat" {
+  message = Private("owls", Message { author_id: "bo", sent_at: start, content: :says("Hello") })
+  weighed = after_one_weighing().after_weighing(pans("..LR........"), start)
+  var before = sample_state()
+  put_on_team(edit before, "bo", "foxes")
+  expect rule_broken_from(before, "bo", db => put_game(edit db, "open", "owls", weighed))
+    .contains("goes forward")
+  expect rule_broken_from(before, "bo", db => db.messages.put(("open", "owls", "1"), message))
+    .contains("in their game")
 }
