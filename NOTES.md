@@ -31,7 +31,10 @@ None.
 - While a tray is open, nobody sees a team's weighings but those who are playing in that game, not
   even a team that has finished. Nobody sees its score either, until they've solved the tray
   themselves. Anyone can see how many teams have begun it.
-- A team's talk is only ever seen by those who played in that game.
+- While a tray is open, nobody sees or changes a team's game unless they're on that team now.
+  Someone who has left, been removed or been disabled gets no more of it than any outsider.
+- A team's talk is only ever seen by those who played in that game, and only while they're on the
+  team, even after the tray closes.
 - An **editor** also posts, rewords, closes and removes trays, and invites and disables players.
   There's no secret for an editor to know, so they may play, and see no more of a game than anyone.
 - An **admin** is an editor who also gives out roles.
@@ -49,7 +52,9 @@ None.
 - A person is on one team at a time, and asks to join one at a time. A team may have one member.
 - No two teams have the same name, whatever its capitals.
 - A member can leave, or remove a teammate who joined after them. Disabling an account takes it off
-  its team. Either way they keep their seat in any game that has begun.
+  its team.
+- The question before leaving or removing warns that a tray can't be played for another team. An
+  open tray's page then says so, and names the team that they played for.
 - A team whose last member has gone can't be joined. Its results stay. If it has none, its name is
   free again.
 - Beginning a tray seats every teammate who hasn't played it for another team. Whoever began goes

@@ -55,7 +55,8 @@ spec fn plays_for(db: State, person_id: Str, tray_id: Str, team_id: Str) -> Bool
     and db.memberships.row(person_id)?.team_id == team_id
 }
 
-// The game that the user has a seat in, with its team's id.
+// The game that the user has a seat in, with its team's id. A seat is no use to someone who is off
+// that team.
 pub fn own_game(db: State, user: User, tray_id: Str) -> (Text, Game)? {
   claim if result is some((team_id, _)) { plays_for(db, user.id, tray_id, team_id) }
 
@@ -85,7 +86,8 @@ fn seated_game(db: State, person_id: Str, tray_id: Str) -> (Text, Game)? {
       and stored.read(private_rows.read_as(team_id)) == game
   }
 
-  team_id = try db.seats.get((tray_id, person_id))
+  team_id = try db.team_of(person_id)
+  if db.seats.get((tray_id, person_id)) != team_id { return none }
   stored = try db.games.get((tray_id, team_id))
   (team_id, try stored.read(private_rows.read_as(team_id)))
 }
@@ -96,7 +98,8 @@ pub fn game_to_review(db: State, user: User, now: Now, tray_id: Str, team_id: St
       or (db.trays.row(tray_id) is some(posted) and posted.closes_at <= now)
   }
 
-  if db.seats.get((tray_id, user.id)) != team_id { _ = closed_tray(db, now, tray_id) }
+  if own_game(db, user, tray_id) is some((own_team, game)) and own_team == team_id { return game }
+  _ = closed_tray(db, now, tray_id)
   stored = db.games.get((tray_id, team_id))
   stored?.read(private_rows.read_as(team_id)) else fail calls.not_found("That team didn't play.")
 }
@@ -105,12 +108,15 @@ pub fn game_to_review(db: State, user: User, now: Now, tray_id: Str, team_id: St
 pub fn messages(db: State, user: User, tray_id: Str, limit: Int) -> List<(Text, Message)> {
   spec seat = db.seats.row((tray_id, user.id))
   claim every shown in result {
-    seat is some(team_id) and plays_for(db, user.id, tray_id, team_id) and any key: (Text, Text, Text) {
-      db.messages.row(key) is some(stored) and stored.read(private_rows.read_as(team_id)) == shown.1
-    }
+    seat is some(team_id)
+      and plays_for(db, user.id, tray_id, team_id)
+      and any key: (Text, Text, Text) {
+        db.messages.row(key) is some(stored)
+          and stored.read(private_rows.read_as(team_id)) == shown.1
+      }
   }
 
-  team_id = db.seats.get((tray_id, user.id)) else return []
+  (team_id, _) = own_game(db, user, tray_id) else return []
   reader = private_rows.read_as(team_id)
   newest = db.messages.all().under((tray_id, team_id)).reversed().limit(limit).to_list()
   newest.filter_map(((key, stored)) => (key.2, try stored.read(reader)))

@@ -30,6 +30,7 @@ pub type Seating =
   | no_team
   | not_begun(team_name: Text)
   | begun_without_me(team_name: Text)
+  | played_for(team_name: Text)  // a team that they're no longer on
   | seated(game: MyGame)
 
 export query mine(user: User, db: State, now: Now, tray_id: Text) -> Seating {
@@ -47,6 +48,10 @@ export query mine(user: User, db: State, now: Now, tray_id: Text) -> Seating {
       fitting: game.inquiry.fitting(),
       review: review.of_game(db, game),
     })
+  }
+
+  if db.seats.get((tray_id, user.id)) is some(former_team) and db.team_of(user.id) != former_team {
+    return :played_for(db.team_name(former_team))
   }
 
   team_id = db.team_of(user.id) else return :no_team

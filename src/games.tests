@@ -3,6 +3,7 @@ import test_tabs { BrowserTab, css }
 import server/scenarios { TestClient, kill, start, wait }
 import ../share/puzzle { Puzzle, pans }
 import ./account { joined }
+import ./lobby
 import ./main { play }
 import ./teams { founder, move_to_team, recruit }
 import ./trays { post_tray }
@@ -139,14 +140,17 @@ test "a weighing counts once, even if the server crashes or its disk fails" {
   })
 }
 
-test "someone who changes teams keeps their seat, and doesn't get a second" {
+test "someone who changes teams doesn't get a second seat, and is told why" with test_tabs {
   play(() => {
     (_, bo, tray) = owls_at_play()
     cy = founder("cy", "Foxes")
     move_to_team(bo, cy)
     cy.send(Server.games.sit_down(tray))
     bo.send(Server.games.sit_down(tray))
-    expect queue(cy, tray) == ["cy"] and my_game(bo, tray).team_name == "Owls"
+    expect queue(cy, tray) == ["cy"] and bo.send(Server.games.mine(tray)) == :played_for("Owls")
+    tab = bo.open_tab("/trays/{tray}")
+    expect tab.is_visible("You played this tray for Owls, so you can't play it for another team.")
+    expect tab.count(css(".doorway :is(button, a)")) == 0
   })
 }
 
@@ -158,7 +162,8 @@ test "leaving a bad game for a new team doesn't give a second try" {
     expect ann.send(Server.teams.start("Owls")) fails e and e.message.contains("has that name")
     ann.send(Server.teams.start("New owls"))
     ann.send(Server.games.sit_down(tray))
-    expect my_game(ann, tray).team_name == "Owls" and my_game(ann, tray).fitting.size == 20
+    expect ann.send(Server.games.mine(tray)) == :played_for("Owls")
+    expect ann.send(Server.lobby.open())[0].team_count == 1
   })
 }
 

@@ -68,6 +68,8 @@ test "a team keeps its place after its last member has left" {
     (ann, tray) = (founder("ann", "Owls"), post_tray("A dozen"))
     play_alone(ann, tray, dozen_in_three)
     ann.send(Server.teams.leave())
+    expect ann.send(Server.standings.of_tray(tray)) is none
+    wait(24h)
     expect ann.send(Server.standings.of_tray(tray))?.first()?.team_name == "Owls"
   })
 }

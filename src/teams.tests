@@ -154,6 +154,7 @@ test "one player starts a team, and another asks, is let in and leaves" with tes
 
     wait(2s)
     bo.click("Leave the team")
+    expect bo.has_text(css("dialog"), "can't play those trays for another team")
     bo.click("Leave")
     expect bo.is_visible("Ask to join Owls")
   })
@@ -167,6 +168,7 @@ test "a member turns one person away, and removes another" with test_tabs {
     tab = ann.open_tab("/teams")
     tab.click("Turn cy away")
     tab.click("Remove bo")
+    expect tab.has_text(css("dialog"), "can't play those trays for another team")
     tab.click("Remove")
     expect my_team(ann).members.size == 1 and my_team(ann).applicants.is_empty()
   })

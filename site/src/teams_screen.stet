@@ -38,7 +38,8 @@ view StartForm() {
 
 view MyTeamCard(team: MyTeam) {
   fn leave() {
-    detail = "You keep your seat in any game that has begun, and can't play that tray again."
+    detail =
+      "You'll lose your seat in the team's games, and can't play those trays for another team."
     if await dialog.confirm("Leave {team.name}?", detail: detail, accept: "Leave") {
       await Server.teams.leave()
     }
@@ -67,7 +68,10 @@ view MyTeamCard(team: MyTeam) {
 
 view MemberRow(member: Teammate) {
   fn remove() {
-    if await dialog.confirm("Remove {member.name}?", accept: "Remove", is_destructive: true) {
+    question = "Remove {member.name}?"
+    detail =
+      "They'll lose their seat in the team's games, and can't play those trays for another team."
+    if await dialog.confirm(question, detail: detail, accept: "Remove", is_destructive: true) {
       await Server.teams.remove(member.id)
     }
   }

@@ -48,7 +48,7 @@ pub view TrayFacts(tray: ShownTray) {
   <p class="facts muted">"{words.puzzle_summary(tray.puzzle)} · par {tray.par} · {@closing}"</p>
 }
 
-// What someone sees of an open tray before they have a seat.
+// What someone sees of an open tray if they have no seat.
 view Doorway(tray: ShownTray, seating: Seating) {
   <div class="stack doorway">
     <TrayPicture size={tray.puzzle.size}/>
@@ -62,6 +62,9 @@ view Doorway(tray: ShownTray, seating: Seating) {
         <button class="primary" on.click={await Server.games.sit_down(tray.id)}>
           "Take a seat"
         </button>
+      }
+      :played_for(team_name) => {
+        <p>"You played this tray for {team_name}, so you can't play it for another team."</p>
       }
       else => {
         <p>"You need a team to play, even if it's a team of one."</p>
