@@ -3,8 +3,10 @@ import calls { Seen }
 import test_tabs { css }
 import server/scenarios { TestClient, wait }
 import ../share/puzzle { pans }
-import ./games { dozen_in_three, my_game, take_turn, this_turn }
+import ./account { signed_in }
+import ./games { dozen_in_three, my_game, queue, take_turn, this_turn }
 import ./main { play }
+import ./people { id_of }
 import ./teams { founder, id_of_team, move_to_team, my_team, recruit }
 import ./trays { post_tray }
 import ./talk
@@ -54,5 +56,33 @@ test "someone who was removed or has left can't watch or play the team's game" w
     }
 
     expect my_game(ann, tray).review.weighers == ["ann"]
+  })
+}
+
+fn disable(name: Str) {
+  admin = signed_in("admin")
+  admin.send(Server.people.set_disabled(id_of(admin, name), true))
+}
+
+fn end_turn(player: TestClient, tray_id: Str) {
+  player.send(Server.games.end_turn(this_turn(player, tray_id)))
+}
+
+test "when the player whose turn it is is disabled, the next one's begins with a fresh ten minutes" {
+  play(() => {
+    Cast { ann, bo: _, cy: _, di, tray } = at_bos_turn()
+    wait(9m)
+    disable("bo")
+    expect queue(ann, tray) == ["di", "ann"]
+    if each(true, false) { return take_turn(di, tray, dozen_in_three[1]) }
+
+    for pause in [2m, 470s] {
+      wait(pause)
+      expect end_turn(ann, tray) fails e and e.message.contains("ten minutes")
+    }
+
+    wait(10s)
+    end_turn(ann, tray)
+    expect queue(ann, tray) == ["ann", "di"]
   })
 }
