@@ -15,11 +15,11 @@ import ./review
 
 with scenarios
 
-data Cast { ann: TestClient, bo: TestClient, cy: TestClient, di: TestClient, tray: Text }
+pub data Cast { ann: TestClient, bo: TestClient, cy: TestClient, di: TestClient, tray: Text }
 
 // Ann, Bo and Di joined the Owls in that order, and Cy is the Foxes. Ann has made the first
 // weighing on a dozen weights, and it's Bo's turn.
-fn at_bos_turn() -> Cast {
+pub fn at_bos_turn() -> Cast {
   (ann, cy, tray) = (founder("ann", "Owls"), founder("cy", "Foxes"), post_tray("A dozen"))
   (bo, di) = (recruit("bo", ann), recruit("di", ann))
   ann.send(Server.games.sit_down(tray))
@@ -59,12 +59,12 @@ test "someone who was removed or has left can't watch or play the team's game" w
   })
 }
 
-fn disable(name: Str) {
+pub fn disable(name: Str) {
   admin = signed_in("admin")
   admin.send(Server.people.set_disabled(id_of(admin, name), true))
 }
 
-fn end_turn(player: TestClient, tray_id: Str) {
+pub fn end_turn(player: TestClient, tray_id: Str) {
   player.send(Server.games.end_turn(this_turn(player, tray_id)))
 }
 

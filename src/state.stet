@@ -33,6 +33,11 @@ pub type State {
 
 pub State is store.Tables
 
+// Their ids.
+pub fn State.open_trays(self, now: Moment) -> List<Text> {
+  @trays.all_by(it => it.closing).after(now).keys()
+}
+
 // The one that closed last is first.
 pub fn State.closed_trays(
   self,
@@ -136,6 +141,32 @@ pub State is saved_state.Stored {
 
     kept_fair_play = tx.keeps_rule("a game goes forward, turn by turn, while it's open", fair_play)
     proved require kept_fair_play
+
+    // These two keep everyone who is off a team out of the order of turns in its open games.
+    members_queue = games.all_changes(before.games, (key, old_game, new_game) => {
+      (tray_id, team_id) = key
+      reader = private_rows.read_as(team_id)
+      now = new_game?.read(reader) else return true
+      now.players.all(id => {
+        (old_game?.read(reader) is some(was) and was.players.has(id))
+          or (after.team_of(id) == team_id and seats.get((tray_id, id)) == team_id)
+      })
+    })
+
+    kept_members_queue = tx.keeps_rule("only a member with a seat is given turns", members_queue)
+    proved require kept_members_queue
+
+    leavers_go = memberships.all_changes(before.memberships, (person_id, old_one, new_one) => {
+      team_id = old_one?.team_id else return true
+      new_one?.team_id == team_id or after.open_trays(tx.now).all(tray_id => {
+        stored = games.get((tray_id, team_id)) else return true
+        game = stored.read(private_rows.read_as(team_id)) else return true
+        not game.players.has(person_id)
+      })
+    })
+
+    kept_leavers_go = tx.keeps_rule("no game waits for someone who is off its team", leavers_go)
+    proved require kept_leavers_go
 
     own_words = messages.all_changes(before.messages, (key, old_message, new_message) => {
       (tray_id, team_id, _) = key

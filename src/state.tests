@@ -127,7 +127,7 @@ test "a game begins with the tray's own puzzle, and no weighings" {
     each((new_game(), true), (new_game(size: 3), false), (after_one_weighing(), false))
   broken = broken_rule("cy", db => {
     db.seats.put(("open", "cy"), "foxes")
-    put_game(edit db, "open", "foxes", game)
+    put_game(edit db, "open", "foxes", Game { ..game, players: ["cy"] })
   })
 
   expect (broken == "") == is_allowed
@@ -151,4 +151,19 @@ test "someone who is off the team can't move its game or write in it, though the
     .contains("goes forward")
   expect rule_broken_from(before, "bo", db => db.messages.put(("open", "owls", "1"), message))
     .contains("in their game")
+}
+
+test "only a member with a seat is given turns" {
+  (second, is_allowed) = each(("fay", true), ("ann", false), ("ed", false), ("gus", false))
+  var before = sample_state()
+  for member in ["ed", "fay"] { put_on_team(edit before, member, "foxes") }
+  for seated in ["cy", "fay", "gus"] { before.seats.insert(("open", seated), "foxes") }
+  game = Game(Puzzle { size: 12 }, ["cy", second], start)
+  broken = rule_broken_from(before, "cy", db => put_game(edit db, "open", "foxes", game))
+  expect if is_allowed { broken == "" } else { broken.contains("is given turns") }
+}
+
+test "nobody goes off a team and stays in the order of its turns" {
+  leaver = each("ann", "bo")
+  expect broken_rule(leaver, db => db.memberships.remove(leaver)).contains("no game waits")
 }
