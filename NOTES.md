@@ -20,7 +20,10 @@ None.
 
 ### Playing
 - Only the player whose turn it is can weigh, and only while the tray is open.
+- A game never waits for the turn of someone who is off the team.
 - A team plays a tray once. Nobody plays a tray for two teams, even if they change teams.
+- No weighing is lost when people come and go. It stays under the name of whoever made it, and the
+  standings still list them.
 - Nobody joins a team unless they asked to and one of its members let them in.
 - A team that needed fewer weighings is ranked higher. Teams that needed equally many share a place.
 
@@ -53,6 +56,11 @@ None.
 - No two teams have the same name, whatever its capitals.
 - A member can leave, or remove a teammate who joined after them. Disabling an account takes it off
   its team.
+- Someone who goes off a team drops out of the order of turns on each open tray. If it was their
+  turn, the next player's begins, with a fresh ten minutes. If nobody is left, the game waits for a
+  member to take a seat.
+- If they're let back in, they may take a seat again, at the back. Until they do, or the tray
+  closes, they see no more of the game than any member who has no seat.
 - The question before leaving or removing warns that a tray can't be played for another team. An
   open tray's page then says so, and names the team that they played for.
 - A team whose last member has gone can't be joined. Its results stay. If it has none, its name is
@@ -63,6 +71,7 @@ None.
 - A player can pass their turn. Once a turn has waited ten minutes, any teammate can skip it.
   Neither counts as a weighing.
 - Any player in a game can write to the others or suggest a weighing, until the game ends. The
-  latest 50 messages are shown beside the balance.
+  latest 50 messages are shown beside the balance, once a second person has played, and stay there
+  if only one is left.
 - The league covers the last ten trays to close. It ranks teams by how many of those they solved,
   and then by how few weighings over par they needed.

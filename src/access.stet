@@ -2,7 +2,7 @@
 // test the user themselves.
 import calls
 import server/backend { Now, Tx, User }
-import server/private_rows
+import server/private_rows { Private }
 import ./game { Game }
 import ./rows { Message, Tray }
 import ./state { State }
@@ -33,7 +33,9 @@ pub fn closed_tray(db: State, now: Now, id: Str) -> Tray {
 
 // Returns the caller's team, if this person is asking to join it.
 pub fn team_asked_for(db: State, tx: Tx, person_id: Str) -> Text {
-  if db.requests.get(person_id) is some(team_id) and db.team_of(tx.user_id) == team_id {
+  if db.requests.get(person_id) is some(team_id)
+      and db.team_of(tx.user_id) == team_id
+      and db.team_of(person_id) is none {
     return team_id
   }
 
@@ -49,29 +51,35 @@ pub fn may_remove(db: State, user: User, person_id: Str) -> Bool {
 
 // ## Games
 
+const not_playing = "You aren't playing this tray."
+
 // Whether they've had a seat with this team on this tray, and are on the team now.
 spec fn plays_for(db: State, person_id: Str, tray_id: Str, team_id: Str) -> Bool {
   db.seats.row((tray_id, person_id)) == team_id
     and db.memberships.row(person_id)?.team_id == team_id
 }
 
-// The game that the user has a seat in, with its team's id. A seat is no use to someone who is off
-// that team.
-pub fn own_game(db: State, user: User, tray_id: Str) -> (Text, Game)? {
+// The game that the user has a seat in, with its team's id. Someone who went off that team and was
+// let back in has to take a seat again, unless the tray has closed.
+pub fn own_game(db: State, user: User, now: Moment, tray_id: Str) -> (Text, Game)? {
   claim if result is some((team_id, _)) { plays_for(db, user.id, tray_id, team_id) }
 
-  seated_game(db, user.id, tray_id)
+  (team_id, game) = try seated_game(db, user.id, tray_id)
+  is_open = (try db.trays.get(tray_id)).is_open(now)
+  if is_open and game.former_players.has(user.id) { return none }
+  (team_id, game)
 }
 
 pub fn game_to_change(db: State, tx: Tx, tray_id: Str) -> (Text, Game) {
   claim if succeeds { plays_for(db, tx.user_id, tray_id, result.0) }
 
   _ = open_tray(db, tx, tray_id)
-  seated_game(db, tx.user_id, tray_id) else fail calls.forbidden("You aren't playing this tray.")
+  seated_game(db, tx.user_id, tray_id) else fail calls.forbidden(not_playing)
 }
 
 pub fn game_under_way(db: State, tx: Tx, tray_id: Str) -> (Text, Game) {
   (team_id, game) = game_to_change(db, tx, tray_id)
+  if game.former_players.has(tx.user_id) { fail calls.forbidden(not_playing) }
   if game.inquiry.is_solved() {
     fail calls.invalid("Your team has already found the odd weight.")
   }
@@ -98,14 +106,23 @@ pub fn game_to_review(db: State, user: User, now: Now, tray_id: Str, team_id: St
       or (db.trays.row(tray_id) is some(posted) and posted.closes_at <= now)
   }
 
-  if own_game(db, user, tray_id) is some((own_team, game)) and own_team == team_id { return game }
+  if own_game(db, user, now, tray_id) is some((own_team, game)) and own_team == team_id {
+    return game
+  }
+
   _ = closed_tray(db, now, tray_id)
   stored = db.games.get((tray_id, team_id))
   stored?.read(private_rows.read_as(team_id)) else fail calls.not_found("That team didn't play.")
 }
 
 // The newest messages in the user's own game, with their ids.
-pub fn messages(db: State, user: User, tray_id: Str, limit: Int) -> List<(Text, Message)> {
+pub fn messages(
+  db: State,
+  user: User,
+  now: Now,
+  tray_id: Str,
+  limit: Int,
+) -> List<(Text, Message)> {
   spec seat = db.seats.row((tray_id, user.id))
   claim every shown in result {
     seat is some(team_id)
@@ -116,10 +133,20 @@ pub fn messages(db: State, user: User, tray_id: Str, limit: Int) -> List<(Text, 
       }
   }
 
-  (team_id, _) = own_game(db, user, tray_id) else return []
+  (team_id, _) = own_game(db, user, now, tray_id) else return []
   reader = private_rows.read_as(team_id)
   newest = db.messages.all().under((tray_id, team_id)).reversed().limit(limit).to_list()
   newest.filter_map(((key, stored)) => (key.2, try stored.read(reader)))
+}
+
+// Takes whoever is off this team out of the order of turns in its game, if it has one. Anyone may
+// cause that, even an editor who isn't playing, so it tells its caller nothing.
+pub fn unseat_leavers(edit db: State, now: Moment, tray_id: Str, team_id: Str) {
+  stored = db.games.get((tray_id, team_id)) else return
+  game = stored.read(private_rows.read_as(team_id)) else panic("a game is owned by its team")
+  leavers = game.players.filter(id => db.team_of(id) != team_id)
+  if leavers.is_empty() { return }
+  db.games.put((tray_id, team_id), Private(team_id, game.after_losing(leavers, now)))
 }
 
 // ## Scores
@@ -132,13 +159,13 @@ pub data Score { team_id: Text, players: List<Text>, weighings: Int, is_solved: 
 pub fn scores(db: State, user: User, now: Now, tray_id: Str) -> List<Score>? {
   spec is_closed = db.trays.row(tray_id) is some(posted) and posted.closes_at <= now
   claim if succeeds and result is some(shown) and not is_closed {
-    own_game(db, user, tray_id) is some((_, own))
+    own_game(db, user, now, tray_id) is some((_, own))
       and own.inquiry.culprit() is not none
       and every score in shown { score.is_solved }
   }
 
   is_open = tray(db, tray_id).is_open(now)
-  if is_open and not has_solved(db, user, tray_id) { return none }
+  if is_open and not has_solved(db, user, now, tray_id) { return none }
   all = db.games.all().under(tray_id).values().map(stored => {
     game = stored.read(private_rows.read_as(stored.owner)) else panic("its owner can read it")
     score_of(stored.owner, game)
@@ -147,14 +174,14 @@ pub fn scores(db: State, user: User, now: Now, tray_id: Str) -> List<Score>? {
   all.filter(score => score.is_solved or not is_open)
 }
 
-fn has_solved(db: State, user: User, tray_id: Str) -> Bool {
-  own_game(db, user, tray_id) is some((_, game)) and game.inquiry.is_solved()
+fn has_solved(db: State, user: User, now: Now, tray_id: Str) -> Bool {
+  own_game(db, user, now, tray_id) is some((_, game)) and game.inquiry.is_solved()
 }
 
 fn score_of(team_id: Str, game: Game) -> Score {
   Score {
     team_id,
-    players: game.players,
+    players: game.all_players(),
     weighings: game.inquiry.steps.size,
     is_solved: game.inquiry.is_solved(),
   }

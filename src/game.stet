@@ -7,19 +7,21 @@ const patience = 10m
 
 // `players` is a queue of user ids, and it's the first one's turn. `turn` counts every turn that
 // has ended, so a call can say which one it was meant for. `weighers` has who made each weighing.
+// `former_players` lost their seats by going off the team. If they all have, the queue is empty.
 pub data Game {
   inquiry: Inquiry,
   players: List<Text>,
   turn: Int = 0,
   turn_began: Moment,
   weighers: List<Text> = [],
-} where players.size > 0 and weighers.size == inquiry.steps.size
+  former_players: List<Text> = [],
+} where weighers.size == inquiry.steps.size
 
 pub fn Game.new(puzzle: Puzzle, players: List<Text>, now: Moment) -> Game {
   Game { inquiry: Inquiry { puzzle }, players, turn_began: now }
 }
 
-pub fn Game.is_turn_of(self, person_id: Str) -> Bool { @players[0] == person_id }
+pub fn Game.is_turn_of(self, person_id: Str) -> Bool { @players.first() == person_id }
 
 pub fn Game.has_kept_waiting(self, now: Moment) -> Bool { now >= @turn_began + patience }
 
@@ -32,4 +34,28 @@ pub fn Game.after_weighing(self, weighing: Weighing, now: Moment) -> Game {
 
   weighed = Game { ..self, inquiry: @inquiry.after(weighing), weighers: @weighers + [@players[0]] }
   weighed.after_turn(now)
+}
+
+pub fn Game.all_players(self) -> List<Text> { @players + @former_players }
+
+// Seats someone at the back. If the queue was empty, their turn begins.
+pub fn Game.after_seating(self, person_id: Str, now: Moment) -> Game {
+  Game {
+    ..self,
+    players: @players + [person_id],
+    former_players: @former_players.filter(id => id != person_id),
+    turn_began: if @players.is_empty() { now } else { @turn_began },
+  }
+}
+
+// Takes these people out of the queue. If it was the turn of one of them, the next player's begins.
+pub fn Game.after_losing(self, leavers: [Text], now: Moment) -> Game {
+  ends_turn = @players.first() is some(first) and leavers.has(first)
+  Game {
+    ..self,
+    players: @players.filter(id => not leavers.has(id)),
+    former_players: @former_players + leavers,
+    turn: if ends_turn { @turn + 1 } else { @turn },
+    turn_began: if ends_turn { now } else { @turn_began },
+  }
 }

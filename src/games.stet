@@ -15,12 +15,14 @@ pub data Turn { tray_id: Text, number: Int }
 
 pub data Player { key id: Text, name: Text, is_me: Bool }
 
-// `players` begins with the one whose turn it is.
+// `players` begins with the one whose turn it is. A game that only one person has played has no
+// talk.
 pub data MyGame {
   team_name: Text,
   players: List<Player>,
   turn: Turn,
   may_skip: Bool,
+  has_talk: Bool,
   fitting: List<Explanation>,
   review: Review,
 }
@@ -35,7 +37,7 @@ pub type Seating =
 
 export query mine(user: User, db: State, now: Now, tray_id: Text) -> Seating {
   _ = access.tray(db, tray_id)
-  if access.own_game(db, user, tray_id) is some((team_id, game)) {
+  if access.own_game(db, user, now, tray_id) is some((team_id, game)) {
     return :seated(MyGame {
       team_name: db.team_name(team_id),
       players: game.players.map(id => Player {
@@ -45,6 +47,7 @@ export query mine(user: User, db: State, now: Now, tray_id: Text) -> Seating {
       }),
       turn: Turn { tray_id, number: game.turn },
       may_skip: not game.is_turn_of(user.id) and game.has_kept_waiting(now),
+      has_talk: game.all_players().size > 1,
       fitting: game.inquiry.fitting(),
       review: review.of_game(db, game),
     })
@@ -63,12 +66,14 @@ export query mine(user: User, db: State, now: Now, tray_id: Text) -> Seating {
   }
 }
 
-// Begins the team's game, or joins it if a teammate already has.
+// Begins the team's game, or joins it if a teammate already has. It does nothing for someone who
+// has played this tray for another team.
 export mutation sit_down(edit db: State, edit tx: Tx, tray_id: Text) {
   tray = access.open_tray(db, tx, tray_id)
-  if db.seats.has((tray_id, tx.user_id)) { return }
+  played_for = db.seats.get((tray_id, tx.user_id))
+  if played_for is not none and played_for != db.team_of(tx.user_id) { return }
   team_id = db.team_of(tx.user_id) else fail calls.invalid("Start or join a team first.")
-  db.seats.insert((tray_id, tx.user_id), team_id)
+  if played_for is none { db.seats.insert((tray_id, tx.user_id), team_id) }
   if db.games.has((tray_id, team_id)) {
     join_late(edit db, tx, tray_id)
   } else {
@@ -91,11 +96,12 @@ fn begin(edit db: State, tx: Tx, tray_id: Str, tray: Tray, team_id: Str) {
   save(edit db, tray_id, team_id, Game(tray.puzzle, players, tx.now))
 }
 
-// Someone who comes after the win can look at the game, but isn't one of its players.
+// Someone who first comes after the win can look at the game, but isn't one of its players.
 fn join_late(edit db: State, tx: Tx, tray_id: Str) {
   (team_id, game) = access.game_to_change(db, tx, tray_id)
-  if game.inquiry.is_solved() { return }
-  save(edit db, tray_id, team_id, Game { ..game, players: game.players + [tx.user_id] })
+  if game.players.has(tx.user_id) { return }
+  if game.inquiry.is_solved() and not game.former_players.has(tx.user_id) { return }
+  save(edit db, tray_id, team_id, game.after_seating(tx.user_id, tx.now))
 }
 
 export mutation weigh(edit db: State, edit tx: Tx, seen: Seen<Turn>, weighing: Weighing) {

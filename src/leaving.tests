@@ -34,6 +34,7 @@ test "someone who was removed or has left can't watch or play the team's game" w
     expect tab.is_visible("Your turn")
     if each(true, false) { ann.send(Server.teams.remove(my_team(ann).members[1].id)) }
     move_to_team(bo, cy)
+    expect queue(ann, tray) == ["di", "ann"]
     ann.send(Server.talk.say(tray, "Try A B E against C F I"))
     wait(3s)
 

@@ -23,12 +23,12 @@ export query open(user: User, db: State, now: Now) -> List<OpenTray> {
   db.trays.all_by(it => it.closing).after(now).map(row => OpenTray {
     tray: trays.shown(row.key(), row.value(), now),
     team_count: db.games.count_under(row.key()),
-    progress: progress_of(db, user, row.key()),
+    progress: progress_of(db, user, now, row.key()),
   })
 }
 
-fn progress_of(db: State, user: User, tray_id: Str) -> Progress {
-  (_, game) = access.own_game(db, user, tray_id) else return :no_seat
+fn progress_of(db: State, user: User, now: Now, tray_id: Str) -> Progress {
+  (_, game) = access.own_game(db, user, now, tray_id) else return :no_seat
   if game.inquiry.is_solved() { return :solved(game.inquiry.steps.size) }
   if game.is_turn_of(user.id) {
     :my_turn

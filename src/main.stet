@@ -17,13 +17,14 @@ import ./people
 import ./routes
 import ./state { database }
 
-// Only these can look inside a saved game or message, and each in access.stet claims whom it does
-// that for.
+// Only these can look inside a saved game or message, and each in access.stet that gives one out
+// claims whom it does that for.
 claim never uses private_rows.read_as except [
   access.seated_game,
   access.game_to_review,
   access.messages,
   access.scores,
+  access.unseat_leavers,
   state.State.rules,
 ]
 

@@ -80,8 +80,8 @@ export mutation set_role(staff: Staff, edit _db: State, edit tx: Tx, id: Text, r
   members.set_role(edit tx, id, role.rank(), members.as_staff(staff), database)
 }
 
-// For someone who has left. They're signed out and can't sign in. Their games stay, but
-// they leave their team, which would otherwise wait for their turn on every tray.
+// For someone who has left. They're signed out and can't sign in. Their weighings stay, but
+// they go off their team, and so lose their seats in its games.
 export mutation set_disabled(
   staff: Staff,
   edit db: State,
@@ -91,7 +91,7 @@ export mutation set_disabled(
 ) {
   if is_disabled {
     members.disable(edit tx, id, members.as_staff(staff), database)
-    teams.take_off_team(edit db, id)
+    teams.take_off_team(edit db, id, tx.now)
   } else {
     members.enable(edit tx, id, members.as_staff(staff), database)
   }

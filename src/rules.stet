@@ -15,30 +15,52 @@ pub fn was_let_in(before: State, tx: Tx, person_id: Str, team_id: Str) -> Bool {
     or (before.requests.get(person_id) == team_id and before.team_of(tx.user_id) == team_id)
 }
 
-// `was` is none for a game that's just beginning.
+// What a player may do. `was` is none for a game that's just beginning.
 pub fn is_fair_play(was: Game?, now: Game, tray: Tray, tx: Tx) -> Bool {
-  if tx.now >= tray.closes_at { return false }
   earlier = was else return now.inquiry.puzzle == tray.puzzle and now.inquiry.steps.is_empty()
   keeps_weighings(earlier, now, tx) and respects_turn(earlier, now, tx)
 }
 
+// What anyone may do, which is to take those who are off the team out of the queue. The turn stays
+// as it was, unless its player has gone, and then the next one's begins.
+pub fn only_loses_leavers(was: Game, now: Game, after: State, team_id: Str, tx: Tx) -> Bool {
+  is_same_turn = now.players.first() == was.players.first()
+  has_same_weighings(was, now)
+    and now.players == was.players.filter(id => after.team_of(id) == team_id)
+    and now.turn_began == if is_same_turn { was.turn_began } else { tx.now }
+}
+
+pub fn forgets_nobody(was: Game, now: Game) -> Bool {
+  was.all_players().all(id => now.all_players().has(id))
+}
+
+fn has_same_weighings(was: Game, now: Game) -> Bool {
+  now.inquiry == was.inquiry and now.weighers == was.weighers
+}
+
 // The weighings so far stay, and the player whose turn it is may add one, which ends their turn.
 fn keeps_weighings(was: Game, now: Game, tx: Tx) -> Bool {
-  if now.inquiry == was.inquiry { return true }
+  if has_same_weighings(was, now) { return true }
   count = was.inquiry.steps.size
-  was.players[0] == tx.user_id
+  was.players.first() == tx.user_id
     and now.inquiry.puzzle == was.inquiry.puzzle
     and now.inquiry.steps.size == count + 1
     and now.inquiry.steps[..count] == was.inquiry.steps
+    and now.weighers == was.weighers + [tx.user_id]
     and has_moved_on(was, now)
 }
 
-// A newcomer can join the back of the queue. Otherwise it moves only when its first player says
-// so, or has kept the others waiting.
+// A newcomer can join the back of the queue, and their turn begins if it was empty. Otherwise it
+// moves only when its first player says so, or has kept the others waiting.
 fn respects_turn(was: Game, now: Game, tx: Tx) -> Bool {
-  if now.players == was.players + [tx.user_id] { return now.turn_began == was.turn_began }
-  may_end = was.players[0] == tx.user_id or tx.now >= was.turn_began + 10m
+  if now.players == was.players + [tx.user_id] {
+    return now.turn_began == if was.players.is_empty() { tx.now } else { was.turn_began }
+  }
+
+  may_end = was.players.first() == tx.user_id or tx.now >= was.turn_began + 10m
   may_end and has_moved_on(was, now) and now.turn_began == tx.now
 }
 
-fn has_moved_on(was: Game, now: Game) -> Bool { now.players == was.players[1..] + [was.players[0]] }
+fn has_moved_on(was: Game, now: Game) -> Bool {
+  not was.players.is_empty() and now.players == was.players[1..] + [was.players[0]]
+}

@@ -22,7 +22,8 @@ pub type State {
   pub memberships: store.Table<Text, Membership, store.InMemory, MembershipIndexes> = store.Table(),
   pub requests: store.Table<Text, Text, store.InMemory, RequestIndexes> = store.Table(),
 
-  // The team that a person plays a tray for, by the tray's id and then theirs.
+  // The team that a person plays a tray for, by the tray's id and then theirs. The row stays if
+  // they go off that team, so that they can't play the tray for another.
   pub seats: store.Table<(Text, Text), Text> = store.Table(),
 
   // These rows are owned by their team, and only access.stet can look inside them. A message's key
@@ -134,6 +135,12 @@ pub State is saved_state.Stored {
       reader = private_rows.read_as(team_id)
       tray = trays.get(tray_id) else return false
       now = new_game?.read(reader) else return false
+      if tx.now >= tray.closes_at { return false }
+      if old_game?.read(reader) is some(was) {
+        if not rules.forgets_nobody(was, now) { return false }
+        if rules.only_loses_leavers(was, now, after, team_id, tx) { return true }
+      }
+
       seats.get((tray_id, tx.user_id)) == team_id
         and after.team_of(tx.user_id) == team_id
         and rules.is_fair_play(old_game?.read(reader), now, tray, tx)

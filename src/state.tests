@@ -167,3 +167,24 @@ test "nobody goes off a team and stays in the order of its turns" {
   leaver = each("ann", "bo")
   expect broken_rule(leaver, db => db.memberships.remove(leaver)).contains("no game waits")
 }
+
+// Whether Ed, who isn't playing, may save this game as someone goes off the Owls.
+fn may_save_as_one_goes(leaver: Str, game: Game) -> Bool {
+  broken = broken_rule("ed", editor, db => {
+    db.memberships.remove(leaver)
+    put_game(edit db, "open", "owls", game)
+  })
+
+  broken == ""
+}
+
+test "when someone goes, they lose their place in the queue, and nothing else is changed" {
+  game = after_one_weighing()
+  (without_ann, without_bo) = (game.after_losing(["ann"], start), game.after_losing(["bo"], start))
+  expect may_save_as_one_goes("ann", without_ann) and may_save_as_one_goes("bo", without_bo)
+  expect not may_save_as_one_goes("bo", game.after_losing(["bo", "ann"], start))
+  expect not may_save_as_one_goes("bo", Game { ..without_bo, former_players: [] })
+  expect not may_save_as_one_goes("ann", Game { ..without_ann, weighers: ["bo"] })
+  expect not may_save_as_one_goes("ann", Game { ..without_ann, turn_began: start + 1m })
+  expect not may_save_as_one_goes("bo", Game { ..without_bo, turn_began: start - 1m })
+}

@@ -1,6 +1,6 @@
 // What the players in a game say to each other, and the weighings that they suggest.
 import calls
-import server/backend { Tx, User }
+import server/backend { Now, Tx, User }
 import server/private_rows { Private }
 import ../share/puzzle { Weighing }
 import ./access
@@ -16,8 +16,8 @@ pub data ShownMessage { key id: Text, author: Text, sent_at: Moment, content: Co
 const messages_shown = 50
 
 // The oldest is first.
-export query latest(user: User, db: State, tray_id: Text) -> List<ShownMessage> {
-  newest_first = access.messages(db, user, tray_id, messages_shown)
+export query latest(user: User, db: State, now: Now, tray_id: Text) -> List<ShownMessage> {
+  newest_first = access.messages(db, user, now, tray_id, messages_shown)
   newest_first.reversed().map(((id, message)) => ShownMessage {
     id,
     author: account.name_of(db, message.author_id),

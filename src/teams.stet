@@ -76,20 +76,21 @@ export mutation turn_away(edit db: State, edit tx: Tx, person_id: Text) {
   db.requests.remove(person_id)
 }
 
-export mutation leave(edit db: State, edit tx: Tx) { take_off_team(edit db, tx.user_id) }
+export mutation leave(edit db: State, edit tx: Tx) { take_off_team(edit db, tx.user_id, tx.now) }
 
-export mutation remove(user: User, edit db: State, person_id: Text) {
+export mutation remove(user: User, edit db: State, edit tx: Tx, person_id: Text) {
   if not access.may_remove(db, user, person_id) {
     fail calls.forbidden("You can only remove a teammate who joined after you.")
   }
 
-  take_off_team(edit db, person_id)
+  take_off_team(edit db, person_id, tx.now)
 }
 
-pub fn take_off_team(edit db: State, person_id: Str) {
+pub fn take_off_team(edit db: State, person_id: Str, now: Moment) {
   db.requests.remove(person_id)
   team_id = db.team_of(person_id) else return
   db.memberships.remove(person_id)
+  for tray_id in db.open_trays(now) { access.unseat_leavers(edit db, now, tray_id, team_id) }
   if not db.members_of(team_id).is_empty() { return }
 
   for applicant in db.applicants_to(team_id) { db.requests.remove(applicant) }

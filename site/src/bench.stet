@@ -55,7 +55,7 @@ view Controls(puzzle: Puzzle, game: MyGame, edit draft: Weighing) {
     <button class="ghost" disabled={@draft.is_empty()} on.click={@draft = puzzle.empty_pans()}>
       "Clear"
     </button>
-    if game.players.size > 1 {
+    if game.has_talk {
       <button
         disabled={@objection is not none}
         on.click={

@@ -21,7 +21,7 @@ pub view Playing(puzzle: Puzzle, game: MyGame) {
     <div class="stack"><Bench puzzle={puzzle} game={game} draft={edit @draft}/></div>
     <aside class="stack">
       <Turns game={game}/>
-      if game.players.size > 1 {
+      if game.has_talk {
         <TeamTalk tray_id={game.turn.tray_id} on.choose={@draft = value}/>
       }
     </aside>
