@@ -1,17 +1,19 @@
 // What becomes of a game when someone leaves its team, is removed from it or is disabled.
 import calls { Seen }
+import tasks
 import test_tabs { css }
 import server/scenarios { TestClient, wait }
 import ../share/puzzle { pans }
 import ./account { signed_in }
-import ./games { dozen_in_three, my_game, queue, take_turn, this_turn }
+import ./games { dozen_in_three, my_game, owls_at_play, play_alone, queue, take_turn, this_turn }
 import ./main { play }
 import ./people { id_of }
 import ./teams { founder, id_of_team, move_to_team, my_team, recruit }
-import ./trays { post_tray }
+import ./trays { close_tray, post_tray }
 import ./talk
 import ./lobby
 import ./review
+import ./standings
 
 with scenarios
 
@@ -85,5 +87,136 @@ test "when the player whose turn it is is disabled, the next one's begins with a
     wait(10s)
     end_turn(ann, tray)
     expect queue(ann, tray) == ["ann", "di"]
+  })
+}
+
+test "when someone else leaves, the turn goes on as it was" {
+  play(() => {
+    Cast { ann, bo: _, cy: _, di, tray } = at_bos_turn()
+    wait(5m)
+    turn = this_turn(ann, tray)
+    di.send(Server.teams.leave())
+    expect queue(ann, tray) == ["bo", "ann"]
+    wait(290s)
+    expect not my_game(ann, tray).may_skip
+    wait(10s)
+    ann.send(Server.games.end_turn(turn))
+    expect queue(ann, tray) == ["ann", "bo"]
+  })
+}
+
+test "a skip that was meant for someone who has just left doesn't end the next turn" {
+  play(() => {
+    Cast { ann, bo, cy: _, di, tray } = at_bos_turn()
+    wait(10m)
+    his_turn = this_turn(di, tray)
+    bo.send(Server.teams.leave())
+    expect di.send(Server.games.end_turn(his_turn)) fails e and e.message.contains("turn is over")
+    expect queue(ann, tray) == ["di", "ann"]
+  })
+}
+
+test "a leaver is shown no win or score until the tray closes, and is then listed with the team" {
+  play(() => {
+    Cast { ann: _, bo, cy, di, tray } = at_bos_turn()
+    take_turn(bo, tray, dozen_in_three[1])
+    expect my_game(bo, tray).fitting.size == 3
+    bo.send(Server.teams.leave())
+    take_turn(di, tray, dozen_in_three[2])
+    expect my_game(di, tray).review.culprit == 3
+    expect bo.send(Server.games.mine(tray)) == :played_for("Owls")
+    expect bo.send(Server.standings.of_tray(tray)) is none
+    expect bo.send(Server.lobby.open()) == cy.send(Server.lobby.open())
+
+    close_tray(tray)
+    some([owls]) = bo.send(Server.standings.of_tray(tray)) else panic("one team played")
+    expect (owls.place, owls.weighings) == (1, 3) and owls.players == ["ann", "bo", "di"]
+    expect bo.send(Server.review.of_team(tray, owls.team_id)).review.weighers == ["ann", "bo", "di"]
+  })
+}
+
+test "after the tray closes, a player reads the talk only while they're on the team" {
+  play(() => {
+    Cast { ann, bo, cy: _, di: _, tray } = at_bos_turn()
+    ann.send(Server.talk.say(tray, "Try A B E against C F I"))
+    if each(true, false) { bo.send(Server.teams.leave()) }
+    close_tray(tray)
+    bo.send(Server.teams.leave())
+    expect bo.send(Server.talk.latest(tray)).is_empty()
+    move_to_team(bo, ann)
+    expect bo.send(Server.talk.latest(tray)).size == 1
+  })
+}
+
+test "someone who is let back in plays again once they take a seat, at the back" with test_tabs {
+  play(() => {
+    Cast { ann, bo, cy: _, di: _, tray } = at_bos_turn()
+    ann.send(Server.talk.say(tray, "Try A B E against C F I"))
+    move_to_team(bo, ann)
+    expect queue(ann, tray) == ["di", "ann"] and bo.send(Server.talk.latest(tray)).is_empty()
+    expect bo.send(Server.talk.say(tray, "Hello")) fails e and e.kind is :forbidden
+
+    tab = bo.open_tab("/trays/{tray}")
+    tab.click("Take a seat")
+    bo.send(Server.games.sit_down(tray))
+    tab.reload()
+    expect tab.texts(css(".queue li > span:last-child")) == ["di", "ann", "bo"]
+    expect tab.texts(css(".byline")) == ["Weighing 1, by ann"]
+    expect tab.texts(css(".messages p")) == ["Try A B E against C F I"]
+  })
+}
+
+test "a game that everyone has left waits for a member to take a seat" {
+  play(() => {
+    Cast { ann, bo, cy: _, di, tray } = at_bos_turn()
+    (ed, fay) = (recruit("ed", ann), recruit("fay", ann))
+    for player in [ann, bo, di] { player.send(Server.teams.leave()) }
+    wait(1h)
+    for member in [copy ed, copy fay] { member.send(Server.games.sit_down(tray)) }
+    expect queue(ed, tray) == ["ed", "fay"] and not my_game(fay, tray).may_skip
+    expect my_game(ed, tray).review.weighers == ["ann"] and my_game(ed, tray).fitting.size == 8
+    take_turn(ed, tray, dozen_in_three[1])
+  })
+}
+
+test "a leaver drops out of the team's game on every open tray, whether it's won or not" {
+  play(() => {
+    Cast { ann, bo, cy: _, di, tray } = at_bos_turn()
+    (later, won) = (post_tray("Later", term: :week), post_tray("Won"))
+    play_alone(di, later, [])
+    play_alone(ann, won, [])
+    for i, player in [copy ann, copy bo, copy di] { take_turn(player, won, dozen_in_three[i]) }
+    bo.send(Server.teams.leave())
+    expect [tray, later, copy won].map(id => queue(ann, id).join(" "))
+      == ["di ann", "di ann", "ann di"]
+    expect bo.send(Server.standings.of_tray(won)) is none
+  })
+}
+
+test "a player who is left alone can still read the talk" with test_tabs {
+  play(() => {
+    (ann, bo, tray) = owls_at_play()
+    bo.send(Server.talk.say(tray, "Thirds, surely"))
+    bo.send(Server.teams.leave())
+    expect ann.open_tab("/trays/{tray}").texts(css(".messages p")) == ["Thirds, surely"]
+  })
+}
+
+test "a weighing that races its player's removal counts if it's accepted, and only then" {
+  play(() => {
+    Cast { ann, bo, cy: _, di, tray } = at_bos_turn()
+    weighing = Server.games.weigh(this_turn(bo, tray), pans(dozen_in_three[1]))
+    removal = Server.teams.remove(my_team(ann).members[1].id)
+    simulate(only: [], () => {
+      statuses = tasks.map_index(3, i => match i {
+        0 => bo.post_call(weighing).status()
+        1 => ann.post_call(removal).status()
+        else => di.post_call(Server.teams.leave()).status()
+      })
+
+      weighers = my_game(ann, tray).review.weighers.join(" ")
+      expect (statuses[0], weighers) is (200, "ann bo") | (403, "ann")
+      expect statuses[1..] == [200, 200] and queue(ann, tray) == ["ann"]
+    })
   })
 }
