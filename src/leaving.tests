@@ -2,7 +2,7 @@
 import calls { Seen }
 import tasks
 import test_tabs { css }
-import server/scenarios { TestClient, wait }
+import server/scenarios { TestClient, kill, start, wait }
 import ../share/puzzle { pans }
 import ./account { signed_in }
 import ./games { dozen_in_three, my_game, owls_at_play, play_alone, queue, take_turn, this_turn }
@@ -218,5 +218,32 @@ test "a weighing that races its player's removal counts if it's accepted, and on
       expect (statuses[0], weighers) is (200, "ann bo") | (403, "ann")
       expect statuses[1..] == [200, 200] and queue(ann, tray) == ["ann"]
     })
+  })
+}
+
+// A store that was saved in a scene, by a build in which leavers kept their seats. It's as
+// `at_bos_turn` leaves it, after Ann has written a message and Bo has moved to the Foxes.
+const old_data = embed "old_data/"
+
+test "a server that starts on older data unseats those who had already left" {
+  files = old_data.map(((name, bytes)) => (Text("data/{name}"), bytes))
+  scenarios.run(main.main, autostart: false, files: files.map(it => (it.0[..], it.1)), () => {
+    wait(1h)
+    start([])
+    (ann, bo, di) = (signed_in("ann"), signed_in("bo"), signed_in("di"))
+    tray = ann.send(Server.lobby.open())[0].tray.id
+    expect bo.send(Server.games.mine(tray)) == :played_for("Owls")
+    expect bo.send(Server.talk.latest(tray)).is_empty()
+    expect ann.send(Server.talk.latest(tray)).size == 1
+    expect queue(ann, tray) == ["di", "ann"] and not my_game(ann, tray).may_skip
+
+    // Another start doesn't begin her turn again.
+    wait(10m)
+    kill()
+    start([])
+    expect my_game(ann, tray).may_skip
+    take_turn(di, tray, dozen_in_three[1])
+    close_tray(tray)
+    expect bo.send(Server.standings.of_tray(tray))?.first()?.players.join(" ") == "ann bo di"
   })
 }
