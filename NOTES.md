@@ -61,6 +61,9 @@ None.
   member to take a seat.
 - If they're let back in, they may take a seat again, at the back. Until they do, or the tray
   closes, they see no more of the game than any member who has no seat.
+- If an older release saved an open game with someone who is off the team, they drop out when the
+  server starts, and any fresh ten minutes count from then. Someone who was already back on the
+  team by then keeps their place in the order.
 - The question before leaving or removing warns that a tray can't be played for another team. An
   open tray's page then says so, and names the team that they played for.
 - A team whose last member has gone can't be joined. Its results stay. If it has none, its name is

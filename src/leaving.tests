@@ -2,7 +2,7 @@
 import calls { Seen }
 import tasks
 import test_tabs { css }
-import server/scenarios { TestClient, kill, start, wait }
+import server/scenarios { TestClient, kill, start, wait, write_file }
 import ../share/puzzle { pans }
 import ./account { signed_in }
 import ./games { dozen_in_three, my_game, owls_at_play, play_alone, queue, take_turn, this_turn }
@@ -226,8 +226,8 @@ test "a weighing that races its player's removal counts if it's accepted, and on
 const old_data = embed "old_data/"
 
 test "a server that starts on older data unseats those who had already left" {
-  files = old_data.map(((name, bytes)) => (Text("data/{name}"), bytes))
-  scenarios.run(main.main, autostart: false, files: files.map(it => (it.0[..], it.1)), () => {
+  scenarios.run(main.main, autostart: false, () => {
+    for (name, bytes) in old_data { write_file("data/{name}", bytes) }
     wait(1h)
     start([])
     (ann, bo, di) = (signed_in("ann"), signed_in("bo"), signed_in("di"))
@@ -242,8 +242,10 @@ test "a server that starts on older data unseats those who had already left" {
     kill()
     start([])
     expect my_game(ann, tray).may_skip
-    take_turn(di, tray, dozen_in_three[1])
-    close_tray(tray)
+
+    // The store remembers the keys that its scene's calls had, which this scene would use again.
+    take_turn(di.with_header("idempotency-key", "after-the-upgrade"), tray, dozen_in_three[1])
+    wait(24h)
     expect bo.send(Server.standings.of_tray(tray))?.first()?.players.join(" ") == "ann bo di"
   })
 }

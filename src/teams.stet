@@ -2,10 +2,11 @@
 import calls
 import unicode
 import server/backend { Tx, User }
+import server/rules
 import ./access
 import ./account
 import ./rows { Membership, Team }
-import ./state { State }
+import ./state { database, State }
 
 pub type TeamName = rows.TeamName
 
@@ -96,4 +97,16 @@ pub fn take_off_team(edit db: State, person_id: Str, now: Moment) {
   for applicant in db.applicants_to(team_id) { db.requests.remove(applicant) }
   has_played = db.games.count_by(it => it.team, team_id) > 0
   if not has_played { db.teams.remove(team_id) }
+}
+
+// For when the server starts. An older release may have saved a game that still seats someone who
+// is off its team.
+pub fn unseat_earlier_leavers() {
+  database.change(rules.no_caller(), (db, tx) => {
+    for tray_id in db.open_trays(tx.now) {
+      for (_, team_id) in db.games.all().under(tray_id).keys() {
+        access.unseat_leavers(edit db, tx.now, tray_id, team_id)
+      }
+    }
+  })
 }
