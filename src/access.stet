@@ -4,7 +4,8 @@ import calls
 import server/backend { Now, Tx, User }
 import server/private_rows { Private }
 import ./game { Game }
-import ./rows { Message, Tray }
+import ./rows { GameKey, Message, Tray }
+import ./rules
 import ./state { State }
 
 // ## Trays
@@ -70,6 +71,7 @@ pub fn own_game(db: State, user: User, now: Moment, tray_id: Str) -> (Text, Game
   (team_id, game)
 }
 
+// This is also for someone who is back on the team, and is about to take a seat again.
 pub fn game_to_change(db: State, tx: Tx, tray_id: Str) -> (Text, Game) {
   claim if succeeds { plays_for(db, tx.user_id, tray_id, result.0) }
 
@@ -87,11 +89,12 @@ pub fn game_under_way(db: State, tx: Tx, tray_id: Str) -> (Text, Game) {
   (team_id, game)
 }
 
+// Their team's game, if they've ever had a seat in it.
 fn seated_game(db: State, person_id: Str, tray_id: Str) -> (Text, Game)? {
   claim if result is some((team_id, game)) {
     plays_for(db, person_id, tray_id, team_id)
       and db.games.row((tray_id, team_id)) is some(stored)
-      and stored.read(private_rows.read_as(team_id)) == game
+      and identical(stored.read(private_rows.read_as(team_id)), some(game))
   }
 
   team_id = try db.team_of(person_id)
@@ -139,14 +142,40 @@ pub fn messages(
   newest.filter_map(((key, stored)) => (key.2, try stored.read(reader)))
 }
 
-// Takes whoever is off this team out of the order of turns in its game, if it has one. Anyone may
-// cause that, even an editor who isn't playing, so it tells its caller nothing.
-pub fn unseat_leavers(edit db: State, now: Moment, tray_id: Str, team_id: Str) {
-  stored = db.games.get((tray_id, team_id)) else return
-  game = stored.read(private_rows.read_as(team_id)) else panic("a game is owned by its team")
+// The row to save for an open game whose order of turns has someone who is off its team, or else
+// none. Even an editor who isn't playing can cause that, so the game is given back sealed.
+pub fn without_leavers(db: State, key: GameKey, now: Moment) -> Private<Game>? {
+  spec reader = private_rows.read_as(key.1)
+  spec saved = db.games.row(key)?.read(reader)
+  spec is_open = db.trays.row(key.0) is some(posted) and now < posted.closes_at
+  claim if result is some(row) {
+    is_open
+      and saved is some(was)
+      and row.read(reader) is some(next)
+      and rules.only_loses_leavers(was, next, db.memberships, key.1, now)
+      and rules.forgets_nobody(was, next)
+      and every id in next.players { was.players.has(id) and db.team_of(id) == key.1 }
+  }
+
+  claim if result is none and is_open and saved is some(was) {
+    every id in was.players { db.team_of(id) == key.1 }
+  }
+
+  (tray_id, team_id) = key
+  if not (try db.trays.get(tray_id)).is_open(now) { return none }
+  stored = try db.games.get(key)
+  game = try stored.read(private_rows.read_as(team_id))
   leavers = game.players.filter(id => db.team_of(id) != team_id)
-  if leavers.is_empty() { return }
-  db.games.put((tray_id, team_id), Private(team_id, game.after_losing(leavers, now)))
+  if leavers.is_empty() { return none }
+  next = game.after_losing(leavers, now)
+  prove every id in game.players { leavers.has(id) == (db.team_of(id) != team_id) }
+  prove next.players == game.players.filter(id => db.memberships.get(id)?.team_id == team_id)
+  prove every id in next.players { game.players.has(id) and db.team_of(id) == team_id }
+  prove next.turn_began
+    == if next.players.first() == game.players.first() { game.turn_began } else { now }
+  prove rules.only_loses_leavers(game, next, db.memberships, team_id, now)
+  prove rules.forgets_nobody(game, next)
+  Private(team_id, next)
 }
 
 // ## Scores

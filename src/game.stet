@@ -1,6 +1,7 @@
 // One team's game on one tray: its weighings, and whose turn it is.
 import ../share/puzzle { Puzzle, Weighing }
 import ./inquiry { Inquiry }
+import ./rules
 
 // How long a turn has to wait before a teammate may skip it.
 const patience = 10m
@@ -50,6 +51,8 @@ pub fn Game.after_seating(self, person_id: Str, now: Moment) -> Game {
 
 // Takes these people out of the queue. If it was the turn of one of them, the next player's begins.
 pub fn Game.after_losing(self, leavers: [Text], now: Moment) -> Game {
+  claim rules.forgets_nobody(self, result)
+
   ends_turn = @players.first() is some(first) and leavers.has(first)
   Game {
     ..self,

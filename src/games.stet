@@ -82,11 +82,14 @@ export mutation sit_down(edit db: State, edit tx: Tx, tray_id: Text) {
 }
 
 fn begin(edit db: State, tx: Tx, tray_id: Str, tray: Tray, team_id: Str) {
-  require db.seats.get((tray_id, tx.user_id)) == team_id
+  require db.seats.get((tray_id, tx.user_id)) == team_id and db.team_of(tx.user_id) == team_id
 
   var players: List<Text> = [tx.user_id]
   for person_id in db.members_of(team_id) {
     invariant db.seats.row((tray_id, tx.user_id)) == team_id
+    invariant every id in players {
+      db.team_of(id) == team_id and db.seats.row((tray_id, id)) == team_id
+    }
 
     if db.seats.has((tray_id, person_id)) { continue }
     db.seats.insert((tray_id, person_id), team_id)

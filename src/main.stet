@@ -25,7 +25,7 @@ claim never uses private_rows.read_as except [
   access.game_to_review,
   access.messages,
   access.scores,
-  access.unseat_leavers,
+  access.without_leavers,
   state.State.rules,
 ]
 

@@ -1,8 +1,11 @@
 // How a row may change. `State.rules` applies these to every change, whichever mutation made it.
 import server/saved_state { Tx }
+import server/store
 import ./game { Game }
-import ./rows { Tray }
+import ./rows { Membership, MembershipIndexes, Tray }
 import ./state { State }
+
+pub type Memberships = store.Table<Text, Membership, store.InMemory, MembershipIndexes>
 
 // A tray can close sooner than it would have, but never later.
 pub fn keeps_its_terms(was: Tray, now: Tray) -> Bool {
@@ -23,15 +26,23 @@ pub fn is_fair_play(was: Game?, now: Game, tray: Tray, tx: Tx) -> Bool {
 
 // What anyone may do, which is to take those who are off the team out of the queue. The turn stays
 // as it was, unless its player has gone, and then the next one's begins.
-pub fn only_loses_leavers(was: Game, now: Game, after: State, team_id: Str, tx: Tx) -> Bool {
+pub fn only_loses_leavers(
+  was: Game,
+  now: Game,
+  members: Memberships,
+  team_id: Str,
+  time: Moment,
+) -> Bool {
   is_same_turn = now.players.first() == was.players.first()
   has_same_weighings(was, now)
-    and now.players == was.players.filter(id => after.team_of(id) == team_id)
-    and now.turn_began == if is_same_turn { was.turn_began } else { tx.now }
+    and now.players == was.players.filter(id => members.get(id)?.team_id == team_id)
+    and now.turn_began == if is_same_turn { was.turn_began } else { time }
 }
 
 pub fn forgets_nobody(was: Game, now: Game) -> Bool {
-  was.all_players().all(id => now.all_players().has(id))
+  if has_moved_on(was, now) and now.former_players == was.former_players { return true }
+  was.players.all(id => now.players.has(id) or now.former_players.has(id))
+    and was.former_players.all(id => now.players.has(id) or now.former_players.has(id))
 }
 
 fn has_same_weighings(was: Game, now: Game) -> Bool {
@@ -61,6 +72,6 @@ fn respects_turn(was: Game, now: Game, tx: Tx) -> Bool {
   may_end and has_moved_on(was, now) and now.turn_began == tx.now
 }
 
-fn has_moved_on(was: Game, now: Game) -> Bool {
+pub fn has_moved_on(was: Game, now: Game) -> Bool {
   not was.players.is_empty() and now.players == was.players[1..] + [was.players[0]]
 }

@@ -36,6 +36,10 @@ pub State is store.Tables
 
 // Their ids.
 pub fn State.open_trays(self, now: Moment) -> List<Text> {
+  claim every id: Text {
+    result.has(id) == (@trays.row(id) is some(tray) and now < tray.closes_at)
+  }
+
   @trays.all_by(it => it.closing).after(now).keys()
 }
 
@@ -136,9 +140,9 @@ pub State is saved_state.Stored {
       tray = trays.get(tray_id) else return false
       now = new_game?.read(reader) else return false
       if tx.now >= tray.closes_at { return false }
-      if old_game?.read(reader) is some(was) {
-        if not rules.forgets_nobody(was, now) { return false }
-        if rules.only_loses_leavers(was, now, after, team_id, tx) { return true }
+      if old_game?.read(reader) is some(was)
+          and rules.only_loses_leavers(was, now, memberships, team_id, tx.now) {
+        return true
       }
 
       seats.get((tray_id, tx.user_id)) == team_id
@@ -149,11 +153,21 @@ pub State is saved_state.Stored {
     kept_fair_play = tx.keeps_rule("a game goes forward, turn by turn, while it's open", fair_play)
     proved require kept_fair_play
 
+    all_listed = games.all_changes(before.games, (key, old_game, new_game) => {
+      reader = private_rows.read_as(key.1)
+      was = old_game?.read(reader) else return true
+      new_game?.read(reader) is some(now) and rules.forgets_nobody(was, now)
+    })
+
+    kept_all_listed = tx.keeps_rule("a game lists everyone who has played in it", all_listed)
+    proved require kept_all_listed
+
     // These two keep everyone who is off a team out of the order of turns in its open games.
     members_queue = games.all_changes(before.games, (key, old_game, new_game) => {
       (tray_id, team_id) = key
       reader = private_rows.read_as(team_id)
       now = new_game?.read(reader) else return true
+      if old_game?.read(reader) is some(was) and rules.has_moved_on(was, now) { return true }
       now.players.all(id => {
         (old_game?.read(reader) is some(was) and was.players.has(id))
           or (after.team_of(id) == team_id and seats.get((tray_id, id)) == team_id)

@@ -2,10 +2,11 @@
 import calls
 import unicode
 import server/backend { Tx, User }
+import server/private_rows
 import server/rules
 import ./access
 import ./account
-import ./rows { Membership, Team }
+import ./rows { GameKey, Membership, Team }
 import ./state { database, State }
 
 pub type TeamName = rows.TeamName
@@ -91,7 +92,15 @@ pub fn take_off_team(edit db: State, person_id: Str, now: Moment) {
   db.requests.remove(person_id)
   team_id = db.team_of(person_id) else return
   db.memberships.remove(person_id)
-  for tray_id in db.open_trays(now) { access.unseat_leavers(edit db, now, tray_id, team_id) }
+  unseat_leavers(edit db, db.open_trays(now).map(tray_id => (tray_id, team_id)), now)
+
+  // None of the team's open games waits for them now.
+  prove every tray_id in db.open_trays(now) {
+    if db.games.row((tray_id, team_id))?.read(private_rows.read_as(team_id)) is some(game) {
+      not game.players.has(person_id)
+    }
+  }
+
   if not db.members_of(team_id).is_empty() { return }
 
   for applicant in db.applicants_to(team_id) { db.requests.remove(applicant) }
@@ -102,11 +111,42 @@ pub fn take_off_team(edit db: State, person_id: Str, now: Moment) {
 // For when the server starts. An older release may have saved a game that still seats someone who
 // is off its team.
 pub fn unseat_earlier_leavers() {
-  database.change(rules.no_caller(), (db, tx) => {
-    for tray_id in db.open_trays(tx.now) {
-      for (_, team_id) in db.games.all().under(tray_id).keys() {
-        access.unseat_leavers(edit db, tx.now, tray_id, team_id)
+  database.change(
+    rules.no_caller(),
+    (db, tx) => unseat_leavers(edit db, db.games.all().keys(), tx.now),
+  )
+}
+
+fn unseat_leavers(edit db: State, games: [GameKey], now: Moment) {
+  claim identical(db, State { ..old db, games: db.games })
+  claim every key: GameKey {
+    db.games.row(key)
+      == if games.has(key) and access.without_leavers(old db, key, now) is some(row) {
+        some(row)
+      } else {
+        (old db).games.row(key)
       }
+  }
+
+  changed = games.filter_map(key => (key, try access.without_leavers(db, key, now)))
+  prove every change in changed {
+    games.has(change.0) and access.without_leavers(db, change.0, now) == some(change.1)
+  }
+
+  prove every key in games {
+    if access.without_leavers(db, key, now) is some(row) { changed.has((key, row)) }
+  }
+
+  for done, (key, game) in changed {
+    invariant every other: GameKey {
+      db.games.row(other)
+        == if changed[..done].any(it => it.0 == other) {
+          access.without_leavers(old db, other, now)
+        } else {
+          (old db).games.row(other)
+        }
     }
-  })
+
+    db.games.put(key, game)
+  }
 }
