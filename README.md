@@ -32,24 +32,36 @@ against a model that adds up real masses.
 
 For every mutation, including any that's added later (src/state.stet):
 - A weighing is added only by the player whose turn it is, while the tray is open, and ends their
-  turn. None is changed or taken back. A turn isn't taken from someone in under ten minutes.
-- Nobody gets a second seat on a tray, or a seat in a game that isn't their team's.
+  turn. None is changed, taken back or put under another name. A turn isn't taken from someone in
+  under ten minutes, unless they've gone off the team.
+- Only someone who is on a team now can move its game on, or write in it. All that anyone else can
+  do to it is take those who have gone out of the order of turns.
+- Whoever goes off a team is out of the order of turns in all its open games at once, and only a
+  member is put into one. If it was the leaver's turn, the next player's ten minutes start then. The
+  game still lists them as having played.
+- Nobody gets seats with two teams on one tray, or a seat in a game that isn't their team's.
 - Nobody joins a team without asking and being let in by one of its members.
 - Only an editor posts or changes a tray. Its puzzle never changes, and it never reopens.
 - A message is saved only in its writer's name and game.
 
 For the functions that queries use:
-- Only four functions in src/access.stet, and the rules, can look inside a saved game or message.
-  They give a game only to someone seated in it, unless its tray has closed, and a message only to
-  someone seated with the team that owns it. While a tray is open they give scores only to someone
-  who has solved it, and only those of teams that have too.
+- Only five functions in src/access.stet, and the rules, can look inside a saved game or message.
+  One unseats those who have gone, and gives the game back sealed. The others give a game only to
+  someone who has had a seat in it and is on its team now, unless its tray has closed. They give a
+  message only to such a person, even then. While a tray is open they give scores only to such a
+  person whose game is won, and only those of teams that have won too.
 - A team that solved a tray in fewer weighings gets a better place number, and a tie the same one.
 
 ## What's only tested
 
 - That a fair move is accepted and saved, once, through lost replies, races and crashes.
 - That no query passes on what it shouldn't. Scenes are played twice with different weighings or
-  talk, and every reply to a rival, an admin or a stranger has to be the same in both.
+  talk, and every reply to a rival, a former teammate, an admin or a stranger has to be the same in
+  both.
+- That someone who is let back in sees and does nothing until they take a seat, and that they can
+  take one. People come, go and play in drawn orders, and what each sees is compared with a model.
+- That a start unseats those who left under an older release. It's tried on src/old_data/, which is
+  a store that one saved in a test.
 - That par is the best possible. It's compared with a search of every weighing for up to seven
   weights, and with answers worked out by hand for roomy pans and for pans of one.
 - The scores that are fed to the ranking, the order of the lists, the league, who may remove a
