@@ -60,7 +60,8 @@ None.
   turn, the next player's begins, with a fresh ten minutes. If nobody is left, the game waits for a
   member to take a seat.
 - If they're let back in, they may take a seat again, at the back. Until they do, or the tray
-  closes, they see no more of the game than any member who has no seat.
+  closes, they see no more of the game than any member who has no seat. Someone who had only looked
+  on after the win can look again as soon as they're back.
 - If an older release saved an open game with someone who is off the team, they drop out when the
   server starts, and any fresh ten minutes count from then. Someone who was already back on the
   team by then keeps their place in the order.

@@ -58,7 +58,7 @@ For the functions that queries use:
 - That no query passes on what it shouldn't. Scenes are played twice with different weighings or
   talk, and every reply to a rival, a former teammate, an admin or a stranger has to be the same in
   both.
-- That someone who is let back in sees and does nothing until they take a seat, and that they can
+- That a player who is let back in sees and does nothing until they take a seat, and that they can
   take one. People come, go and play in drawn orders, and what each sees is compared with a model.
 - That a start unseats those who left under an older release. It's tried on src/old_data/, which is
   a store that one saved in a test.

@@ -60,7 +60,7 @@ spec fn plays_for(db: State, person_id: Str, tray_id: Str, team_id: Str) -> Bool
     and db.memberships.row(person_id)?.team_id == team_id
 }
 
-// The game that the user has a seat in, with its team's id. Someone who went off that team and was
+// The game that the user has a seat in, with its team's id. A player who went off that team and was
 // let back in has to take a seat again, unless the tray has closed.
 pub fn own_game(db: State, user: User, now: Moment, tray_id: Str) -> (Text, Game)? {
   claim if result is some((team_id, _)) { plays_for(db, user.id, tray_id, team_id) }

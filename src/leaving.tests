@@ -166,6 +166,20 @@ test "someone who is let back in plays again once they take a seat, at the back"
   })
 }
 
+test "someone who only looked on after the win can look just while they're on the team" {
+  play(() => {
+    (ann, tray) = (founder("ann", "Owls"), post_tray("A dozen"))
+    play_alone(ann, tray, dozen_in_three)
+    bo = recruit("bo", ann)
+    bo.send(Server.games.sit_down(tray))
+    bo.send(Server.teams.leave())
+    expect bo.send(Server.games.mine(tray)) == :played_for("Owls")
+    expect bo.send(Server.standings.of_tray(tray)) is none
+    move_to_team(bo, ann)
+    expect queue(bo, tray) == ["ann"]
+  })
+}
+
 test "a game that everyone has left waits for a member to take a seat" {
   play(() => {
     Cast { ann, bo, cy: _, di, tray } = at_bos_turn()

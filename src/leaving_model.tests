@@ -68,6 +68,12 @@ fn Model.leave(edit self, person: Person) {
   game.order.retain(it => it != person)
 }
 
+// Someone who only ever looked on has no place in the order to take again.
+fn Model.join(edit self, person: Person, team: Str) {
+  @members.push((person, team))
+  if @played_for.get(person) == team and not @games[team].listed.has(person) { @seated.add(person) }
+}
+
 fn Model.sit_down(edit self, person: Person, team: Str) {
   if @seated.has(person) or (@played_for.get(person) else team) != team { return }
   is_beginning = not @games.has(team)
@@ -116,7 +122,7 @@ fn take_step(edit model: Model, edit clients: List<TestClient>, tray: Str, step:
       if host == person { return }
       move_to_team(clients[Int(person)], clients[Int(host)])
       model.leave(person)
-      model.members.push((person, team))
+      model.join(person, team)
     }
     :sit_down(person) => {
       model.sit_down(person, model.team_of(person) else return)
