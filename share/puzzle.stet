@@ -109,3 +109,50 @@ pub table tilt(place: Place, fault: Fault) -> Answer {
 pub fn Explanation.predicts(self, weighing: Weighing) -> Answer {
   tilt(weighing.place_of(@weight), @fault)
 }
+
+// ## A real balance
+
+// What one pan holds, if the odd weight is `gap` heavier or lighter than the `usual` mass.
+spec fn mass_on(pan: Place, places: [Place], odd: Explanation, usual: Int, gap: Int) -> Int {
+  last = places.last() else return 0
+  odd_mass = if odd.fault == :heavy { usual + gap } else { usual - gap }
+  mass = if places.size - 1 == odd.weight { odd_mass } else { usual }
+  mass_on(pan, places[..places.size - 1], odd, usual, gap) + if last == pan { mass } else { 0 }
+}
+
+// On any weighing that's allowed, an explanation predicts that the heavier pan sinks, whatever the
+// weights' masses are.
+pub proof fn the_heavier_pan_sinks(
+  puzzle: Puzzle,
+  weighing: Weighing,
+  odd: Explanation,
+  usual: Int,
+  gap: Int,
+) {
+  require puzzle.objection_to(weighing) is none and gap > 0
+
+  spec left = mass_on(:left, weighing.places, odd, usual, gap)
+  spec right = mass_on(:right, weighing.places, odd, usual, gap)
+  claim (odd.predicts(weighing) == :left_sinks) == (left > right)
+  claim (odd.predicts(weighing) == :right_sinks) == (right > left)
+  claim (odd.predicts(weighing) == :level) == (left == right)
+
+  only_the_odd_one_differs(:left, weighing.places, odd, usual, gap)
+  only_the_odd_one_differs(:right, weighing.places, odd, usual, gap)
+}
+
+proof fn only_the_odd_one_differs(
+  pan: Place,
+  places: [Place],
+  odd: Explanation,
+  usual: Int,
+  gap: Int,
+) {
+  spec is_on_pan = odd.weight < places.size and places[odd.weight] == pan
+  spec excess = if not is_on_pan { 0 } else if odd.fault == :heavy { gap } else { -gap }
+  claim mass_on(pan, places, odd, usual, gap) == usual * places.count(it => it == pan) + excess
+
+  if places.size > 0 {
+    only_the_odd_one_differs(pan, places[..places.size - 1], odd, usual, gap)
+  }
+}
