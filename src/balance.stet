@@ -74,6 +74,10 @@ fn suspect_count(fitting: [Explanation]) -> Int {
 
 // Whether the explanations disagree on what the weighing would do. If they don't, it's no use.
 pub fn is_telling(fitting: [Explanation], weighing: Weighing) -> Bool {
+  claim result == any one in fitting {
+    any other in fitting { one.predicts(weighing) != other.predicts(weighing) }
+  }
+
   kept_by(fitting, weighing, answer_to(fitting, weighing)).size < fitting.size
 }
 

@@ -123,3 +123,55 @@ pub proof fn same_weighings_same_answers(ours: Inquiry, theirs: Inquiry, count: 
 
   if count > 0 { same_weighings_same_answers(ours, theirs, count - 1) }
 }
+
+// `State.rules` only lets a telling weighing be added. Each of those rules something out, so a game
+// has fewer weighings than its tray has explanations.
+pub proof fn every_game_ends(inquiry: Inquiry, count: Int) {
+  spec puzzle = inquiry.puzzle
+  spec steps = inquiry.steps
+
+  require 0 <= count <= steps.size
+  require every i in 0..count {
+    balance.is_telling(fitting_after(puzzle, steps[..i]), steps[i].weighing)
+  }
+
+  claim count + fitting_after(puzzle, steps[..count]).size <= 2 * puzzle.size
+  claim count < 2 * puzzle.size
+
+  some_fits_first(inquiry, count)
+  if count == 0 { return }
+  every_game_ends(inquiry, count - 1)
+  a_step_keeps_what_it_predicts(puzzle.explanations(), steps, count - 1)
+}
+
+proof fn a_step_keeps_what_it_predicts(all: [Explanation], steps: [Step], index: Int) {
+  require 0 <= index < steps.size
+
+  spec step = steps[index]
+  claim all.filter(it => fits(it, steps[..index + 1]))
+    == all
+      .filter(it => fits(it, steps[..index]))
+      .filter(it => it.predicts(step.weighing) == step.answer)
+}
+
+// A team is never stuck. Until it has won, the tray allows a weighing whose answer isn't known.
+pub proof fn a_team_can_always_go_on(inquiry: Inquiry) {
+  require not inquiry.is_solved()
+  spec fitting = inquiry.fitting()
+  claim any weighing: Weighing {
+    inquiry.puzzle.objection_to(weighing) is none
+      and any one in fitting { one.predicts(weighing) != fitting[0].predicts(weighing) }
+  }
+
+  some_fits_first(inquiry, inquiry.steps.size)
+  prove inquiry.steps[..inquiry.steps.size] == inquiry.steps
+
+  // Weigh one suspect against a third weight, and leave another suspect on the tray.
+  weighed = fitting[0]
+  left_out = fitting.first_where(it => it.weight != weighed.weight) else return
+  prove fitting.has(weighed) and fitting.has(left_out)
+  third = [0, 1, 2].first_where(it => it != weighed.weight and it != left_out.weight) else return
+  weighing = inquiry.puzzle.empty_pans().moving(weighed.weight, :left).moving(third, :right)
+  prove inquiry.puzzle.objection_to(weighing) is none
+  prove weighed.predicts(weighing) != left_out.predicts(weighing)
+}

@@ -1,6 +1,7 @@
 // How a row may change. `State.rules` applies these to every change, whichever mutation made it.
 import server/saved_state { Tx }
 import server/store
+import ./balance
 import ./game { Game }
 import ./rows { Membership, MembershipIndexes, Tray }
 import ./state { State }
@@ -49,7 +50,8 @@ fn has_same_weighings(was: Game, now: Game) -> Bool {
   now.inquiry == was.inquiry and now.weighers == was.weighers
 }
 
-// The weighings so far stay, and the player whose turn it is may add one, which ends their turn.
+// The weighings so far stay. The player whose turn it is may add one whose answer isn't known, and
+// that ends their turn.
 fn keeps_weighings(was: Game, now: Game, tx: Tx) -> Bool {
   if has_same_weighings(was, now) { return true }
   count = was.inquiry.steps.size
@@ -57,6 +59,7 @@ fn keeps_weighings(was: Game, now: Game, tx: Tx) -> Bool {
     and now.inquiry.puzzle == was.inquiry.puzzle
     and now.inquiry.steps.size == count + 1
     and now.inquiry.steps[..count] == was.inquiry.steps
+    and balance.is_telling(was.inquiry.fitting(), now.inquiry.steps[count].weighing)
     and now.weighers == was.weighers + [tx.user_id]
     and has_moved_on(was, now)
 }

@@ -2,6 +2,7 @@
 // would notice if a rule were weakened or removed. The same works for a rule that you add.
 
 import ../share/puzzle { Puzzle, TraySize, pans }
+import ./inquiry { Inquiry }
 import ./rows { Wording }
 
 const editor = Role.editor.rank()
@@ -120,6 +121,12 @@ test "a weighing ends the turn, and is never changed or taken back" {
   rewritten = new_game().after_weighing(pans("LLRR........"), start)
   expect not may_save("bo", rewritten.after_weighing(pans("....LR......"), start))
   expect broken_rule("bo", db => db.games.remove(("open", "owls"))).contains("goes forward")
+}
+
+test "a weighing whose answer is already known is never saved" {
+  game = after_one_weighing()
+  inquiry = Inquiry { ..game.inquiry, steps: game.inquiry.steps + game.inquiry.steps }
+  expect not may_save("bo", Game { ..game.after_turn(start), inquiry, weighers: ["ann", "bo"] })
 }
 
 test "a game begins with the tray's own puzzle, and no weighings" {
