@@ -86,6 +86,7 @@ pub fn game_under_way(db: State, tx: Tx, tray_id: Str) -> (Text, Game) {
     fail calls.invalid("Your team has already found the odd weight.")
   }
 
+  if not game.players.has(tx.user_id) { fail calls.forbidden(not_playing) }
   (team_id, game)
 }
 

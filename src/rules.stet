@@ -21,12 +21,22 @@ pub fn was_let_in(before: State, tx: Tx, person_id: Str, team_id: Str) -> Bool {
 
 // What a player may do. `was` is none for a game that's just beginning.
 pub fn is_fair_play(was: Game?, now: Game, tray: Tray, tx: Tx) -> Bool {
-  earlier = was else return now.inquiry.puzzle == tray.puzzle and now.inquiry.steps.is_empty()
-  keeps_weighings(earlier, now, tx) and respects_turn(earlier, now, tx)
+  earlier = was else return is_fresh(now, tray, tx)
+  keeps_weighings(earlier, now, tx) and (takes_a_seat(earlier, now, tx) or ends_turn(earlier, now, tx))
 }
 
-// What anyone may do, which is to take those who are off the team out of the queue. The turn stays
-// as it was, unless its player has gone, and then the next one's begins.
+// Whoever begins a game goes first, and has their whole ten minutes.
+fn is_fresh(game: Game, tray: Tray, tx: Tx) -> Bool {
+  game.inquiry.puzzle == tray.puzzle
+    and game.inquiry.steps.is_empty()
+    and game.players.first() == tx.user_id
+    and game.former_players.is_empty()
+    and game.turn == 0
+    and game.turn_began == tx.now
+}
+
+// What anyone may do, which is to move those who are off the team from the queue to the former
+// players. The turn stays as it was, unless its player has gone, and then the next one's begins.
 pub fn only_loses_leavers(
   was: Game,
   now: Game,
@@ -37,6 +47,9 @@ pub fn only_loses_leavers(
   is_same_turn = now.players.first() == was.players.first()
   has_same_weighings(was, now)
     and now.players == was.players.filter(id => members.get(id)?.team_id == team_id)
+    and now.former_players
+      == was.former_players + was.players.filter(id => members.get(id)?.team_id != team_id)
+    and now.turn == (if is_same_turn { was.turn } else { was.turn + 1 })
     and now.turn_began == if is_same_turn { was.turn_began } else { time }
 }
 
@@ -64,15 +77,26 @@ fn keeps_weighings(was: Game, now: Game, tx: Tx) -> Bool {
     and has_moved_on(was, now)
 }
 
-// A newcomer can join the back of the queue, and their turn begins if it was empty. Otherwise it
-// moves only when its first player says so, or has kept the others waiting.
-fn respects_turn(was: Game, now: Game, tx: Tx) -> Bool {
-  if now.players == was.players + [tx.user_id] {
-    return now.turn_began == if was.players.is_empty() { tx.now } else { was.turn_began }
-  }
+// Someone can put themselves at the back of the queue, and their turn begins if it was empty. After
+// the win, that's only for someone who had played before it.
+fn takes_a_seat(was: Game, now: Game, tx: Tx) -> Bool {
+  now.players == was.players + [tx.user_id]
+    and now.former_players == was.former_players.filter(id => id != tx.user_id)
+    and (was.former_players.has(tx.user_id) or not was.inquiry.is_solved())
+    and now.turn == was.turn
+    and now.turn_began == if was.players.is_empty() { tx.now } else { was.turn_began }
+}
 
-  may_end = was.players.first() == tx.user_id or tx.now >= was.turn_began + 10m
-  may_end and has_moved_on(was, now) and now.turn_began == tx.now
+// Until the win, the queue moves when its first player says so. Once they've kept the others
+// waiting, it also moves for any of those.
+fn ends_turn(was: Game, now: Game, tx: Tx) -> Bool {
+  may_skip = was.players.has(tx.user_id) and tx.now >= was.turn_began + 10m
+  (was.players.first() == tx.user_id or may_skip)
+    and not was.inquiry.is_solved()
+    and has_moved_on(was, now)
+    and now.former_players == was.former_players
+    and now.turn == was.turn + 1
+    and now.turn_began == tx.now
 }
 
 pub fn has_moved_on(was: Game, now: Game) -> Bool {

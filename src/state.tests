@@ -2,6 +2,7 @@
 // would notice if a rule were weakened or removed. The same works for a rule that you add.
 
 import ../share/puzzle { Puzzle, TraySize, pans }
+import ./games { dozen_in_three }
 import ./inquiry { Inquiry }
 import ./rows { Wording }
 
@@ -129,15 +130,81 @@ test "a weighing whose answer is already known is never saved" {
   expect not may_save("bo", Game { ..game.after_turn(start), inquiry, weighers: ["ann", "bo"] })
 }
 
-test "a game begins with the tray's own puzzle, and no weighings" {
-  (game, is_allowed) =
-    each((new_game(), true), (new_game(size: 3), false), (after_one_weighing(), false))
-  broken = broken_rule("cy", db => {
-    db.seats.put(("open", "cy"), "foxes")
-    put_game(edit db, "open", "foxes", Game { ..game, players: ["cy"] })
+// Returns the rule that stops Cy from beginning the open tray with this game. Fay is a Fox too.
+fn rule_against_beginning(game: Game) -> Text {
+  var before = sample_state()
+  put_on_team(edit before, "fay", "foxes")
+  rule_broken_from(before, "cy", db => {
+    for person in game.players { db.seats.put(("open", person), "foxes") }
+    put_game(edit db, "open", "foxes", game)
   })
+}
 
-  expect (broken == "") == is_allowed
+test "a game begins with the tray's own puzzle and no weighings, at its beginner's first turn" {
+  fresh = Game { ..new_game(), players: ["cy", "fay"] }
+  expect rule_against_beginning(fresh) == ""
+  game = each(
+    Game { ..fresh, inquiry: new_game(size: 3).inquiry },
+    Game { ..fresh, inquiry: after_one_weighing().inquiry, weighers: ["cy"] },
+    Game { ..fresh, players: ["fay", "cy"] },
+    Game { ..fresh, players: ["cy"], former_players: ["fay"] },
+    Game { ..fresh, turn: 1 },
+    Game { ..fresh, turn_began: start - 10m },
+    Game { ..fresh, turn_began: start + 1m },
+  )
+  expect rule_against_beginning(game).contains("goes forward")
+}
+
+test "a turn that ends is counted once, the next begins then, and nobody is made a former player" {
+  game = after_one_weighing()
+  next = each(game.after_weighing(pans("..LR........"), start), game.after_turn(start))
+  expect not may_save("bo", Game { ..next, turn: each(0, 1, 3) })
+  expect not may_save("bo", Game { ..next, turn_began: start - 10m })
+  expect not may_save("bo", Game { ..next, former_players: ["di"] })
+}
+
+// Whether this person may change the Owls' game from `was` to `now`. Di is an Owl, and has a seat.
+fn may_change(user_id: Str, was: Game, now: Game) -> Bool {
+  var before = sample_state()
+  put_on_team(edit before, "di", "owls")
+  before.seats.put(("open", "di"), "owls")
+  put_game(edit before, "open", "owls", was)
+  rule_broken_from(before, user_id, db => put_game(edit db, "open", "owls", now)) == ""
+}
+
+fn won_game() -> Game {
+  var game = new_game()
+  for layout in dozen_in_three { game = game.after_weighing(pans(layout), start) }
+  game
+}
+
+test "a turn is skipped only by someone in the queue, after ten minutes, and before the win" {
+  waited = Game { ..after_one_weighing(), turn_began: start - 10m, former_players: ["di"] }
+  expect may_change("ann", waited, waited.after_turn(start))
+  expect not may_change("di", waited, waited.after_turn(start))
+
+  too_soon = Game { ..waited, turn_began: start - 10m + 1ms }
+  expect not may_change("ann", too_soon, too_soon.after_turn(start))
+  expect not may_change("bo", won_game(), won_game().after_turn(start))
+}
+
+test "taking a seat puts the caller at the back, and changes nothing else" {
+  game = Game { ..after_one_weighing(), turn_began: start - 1m, former_players: ["ed"] }
+  seated = game.after_seating("di", start)
+  expect may_change("di", game, seated) and not may_change("ann", game, seated)
+  wrong = each(
+    Game { ..seated, players: ["di", "bo", "ann"] },
+    Game { ..seated, former_players: ["ed", "gus"] },
+    Game { ..seated, turn: game.turn + 1 },
+    Game { ..seated, turn_began: start },
+  )
+  expect not may_change("di", game, wrong)
+}
+
+test "after the win, only someone who had played before it can take a seat" {
+  (former_players, is_allowed): (List<Text>, Bool) = each((["di"], true), ([], false))
+  game = Game { ..won_game(), former_players }
+  expect may_change("di", game, game.after_seating("di", start)) == is_allowed
 }
 
 fn may_write(user_id: Str, author_id: Str) -> Bool {
@@ -194,4 +261,15 @@ test "when someone goes, they lose their place in the queue, and nothing else is
   expect not may_save_as_one_goes("ann", Game { ..without_ann, weighers: ["bo"] })
   expect not may_save_as_one_goes("ann", Game { ..without_ann, turn_began: start + 1m })
   expect not may_save_as_one_goes("bo", Game { ..without_bo, turn_began: start - 1m })
+  expect not may_save_as_one_goes("ann", Game { ..without_ann, turn: game.turn + 1 })
+  expect not may_save_as_one_goes("bo", Game { ..without_bo, turn: game.turn })
+  expect not may_save_as_one_goes("bo", Game { ..without_bo, former_players: ["bo", "di"] })
+}
+
+test "an outsider can't lock a member out, or spoil a turn, when nobody has gone" {
+  game = after_one_weighing()
+  expect not may_save(
+    "cy",
+    each(Game { ..game, former_players: ["ann"] }, Game { ..game, turn: 7 }),
+  )
 }
