@@ -8,9 +8,12 @@ import ./state { State }
 
 pub type Memberships = store.Table<Text, Membership, store.InMemory, MembershipIndexes>
 
-// A tray can close sooner than it would have, but never later.
-pub fn keeps_its_terms(was: Tray, now: Tray) -> Bool {
-  now.puzzle == was.puzzle and now.par == was.par and now.closes_at <= was.closes_at
+// An open tray can close sooner than it would have, but not in the past. A closed one's time stays,
+// since the league goes by it.
+pub fn keeps_its_terms(was: Tray, now: Tray, time: Moment) -> Bool {
+  now.puzzle == was.puzzle
+    and now.par == was.par
+    and (now.closes_at == was.closes_at or time <= now.closes_at < was.closes_at)
 }
 
 pub fn was_let_in(before: State, tx: Tx, person_id: Str, team_id: Str) -> Bool {

@@ -102,12 +102,13 @@ pub State is saved_state.Stored {
     proved require kept_by_editors
 
     same_terms = trays.all_changes(before.trays, (id, old_tray, new_tray) => {
-      was = old_tray else return true
       now = new_tray else return games.count_under(id) == 0
-      rules.keeps_its_terms(was, now)
+      was = old_tray else return tx.now < now.closes_at
+      rules.keeps_its_terms(was, now, tx.now)
     })
 
-    kept_same_terms = tx.keeps_rule("a tray keeps its puzzle, and never reopens", same_terms)
+    kept_same_terms =
+      tx.keeps_rule("a tray keeps its puzzle, and never reopens or is backdated", same_terms)
     proved require kept_same_terms
 
     own_requests = requests.all_changes(before.requests, (person_id, _, request) => {

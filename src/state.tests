@@ -94,6 +94,26 @@ test "a tray keeps its puzzle, and never reopens" {
   expect broken_rule("ed", editor, db => db.trays.remove("open")).contains("keeps its puzzle")
 }
 
+test "a tray can be closed now or later, but not in the past" {
+  (id, time, is_allowed) = each(
+    ("open", 0s, true),
+    ("open", 1m, true),
+    ("open", 0s - 1ms, false),
+    ("closed", 0s - 1ms, false),
+    ("new", 1ms, true),
+    ("new", 0s, false),
+  )
+  broken = broken_rule("ed", editor, db => db.trays.put(id, tray_closing_in(time)))
+  expect if is_allowed { broken == "" } else { broken.contains("backdated") }
+}
+
+test "a closed tray can still be reworded, but no tray's par changes" {
+  reworded = Tray { ..tray_closing_in(0s), wording: Wording { title: "Twelve", note: "" } }
+  expect broken_rule("ed", editor, db => db.trays.put("closed", reworded)) == ""
+  expect broken_rule("ed", editor, db => db.trays.put("closed", Tray { ..reworded, par: 4 }))
+    .contains("keeps its puzzle")
+}
+
 test "a person plays a tray for one team, their own" {
   expect broken_rule("cy", db => db.seats.put(("open", "cy"), "foxes")) == ""
   expect broken_rule("cy", db => db.seats.put(("open", "cy"), "owls")).contains("one team")
