@@ -44,8 +44,8 @@ pub fn team_asked_for(db: State, tx: Tx, person_id: Str) -> Text {
 }
 
 // Going by seniority keeps a newcomer from taking over a team and its results.
-pub fn may_remove(db: State, user: User, person_id: Str) -> Bool {
-  mine = db.memberships.get(user.id) else return false
+pub fn may_remove(db: State, remover_id: Str, person_id: Str) -> Bool {
+  mine = db.memberships.get(remover_id) else return false
   theirs = db.memberships.get(person_id) else return false
   mine.team_id == theirs.team_id and mine.since < theirs.since
 }
@@ -54,10 +54,17 @@ pub fn may_remove(db: State, user: User, person_id: Str) -> Bool {
 
 const not_playing = "You aren't playing this tray."
 
+spec fn is_still_open(db: State, tray_id: Str, now: Moment) -> Bool {
+  db.trays.row(tray_id) is some(posted) and now < posted.closes_at
+}
+
+spec fn is_on(db: State, person_id: Str, team_id: Str) -> Bool {
+  db.memberships.row(person_id)?.team_id == team_id
+}
+
 // Whether they've had a seat with this team on this tray, and are on the team now.
 spec fn plays_for(db: State, person_id: Str, tray_id: Str, team_id: Str) -> Bool {
-  db.seats.row((tray_id, person_id)) == team_id
-    and db.memberships.row(person_id)?.team_id == team_id
+  db.seats.row((tray_id, person_id)) == team_id and is_on(db, person_id, team_id)
 }
 
 // The game that the user has a seat in, with its team's id. A player who went off that team and was
@@ -146,21 +153,8 @@ pub fn messages(
 // The row to save for an open game whose order of turns has someone who is off its team, or else
 // none. Even an editor who isn't playing can cause that, so the game is given back sealed.
 pub fn without_leavers(db: State, key: GameKey, now: Moment) -> Private<Game>? {
-  spec reader = private_rows.read_as(key.1)
-  spec saved = db.games.row(key)?.read(reader)
-  spec is_open = db.trays.row(key.0) is some(posted) and now < posted.closes_at
-  claim if result is some(row) {
-    is_open
-      and saved is some(was)
-      and row.read(reader) is some(next)
-      and rules.only_loses_leavers(was, next, db.memberships, key.1, now)
-      and rules.forgets_nobody(was, next)
-      and every id in next.players { was.players.has(id) and db.team_of(id) == key.1 }
-  }
-
-  claim if result is none and is_open and saved is some(was) {
-    every id in was.players { db.team_of(id) == key.1 }
-  }
+  claim (result is none) == has_no_leavers(db, key, now)
+  claim if result is some(row) { is_unseated(db, key, row, now) }
 
   (tray_id, team_id) = key
   if not (try db.trays.get(tray_id)).is_open(now) { return none }
@@ -172,11 +166,28 @@ pub fn without_leavers(db: State, key: GameKey, now: Moment) -> Private<Game>? {
   prove every id in game.players { leavers.has(id) == (db.team_of(id) != team_id) }
   prove next.players == game.players.filter(id => db.memberships.get(id)?.team_id == team_id)
   prove every id in next.players { game.players.has(id) and db.team_of(id) == team_id }
-  prove next.turn_began
-    == if next.players.first() == game.players.first() { game.turn_began } else { now }
+  prove (next.players.first() == game.players.first()) == not leavers.has(game.players[0])
   prove rules.only_loses_leavers(game, next, db.memberships, team_id, now)
-  prove rules.forgets_nobody(game, next)
+  prove leavers.has(leavers[0])
   Private(team_id, next)
+}
+
+// Whether this game, if it's open, has only members of its team in the order of turns.
+pub spec fn has_no_leavers(db: State, key: GameKey, now: Moment) -> Bool {
+  game = db.games.row(key)?.read(private_rows.read_as(key.1)) else return true
+  not is_still_open(db, key.0, now) or every id in game.players { is_on(db, id, key.1) }
+}
+
+// Whether `row` is this open game, with its leavers made former players.
+pub spec fn is_unseated(db: State, key: GameKey, row: Private<Game>, now: Moment) -> Bool {
+  reader = private_rows.read_as(key.1)
+  was = db.games.row(key)?.read(reader) else return false
+  next = row.read(reader) else return false
+  is_still_open(db, key.0, now)
+    and rules.only_loses_leavers(was, next, db.memberships, key.1, now)
+    and (every id in next.players { was.players.has(id) and is_on(db, id, key.1) })
+    and (every id in was.players { next.players.has(id) or next.former_players.has(id) })
+    and (every id in was.former_players { next.former_players.has(id) })
 }
 
 // ## Scores

@@ -157,6 +157,7 @@ proof fn a_step_keeps_what_it_predicts(all: [Explanation], steps: [Step], index:
 // A team is never stuck. Until it has won, the tray allows a weighing whose answer isn't known.
 pub proof fn a_team_can_always_go_on(inquiry: Inquiry) {
   require not inquiry.is_solved()
+
   spec fitting = inquiry.fitting()
   claim any weighing: Weighing {
     inquiry.puzzle.objection_to(weighing) is none

@@ -16,16 +16,26 @@ pub fn keeps_its_terms(was: Tray, now: Tray, time: Moment) -> Bool {
     and (now.closes_at == was.closes_at or time <= now.closes_at < was.closes_at)
 }
 
-pub fn was_let_in(before: State, tx: Tx, person_id: Str, team_id: Str) -> Bool {
-  is_founder = person_id == tx.user_id and not before.teams.has(team_id)
+// They've started the team, or asked to join it and been let in by a member.
+pub fn was_let_in(before: State, after: State, tx: Tx, person_id: Str, team_id: Str) -> Bool {
+  is_founder =
+    person_id == tx.user_id and not before.teams.has(team_id) and after.teams.has(team_id)
   is_founder
     or (before.requests.get(person_id) == team_id and before.team_of(tx.user_id) == team_id)
+}
+
+// Only a teammate who joined before them can remove them.
+pub fn left_or_was_removed(before: State, tx: Tx, person_id: Str, theirs: Membership) -> Bool {
+  if person_id == tx.user_id { return true }
+  own = before.memberships.get(tx.user_id) else return false
+  own.team_id == theirs.team_id and own.since < theirs.since
 }
 
 // What a player may do. `was` is none for a game that's just beginning.
 pub fn is_fair_play(was: Game?, now: Game, tray: Tray, tx: Tx) -> Bool {
   earlier = was else return is_fresh(now, tray, tx)
-  keeps_weighings(earlier, now, tx) and (takes_a_seat(earlier, now, tx) or ends_turn(earlier, now, tx))
+  keeps_weighings(earlier, now, tx)
+    and (takes_a_seat(earlier, now, tx) or ends_turn(earlier, now, tx))
 }
 
 // Whoever begins a game goes first, and has their whole ten minutes.
@@ -50,10 +60,18 @@ pub fn only_loses_leavers(
   is_same_turn = now.players.first() == was.players.first()
   has_same_weighings(was, now)
     and now.players == was.players.filter(id => members.get(id)?.team_id == team_id)
-    and now.former_players
-      == was.former_players + was.players.filter(id => members.get(id)?.team_id != team_id)
-    and now.turn == (if is_same_turn { was.turn } else { was.turn + 1 })
-    and now.turn_began == if is_same_turn { was.turn_began } else { time }
+    and now.former_players.all(id => {
+      was.former_players.has(id) or (was.players.has(id) and members.get(id)?.team_id != team_id)
+    })
+    and if is_same_turn { has_same_turn(was, now) } else { begins_next_turn(was, now, time) }
+}
+
+fn has_same_turn(was: Game, now: Game) -> Bool {
+  now.turn == was.turn and now.turn_began == was.turn_began
+}
+
+fn begins_next_turn(was: Game, now: Game, time: Moment) -> Bool {
+  was.turn.checked_add(1) == now.turn and now.turn_began == time
 }
 
 pub fn forgets_nobody(was: Game, now: Game) -> Bool {
@@ -98,8 +116,7 @@ fn ends_turn(was: Game, now: Game, tx: Tx) -> Bool {
     and not was.inquiry.is_solved()
     and has_moved_on(was, now)
     and now.former_players == was.former_players
-    and now.turn == was.turn + 1
-    and now.turn_began == tx.now
+    and begins_next_turn(was, now, tx.now)
 }
 
 pub fn has_moved_on(was: Game, now: Game) -> Bool {

@@ -91,7 +91,7 @@ pub State is saved_state.Stored {
   // This runs after every change, whichever mutation, job or sign-up made it. If a rule is broken,
   // nothing is saved. `stet prove` shows that no mutation breaks one that has a `proved require`.
   fn rules(before: State, after: State, edit tx: saved_state.Tx) {
-    State { names, trays, teams: _, memberships, requests, seats, games, messages } = after
+    State { names, trays, teams, memberships, requests, seats, games, messages } = after
     is_editor = tx.role >= Role.editor.rank()
 
     only_own_name = names.all_changes(before.names, (member_id, _, _) => member_id == tx.user_id)
@@ -118,13 +118,45 @@ pub State is saved_state.Stored {
     kept_own_requests = tx.keeps_rule("nobody asks to join a team for someone else", own_requests)
     proved require kept_own_requests
 
+    own_teams = teams.all_changes(before.teams, (id, old_team, new_team) => {
+      if new_team is none {
+        return memberships.count_by(it => it.team, id) == 0
+          and games.count_by(it => it.team, id) == 0
+      }
+
+      (if old_team is none { after } else { before }).team_of(tx.user_id) == id
+    })
+
+    kept_own_teams =
+      tx.keeps_rule("a team is its members', and stays while it has any, or games", own_teams)
+    proved require kept_own_teams
+
+    // Joining uses up the request, or whoever then left could be brought back without asking.
     were_let_in = memberships.all_changes(before.memberships, (person_id, _, membership) => {
-      team_id = membership?.team_id else return true
-      rules.was_let_in(before, tx, person_id, team_id)
+      Membership { team_id, since } = membership else return true
+      rules.was_let_in(before, after, tx, person_id, team_id)
+        and since == tx.now
+        and not requests.has(person_id)
     })
 
     kept_were_let_in = tx.keeps_rule("joining a team takes a request and a welcome", were_let_in)
     proved require kept_were_let_in
+
+    fair_exits = memberships.all_changes(before.memberships, (person_id, membership, _) => {
+      is_editor or rules.left_or_was_removed(before, tx, person_id, membership else return true)
+    })
+
+    kept_fair_exits =
+      tx.keeps_rule("only a senior teammate or an editor takes someone off a team", fair_exits)
+    proved require kept_fair_exits
+
+    // A proof doesn't know what the library does to an account, so this one is only checked.
+    by_disabling = memberships.all_changes(before.memberships, (person_id, membership, _) => {
+      rules.left_or_was_removed(before, tx, person_id, membership else return true)
+        or tx.members.get(person_id)?.disabled == true
+    })
+
+    tx.guard_rule("an editor takes someone off a team only by disabling them", by_disabling)
 
     one_seat = seats.all_changes(before.seats, (key, old_team, new_team) => {
       old_team is none

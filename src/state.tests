@@ -49,6 +49,7 @@ fn put_game(edit db: State, tray_id: Str, team_id: Str, game: Game) {
 
 fn put_on_team(edit db: State, person_id: Str, team_id: Str) {
   db.memberships.put(person_id, Membership { team_id, since: start })
+  db.requests.remove(person_id)
 }
 
 // Returns the name of the rule that stops `user_id` from making this edit, or "" if none does.
@@ -84,6 +85,67 @@ test "joining a team takes a request and a welcome" {
   expect broken_rule("bo", db => put_on_team(edit db, "di", "owls")) == ""
   (caller, person, team) = each(("di", "di", "owls"), ("cy", "di", "owls"), ("cy", "di", "foxes"))
   expect broken_rule(caller, db => put_on_team(edit db, person, team)).contains("a welcome")
+}
+
+test "joining a team uses up the request, and gives no seniority" {
+  (since, keeps_request) = each((start, true), (start - 1ms, false), (start + 1ms, false))
+  broken = broken_rule("bo", db => {
+    db.memberships.put("di", Membership { team_id: "owls", since })
+    if not keeps_request { db.requests.remove("di") }
+  })
+
+  expect broken.contains("a welcome")
+}
+
+test "nobody changes when a member joined" {
+  earlier = Membership { team_id: "owls", since: start - 1h }
+  expect broken_rule(each("ann", "bo"), db => db.memberships.put("bo", earlier))
+    .contains("a welcome")
+}
+
+// Returns the rule that stops Ed from making these parts of a new team.
+fn rule_against_founding(has_row: Bool, has_member: Bool) -> Text {
+  broken_rule("ed", db => {
+    if has_row { db.teams.put("moles", Team { name: "Moles" }) }
+    if has_member { put_on_team(edit db, "ed", "moles") }
+  })
+}
+
+test "a team begins with its founder on it" {
+  expect rule_against_founding(true, true) == ""
+  expect rule_against_founding(true, false).contains("its members'")
+  expect rule_against_founding(false, true).contains("a welcome")
+}
+
+test "no outsider renames a team, not even an editor" {
+  renamed = Team { name: "Fools" }
+  expect broken_rule("cy", editor, db => db.teams.put("owls", renamed)).contains("its members'")
+}
+
+test "a team stays while it has a member or a game" {
+  (has_member, has_game) = (each(true, false), each(true, false))
+  var before = sample_state()
+  if not has_member { before.memberships.remove("cy") }
+  if has_game { put_game(edit before, "closed", "foxes", new_game()) }
+  broken = rule_broken_from(before, "cy", db => db.teams.remove("foxes"))
+  expect if has_member or has_game { broken.contains("stays while") } else { broken == "" }
+}
+
+// Ann has been an Owl longest, and Cy a Fox for longer still. Bo and Di joined the Owls together.
+fn rule_against_taking_off(person_id: Str, user_id: Str, role: Int = 0) -> Text {
+  var before = sample_state()
+  before.games.remove(("open", "owls"))
+  before.memberships.put("ann", Membership { team_id: "owls", since: start - 1h })
+  before.memberships.put("cy", Membership { team_id: "foxes", since: start - 2h })
+  put_on_team(edit before, "di", "owls")
+  rule_broken_from(before, user_id, role, db => db.memberships.remove(person_id))
+}
+
+test "a member can leave, or be removed by a teammate who joined before them" {
+  expect rule_against_taking_off("bo", each("bo", "ann")) == ""
+  expect rule_against_taking_off("bo", each("cy", "di", "ed", "")).contains("senior teammate")
+  expect rule_against_taking_off("ann", "bo").contains("senior teammate")
+  expect rule_against_taking_off("bo", "ed", editor).contains("only by disabling")
 }
 
 test "a tray keeps its puzzle, and never reopens" {
@@ -262,9 +324,9 @@ test "nobody goes off a team and stays in the order of its turns" {
   expect broken_rule(leaver, db => db.memberships.remove(leaver)).contains("no game waits")
 }
 
-// Whether Ed, who isn't playing, may save this game as someone goes off the Owls.
+// Whether someone may save this game as they leave the Owls, which makes them an outsider.
 fn may_save_as_one_goes(leaver: Str, game: Game) -> Bool {
-  broken = broken_rule("ed", editor, db => {
+  broken = broken_rule(leaver, db => {
     db.memberships.remove(leaver)
     put_game(edit db, "open", "owls", game)
   })

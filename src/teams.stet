@@ -22,7 +22,7 @@ export query mine(user: User, db: State) -> MyTeam? {
     id,
     name: account.name_of(db, id),
     is_me: id == user.id,
-    may_remove: access.may_remove(db, user, id),
+    may_remove: access.may_remove(db, user.id, id),
   })
 
   applicants = db.applicants_to(team_id).map(id => Applicant { id, name: account.name_of(db, id) })
@@ -80,8 +80,8 @@ export mutation turn_away(edit db: State, edit tx: Tx, person_id: Text) {
 
 export mutation leave(edit db: State, edit tx: Tx) { take_off_team(edit db, tx.user_id, tx.now) }
 
-export mutation remove(user: User, edit db: State, edit tx: Tx, person_id: Text) {
-  if not access.may_remove(db, user, person_id) {
+export mutation remove(edit db: State, edit tx: Tx, person_id: Text) {
+  if not access.may_remove(db, tx.user_id, person_id) {
     fail calls.forbidden("You can only remove a teammate who joined after you.")
   }
 
@@ -119,34 +119,20 @@ pub fn unseat_earlier_leavers() {
 
 fn unseat_leavers(edit db: State, games: [GameKey], now: Moment) {
   claim identical(db, State { ..old db, games: db.games })
-  claim every key: GameKey {
-    db.games.row(key)
-      == if games.has(key) and access.without_leavers(old db, key, now) is some(row) {
-        some(row)
-      } else {
-        (old db).games.row(key)
-      }
+  claim only_unseats(old db, db, now)
+  claim every key in games { access.has_no_leavers(db, key, now) }
+
+  for done, key in games {
+    invariant only_unseats(old db, db, now)
+    invariant every i in 0..done { access.has_no_leavers(db, games[i], now) }
+
+    if access.without_leavers(db, key, now) is some(row) { db.games.put(key, row) }
   }
+}
 
-  changed = games.filter_map(key => (key, try access.without_leavers(db, key, now)))
-  prove every change in changed {
-    games.has(change.0) and access.without_leavers(db, change.0, now) == some(change.1)
-  }
-
-  prove every key in games {
-    if access.without_leavers(db, key, now) is some(row) { changed.has((key, row)) }
-  }
-
-  for done, (key, game) in changed {
-    invariant every other: GameKey {
-      db.games.row(other)
-        == if changed[..done].any(it => it.0 == other) {
-          access.without_leavers(old db, other, now)
-        } else {
-          (old db).games.row(other)
-        }
-    }
-
-    db.games.put(key, game)
+spec fn only_unseats(before: State, after: State, now: Moment) -> Bool {
+  every key: GameKey {
+    identical(after.games.row(key), before.games.row(key))
+      or (after.games.row(key) is some(row) and access.is_unseated(before, key, row, now))
   }
 }
