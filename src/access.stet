@@ -169,6 +169,11 @@ pub fn without_leavers(db: State, key: GameKey, now: Moment) -> Private<Game>? {
   prove (next.players.first() == game.players.first()) == not leavers.has(game.players[0])
   prove rules.only_loses_leavers(game, next, db.memberships, team_id, now)
   prove leavers.has(leavers[0])
+  prove every id in leavers { game.players.has(id) }
+  prove every id in game.players { next.players.has(id) or next.former_players.has(id) }
+  prove every id in game.former_players { next.former_players.has(id) }
+  prove if game.has_no_repeats() { leavers.all_distinct(id => id) }
+  prove if game.has_no_repeats() { next.has_no_repeats() }
   Private(team_id, next)
 }
 
@@ -188,6 +193,7 @@ pub spec fn is_unseated(db: State, key: GameKey, row: Private<Game>, now: Moment
     and (every id in next.players { was.players.has(id) and is_on(db, id, key.1) })
     and (every id in was.players { next.players.has(id) or next.former_players.has(id) })
     and (every id in was.former_players { next.former_players.has(id) })
+    and if was.has_no_repeats() { next.has_no_repeats() }
 }
 
 // ## Scores

@@ -1,7 +1,6 @@
 // One team's game on one tray: its weighings, and whose turn it is.
 import ../share/puzzle { Puzzle, Weighing }
 import ./inquiry { Inquiry }
-import ./rules
 
 // How long a turn has to wait before a teammate may skip it.
 const patience = 10m
@@ -39,6 +38,12 @@ pub fn Game.after_weighing(self, weighing: Weighing, now: Moment) -> Game {
 
 pub fn Game.all_players(self) -> List<Text> { @players + @former_players }
 
+pub spec fn Game.has_no_repeats(self) -> Bool {
+  @players.all_distinct(id => id)
+    and @former_players.all_distinct(id => id)
+    and every id in @players { not @former_players.has(id) }
+}
+
 // Seats someone at the back. If the queue was empty, their turn begins.
 pub fn Game.after_seating(self, person_id: Str, now: Moment) -> Game {
   Game {
@@ -51,7 +56,19 @@ pub fn Game.after_seating(self, person_id: Str, now: Moment) -> Game {
 
 // Takes these people out of the queue. If it was the turn of one of them, the next player's begins.
 pub fn Game.after_losing(self, leavers: [Text], now: Moment) -> Game {
-  claim rules.forgets_nobody(self, result)
+  claim every id: Text {
+    result.players.has(id) == (@players.has(id) and not leavers.has(id))
+  }
+
+  claim every id: Text {
+    result.former_players.has(id) == (@former_players.has(id) or leavers.has(id))
+  }
+
+  claim if @has_no_repeats()
+      and leavers.all_distinct(id => id)
+      and leavers.all(id => @players.has(id)) {
+    result.has_no_repeats()
+  }
 
   ends_turn = @players.first() is some(first) and leavers.has(first)
   Game {

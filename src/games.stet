@@ -87,6 +87,7 @@ fn begin(edit db: State, tx: Tx, tray_id: Str, tray: Tray, team_id: Str) {
   var players: List<Text> = [tx.user_id]
   for person_id in db.members_of(team_id) {
     invariant db.seats.row((tray_id, tx.user_id)) == team_id
+    invariant players.all_distinct(id => id)
     invariant every id in players {
       db.team_of(id) == team_id and db.seats.row((tray_id, id)) == team_id
     }

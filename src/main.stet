@@ -26,6 +26,7 @@ claim never uses private_rows.read_as except [
   access.messages,
   access.scores,
   access.without_leavers,
+  state.State.invariants,
   state.State.rules,
 ]
 

@@ -80,6 +80,14 @@ pub fn forgets_nobody(was: Game, now: Game) -> Bool {
     and was.former_players.all(id => now.players.has(id) or now.former_players.has(id))
 }
 
+// Nobody is in the queue twice, or a former player twice, or both at once.
+pub fn lists_each_once(game: Game) -> Bool {
+  claim result == game.has_no_repeats()
+
+  everyone = game.players + game.former_players
+  Set.of(everyone).size == everyone.size
+}
+
 fn has_same_weighings(was: Game, now: Game) -> Bool {
   now.inquiry == was.inquiry and now.weighers == was.weighers
 }

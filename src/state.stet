@@ -88,6 +88,20 @@ pub State is saved_state.Stored {
   keeps_jobs = true
   staff_role = Role.editor.rank()  // The lowest rank for an export that takes `Staff`.
 
+  // This runs after every change, and on all the rows when a new build starts. So what it says is
+  // also true of those that an older release saved.
+  fn invariants(before: State, after: State, edit checks: saved_state.Checks) {
+    listed_once = after.games.all_changes(before.games, (key, old_game, new_game) => {
+      reader = private_rows.read_as(key.1)
+      now = new_game?.read(reader) else return true
+      rules.lists_each_once(now)
+        or (old_game?.read(reader) is some(was) and not rules.lists_each_once(was))
+    })
+
+    kept_listed_once = checks.keeps_rule("a game lists nobody twice", listed_once)
+    proved require kept_listed_once
+  }
+
   // This runs after every change, whichever mutation, job or sign-up made it. If a rule is broken,
   // nothing is saved. `stet prove` shows that no mutation breaks one that has a `proved require`.
   fn rules(before: State, after: State, edit tx: saved_state.Tx) {

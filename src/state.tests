@@ -283,6 +283,16 @@ test "taking a seat puts the caller at the back, and changes nothing else" {
   expect not may_change("di", game, wrong)
 }
 
+test "nobody is in a game twice, in the queue or out of it" {
+  game = after_one_weighing()
+  expect not may_save("ann", game.after_seating("ann", start))
+  expect rule_against_beginning(Game { ..new_game(), players: ["cy", "fay", "cy"] })
+    .contains("nobody twice")
+  without_bo = game.after_losing(["bo"], start)
+  expect not may_save_as_one_goes("bo", Game { ..without_bo, former_players: ["bo", "bo"] })
+  expect not rules.lists_each_once(Game { ..game, former_players: ["ann"] })
+}
+
 test "after the win, only someone who had played before it can take a seat" {
   (former_players, is_allowed): (List<Text>, Bool) = each((["di"], true), ([], false))
   game = Game { ..won_game(), former_players }
