@@ -34,6 +34,10 @@ pub type State {
 
 pub State is store.Tables
 
+pub fn State.is_open(self, tray_id: Str, now: Moment) -> Bool {
+  @trays.get(tray_id) is some(tray) and now < tray.closes_at
+}
+
 // Their ids.
 pub fn State.open_trays(self, now: Moment) -> List<Text> {
   claim every id: Text {
@@ -181,6 +185,19 @@ pub State is saved_state.Stored {
     kept_one_seat = tx.keeps_rule("a person plays a tray for one team, their own", one_seat)
     proved require kept_one_seat
 
+    // A seat shows someone the game, and is their one try at the tray.
+    real_seats = seats.all_changes(before.seats, (key, _, team) => {
+      (tray_id, person_id) = key
+      team_id = team else return true
+      game = games.get((tray_id, team_id))?.read(private_rows.read_as(team_id)) else return false
+      after.is_open(tray_id, tx.now)
+        and (game.players.has(person_id) or (person_id == tx.user_id and game.inquiry.is_solved()))
+    })
+
+    kept_real_seats =
+      tx.keeps_rule("a seat is in an open game, and comes with turns until the win", real_seats)
+    proved require kept_real_seats
+
     fair_play = games.all_changes(before.games, (key, old_game, new_game) => {
       (tray_id, team_id) = key
       reader = private_rows.read_as(team_id)
@@ -238,13 +255,26 @@ pub State is saved_state.Stored {
 
     own_words = messages.all_changes(before.messages, (key, old_message, new_message) => {
       (tray_id, team_id, _) = key
+      message = new_message?.read(private_rows.read_as(team_id)) else return false
       old_message is none
         and seats.get((tray_id, tx.user_id)) == team_id
         and after.team_of(tx.user_id) == team_id
-        and new_message?.read(private_rows.read_as(team_id))?.author_id == tx.user_id
+        and message.author_id == tx.user_id
+        and message.sent_at == tx.now
     })
 
     kept_own_words = tx.keeps_rule("a player writes only as themselves, in their game", own_words)
     proved require kept_own_words
+
+    in_play = messages.all_changes(before.messages, (key, _, _) => {
+      (tray_id, team_id, _) = key
+      game = games.get((tray_id, team_id))?.read(private_rows.read_as(team_id)) else return false
+      after.is_open(tray_id, tx.now)
+        and game.players.has(tx.user_id)
+        and not game.inquiry.is_solved()
+    })
+
+    kept_in_play = tx.keeps_rule("only those in the queue write, until the game ends", in_play)
+    proved require kept_in_play
   }
 }

@@ -177,10 +177,26 @@ test "a closed tray can still be reworded, but no tray's par changes" {
 }
 
 test "a person plays a tray for one team, their own" {
-  expect broken_rule("cy", db => db.seats.put(("open", "cy"), "foxes")) == ""
+  expect rule_against_beginning(Game { ..new_game(), players: ["cy"] }) == ""
   expect broken_rule("cy", db => db.seats.put(("open", "cy"), "owls")).contains("one team")
   expect broken_rule("ann", db => db.seats.put(("open", "cy"), "foxes")).contains("one team")
   expect broken_rule("ann", db => db.seats.remove(("open", "ann"))).contains("one team")
+}
+
+// Returns the rule that stops a seat for Di, a new Owl, that doesn't put her in the queue.
+fn rule_against_looking_on(user_id: Str, tray_id: Str, game: Game) -> Text {
+  var before = sample_state()
+  put_on_team(edit before, "di", "owls")
+  put_game(edit before, tray_id, "owls", game)
+  rule_broken_from(before, user_id, db => db.seats.put((tray_id, "di"), "owls"))
+}
+
+test "a seat with no turns is only for someone who asks to look on, after the win" {
+  expect rule_against_looking_on("di", "open", won_game()) == ""
+  (user_id, tray_id, game) =
+    each(("ann", "open", won_game()), ("di", "closed", won_game()), ("di", "open", new_game()))
+  expect rule_against_looking_on(user_id, tray_id, game).contains("comes with turns")
+  expect broken_rule("cy", db => db.seats.put(("open", "cy"), "foxes")).contains("in an open game")
 }
 
 fn may_save(user_id: Str, game: Game, tray_id: Str = "open") -> Bool {
@@ -306,6 +322,25 @@ fn may_write(user_id: Str, author_id: Str) -> Bool {
 
 test "a player writes only as themselves, in their game" {
   expect may_write("ann", "ann") and not may_write("ann", "bo") and not may_write("cy", "cy")
+}
+
+// Returns the rule that stops Ann from writing in this game.
+fn rule_against_writing(tray_id: Str, game: Game, sent_at: Moment = start) -> Text {
+  var before = sample_state()
+  put_game(edit before, tray_id, "owls", game)
+  message = Private("owls", Message { author_id: "ann", sent_at, content: :says("Hello") })
+  rule_broken_from(before, "ann", db => db.messages.put((tray_id, "owls", "1"), message))
+}
+
+test "a message has its true time, and comes from the queue of a game that hasn't ended" {
+  expect rule_against_writing("open", new_game()) == ""
+  expect rule_against_writing("open", new_game(), sent_at: start - 1m).contains("as themselves")
+  (tray_id, game) = each(
+    ("closed", new_game()),
+    ("open", won_game()),
+    ("open", new_game().after_losing(["ann"], start)),
+  )
+  expect rule_against_writing(tray_id, game).contains("until the game ends")
 }
 
 test "someone who is off the team can't move its game or write in it, though they had a seat" {
