@@ -67,10 +67,28 @@ spec fn plays_for(db: State, person_id: Str, tray_id: Str, team_id: Str) -> Bool
   db.seats.row((tray_id, person_id)) == team_id and is_on(db, person_id, team_id)
 }
 
+spec fn saved_game(db: State, tray_id: Str, team_id: Str) -> Game? {
+  db.games.row((tray_id, team_id))?.read(private_rows.read_as(team_id))
+}
+
+// Whether they play for this team, and aren't waiting to take a seat again on an open tray.
+spec fn may_see(db: State, person_id: Str, now: Moment, tray_id: Str, team_id: Str) -> Bool {
+  plays_for(db, person_id, tray_id, team_id)
+    and db.trays.row(tray_id) is not none
+    and saved_game(db, tray_id, team_id) is some(game)
+    and not (is_still_open(db, tray_id, now) and game.former_players.has(person_id))
+}
+
 // The game that the user has a seat in, with its team's id. A player who went off that team and was
 // let back in has to take a seat again, unless the tray has closed.
 pub fn own_game(db: State, user: User, now: Moment, tray_id: Str) -> (Text, Game)? {
-  claim if result is some((team_id, _)) { plays_for(db, user.id, tray_id, team_id) }
+  claim every team_id: Text {
+    (result?.0 == team_id) == may_see(db, user.id, now, tray_id, team_id)
+  }
+
+  claim if result is some((team_id, game)) {
+    identical(saved_game(db, tray_id, team_id), some(game))
+  }
 
   (team_id, game) = try seated_game(db, user.id, tray_id)
   is_open = (try db.trays.get(tray_id)).is_open(now)
@@ -101,8 +119,7 @@ pub fn game_under_way(db: State, tx: Tx, tray_id: Str) -> (Text, Game) {
 fn seated_game(db: State, person_id: Str, tray_id: Str) -> (Text, Game)? {
   claim if result is some((team_id, game)) {
     plays_for(db, person_id, tray_id, team_id)
-      and db.games.row((tray_id, team_id)) is some(stored)
-      and identical(stored.read(private_rows.read_as(team_id)), some(game))
+      and identical(saved_game(db, tray_id, team_id), some(game))
   }
 
   team_id = try db.team_of(person_id)
@@ -113,8 +130,8 @@ fn seated_game(db: State, person_id: Str, tray_id: Str) -> (Text, Game)? {
 
 pub fn game_to_review(db: State, user: User, now: Now, tray_id: Str, team_id: Str) -> Game {
   claim if succeeds {
-    plays_for(db, user.id, tray_id, team_id)
-      or (db.trays.row(tray_id) is some(posted) and posted.closes_at <= now)
+    identical(saved_game(db, tray_id, team_id), some(result))
+      and (may_see(db, user.id, now, tray_id, team_id) or not is_still_open(db, tray_id, now))
   }
 
   if own_game(db, user, now, tray_id) is some((own_team, game)) and own_team == team_id {
@@ -126,7 +143,8 @@ pub fn game_to_review(db: State, user: User, now: Now, tray_id: Str, team_id: St
   stored?.read(private_rows.read_as(team_id)) else fail calls.not_found("That team didn't play.")
 }
 
-// The newest messages in the user's own game, with their ids.
+// The newest messages in the user's own game, with their ids. Someone who only looked on after the
+// win gets none.
 pub fn messages(
   db: State,
   user: User,
@@ -134,19 +152,23 @@ pub fn messages(
   tray_id: Str,
   limit: Int,
 ) -> List<(Text, Message)> {
-  spec seat = db.seats.row((tray_id, user.id))
-  claim every shown in result {
-    seat is some(team_id)
-      and plays_for(db, user.id, tray_id, team_id)
-      and any key: (Text, Text, Text) {
-        db.messages.row(key) is some(stored)
-          and stored.read(private_rows.read_as(team_id)) == shown.1
-      }
+  claim every (id, message) in result {
+    db.seats.row((tray_id, user.id)) is some(team_id)
+      and may_see(db, user.id, now, tray_id, team_id)
+      and saved_game(db, tray_id, team_id) is some(game)
+      and (game.players.has(user.id) or game.former_players.has(user.id))
+      and db.messages.row((tray_id, team_id, id))?.read(private_rows.read_as(team_id)) == message
   }
 
-  (team_id, _) = own_game(db, user, now, tray_id) else return []
+  (team_id, game) = own_game(db, user, now, tray_id) else return []
+  if not game.all_players().has(user.id) { return [] }
   reader = private_rows.read_as(team_id)
   newest = db.messages.all().under((tray_id, team_id)).reversed().limit(limit).to_list()
+  prove every (key, _) in newest { key.0 == tray_id and key.1 == reader.owner }
+  prove every (key, stored) in newest {
+    identical(db.messages.row((tray_id, reader.owner, key.2)), some(stored))
+  }
+
   newest.filter_map(((key, stored)) => (key.2, try stored.read(reader)))
 }
 
@@ -179,15 +201,14 @@ pub fn without_leavers(db: State, key: GameKey, now: Moment) -> Private<Game>? {
 
 // Whether this game, if it's open, has only members of its team in the order of turns.
 pub spec fn has_no_leavers(db: State, key: GameKey, now: Moment) -> Bool {
-  game = db.games.row(key)?.read(private_rows.read_as(key.1)) else return true
+  game = saved_game(db, key.0, key.1) else return true
   not is_still_open(db, key.0, now) or every id in game.players { is_on(db, id, key.1) }
 }
 
 // Whether `row` is this open game, with its leavers made former players.
 pub spec fn is_unseated(db: State, key: GameKey, row: Private<Game>, now: Moment) -> Bool {
-  reader = private_rows.read_as(key.1)
-  was = db.games.row(key)?.read(reader) else return false
-  next = row.read(reader) else return false
+  was = saved_game(db, key.0, key.1) else return false
+  next = row.read(private_rows.read_as(key.1)) else return false
   is_still_open(db, key.0, now)
     and rules.only_loses_leavers(was, next, db.memberships, key.1, now)
     and (every id in next.players { was.players.has(id) and is_on(db, id, key.1) })

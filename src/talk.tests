@@ -2,9 +2,10 @@ import test_tabs { css }
 import server/scenarios { wait }
 import ../share/puzzle { pans }
 import ./account { signed_in }
-import ./games { load_pans, owls_at_play, play_alone }
+import ./games { dozen_in_three, load_pans, owls_at_play, play_alone, take_turn }
 import ./main { play }
-import ./teams { founder }
+import ./teams { founder, recruit }
+import ./trays { post_tray }
 
 with scenarios
 
@@ -40,6 +41,31 @@ test "nobody else reads a team's talk, even after the tray has closed" {
     for outsider in [rival, signed_in("admin")] {
       expect outsider.send(Server.talk.latest(tray)).is_empty()
     }
+  })
+}
+
+test "someone who only looks on after the win doesn't read the talk" {
+  play(() => {
+    (ann, bo, tray) = owls_at_play()
+    ann.send(Server.talk.say(tray, "Start with thirds"))
+    for i, player in [copy ann, copy bo, copy ann] { take_turn(player, tray, dozen_in_three[i]) }
+    onlooker = recruit("di", ann)
+    onlooker.send(Server.games.sit_down(tray))
+
+    wait(each(0s, 24h))
+    expect bo.send(Server.talk.latest(tray)).size == 1
+    expect onlooker.send(Server.talk.latest(tray)).is_empty()
+  })
+}
+
+test "each tray has its own talk" {
+  play(() => {
+    ((ann, _, first), second) = (owls_at_play(), post_tray("Another"))
+    ann.send(Server.games.sit_down(second))
+    ann.send(Server.talk.say(first, "One"))
+    ann.send(Server.talk.say(second, "Two"))
+    expect ann.send(Server.talk.latest(first)).map(it => it.content) == [Content.says("One")]
+    expect ann.send(Server.talk.latest(second)).map(it => it.content) == [Content.says("Two")]
   })
 }
 
