@@ -67,7 +67,7 @@ spec fn plays_for(db: State, person_id: Str, tray_id: Str, team_id: Str) -> Bool
   db.seats.row((tray_id, person_id)) == team_id and is_on(db, person_id, team_id)
 }
 
-spec fn saved_game(db: State, tray_id: Str, team_id: Str) -> Game? {
+pub spec fn saved_game(db: State, tray_id: Str, team_id: Str) -> Game? {
   db.games.row((tray_id, team_id))?.read(private_rows.read_as(team_id))
 }
 
@@ -226,20 +226,52 @@ pub data Score { team_id: Text, players: List<Text>, weighings: Int, is_solved: 
 // the tray, and then has just the teams that have too.
 pub fn scores(db: State, user: User, now: Now, tray_id: Str) -> List<Score>? {
   spec is_closed = db.trays.row(tray_id) is some(posted) and posted.closes_at <= now
-  claim if succeeds and result is some(shown) and not is_closed {
-    own_game(db, user, now, tray_id) is some((_, own))
-      and own.inquiry.culprit() is not none
-      and every score in shown { score.is_solved }
+  claim if succeeds {
+    (result is not none)
+      == (is_closed
+        or (own_game(db, user, now, tray_id) is some((_, own)) and own.inquiry.is_solved()))
+  }
+
+  // Each score is a saved game's, and none that may be shown is left out.
+  claim if succeeds and result is some(shown) {
+    every score in shown {
+      is_true_score(db, tray_id, score) and (is_closed or score.is_solved)
+    }
+  }
+
+  claim if succeeds and result is some(shown) {
+    every team_id: Text {
+      if saved_game(db, tray_id, team_id) is some(game)
+          and (is_closed or game.inquiry.is_solved()) {
+        any score in shown { score.team_id == team_id }
+      }
+    }
   }
 
   is_open = tray(db, tray_id).is_open(now)
   if is_open and not has_solved(db, user, now, tray_id) { return none }
-  all = db.games.all().under(tray_id).values().map(stored => {
-    game = stored.read(private_rows.read_as(stored.owner)) else panic("its owner can read it")
-    score_of(stored.owner, game)
+  keys = db.games.keys_in(:under(tray_id))
+  all = keys.map(key => {
+    game = db.games.get(key)?.read(private_rows.read_as(key.1)) else panic("it's its team's")
+    score_of(key.1, game)
   })
 
+  prove every team_id: Text {
+    if db.games.row((tray_id, team_id)) is not none { keys.has((tray_id, team_id)) }
+  }
+
+  prove every i, key in keys {
+    all.has(all[i]) and is_true_score(db, tray_id, all[i]) and all[i].team_id == key.1
+  }
+
+  prove every score in all { is_true_score(db, tray_id, score) }
   all.filter(score => score.is_solved or not is_open)
+}
+
+spec fn is_true_score(db: State, tray_id: Str, score: Score) -> Bool {
+  saved_game(db, tray_id, score.team_id) is some(game)
+    and score.weighings == game.inquiry.steps.size
+    and score.is_solved == game.inquiry.is_solved()
 }
 
 fn has_solved(db: State, user: User, now: Now, tray_id: Str) -> Bool {

@@ -23,6 +23,25 @@ export query of_tray(user: User, db: State, now: Now, tray_id: Text) -> List<Sta
 }
 
 pub fn ranked(db: State, user: User, now: Now, tray_id: Str) -> List<Standing>? {
+  // Each team's place goes by the weighings in its saved game.
+  claim if succeeds and result is some(shown) {
+    every it in shown {
+      access.saved_game(db, tray_id, it.team_id) is some(game)
+        and it.weighings == game.inquiry.steps.size
+        and (it.place is not none) == game.inquiry.is_solved()
+    }
+  }
+
+  claim if succeeds and result is some(shown) {
+    every ours in shown {
+      every theirs in shown {
+        if ours.place is some(our_place) and theirs.place is some(their_place) {
+          (our_place < their_place) == (ours.weighings < theirs.weighings)
+        }
+      }
+    }
+  }
+
   scores = try access.scores(db, user, now, tray_id)
   standings = scores.map(score => Standing {
     place: place_of(score, scores),
