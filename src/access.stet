@@ -6,7 +6,7 @@ import server/private_rows { Private }
 import ./game { Game }
 import ./rows { GameKey, Message, Tray }
 import ./rules
-import ./state { State }
+import ./state { Messages, State }
 
 // ## Trays
 
@@ -162,11 +162,25 @@ pub fn messages(
 
   (team_id, game) = own_game(db, user, now, tray_id) else return []
   if not game.all_players().has(user.id) { return [] }
+  newest_messages(db.messages, tray_id, team_id, limit)
+}
+
+// This is given only the table that it reads, so that a proof can tell that no game affects it.
+fn newest_messages(
+  saved: Messages,
+  tray_id: Str,
+  team_id: Str,
+  limit: Int,
+) -> List<(Text, Message)> {
+  claim every (id, message) in result {
+    saved.row((tray_id, team_id, id))?.read(private_rows.read_as(team_id)) == message
+  }
+
   reader = private_rows.read_as(team_id)
-  newest = db.messages.all().under((tray_id, team_id)).reversed().limit(limit).to_list()
+  newest = saved.all().under((tray_id, team_id)).reversed().limit(limit).to_list()
   prove every (key, _) in newest { key.0 == tray_id and key.1 == reader.owner }
   prove every (key, stored) in newest {
-    identical(db.messages.row((tray_id, reader.owner, key.2)), some(stored))
+    identical(saved.row((tray_id, reader.owner, key.2)), some(stored))
   }
 
   newest.filter_map(((key, stored)) => (key.2, try stored.read(reader)))
@@ -226,20 +240,18 @@ pub data Score { team_id: Text, players: List<Text>, weighings: Int, is_solved: 
 // the tray, and then has just the teams that have too.
 pub fn scores(db: State, user: User, now: Now, tray_id: Str) -> List<Score>? {
   spec is_closed = db.trays.row(tray_id) is some(posted) and posted.closes_at <= now
-  claim if succeeds {
-    (result is not none)
-      == (is_closed
-        or (own_game(db, user, now, tray_id) is some((_, own)) and own.inquiry.is_solved()))
-  }
+  claim (result is not none)
+    == (is_closed
+      or (own_game(db, user, now, tray_id) is some((_, own)) and own.inquiry.is_solved()))
 
   // Each score is a saved game's, and none that may be shown is left out.
-  claim if succeeds and result is some(shown) {
+  claim if result is some(shown) {
     every score in shown {
       is_true_score(db, tray_id, score) and (is_closed or score.is_solved)
     }
   }
 
-  claim if succeeds and result is some(shown) {
+  claim if result is some(shown) {
     every team_id: Text {
       if saved_game(db, tray_id, team_id) is some(game)
           and (is_closed or game.inquiry.is_solved()) {
@@ -248,7 +260,10 @@ pub fn scores(db: State, user: User, now: Now, tray_id: Str) -> List<Score>? {
     }
   }
 
-  is_open = tray(db, tray_id).is_open(now)
+  // Each team comes once, and the order tells nothing.
+  claim if result is some(shown) { shown.strictly_sorted((a, b) => a.team_id < b.team_id) }
+
+  is_open = (try db.trays.get(tray_id)).is_open(now)
   if is_open and not has_solved(db, user, now, tray_id) { return none }
   keys = db.games.keys_in(:under(tray_id))
   all = keys.map(key => {
@@ -265,11 +280,13 @@ pub fn scores(db: State, user: User, now: Now, tray_id: Str) -> List<Score>? {
   }
 
   prove every score in all { is_true_score(db, tray_id, score) }
+  prove all.strictly_sorted((a, b) => a.team_id < b.team_id)
   all.filter(score => score.is_solved or not is_open)
 }
 
-spec fn is_true_score(db: State, tray_id: Str, score: Score) -> Bool {
+pub spec fn is_true_score(db: State, tray_id: Str, score: Score) -> Bool {
   saved_game(db, tray_id, score.team_id) is some(game)
+    and score.players == game.players + game.former_players
     and score.weighings == game.inquiry.steps.size
     and score.is_solved == game.inquiry.is_solved()
 }

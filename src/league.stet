@@ -1,10 +1,11 @@
 // The teams' results over the latest closed trays.
 import fields
 import server/backend { Now, User }
-import ./access
+import ./access { Score }
+import ./rows { Tray }
 import ./state { State }
 
-const trays_counted = 10
+pub const trays_counted = 10
 
 // `over_par` adds up only the trays that the team solved.
 pub data Record { played: Int = 0, solved: Int = 0, over_par: Int = 0 }
@@ -14,16 +15,9 @@ pub LeagueRow is fields.Fields
 pub Record is fields.Fields
 
 export query latest(user: User, db: State, now: Now) -> List<LeagueRow> {
-  var records = Map<Text, Record>()
-  for (tray_id, tray) in db.closed_trays(now).limit(trays_counted).to_list() {
-    scores = access.scores(db, user, now, tray_id) else panic("anyone may see a closed tray's")
-    for score in scores {
-      records.get_or_insert(score.team_id, Record {}).add(score, tray.par)
-    }
-  }
-
-  rows = records.map((team_id, record) => LeagueRow {
-    place: 1 + records.count((_, other) => other.beats(record)),
+  closed = state.closed_page(db.trays, now, "", trays_counted).items
+  rows = placed(results(db, user, now, closed)).map(((team_id, place, record)) => LeagueRow {
+    place,
     team_id,
     team_name: db.team_name(team_id),
     record,
@@ -33,7 +27,33 @@ export query latest(user: User, db: State, now: Now) -> List<LeagueRow> {
   rows.sorted_by(it => (it.place, it.team_name[..]))
 }
 
-fn Record.add(edit self, score: access.Score, par: Int) {
+// Each tray's par and scores.
+pub fn results(
+  db: State,
+  user: User,
+  now: Now,
+  closed: [(Text, Tray)],
+) -> List<(Int, List<Score>)> {
+  closed.map(((tray_id, tray)) => {
+    (tray.par, access.scores(db, user, now, tray_id) else panic("anyone may see a closed tray's"))
+  })
+}
+
+// Each team's id, place and record.
+fn placed(trays: [(Int, List<Score>)]) -> List<(Text, Int, Record)> {
+  var records = Map<Text, Record>()
+  for (par, scores) in trays {
+    for score in scores {
+      records.get_or_insert(score.team_id, Record {}).add(score, par)
+    }
+  }
+
+  records.map((team_id, record) => {
+    (copy team_id, 1 + records.count((_, other) => other.beats(record)), record)
+  })
+}
+
+fn Record.add(edit self, score: Score, par: Int) {
   @played += 1
   if not score.is_solved { return }
   @solved += 1

@@ -2,6 +2,7 @@
 import server/backend { Now, User }
 import ./access
 import ./account
+import ./rows { Tray }
 import ./standings
 import ./state { State }
 import ./trays { ShownTray }
@@ -16,14 +17,14 @@ pub data ClosedTray { tray: ShownTray, winners: List<Text>, my_place: Int? }
 // `next` is what to pass as `before` for the following page, if there is one.
 pub data ClosedPage { trays: List<ClosedTray>, next: Text? }
 
-const page_size = 10
+pub const page_size = 10
 
 // The one that closes soonest is first.
 export query open(user: User, db: State, now: Now) -> List<OpenTray> {
-  db.trays.all_by(it => it.closing).after(now).map(row => OpenTray {
-    tray: trays.shown(row.key(), row.value(), now),
-    team_count: db.games.count_under(row.key()),
-    progress: progress_of(db, user, now, row.key()),
+  db.trays.all_by(it => it.closing).after(now).to_list().map(((id, tray)) => OpenTray {
+    tray: trays.shown(id, tray, now),
+    team_count: db.games.count_under(id),
+    progress: progress_of(db, user, now, id),
   })
 }
 
@@ -39,7 +40,12 @@ fn progress_of(db: State, user: User, now: Now, tray_id: Str) -> Progress {
 
 // The one that closed last is first.
 export query closed(user: User, db: State, now: Now, before: Text?) -> ClosedPage {
-  page = db.closed_trays(now).page(before else "", page_size, (id, tray) => {
+  page = state.closed_page(db.trays, now, before else "", page_size)
+  ClosedPage { trays: with_results(db, user, now, page.items), next: page.next }
+}
+
+pub fn with_results(db: State, user: User, now: Now, listed: [(Text, Tray)]) -> List<ClosedTray> {
+  listed.map(((id, tray)) => {
     results = standings.ranked(db, user, now, id) else panic("anyone may see a closed tray's")
     ClosedTray {
       tray: trays.shown(id, tray, now),
@@ -47,6 +53,4 @@ export query closed(user: User, db: State, now: Now, before: Text?) -> ClosedPag
       my_place: results.first_where(it => it.is_mine)?.place,
     }
   })
-
-  ClosedPage { trays: page.items, next: page.next }
 }

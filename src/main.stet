@@ -14,12 +14,13 @@ import server/private_rows
 import server/saved_state
 import ./access
 import ./people
+import ./privacy
 import ./routes
 import ./state { database }
 import ./teams
 
 // Only these can look inside a saved game or message, and each in access.stet that gives one out
-// claims whom it does that for.
+// claims whom it does that for. privacy.stet proves that no reply depends on a hidden game.
 claim never uses private_rows.read_as except [
   access.seated_game,
   access.game_to_review,

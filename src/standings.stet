@@ -19,30 +19,15 @@ pub Standing is fields.Fields
 
 // It's none for someone who may not see the scores yet.
 export query of_tray(user: User, db: State, now: Now, tray_id: Text) -> List<Standing>? {
+  _ = access.tray(db, tray_id)
   ranked(db, user, now, tray_id)
 }
 
 pub fn ranked(db: State, user: User, now: Now, tray_id: Str) -> List<Standing>? {
-  // Each team's place goes by the weighings in its saved game.
-  claim if succeeds and result is some(shown) {
-    every it in shown {
-      access.saved_game(db, tray_id, it.team_id) is some(game)
-        and it.weighings == game.inquiry.steps.size
-        and (it.place is not none) == game.inquiry.is_solved()
-    }
-  }
+  in_order(db, user, tray_id, try access.scores(db, user, now, tray_id))
+}
 
-  claim if succeeds and result is some(shown) {
-    every ours in shown {
-      every theirs in shown {
-        if ours.place is some(our_place) and theirs.place is some(their_place) {
-          (our_place < their_place) == (ours.weighings < theirs.weighings)
-        }
-      }
-    }
-  }
-
-  scores = try access.scores(db, user, now, tray_id)
+pub fn in_order(db: State, user: User, tray_id: Str, scores: [Score]) -> List<Standing> {
   standings = scores.map(score => Standing {
     place: place_of(score, scores),
     team_id: score.team_id,
@@ -69,4 +54,25 @@ pub proof fn fewer_weighings_rank_higher(scores: [Score], ours: Score, theirs: S
   claim place_of(ours, scores) is some(our_place)
     and place_of(theirs, scores) is some(their_place)
     and (our_place < their_place) == (ours.weighings < theirs.weighings)
+}
+
+// The places in a reply go by the weighings in the teams' saved games.
+pub proof fn places_follow_the_games(db: State, user: User, now: Now, tray_id: Text) {
+  claim if of_tray(user, db, now, tray_id) returns some(shown) {
+    every it in shown {
+      access.saved_game(db, tray_id, it.team_id) is some(game)
+        and it.weighings == game.inquiry.steps.size
+        and (it.place is not none) == game.inquiry.is_solved()
+    }
+  }
+
+  claim if of_tray(user, db, now, tray_id) returns some(shown) {
+    every ours in shown {
+      every theirs in shown {
+        if ours.place is some(our_place) and theirs.place is some(their_place) {
+          (our_place < their_place) == (ours.weighings < theirs.weighings)
+        }
+      }
+    }
+  }
 }

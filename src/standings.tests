@@ -34,6 +34,12 @@ test "while a tray is open, only a team that has solved it sees any scores" {
   })
 }
 
+test "there are no standings for a tray that doesn't exist" {
+  play(() => {
+    expect joined("ann").send(Server.standings.of_tray("missing")) fails e and e.kind is :not_found
+  })
+}
+
 test "ties share a place, and a team that didn't finish has none" with test_tabs {
   play(() => {
     (tray, mole, _) = four_teams()

@@ -32,6 +32,9 @@ pub type State {
   pub messages: store.Table<(Text, Text, Text), Private<Message>> = store.Table(),
 }
 
+pub type Trays = store.Table<Text, Tray, store.InMemory, TrayIndexes>
+pub type Messages = store.Table<(Text, Text, Text), Private<Message>>
+
 pub State is store.Tables
 
 pub fn State.is_open(self, tray_id: Str, now: Moment) -> Bool {
@@ -47,15 +50,18 @@ pub fn State.open_trays(self, now: Moment) -> List<Text> {
   @trays.all_by(it => it.closing).after(now).keys()
 }
 
-// The one that closed last is first.
-pub fn State.closed_trays(
-  self,
-  now: Moment,
-) -> store.Iter<Text, Tray, store.InMemory, store.ByIndex<Moment>> {
-  from self
-  claim not result.has_started
+// Some closed trays, with their ids. The one that closed last is first.
+pub fn closed_page(trays: Trays, now: Moment, cursor: Str, size: Int) -> store.Page<(Text, Tray)> {
+  claim every (id, _) in result.items { trays.row(id) is some(tray) and tray.closes_at <= now }
 
-  @trays.all_by(it => it.closing).through(now).reversed()
+  closed = trays.all_by(it => it.closing).through(now).reversed()
+
+  // This tests each tray again, since a proof doesn't know that a page keeps to its range.
+  closed.page(cursor, size, (id, tray) => if tray.is_open(now) {
+    none
+  } else {
+    some((copy id, copy tray))
+  })
 }
 
 pub fn State.team_of(self, person_id: Str) -> Text? { @memberships.get(person_id)?.team_id }
