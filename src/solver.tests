@@ -40,3 +40,62 @@ test "nobody can beat par on a small tray" {
   puzzle = Puzzle { size: each(3..=7), pan_limit: each(1..=3) }
   expect not can_win(puzzle.explanations(), every_weighing(puzzle), par(puzzle) - 1)
 }
+
+// ## A second balance, which is quick enough to try every weighing of a dozen
+
+// Sets of weights, with a bit for each. None of this uses the real balance.
+data Suspects { heavy: Int, light: Int }
+data Pans { left: Int, right: Int }
+
+fn size_of(set: Int) -> Int { u16(set).count_ones() }
+
+fn every_load(puzzle: Puzzle) -> List<Pans> {
+  var loads: List<Pans> = [Pans { left: 0, right: 0 }]
+  for weight in 0..puzzle.size {
+    bit = 1 << weight
+    loads = loads.flat_map(it => {
+      [it, Pans { ..it, left: it.left | bit }, Pans { ..it, right: it.right | bit }]
+    })
+  }
+
+  loads.filter(it => size_of(it.left) == size_of(it.right) and size_of(it.left) <= puzzle.pan_limit)
+}
+
+fn Suspects.doubt(self) -> (Int, Int) {
+  (size_of(@heavy) + size_of(@light), size_of(@heavy | @light))
+}
+
+fn Suspects.after(self, pans: Pans) -> Suspects {
+  off = ~(pans.left | pans.right)
+  var kept = Suspects { heavy: @heavy & off, light: @light & off }
+  for (low, high) in [(pans.left, pans.right), (pans.right, pans.left)] {
+    tilted = Suspects { heavy: @heavy & low, light: @light & high }
+    if tilted.doubt() > kept.doubt() { kept = tilted }
+  }
+
+  kept
+}
+
+// It skips a position that is an earlier one with its weights renamed, but never skips a weighing.
+fn fewest_weighings(puzzle: Puzzle) -> Int {
+  (loads, all) = (every_load(puzzle), (1 << puzzle.size) - 1)
+  var reached: List<Suspects> = [Suspects { heavy: all, light: all }]
+  var seen = Set<(Int, Int, Int)>(), count = 0
+  loop {
+    count += 1
+    for position in replace(edit reached, []) {
+      for load in loads {
+        next = position.after(load)
+        suspects = size_of(next.heavy | next.light)
+        if suspects == 1 { return count }
+        if seen.add((size_of(next.heavy), size_of(next.light), suspects)) { reached.push(next) }
+      }
+    }
+  }
+}
+
+test "par is the fewest weighings that win, on every tray that can be posted" {
+  set_time_limit(5m)
+  puzzle = Puzzle { size: each(3..=12), pan_limit: each(1..=6) }
+  expect par(puzzle) == fewest_weighings(puzzle)
+}
