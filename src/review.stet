@@ -24,15 +24,22 @@ pub data Round {
 // `weighers` has the name of whoever made each round's weighing. It's empty if nobody did.
 pub data Review { rounds: List<Round>, weighers: List<Text> = [], culprit: Weight? }
 
+// Whether it has this step's weighing and answer, with just what fitted before it and doesn't
+// after.
+spec fn is_true_round(round: Round, played: Inquiry, index: Int) -> Bool {
+  before = fitting_after(played.puzzle, played.steps[..index])
+  after = fitting_after(played.puzzle, played.steps[..index + 1])
+  round.weighing == played.steps[index].weighing
+    and round.answer == played.steps[index].answer
+    and every explanation: Explanation {
+      round.ruled_out.has(explanation) == (before.has(explanation) and not after.has(explanation))
+        and round.fitting.has(explanation) == after.has(explanation)
+    }
+}
+
 fn round_of(played: Inquiry, index: Int) -> Round {
   require 0 <= index < played.steps.size
-  spec before = fitting_after(played.puzzle, played.steps[..index])
-  spec after = fitting_after(played.puzzle, played.steps[..index + 1])
-  claim every explanation: Explanation {
-    result.ruled_out.has(explanation) == (before.has(explanation) and not after.has(explanation))
-  }
-
-  claim every explanation: Explanation { result.fitting.has(explanation) == after.has(explanation) }
+  claim is_true_round(result, played, index)
 
   earlier = fitting_after(played.puzzle, played.steps[..index])
   inquiry.Step { weighing, answer } = played.steps[index]
@@ -49,6 +56,9 @@ fn round_of(played: Inquiry, index: Int) -> Round {
 }
 
 fn of_inquiry(played: Inquiry) -> Review {
+  claim result.culprit == played.culprit() and result.rounds.size == played.steps.size
+  claim every i, round in result.rounds { is_true_round(round, played, i) }
+
   rounds = List.filled_by(played.steps.size, index => round_of(played, index))
   Review { rounds, culprit: played.culprit() }
 }

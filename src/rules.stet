@@ -130,3 +130,31 @@ fn ends_turn(was: Game, now: Game, tx: Tx) -> Bool {
 pub fn has_moved_on(was: Game, now: Game) -> Bool {
   not was.players.is_empty() and now.players == was.players[1..] + [was.players[0]]
 }
+
+// ## What no change that these rules allow can do
+
+// A member is never locked out of their game, and a call that was meant for one turn never lands on
+// another, since each has a higher number than the last.
+pub proof fn nobody_is_cheated(
+  was: Game,
+  now: Game,
+  tray: Tray,
+  tx: Tx,
+  members: Memberships,
+  team_id: Text,
+) {
+  require is_fair_play(was, now, tray, tx) or only_loses_leavers(was, now, members, team_id, tx.now)
+  claim every id: Text {
+    if members.row(id)?.team_id == team_id {
+      (not was.players.has(id) or now.players.has(id))
+        and (was.former_players.has(id) or not now.former_players.has(id))
+    }
+  }
+
+  claim now.turn >= was.turn
+  claim if now.turn == was.turn and not was.players.is_empty() {
+    now.players.first() == was.players.first()
+      and now.turn_began == was.turn_began
+      and now.inquiry == was.inquiry
+  }
+}
