@@ -8,6 +8,7 @@ import ./people { id_of }
 import ./teams { move_to_team }
 import ./review
 import ./standings
+import ./talk
 
 with scenarios
 
@@ -21,6 +22,7 @@ type Step =
   | sit_down(Person)
   | weigh(Person)  // by whoever's turn it is in their game
   | end_turn(Person)
+  | say(Person)
   | wait_six_minutes
   | restart
 
@@ -31,6 +33,7 @@ data ModelGame {
   order: List<Person> = [],
   listed: Set<Person> = Set(),
   weighers: List<Person> = [],
+  writers: List<Person> = [],
   minutes_waited: Int = 0,
 }
 
@@ -144,6 +147,16 @@ fn take_step(edit model: Model, edit clients: List<TestClient>, tray: Str, step:
       end_turn(clients[Int(person)], tray)
       model.games[copy model.played_for[person]].next_turn()
     }
+    :say(person) => {
+      writing = Server.talk.say(tray, "Hello")
+      if model.game_of(person)?.is_won() != false {
+        expect clients[Int(person)].send(writing) fails e and e.kind is :forbidden | :invalid
+        return
+      }
+
+      clients[Int(person)].send(writing)
+      model.games[copy model.played_for[person]].writers.push(person)
+    }
     :wait_six_minutes => {
       wait(6m)
       for _, edit game in model.games { game.minutes_waited += 6 }
@@ -160,6 +173,8 @@ fn names(people: [Person]) -> List<Text> { people.map(it => it.name) }
 fn compare(model: Model, person: Person, client: TestClient, tray: Str) {
   (seating, game) = (client.send(Server.games.mine(tray)), model.game_of(person))
   expect (client.send(Server.standings.of_tray(tray)) is not none) == (game?.is_won() == true)
+  writers = if game is some(own) and own.listed.has(person) { names(own.writers) } else { [] }
+  expect client.send(Server.talk.latest(tray)).map(it => it.author) == writers
   if game is some(expected) {
     expect seating is :seated(shown)
       and shown.players.map(it => it.name) == names(expected.order)
@@ -175,7 +190,7 @@ fn compare(model: Model, person: Person, client: TestClient, tray: Str) {
   }
 }
 
-test "however people come and go, each sees their own team's game, and its turns go to members" (
+test "however people come and go, each sees their own team's game and talk, and its turns go to members" (
   steps: Steps,
 ) {
   set_time_limit(5m)
