@@ -2,7 +2,6 @@
 import calls
 import unicode
 import server/backend { Tx, User }
-import server/private_rows
 import server/rules
 import ./access
 import ./account
@@ -93,14 +92,6 @@ pub fn take_off_team(edit db: State, person_id: Str, now: Moment) {
   team_id = db.team_of(person_id) else return
   db.memberships.remove(person_id)
   unseat_leavers(edit db, db.open_trays(now).map(tray_id => (tray_id, team_id)), now)
-
-  // None of the team's open games waits for them now.
-  prove every tray_id in db.open_trays(now) {
-    if db.games.row((tray_id, team_id))?.read(private_rows.read_as(team_id)) is some(game) {
-      not game.players.has(person_id)
-    }
-  }
-
   if not db.members_of(team_id).is_empty() { return }
 
   for applicant in db.applicants_to(team_id) { db.requests.remove(applicant) }
