@@ -137,8 +137,8 @@ pub proof fn the_heavier_pan_sinks(
   claim (odd.predicts(weighing) == :right_sinks) == (right > left)
   claim (odd.predicts(weighing) == :level) == (left == right)
 
-  only_the_odd_one_differs(:left, weighing.places, odd, usual, gap)
-  only_the_odd_one_differs(:right, weighing.places, odd, usual, gap)
+  only_the_odd_one_differs(:left, weighing.places, odd, usual, gap)  // The usual masses on this pan
+  only_the_odd_one_differs(:right, weighing.places, odd, usual, gap)  // cancel those on this one.
 }
 
 proof fn only_the_odd_one_differs(

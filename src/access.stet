@@ -179,9 +179,6 @@ fn newest_messages(
   reader = private_rows.read_as(team_id)
   newest = saved.all().under((tray_id, team_id)).reversed().limit(limit).to_list()
   prove every (key, _) in newest { key.0 == tray_id and key.1 == reader.owner }
-  prove every (key, stored) in newest {
-    identical(saved.row((tray_id, reader.owner, key.2)), some(stored))
-  }
 
   newest.filter_map(((key, stored)) => (key.2, try stored.read(reader)))
 }

@@ -59,14 +59,11 @@ fn suspect_count(fitting: [Explanation]) -> Int {
   // Neither list has a repeat, and each has all of the other's weights.
   spec listed = range_list(0, max_weights).filter(weight => fitting.any(it => it.weight == weight))
   spec found = named.keys()
-  prove found.all_distinct(it => it)
-  prove every weight in found { named.has(weight) and fitting.any(it => it.weight == weight) }
   prove every weight in found {
     range_list(0, max_weights)[weight] == weight and listed.has(weight)
   }
 
   prove every weight in listed { named.has(weight) and found.has(weight) }
-  prove listed.all_distinct(it => it)
   proof pigeonhole(found, weight => Int(weight), listed)
   proof pigeonhole(listed, weight => weight, found.map(weight => Int(weight)))
   named.size

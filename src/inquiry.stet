@@ -72,8 +72,6 @@ pub proof fn some_explanation_fits(inquiry: Inquiry) {
   }
 
   some_fits_first(inquiry, inquiry.steps.size)
-  prove inquiry.steps[..inquiry.steps.size] == inquiry.steps
-  prove inquiry.fitting().has(inquiry.fitting()[0])
 }
 
 proof fn some_fits_first(inquiry: Inquiry, count: Int) {
@@ -86,7 +84,6 @@ proof fn some_fits_first(inquiry: Inquiry, count: Int) {
   before = fitting_after(inquiry.puzzle, inquiry.steps[..count - 1])
   survivor = balance.kept_by(before, step.weighing, step.answer)[0]
   prove before.has(survivor)
-  prove fitting_after(inquiry.puzzle, inquiry.steps[..count]).has(survivor)
 }
 
 // The balance is as unhelpful as it can be: no other answer to any of the weighings would have
@@ -138,7 +135,6 @@ pub proof fn every_game_ends(inquiry: Inquiry, count: Int) {
   claim count + fitting_after(puzzle, steps[..count]).size <= 2 * puzzle.size
   claim count < 2 * puzzle.size
 
-  some_fits_first(inquiry, count)
   if count == 0 { return }
   every_game_ends(inquiry, count - 1)
   a_step_keeps_what_it_predicts(puzzle.explanations(), steps, count - 1)
@@ -165,14 +161,14 @@ pub proof fn a_team_can_always_go_on(inquiry: Inquiry) {
   }
 
   some_fits_first(inquiry, inquiry.steps.size)
-  prove inquiry.steps[..inquiry.steps.size] == inquiry.steps
 
   // Weigh one suspect against a third weight, and leave another suspect on the tray.
   weighed = fitting[0]
   left_out = fitting.first_where(it => it.weight != weighed.weight) else return
-  prove fitting.has(weighed) and fitting.has(left_out)
   third = [0, 1, 2].first_where(it => it != weighed.weight and it != left_out.weight) else return
   weighing = inquiry.puzzle.empty_pans().moving(weighed.weight, :left).moving(third, :right)
   prove inquiry.puzzle.objection_to(weighing) is none
+
+  // The first would tilt the pans, and the other would leave them level.
   prove weighed.predicts(weighing) != left_out.predicts(weighing)
 }

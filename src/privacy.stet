@@ -138,21 +138,6 @@ proof fn same_scores(db: State, other: State, secret: Secret, user: User, now: N
   }
 }
 
-proof fn same_order(
-  db: State,
-  other: State,
-  secret: Secret,
-  user: User,
-  tray_id: Text,
-  scores: [Score],
-) {
-  require is_swapped(db, other, secret)
-  claim if standings.in_order(db, user, tray_id, scores) returns a
-      and standings.in_order(other, user, tray_id, scores) returns b {
-    identical(a, b)
-  }
-}
-
 proof fn same_standings(
   db: State,
   other: State,
@@ -169,9 +154,6 @@ proof fn same_standings(
   }
 
   same_scores(db, other, secret, user, now, tray_id)
-  if access.scores(db, user, now, tray_id) returns some(scores) {
-    same_order(db, other, secret, user, tray_id, scores)
-  }
 }
 
 fn standings_agree(
@@ -201,7 +183,7 @@ fn league_agrees(db: State, other: State, secret: Secret, user: User, now: Now) 
     same_scores(db, other, secret, user, now, closed[i].0)
   }
 
-  prove identical(a, b)
+  prove identical(a, b)  // The rest of the query reads no game.
   agree(db, other, it => league.latest(user, it, now))
 }
 
@@ -223,6 +205,5 @@ fn closed_trays_agree(
     same_standings(db, other, secret, user, now, closed[i].0)
   }
 
-  prove identical(a, b)
   agree(db, other, it => lobby.closed(user, it, now, before))
 }

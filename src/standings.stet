@@ -27,7 +27,7 @@ pub fn ranked(db: State, user: User, now: Now, tray_id: Str) -> List<Standing>? 
   in_order(db, user, tray_id, try access.scores(db, user, now, tray_id))
 }
 
-pub fn in_order(db: State, user: User, tray_id: Str, scores: [Score]) -> List<Standing> {
+fn in_order(db: State, user: User, tray_id: Str, scores: [Score]) -> List<Standing> {
   standings = scores.map(score => Standing {
     place: place_of(score, scores),
     team_id: score.team_id,
