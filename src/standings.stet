@@ -56,13 +56,20 @@ pub proof fn fewer_weighings_rank_higher(scores: [Score], ours: Score, theirs: S
     and (our_place < their_place) == (ours.weighings < theirs.weighings)
 }
 
-// The places in a reply go by the weighings in the teams' saved games.
+// A reply leaves out no score, and its places go by the weighings in the teams' saved games.
 pub proof fn places_follow_the_games(db: State, user: User, now: Now, tray_id: Text) {
   claim if of_tray(user, db, now, tray_id) returns some(shown) {
     every it in shown {
       access.saved_game(db, tray_id, it.team_id) is some(game)
         and it.weighings == game.inquiry.steps.size
         and (it.place is not none) == game.inquiry.is_solved()
+    }
+  }
+
+  claim if of_tray(user, db, now, tray_id) returns some(shown)
+      and access.scores(db, user, now, tray_id) returns some(scores) {
+    every score in scores {
+      any it in shown { it.team_id == score.team_id }
     }
   }
 
