@@ -2,7 +2,10 @@
 
 ## Open questions about the spec
 
-None.
+- Should someone who joins a team after its win, and only looks on, count as having solved the tray?
+  Today they see their team's weighings, and the scores of the other teams that have won, though the
+  rules below keep those for people who are playing or have solved it themselves. Looking on uses up
+  their one try, so they can't play on what they see. They don't get the talk.
 
 ## Rules that must always hold
 
@@ -21,6 +24,8 @@ None.
 ### Playing
 - Only the player whose turn it is can weigh, and only while the tray is open.
 - A game never waits for the turn of someone who is off the team.
+- While someone stays on the team, they keep their place in the order of turns. No game lists
+  anyone twice.
 - A team plays a tray once. Nobody plays a tray for two teams, even if they change teams.
 - No weighing is lost when people come and go. It stays under the name of whoever made it, and the
   standings still list them.
@@ -41,7 +46,8 @@ None.
 - An **editor** also posts, rewords, closes and removes trays, and invites and disables players.
   There's no secret for an editor to know, so they may play, and see no more of a game than anyone.
 - An **admin** is an editor who also gives out roles.
-- A tray's puzzle never changes once it's posted, and a closed tray never reopens.
+- A tray's puzzle never changes once it's posted, and a closed tray never reopens. Its closing time
+  is never moved into the past.
 
 ## Other rules that a user would notice
 
@@ -71,7 +77,7 @@ None.
   free again.
 - Beginning a tray seats every teammate who hasn't played it for another team. Whoever began goes
   first, and the rest follow in the order that they joined. A later teammate can take a seat at the
-  back, or just look on if the tray is already solved.
+  back, or just look on if the tray is already solved. An onlooker isn't given the talk.
 - A player can pass their turn. Once a turn has waited ten minutes, any teammate can skip it.
   Neither counts as a weighing.
 - Any player in a game can write to the others or suggest a weighing, until the game ends. The

@@ -15,57 +15,94 @@ post trays. Admins give out roles under People, and can demote or disable each o
 
 NOTES.md has the rules, and the open questions. To read the code, start with share/puzzle.stet,
 src/balance.stet and src/inquiry.stet, which are the game itself. src/state.stet and src/rules.stet
-say how saved data may change, and src/access.stet who may see it. The page is in site/src/.
+say how saved data may change, and src/access.stet who may see it. src/privacy.stet is only a proof.
+The page is in site/src/.
 
 ## What's proved
 
-For every game that can be saved:
-- At least one explanation fits all of its answers.
-- No other answer to a weighing would have kept more explanations, and the balance doesn't concede
-  a win when an answer that keeps as many would put it off.
+For every game that can be saved (share/puzzle.stet, src/balance.stet and src/inquiry.stet):
+- An explanation predicts that the heavier pan sinks, whatever the weights' real masses are.
+- At least one explanation fits all of a game's answers.
+- Each answer keeps the most explanations. A tie goes to the one with more suspects, and then to
+  level, left and right, in that order.
 - Two games of one puzzle that begin with the same weighings have the same answers to them.
-- It's won exactly when all the explanations that fit name one weight.
-- A review's "ruled out" is exactly what fitted before a weighing and doesn't after it.
+- It's won exactly when all the explanations that fit name one weight. Until then, the tray always
+  allows some weighing whose answer isn't known.
+- A review has each weighing and its answer, and its "ruled out" is exactly what fitted before that
+  weighing and doesn't after it.
 
-Those all rest on a few lines that say which answer an explanation predicts. They're only tested,
-against a model that adds up real masses.
-
-For every mutation, including any that's added later (src/state.stet):
+For every mutation, including any that's added later (src/state.stet and src/rules.stet):
+- A game begins with the tray's puzzle and no weighings, and with a full turn for whoever began it.
 - A weighing is added only by the player whose turn it is, while the tray is open, and ends their
-  turn. None is changed, taken back or put under another name. A turn isn't taken from someone in
-  under ten minutes, unless they've gone off the team.
-- Only someone who is on a team now can move its game on, or write in it. All that anyone else can
-  do to it is take those who have gone out of the order of turns.
+  turn. None is changed, taken back or put under another name. Each rules something out, so every
+  game ends.
+- A turn is skipped only by another player in the order, after ten minutes. Each turn has a higher
+  number than the last, and its ten minutes start when it does.
+- Only someone who is on a team now can move its game on. All that anyone else can do to it is move
+  those who have gone from the order of turns to its former players. No member loses their place or
+  is made a former player, and nobody is listed twice.
 - Whoever goes off a team is out of the order of turns in all its open games at once, and only a
-  member is put into one. If it was the leaver's turn, the next player's ten minutes start then. The
-  game still lists them as having played.
-- Nobody gets seats with two teams on one tray, or a seat in a game that isn't their team's.
-- Nobody joins a team without asking and being let in by one of its members.
-- Only an editor posts or changes a tray. Its puzzle never changes, and it never reopens.
-- A message is saved only in its writer's name and game.
+  member is put into one. The game still lists them as having played.
+- Nobody gets seats with two teams on one tray, or a seat in a game that isn't their team's or has
+  closed. Until the win, a new seat comes with a place in the order.
+- Nobody joins a team without asking and being let in by one of its members, and their seniority
+  counts from then. Only they, a teammate who joined before them or an editor can take them off it.
+- No outsider changes a team's name, and a team stays while it has a member or a game.
+- Only an editor posts or changes a tray. Its puzzle and par never change. It never reopens, and its
+  closing time is never moved into the past.
+- A message is saved only in its writer's name and game, with its true time, while they're in the
+  order of turns and the game hasn't ended. None is changed or removed.
 
-For the functions that queries use:
+For the queries (src/privacy.stet, src/access.stet and src/standings.stet):
+- **Teams can't see each other's work.** While a tray is open, if a team's game had gone any other
+  way, every reply and refusal would be the same for anyone who is off that team, has no seat in the
+  game, or has yet to take theirs again. The one exception is that tray's standings, for someone
+  whose own team has won it. Those depend only on whether the other team has won too, and if so with
+  how many weighings and which players.
 - Only five functions in src/access.stet, and the rules, can look inside a saved game or message.
   One unseats those who have gone, and gives the game back sealed. The others give a game only to
   someone who has had a seat in it and is on its team now, unless its tray has closed. They give a
-  message only to such a person, even then. While a tray is open they give scores only to such a
-  person whose game is won, and only those of teams that have won too.
-- A team that solved a tray in fewer weighings gets a better place number, and a tie the same one.
+  message only to someone who has played in its game and is on its team now, and only from the tray
+  that was asked for.
+- The scores that are ranked are those of the saved games, and none that may be shown is left out. A
+  team that solved a tray in fewer weighings gets a better place number, and a tie the same one.
+
+Where those proofs stop:
+- The proof about replies covers the queries that its type `Query` lists, which today is all those
+  that take the State. Add a case for each new one. It doesn't cover what a mutation replies, how
+  long a reply takes, a panic, or how many messages a team has. That a team has begun is no secret.
+- The rules are about changes, so they don't vouch for rows that an older release saved.
+- Times are the server's. Setting its clock back would reopen a tray that had just closed.
+- They take Stet's store and sign-in on trust.
+
+## What's checked as it runs
+
+A change that breaks one of these is refused, and saves nothing:
+- An editor takes someone off a team only by disabling their account, unless they could do it as a
+  teammate.
+- Only an editor sets someone else's name.
+- No two teams have the same name.
+
+Each game's answers are also checked when it's read from the disk. A new build doesn't start if a
+saved game lists someone twice.
 
 ## What's only tested
 
 - That a fair move is accepted and saved, once, through lost replies, races and crashes.
-- That no query passes on what it shouldn't. Scenes are played twice with different weighings or
-  talk, and every reply to a rival, a former teammate, an admin or a stranger has to be the same in
-  both.
-- That a player who is let back in sees and does nothing until they take a seat, and that they can
-  take one. People come, go and play in drawn orders, and what each sees is compared with a model.
+- That a mutation's reply gives nothing away, and that nobody can tell that a team has talked.
+  Scenes are played twice with different weighings or talk, and every reply to a rival, a former
+  teammate, an admin or a stranger has to be the same in both. Those scenes find new exports by
+  themselves, but can't always make up a call to ask to join a team, or to set a password.
+- That beginning a tray seats every teammate who may play, and that a player who is let back in can
+  take a seat. People come, go, play and write in drawn orders, and what each sees is compared with
+  a model.
 - That a start unseats those who left under an older release. It's tried on src/old_data/, which is
   a store that one saved in a test.
-- That par is the best possible. It's compared with a search of every weighing for up to seven
-  weights, and with answers worked out by hand for roomy pans and for pans of one.
-- The scores that are fed to the ranking, the order of the lists, the league, who may remove a
-  teammate, the accounts, and everything that the page shows.
+- That par is the best possible. On all sixty trays that can be posted, it's compared with a search
+  of every weighing on a second balance, which takes it that the weights' names don't matter. Up to
+  seven weights, the real balance is searched too.
+- That each rule refuses a bad change (src/state.tests).
+- The order of the lists, the league, the accounts, and everything that the page shows.
 
 Nothing stops people from telling each other a solution, or rehearsing with a second account. For a
 serious contest, set `anyone_may_join` to false in share/joining.stet, and invite the players.
