@@ -1,6 +1,6 @@
 import tasks
 import test_tabs { css }
-import server/scenarios { TestClient, becomes_true, wait }
+import server/scenarios { TestClient, becomes_true, move_clock, wait }
 import ./account { joined, signed_in }
 import ./main { play }
 import ./people { invited }
@@ -119,6 +119,19 @@ test "members are listed in the order that they joined the team" {
     _ = recruit("bo", ann)
     move_to_team(cy, ann)
     expect my_team(ann).members.map(it => it.name) == ["ann", "bo", "cy"]
+  })
+}
+
+// After a small step back, changes share one time. After a large one, they get an earlier time.
+test "a newcomer is the junior member, even if the server's clock has been set back" {
+  play(() => {
+    (ann, bo) = (founder("ann", "Owls"), joined("bo"))
+    move_clock(each(-30s, -5m))
+    move_to_team(bo, ann)
+    cy = recruit("cy", ann)
+    expect my_team(ann).members.map(it => it.name) == ["ann", "bo", "cy"]
+    expect [ann, bo, cy].map(one => Int(my_team(one).members.count(it => it.may_remove)))
+      == [2, 1, 0]
   })
 }
 
