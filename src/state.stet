@@ -166,6 +166,16 @@ pub State is saved_state.Stored {
     kept_were_let_in = tx.keeps_rule("joining a team takes a request and a welcome", were_let_in)
     proved require kept_were_let_in
 
+    // Seniority goes by `since`, though two changes may have one time, and a clock can go back.
+    join_last = memberships.all_changes(before.memberships, (person_id, _, membership) => {
+      Membership { team_id, since } = membership else return true
+      teammates = memberships.all_with_key(it => it.team, team_id).to_list()
+      teammates.all(((id, theirs)) => id == person_id or theirs.since < since)
+    })
+
+    kept_join_last = tx.keeps_rule("a newcomer is junior to every teammate", join_last)
+    proved require kept_join_last
+
     fair_exits = memberships.all_changes(before.memberships, (person_id, membership, _) => {
       is_editor or rules.left_or_was_removed(before, tx, person_id, membership else return true)
     })

@@ -27,7 +27,7 @@ fn sample_state() -> State {
   sample.teams.insert("owls", Team { name: "Owls" })
   sample.teams.insert("foxes", Team { name: "Foxes" })
   for (person, team) in [("ann", "owls"), ("bo", "owls"), ("cy", "foxes")] {
-    put_on_team(edit sample, person, team)
+    sample.memberships.put(person, Membership { team_id: team, since: start - 1m })
   }
 
   sample.requests.insert("di", "owls")
@@ -97,6 +97,21 @@ test "joining a team uses up the request, and gives no seniority" {
   expect broken.contains("a welcome")
 }
 
+// Returns the rule that stops Ann from letting Di in, if Bo's seniority counts from `bos_time`.
+fn rule_against_joining_after(bos_time: Moment, since: Moment) -> Text {
+  var before = sample_state()
+  before.memberships.put("bo", Membership { team_id: "owls", since: bos_time })
+  rule_broken_from(before, "ann", db => {
+    db.memberships.put("di", Membership { team_id: "owls", since })
+    db.requests.remove("di")
+  })
+}
+
+test "a newcomer is junior to every teammate" {
+  expect rule_against_joining_after(start - 1ms, start) == ""
+  expect rule_against_joining_after(each(start, start + 1h), start).contains("junior to every")
+}
+
 test "nobody changes when a member joined" {
   earlier = Membership { team_id: "owls", since: start - 1h }
   expect broken_rule(each("ann", "bo"), db => db.memberships.put("bo", earlier))
@@ -137,7 +152,7 @@ fn rule_against_taking_off(person_id: Str, user_id: Str, role: Int = 0) -> Text 
   before.games.remove(("open", "owls"))
   before.memberships.put("ann", Membership { team_id: "owls", since: start - 1h })
   before.memberships.put("cy", Membership { team_id: "foxes", since: start - 2h })
-  put_on_team(edit before, "di", "owls")
+  for person in ["bo", "di"] { put_on_team(edit before, person, "owls") }
   rule_broken_from(before, user_id, role, db => db.memberships.remove(person_id))
 }
 
