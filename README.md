@@ -45,8 +45,9 @@ For every mutation, including any that's added later (src/state.stet and src/rul
   member is put into one. The game still lists them as having played.
 - Nobody gets seats with two teams on one tray, or a seat in a game that isn't their team's or has
   closed. Until the win, a new seat comes with a place in the order.
-- Nobody joins a team without asking and being let in by one of its members, and their seniority
-  counts from then. Only they, a teammate who joined before them or an editor can take them off it.
+- Nobody joins a team without asking and being let in by one of its members. They're then junior to
+  every teammate, whatever the clock says. Only they, a senior teammate or an editor can take them
+  off it.
 - No outsider changes a team's name, and a team stays while it has a member or a game.
 - Only an editor posts or changes a tray. Its puzzle and par never change. It never reopens, and its
   closing time is never moved into the past.

@@ -37,6 +37,7 @@ pub TeamIndexes is store.Indexes<Text, Team> {
   fn add_keys(edit self, _id: Text, team: Team) { @name.add_unique(unicode.name_key(team.name)) }
 }
 
+// `since` gives a team's members their order of seniority.
 pub data Membership { team_id: Text, since: Moment }
 pub data MembershipIndexes { team: store.Index<Text> }
 

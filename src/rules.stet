@@ -24,6 +24,12 @@ pub fn was_let_in(before: State, after: State, tx: Tx, person_id: Str, team_id: 
     or (before.requests.get(person_id) == team_id and before.team_of(tx.user_id) == team_id)
 }
 
+// It's now, or else just after a teammate's time, if the clock hasn't passed that.
+pub fn is_time_of_joining(before: State, tx: Tx, team_id: Str, since: Moment) -> Bool {
+  since == tx.now
+    or before.joining_times(team_id).any(time => time >= tx.now and since == time + 1ms)
+}
+
 // Only a teammate who joined before them can remove them.
 pub fn left_or_was_removed(before: State, tx: Tx, person_id: Str, theirs: Membership) -> Bool {
   if person_id == tx.user_id { return true }

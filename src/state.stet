@@ -76,6 +76,10 @@ pub fn State.members_of(self, team_id: Str) -> List<Text> {
   members.sorted_by(member => member.1.since).map(member => member.0)
 }
 
+pub fn State.joining_times(self, team_id: Str) -> List<Moment> {
+  @memberships.all_with_key(it => it.team, team_id).to_list().map(member => member.1.since)
+}
+
 pub fn State.applicants_to(self, team_id: Str) -> List<Text> {
   @requests.all_with_key(it => it.team, team_id).keys()
 }
@@ -159,7 +163,7 @@ pub State is saved_state.Stored {
     were_let_in = memberships.all_changes(before.memberships, (person_id, _, membership) => {
       Membership { team_id, since } = membership else return true
       rules.was_let_in(before, after, tx, person_id, team_id)
-        and since == tx.now
+        and rules.is_time_of_joining(before, tx, team_id, since)
         and not requests.has(person_id)
     })
 

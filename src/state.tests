@@ -110,6 +110,8 @@ fn rule_against_joining_after(bos_time: Moment, since: Moment) -> Text {
 test "a newcomer is junior to every teammate" {
   expect rule_against_joining_after(start - 1ms, start) == ""
   expect rule_against_joining_after(each(start, start + 1h), start).contains("junior to every")
+  expect rule_against_joining_after(start + 1h, start + 1h + 1ms) == ""
+  expect rule_against_joining_after(start + 1h, start + 2h).contains("a welcome")
 }
 
 test "nobody changes when a member joined" {

@@ -49,8 +49,7 @@ export mutation start(edit db: State, edit tx: Tx, name: TeamName) {
 
   team_id = tx.new_id()
   db.teams.insert(team_id, Team { name })
-  db.memberships.put(tx.user_id, Membership { team_id, since: tx.now })
-  db.requests.remove(tx.user_id)
+  add_member(edit db, tx.user_id, team_id, tx.now)
 }
 
 // This replaces any request to another team.
@@ -68,7 +67,15 @@ export mutation stop_asking(edit db: State, edit tx: Tx) { db.requests.remove(tx
 
 export mutation let_in(edit db: State, edit tx: Tx, person_id: Text) {
   team_id = access.team_asked_for(db, tx, person_id)
-  db.memberships.put(person_id, Membership { team_id, since: tx.now })
+  add_member(edit db, person_id, team_id, tx.now)
+}
+
+// They go behind the newest member, even if the clock hasn't moved on since that one joined.
+fn add_member(edit db: State, person_id: Str, team_id: Str, now: Moment) {
+  newest = db.joining_times(team_id).max()
+  since = if newest is some(time) and time >= now { time + 1ms } else { now }
+  if newest == since { panic("nobody joined at the end of time") }
+  db.memberships.put(person_id, Membership { team_id, since })
   db.requests.remove(person_id)
 }
 
