@@ -84,3 +84,22 @@ test "the latest fifty messages are shown, in order" {
     expect shown.size == 50 and shown[0] == :says("3") and shown[49] == :says("52")
   })
 }
+
+test "a game's talk holds a thousand messages, and the team can still play when it's full" {
+  set_time_limit(2m)
+  play(() => {
+    ((ann, bo, tray), other) = (owls_at_play(), post_tray("Another"))
+    for number in 1..=1000 { ann.send(Server.talk.say(tray, "{number}")) }
+    for call in [Server.talk.say(tray, "More"), Server.talk.suggest(tray, pans("LR.........."))] {
+      expect bo.send(call) fails e and e.kind is :invalid and e.message.contains("talk is full")
+    }
+
+    expect bo.send(Server.talk.latest(tray)).last()?.content == Content.says("1000")
+    take_turn(ann, tray, dozen_in_three[0])
+    rival = founder("cy", "Foxes")
+    for (player, id) in [(ann, other), (rival, tray)] {
+      play_alone(player, id, [])
+      player.send(Server.talk.say(id, "There's room here"))
+    }
+  })
+}
