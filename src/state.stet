@@ -296,5 +296,13 @@ pub State is saved_state.Stored {
 
     kept_in_play = tx.keeps_rule("only those in the queue write, until the game ends", in_play)
     proved require kept_in_play
+
+    // Messages are kept for good, and are the only rows that one player can keep adding.
+    talk_fits = messages.all_changes(before.messages, (key, _, _) => {
+      messages.count_under((key.0, key.1)) <= 1000
+    })
+
+    kept_talk_fits = tx.keeps_rule("a game's talk holds at most 1,000 messages", talk_fits)
+    proved require kept_talk_fits
   }
 }

@@ -360,6 +360,16 @@ test "a message has its true time, and comes from the queue of a game that hasn'
   expect rule_against_writing(tray_id, game).contains("until the game ends")
 }
 
+test "a game's talk holds at most 1,000 messages" {
+  (tray_id, count, is_allowed) =
+    each(("open", 999, true), ("open", 1000, false), ("closed", 1000, true))
+  message = Private("owls", Message { author_id: "ann", sent_at: start, content: :says("Hello") })
+  var before = sample_state()
+  for number in 0..count { before.messages.put((tray_id, "owls", "{number}"), message) }
+  broken = rule_broken_from(before, "ann", db => db.messages.put(("open", "owls", "new"), message))
+  expect if is_allowed { broken == "" } else { broken.contains("at most 1,000") }
+}
+
 test "someone who is off the team can't move its game or write in it, though they had a seat" {
   message = Private("owls", Message { author_id: "bo", sent_at: start, content: :says("Hello") })
   weighed = after_one_weighing().after_weighing(pans("..LR........"), start)
