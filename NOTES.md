@@ -83,5 +83,6 @@
 - Any player in a game can write to the others or suggest a weighing, until the game ends. The
   latest 50 messages are shown beside the balance, once a second person has played, and stay there
   if only one is left.
+- A game's talk holds 1,000 messages and suggestions. After that the team can still weigh.
 - The league covers the last ten trays to close. It ranks teams by how many of those they solved,
   and then by how few weighings over par they needed.

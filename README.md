@@ -52,7 +52,8 @@ For every mutation, including any that's added later (src/state.stet and src/rul
 - Only an editor posts or changes a tray. Its puzzle and par never change. It never reopens, and its
   closing time is never moved into the past.
 - A message is saved only in its writer's name and game, with its true time, while they're in the
-  order of turns and the game hasn't ended. None is changed or removed.
+  order of turns and the game hasn't ended. None is changed or removed, and none is added to a game
+  that has 1,000.
 
 For the queries (src/privacy.stet, src/access.stet and src/standings.stet):
 - **Teams can't see each other's work.** While a tray is open, if a team's game had gone any other

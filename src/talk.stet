@@ -14,6 +14,7 @@ pub type Content = rows.Content
 pub data ShownMessage { key id: Text, author: Text, sent_at: Moment, content: Content }
 
 const messages_shown = 50
+const messages_kept = 1000  // for each game, so that no player can fill the server
 
 // The oldest is first.
 export query latest(user: User, db: State, now: Now, tray_id: Text) -> List<ShownMessage> {
@@ -38,6 +39,10 @@ export mutation suggest(edit db: State, edit tx: Tx, tray_id: Text, weighing: We
 }
 
 fn add(edit db: State, edit tx: Tx, tray_id: Str, team_id: Str, take content: Content) {
+  if db.messages.count_under((tray_id, team_id)) >= messages_kept {
+    fail calls.invalid("This game's talk is full, but you can still weigh.")
+  }
+
   message = Message { author_id: tx.user_id, sent_at: tx.now, content }
   db.messages.insert((tray_id, team_id, tx.new_id()), Private(team_id, message))
 }
