@@ -90,6 +90,19 @@ test "of three people who race for one name, one gets it" {
   })
 }
 
+test "a team can't take a name that shows as another's, or as nothing" {
+  play(() => {
+    (_, mal) = (founder("ann", "Night Owls"), joined("mal"))
+    copies: List<TeamName> = ["Night  Owls", "Night Owls\u{200B}"]
+    for name in copies {
+      expect mal.send(Server.teams.start(name)) fails e and e.message.contains("has that name")
+    }
+
+    expect mal.send(Server.teams.start("\u{AD}")) fails e and e.message.contains("Enter a name")
+    mal.send(Server.teams.start("NightOwls"))
+  })
+}
+
 test "a member can remove only a teammate who joined after them" {
   play(() => {
     (ann, cy) = (founder("ann", "Owls"), founder("cy", "Foxes"))
