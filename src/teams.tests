@@ -1,5 +1,6 @@
 import tasks
 import test_tabs { css }
+import server/saved_state
 import server/scenarios { TestClient, becomes_true, move_clock, wait }
 import ./account { joined, signed_in }
 import ./main { play }
@@ -101,6 +102,51 @@ test "a team can't take a name that shows as another's, or as nothing" {
     expect mal.send(Server.teams.start("\u{AD}")) fails e and e.message.contains("Enter a name")
     mal.send(Server.teams.start("NightOwls"))
   })
+}
+
+// A null, a soft hyphen, zero-width characters, a direction mark, a variation selector and a tag.
+const unseen: [Str] = [
+  "\u{0}",
+  "\u{AD}",
+  "\u{200B}",
+  "\u{200D}",
+  "\u{2060}",
+  "\u{200E}",
+  "\u{FE0F}",
+  "\u{E0041}",
+]
+
+const gaps: [Str] = [" ", "\t", "\n", "\u{A0}", "\u{2003}"]
+
+type Padding = List<(u8, u8)> where it.size <= 20
+
+// Puts unseen characters anywhere, and more space at either end or where there's some already.
+fn padded(name: Str, padding: Padding) -> TeamName {
+  var parts = List<Text>()
+  for letter in name.chars { parts.push("{letter}") }
+  for (place, choice) in padding {
+    at = Int(place) % (parts.size + 1)
+    is_gap = at == 0 or at == parts.size or parts[at] == " "
+    choices = if is_gap { unseen + gaps } else { unseen }
+    parts.insert(at, choices[Int(choice) % choices.size])
+  }
+
+  TeamName.of(parts.join("")) else panic("that's short enough")
+}
+
+test "however two names are padded, the second is taken just if it shows as the first" (
+  first: Padding,
+  second: Padding,
+) {
+  (name, is_same) = each(("night OWLS", true), ("NightOwls", false), ("Night Owl", false))
+  var db = State {}, tx = saved_state.fake_tx("bo", Moment.epoch())
+  db.teams.insert("owls", Team { name: padded("Night Owls", first) })
+  if is_same {
+    expect start(edit db, edit tx, padded(name, second)) fails calls.CallError(e)
+      and e.message.contains("has that name")
+  } else {
+    start(edit db, edit tx, padded(name, second))
+  }
 }
 
 test "a member can remove only a teammate who joined after them" {
