@@ -59,7 +59,8 @@
 - A tray closes at the time that its editor chose, or when an editor closes it early. A team that
   hasn't solved it by then gets no place. A tray can only be removed if no team has begun it.
 - A person is on one team at a time, and asks to join one at a time. A team may have one member.
-- No two teams have the same name, whatever its capitals.
+- A team can't take another's name, whatever its capitals, extra spaces or invisible characters, and
+  something in its name has to show. Names that only look alike, as in another alphabet, are allowed.
 - A member can leave, or remove a teammate who joined after them. Disabling an account takes it off
   its team.
 - Someone who goes off a team drops out of the order of turns on each open tray. If it was their

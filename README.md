@@ -83,7 +83,7 @@ A change that breaks one of these is refused, and saves nothing:
 - An editor takes someone off a team only by disabling their account, unless they could do it as a
   teammate.
 - Only an editor sets someone else's name.
-- No two teams have the same name.
+- No team takes a name that another has. Which names count as the same is only tested.
 
 Each game's answers are also checked when it's read from the disk. A new build doesn't start if a
 saved game lists someone twice.

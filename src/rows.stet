@@ -30,11 +30,25 @@ pub TrayIndexes is store.Indexes<Text, Tray> {
 pub type TeamName = Text
   where not it.is_blank() and it.char_count() <= 40, "Enter a name of up to 40 characters."
 
+// Names have the same key if they differ only in capitals, in how much space is around their words,
+// or in characters that don't show. It's empty if nothing shows.
+pub fn team_name_key(name: Str) -> Text {
+  var shown = ""
+  for char in name.chars {
+    is_control = unicode.category(char) == :control and not char.is_space()
+    if not is_control and not unicode.is_default_ignorable(char) { shown.push_char(char) }
+  }
+
+  unicode.name_key(unicode.words(shown).join(" "))
+}
+
 pub data Team { name: TeamName }
+
+// `State.rules` keeps a new name unique. The index can't, since older data may have a key twice.
 pub data TeamIndexes { name: store.Index<Text> }
 
 pub TeamIndexes is store.Indexes<Text, Team> {
-  fn add_keys(edit self, _id: Text, team: Team) { @name.add_unique(unicode.name_key(team.name)) }
+  fn add_keys(edit self, _id: Text, team: Team) { @name.add(team_name_key(team.name)) }
 }
 
 // `since` gives a team's members their order of seniority.

@@ -159,6 +159,14 @@ pub State is saved_state.Stored {
       tx.keeps_rule("a team is its members', and stays while it has any, or games", own_teams)
     proved require kept_own_teams
 
+    own_names = teams.all_new_values(
+      before.teams,
+      team => team.name,
+      name => { teams.count_by(it => it.name, rows.team_name_key(name)) == 1 },
+    )
+
+    tx.guard_rule("no team takes another's name", own_names)
+
     // Joining uses up the request, or whoever then left could be brought back without asking.
     were_let_in = memberships.all_changes(before.memberships, (person_id, _, membership) => {
       Membership { team_id, since } = membership else return true

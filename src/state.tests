@@ -139,6 +139,15 @@ test "no outsider renames a team, not even an editor" {
   expect broken_rule("cy", editor, db => db.teams.put("owls", renamed)).contains("its members'")
 }
 
+test "no team takes another's name, but two that an older release let through can stay" {
+  twin = Team { name: "Owls\u{200B}" }
+  expect broken_rule("cy", db => db.teams.put("foxes", twin)).contains("another's name")
+
+  var before = sample_state()
+  before.teams.put("foxes", twin)
+  expect rule_broken_from(before, "bo", db => put_on_team(edit db, "di", "owls")) == ""
+}
+
 test "a team stays while it has a member or a game" {
   (has_member, has_game) = (each(true, false), each(true, false))
   var before = sample_state()

@@ -1,6 +1,5 @@
 // Starting a team, joining one and leaving it.
 import calls
-import unicode
 import server/backend { Tx, User }
 import server/rules
 import ./access
@@ -43,7 +42,12 @@ export query others(user: User, db: State) -> List<OtherTeam> {
 
 export mutation start(edit db: State, edit tx: Tx, name: TeamName) {
   check_has_no_team(db, tx.user_id)
-  if db.teams.find(it => it.name, unicode.name_key(name)) is not none {
+  name_key = rows.team_name_key(name)
+  if name_key.is_empty() {
+    fail calls.invalid("Enter a name that can be seen.", field: "name")
+  }
+
+  if db.teams.count_by(it => it.name, name_key) > 0 {
     fail calls.invalid("Another team has that name.", field: "name")
   }
 
