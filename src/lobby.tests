@@ -1,10 +1,10 @@
 import test_tabs { css }
 import server/scenarios { wait }
-import ./account { joined }
+import ./account { joined, joined_as }
 import ./games { dozen_in_three, play_alone, take_turn }
 import ./main { play }
 import ./standings { dozen_in_four }
-import ./teams { founder, recruit }
+import ./teams { founder, move_to_team, recruit }
 import ./trays { post_tray }
 
 with scenarios, test_tabs
@@ -53,5 +53,17 @@ test "older trays are on further pages" {
     expect tab.count(css(".closed a")) == 10
     tab.click("Older trays")
     expect tab.texts(css(".closed a")) == ["Tray 2", "Tray 1"]
+  })
+}
+
+test "waiting for a teammate with a long name fits a phone" {
+  play(() => {
+    (ann, tray) = (founder("ann", "Owls"), post_tray("A dozen"))
+    mate = joined_as("max", "Maximiliana Wilhelmina Montgomery-Featherstonehaugh")
+    move_to_team(mate, ann)
+    mate.send(Server.games.sit_down(tray))
+    tab = ann.open_tab("/")
+    tab.resize(360, 740)
+    expect not tab.overflows_horizontally(css("html"))
   })
 }
