@@ -1,7 +1,11 @@
 // Scenes run the real main on a simulated network, disk and clock.
 import test_tabs { css, open_tab }
 import server/scenarios
-import ./account { joined }
+import ./account { joined, joined_as, signed_in }
+import ./games { dozen_in_three, play_alone }
+import ./talk
+import ./teams { ask, id_of_team, move_to_team }
+import ./trays { close_tray, post_tray }
 
 // Starts the server and runs a scene. Put any settings that the server needs here, as in "LIMIT=5".
 pub fn play(scene: fn()) {
@@ -23,5 +27,48 @@ test "a visitor is told what the game is, and a player can read the guide"
     tab = joined("ann").open_tab("/")
     tab.click("Guide")
     expect tab.texts(css("h1")) == ["How to play"]
+  })
+}
+
+test "every screen fits a phone, with the longest names and words that are allowed"
+    with scenarios, test_tabs {
+  set_time_limit(2m)
+  play(() => {
+    (name, team, title) = ("W".repeat(100), "W".repeat(40), "W".repeat(60))
+    (ann, bo, cy) = (joined_as("ann", name), joined_as("bo", name), joined_as("cy", name))
+    ann.send(Server.teams.start(team))
+    (won, lost, open) = (post_tray(title), post_tray(title), post_tray(title))
+    play_alone(ann, won, dozen_in_three)
+    move_to_team(bo, ann)
+    for tray in [copy lost, copy open] { play_alone(ann, tray, dozen_in_three[..1]) }
+    bo.send(Server.talk.say(open, "W".repeat(500)))
+    for tray in [copy won, copy lost] { close_tray(tray) }
+    late = joined("di")
+    move_to_team(late, ann)
+    ask(cy, team)
+
+    review = "/trays/{won}/teams/{id_of_team(cy, team)}"
+    anns = ["/", "/teams", "/league", "/account", "/trays/{open}", "/trays/{won}", "/trays/{lost}"]
+    visits: List<(scenarios.TestClient, List<Text>)> = [
+      (ann, anns),
+      (bo, ["/trays/{open}"]),
+      (cy, ["/teams", review]),
+      (late, ["/trays/{open}"]),
+      (signed_in("admin"), ["/people"]),
+    ]
+
+    var too_wide = List<Text>()
+    for (person, paths) in visits {
+      tab = person.open_tab("/")
+      tab.resize(360, 740)
+      for path in paths {
+        tab.visit(path)
+        if tab.overflows_horizontally(css("html")) { too_wide.push(path) }
+      }
+
+      tab.close()
+    }
+
+    expect too_wide == []
   })
 }
