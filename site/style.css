@@ -12,8 +12,8 @@
 }
 
 h2 { font-family: var(--font-heading); font-size: 1.25rem }
-h1, h2, h3 { overflow-wrap: anywhere }
-.note { max-width: 48rem; white-space: pre-line; overflow-wrap: anywhere }
+h1, h2, h3, p { overflow-wrap: anywhere }
+.note { max-width: 48rem; white-space: pre-line }
 .brand { font-family: var(--font-heading) }
 
 /* The green cloth that the balance stands on. */

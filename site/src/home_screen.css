@@ -17,6 +17,7 @@
 }
 
 .tray-cards h2 { margin: 0 0 0.2rem }
+.tray-cards .badge { max-width: 100%; height: auto; white-space: normal; overflow-wrap: anywhere }
 .tray-cards > li:hover { border-color: var(--brass-dark) }
 .tray-cards h2 a { color: inherit; text-decoration: none }
 

@@ -10,6 +10,7 @@
 }
 
 .round h3 { margin: 0.1rem 0 0; font-size: 1.05rem }
+.byline { overflow-wrap: anywhere }
 
 .choices { display: grid; gap: 0.3rem; margin: 0; color: var(--muted-foreground); font-size: 0.9em }
 .choices > div { display: grid; grid-template-columns: 5.5rem 1fr 4.5rem; align-items: center; gap: 0.5rem }
