@@ -111,9 +111,9 @@ serious contest, set `anyone_may_join` to false in share/joining.stet, and invit
 
 ## Stet's parts
 
-The page uses the starter's look, extra/data_table, icons, avatar, and the dialog, menus, toasts and
-relative_time widgets. It leaves out extra/sortable for loading the pans: order on a pan means
-nothing, and a weight should keep its place on the tray so that its marks are easy to scan. The
+The page uses the starter's look, extra/data_table, icons, avatar, and the dialog, menus, toasts,
+tooltips and relative_time widgets. It leaves out extra/sortable for loading the pans: order on a pan
+means nothing, and a weight should keep its place on the tray so that its marks are easy to scan. The
 review's grid of explanations is a drawing with nothing to sort, so it isn't a data table.
 
 ## Putting it online
