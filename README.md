@@ -70,9 +70,11 @@ For the queries (src/privacy.stet, src/access.stet and src/standings.stet):
   team that solved a tray in fewer weighings gets a better place number, and a tie the same one.
 
 Where those proofs stop:
-- The proof about replies covers the queries that its type `Query` lists, which today is all those
-  that take the State. Add a case for each new one. It doesn't cover what a mutation replies, how
-  long a reply takes, a panic, or how many messages a team has. That a team has begun is no secret.
+- The proof about replies covers the queries that take the State. test/queries_are_proved.py fails if
+  a new one is missing from it, and names the four that are left out. Of those, only the list of
+  people reads saved data. The proof doesn't cover what a mutation replies or copies into another
+  table, how long a reply takes, a panic, or how many messages a team has. That a team has begun is
+  no secret.
 - The rules are about changes, so they don't vouch for rows that an older release saved.
 - Times are the server's. Setting its clock back would reopen a tray that had just closed.
 - They take Stet's store and sign-in on trust.
