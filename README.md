@@ -20,7 +20,7 @@ The page is in site/src/.
 
 ## What's proved
 
-For every game that can be saved (share/puzzle.stet, src/balance.stet and src/inquiry.stet):
+For every game that can be saved (share/puzzle.stet, and balance, inquiry and review in src/):
 - An explanation predicts that the heavier pan sinks, whatever the weights' real masses are.
 - At least one explanation fits all of a game's answers.
 - Each answer keeps the most explanations. A tie goes to the one with more suspects, and then to
@@ -29,7 +29,7 @@ For every game that can be saved (share/puzzle.stet, src/balance.stet and src/in
 - It's won exactly when all the explanations that fit name one weight. Until then, the tray always
   allows some weighing whose answer isn't known.
 - A review has each weighing and its answer, and its "ruled out" is exactly what fitted before that
-  weighing and doesn't after it.
+  weighing and doesn't after it. What it says that an answer would have kept is the true count.
 
 For every mutation, including any that's added later (src/state.stet and src/rules.stet):
 - A game begins with the tray's puzzle and no weighings, and with a full turn for whoever began it.

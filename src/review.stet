@@ -25,12 +25,15 @@ pub data Round {
 pub data Review { rounds: List<Round>, weighers: List<Text> = [], culprit: Weight? }
 
 // Whether it has this step's weighing and answer, with just what fitted before it and doesn't
-// after.
+// after, and the true count for each answer that it lists.
 spec fn is_true_round(round: Round, played: Inquiry, index: Int) -> Bool {
   before = fitting_after(played.puzzle, played.steps[..index])
   after = fitting_after(played.puzzle, played.steps[..index + 1])
   round.weighing == played.steps[index].weighing
     and round.answer == played.steps[index].answer
+    and (every choice in round.choices {
+      choice.kept == before.count(it => it.predicts(round.weighing) == choice.answer)
+    })
     and every explanation: Explanation {
       round.ruled_out.has(explanation) == (before.has(explanation) and not after.has(explanation))
         and round.fitting.has(explanation) == after.has(explanation)
@@ -64,6 +67,9 @@ fn of_inquiry(played: Inquiry) -> Review {
 }
 
 pub fn of_game(db: State, game: Game) -> Review {
+  claim result.culprit == game.inquiry.culprit() and result.rounds.size == game.inquiry.steps.size
+  claim every i, round in result.rounds { is_true_round(round, game.inquiry, i) }
+
   Review { ..of_inquiry(game.inquiry), weighers: game.weighers.map(id => account.name_of(db, id)) }
 }
 
