@@ -2,10 +2,27 @@
 
 ## Open questions about the spec
 
-- Should someone who joins a team after its win, and only looks on, count as having solved the tray?
-  Today they see their team's weighings, and the scores of the other teams that have won, though the
-  rules below keep those for people who are playing or have solved it themselves. Looking on uses up
-  their one try, so they can't play on what they see. They don't get the talk.
+- **Should an editor be allowed to play?** Today they may, and they can win unfairly. They can post a
+  copy of an open tray, close it, read its perfect game and remove it, which leaves nothing for
+  players to see. They can close a tray as soon as their own team has won. And by disabling and
+  enabling a rival, they take that player off their team, which ends a team of one's game for good.
+  The alternative is that editors and admins get no seats, or no places.
+- **Should a tray's reviews wait while another with the same puzzle is open?** That a closed tray
+  solves a later one is settled. But two can also be open at once, and then one is a rehearsal for
+  the other, and the first to close shows everyone the teams' work on it. The alternative is to
+  refuse a tray while its puzzle is open on another, which would also stop an editor's copy.
+- **Should someone who joins a team after its win, and only looks on, count as having solved the
+  tray?** Today they see their team's weighings, and the scores of the other teams that have won,
+  though the rules below keep those for people who are playing or have solved it themselves. Looking
+  on uses up their one try, but they can go back to a team that hasn't begun, which can then play
+  what they saw. They don't get the talk. The alternative is no seats after the win.
+- **Should a tray stay closed if the server's clock is set back?** Today it reopens, against the rule
+  below, if the clock goes back past its closing time. A team can then play the perfect game that it
+  has just read. The alternative is to save that a tray has closed, but then a clock that's wrongly
+  fast for a moment would close trays for good.
+- **Should two people be allowed the same name?** Today they are, and a team sees only the name of
+  someone who asks to join. So a rival can pose as a friend, be let in and see its game. The
+  alternative is unique names, or showing the team an applicant's address.
 
 ## Rules that must always hold
 

@@ -109,14 +109,15 @@ saved game lists someone twice.
 - The order of the lists, the league, the accounts, and everything that the page shows.
 
 Nothing stops people from telling each other a solution, or rehearsing with a second account. For a
-serious contest, set `anyone_may_join` to false in share/joining.stet, and invite the players.
+serious contest, set `anyone_may_join` to false in share/joining.stet, and invite the players. Keep
+editors off the teams too, for the reasons at the top of NOTES.md.
 
 ## Stet's parts
 
 The page uses the starter's look, extra/data_table, icons, avatar, and the dialog, menus, toasts,
-tooltips and relative_time widgets. It leaves out extra/sortable for loading the pans: order on a pan
-means nothing, and a weight should keep its place on the tray so that its marks are easy to scan. The
-review's grid of explanations is a drawing with nothing to sort, so it isn't a data table.
+tooltips and relative_time widgets. It leaves out extra/sortable for loading the pans: order on a
+pan means nothing, and a weight should keep its place on the tray so that its marks are easy to
+scan. The review's grid of explanations is a drawing with nothing to sort, so it isn't a data table.
 
 ## Putting it online
 Stet's pages are experimental, and `stet doc KNOWN.pages` lists their known bugs.
