@@ -10,7 +10,7 @@
 - **Should a tray's reviews wait while another with the same puzzle is open?** That a closed tray
   solves a later one is settled. But two can also be open at once, and then one is a rehearsal for
   the other, and the first to close shows everyone the teams' work on it. The alternative is to
-  refuse a tray while its puzzle is open on another, which would also stop an editor's copy.
+  refuse a tray while its puzzle is open on another.
 - **Should someone who joins a team after its win, and only looks on, count as having solved the
   tray?** Today they see their team's weighings, and the scores of the other teams that have won,
   though the rules below keep those for people who are playing or have solved it themselves. Looking
