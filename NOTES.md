@@ -2,15 +2,6 @@
 
 ## Open questions about the spec
 
-- **Should an editor be allowed to play?** Today they may, and they can win unfairly. They can post a
-  copy of an open tray, close it, read its perfect game and remove it, which leaves nothing for
-  players to see. They can close a tray as soon as their own team has won. And by disabling and
-  enabling a rival, they take that player off their team, which ends a team of one's game for good.
-  The alternative is that editors and admins get no seats, or no places.
-- **Should a tray's reviews wait while another with the same puzzle is open?** That a closed tray
-  solves a later one is settled. But two can also be open at once, and then one is a rehearsal for
-  the other, and the first to close shows everyone the teams' work on it. The alternative is to
-  refuse a tray while its puzzle is open on another.
 - **Should someone who joins a team after its win, and only looks on, count as having solved the
   tray?** Today they see their team's weighings, and the scores of the other teams that have won,
   though the rules below keep those for people who are playing or have solved it themselves. Looking
@@ -20,9 +11,6 @@
   below, if the clock goes back past its closing time. A team can then play the perfect game that it
   has just read. The alternative is to save that a tray has closed, but then a clock that's wrongly
   fast for a moment would close trays for good.
-- **Should two people be allowed the same name?** Today they are, and a team sees only the name of
-  someone who asks to join. So a rival can pose as a friend, be let in and see its game. The
-  alternative is unique names, or showing the team an applicant's address.
 
 ## Rules that must always hold
 
@@ -60,22 +48,29 @@
   Someone who has left, been removed or been disabled gets no more of it than any outsider.
 - A team's talk is only ever seen by those who played in that game, and only while they're on the
   team, even after the tray closes.
+- A team's members see the email address of someone who is asking to join it, and only while that
+  request waits. No other player gets it.
 - An **editor** also posts, rewords, closes and removes trays, and invites and disables players.
   There's no secret for an editor to know, so they may play, and see no more of a game than anyone.
 - An **admin** is an editor who also gives out roles.
 - A tray's puzzle never changes once it's posted, and a closed tray never reopens. Its closing time
   is never moved into the past.
+- No tray is posted while its twin is open. Two trays are twins if they have the same number of
+  weights and the same par, whatever their pans.
 
 ## Other rules that a user would notice
 
 - A tray has at least three weights. With two, no weighing can say which is the odd one.
-- Two trays may have the same puzzle, which is just the number of weights and the size of a pan. A
-  closed tray's reviews then solve the later one too.
+- The refusal of a twin names the open tray, and the form keeps what was typed. Twins that an older
+  release left open carry on. A closed or removed twin is no obstacle, though a closed one's reviews
+  solve the later tray too.
 - Both pans hold the same number of weights, and at least one. An editor may limit how many fit.
 - A tray's par is the fewest weighings that can beat the balance on it.
 - A tray closes at the time that its editor chose, or when an editor closes it early. A team that
   hasn't solved it by then gets no place. A tray can only be removed if no team has begun it.
 - A person is on one team at a time, and asks to join one at a time. A team may have one member.
+- People may share a name. Before someone asks to join a team, the page tells them that it will see
+  their email address.
 - A team can't take another's name, whatever its capitals, extra spaces or invisible characters, and
   something in its name has to show. Names that only look alike, as in another alphabet, are allowed.
 - A member can leave, or remove a teammate who joined after them. Disabling an account takes it off

@@ -110,7 +110,10 @@ saved game lists someone twice.
 
 Nothing stops people from telling each other a solution, or rehearsing with a second account. For a
 serious contest, set `anyone_may_join` to false in share/joining.stet, and invite the players. Keep
-editors off the teams too, for the reasons at the top of NOTES.md.
+editors and admins off the teams too. They may play, and are trusted not to win unfairly. But they
+could post a tray, close it, read its perfect game and remove it, and then post it again. They could
+close a tray as soon as their own team has won. And by disabling and enabling a rival, they take that
+player off their team, which ends a team of one's game for good.
 
 ## Stet's parts
 
