@@ -13,6 +13,9 @@ with scenarios
 // These beat the balance on a dozen weights, and name the fourth.
 pub const dozen_in_three: [Str] = ["LLLLRRRR....", "LLR.LR..R...", "......LR...."]
 
+// So do these: A B C D against E F G H, E I J K against A F G H, and B against C.
+pub const winning_line: [Str] = ["LLLLRRRR....", "R...LRRRLLL.", ".LR........."]
+
 pub fn my_game(player: TestClient, tray_id: Str) -> MyGame {
   :seated(game) = player.send(Server.games.mine(tray_id)) else panic("they have no seat")
   game

@@ -1,0 +1,2 @@
+
+3344961307 21081 7 3 20060
