@@ -1,12 +1,13 @@
 // A tray that has closed stays closed, whatever the server's clock does.
-import server/scenarios { TestClient, kill, move_clock, start, wait }
-import ./account { signed_in }
-import ./games { play_alone, take_turn, winning_line }
+import calls { Edit }
+import server/scenarios { TestClient, kill, move_clock, power_loss, start, wait }
+import ./account { joined, signed_in }
+import ./games { play_alone, take_turn, this_turn, winning_line }
 import ./league
-import ./lobby
 import ./main { play, play_on_old_trays }
-import ./review
-import ./teams { founder }
+import ./standings
+import ./talk
+import ./teams { founder, id_of_team }
 import ./trays { close_tray, post_tray }
 
 with scenarios
@@ -73,6 +74,71 @@ test "the trays that had closed in older data stay closed too, and the rest stay
       // The store remembers the keys that its scene's calls had, which this scene would use again.
       weigher = ann.with_header("idempotency-key", listed.tray.id)
       expect take_turn(weigher, listed.tray.id, winning_line[0]) fails e and e.message == has_closed
+    }
+  })
+}
+
+// The clock moves by 40 minutes at a time.
+type Step = clock_forward | clock_back | wait_five_seconds | close | reword | restart
+type Steps = List<Step> where it.size <= 12
+
+test "whatever the clock does, a tray that has once been shown as closed is closed everywhere" (
+  steps: Steps,
+) {
+  set_time_limit(5m)
+  play(() => {
+    (ann, di, admin) = (founder("ann", "Owls"), joined("di"), signed_in("admin"))
+    tray = post_tray("A dozen", term: :hour)
+    play_alone(ann, tray, [])
+    move_clock(40m)
+    var minutes = 40, may_be_closed = false, must_be_closed = false
+    for step in steps {
+      match step {
+        :clock_forward | :clock_back => {
+          by = if step is :clock_forward { 40 } else { -40 }
+          move_clock(1m * by)
+          minutes += by
+        }
+        :wait_five_seconds => wait(5s)
+        :close => close_tray(tray) catch e { expect e.message == has_closed }
+        :reword => {
+          was = admin.send(Server.trays.one(tray)).wording
+          change = Edit.of(was, trays.Wording { ..was, note: "Good luck" })
+          _ = admin.send(Server.trays.reword(tray, change))
+        }
+        :restart => {
+          power_loss()
+          start([])
+        }
+      }
+
+      if step is :close or minutes >= 60 { may_be_closed = true }
+      if step is :close or (minutes >= 60 and step is :wait_five_seconds) { must_be_closed = true }
+      signs = [
+        not di.send(Server.trays.one(tray)).is_open,
+        open_titles(di).is_empty(),
+        not closed_titles(di).is_empty(),
+        di.post_call(Server.review.of_par(tray)).status() == 200,
+        di.post_call(Server.review.of_team(tray, id_of_team(di, "Owls"))).status() == 200,
+        di.send(Server.standings.of_tray(tray)) is not none,
+        not di.send(Server.league.latest()).is_empty(),
+      ]
+      for is_closed in signs {
+        expect if is_closed { may_be_closed } else { not must_be_closed }
+        must_be_closed = is_closed
+      }
+
+      for move in [
+        Server.games.sit_down(tray),
+        Server.games.end_turn(this_turn(ann, tray)),
+        Server.talk.say(tray, "Hello"),
+      ] {
+        if must_be_closed or minutes >= 60 {
+          expect ann.send(move) fails e and e.message == has_closed
+        } else if not may_be_closed {
+          ann.send(move)
+        }
+      }
     }
   })
 }

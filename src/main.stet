@@ -13,6 +13,7 @@ import server/http
 import server/private_rows
 import server/saved_state
 import ./access
+import ./closing
 import ./people
 import ./privacy
 import ./routes
