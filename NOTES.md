@@ -7,10 +7,11 @@
   though the rules below keep those for people who are playing or have solved it themselves. Looking
   on uses up their one try, but they can go back to a team that hasn't begun, which can then play
   what they saw. They don't get the talk. The alternative is no seats after the win.
-- **Should a tray stay closed if the server's clock is set back?** Today it reopens, against the rule
-  below, if the clock goes back past its closing time. A team can then play the perfect game that it
-  has just read. The alternative is to save that a tray has closed, but then a clock that's wrongly
-  fast for a moment would close trays for good.
+- **Is it enough that older trays are closed for good from this release's first start?** An older
+  release saved only a tray's closing time, so that start closes each one whose time has passed. If
+  the clock is behind a closing time just then, that tray is open, as it was under the older release,
+  until the clock gets there or an editor closes it. The alternative is to guess from a tray's id
+  whether it was cut short, and a wrong guess would close an open tray for good.
 
 ## Rules that must always hold
 
@@ -53,8 +54,10 @@
 - An **editor** also posts, rewords, closes and removes trays, and invites and disables players.
   There's no secret for an editor to know, so they may play, and see no more of a game than anyone.
 - An **admin** is an editor who also gives out roles.
-- A tray's puzzle never changes once it's posted, and a closed tray never reopens. Its closing time
-  is never moved into the past.
+- A tray's puzzle never changes once it's posted, and its closing time is never moved into the past.
+  It takes no move from that time on.
+- A closed tray never reopens, whatever the clock does. Once an editor has closed it, or anyone has
+  been shown its results, it's closed everywhere, even after a restart.
 - No tray is posted while its twin is open. Two trays are twins if they have the same number of
   weights and the same par, whatever their pans.
 
@@ -68,6 +71,8 @@
 - A tray's par is the fewest weighings that can beat the balance on it.
 - A tray closes at the time that its editor chose, or when an editor closes it early. A team that
   hasn't solved it by then gets no place. A tray can only be removed if no team has begun it.
+- For up to five seconds after its closing time, a tray may still be shown as open, with no results.
+  Closed trays are listed, and counted for the league, in the order of their closing times.
 - A person is on one team at a time, and asks to join one at a time. A team may have one member.
 - People may share a name. Before someone asks to join a team, the page tells them that it will see
   their email address.

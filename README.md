@@ -49,13 +49,16 @@ For every mutation, including any that's added later (src/state.stet and src/rul
   every teammate, whatever the clock says. Only they, a senior teammate or an editor can take them
   off it.
 - No outsider changes a team's name, and a team stays while it has a member or a game.
-- Only an editor posts or changes a tray. Its puzzle and par never change. It never reopens, and its
-  closing time is never moved into the past.
+- Only an editor posts or changes a tray, except to close one whose time is up. Its puzzle and par
+  never change, and its closing time is never moved into the past. It takes no move from that time
+  on. Once it's saved as closed, it stays so and none of its games changes, whatever the clock says.
 - A message is saved only in its writer's name and game, with its true time, while they're in the
   order of turns and the game hasn't ended. None is changed or removed, and none is added to a game
   that has 1,000.
 
-For the queries (src/privacy.stet, src/access.stet and src/standings.stet):
+For the queries (privacy, access, closing and standings in src/):
+- A tray's page says that it's closed only once that's saved. The same goes for showing its perfect
+  game, another team's review, or the score of a team that hasn't won.
 - **Teams can't see each other's work.** While a tray is open, if a team's game had gone any other
   way, every reply and refusal would be the same for anyone who is off that team, has no seat in the
   game, or has yet to take theirs again. The one exception is that tray's standings, for someone
@@ -76,7 +79,7 @@ Where those proofs stop:
   table, how long a reply takes, a panic, or how many messages a team has. That a team has begun is
   no secret.
 - The rules are about changes, so they don't vouch for rows that an older release saved.
-- Times are the server's. Setting its clock back would reopen a tray that had just closed.
+- Times are the server's. See "Putting it online" for what a wrong clock does.
 - They take Stet's store and sign-in on trust.
 
 ## What's checked as it runs
@@ -102,6 +105,9 @@ saved game lists someone twice.
   a model.
 - That a start unseats those who left under an older release. It's tried on src/old_data/, which is
   a store that one saved in a test.
+- That a tray does close by itself, within five seconds, and stays closed through crashes. The clock
+  is moved and the power is cut in drawn orders. Trays that had closed under an older release are
+  tried on src/old_trays/.
 - That par is the best possible. On all sixty trays that can be posted, it's compared with a search
   of every weighing on a second balance, which takes it that the weights' names don't matter. Up to
   seven weights, the real balance is searched too.
@@ -124,6 +130,8 @@ scan. The review's grid of explanations is a drawing with nothing to sort, so it
 
 ## Putting it online
 Stet's pages are experimental, and `stet doc KNOWN.pages` lists their known bugs.
+
+Keep the server's clock right. Setting it back never reopens a closed tray, so **a clock that's wrongly fast closes trays for good.** Check it too before the first start on data from a release that didn't save closings, since that start goes by the clock to tell which trays had closed. Take a backup first, as that release won't start on the data afterward.
 
 For a hosting service, run `stet release --verify --target x86_64-linux-gnu` and then `stet deploy docker`, which adds a Dockerfile and out/backup. Ship everything in out/, and give it these settings. `stet doc DEPLOY BACKUPS` has the rest.
 - HOST=0.0.0.0 serves other machines, and PORT is 8080 by default. HOSTS lists the names that people call it by, separated by commas, such as notes.example.com or a router's nas.lan or nas.fritz.box. The server refuses any other, apart from an address or a local name such as localhost.

@@ -1,7 +1,7 @@
 // Who may see and do what. Queries and mutations get their rows from these functions, and don't
 // test the user themselves.
 import calls
-import server/backend { Now, Tx, User }
+import server/backend { Tx, User }
 import server/private_rows { Private }
 import ./game { Game }
 import ./rows { GameKey, Message, Tray }
@@ -15,15 +15,24 @@ pub fn tray(db: State, id: Str) -> Tray {
   db.trays.get(id) else fail calls.not_found("There's no such tray. It may have been removed.")
 }
 
-pub fn open_tray(db: State, tx: Tx, id: Str) -> Tray {
+const has_closed = "This tray has closed."
+
+pub fn open_tray(db: State, id: Str) -> Tray {
   found = tray(db, id)
-  if not found.is_open(tx.now) { fail calls.invalid("This tray has closed.") }
+  if found.is_closed { fail calls.invalid(has_closed) }
   found
 }
 
-pub fn closed_tray(db: State, now: Now, id: Str) -> Tray {
+// Moves stop at the closing time, without waiting for the closing to be saved.
+pub fn tray_to_play(db: State, tx: Tx, id: Str) -> Tray {
+  found = open_tray(db, id)
+  if tx.now >= found.closes_at { fail calls.invalid(has_closed) }
+  found
+}
+
+pub fn closed_tray(db: State, id: Str) -> Tray {
   found = tray(db, id)
-  if found.is_open(now) {
+  if not found.is_closed {
     fail calls.forbidden("You can see that once the tray has closed.")
   }
 
@@ -54,8 +63,8 @@ pub fn may_remove(db: State, remover_id: Str, person_id: Str) -> Bool {
 
 const not_playing = "You aren't playing this tray."
 
-spec fn is_still_open(db: State, tray_id: Str, now: Moment) -> Bool {
-  db.trays.row(tray_id) is some(posted) and now < posted.closes_at
+spec fn is_still_open(db: State, tray_id: Str) -> Bool {
+  db.trays.row(tray_id) is some(posted) and not posted.is_closed
 }
 
 spec fn is_on(db: State, person_id: Str, team_id: Str) -> Bool {
@@ -72,18 +81,18 @@ pub spec fn saved_game(db: State, tray_id: Str, team_id: Str) -> Game? {
 }
 
 // Whether they play for this team, and aren't waiting to take a seat again on an open tray.
-spec fn may_see(db: State, person_id: Str, now: Moment, tray_id: Str, team_id: Str) -> Bool {
+spec fn may_see(db: State, person_id: Str, tray_id: Str, team_id: Str) -> Bool {
   plays_for(db, person_id, tray_id, team_id)
     and db.trays.row(tray_id) is not none
     and saved_game(db, tray_id, team_id) is some(game)
-    and not (is_still_open(db, tray_id, now) and game.former_players.has(person_id))
+    and not (is_still_open(db, tray_id) and game.former_players.has(person_id))
 }
 
 // The game that the user has a seat in, with its team's id. A player who went off that team and was
 // let back in has to take a seat again, unless the tray has closed.
-pub fn own_game(db: State, user: User, now: Moment, tray_id: Str) -> (Text, Game)? {
+pub fn own_game(db: State, user: User, tray_id: Str) -> (Text, Game)? {
   claim every team_id: Text {
-    (result?.0 == team_id) == may_see(db, user.id, now, tray_id, team_id)
+    (result?.0 == team_id) == may_see(db, user.id, tray_id, team_id)
   }
 
   claim if result is some((team_id, game)) {
@@ -91,7 +100,7 @@ pub fn own_game(db: State, user: User, now: Moment, tray_id: Str) -> (Text, Game
   }
 
   (team_id, game) = try seated_game(db, user.id, tray_id)
-  is_open = (try db.trays.get(tray_id)).is_open(now)
+  is_open = not (try db.trays.get(tray_id)).is_closed
   if is_open and game.former_players.has(user.id) { return none }
   (team_id, game)
 }
@@ -100,7 +109,7 @@ pub fn own_game(db: State, user: User, now: Moment, tray_id: Str) -> (Text, Game
 pub fn game_to_change(db: State, tx: Tx, tray_id: Str) -> (Text, Game) {
   claim if succeeds { plays_for(db, tx.user_id, tray_id, result.0) }
 
-  _ = open_tray(db, tx, tray_id)
+  _ = tray_to_play(db, tx, tray_id)
   seated_game(db, tx.user_id, tray_id) else fail calls.forbidden(not_playing)
 }
 
@@ -128,39 +137,31 @@ fn seated_game(db: State, person_id: Str, tray_id: Str) -> (Text, Game)? {
   (team_id, try stored.read(private_rows.read_as(team_id)))
 }
 
-pub fn game_to_review(db: State, user: User, now: Now, tray_id: Str, team_id: Str) -> Game {
+pub fn game_to_review(db: State, user: User, tray_id: Str, team_id: Str) -> Game {
   claim if succeeds {
     identical(saved_game(db, tray_id, team_id), some(result))
-      and (may_see(db, user.id, now, tray_id, team_id) or not is_still_open(db, tray_id, now))
+      and (may_see(db, user.id, tray_id, team_id) or not is_still_open(db, tray_id))
   }
 
-  if own_game(db, user, now, tray_id) is some((own_team, game)) and own_team == team_id {
-    return game
-  }
+  if own_game(db, user, tray_id) is some((own_team, game)) and own_team == team_id { return game }
 
-  _ = closed_tray(db, now, tray_id)
+  _ = closed_tray(db, tray_id)
   stored = db.games.get((tray_id, team_id))
   stored?.read(private_rows.read_as(team_id)) else fail calls.not_found("That team didn't play.")
 }
 
 // The newest messages in the user's own game, with their ids. Someone who only looked on after the
 // win gets none.
-pub fn messages(
-  db: State,
-  user: User,
-  now: Now,
-  tray_id: Str,
-  limit: Int,
-) -> List<(Text, Message)> {
+pub fn messages(db: State, user: User, tray_id: Str, limit: Int) -> List<(Text, Message)> {
   claim every (id, message) in result {
     db.seats.row((tray_id, user.id)) is some(team_id)
-      and may_see(db, user.id, now, tray_id, team_id)
+      and may_see(db, user.id, tray_id, team_id)
       and saved_game(db, tray_id, team_id) is some(game)
       and (game.players.has(user.id) or game.former_players.has(user.id))
       and db.messages.row((tray_id, team_id, id))?.read(private_rows.read_as(team_id)) == message
   }
 
-  (team_id, game) = own_game(db, user, now, tray_id) else return []
+  (team_id, game) = own_game(db, user, tray_id) else return []
   if not game.all_players().has(user.id) { return [] }
   newest_messages(db.messages, tray_id, team_id, limit)
 }
@@ -186,11 +187,11 @@ fn newest_messages(
 // The row to save for an open game whose order of turns has someone who is off its team, or else
 // none. Even an editor who isn't playing can cause that, so the game is given back sealed.
 pub fn without_leavers(db: State, key: GameKey, now: Moment) -> Private<Game>? {
-  claim (result is none) == has_no_leavers(db, key, now)
+  claim (result is none) == has_no_leavers(db, key)
   claim if result is some(row) { is_unseated(db, key, row, now) }
 
   (tray_id, team_id) = key
-  if not (try db.trays.get(tray_id)).is_open(now) { return none }
+  if (try db.trays.get(tray_id)).is_closed { return none }
   stored = try db.games.get(key)
   game = try stored.read(private_rows.read_as(team_id))
   leavers = game.players.filter(id => db.team_of(id) != team_id)
@@ -211,16 +212,16 @@ pub fn without_leavers(db: State, key: GameKey, now: Moment) -> Private<Game>? {
 }
 
 // Whether this game, if it's open, has only members of its team in the order of turns.
-pub spec fn has_no_leavers(db: State, key: GameKey, now: Moment) -> Bool {
+pub spec fn has_no_leavers(db: State, key: GameKey) -> Bool {
   game = saved_game(db, key.0, key.1) else return true
-  not is_still_open(db, key.0, now) or every id in game.players { is_on(db, id, key.1) }
+  not is_still_open(db, key.0) or every id in game.players { is_on(db, id, key.1) }
 }
 
 // Whether `row` is this open game, with its leavers made former players.
 pub spec fn is_unseated(db: State, key: GameKey, row: Private<Game>, now: Moment) -> Bool {
   was = saved_game(db, key.0, key.1) else return false
   next = row.read(private_rows.read_as(key.1)) else return false
-  is_still_open(db, key.0, now)
+  is_still_open(db, key.0)
     and rules.only_loses_leavers(was, next, db.memberships, key.1, now)
     and (every id in next.players { was.players.has(id) and is_on(db, id, key.1) })
     and (every id in was.players { next.players.has(id) or next.former_players.has(id) })
@@ -235,11 +236,10 @@ pub data Score { team_id: Text, players: List<Text>, weighings: Int, is_solved: 
 
 // Once the tray has closed, this has every team. Until then it's none, unless the user has solved
 // the tray, and then has just the teams that have too.
-pub fn scores(db: State, user: User, now: Now, tray_id: Str) -> List<Score>? {
-  spec is_closed = db.trays.row(tray_id) is some(posted) and posted.closes_at <= now
+pub fn scores(db: State, user: User, tray_id: Str) -> List<Score>? {
+  spec is_closed = db.trays.row(tray_id) is some(posted) and posted.is_closed
   claim (result is not none)
-    == (is_closed
-      or (own_game(db, user, now, tray_id) is some((_, own)) and own.inquiry.is_solved()))
+    == (is_closed or (own_game(db, user, tray_id) is some((_, own)) and own.inquiry.is_solved()))
 
   // Each score is a saved game's, and none that may be shown is left out.
   claim if result is some(shown) {
@@ -260,8 +260,8 @@ pub fn scores(db: State, user: User, now: Now, tray_id: Str) -> List<Score>? {
   // Each team comes once, and the order tells nothing.
   claim if result is some(shown) { shown.strictly_sorted((a, b) => a.team_id < b.team_id) }
 
-  is_open = (try db.trays.get(tray_id)).is_open(now)
-  if is_open and not has_solved(db, user, now, tray_id) { return none }
+  is_open = not (try db.trays.get(tray_id)).is_closed
+  if is_open and not has_solved(db, user, tray_id) { return none }
   keys = db.games.keys_in(:under(tray_id))
   all = keys.map(key => {
     game = db.games.get(key)?.read(private_rows.read_as(key.1)) else panic("it's its team's")
@@ -288,8 +288,8 @@ pub spec fn is_true_score(db: State, tray_id: Str, score: Score) -> Bool {
     and score.is_solved == game.inquiry.is_solved()
 }
 
-fn has_solved(db: State, user: User, now: Now, tray_id: Str) -> Bool {
-  own_game(db, user, now, tray_id) is some((_, game)) and game.inquiry.is_solved()
+fn has_solved(db: State, user: User, tray_id: Str) -> Bool {
+  own_game(db, user, tray_id) is some((_, game)) and game.inquiry.is_solved()
 }
 
 fn score_of(team_id: Str, game: Game) -> Score {

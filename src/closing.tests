@@ -1,8 +1,8 @@
 // A tray that has closed stays closed, whatever the server's clock does.
 import calls { Edit }
-import server/scenarios { TestClient, kill, move_clock, power_loss, start, wait }
+import server/scenarios { TestClient, becomes_true, kill, move_clock, power_loss, start, wait }
 import ./account { joined, signed_in }
-import ./games { play_alone, take_turn, this_turn, winning_line }
+import ./games { owls_at_play, play_alone, queue, take_turn, this_turn, winning_line }
 import ./league
 import ./main { play, play_on_old_trays }
 import ./standings
@@ -75,6 +75,64 @@ test "the trays that had closed in older data stay closed too, and the rest stay
       weigher = ann.with_header("idempotency-key", listed.tray.id)
       expect take_turn(weigher, listed.tray.id, winning_line[0]) fails e and e.message == has_closed
     }
+  })
+}
+
+test "a tray takes no move from its closing time on, and its results follow within five seconds" {
+  play(() => {
+    (ann, tray) = (founder("ann", "Owls"), post_tray("A dozen", term: :hour))
+    play_alone(ann, tray, [])
+    move_clock(1h - 1s)
+    take_turn(ann, tray, winning_line[0])
+    move_clock(1s)
+    expect take_turn(ann, tray, winning_line[1]) fails e and e.message == has_closed
+    wait(5s)
+    expect closed_titles(ann) == ["A dozen"]
+  })
+}
+
+test "results that are shown outlast a crash or a failing disk" {
+  play(() => {
+    (ann, tray) = (joined("ann"), post_tray("A dozen", term: :hour))
+    wait(1h - 1s)
+    was_shown = simulate(() => {
+      becomes_true(2s, () => ann.post_call(Server.standings.of_tray(tray)).body == "[]")
+    })
+
+    power_loss()
+    move_clock(-30m)
+    start([])
+    if was_shown { expect closed_titles(ann) == ["A dozen"] }
+    wait(31m)
+    expect closed_titles(ann) == ["A dozen"]
+  })
+}
+
+// Ann and Bo have begun a tray whose time has just run out, and its closing isn't saved yet.
+fn owls_out_of_time() -> (TestClient, TestClient, Text) {
+  (ann, bo, tray) = owls_at_play()
+  move_clock(24h)
+  expect open_titles(ann) == ["A dozen"]
+  (ann, bo, tray)
+}
+
+test "an editor can close a tray that's about to close by itself, which keeps its closing time" {
+  play(() => {
+    (ann, _, tray) = owls_out_of_time()
+    before = ann.send(Server.trays.one(tray))
+    close_tray(tray)
+    move_clock(-5m)
+    expect ann.send(Server.trays.one(tray)) == trays.ShownTray { ..before, is_open: false }
+  })
+}
+
+test "if the clock goes back before a closing is saved, the game doesn't wait for someone who left" {
+  play(() => {
+    (ann, bo, tray) = owls_out_of_time()
+    ann.send(Server.teams.leave())
+    move_clock(-5m)
+    take_turn(bo, tray, winning_line[0])
+    expect queue(bo, tray) == ["bo"]
   })
 }
 

@@ -37,7 +37,7 @@ pub type Seating =
 
 export query mine(user: User, db: State, now: Now, tray_id: Text) -> Seating {
   _ = access.tray(db, tray_id)
-  if access.own_game(db, user, now, tray_id) is some((team_id, game)) {
+  if access.own_game(db, user, tray_id) is some((team_id, game)) {
     return :seated(MyGame {
       team_name: db.team_name(team_id),
       players: game.players.map(id => Player {
@@ -69,7 +69,7 @@ export query mine(user: User, db: State, now: Now, tray_id: Text) -> Seating {
 // Begins the team's game, or joins it if a teammate already has. It does nothing for someone who
 // has played this tray for another team.
 export mutation sit_down(edit db: State, edit tx: Tx, tray_id: Text) {
-  tray = access.open_tray(db, tx, tray_id)
+  tray = access.tray_to_play(db, tx, tray_id)
   played_for = db.seats.get((tray_id, tx.user_id))
   if played_for is not none and played_for != db.team_of(tx.user_id) { return }
   team_id = db.team_of(tx.user_id) else fail calls.invalid("Start or join a team first.")

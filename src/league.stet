@@ -1,6 +1,6 @@
 // The teams' results over the latest closed trays.
 import fields
-import server/backend { Now, User }
+import server/backend { User }
 import ./access { Score }
 import ./rows { Tray }
 import ./state { State }
@@ -14,9 +14,9 @@ pub data LeagueRow { place: Int, team_id: Text, team_name: Text, record: Record,
 pub LeagueRow is fields.Fields
 pub Record is fields.Fields
 
-export query latest(user: User, db: State, now: Now) -> List<LeagueRow> {
-  closed = state.closed_page(db.trays, now, "", trays_counted).items
-  rows = placed(results(db, user, now, closed)).map(((team_id, place, record)) => LeagueRow {
+export query latest(user: User, db: State) -> List<LeagueRow> {
+  closed = state.closed_page(db.trays, "", trays_counted).items
+  rows = placed(results(db, user, closed)).map(((team_id, place, record)) => LeagueRow {
     place,
     team_id,
     team_name: db.team_name(team_id),
@@ -28,14 +28,9 @@ export query latest(user: User, db: State, now: Now) -> List<LeagueRow> {
 }
 
 // Each tray's par and scores.
-pub fn results(
-  db: State,
-  user: User,
-  now: Now,
-  closed: [(Text, Tray)],
-) -> List<(Int, List<Score>)> {
+pub fn results(db: State, user: User, closed: [(Text, Tray)]) -> List<(Int, List<Score>)> {
   closed.map(((tray_id, tray)) => {
-    (tray.par, access.scores(db, user, now, tray_id) else panic("anyone may see a closed tray's"))
+    (tray.par, access.scores(db, user, tray_id) else panic("anyone may see a closed tray's"))
   })
 }
 

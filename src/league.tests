@@ -21,7 +21,7 @@ test "the league goes by trays solved, and then by weighings over par" with test
     play_alone(fox, four, ["LR..", "L.R."])
     play_alone(founder("bea", "Bats"), dozen, dozen_in_four)
     play_alone(owl, post_tray("Still open", term: :week), dozen_in_three)
-    wait(24h)
+    wait(24h + 5s)
 
     tab = owl.open_tab("/")
     tab.click("League")
@@ -41,7 +41,7 @@ test "a tray drops out of the league once ten more have closed" {
     play_alone(ann, post_tray("Oldest", term: :hour), dozen_in_three)
     for number in 1..=9 { _ = post_tray("Tray {number}", term: :hour) }
     _ = post_tray("Newest", term: :day)
-    wait(1h)
+    wait(1h + 5s)
     expect ann.send(Server.league.latest()).size == 1
     wait(23h)
     expect ann.send(Server.league.latest()).is_empty()

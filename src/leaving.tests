@@ -259,7 +259,7 @@ test "a server that starts on older data unseats those who had already left" {
 
     // The store remembers the keys that its scene's calls had, which this scene would use again.
     take_turn(di.with_header("idempotency-key", "after-the-upgrade"), tray, dozen_in_three[1])
-    wait(24h)
+    wait(24h + 5s)
     expect bo.send(Server.standings.of_tray(tray))?.first()?.players.join(" ") == "ann bo di"
   })
 }

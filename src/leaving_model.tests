@@ -205,7 +205,7 @@ test "however people come and go, each sees their own team's game and talk, and 
       for person in Person.all { compare(model, person, clients[Int(person)], tray) }
     }
 
-    wait(24h)
+    wait(24h + 5s)
     standings = clients[0].send(Server.standings.of_tray(tray)) else panic("it has closed")
     expect standings.size == model.games.size
     for standing in standings {

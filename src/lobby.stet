@@ -1,5 +1,5 @@
 // The lists of trays on the first screen.
-import server/backend { Now, User }
+import server/backend { User }
 import ./access
 import ./account
 import ./rows { Tray }
@@ -20,16 +20,16 @@ pub data ClosedPage { trays: List<ClosedTray>, next: Text? }
 pub const page_size = 10
 
 // The one that closes soonest is first.
-export query open(user: User, db: State, now: Now) -> List<OpenTray> {
-  db.trays.all_by(it => it.closing).after(now).to_list().map(((id, tray)) => OpenTray {
-    tray: trays.shown(id, tray, now),
+export query open(user: User, db: State) -> List<OpenTray> {
+  db.trays.all_by(it => it.open.index).to_list().map(((id, tray)) => OpenTray {
+    tray: trays.shown(id, tray),
     team_count: db.games.count_under(id),
-    progress: progress_of(db, user, now, id),
+    progress: progress_of(db, user, id),
   })
 }
 
-fn progress_of(db: State, user: User, now: Now, tray_id: Str) -> Progress {
-  (_, game) = access.own_game(db, user, now, tray_id) else return :no_seat
+fn progress_of(db: State, user: User, tray_id: Str) -> Progress {
+  (_, game) = access.own_game(db, user, tray_id) else return :no_seat
   if game.inquiry.is_solved() { return :solved(game.inquiry.steps.size) }
   if game.is_turn_of(user.id) {
     :my_turn
@@ -38,17 +38,17 @@ fn progress_of(db: State, user: User, now: Now, tray_id: Str) -> Progress {
   }
 }
 
-// The one that closed last is first.
-export query closed(user: User, db: State, now: Now, before: Text?) -> ClosedPage {
-  page = state.closed_page(db.trays, now, before else "", page_size)
-  ClosedPage { trays: with_results(db, user, now, page.items), next: page.next }
+// The one with the latest closing time is first.
+export query closed(user: User, db: State, before: Text?) -> ClosedPage {
+  page = state.closed_page(db.trays, before else "", page_size)
+  ClosedPage { trays: with_results(db, user, page.items), next: page.next }
 }
 
-pub fn with_results(db: State, user: User, now: Now, listed: [(Text, Tray)]) -> List<ClosedTray> {
+pub fn with_results(db: State, user: User, listed: [(Text, Tray)]) -> List<ClosedTray> {
   listed.map(((id, tray)) => {
-    results = standings.ranked(db, user, now, id) else panic("anyone may see a closed tray's")
+    results = standings.ranked(db, user, id) else panic("anyone may see a closed tray's")
     ClosedTray {
-      tray: trays.shown(id, tray, now),
+      tray: trays.shown(id, tray),
       winners: results.filter(it => it.place == 1).map(it => it.team_name),
       my_place: results.first_where(it => it.is_mine)?.place,
     }

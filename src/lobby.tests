@@ -35,7 +35,7 @@ test "a closed tray names its winners, and the player's place" {
     play_alone(mole, tray, dozen_in_four)
     play_alone(founder("ann", "Owls"), tray, dozen_in_three)
     play_alone(founder("cy", "Foxes"), tray, dozen_in_three)
-    wait(24h)
+    wait(24h + 5s)
 
     tab = mole.open_tab("/")
     expect tab.is_visible("No tray is open just now.")
@@ -48,7 +48,7 @@ test "a closed tray names its winners, and the player's place" {
 test "older trays are on further pages" {
   play(() => {
     for number in 1..=12 { _ = post_tray("Tray {number}", term: :hour) }
-    wait(1h)
+    wait(1h + 5s)
     tab = joined("ann").open_tab("/")
     expect tab.count(css(".closed a")) == 10
     tab.click("Older trays")

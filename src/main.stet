@@ -42,6 +42,7 @@ fn main() {
     // After a deploy, a returning visitor then downloads only what has changed in the scripts.
     earlier_pages.remember(edit page, database.upload_folder().path)
     people.add_first_admin()
+    closing.close_overdue_trays()
     teams.unseat_earlier_leavers()
 
     // Up to four cores serve requests. They share what's provided above, and each has its own

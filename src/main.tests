@@ -20,9 +20,9 @@ pub fn play(scene: fn()) {
   scenarios.run(main, settings: settings, scene)
 }
 
-// A store that was saved in a scene, 61 minutes in, by a build that went by the clock alone to close
-// a tray, and allowed twins and onlookers. Ann is on the Owls, Cy is the Foxes, and Bo is asking to
-// join the Owls. Its four trays are all dozens:
+// A store that was saved in a scene, 61 minutes in, by a build that went by the clock alone to
+// close a tray, and allowed twins and onlookers. Ann is on the Owls, Cy is the Foxes, and Bo is
+// asking to join the Owls. Its four trays are all dozens:
 // - "Lapsed" closed after an hour, and an editor has just closed "Closed early". On each, the Foxes
 //   won in three, and the Owls only began.
 // - "Won" is open for a day. Ann wrote a message and won it, and Di then joined and took a seat.

@@ -35,10 +35,10 @@ pub data Secret { tray_id: Text, team_id: Text, instead: Game }
 
 // Whether the tray is open, and the person is off the team, or has no seat in its game, or has yet
 // to take theirs again. This doesn't use access.stet's tests, or a slip there would change it too.
-spec fn is_hidden(db: State, secret: Secret, person_id: Str, now: Moment) -> Bool {
+spec fn is_hidden(db: State, secret: Secret, person_id: Str) -> Bool {
   game = access.saved_game(db, secret.tray_id, secret.team_id) else return false
   db.trays.row(secret.tray_id) is some(tray)
-    and now < tray.closes_at
+    and not tray.is_closed
     and (db.memberships.row(person_id)?.team_id != secret.team_id
       or db.seats.row((secret.tray_id, person_id)) != secret.team_id
       or (game.former_players.has(person_id) and secret.instead.former_players.has(person_id)))
@@ -70,7 +70,7 @@ pub fn a_hidden_game_changes_no_reply(
   now: Now,
   query: Query,
 ) -> ProofOnly<Bool> fails nothing {
-  proved require is_hidden(db, secret, user.id, now)
+  proved require is_hidden(db, secret, user.id)
   proved require not (query == :standings(secret.tray_id)
     and may_tell_by_score(db, secret, user.id))
   claim result
@@ -80,17 +80,17 @@ pub fn a_hidden_game_changes_no_reply(
   match query {
     :my_name => agree(db, other, it => account.my_name(user, it))
     :my_game(tray_id) => agree(db, other, it => games.mine(user, it, now, tray_id))
-    :league => league_agrees(db, other, secret, user, now)
-    :open_trays => agree(db, other, it => lobby.open(user, it, now))
-    :closed_trays(before) => closed_trays_agree(db, other, secret, user, now, before)
+    :league => league_agrees(db, other, secret, user)
+    :open_trays => agree(db, other, it => lobby.open(user, it))
+    :closed_trays(before) => closed_trays_agree(db, other, secret, user, before)
     :team_review(tray_id, team_id) =>
-      agree(db, other, it => review.of_team(user, it, now, tray_id, team_id))
-    :par_review(tray_id) => agree(db, other, it => review.of_par(user, it, now, tray_id))
-    :standings(tray_id) => standings_agree(db, other, secret, user, now, tray_id)
-    :talk(tray_id) => agree(db, other, it => talk.latest(user, it, now, tray_id))
+      agree(db, other, it => review.of_team(user, it, tray_id, team_id))
+    :par_review(tray_id) => agree(db, other, it => review.of_par(user, it, tray_id))
+    :standings(tray_id) => standings_agree(db, other, secret, user, tray_id)
+    :talk(tray_id) => agree(db, other, it => talk.latest(user, it, tray_id))
     :my_team => agree(db, other, it => teams.mine(user, it))
     :other_teams => agree(db, other, it => teams.others(user, it))
-    :tray(id) => agree(db, other, it => trays.one(user, it, now, id))
+    :tray(id) => agree(db, other, it => trays.one(user, it, id))
   }
 }
 
@@ -119,16 +119,15 @@ spec fn is_swapped(db: State, other: State, secret: Secret) -> Bool {
     and identical(access.saved_game(other, secret.tray_id, secret.team_id), some(secret.instead))
 }
 
-proof fn same_scores(db: State, other: State, secret: Secret, user: User, now: Now, tray_id: Text) {
-  require is_swapped(db, other, secret) and is_hidden(db, secret, user.id, now)
+proof fn same_scores(db: State, other: State, secret: Secret, user: User, tray_id: Text) {
+  require is_swapped(db, other, secret) and is_hidden(db, secret, user.id)
   require tray_id != secret.tray_id or not may_tell_by_score(db, secret, user.id)
-  claim if access.scores(db, user, now, tray_id) returns a
-      and access.scores(other, user, now, tray_id) returns b {
+  claim if access.scores(db, user, tray_id) returns a
+      and access.scores(other, user, tray_id) returns b {
     identical(a, b)
   }
 
-  if access.scores(db, user, now, tray_id) returns x
-      and access.scores(other, user, now, tray_id) returns y {
+  if access.scores(db, user, tray_id) returns x and access.scores(other, user, tray_id) returns y {
     prove (x is none) == (y is none)
     if x is some(a) and y is some(b) {
       prove every score in a { b.has(score) }
@@ -138,22 +137,15 @@ proof fn same_scores(db: State, other: State, secret: Secret, user: User, now: N
   }
 }
 
-proof fn same_standings(
-  db: State,
-  other: State,
-  secret: Secret,
-  user: User,
-  now: Now,
-  tray_id: Text,
-) {
-  require is_swapped(db, other, secret) and is_hidden(db, secret, user.id, now)
+proof fn same_standings(db: State, other: State, secret: Secret, user: User, tray_id: Text) {
+  require is_swapped(db, other, secret) and is_hidden(db, secret, user.id)
   require tray_id != secret.tray_id or not may_tell_by_score(db, secret, user.id)
-  claim if standings.ranked(db, user, now, tray_id) returns a
-      and standings.ranked(other, user, now, tray_id) returns b {
+  claim if standings.ranked(db, user, tray_id) returns a
+      and standings.ranked(other, user, tray_id) returns b {
     identical(a, b)
   }
 
-  same_scores(db, other, secret, user, now, tray_id)
+  same_scores(db, other, secret, user, tray_id)
 }
 
 fn standings_agree(
@@ -161,30 +153,29 @@ fn standings_agree(
   other: State,
   secret: Secret,
   user: User,
-  now: Now,
   tray_id: Text,
 ) -> ProofOnly<Bool> {
-  proved require is_swapped(db, other, secret) and is_hidden(db, secret, user.id, now)
+  proved require is_swapped(db, other, secret) and is_hidden(db, secret, user.id)
   proved require tray_id != secret.tray_id or not may_tell_by_score(db, secret, user.id)
   claim result
 
-  proof same_standings(db, other, secret, user, now, tray_id)
-  agree(db, other, it => standings.of_tray(user, it, now, tray_id))
+  proof same_standings(db, other, secret, user, tray_id)
+  agree(db, other, it => standings.of_tray(user, it, tray_id))
 }
 
-fn league_agrees(db: State, other: State, secret: Secret, user: User, now: Now) -> ProofOnly<Bool> {
-  proved require is_swapped(db, other, secret) and is_hidden(db, secret, user.id, now)
+fn league_agrees(db: State, other: State, secret: Secret, user: User) -> ProofOnly<Bool> {
+  proved require is_swapped(db, other, secret) and is_hidden(db, secret, user.id)
   claim result
 
-  closed = state.closed_page(db.trays, now, "", league.trays_counted).items
-  a = league.results(db, user, now, closed)
-  b = league.results(other, user, now, closed)
+  closed = state.closed_page(db.trays, "", league.trays_counted).items
+  a = league.results(db, user, closed)
+  b = league.results(other, user, closed)
   prove every i in 0..closed.size { identical(a[i], b[i]) } by {
-    same_scores(db, other, secret, user, now, closed[i].0)
+    same_scores(db, other, secret, user, closed[i].0)
   }
 
   prove identical(a, b)  // The rest of the query reads no game.
-  agree(db, other, it => league.latest(user, it, now))
+  agree(db, other, it => league.latest(user, it))
 }
 
 fn closed_trays_agree(
@@ -192,18 +183,17 @@ fn closed_trays_agree(
   other: State,
   secret: Secret,
   user: User,
-  now: Now,
   before: Text?,
 ) -> ProofOnly<Bool> {
-  proved require is_swapped(db, other, secret) and is_hidden(db, secret, user.id, now)
+  proved require is_swapped(db, other, secret) and is_hidden(db, secret, user.id)
   claim result
 
-  closed = state.closed_page(db.trays, now, before else "", lobby.page_size).items
-  a = lobby.with_results(db, user, now, closed)
-  b = lobby.with_results(other, user, now, closed)
+  closed = state.closed_page(db.trays, before else "", lobby.page_size).items
+  a = lobby.with_results(db, user, closed)
+  b = lobby.with_results(other, user, closed)
   prove every i in 0..closed.size { identical(a[i], b[i]) } by {
-    same_standings(db, other, secret, user, now, closed[i].0)
+    same_standings(db, other, secret, user, closed[i].0)
   }
 
-  agree(db, other, it => lobby.closed(user, it, now, before))
+  agree(db, other, it => lobby.closed(user, it, before))
 }

@@ -1,5 +1,5 @@
 // What each of a game's weighings ruled out.
-import server/backend { Now, User }
+import server/backend { User }
 import ../share/puzzle { Answer, Explanation, Weighing, Weight }
 import ./access
 import ./account
@@ -75,12 +75,12 @@ pub fn of_game(db: State, game: Game) -> Review {
 
 pub data TeamReview { team_name: Text, review: Review }
 
-export query of_team(user: User, db: State, now: Now, tray_id: Text, team_id: Text) -> TeamReview {
-  game = access.game_to_review(db, user, now, tray_id, team_id)
+export query of_team(user: User, db: State, tray_id: Text, team_id: Text) -> TeamReview {
+  game = access.game_to_review(db, user, tray_id, team_id)
   TeamReview { team_name: db.team_name(team_id), review: of_game(db, game) }
 }
 
 // One way to make par.
-export query of_par(_user: User, db: State, now: Now, tray_id: Text) -> Review {
-  of_inquiry(solver.best_inquiry(access.closed_tray(db, now, tray_id).puzzle))
+export query of_par(_user: User, db: State, tray_id: Text) -> Review {
+  of_inquiry(solver.best_inquiry(access.closed_tray(db, tray_id).puzzle))
 }

@@ -32,7 +32,7 @@ test "until the tray closes, only a game's own players can review it" with scena
       expect outsider.send(Server.review.of_par(tray)) fails e and e.kind is :forbidden
     }
 
-    wait(24h)
+    wait(24h + 5s)
     for outsider in outsiders {
       expect outsider.send(reviewing).review.weighers == ["ann"]
       expect outsider.send(Server.review.of_par(tray)).rounds.size == 3
@@ -78,7 +78,7 @@ test "a link to a review works for others once the tray has closed" with scenari
     early = bo.open_tab(address)
     expect early.is_visible("You can see that once the tray has closed.")
     early.close()
-    wait(24h)
+    wait(24h + 5s)
     tab = bo.open_tab(address)
     expect tab.is_visible("It's D, and it's light")
     expect tab.is_visible("Owls found it in 3 weighings, 1 over par.")

@@ -17,14 +17,24 @@ pub type Note = Text where it.char_count() <= 300, "Keep the note to 300 charact
 pub data Wording { title: Title, note: Note }
 
 // A puzzle that an editor has posted. It doesn't say which weight is odd, since none is.
-pub data Tray { wording: Wording, puzzle: Puzzle, par: Int, closes_at: Moment }
+//
+// A clock can go back, so all that's shown goes by `is_closed`, and never by the time. closing.stet
+// sets that just after `closes_at`.
+pub data Tray {
+  wording: Wording,
+  puzzle: Puzzle,
+  par: Int,
+  closes_at: Moment,
+  is_closed: Bool = false,
+}
 
-pub fn Tray.is_open(self, now: Moment) -> Bool { now < @closes_at }
-
-pub data TrayIndexes { closing: store.Index<Moment> }
+// Both are by closing time.
+pub data TrayIndexes { open: store.Due, closed: store.Index<Moment> }
 
 pub TrayIndexes is store.Indexes<Text, Tray> {
-  fn add_keys(edit self, _id: Text, tray: Tray) { @closing.add(tray.closes_at) }
+  fn add_keys(edit self, _id: Text, tray: Tray) {
+    if tray.is_closed { @closed.add(tray.closes_at) } else { @open.add(tray.closes_at) }
+  }
 }
 
 pub type TeamName = Text

@@ -8,12 +8,17 @@ import ./state { State }
 
 pub type Memberships = store.Table<Text, Membership, store.InMemory, MembershipIndexes>
 
-// An open tray can close sooner than it would have, but not in the past. A closed one's time stays,
-// since the league goes by it.
+// An open tray can close sooner than it would have, but not in the past. A closed one stays closed,
+// and keeps its time, since the league goes by it.
 pub fn keeps_its_terms(was: Tray, now: Tray, time: Moment) -> Bool {
-  now.puzzle == was.puzzle
-    and now.par == was.par
-    and (now.closes_at == was.closes_at or time <= now.closes_at < was.closes_at)
+  if now.puzzle != was.puzzle or now.par != was.par { return false }
+  if was.is_closed { return now.is_closed and now.closes_at == was.closes_at }
+  (now.closes_at == was.closes_at or time <= now.closes_at < was.closes_at)
+    and (now.closes_at <= time or not now.is_closed)
+}
+
+pub fn closes_on_time(was: Tray, now: Tray?, time: Moment) -> Bool {
+  was.closes_at <= time and now == Tray { ..was, is_closed: true }
 }
 
 // They've started the team, or asked to join it and been let in by a member.

@@ -1,6 +1,6 @@
 // How the teams did on one tray.
 import fields
-import server/backend { Now, User }
+import server/backend { User }
 import ./access { Score }
 import ./account
 import ./state { State }
@@ -18,13 +18,13 @@ pub data Standing {
 pub Standing is fields.Fields
 
 // It's none for someone who may not see the scores yet.
-export query of_tray(user: User, db: State, now: Now, tray_id: Text) -> List<Standing>? {
+export query of_tray(user: User, db: State, tray_id: Text) -> List<Standing>? {
   _ = access.tray(db, tray_id)
-  ranked(db, user, now, tray_id)
+  ranked(db, user, tray_id)
 }
 
-pub fn ranked(db: State, user: User, now: Now, tray_id: Str) -> List<Standing>? {
-  in_order(db, user, tray_id, try access.scores(db, user, now, tray_id))
+pub fn ranked(db: State, user: User, tray_id: Str) -> List<Standing>? {
+  in_order(db, user, tray_id, try access.scores(db, user, tray_id))
 }
 
 fn in_order(db: State, user: User, tray_id: Str, scores: [Score]) -> List<Standing> {
@@ -57,8 +57,8 @@ pub proof fn fewer_weighings_rank_higher(scores: [Score], ours: Score, theirs: S
 }
 
 // A reply leaves out no score, and its places go by the weighings in the teams' saved games.
-pub proof fn places_follow_the_games(db: State, user: User, now: Now, tray_id: Text) {
-  claim if of_tray(user, db, now, tray_id) returns some(shown) {
+pub proof fn places_follow_the_games(db: State, user: User, tray_id: Text) {
+  claim if of_tray(user, db, tray_id) returns some(shown) {
     every it in shown {
       access.saved_game(db, tray_id, it.team_id) is some(game)
         and it.weighings == game.inquiry.steps.size
@@ -66,14 +66,14 @@ pub proof fn places_follow_the_games(db: State, user: User, now: Now, tray_id: T
     }
   }
 
-  claim if of_tray(user, db, now, tray_id) returns some(shown)
-      and access.scores(db, user, now, tray_id) returns some(scores) {
+  claim if of_tray(user, db, tray_id) returns some(shown)
+      and access.scores(db, user, tray_id) returns some(scores) {
     every score in scores {
       any it in shown { it.team_id == score.team_id }
     }
   }
 
-  claim if of_tray(user, db, now, tray_id) returns some(shown) {
+  claim if of_tray(user, db, tray_id) returns some(shown) {
     every ours in shown {
       every theirs in shown {
         if ours.place is some(our_place) and theirs.place is some(their_place) {

@@ -43,7 +43,7 @@ test "there are no standings for a tray that doesn't exist" {
 test "ties share a place, and a team that didn't finish has none" with test_tabs {
   play(() => {
     (tray, mole, _) = four_teams()
-    wait(24h)
+    wait(24h + 5s)
     tab = mole.open_tab("/trays/{tray}")
     expect tab.texts(css("tbody .place")) == ["1", "1", "3", "–"]
     expect tab.texts(css("tbody strong")) == ["Foxes", "Owls", "Moles", "Bats"]
@@ -75,7 +75,7 @@ test "a team keeps its place after its last member has left" {
     play_alone(ann, tray, dozen_in_three)
     ann.send(Server.teams.leave())
     expect ann.send(Server.standings.of_tray(tray)) is none
-    wait(24h)
+    wait(24h + 5s)
     expect ann.send(Server.standings.of_tray(tray))?.first()?.team_name == "Owls"
   })
 }

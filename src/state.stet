@@ -37,30 +37,30 @@ pub type Messages = store.Table<(Text, Text, Text), Private<Message>>
 
 pub State is store.Tables
 
-pub fn State.is_open(self, tray_id: Str, now: Moment) -> Bool {
-  @trays.get(tray_id) is some(tray) and now < tray.closes_at
+pub fn State.takes_moves(self, tray_id: Str, now: Moment) -> Bool {
+  @trays.get(tray_id) is some(tray) and not tray.is_closed and now < tray.closes_at
 }
 
 // Their ids.
-pub fn State.open_trays(self, now: Moment) -> List<Text> {
+pub fn State.open_trays(self) -> List<Text> {
   claim every id: Text {
-    result.has(id) == (@trays.row(id) is some(tray) and now < tray.closes_at)
+    result.has(id) == (@trays.row(id) is some(tray) and not tray.is_closed)
   }
 
-  @trays.all_by(it => it.closing).after(now).keys()
+  @trays.all_by(it => it.open.index).keys()
 }
 
-// Some closed trays, with their ids. The one that closed last is first.
-pub fn closed_page(trays: Trays, now: Moment, cursor: Str, size: Int) -> store.Page<(Text, Tray)> {
-  claim every (id, _) in result.items { trays.row(id) is some(tray) and tray.closes_at <= now }
+// Some closed trays, with their ids. The one with the latest closing time is first.
+pub fn closed_page(trays: Trays, cursor: Str, size: Int) -> store.Page<(Text, Tray)> {
+  claim every (id, _) in result.items { trays.row(id) is some(tray) and tray.is_closed }
 
-  closed = trays.all_by(it => it.closing).through(now).reversed()
+  closed = trays.all_by(it => it.closed).reversed()
 
-  // This tests each tray again, since a proof doesn't know that a page keeps to its range.
-  closed.page(cursor, size, (id, tray) => if tray.is_open(now) {
-    none
-  } else {
+  // This tests each tray again, since a proof doesn't know that a page keeps to its index.
+  closed.page(cursor, size, (id, tray) => if tray.is_closed {
     some((copy id, copy tray))
+  } else {
+    none
   })
 }
 
@@ -125,13 +125,17 @@ pub State is saved_state.Stored {
     only_own_name = names.all_changes(before.names, (member_id, _, _) => member_id == tx.user_id)
     tx.guard_rule("only an editor can set someone else's name", only_own_name or is_editor)
 
-    by_editors = trays.all_changes(before.trays, (_, _, _) => is_editor)
-    kept_by_editors = tx.keeps_rule("only an editor can post or change a tray", by_editors)
+    by_editors = trays.all_changes(before.trays, (_, old_tray, new_tray) => {
+      is_editor or (old_tray is some(was) and rules.closes_on_time(was, new_tray, tx.now))
+    })
+
+    kept_by_editors =
+      tx.keeps_rule("only an editor posts or changes a tray, but it closes on time", by_editors)
     proved require kept_by_editors
 
     same_terms = trays.all_changes(before.trays, (id, old_tray, new_tray) => {
       now = new_tray else return games.count_under(id) == 0
-      was = old_tray else return tx.now < now.closes_at
+      was = old_tray else return tx.now < now.closes_at and not now.is_closed
       rules.keeps_its_terms(was, now, tx.now)
     })
 
@@ -218,7 +222,7 @@ pub State is saved_state.Stored {
       (tray_id, person_id) = key
       team_id = team else return true
       game = games.get((tray_id, team_id))?.read(private_rows.read_as(team_id)) else return false
-      after.is_open(tray_id, tx.now)
+      after.takes_moves(tray_id, tx.now)
         and (game.players.has(person_id) or (person_id == tx.user_id and game.inquiry.is_solved()))
     })
 
@@ -231,13 +235,14 @@ pub State is saved_state.Stored {
       reader = private_rows.read_as(team_id)
       tray = trays.get(tray_id) else return false
       now = new_game?.read(reader) else return false
-      if tx.now >= tray.closes_at { return false }
+      if tray.is_closed { return false }
       if old_game?.read(reader) is some(was)
           and rules.only_loses_leavers(was, now, memberships, team_id, tx.now) {
         return true
       }
 
-      seats.get((tray_id, tx.user_id)) == team_id
+      tx.now < tray.closes_at
+        and seats.get((tray_id, tx.user_id)) == team_id
         and after.team_of(tx.user_id) == team_id
         and rules.is_fair_play(old_game?.read(reader), now, tray, tx)
     })
@@ -271,7 +276,7 @@ pub State is saved_state.Stored {
 
     leavers_go = memberships.all_changes(before.memberships, (person_id, old_one, new_one) => {
       team_id = old_one?.team_id else return true
-      new_one?.team_id == team_id or after.open_trays(tx.now).all(tray_id => {
+      new_one?.team_id == team_id or after.open_trays().all(tray_id => {
         stored = games.get((tray_id, team_id)) else return true
         game = stored.read(private_rows.read_as(team_id)) else return true
         not game.players.has(person_id)
@@ -297,7 +302,7 @@ pub State is saved_state.Stored {
     in_play = messages.all_changes(before.messages, (key, _, _) => {
       (tray_id, team_id, _) = key
       game = games.get((tray_id, team_id))?.read(private_rows.read_as(team_id)) else return false
-      after.is_open(tray_id, tx.now)
+      after.takes_moves(tray_id, tx.now)
         and game.players.has(tx.user_id)
         and not game.inquiry.is_solved()
     })

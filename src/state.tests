@@ -18,12 +18,16 @@ fn tray_closing_in(time: Duration) -> Tray {
   }
 }
 
-// One tray is open, and one has just closed. Ann and Bo are the Owls, Cy is the Foxes, and Di is
-// asking to join the Owls. The Owls have made a weighing on each tray, and it's Bo's turn.
+fn closed(tray: Tray) -> Tray { Tray { ..tray, is_closed: true } }
+
+// One tray is open, one's time has just run out, and one closed before the clock was set back. Ann
+// and Bo are the Owls, Cy is the Foxes, and Di is asking to join the Owls. The Owls have made a
+// weighing on each tray, and it's Bo's turn.
 fn sample_state() -> State {
   var sample = State {}
   sample.trays.insert("open", tray_closing_in(1h))
-  sample.trays.insert("closed", tray_closing_in(0s))
+  sample.trays.insert("due", tray_closing_in(0s))
+  sample.trays.insert("closed", closed(tray_closing_in(5m)))
   sample.teams.insert("owls", Team { name: "Owls" })
   sample.teams.insert("foxes", Team { name: "Foxes" })
   for (person, team) in [("ann", "owls"), ("bo", "owls"), ("cy", "foxes")] {
@@ -31,7 +35,7 @@ fn sample_state() -> State {
   }
 
   sample.requests.insert("di", "owls")
-  for tray in ["open", "closed"] {
+  for tray in ["open", "due", "closed"] {
     for person in ["ann", "bo"] { sample.seats.insert((tray, person), "owls") }
     put_game(edit sample, tray, "owls", after_one_weighing())
   }
@@ -160,7 +164,7 @@ test "a team stays while it has a member or a game" {
 // Ann has been an Owl longest, and Cy a Fox for longer still. Bo and Di joined the Owls together.
 fn rule_against_taking_off(person_id: Str, user_id: Str, role: Int = 0) -> Text {
   var before = sample_state()
-  before.games.remove(("open", "owls"))
+  for tray in ["open", "due"] { before.games.remove((tray, "owls")) }
   before.memberships.put("ann", Membership { team_id: "owls", since: start - 1h })
   before.memberships.put("cy", Membership { team_id: "foxes", since: start - 2h })
   for person in ["bo", "di"] { put_on_team(edit before, person, "owls") }
@@ -175,7 +179,8 @@ test "a member can leave, or be removed by a teammate who joined before them" {
 }
 
 test "a tray keeps its puzzle, and never reopens" {
-  expect broken_rule("ed", editor, db => db.trays.put("closed", tray_closing_in(1h)))
+  (id, time) = (each("due", "closed"), each(5m, 1h))
+  expect broken_rule("ed", editor, db => db.trays.put(id, tray_closing_in(time)))
     .contains("reopens")
   smaller = Tray { ..tray_closing_in(1h), puzzle: Puzzle { size: 3 } }
   expect broken_rule("ed", editor, db => db.trays.put("open", smaller)).contains("keeps its puzzle")
@@ -187,7 +192,7 @@ test "a tray can be closed now or later, but not in the past" {
     ("open", 0s, true),
     ("open", 1m, true),
     ("open", 0s - 1ms, false),
-    ("closed", 0s - 1ms, false),
+    ("due", 0s - 1ms, false),
     ("new", 1ms, true),
     ("new", 0s, false),
   )
@@ -195,8 +200,26 @@ test "a tray can be closed now or later, but not in the past" {
   expect if is_allowed { broken == "" } else { broken.contains("backdated") }
 }
 
+test "a tray isn't closed ahead of its closing time, and that time then stays" {
+  expect broken_rule("ed", editor, db => db.trays.put("open", closed(tray_closing_in(0s)))) == ""
+  (id, time) = each(("open", 1h), ("new", 1h), ("closed", 1m), ("closed", 1h))
+  expect broken_rule("ed", editor, db => db.trays.put(id, closed(tray_closing_in(time))))
+    .contains("backdated")
+}
+
+test "it takes no editor to close a tray whose time is up, if nothing else about it changes" {
+  due = closed(tray_closing_in(0s))
+  expect broken_rule("", db => db.trays.put("due", due)) == ""
+  (id, tray) = each(
+    ("open", due),
+    ("open", closed(tray_closing_in(1h))),
+    ("due", Tray { ..due, wording: Wording { title: "Twelve", note: "" } }),
+  )
+  expect broken_rule("", db => db.trays.put(id, tray)).contains("only an editor")
+}
+
 test "a closed tray can still be reworded, but no tray's par changes" {
-  reworded = Tray { ..tray_closing_in(0s), wording: Wording { title: "Twelve", note: "" } }
+  reworded = Tray { ..closed(tray_closing_in(5m)), wording: Wording { title: "Twelve", note: "" } }
   expect broken_rule("ed", editor, db => db.trays.put("closed", reworded)) == ""
   expect broken_rule("ed", editor, db => db.trays.put("closed", Tray { ..reworded, par: 4 }))
     .contains("keeps its puzzle")
@@ -219,8 +242,12 @@ fn rule_against_looking_on(user_id: Str, tray_id: Str, game: Game) -> Text {
 
 test "a seat with no turns is only for someone who asks to look on, after the win" {
   expect rule_against_looking_on("di", "open", won_game()) == ""
-  (user_id, tray_id, game) =
-    each(("ann", "open", won_game()), ("di", "closed", won_game()), ("di", "open", new_game()))
+  (user_id, tray_id, game) = each(
+    ("ann", "open", won_game()),
+    ("di", "due", won_game()),
+    ("di", "closed", won_game()),
+    ("di", "open", new_game()),
+  )
   expect rule_against_looking_on(user_id, tray_id, game).contains("comes with turns")
   expect broken_rule("cy", db => db.seats.put(("open", "cy"), "foxes")).contains("in an open game")
 }
@@ -234,7 +261,7 @@ test "only the player whose turn it is can weigh or pass, and only on an open tr
   next = each(game.after_weighing(pans("..LR........"), start), game.after_turn(start))
   expect may_save("bo", next)
   expect not may_save(each("ann", "cy"), next)
-  expect not may_save("bo", next, tray_id: "closed")
+  expect not may_save("bo", next, tray_id: each("due", "closed"))
 }
 
 test "a weighing ends the turn, and is never changed or taken back" {
@@ -362,6 +389,7 @@ test "a message has its true time, and comes from the queue of a game that hasn'
   expect rule_against_writing("open", new_game()) == ""
   expect rule_against_writing("open", new_game(), sent_at: start - 1m).contains("as themselves")
   (tray_id, game) = each(
+    ("due", new_game()),
     ("closed", new_game()),
     ("open", won_game()),
     ("open", new_game().after_losing(["ann"], start)),
@@ -409,7 +437,7 @@ test "nobody goes off a team and stays in the order of its turns" {
 fn may_save_as_one_goes(leaver: Str, game: Game) -> Bool {
   broken = broken_rule(leaver, db => {
     db.memberships.remove(leaver)
-    put_game(edit db, "open", "owls", game)
+    for tray in ["open", "due"] { put_game(edit db, tray, "owls", game) }
   })
 
   broken == ""

@@ -1,6 +1,6 @@
 // What the players in a game say to each other, and the weighings that they suggest.
 import calls
-import server/backend { Now, Tx, User }
+import server/backend { Tx, User }
 import server/private_rows { Private }
 import ../share/puzzle { Weighing }
 import ./access
@@ -17,8 +17,8 @@ const messages_shown = 50
 const messages_kept = 1000  // for each game, so that no player can fill the server
 
 // The oldest is first.
-export query latest(user: User, db: State, now: Now, tray_id: Text) -> List<ShownMessage> {
-  newest_first = access.messages(db, user, now, tray_id, messages_shown)
+export query latest(user: User, db: State, tray_id: Text) -> List<ShownMessage> {
+  newest_first = access.messages(db, user, tray_id, messages_shown)
   newest_first.reversed().map(((id, message)) => ShownMessage {
     id,
     author: account.name_of(db, message.author_id),

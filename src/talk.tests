@@ -36,7 +36,7 @@ test "nobody else reads a team's talk, even after the tray has closed" {
     ann.send(Server.talk.say(tray, "Start with thirds"))
     expect signed_in("admin").send(Server.talk.say(tray, "Hello")) fails e and e.kind is :forbidden
 
-    wait(each(0s, 24h))
+    wait(each(0s, 24h + 5s))
     expect bo.send(Server.talk.latest(tray)).size == 1
     for outsider in [rival, signed_in("admin")] {
       expect outsider.send(Server.talk.latest(tray)).is_empty()
@@ -52,7 +52,7 @@ test "someone who only looks on after the win doesn't read the talk" {
     onlooker = recruit("di", ann)
     onlooker.send(Server.games.sit_down(tray))
 
-    wait(each(0s, 24h))
+    wait(each(0s, 24h + 5s))
     expect bo.send(Server.talk.latest(tray)).size == 1
     expect onlooker.send(Server.talk.latest(tray)).is_empty()
   })

@@ -102,7 +102,7 @@ pub fn take_off_team(edit db: State, person_id: Str, now: Moment) {
   db.requests.remove(person_id)
   team_id = db.team_of(person_id) else return
   db.memberships.remove(person_id)
-  unseat_leavers(edit db, db.open_trays(now).map(tray_id => (tray_id, team_id)), now)
+  unseat_leavers(edit db, db.open_trays().map(tray_id => (tray_id, team_id)), now)
   if not db.members_of(team_id).is_empty() { return }
 
   for applicant in db.applicants_to(team_id) { db.requests.remove(applicant) }
@@ -122,11 +122,11 @@ pub fn unseat_earlier_leavers() {
 fn unseat_leavers(edit db: State, games: [GameKey], now: Moment) {
   claim identical(db, State { ..old db, games: db.games })
   claim only_unseats(old db, db, now)
-  claim every key in games { access.has_no_leavers(db, key, now) }
+  claim every key in games { access.has_no_leavers(db, key) }
 
   for done, key in games {
     invariant only_unseats(old db, db, now)
-    invariant every i in 0..done { access.has_no_leavers(db, games[i], now) }
+    invariant every i in 0..done { access.has_no_leavers(db, games[i]) }
 
     if access.without_leavers(db, key, now) is some(row) { db.games.put(key, row) }
   }

@@ -19,14 +19,12 @@ pub data ShownTray {
   is_open: Bool,
 }
 
-pub fn shown(id: Str, tray: Tray, now: Moment) -> ShownTray {
-  Tray { wording, puzzle, par, closes_at } = tray
-  ShownTray { id, wording, puzzle, par, closes_at, is_open: tray.is_open(now) }
+pub fn shown(id: Str, tray: Tray) -> ShownTray {
+  Tray { wording, puzzle, par, closes_at, is_closed } = tray
+  ShownTray { id, wording, puzzle, par, closes_at, is_open: not is_closed }
 }
 
-export query one(_user: User, db: State, now: Now, id: Text) -> ShownTray {
-  shown(id, access.tray(db, id), now)
-}
+export query one(_user: User, db: State, id: Text) -> ShownTray { shown(id, access.tray(db, id)) }
 
 // Lets an editor see how hard a puzzle is before they post it.
 export query par_for(_editor: Staff, puzzle: Puzzle) -> Int { solver.par(puzzle) }
@@ -55,14 +53,14 @@ export mutation reword(_editor: Staff, edit db: State, id: Text, change: Edit<Wo
 
 export mutation close(_editor: Staff, edit db: State, edit tx: Tx, seen: Seen<ShownTray>) {
   id = seen.value.id
-  tray = access.open_tray(db, tx, id)
-  seen.check_unchanged(shown(id, tray, tx.now))
-  db.trays.put(id, Tray { ..tray, closes_at: tx.now })
+  tray = access.open_tray(db, id)
+  seen.check_unchanged(shown(id, tray))
+  db.trays.put(id, Tray { ..tray, closes_at: min(tray.closes_at, tx.now), is_closed: true })
 }
 
-export mutation remove(_editor: Staff, edit db: State, edit tx: Tx, seen: Seen<ShownTray>) {
+export mutation remove(_editor: Staff, edit db: State, seen: Seen<ShownTray>) {
   id = seen.value.id
-  seen.check_unchanged(shown(id, access.tray(db, id), tx.now))
+  seen.check_unchanged(shown(id, access.tray(db, id)))
   if db.games.count_under(id) > 0 {
     fail calls.invalid("A team has begun this tray, so it can't be removed.")
   }

@@ -76,7 +76,7 @@ test "open trays are listed by how soon they close, until they do" {
     ann = joined("ann")
     _ = (post_tray("Slow", term: :week), post_tray("Quick", term: :hour))
     expect ann.send(Server.lobby.open()).map(it => "{it.tray.wording.title}") == ["Quick", "Slow"]
-    wait(1h)
+    wait(1h + 5s)
     expect ann.send(Server.lobby.open()).map(it => "{it.tray.wording.title}") == ["Slow"]
   })
 }
