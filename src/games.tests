@@ -5,8 +5,10 @@ import ../share/puzzle { Puzzle, pans }
 import ./account { joined }
 import ./lobby
 import ./main { play }
-import ./teams { founder, move_to_team, recruit }
-import ./trays { post_tray }
+import ./standings
+import ./talk
+import ./teams { founder, id_of_team, move_to_team, recruit }
+import ./trays { close_tray, post_tray }
 
 with scenarios
 
@@ -15,6 +17,9 @@ pub const dozen_in_three: [Str] = ["LLLLRRRR....", "LLR.LR..R...", "......LR....
 
 // So do these: A B C D against E F G H, E I J K against A F G H, and B against C.
 pub const winning_line: [Str] = ["LLLLRRRR....", "R...LRRRLLL.", ".LR........."]
+
+pub const already_solved =
+  "Your team has already solved this tray. You can see its game once the tray closes."
 
 pub fn my_game(player: TestClient, tray_id: Str) -> MyGame {
   :seated(game) = player.send(Server.games.mine(tray_id)) else panic("they have no seat")
@@ -178,6 +183,35 @@ test "a teammate who comes after the win can look, but isn't a player" {
     expect bo.send(Server.games.mine(tray)) == :begun_without_me("Owls")
     bo.send(Server.games.sit_down(tray))
     expect queue(bo, tray) == ["ann"]
+  })
+}
+
+test "a teammate who comes after the win is refused a seat, sees nothing, and keeps their try"
+    with test_tabs {
+  play(() => {
+    (ann, di, tray) = (founder("ann", "Owls"), joined("di"), post_tray("A dozen"))
+    owls = id_of_team(di, "Owls")
+    play_alone(ann, tray, [])
+    ann.send(Server.talk.say(tray, "Start with thirds"))
+    play_alone(ann, tray, winning_line)
+    move_to_team(di, ann)
+
+    expect di.send(Server.games.sit_down(tray)) fails e and e.message == already_solved
+    tab = di.open_tab("/trays/{tray}")
+    tab.click("Take a seat")
+    expect tab.has_text(css("body"), already_solved)
+    expect di.send(Server.games.mine(tray)) == :begun_without_me("Owls")
+    expect di.send(Server.review.of_team(tray, owls)) fails e and e.kind is :forbidden
+    expect di.send(Server.standings.of_tray(tray)) is none
+    expect di.send(Server.talk.latest(tray)).is_empty()
+
+    di.send(Server.teams.leave())
+    di.send(Server.teams.start("Hares"))
+    di.send(Server.games.sit_down(tray))
+    expect my_game(di, tray).team_name == "Hares"
+
+    close_tray(tray)
+    expect di.send(Server.review.of_team(tray, owls)).review.culprit == 3
   })
 }
 
