@@ -222,13 +222,22 @@ pub State is saved_state.Stored {
       (tray_id, person_id) = key
       team_id = team else return true
       game = games.get((tray_id, team_id))?.read(private_rows.read_as(team_id)) else return false
-      after.takes_moves(tray_id, tx.now)
-        and (game.players.has(person_id) or (person_id == tx.user_id and game.inquiry.is_solved()))
+      after.takes_moves(tray_id, tx.now) and game.players.has(person_id)
     })
 
-    kept_real_seats =
-      tx.keeps_rule("a seat is in an open game, and comes with turns until the win", real_seats)
+    kept_real_seats = tx.keeps_rule("a seat is in an open game, and comes with turns", real_seats)
     proved require kept_real_seats
+
+    // A seat's row stays when its player goes, so a new row is a first seat.
+    no_onlookers = seats.all_changes(before.seats, (key, _, team) => {
+      team_id = team else return true
+      stored = before.games.get((key.0, team_id)) else return true
+      stored.read(private_rows.read_as(team_id)) is some(game) and not game.inquiry.is_solved()
+    })
+
+    kept_no_onlookers =
+      tx.keeps_rule("nobody gets a first seat in a game that has been won", no_onlookers)
+    proved require kept_no_onlookers
 
     fair_play = games.all_changes(before.games, (key, old_game, new_game) => {
       (tray_id, team_id) = key

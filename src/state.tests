@@ -240,16 +240,28 @@ fn rule_against_looking_on(user_id: Str, tray_id: Str, game: Game) -> Text {
   rule_broken_from(before, user_id, db => db.seats.put((tray_id, "di"), "owls"))
 }
 
-test "a seat with no turns is only for someone who asks to look on, after the win" {
-  expect rule_against_looking_on("di", "open", won_game()) == ""
-  (user_id, tray_id, game) = each(
-    ("ann", "open", won_game()),
-    ("di", "due", won_game()),
-    ("di", "closed", won_game()),
-    ("di", "open", new_game()),
-  )
-  expect rule_against_looking_on(user_id, tray_id, game).contains("comes with turns")
+test "a seat is in an open game, and comes with turns" {
+  (user_id, game) = (each("di", "ann"), each(new_game(), won_game()))
+  expect rule_against_looking_on(user_id, each("open", "due", "closed"), game)
+    .contains("comes with turns")
   expect broken_rule("cy", db => db.seats.put(("open", "cy"), "foxes")).contains("in an open game")
+}
+
+// The same for a seat that does put her in the queue.
+fn rule_against_seating(tray_id: Str, game: Game) -> Text {
+  var before = sample_state()
+  put_on_team(edit before, "di", "owls")
+  put_game(edit before, tray_id, "owls", game)
+  rule_broken_from(before, "di", db => {
+    db.seats.put((tray_id, "di"), "owls")
+    put_game(edit db, tray_id, "owls", game.after_seating("di", start))
+  })
+}
+
+test "nobody gets a first seat in a game that has been won, or whose time is up" {
+  expect rule_against_seating("open", new_game()) == ""
+  expect rule_against_seating("open", won_game()).contains("has been won")
+  expect rule_against_seating(each("due", "closed"), new_game()).contains("in an open game")
 }
 
 fn may_save(user_id: Str, game: Game, tray_id: Str = "open") -> Bool {
