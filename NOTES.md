@@ -2,11 +2,6 @@
 
 ## Open questions about the spec
 
-- **Should someone who joins a team after its win, and only looks on, count as having solved the
-  tray?** Today they see their team's weighings, and the scores of the other teams that have won,
-  though the rules below keep those for people who are playing or have solved it themselves. Looking
-  on uses up their one try, but they can go back to a team that hasn't begun, which can then play
-  what they saw. They don't get the talk. The alternative is no seats after the win.
 - **Is it enough that older trays are closed for good from this release's first start?** An older
   release saved only a tray's closing time, so that start closes each one whose time has passed. If
   the clock is behind a closing time just then, that tray is open, as it was under the older release,
@@ -33,6 +28,7 @@
 - While someone stays on the team, they keep their place in the order of turns. No game lists
   anyone twice.
 - A team plays a tray once. Nobody plays a tray for two teams, even if they change teams.
+- Nobody gets a first seat in a game that has been won.
 - No weighing is lost when people come and go. It stays under the name of whoever made it, and the
   standings still list them.
 - Nobody joins a team unless they asked to and one of its members let them in.
@@ -83,9 +79,8 @@
 - Someone who goes off a team drops out of the order of turns on each open tray. If it was their
   turn, the next player's begins, with a fresh ten minutes. If nobody is left, the game waits for a
   member to take a seat.
-- If they're let back in, they may take a seat again, at the back. Until they do, or the tray
-  closes, they see no more of the game than any member who has no seat. Someone who had only looked
-  on after the win can look again as soon as they're back.
+- If they're let back in, they may take a seat again, at the back, even after the win. Until they
+  do, or the tray closes, they see no more of the game than any member who has no seat.
 - If an older release saved an open game with someone who is off the team, they drop out when the
   server starts, and any fresh ten minutes count from then. Someone who was already back on the
   team by then keeps their place in the order.
@@ -95,7 +90,10 @@
   free again.
 - Beginning a tray seats every teammate who hasn't played it for another team. Whoever began goes
   first, and the rest follow in the order that they joined. A later teammate can take a seat at the
-  back, or just look on if the tray is already solved. An onlooker isn't given the talk.
+  back, until the win. After it they're told only that their team has solved the tray, and their one
+  try isn't used.
+- Someone whom an older release let look on after the win has used their try. They see the game and
+  the standings whenever they're on that team, but never the talk.
 - A player can pass their turn. Once a turn has waited ten minutes, any teammate can skip it.
   Neither counts as a weighing.
 - Any player in a game can write to the others or suggest a weighing, until the game ends. The

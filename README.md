@@ -44,7 +44,8 @@ For every mutation, including any that's added later (src/state.stet and src/rul
 - Whoever goes off a team is out of the order of turns in all its open games at once, and only a
   member is put into one. The game still lists them as having played.
 - Nobody gets seats with two teams on one tray, or a seat in a game that isn't their team's or has
-  closed. Until the win, a new seat comes with a place in the order.
+  closed. Nobody gets a first seat in a game that has been won, and each new seat comes with a place
+  in the order.
 - Nobody joins a team without asking and being let in by one of its members. They're then junior to
   every teammate, whatever the clock says. Only they, a senior teammate or an editor can take them
   off it.
@@ -77,7 +78,7 @@ Where those proofs stop:
   a new one is missing from it, and names the four that are left out. Of those, only the list of
   people reads saved data. The proof doesn't cover what a mutation replies or copies into another
   table, how long a reply takes, a panic, or how many messages a team has. That a team has begun is
-  no secret.
+  no secret, and a member who is refused a seat learns that it has won.
 - The rules are about changes, so they don't vouch for rows that an older release saved.
 - Times are the server's. See "Putting it online" for what a wrong clock does.
 - They take Stet's store and sign-in on trust.
@@ -102,7 +103,7 @@ saved game lists someone twice.
   themselves, but can't always make up a call to ask to join a team, or to set a password.
 - That beginning a tray seats every teammate who may play, and that a player who is let back in can
   take a seat. People come, go, play and write in drawn orders, and what each sees is compared with
-  a model.
+  a model. An older release's onlookers are tried on src/old_trays/.
 - That a start unseats those who left under an older release. It's tried on src/old_data/, which is
   a store that one saved in a test.
 - That a tray does close by itself, within five seconds, and stays closed through crashes. The clock

@@ -25,8 +25,8 @@ pub fn open_tray(db: State, id: Str) -> Tray {
 
 // Moves stop at the closing time, without waiting for the closing to be saved.
 pub fn tray_to_play(db: State, tx: Tx, id: Str) -> Tray {
-  found = open_tray(db, id)
-  if tx.now >= found.closes_at { fail calls.invalid(has_closed) }
+  found = tray(db, id)
+  if found.is_closed or tx.now >= found.closes_at { fail calls.invalid(has_closed) }
   found
 }
 

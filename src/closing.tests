@@ -4,7 +4,7 @@ import server/scenarios { TestClient, becomes_true, kill, move_clock, power_loss
 import ./account { joined, signed_in }
 import ./games { owls_at_play, play_alone, queue, take_turn, this_turn, winning_line }
 import ./league
-import ./main { play, play_on_old_trays }
+import ./main { play, play_on_old_trays, with_new_key }
 import ./standings
 import ./talk
 import ./teams { founder, id_of_team }
@@ -70,10 +70,8 @@ test "the trays that had closed in older data stay closed too, and the rest stay
     expect closed_titles(ann) == ["Closed early", "Lapsed"] and open_titles(ann) == ["Won", "Twin"]
     for listed in ann.send(Server.lobby.closed(none)).trays {
       expect listed.winners == ["Foxes"]
-
-      // The store remembers the keys that its scene's calls had, which this scene would use again.
-      weigher = ann.with_header("idempotency-key", listed.tray.id)
-      expect take_turn(weigher, listed.tray.id, winning_line[0]) fails e and e.message == has_closed
+      expect take_turn(with_new_key(ann), listed.tray.id, winning_line[0]) fails e
+        and e.message == has_closed
     }
   })
 }

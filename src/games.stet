@@ -75,7 +75,7 @@ export mutation sit_down(edit db: State, edit tx: Tx, tray_id: Text) {
   team_id = db.team_of(tx.user_id) else fail calls.invalid("Start or join a team first.")
   if played_for is none { db.seats.insert((tray_id, tx.user_id), team_id) }
   if db.games.has((tray_id, team_id)) {
-    join_late(edit db, tx, tray_id)
+    join_late(edit db, tx, tray_id, is_first_seat: played_for is none)
   } else {
     begin(edit db, tx, tray_id, tray, team_id)
   }
@@ -105,11 +105,21 @@ fn begin(edit db: State, tx: Tx, tray_id: Str, tray: Tray, team_id: Str) {
   save(edit db, tray_id, team_id, Game(tray.puzzle, players, tx.now))
 }
 
-// Someone who first comes after the win can look at the game, but isn't one of its players.
-fn join_late(edit db: State, tx: Tx, tray_id: Str) {
+// A refusal undoes the new seat, so it doesn't use up their one try.
+fn join_late(edit db: State, tx: Tx, tray_id: Str, is_first_seat: Bool) {
   (team_id, game) = access.game_to_change(db, tx, tray_id)
+  if game.inquiry.is_solved() {
+    if is_first_seat {
+      fail calls.invalid(
+        "Your team has already solved this tray. You can see its game once the tray closes."
+      )
+    }
+
+    // An older release let people look on after the win. They keep that seat, and get no turns.
+    if not game.former_players.has(tx.user_id) { return }
+  }
+
   if game.players.has(tx.user_id) { return }
-  if game.inquiry.is_solved() and not game.former_players.has(tx.user_id) { return }
   save(edit db, tray_id, team_id, game.after_seating(tx.user_id, tx.now))
 }
 

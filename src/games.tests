@@ -2,9 +2,9 @@ import tasks
 import test_tabs { BrowserTab, css }
 import server/scenarios { TestClient, kill, start, wait }
 import ../share/puzzle { Puzzle, pans }
-import ./account { joined }
+import ./account { joined, signed_in }
 import ./lobby
-import ./main { play }
+import ./main { play, play_on_old_trays, with_new_key }
 import ./standings
 import ./talk
 import ./teams { founder, id_of_team, move_to_team, recruit }
@@ -175,14 +175,40 @@ test "leaving a bad game for a new team doesn't give a second try" {
   })
 }
 
-test "a teammate who comes after the win can look, but isn't a player" {
+// Ann, Di and the tray that Di looked on at, in `play_on_old_trays`.
+pub fn old_onlooker() -> (TestClient, TestClient, Text) {
+  ann = signed_in("ann")
+  (ann, signed_in("di"), ann.send(Server.lobby.open())[0].tray.id)
+}
+
+test "a teammate who looked on under an older release can still look, but isn't a player" {
+  play_on_old_trays(() => {
+    (_, di, tray) = old_onlooker()
+    with_new_key(di).send(Server.games.sit_down(tray))
+    expect queue(di, tray) == ["ann"] and my_game(di, tray).review.culprit == 3
+    expect di.send(Server.standings.of_tray(tray))?.size == 1
+  })
+}
+
+test "a first seat that races the winning weighing is a player's, or is refused" {
   play(() => {
     (ann, tray) = (founder("ann", "Owls"), post_tray("A dozen"))
-    play_alone(ann, tray, dozen_in_three)
-    bo = recruit("bo", ann)
-    expect bo.send(Server.games.mine(tray)) == :begun_without_me("Owls")
-    bo.send(Server.games.sit_down(tray))
-    expect queue(bo, tray) == ["ann"]
+    play_alone(ann, tray, winning_line[..2])
+    (di, turn) = (recruit("di", ann), this_turn(ann, tray))
+    simulate(only: [], () => {
+      replies = tasks.map_index(2, i => match i {
+        0 => ann.post_call(Server.games.weigh(turn, pans(winning_line[2])))
+        else => di.post_call(Server.games.sit_down(tray))
+      })
+
+      expect my_game(ann, tray).review.culprit == 3
+      if replies[1].status() == 200 {
+        expect queue(di, tray) == ["di", "ann"]
+      } else {
+        expect replies[1].contains(already_solved)
+        expect di.send(Server.games.mine(tray)) == :begun_without_me("Owls")
+      }
+    })
   })
 }
 

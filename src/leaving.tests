@@ -5,10 +5,12 @@ import test_tabs { css }
 import server/scenarios { TestClient, kill, start, wait, write_file }
 import ../share/puzzle { pans }
 import ./account { signed_in }
-import ./games { dozen_in_three, my_game, owls_at_play, play_alone, queue, take_turn, this_turn }
-import ./main { play }
+import ./games {
+  dozen_in_three, my_game, old_onlooker, owls_at_play, play_alone, queue, take_turn, this_turn,
+}
+import ./main { play, play_on_old_trays, with_new_key }
 import ./people { id_of }
-import ./teams { founder, id_of_team, move_to_team, my_team, recruit }
+import ./teams { ask, founder, id_of_team, move_to_team, my_team, recruit }
 import ./trays { close_tray, post_tray }
 import ./talk
 import ./lobby
@@ -167,16 +169,15 @@ test "someone who is let back in plays again once they take a seat, at the back"
 }
 
 test "someone who only looked on after the win can look just while they're on the team" {
-  play(() => {
-    (ann, tray) = (founder("ann", "Owls"), post_tray("A dozen"))
-    play_alone(ann, tray, dozen_in_three)
-    bo = recruit("bo", ann)
-    bo.send(Server.games.sit_down(tray))
-    bo.send(Server.teams.leave())
-    expect bo.send(Server.games.mine(tray)) == :played_for("Owls")
-    expect bo.send(Server.standings.of_tray(tray)) is none
-    move_to_team(bo, ann)
-    expect queue(bo, tray) == ["ann"]
+  play_on_old_trays(() => {
+    (ann, di, tray) = old_onlooker()
+    di_id = my_team(ann).members[1].id
+    with_new_key(di).send(Server.teams.leave())
+    expect di.send(Server.games.mine(tray)) == :played_for("Owls")
+    expect di.send(Server.standings.of_tray(tray)) is none
+    ask(with_new_key(di), "Owls")
+    with_new_key(ann).send(Server.teams.let_in(di_id))
+    expect queue(di, tray) == ["ann"]
   })
 }
 

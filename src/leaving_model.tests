@@ -1,7 +1,7 @@
 // Has people come, go and play in any order, and compares what each is shown with a plain model.
 import server/scenarios { TestClient, kill, start, wait }
 import ./account { signed_in }
-import ./games { dozen_in_three, take_turn }
+import ./games { already_solved, dozen_in_three, take_turn }
 import ./leaving { Cast, at_bos_turn, end_turn }
 import ./main { play }
 import ./people { id_of }
@@ -71,10 +71,8 @@ fn Model.leave(edit self, person: Person) {
   game.order.retain(it => it != person)
 }
 
-// Someone who only ever looked on has no place in the order to take again.
-fn Model.join(edit self, person: Person, team: Str) {
-  @members.push((person, team))
-  if @played_for.get(person) == team and not @games[team].listed.has(person) { @seated.add(person) }
+fn Model.is_too_late(self, person: Person, team: Str) -> Bool {
+  not @played_for.has(person) and @games.get(team)?.is_won() == true
 }
 
 fn Model.sit_down(edit self, person: Person, team: Str) {
@@ -83,7 +81,6 @@ fn Model.sit_down(edit self, person: Person, team: Str) {
   @seated.add(person)
   @played_for[person] = team
   edit game = @games.get_or_insert(team, ModelGame {})
-  if game.is_won() and not game.listed.has(person) { return }
   if game.order.is_empty() { game.minutes_waited = 0 }
   game.order.push(person)
   game.listed.add(person)
@@ -125,11 +122,17 @@ fn take_step(edit model: Model, edit clients: List<TestClient>, tray: Str, step:
       if host == person { return }
       move_to_team(clients[Int(person)], clients[Int(host)])
       model.leave(person)
-      model.join(person, team)
+      model.members.push((person, team))
     }
     :sit_down(person) => {
-      model.sit_down(person, model.team_of(person) else return)
-      clients[Int(person)].send(Server.games.sit_down(tray))
+      (team, sitting) = (model.team_of(person) else return, Server.games.sit_down(tray))
+      if model.is_too_late(person, team) {
+        expect clients[Int(person)].send(sitting) fails e and e.message == already_solved
+        return
+      }
+
+      model.sit_down(person, team)
+      clients[Int(person)].send(sitting)
     }
     :weigh(person) => {
       game = model.game_of(person) else return
@@ -173,7 +176,7 @@ fn names(people: [Person]) -> List<Text> { people.map(it => it.name) }
 fn compare(model: Model, person: Person, client: TestClient, tray: Str) {
   (seating, game) = (client.send(Server.games.mine(tray)), model.game_of(person))
   expect (client.send(Server.standings.of_tray(tray)) is not none) == (game?.is_won() == true)
-  writers = if game is some(own) and own.listed.has(person) { names(own.writers) } else { [] }
+  writers = if game is some(own) { names(own.writers) } else { [] }
   expect client.send(Server.talk.latest(tray)).map(it => it.author) == writers
   if game is some(expected) {
     expect seating is :seated(shown)

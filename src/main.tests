@@ -38,6 +38,12 @@ pub fn play_on_old_trays(scene: fn()) {
   })
 }
 
+// For one mutation on that store. It remembers the keys that its scene's calls had, which a new
+// scene would use again.
+pub fn with_new_key(client: scenarios.TestClient) -> scenarios.TestClient {
+  client.with_header("idempotency-key", "at-{scenarios.checkpoint().at}")
+}
+
 test "a visitor is told what the game is, and a player can read the guide"
     with scenarios, test_tabs {
   play(() => {

@@ -2,8 +2,8 @@ import test_tabs { css }
 import server/scenarios { wait }
 import ../share/puzzle { pans }
 import ./account { signed_in }
-import ./games { dozen_in_three, load_pans, owls_at_play, play_alone, take_turn }
-import ./main { play }
+import ./games { dozen_in_three, load_pans, old_onlooker, owls_at_play, play_alone, take_turn }
+import ./main { play, play_on_old_trays }
 import ./teams { founder, recruit }
 import ./trays { post_tray }
 
@@ -44,16 +44,11 @@ test "nobody else reads a team's talk, even after the tray has closed" {
   })
 }
 
-test "someone who only looks on after the win doesn't read the talk" {
-  play(() => {
-    (ann, bo, tray) = owls_at_play()
-    ann.send(Server.talk.say(tray, "Start with thirds"))
-    for i, player in [copy ann, copy bo, copy ann] { take_turn(player, tray, dozen_in_three[i]) }
-    onlooker = recruit("di", ann)
-    onlooker.send(Server.games.sit_down(tray))
-
+test "someone who only looked on after the win doesn't read the talk" {
+  play_on_old_trays(() => {
+    (ann, onlooker, tray) = old_onlooker()
     wait(each(0s, 24h + 5s))
-    expect bo.send(Server.talk.latest(tray)).size == 1
+    expect ann.send(Server.talk.latest(tray)).size == 1
     expect onlooker.send(Server.talk.latest(tray)).is_empty()
   })
 }
