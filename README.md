@@ -53,6 +53,7 @@ For every mutation, including any that's added later (src/state.stet and src/rul
 - Only an editor posts or changes a tray, except to close one whose time is up. Its puzzle and par
   never change, and its closing time is never moved into the past. It takes no move from that time
   on. Once it's saved as closed, it stays so and none of its games changes, whatever the clock says.
+- No tray is posted while its twin is open, which is one with as many weights and the same par.
 - A message is saved only in its writer's name and game, with its true time, while they're in the
   order of turns and the game hasn't ended. None is changed or removed, and none is added to a game
   that has 1,000.
@@ -109,6 +110,7 @@ saved game lists someone twice.
 - That a tray does close by itself, within five seconds, and stays closed through crashes. The clock
   is moved and the power is cut in drawn orders. Trays that had closed under an older release are
   tried on src/old_trays/.
+- That a tray with no open twin can be posted, and that a refusal names the twin.
 - That par is the best possible. On all sixty trays that can be posted, it's compared with a search
   of every weighing on a second balance, which takes it that the weights' names don't matter. Up to
   seven weights, the real balance is searched too.

@@ -1,7 +1,7 @@
 import server/access_test { Customer }
 import server/scenarios { Reply, TestClient, anonymous }
 import server/two_worlds
-import ../share/puzzle { Puzzle, pans }
+import ../share/puzzle { PanLimit, Puzzle, pans }
 import ./account { joined, signed_in }
 import ./games { play_alone, take_turn, this_turn }
 import ./main { play }
@@ -138,7 +138,10 @@ fn set_up_users(name: Str) -> Customer {
   expect signed_out.post("/_calls/sign_out", "").status() == 204
   ((clerk, _), (leaver, leaver_id)) =
     (invited("clerk-{name}", :editor), invited("left-{name}", :editor))
-  tray = post_tray("Tray of {name}")
+
+  // The two users' trays have different pars, so they aren't twins.
+  pan_limit: PanLimit = if name == access_test.names[0] { 6 } else { 2 }
+  tray = post_tray("Tray of {name}", Puzzle { size: 12, pan_limit })
   user.send(Server.teams.start(TeamName.of("Team {name}") else panic("that's short enough")))
   mate = recruit("mate-{name}", user)
   applicant = joined("new-{name}")

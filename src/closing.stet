@@ -20,7 +20,7 @@ pub fn close_overdue_trays() {
   database.change(rules.no_caller(), (db, tx) => close_all_due(edit db, edit tx))
 }
 
-fn close_all_due(edit db: State, edit tx: Tx) {
+pub fn close_all_due(edit db: State, edit tx: Tx) {
   for id in db.open_trays() { close_if_due(edit db, edit tx, id) }
 }
 

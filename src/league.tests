@@ -6,7 +6,7 @@ import ./games { dozen_in_three, play_alone }
 import ./main { play }
 import ./standings { dozen_in_four }
 import ./teams { founder }
-import ./trays { post_tray }
+import ./trays { close_tray, post_tray }
 
 with scenarios
 
@@ -20,7 +20,7 @@ test "the league goes by trays solved, and then by weighings over par" with test
     play_alone(fox, dozen, ["LR.........."])
     play_alone(fox, four, ["LR..", "L.R."])
     play_alone(founder("bea", "Bats"), dozen, dozen_in_four)
-    play_alone(owl, post_tray("Still open", term: :week), dozen_in_three)
+    play_alone(owl, post_tray("Still open", Puzzle { size: 3 }, :week), ["LR.", "L.R"])
     wait(24h + 5s)
 
     tab = owl.open_tab("/")
@@ -39,11 +39,11 @@ test "a tray drops out of the league once ten more have closed" {
   play(() => {
     ann = founder("ann", "Owls")
     play_alone(ann, post_tray("Oldest", term: :hour), dozen_in_three)
-    for number in 1..=9 { _ = post_tray("Tray {number}", term: :hour) }
+    wait(1h)
+    for number in 1..=9 { close_tray(post_tray("Tray {number}")) }
     _ = post_tray("Newest", term: :day)
-    wait(1h + 5s)
     expect ann.send(Server.league.latest()).size == 1
-    wait(23h)
+    wait(24h + 5s)
     expect ann.send(Server.league.latest()).is_empty()
   })
 }

@@ -3,7 +3,7 @@ import calls { Seen }
 import tasks
 import test_tabs { css }
 import server/scenarios { TestClient, kill, start, wait, write_file }
-import ../share/puzzle { pans }
+import ../share/puzzle { Puzzle, pans }
 import ./account { signed_in }
 import ./games {
   dozen_in_three, my_game, old_onlooker, owls_at_play, play_alone, queue, take_turn, this_turn,
@@ -197,10 +197,14 @@ test "a game that everyone has left waits for a member to take a seat" {
 test "a leaver drops out of the team's game on every open tray, whether it's won or not" {
   play(() => {
     Cast { ann, bo, cy: _, di, tray } = at_bos_turn()
-    (later, won) = (post_tray("Later", term: :week), post_tray("Won"))
+    later = post_tray("Later", Puzzle { size: 5 }, :week)
+    won = post_tray("Won", Puzzle { size: 4 })
     play_alone(di, later, [])
     play_alone(ann, won, [])
-    for i, player in [copy ann, copy bo, copy di] { take_turn(player, won, dozen_in_three[i]) }
+    take_turn(ann, won, "LLRR")
+    take_turn(bo, won, "LR..")
+    take_turn(di, won, "..LR")
+    expect bo.send(Server.standings.of_tray(won)) is not none
     bo.send(Server.teams.leave())
     expect [tray, later, copy won].map(id => queue(ann, id).join(" "))
       == ["di ann", "di ann", "ann di"]

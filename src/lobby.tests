@@ -1,11 +1,12 @@
 import test_tabs { css }
 import server/scenarios { wait }
+import ../share/puzzle { Puzzle }
 import ./account { joined, joined_as }
 import ./games { dozen_in_three, play_alone, take_turn }
 import ./main { play }
 import ./standings { dozen_in_four }
 import ./teams { founder, move_to_team, recruit }
-import ./trays { post_tray }
+import ./trays { close_tray, post_tray }
 
 with scenarios, test_tabs
 
@@ -14,10 +15,11 @@ test "each open tray says how the player's own game stands, and the soonest to c
     ann = founder("ann", "Owls")
     play_alone(ann, post_tray("Done", term: :month), dozen_in_four)
     bo = recruit("bo", ann)
-    (mine, his) = (post_tray("Mine", term: :day), post_tray("His", term: :week))
-    _ = post_tray("Fresh", term: :hour)
+    mine = post_tray("Mine", Puzzle { size: 4 }, :day)
+    his = post_tray("His", Puzzle { size: 5 }, :week)
+    _ = post_tray("Fresh", Puzzle { size: 6 }, :hour)
     for tray in [copy mine, his] { bo.send(Server.games.sit_down(tray)) }
-    take_turn(bo, mine, "LR..........")
+    take_turn(bo, mine, "LR..")
     play_alone(founder("cy", "Foxes"), mine, [])
 
     tab = ann.open_tab("/")
@@ -31,7 +33,7 @@ test "each open tray says how the player's own game stands, and the soonest to c
 test "a closed tray names its winners, and the player's place" {
   play(() => {
     (mole, tray) = (founder("mo", "Moles"), post_tray("A dozen"))
-    _ = post_tray("Unplayed", term: :hour)
+    _ = post_tray("Unplayed", Puzzle { size: 4 }, :hour)
     play_alone(mole, tray, dozen_in_four)
     play_alone(founder("ann", "Owls"), tray, dozen_in_three)
     play_alone(founder("cy", "Foxes"), tray, dozen_in_three)
@@ -47,8 +49,7 @@ test "a closed tray names its winners, and the player's place" {
 
 test "older trays are on further pages" {
   play(() => {
-    for number in 1..=12 { _ = post_tray("Tray {number}", term: :hour) }
-    wait(1h + 5s)
+    for number in 1..=12 { close_tray(post_tray("Tray {number}")) }
     tab = joined("ann").open_tab("/")
     expect tab.count(css(".closed a")) == 10
     tab.click("Older trays")

@@ -1,6 +1,7 @@
 // Scenes run the real main on a simulated network, disk and clock.
 import test_tabs { css, open_tab }
 import server/scenarios
+import ../share/puzzle { Puzzle }
 import ./account { joined, joined_as, signed_in }
 import ./games { dozen_in_three, play_alone }
 import ./talk
@@ -61,12 +62,15 @@ test "every screen fits a phone, with the longest names and words that are allow
     (name, team, title) = ("W".repeat(100), "W".repeat(40), "W".repeat(60))
     (ann, bo, cy) = (joined_as("ann", name), joined_as("bo", name), joined_as("cy", name))
     ann.send(Server.teams.start(team))
-    (won, lost, open) = (post_tray(title), post_tray(title), post_tray(title))
+    won = post_tray(title)
     play_alone(ann, won, dozen_in_three)
+    close_tray(won)
     move_to_team(bo, ann)
-    for tray in [copy lost, copy open] { play_alone(ann, tray, dozen_in_three[..1]) }
+    (lost, open) = (post_tray(title, Puzzle { size: 12, pan_limit: 3 }), post_tray(title))
+    play_alone(ann, lost, ["LLLRRR......"])
+    play_alone(ann, open, dozen_in_three[..1])
     bo.send(Server.talk.say(open, "W".repeat(500)))
-    for tray in [copy won, copy lost] { close_tray(tray) }
+    close_tray(lost)
     late = joined("di")
     move_to_team(late, ann)
     ask(cy, team)

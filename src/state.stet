@@ -143,6 +143,18 @@ pub State is saved_state.Stored {
       tx.keeps_rule("a tray keeps its puzzle, and never reopens or is backdated", same_terms)
     proved require kept_same_terms
 
+    // Only a new tray is tested, since older data may have twins that are open.
+    no_twins = trays.all_changes(before.trays, (id, old_tray, new_tray) => {
+      posted = new_tray else return true
+      old_tray is not none or after.open_trays().all(other_id => {
+        other = trays.get(other_id) else return true
+        other_id == id or other.puzzle.size != posted.puzzle.size or other.par != posted.par
+      })
+    })
+
+    kept_no_twins = tx.keeps_rule("no tray is posted while its twin is open", no_twins)
+    proved require kept_no_twins
+
     own_requests = requests.all_changes(before.requests, (person_id, _, request) => {
       request is none or person_id == tx.user_id
     })

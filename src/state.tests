@@ -18,6 +18,9 @@ fn tray_closing_in(time: Duration) -> Tray {
   }
 }
 
+// This is no twin of the sample's trays, so it can be posted beside them.
+fn smaller(tray: Tray) -> Tray { Tray { ..tray, puzzle: Puzzle { size: 11 } } }
+
 fn closed(tray: Tray) -> Tray { Tray { ..tray, is_closed: true } }
 
 // One tray is open, one's time has just run out, and one closed before the clock was set back. Ann
@@ -75,9 +78,25 @@ test "only an editor can set someone else's name" {
 }
 
 test "only an editor can post or change a tray" {
-  id = each("new", "open")
-  expect broken_rule("ann", editor, db => db.trays.put(id, tray_closing_in(1m))) == ""
-  expect broken_rule("ann", db => db.trays.put(id, tray_closing_in(1m))).contains("only an editor")
+  (id, tray) = each(("new", smaller(tray_closing_in(1m))), ("open", tray_closing_in(1m)))
+  expect broken_rule("ann", editor, db => db.trays.put(id, tray)) == ""
+  expect broken_rule("ann", db => db.trays.put(id, tray)).contains("only an editor")
+}
+
+test "no tray is posted while its twin is open, or could be if the clock went back" {
+  dozen = tray_closing_in(1h)
+  (other, is_allowed) = each(
+    (dozen, false),
+    (tray_closing_in(0s), false),
+    (Tray { ..dozen, puzzle: Puzzle { size: 12, pan_limit: 4 } }, false),
+    (Tray { ..dozen, puzzle: Puzzle { size: 12, pan_limit: 2 }, par: 4 }, true),
+    (smaller(dozen), true),
+    (closed(dozen), true),
+  )
+  var before = State {}
+  before.trays.insert("other", other)
+  broken = rule_broken_from(before, "ed", editor, db => db.trays.put("new", dozen))
+  expect if is_allowed { broken == "" } else { broken.contains("its twin is open") }
 }
 
 test "nobody asks to join a team for someone else" {
@@ -182,8 +201,8 @@ test "a tray keeps its puzzle, and never reopens" {
   (id, time) = (each("due", "closed"), each(5m, 1h))
   expect broken_rule("ed", editor, db => db.trays.put(id, tray_closing_in(time)))
     .contains("reopens")
-  smaller = Tray { ..tray_closing_in(1h), puzzle: Puzzle { size: 3 } }
-  expect broken_rule("ed", editor, db => db.trays.put("open", smaller)).contains("keeps its puzzle")
+  expect broken_rule("ed", editor, db => db.trays.put("open", smaller(tray_closing_in(1h))))
+    .contains("keeps its puzzle")
   expect broken_rule("ed", editor, db => db.trays.remove("open")).contains("keeps its puzzle")
 }
 
@@ -196,7 +215,8 @@ test "a tray can be closed now or later, but not in the past" {
     ("new", 1ms, true),
     ("new", 0s, false),
   )
-  broken = broken_rule("ed", editor, db => db.trays.put(id, tray_closing_in(time)))
+  tray = if id == "new" { smaller(tray_closing_in(time)) } else { tray_closing_in(time) }
+  broken = broken_rule("ed", editor, db => db.trays.put(id, tray))
   expect if is_allowed { broken == "" } else { broken.contains("backdated") }
 }
 

@@ -1,6 +1,6 @@
 import test_tabs { css }
 import server/scenarios { wait }
-import ../share/puzzle { pans }
+import ../share/puzzle { Puzzle, pans }
 import ./account { signed_in }
 import ./games { dozen_in_three, load_pans, old_onlooker, owls_at_play, play_alone, take_turn }
 import ./main { play, play_on_old_trays }
@@ -55,7 +55,7 @@ test "someone who only looked on after the win doesn't read the talk" {
 
 test "each tray has its own talk" {
   play(() => {
-    ((ann, _, first), second) = (owls_at_play(), post_tray("Another"))
+    ((ann, _, first), second) = (owls_at_play(), post_tray("Another", Puzzle { size: 4 }))
     ann.send(Server.games.sit_down(second))
     ann.send(Server.talk.say(first, "One"))
     ann.send(Server.talk.say(second, "Two"))
@@ -83,7 +83,7 @@ test "the latest fifty messages are shown, in order" {
 test "a game's talk holds a thousand messages, and the team can still play when it's full" {
   set_time_limit(2m)
   play(() => {
-    ((ann, bo, tray), other) = (owls_at_play(), post_tray("Another"))
+    ((ann, bo, tray), other) = (owls_at_play(), post_tray("Another", Puzzle { size: 4 }))
     for number in 1..=1000 { ann.send(Server.talk.say(tray, "{number}")) }
     for call in [Server.talk.say(tray, "More"), Server.talk.suggest(tray, pans("LR.........."))] {
       expect bo.send(call) fails e and e.kind is :invalid and e.message.contains("talk is full")

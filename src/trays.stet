@@ -4,6 +4,7 @@ import server/backend { Now, Staff, Tx, User }
 import ../share/puzzle { Puzzle }
 import ../share/terms { Term }
 import ./access
+import ./closing
 import ./rows { Tray }
 import ./solver
 import ./state { State }
@@ -40,8 +41,20 @@ export mutation post(
 ) -> Text {
   id = tx.new_id()
   tray = Tray { wording, puzzle, par: solver.par(puzzle), closes_at: tx.now + term.length }
+  closing.close_all_due(edit db, edit tx)  // so that a twin whose time is up is no obstacle
+  check_has_no_open_twin(db, tray)
   db.trays.insert(id, tray)
   id
+}
+
+// One perfect game serves for two trays with the same number of weights and the same par.
+fn check_has_no_open_twin(db: State, tray: Tray) {
+  open = db.trays.all_by(it => it.open.index).values()
+  twin =
+    open.first_where(it => it.puzzle.size == tray.puzzle.size and it.par == tray.par) else return
+  fail calls.invalid(
+    "\"{twin.wording.title}\" is still open, and has the same number of weights and the same par."
+  )
 }
 
 export mutation reword(_editor: Staff, edit db: State, id: Text, change: Edit<Wording>) -> Wording {

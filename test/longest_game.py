@@ -59,19 +59,23 @@ def weigh_first_against(tray, turn, other):
 
 
 with server():
-    trays = [post_dozen(pan_limit) for pan_limit in range(1, 7)]
-    pars = [call("trays/one", id=tray)["par"] for tray in trays]
+    pars = []
+    for pan_limit in range(1, 7):
+        shown = call("trays/one", id=post_dozen(pan_limit))
+        pars.append(shown["par"])
+        call("trays/close", seen=shown)  # The next may be its twin.
     assert pars == [6, 4, 4, 3, 3, 3], pars
 
+    tray = post_dozen(1)
     call("teams/start", name="Snails")
-    call("games/sit_down", tray_id=trays[0])
+    call("games/sit_down", tray_id=tray)
     for turn in range(10):
-        weigh_first_against(trays[0], turn, turn + 1)
+        weigh_first_against(tray, turn, turn + 1)
 
 with server():
-    [standing] = call("standings/of_tray", tray_id=trays[0])
+    [standing] = call("standings/of_tray", tray_id=tray)
     assert (standing["place"], standing["weighings"]) == (1, 10), standing
 
-    review = call("review/of_team", tray_id=trays[0], team_id=standing["team_id"])["review"]
+    review = call("review/of_team", tray_id=tray, team_id=standing["team_id"])["review"]
     assert [len(each["ruled_out"]) for each in review["rounds"]] == [4] + [2] * 9, review
     assert review["culprit"] == 11, review
