@@ -46,6 +46,9 @@ pub spec fn Game.has_no_repeats(self) -> Bool {
 
 // Seats someone at the back. If the queue was empty, their turn begins.
 pub fn Game.after_seating(self, person_id: Str, now: Moment) -> Game {
+  claim result.players.has(person_id)
+  claim if @has_no_repeats() and not @players.has(person_id) { result.has_no_repeats() }
+
   Game {
     ..self,
     players: @players + [person_id],

@@ -92,7 +92,7 @@ fn begin(edit db: State, tx: Tx, tray_id: Str, tray: Tray, team_id: Str) {
         or ((old db).seats.row(key) is none and key.0 == tray_id and players.has(key.1))
     }
 
-    invariant players.all_distinct(id => id)
+    invariant players.has(tx.user_id) and players.all_distinct(id => id)
     invariant every id in players {
       db.team_of(id) == team_id and db.seats.row((tray_id, id)) == team_id
     }
