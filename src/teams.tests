@@ -72,6 +72,40 @@ test "someone who has changed their mind can't be let in from a screen that's be
   })
 }
 
+test "a request waits while someone else asks, and is answered" {
+  play(() => {
+    ann = founder("ann", "Owls")
+    for name in ["bo", "cy"] { ask(joined(name), "Owls") }
+    waiting = my_team(ann).applicants
+    expect waiting.map(it => it.name) == ["bo", "cy"]
+    ann.send(each(Server.teams.let_in(waiting[1].id), Server.teams.turn_away(waiting[1].id)))
+    expect my_team(ann).applicants.map(it => it.name) == ["bo"]
+  })
+}
+
+type Event = asker_leaves | asker_disabled | other_disabled | one_removed | one_leaves | all_leave
+
+test "a request ends if its asker goes or its team breaks up, and outlasts other comings and goings" {
+  play(() => {
+    (ann, (bo, bo_id), admin) = (founder("ann", "Owls"), invited("bo"), signed_in("admin"))
+    di = recruit("di", ann)
+    di_id = my_team(ann).members[1].id
+    ask(bo, "Owls")
+    event = Event.all[each(0..Event.all.size)]
+    match event {
+      :asker_leaves => bo.send(Server.teams.leave())
+      :asker_disabled => admin.send(Server.people.set_disabled(bo_id, true))
+      :other_disabled => admin.send(Server.people.set_disabled(di_id, true))
+      :one_removed => ann.send(Server.teams.remove(di_id))
+      :one_leaves => ann.send(Server.teams.leave())
+      :all_leave => for member in [ann, di] { member.send(Server.teams.leave()) }
+    }
+
+    expect scenarios.stored_rows("requests").is_empty()
+      == (event is :asker_leaves | :asker_disabled | :all_leave)
+  })
+}
+
 test "a person is on one team at a time" {
   play(() => {
     (ann, _) = (founder("ann", "Owls"), founder("cy", "Foxes"))
