@@ -32,6 +32,8 @@
 - No weighing is lost when people come and go. It stays under the name of whoever made it, and the
   standings still list them.
 - Nobody joins a team unless they asked to and one of its members let them in.
+- A request to join ends only by its asker's own act, by the answer of a member of that team, when
+  that team breaks up, or when the asker's account is disabled.
 - A team that needed fewer weighings is ranked higher. Teams that needed equally many share a place.
 
 ### Who sees and does what

@@ -49,6 +49,10 @@ For every mutation, including any that's added later (src/state.stet and src/rul
 - Nobody joins a team without asking and being let in by one of its members. They're then junior to
   every teammate, whatever the clock says. Only they, a senior teammate or an editor can take them
   off it.
+- A request to join ends only by its asker's own act, by the answer of a member of that team, when
+  that team breaks up, or when the asker's account is disabled. An answer is any change by a member
+  that ends one request, perhaps lets that person in, and touches no other row of the app's tables.
+  Today's two answers, and withdrawing, are also proved to end no request but the one that was meant.
 - No outsider changes a team's name, and a team stays while it has a member or a game.
 - Only an editor posts or changes a tray, except to close one whose time is up. Its puzzle and par
   never change, and its closing time is never moved into the past. It takes no move from that time
@@ -89,6 +93,7 @@ Where those proofs stop:
 A change that breaks one of these is refused, and saves nothing:
 - An editor takes someone off a team only by disabling their account, unless they could do it as a
   teammate.
+- Disabling an account does mark it as disabled, which the proof about requests relies on.
 - Only an editor sets someone else's name.
 - No team takes a name that another has. Which names count as the same is only tested.
 

@@ -91,6 +91,9 @@ export mutation set_disabled(
 ) {
   if is_disabled {
     members.disable(edit tx, id, members.as_staff(staff), database)
+
+    // A proof doesn't know what the library does to an account.
+    if tx.members.get(id)?.disabled != true { panic("it has just been disabled") }
     teams.take_off_team(edit db, id, tx.now)
   } else {
     members.enable(edit tx, id, members.as_staff(staff), database)

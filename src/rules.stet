@@ -29,6 +29,20 @@ pub fn was_let_in(before: State, after: State, tx: Tx, person_id: Str, team_id: 
     or (before.requests.get(person_id) == team_id and before.team_of(tx.user_id) == team_id)
 }
 
+// An answer ends one person's request, may let them in, and does nothing else. So a request isn't
+// lost along the way when a member answers another, plays or leaves.
+pub fn only_answers(before: State, after: State, person_id: Str) -> Bool {
+  State { names, trays, teams, memberships, requests, seats, games, messages } = after
+  requests.all_changes(before.requests, (id, _, _) => id == person_id)
+    and memberships.all_changes(before.memberships, (id, _, _) => id == person_id)
+    and names.all_changes(before.names, (_, _, _) => false)
+    and trays.all_changes(before.trays, (_, _, _) => false)
+    and teams.all_changes(before.teams, (_, _, _) => false)
+    and seats.all_changes(before.seats, (_, _, _) => false)
+    and games.all_changes(before.games, (_, _, _) => false)
+    and messages.all_changes(before.messages, (_, _, _) => false)
+}
+
 // It's now, or else just after a teammate's time, if the clock hasn't passed that.
 pub fn is_time_of_joining(before: State, tx: Tx, team_id: Str, since: Moment) -> Bool {
   since == tx.now

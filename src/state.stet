@@ -194,6 +194,17 @@ pub State is saved_state.Stored {
     kept_were_let_in = tx.keeps_rule("joining a team takes a request and a welcome", were_let_in)
     proved require kept_were_let_in
 
+    requests_wait = requests.all_changes(before.requests, (person_id, request, _) => {
+      team_id = request else return true
+      person_id == tx.user_id
+        or (before.team_of(tx.user_id) == team_id and rules.only_answers(before, after, person_id))
+        or memberships.count_by(it => it.team, team_id) == 0
+        or tx.members.get(person_id)?.disabled == true
+    })
+
+    kept_requests_wait = tx.keeps_rule("nobody cancels someone else's request", requests_wait)
+    proved require kept_requests_wait
+
     // Seniority goes by `since`, though two changes may have one time, and a clock can go back.
     join_last = memberships.all_changes(before.memberships, (person_id, _, membership) => {
       Membership { team_id, since } = membership else return true

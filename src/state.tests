@@ -104,6 +104,43 @@ test "nobody asks to join a team for someone else" {
   expect broken_rule("ann", db => db.requests.put("ed", "owls")).contains("for someone else")
 }
 
+test "a request is ended by its asker or a member of that team, and not even by an editor" {
+  expect broken_rule(each("di", "ann", "bo"), db => db.requests.remove("di")) == ""
+  expect broken_rule(each("cy", "ed", ""), each(0, editor), db => db.requests.remove("di"))
+    .contains("cancels someone else's")
+}
+
+test "a member doesn't end a request while they do something else" {
+  var before = sample_state()
+  before.requests.insert("ed", "owls")
+  message = Private("owls", Message { author_id: "bo", sent_at: start, content: :says("Hello") })
+  (deed, ends_dis) = (each(0..5), each(false, true))
+  broken = rule_broken_from(before, "bo", db => {
+    if ends_dis { db.requests.remove("di") }
+    match deed {
+      0 => put_on_team(edit db, "ed", "owls")
+      1 => { db.requests.remove("ed") }
+      2 => put_game(edit db, "open", "owls", after_one_weighing().after_turn(start))
+      3 => db.messages.put(("open", "owls", "1"), message)
+      else => db.names.put("bo", "Bo")
+    }
+  })
+
+  expect if ends_dis { broken.contains("cancels someone else's") } else { broken == "" }
+}
+
+test "a team that breaks up ends only the requests to join it" {
+  var before = sample_state()
+  before.requests.insert("ed", "foxes")
+  (asker, is_allowed) = each(("ed", true), ("di", false))
+  broken = rule_broken_from(before, "cy", db => {
+    db.memberships.remove("cy")
+    db.requests.remove(asker)
+  })
+
+  expect if is_allowed { broken == "" } else { broken.contains("cancels someone else's") }
+}
+
 test "joining a team takes a request and a welcome" {
   expect broken_rule("bo", db => put_on_team(edit db, "di", "owls")) == ""
   (caller, person, team) = each(("di", "di", "owls"), ("cy", "di", "owls"), ("cy", "di", "foxes"))

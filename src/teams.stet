@@ -67,9 +67,22 @@ fn check_has_no_team(db: State, person_id: Str) {
   if db.memberships.has(person_id) { fail calls.invalid("You're already on a team.") }
 }
 
-export mutation stop_asking(edit db: State, edit tx: Tx) { db.requests.remove(tx.user_id) }
+export mutation stop_asking(edit db: State, edit tx: Tx) {
+  claim keeps_other_requests(old db, db, tx.user_id)
+
+  db.requests.remove(tx.user_id)
+}
+
+// `State.rules` lets a member end any one request to their team, and can't tell which was meant.
+spec fn keeps_other_requests(before: State, after: State, person_id: Str) -> Bool {
+  every id: Text {
+    id == person_id or after.requests.row(id) == before.requests.row(id)
+  }
+}
 
 export mutation let_in(edit db: State, edit tx: Tx, person_id: Text) {
+  claim keeps_other_requests(old db, db, person_id)
+
   team_id = access.team_asked_for(db, tx, person_id)
   add_member(edit db, person_id, team_id, tx.now)
 }
@@ -84,6 +97,8 @@ fn add_member(edit db: State, person_id: Str, team_id: Str, now: Moment) {
 }
 
 export mutation turn_away(edit db: State, edit tx: Tx, person_id: Text) {
+  claim keeps_other_requests(old db, db, person_id)
+
   _ = access.team_asked_for(db, tx, person_id)
   db.requests.remove(person_id)
 }
@@ -99,15 +114,29 @@ export mutation remove(edit db: State, edit tx: Tx, person_id: Text) {
 }
 
 pub fn take_off_team(edit db: State, person_id: Str, now: Moment) {
-  db.requests.remove(person_id)
-  team_id = db.team_of(person_id) else return
+  team_id = db.team_of(person_id) else {
+    db.requests.remove(person_id)
+    return
+  }
+
   db.memberships.remove(person_id)
   unseat_leavers(edit db, db.open_trays().map(tray_id => (tray_id, team_id)), now)
-  if not db.members_of(team_id).is_empty() { return }
+  prove every tray_id: Text { access.has_no_leavers(db, (tray_id, team_id)) }
+  if db.memberships.count_by(it => it.team, team_id) > 0 { return }
 
-  for applicant in db.applicants_to(team_id) { db.requests.remove(applicant) }
+  end_requests_to(edit db, team_id)
   has_played = db.games.count_by(it => it.team, team_id) > 0
   if not has_played { db.teams.remove(team_id) }
+}
+
+fn end_requests_to(edit db: State, team_id: Str) {
+  claim identical(db, State { ..old db, requests: db.requests })
+  claim every id: Text {
+    db.requests.row(id) == (old db).requests.row(id)
+      or (db.requests.row(id) is none and (old db).requests.row(id) == team_id)
+  }
+
+  for applicant in db.applicants_to(team_id) { db.requests.remove(applicant) }
 }
 
 // For when the server starts. An older release may have saved a game that still seats someone who
