@@ -153,6 +153,8 @@ fn set_up_users(name: Str) -> Customer {
   closed = post_tray("Closed tray of {name}", Puzzle { size: 3 })
   close_tray(closed)
   _ = user.send(Server.review.of_par(closed))
+  wording = leaver.send(Server.trays.one(tray)).wording
+  _ = leaver.send(Server.trays.reword(tray, calls.Edit.of(wording, wording)))
   Customer {
     people: [user, mate, applicant],
     staff: [copy admin, copy clerk],  // They may see every user's data.
