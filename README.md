@@ -62,7 +62,7 @@ For every mutation, including any that's added later (src/state.stet and src/rul
   order of turns and the game hasn't ended. None is changed or removed, and none is added to a game
   that has 1,000.
 
-For the queries (privacy, access, closing and standings in src/):
+For the queries (privacy, access, closing, standings and teams in src/):
 - A tray's page says that it's closed only once that's saved. The same goes for showing its perfect
   game, another team's review, or the score of a team that hasn't won.
 - **Teams can't see each other's work.** While a tray is open, if a team's game had gone any other
@@ -75,13 +75,16 @@ For the queries (privacy, access, closing and standings in src/):
   someone who has had a seat in it and is on its team now, unless its tray has closed. They give a
   message only to someone who has played in its game and is on its team now, and only from the tray
   that was asked for.
+- The applicants that a player is shown are asking to join that player's own team now, and each
+  address beside one is that applicant's.
 - The scores that are ranked are those of the saved games, and none that may be shown is left out. A
   team that solved a tray in fewer weighings gets a better place number, and a tie the same one.
 
 Where those proofs stop:
-- The proof about replies covers the queries that take the State. test/queries_are_proved.py fails if
-  a new one is missing from it, and names the four that are left out. Of those, only the list of
-  people reads saved data. The proof doesn't cover what a mutation replies or copies into another
+- The proof about replies covers the queries that take the State, and the one for a player's own
+  team, which fetches it. test/queries_are_proved.py fails if a new one is missing from it, and
+  names the four that are left out. Of those, only the list of people reads saved data.
+  The proof doesn't cover what a mutation replies or copies into another
   table, how long a reply takes, a panic, or how many messages a team has. That a team has begun is
   no secret, and a member who is refused a seat learns that it has won.
 - The rules are about changes, so they don't vouch for rows that an older release saved.
@@ -107,6 +110,8 @@ saved game lists someone twice.
   Scenes are played twice with different weighings or talk, and every reply to a rival, a former
   teammate, an admin or a stranger has to be the same in both. Those scenes find new exports by
   themselves, but can't always make up a call to ask to join a team, or to set a password.
+- That no other reply gives a player someone's email address, while a request waits or after it's
+  answered. Those scenes are played twice too.
 - That beginning a tray seats every teammate who may play, and that a player who is let back in can
   take a seat. People come, go, play and write in drawn orders, and what each sees is compared with
   a model. An older release's onlookers are tried on src/old_trays/.

@@ -2,12 +2,12 @@ import server/access_test { Customer }
 import server/scenarios { Reply, TestClient, anonymous }
 import server/two_worlds
 import ../share/puzzle { PanLimit, Puzzle, pans }
-import ./account { joined, signed_in }
+import ./account { joined, joined_as, signed_in }
 import ./games { play_alone, take_turn, this_turn }
 import ./main { play }
 import ./people { invited }
 import ./talk { MessageText }
-import ./teams { TeamName, ask, founder, move_to_team, recruit }
+import ./teams { TeamName, ask, founder, id_of_team, move_to_team, recruit }
 import ./trays { close_tray, post_tray }
 import ./review
 
@@ -44,6 +44,30 @@ test "only an editor can tell what a member's email address is" with scenarios {
       () => admin.post_call(Server.people.invite("Ann", "amy@example.com", :player)),
     )
   })
+}
+
+test "an applicant's address reaches no other team, and not their own once it has answered"
+    with scenarios {
+  set_time_limit(5m)
+  answer = each(0..3)
+  two_worlds.run(
+    play,
+    worlds => {
+      (ann, cy) = (founder("ann", "Owls"), founder("cy", "Foxes"))
+      owls = id_of_team(cy, "Owls")
+      _ = worlds.secretly_either(
+        owner: signed_in("admin"),
+        outsiders: [if answer == 0 { cy } else { copy ann }, anonymous()],
+        () => joined_as("bo", "Bo").post_call(Server.teams.ask_to_join(owls)),
+        () => joined_as("ob", "Bo").post_call(Server.teams.ask_to_join(owls)),
+      )
+      if answer == 0 { return }
+      people = signed_in("admin").send(Server.people.list())
+      id = people.first_where(it => it.name == "Bo")?.id else panic("they've joined")
+      ann.send(if answer == 1 { Server.teams.let_in(id) } else { Server.teams.turn_away(id) })
+    },
+    except: ["POST /_calls/account/sign_in"],
+  )  // With Bo's address and password, they'd be Bo.
 }
 
 test "while a tray is open, nobody else can tell what a team weighed, or whether it has won"

@@ -60,7 +60,7 @@ test "every screen fits a phone, with the longest names and words that are allow
   set_time_limit(2m)
   play(() => {
     (name, team, title) = ("W".repeat(100), "W".repeat(40), "W".repeat(60))
-    (ann, bo, cy) = (joined_as("ann", name), joined_as("bo", name), joined_as("cy", name))
+    (ann, bo, cy) = (joined_as("ann", name), joined_as("bo", name), joined_as("w".repeat(64), name))
     ann.send(Server.teams.start(team))
     won = post_tray(title)
     play_alone(ann, won, dozen_in_three)

@@ -1,6 +1,7 @@
 // Proves that teams can't see each other's work: if a game that's hidden from someone had gone any
 // other way, each query would give them the same reply, or the same refusal. Nothing calls this.
 import server/backend { Now, User }
+import server/members { Members }
 import server/private_rows { Private }
 import ./access { Score }
 import ./account
@@ -65,6 +66,7 @@ spec fn has_same_score(one: Game, other: Game) -> Bool {
 
 pub fn a_hidden_game_changes_no_reply(
   db: State,
+  accounts: Members,
   secret: Secret,
   user: User,
   now: Now,
@@ -88,7 +90,7 @@ pub fn a_hidden_game_changes_no_reply(
     :par_review(tray_id) => agree(db, other, it => review.of_par(user, it, tray_id))
     :standings(tray_id) => standings_agree(db, other, secret, user, tray_id)
     :talk(tray_id) => agree(db, other, it => talk.latest(user, it, tray_id))
-    :my_team => agree(db, other, it => teams.mine(user, it))
+    :my_team => agree(db, other, it => teams.own_team(user, it, accounts))
     :other_teams => agree(db, other, it => teams.others(user, it))
     :tray(id) => agree(db, other, it => trays.one(user, it, id))
   }

@@ -1,6 +1,7 @@
 // Starting a team, joining one and leaving it.
 import calls
 import server/backend { Tx, User }
+import server/members { Members }
 import server/rules
 import ./access
 import ./account
@@ -10,21 +11,37 @@ import ./state { database, State }
 pub type TeamName = rows.TeamName
 
 pub data Teammate { key id: Text, name: Text, is_me: Bool, may_remove: Bool }
-pub data Applicant { key id: Text, name: Text }
+pub data Applicant { key id: Text, name: Text, email: Text }
 pub data MyTeam { name: Text, members: List<Teammate>, applicants: List<Applicant> }
 pub data OtherTeam { key id: Text, name: Text, members: List<Text>, has_asked: Bool }
 
-export query mine(user: User, db: State) -> MyTeam? {
+// A query that takes the State can't read the accounts, so this one fetches both.
+export query mine(user: User) -> MyTeam? { own_team(user, database.state(), database.members()) }
+
+pub fn own_team(user: User, db: State, accounts: Members) -> MyTeam? {
+  claim if result is some(team) {
+    every it in team.applicants {
+      db.requests.row(it.id) is some(asked)
+        and db.memberships.row(user.id)?.team_id == asked
+        and accounts.get(it.id)?.name == it.email
+    }
+  }
+
   team_id = try db.team_of(user.id)
-  members = db.members_of(team_id).map(id => Teammate {
+  teammates = db.members_of(team_id).map(id => Teammate {
     id,
     name: account.name_of(db, id),
     is_me: id == user.id,
     may_remove: access.may_remove(db, user.id, id),
   })
 
-  applicants = db.applicants_to(team_id).map(id => Applicant { id, name: account.name_of(db, id) })
-  MyTeam { name: db.team_name(team_id), members, applicants }
+  applicants = db.applicants_to(team_id).map(id => Applicant {
+    id,
+    name: account.name_of(db, id),
+    email: accounts.get(id)?.name else panic("an account that has been used is never removed"),
+  })
+
+  MyTeam { name: db.team_name(team_id), members: teammates, applicants }
 }
 
 // These are in the order of their names.

@@ -2,8 +2,8 @@ import tasks
 import test_tabs { css }
 import server/saved_state
 import server/scenarios { TestClient, becomes_true, move_clock, wait }
-import ./account { joined, signed_in }
-import ./main { play }
+import ./account { joined, joined_as, signed_in }
+import ./main { play, play_on_old_trays }
 import ./people { invited }
 
 with scenarios
@@ -277,5 +277,44 @@ test "a member turns one person away, and removes another" with test_tabs {
     expect tab.has_text(css("dialog"), "can't play those trays for another team")
     tab.click("Remove")
     expect my_team(ann).members.size == 1 and my_team(ann).applicants.is_empty()
+  })
+}
+
+test "a team sees each applicant's address while they wait, and no other team does" with test_tabs {
+  play(() => {
+    (ann, cy) = (founder("ann", "Owls"), founder("cy", "Foxes"))
+    rival = cy.open_tab("/teams")
+    for mailbox in ["bo", "other"] { ask(joined_as(mailbox, "Bo"), "Owls") }
+    tab = ann.open_tab("/teams")
+    expect tab.texts(css(".applicants li > div > *"))
+      == ["Bo", "bo@example.com", "Bo", "other@example.com"]
+    expect tab.received_text().contains("other@example.com")
+
+    tab.click(css(".applicants li:first-child button", text: "Let in"))
+    expect tab.texts(css(".applicants small")) == ["other@example.com"]
+    wait(2s)
+    tab.click("Turn Bo away")
+    expect my_team(signed_in("bo")).name == "Owls"
+    for later in [rival, ann.open_tab("/teams", browser: "phone")] {
+      expect later.has_text(css("main"), "Bo")
+      for address in ["bo@example.com", "other@example.com"] {
+        expect not later.received_text().contains(address)
+      }
+    }
+  })
+}
+
+test "before someone asks, they're told that the team will see their address" with test_tabs {
+  play(() => {
+    (ann, warning) = (founder("ann", "Owls"), "its members will see your email address")
+    expect joined("bo").open_tab("/teams").has_text(css("main"), warning)
+    expect not ann.open_tab("/teams").has_text(css("main"), warning)
+  })
+}
+
+test "a request that was already waiting in older data has its address too" {
+  play_on_old_trays(() => {
+    expect my_team(signed_in(each("ann", "di"))).applicants.map(it => it.email)
+      == ["bo@example.com"]
   })
 }

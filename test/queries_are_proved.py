@@ -16,5 +16,10 @@ queries = {
 proof = (SOURCE / "privacy.stet").read_text()
 compared = set(re.findall(r"agree\(db, other, it => (\w+\.\w+)\(", proof))
 
+# teams.mine fetches the State itself. It's covered as long as all it does is to pass that on.
+PASSES_ON = "query mine(user: User) -> MyTeam? { own_team(user, database.state(), database.members()) }"
+if "teams.own_team" in compared and PASSES_ON in (SOURCE / "teams.stet").read_text():
+    compared.add("teams.mine")
+
 assert not queries - compared - LEFT_OUT, f"add to src/privacy.stet: {queries - compared - LEFT_OUT}"
 assert not LEFT_OUT - queries, f"these are no longer queries: {LEFT_OUT - queries}"

@@ -19,7 +19,13 @@ view TeamsScreen() at "/teams" in Shell {
       <h2>
         if @mine is none { "Or join one" } else { "The competition" }
       </h2>
-      if @others.is_empty() { <p class="empty">"There are no other teams yet."</p> }
+      if @others.is_empty() {
+        <p class="empty">"There are no other teams yet."</p>
+      } else if @mine is none {
+        <p class="muted">
+          "If you ask to join a team, its members will see your email address while your request waits."
+        </p>
+      }
       <ul class="list other-teams">
         for team in @others { <OtherTeamRow team={team} may_ask={@mine is none}/> }
       </ul>
@@ -91,10 +97,13 @@ view MemberRow(member: Teammate) {
 view ApplicantRow(applicant: Applicant) {
   <li>
     <Avatar name={applicant.name}/>
-    <div>{applicant.name}</div>
+    <div>
+      <span>{applicant.name}</span><small id="email-{applicant.id}">{applicant.email}</small>
+    </div>
     <button
       class="ghost small"
       aria-label="Turn {applicant.name} away"
+      aria-describedby="email-{applicant.id}"
       on.click={await Server.teams.turn_away(applicant.id)}
     >
       "Turn away"
@@ -102,6 +111,7 @@ view ApplicantRow(applicant: Applicant) {
     <button
       class="primary small"
       aria-label="Let {applicant.name} in"
+      aria-describedby="email-{applicant.id}"
       on.click={await Server.teams.let_in(applicant.id)}
     >
       "Let in"
