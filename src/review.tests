@@ -52,8 +52,8 @@ test "a review shows each weighing, and what it ruled out" with scenarios, test_
       "A B E against C F I, and the pans stayed level",
     ]
     expect tab.texts(css(".ruled-out")) == [
-      "Ruled out 16, leaving 8: E F G H heavy; A B C D light; I J K L either way",
-      "Ruled out 5, leaving 3: A B C heavy; E F light",
+      "Ruled out 16: E F G H heavy; A B C D light; I J K L either way. That leaves 8.",
+      "Ruled out 5: A B C heavy; E F light. That leaves 3.",
     ]
 
     expect tab.texts(css(".round:last-child .kept")) == ["keeps 3", "keeps 3", "keeps 2"]

@@ -21,8 +21,8 @@ view RoundList(size: TraySize, review: Review) {
         <div class="stack">
           <Chart size={size} round={round}/>
           <p class="ruled-out">
-            <strong>"Ruled out {round.ruled_out.size}, leaving {round.fitting.size}: "</strong>
-            {words.explanations(round.ruled_out)}
+            <strong>"Ruled out {round.ruled_out.size}: "</strong>
+            "{words.explanations(round.ruled_out)}. That leaves {round.fitting.size}."
           </p>
         </div>
       </li>
