@@ -1,8 +1,8 @@
 import test_tabs { css }
-import server/scenarios { wait }
+import server/scenarios { TestClient, wait }
 import ../share/puzzle { Puzzle }
 import ./account { joined, joined_as }
-import ./games { dozen_in_three, play_alone, take_turn }
+import ./games { already_solved, dozen_in_three, owls_at_play, play_alone, take_turn, winning_line }
 import ./main { play }
 import ./standings { dozen_in_four }
 import ./teams { founder, move_to_team, recruit }
@@ -27,6 +27,43 @@ test "each open tray says how the player's own game stands, and the soonest to c
     expect tab.texts(css(".tray-cards .badge"))
       == ["Not begun", "Your turn", "Waiting for bo", "Solved in 4"]
     expect tab.texts(css(".team-count")) == ["No teams yet", "2 teams", "1 team", "1 team"]
+  })
+}
+
+fn badges(player: TestClient) -> List<Text> {
+  tab = player.open_tab("/")
+  shown = tab.texts(css(".tray-cards .badge"))
+  tab.close()
+  shown
+}
+
+test "someone who comes after the win is told that their team has begun, until they leave it" {
+  play(() => {
+    (ann, tray) = (founder("ann", "Owls"), post_tray("A dozen"))
+    play_alone(ann, tray, winning_line)
+    di = recruit("di", ann)
+    expect badges(di) == ["Your team has begun"]
+    expect di.send(Server.games.sit_down(tray)) fails e and e.message == already_solved
+    di.send(Server.teams.leave())
+    di.send(Server.teams.start("Hares"))
+    expect badges(di) == ["Not begun"]
+  })
+}
+
+test "a leaver is told whom they played for, and sees the win once they're back in their seat" {
+  play(() => {
+    (ann, bo, tray) = owls_at_play()
+    bo.send(Server.teams.leave())
+    expect badges(bo) == ["Played for Owls"]
+    play_alone(ann, tray, winning_line)
+    move_to_team(bo, ann)
+    expect badges(bo) == ["Your team has begun"]
+
+    tab = bo.open_tab("/trays/{tray}")
+    tab.click("Take a seat")
+    expect tab.texts(css(".ruled-out"))[0]
+      == "Ruled out 16: E F G H heavy; A B C D light; I J K L either way. That leaves 8."
+    expect badges(bo) == ["Solved in 3"]
   })
 }
 
