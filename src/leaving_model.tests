@@ -3,6 +3,7 @@ import server/scenarios { TestClient, kill, start, wait }
 import ./account { signed_in }
 import ./games { already_solved, dozen_in_three, take_turn }
 import ./leaving { Cast, at_bos_turn, end_turn }
+import ./lobby { Progress }
 import ./main { play }
 import ./people { id_of }
 import ./teams { move_to_team }
@@ -173,7 +174,18 @@ fn take_step(edit model: Model, edit clients: List<TestClient>, tray: Str, step:
 
 fn names(people: [Person]) -> List<Text> { people.map(it => it.name) }
 
+fn Model.progress(self, person: Person) -> Progress {
+  if @game_of(person) is some(game) {
+    if game.is_won() { return :solved(game.weighers.size) }
+    return if game.order[0] == person { :my_turn } else { :waiting_for(game.order[0].name) }
+  }
+
+  if @played_for.get(person) is some(team) and @team_of(person) != team { return :played_for(team) }
+  if @team_of(person) is some(team) and @games.has(team) { :begun_without_me } else { :not_begun }
+}
+
 fn compare(model: Model, person: Person, client: TestClient, tray: Str) {
+  expect client.send(Server.lobby.open())[0].progress == model.progress(person)
   (seating, game) = (client.send(Server.games.mine(tray)), model.game_of(person))
   expect (client.send(Server.standings.of_tray(tray)) is not none) == (game?.is_won() == true)
   writers = if game is some(own) { names(own.writers) } else { [] }

@@ -8,7 +8,13 @@ import ./state { State }
 import ./trays { ShownTray }
 
 // How far the user's own game has got.
-pub type Progress = no_seat | my_turn | waiting_for(name: Text) | solved(weighings: Int)
+pub type Progress =
+  | not_begun
+  | begun_without_me
+  | played_for(team_name: Text)  // a team that they're no longer on
+  | my_turn
+  | waiting_for(name: Text)
+  | solved(weighings: Int)
 
 // `team_count` is how many teams have begun it, which says nothing of how they're doing.
 pub data OpenTray { tray: ShownTray, team_count: Int, progress: Progress }
@@ -29,7 +35,7 @@ export query open(user: User, db: State) -> List<OpenTray> {
 }
 
 fn progress_of(db: State, user: User, tray_id: Str) -> Progress {
-  (_, game) = access.own_game(db, user, tray_id) else return :no_seat
+  (_, game) = access.own_game(db, user, tray_id) else return :not_begun
   if game.inquiry.is_solved() { return :solved(game.inquiry.steps.size) }
   if game.is_turn_of(user.id) {
     :my_turn

@@ -70,7 +70,9 @@ view TrayCard(listed: OpenTray) {
 
 view ProgressBadge(progress: Progress) {
   match progress {
-    :no_seat => <span class="badge">"Not begun"</span>
+    :not_begun => <span class="badge">"Not begun"</span>
+    :begun_without_me => <span class="badge">"Your team has begun"</span>
+    :played_for(team_name) => <span class="badge">"Played for {team_name}"</span>
     :my_turn => <span class="badge warning">"Your turn"</span>
     :waiting_for(name) => <span class="badge">"Waiting for {name}"</span>
     :solved(weighings) => <span class="badge success">"Solved in {weighings}"</span>
