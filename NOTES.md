@@ -88,7 +88,9 @@
   team by then keeps their place in the order.
 - The question before leaving or removing warns that a tray can't be played for another team. An
   open tray's page then says so, and names the team that they played for.
-- A team whose last member has gone can't be joined. Its results stay. If it has none, its name is
+- The first screen says "Played for Owls" to someone whose try was with a team that they're now off.
+  Otherwise it says "Your team has begun" to a member with no seat in their team's game, won or not.
+ has gone can't be joined. Its results stay. If it has none, its name is
   free again.
 - Beginning a tray seats every teammate who hasn't played it for another team. Whoever began goes
   first, and the rest follow in the order that they joined. A later teammate can take a seat at the

@@ -53,6 +53,11 @@ export query mine(user: User, db: State, now: Now, tray_id: Text) -> Seating {
     })
   }
 
+  without_seat(db, user, tray_id)
+}
+
+// How someone stands if they have no game to see. This doesn't look inside any.
+pub fn without_seat(db: State, user: User, tray_id: Str) -> Seating {
   if db.seats.get((tray_id, user.id)) is some(former_team) and db.team_of(user.id) != former_team {
     return :played_for(db.team_name(former_team))
   }

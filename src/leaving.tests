@@ -31,6 +31,10 @@ pub fn at_bos_turn() -> Cast {
   Cast { ann, bo, cy, di, tray }
 }
 
+fn as_former_owl(listed: [lobby.OpenTray]) -> List<lobby.OpenTray> {
+  listed.map(it => lobby.OpenTray { ..it, progress: :played_for("Owls") })
+}
+
 test "someone who was removed or has left can't watch or play the team's game" with test_tabs {
   play(() => {
     Cast { ann, bo, cy, di: _, tray } = at_bos_turn()
@@ -45,7 +49,7 @@ test "someone who was removed or has left can't watch or play the team's game" w
     expect tab.count(css(".playing, .round, .messages")) == 0
     expect bo.send(Server.games.mine(tray)) is not :seated(_)
     expect bo.send(Server.talk.latest(tray)).is_empty()
-    expect bo.send(Server.lobby.open()) == cy.send(Server.lobby.open())
+    expect bo.send(Server.lobby.open()) == as_former_owl(cy.send(Server.lobby.open()))
     reviewing = Server.review.of_team(tray, id_of_team(bo, "Owls"))
     expect bo.send(reviewing) fails e and e.kind is :forbidden
 
@@ -128,7 +132,7 @@ test "a leaver is shown no win or score until the tray closes, and is then liste
     expect my_game(di, tray).review.culprit == 3
     expect bo.send(Server.games.mine(tray)) == :played_for("Owls")
     expect bo.send(Server.standings.of_tray(tray)) is none
-    expect bo.send(Server.lobby.open()) == cy.send(Server.lobby.open())
+    expect bo.send(Server.lobby.open()) == as_former_owl(cy.send(Server.lobby.open()))
 
     close_tray(tray)
     some([owls]) = bo.send(Server.standings.of_tray(tray)) else panic("one team played")

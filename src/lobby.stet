@@ -2,6 +2,7 @@
 import server/backend { User }
 import ./access
 import ./account
+import ./games
 import ./rows { Tray }
 import ./standings
 import ./state { State }
@@ -35,7 +36,14 @@ export query open(user: User, db: State) -> List<OpenTray> {
 }
 
 fn progress_of(db: State, user: User, tray_id: Str) -> Progress {
-  (_, game) = access.own_game(db, user, tray_id) else return :not_begun
+  (_, game) = access.own_game(db, user, tray_id) else {
+    return match games.without_seat(db, user, tray_id) {
+      :played_for(team_name) => :played_for(team_name)
+      :begun_without_me(_) => :begun_without_me
+      else => :not_begun
+    }
+  }
+
   if game.inquiry.is_solved() { return :solved(game.inquiry.steps.size) }
   if game.is_turn_of(user.id) {
     :my_turn

@@ -73,6 +73,9 @@ test "every screen fits a phone, with the longest names and words that are allow
     close_tray(lost)
     late = joined("di")
     move_to_team(late, ann)
+    move_to_team(cy, ann)
+    cy.send(Server.games.sit_down(open))
+    cy.send(Server.teams.leave())
     ask(cy, team)
 
     review = "/trays/{won}/teams/{id_of_team(cy, team)}"
@@ -80,7 +83,7 @@ test "every screen fits a phone, with the longest names and words that are allow
     visits: List<(scenarios.TestClient, List<Text>)> = [
       (ann, anns),
       (bo, ["/trays/{open}"]),
-      (cy, ["/teams", review]),
+      (cy, ["/", "/teams", review]),
       (late, ["/trays/{open}"]),
       (signed_in("admin"), ["/people"]),
     ]
