@@ -52,7 +52,7 @@ For every mutation, including any that's added later (src/state.stet and src/rul
 - A request to join ends only by its asker's own act, by the answer of a member of that team, when
   that team breaks up, or when the asker's account is disabled. An answer is any change by a member
   that ends one request, perhaps lets that person in, and touches no other row of the app's tables.
-  Today's two answers, and withdrawing, are also proved to end no request but the one that was meant.
+  Letting in, turning away and withdrawing end no request but the one that was meant.
 - No outsider changes a team's name, and a team stays while it has a member or a game.
 - Only an editor posts or changes a tray, except to close one whose time is up. Its puzzle and par
   never change, and its closing time is never moved into the past. It takes no move from that time
@@ -66,10 +66,10 @@ For the queries (privacy, access, closing, standings and teams in src/):
 - A tray's page says that it's closed only once that's saved. The same goes for showing its perfect
   game, another team's review, or the score of a team that hasn't won.
 - **Teams can't see each other's work.** While a tray is open, if a team's game had gone any other
-  way, every reply and refusal would be the same for anyone who is off that team, has no seat in the
-  game, or has yet to take theirs again. The one exception is that tray's standings, for someone
-  whose own team has won it. Those depend only on whether the other team has won too, and if so with
-  how many weighings and which players.
+  way, every query's reply or refusal would be the same for anyone who is off that team, has no seat
+  in the game, or has yet to take theirs again. The one exception is that tray's standings, for
+  someone whose own team has won it. Those depend only on whether the other team has won too, and if
+  so with how many weighings and which players.
 - Only five functions in src/access.stet, and the rules, can look inside a saved game or message.
   One unseats those who have gone, and gives the game back sealed. The others give a game only to
   someone who has had a seat in it and is on its team now, unless its tray has closed. They give a
@@ -83,10 +83,10 @@ For the queries (privacy, access, closing, standings and teams in src/):
 Where those proofs stop:
 - The proof about replies covers the queries that take the State, and the one for a player's own
   team, which fetches it. test/queries_are_proved.py fails if a new one is missing from it, and
-  names the four that are left out. Of those, only the list of people reads saved data.
-  The proof doesn't cover what a mutation replies or copies into another
-  table, how long a reply takes, a panic, or how many messages a team has. That a team has begun is
-  no secret, and a member who is refused a seat learns that it has won.
+  names the four that are left out. Of those, only the list of people reads saved data. The proof
+  doesn't cover what a mutation replies or copies into another table, how long a reply takes, a
+  panic, or how many messages a team has. That a team has begun is no secret, and a member who is
+  refused a seat learns that it has won.
 - The rules are about changes, so they don't vouch for rows that an older release saved.
 - Times are the server's. See "Putting it online" for what a wrong clock does.
 - They take Stet's store and sign-in on trust.
@@ -120,6 +120,7 @@ saved game lists someone twice.
 - That a tray does close by itself, within five seconds, and stays closed through crashes. The clock
   is moved and the power is cut in drawn orders. Trays that had closed under an older release are
   tried on src/old_trays/.
+- That the first screen's badges are true. They're compared with the model of comings and goings.
 - That a tray with no open twin can be posted, and that a refusal names the twin.
 - That par is the best possible. On all sixty trays that can be posted, it's compared with a search
   of every weighing on a second balance, which takes it that the weights' names don't matter. Up to
