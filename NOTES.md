@@ -2,16 +2,14 @@
 
 ## Open questions about the spec
 
-- **Is it enough that older trays are closed for good from this release's first start?** An older
-  release saved only a tray's closing time, so that start closes each one whose time has passed. If
-  the clock is behind a closing time just then, that tray is open, as it was under the older release,
-  until the clock gets there or an editor closes it. The alternative is to guess from a tray's id
-  whether it was cut short, and a wrong guess would close an open tray for good.
+None.
 
 ## Rules that must always hold
 
 ### The balance
-- At least one explanation fits every answer that a team has been given.
+- Some explanation that the tray's marks allow fits every answer that a team has been given. No
+  answer, review or win rests on one that they don't allow.
+- Par is the fewest weighings that can win, on every tray that can be posted.
 - The balance gives an answer that keeps the most explanations. Of answers that keep equally many,
   it gives the one that leaves more weights under suspicion, so a tie never hands a team the win.
   After that the order is: level, left pan sinks, right pan sinks.
@@ -52,25 +50,44 @@
 - An **editor** also posts, rewords, closes and removes trays, and invites and disables players.
   There's no secret for an editor to know, so they may play, and see no more of a game than anyone.
 - An **admin** is an editor who also gives out roles.
-- A tray's puzzle never changes once it's posted, and its closing time is never moved into the past.
-  It takes no move from that time on.
+- A tray's puzzle, with its marks, never changes once it's posted, and its closing time is never
+  moved into the past. It takes no move from that time on.
 - A closed tray never reopens, whatever the clock does. Once an editor has closed it, or anyone has
   been shown its results, it's closed everywhere, even after a restart.
-- No tray is posted while its twin is open. Two trays are twins if they have the same number of
-  weights and the same par, whatever their pans.
+- No tray is posted while its twin is open. Two trays are twins if they have the same par, as many
+  unmarked weights, and the same numbers of "heavy if odd" and "light if odd", or those two numbers
+  swapped. Order, pans and the number of sound weights don't matter.
+- A puzzle that's offered as fresh is never a twin of any tray that there is at that moment.
 
 ## Other rules that a user would notice
 
-- A tray has at least three weights. With two, no weighing can say which is the odd one.
-- The refusal of a twin names the open tray, and the form keeps what was typed. Twins that an older
-  release left open carry on. A closed or removed twin is no obstacle, though a closed one's reviews
-  solve the later tray too.
+- A tray has at least three weights, and at least two of them are under suspicion.
+- An editor may mark any weight "heavy if odd", "light if odd" or "sound". An unmarked one may be
+  odd either way, and sound ones can go on the pans. A tray has a mark for each weight, or else no
+  marks at all, as an older release's trays do.
+- Changing the number of weights in the form keeps the marks of those that remain. A weight that's
+  added is unmarked, even if one in its place had a mark before.
+- A tray's page names each weight's mark in words, whoever opens it and however far their game has
+  got. The summary counts the marks, and leaves out a count of nought.
+- Counts of explanations are out of those that the marks allow. A review's chart draws the others
+  differently from those that a weighing ruled out.
+- Before posting, the form names an open twin, or else the twin with the latest closing time, and
+  warns that its reviews give the puzzle away. Only an open one blocks posting, and a removed one
+  counts for nothing. Twins that an older release left open carry on, and the form names the one
+  that closes first.
+- When a tray is refused, the form keeps what was entered.
+- "Find a fresh puzzle" is for editors. It fills in the weights, marks and pans with a puzzle of par
+  3 or 4, and changes nothing else. That's no twin of the form's puzzle unless no other is left, and
+  no near copy of it while there's a choice. With none left, it says so and leaves the form alone.
+  It answers within two seconds and holds up no player.
+- An offer isn't reserved, so two editors may be given the same one.
 - Both pans hold the same number of weights, and at least one. An editor may limit how many fit.
-- A tray's par is the fewest weighings that can beat the balance on it.
 - A tray closes at the time that its editor chose, or when an editor closes it early. A team that
   hasn't solved it by then gets no place. A tray can only be removed if no team has begun it.
 - For up to five seconds after its closing time, a tray may still be shown as open, with no results.
   Closed trays are listed, and counted for the league, in the order of their closing times.
+- The first start on data from a release that saved no closings closes each tray whose time has
+  passed. If the clock is behind one just then, that tray stays open until the clock gets there.
 - A person is on one team at a time, and asks to join one at a time. A team may have one member.
 - People may share a name. Before someone asks to join a team, the page tells them that it will see
   their email address.
@@ -82,7 +99,8 @@
   turn, the next player's begins, with a fresh ten minutes. If nobody is left, the game waits for a
   member to take a seat.
 - If they're let back in, they may take a seat again, at the back, even after the win. Until they
-  do, or the tray closes, they see no more of the game than any member who has no seat.
+  do, or the tray closes, they see no more of the game than any member who has no seat. The tray's
+  page tells them that they've played it, and to take their seat again, won or not.
 - If an older release saved an open game with someone who is off the team, they drop out when the
   server starts, and any fresh ten minutes count from then. Someone who was already back on the
   team by then keeps their place in the order.
@@ -90,7 +108,7 @@
   open tray's page then says so, and names the team that they played for.
 - The first screen says "Played for Owls" to someone whose try was with a team that they're now off.
   Otherwise it says "Your team has begun" to a member with no seat in their team's game, won or not.
- has gone can't be joined. Its results stay. If it has none, its name is
+- A team whose last member has gone can't be joined. Its results stay. If it has none, its name is
   free again.
 - Beginning a tray seats every teammate who hasn't played it for another team. Whoever began goes
   first, and the rest follow in the order that they joined. A later teammate can take a seat at the
