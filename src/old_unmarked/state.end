@@ -1,0 +1,2 @@
+
+1261702650 22031 35 2 5370
