@@ -32,7 +32,8 @@ pub type Seating =
   | no_team
   | not_begun(team_name: Text)
   | begun_without_me(team_name: Text)
-  | played_for(team_name: Text)  // a team that they're no longer on
+  | back_on_team(team_name: Text)  // the one that they played for, and they have yet to sit again
+  | played_for(team_name: Text)    // a team that they're no longer on
   | seated(game: MyGame)
 
 export query mine(user: User, db: State, now: Now, tray_id: Text) -> Seating {
@@ -58,8 +59,9 @@ export query mine(user: User, db: State, now: Now, tray_id: Text) -> Seating {
 
 // How someone stands if they have no game to see. This doesn't look inside any.
 pub fn without_seat(db: State, user: User, tray_id: Str) -> Seating {
-  if db.seats.get((tray_id, user.id)) is some(former_team) and db.team_of(user.id) != former_team {
-    return :played_for(db.team_name(former_team))
+  if db.seats.get((tray_id, user.id)) is some(played_for) {
+    name = db.team_name(played_for)
+    return if db.team_of(user.id) == played_for { :back_on_team(name) } else { :played_for(name) }
   }
 
   team_id = db.team_of(user.id) else return :no_team

@@ -339,10 +339,31 @@ test "a latecomer takes a seat at the back, and a player passes their turn" with
   play(() => {
     (ann, _, tray) = owls_at_play()
     cy = recruit("cy", ann).open_tab("/trays/{tray}")
+    expect cy.is_visible(
+      "Owls began this tray before you joined. You can only play it for one team."
+    )
     cy.click("Take a seat")
     ann.open_tab("/trays/{tray}").click("Pass to bo")
     wait(3s)
     expect cy.texts(css(".queue li > span:last-child")) == ["bo", "cy", "ann"]
+  })
+}
+
+test "the button on a tray's page is centred under its text" with test_tabs {
+  play(() => {
+    (ann, _, tray) = owls_at_play()
+    for person in [recruit("cy", ann), founder("di", "Foxes"), joined("ed")] {
+      tab = person.open_tab("/trays/{tray}")
+      for width in [1200, 360] {
+        tab.resize(width, 800)
+        text = tab.bounding_box(css(".doorway p"))
+        button = tab.bounding_box(css(".doorway .primary"))
+        expect (button.x + button.width / 2.0 - text.x - text.width / 2.0).abs() < 1.0
+        expect button.y >= text.y + text.height
+      }
+
+      tab.close()
+    }
   })
 }
 

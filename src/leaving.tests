@@ -163,6 +163,8 @@ test "someone who is let back in plays again once they take a seat, at the back"
     expect bo.send(Server.talk.say(tray, "Hello")) fails e and e.kind is :forbidden
 
     tab = bo.open_tab("/trays/{tray}")
+    expect tab.texts(css(".doorway p"))
+      == ["You've played this tray for Owls. Take your seat again to carry on."]
     tab.click("Take a seat")
     bo.send(Server.games.sit_down(tray))
     tab.reload()

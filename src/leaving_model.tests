@@ -196,8 +196,9 @@ fn compare(model: Model, person: Person, client: TestClient, tray: Str) {
       and shown.review.weighers == names(expected.weighers)
       and (expected.is_won()
         or shown.may_skip == (expected.order[0] != person and expected.minutes_waited >= 10))
-  } else if model.played_for.get(person) is some(team) and model.team_of(person) != team {
-    expect seating == :played_for(team)
+  } else if model.played_for.get(person) is some(team) {
+    expect seating
+      == if model.team_of(person) == team { :back_on_team(team) } else { :played_for(team) }
   } else if model.team_of(person) is some(team) {
     expect seating == if model.games.has(team) { :begun_without_me(team) } else { :not_begun(team) }
   } else {

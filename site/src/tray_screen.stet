@@ -59,9 +59,11 @@ view Doorway(tray: ShownTray, seating: Seating) {
       }
       :begun_without_me(team_name) => {
         <p>"{team_name} began this tray before you joined. You can only play it for one team."</p>
-        <button class="primary" on.click={await Server.games.sit_down(tray.id)}>
-          "Take a seat"
-        </button>
+        <SeatButton tray_id={tray.id}/>
+      }
+      :back_on_team(team_name) => {
+        <p>"You've played this tray for {team_name}. Take your seat again to carry on."</p>
+        <SeatButton tray_id={tray.id}/>
       }
       :played_for(team_name) => {
         <p>"You played this tray for {team_name}, so you can't play it for another team."</p>
@@ -72,4 +74,8 @@ view Doorway(tray: ShownTray, seating: Seating) {
       }
     }
   </div>
+}
+
+view SeatButton(tray_id: Str) {
+  <button class="primary" on.click={await Server.games.sit_down(tray_id)}>"Take a seat"</button>
 }
