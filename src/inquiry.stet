@@ -60,7 +60,7 @@ pub fn Inquiry.after(self, weighing: Weighing) -> Inquiry {
     == @steps + [Step { weighing, answer: balance.answer_to(@fitting(), weighing) }]
 
   step = Step { weighing, answer: balance.answer_to(@fitting(), weighing) }
-  Inquiry { puzzle: @puzzle, steps: @steps + [step] }
+  Inquiry { puzzle: @puzzle, steps: copy @steps + [step] }
 }
 
 // ## What's true of every inquiry

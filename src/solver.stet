@@ -1,26 +1,24 @@
-// Finds the fewest weighings that beat the balance. That number is a tray's par.
+// Finds a perfect game, which beats the balance in as many weighings as the tray's par.
 import ../share/puzzle { Puzzle, Suspicion, Weighing, Weight, suspicion_of }
 import ./inquiry { Inquiry }
+import ./par
 
-// The search goes a weighing at a time, so the first win that it finds is a shortest one.
 pub fn best_inquiry(puzzle: Puzzle) -> Inquiry {
-  var waiting = Deque<Inquiry>(), seen = Set<List<Int>>()
-  waiting.push_back(Inquiry { puzzle })
-  loop {
-    so_far = waiting.pop_front() else panic("any tray of three or more weights can be solved")
-    for weighing in distinct_weighings(so_far) {
-      if so_far.objection_to(weighing) is not none { continue }
-      next = so_far.after(weighing)
-      if next.is_solved() { return next }
-      shape = groups(next).map(group => Int(group.size))
-      if seen.has(shape) { continue }
-      seen.add(shape)
-      waiting.push_back(next)
-    }
-  }
+  var so_far = Inquiry { puzzle }
+  for to_go in reverse 0..par.of(puzzle) { so_far = after_best_weighing(so_far, to_go) }
+  so_far
 }
 
-pub fn par(puzzle: Puzzle) -> Int { best_inquiry(puzzle).steps.size }
+// Makes the first weighing that leaves just `to_go` more to be made.
+fn after_best_weighing(so_far: Inquiry, to_go: Int) -> Inquiry {
+  for weighing in distinct_weighings(so_far) {
+    if so_far.objection_to(weighing) is not none { continue }
+    next = so_far.after(weighing)
+    if par.weighings_left(next.puzzle, next.fitting()) == to_go { return next }
+  }
+
+  panic("some weighing keeps to par")
+}
 
 // The weights that are under each suspicion. The balance treats those in one group alike, so all
 // that matters is how many there are, and how many go on each pan.

@@ -3,12 +3,12 @@ import ./balance
 
 test "with roomy pans, par is two for up to four weights, and three for up to a dozen" {
   size = each(3..=12)
-  expect par(Puzzle { size }) == if size <= 4 { 2 } else { 3 }
+  expect par.of(Puzzle { size }) == if size <= 4 { 2 } else { 3 }
 }
 
 test "with one weight to a pan, each weighing clears two, and the last pair takes one more" {
   size = each(3..=12)
-  expect par(Puzzle { size, pan_limit: 1 }) == (size + 1) / 2
+  expect par.of(Puzzle { size, pan_limit: 1 }) == (size + 1) / 2
 }
 
 test "every tray that can be posted can be solved" {
@@ -38,7 +38,7 @@ fn can_win(fitting: [Explanation], weighings: [Weighing], within: Int) -> Bool {
 test "nobody can beat par on a small tray" {
   set_time_limit(2m)
   puzzle = Puzzle { size: each(3..=7), pan_limit: each(1..=3) }
-  expect not can_win(puzzle.explanations(), every_weighing(puzzle), par(puzzle) - 1)
+  expect not can_win(puzzle.explanations(), every_weighing(puzzle), par.of(puzzle) - 1)
 }
 
 // ## A second balance, which is quick enough to try every weighing of a dozen
@@ -97,5 +97,5 @@ fn fewest_weighings(puzzle: Puzzle) -> Int {
 test "par is the fewest weighings that win, on every tray that can be posted" {
   set_time_limit(5m)
   puzzle = Puzzle { size: each(3..=12), pan_limit: each(1..=6) }
-  expect par(puzzle) == fewest_weighings(puzzle)
+  expect par.of(puzzle) == fewest_weighings(puzzle)
 }

@@ -5,8 +5,8 @@ import ../share/puzzle { Puzzle }
 import ../share/terms { Term }
 import ./access
 import ./closing
+import ./par
 import ./rows { Tray }
-import ./solver
 import ./state { State }
 
 pub type Wording = rows.Wording
@@ -28,7 +28,7 @@ pub fn shown(id: Str, tray: Tray) -> ShownTray {
 export query one(_user: User, db: State, id: Text) -> ShownTray { shown(id, access.tray(db, id)) }
 
 // Lets an editor see how hard a puzzle is before they post it.
-export query par_for(_editor: Staff, puzzle: Puzzle) -> Int { solver.par(puzzle) }
+export query par_for(_editor: Staff, puzzle: Puzzle) -> Int { par.of(puzzle) }
 
 // Returns the new tray's id.
 export mutation post(
@@ -40,7 +40,7 @@ export mutation post(
   term: Term,
 ) -> Text {
   id = tx.new_id()
-  tray = Tray { wording, puzzle, par: solver.par(puzzle), closes_at: tx.now + term.length }
+  tray = Tray { wording, puzzle, par: par.of(puzzle), closes_at: tx.now + term.length }
   closing.close_all_due(edit db, edit tx)  // so that a twin whose time is up is no obstacle
   check_has_no_open_twin(db, tray)
   db.trays.insert(id, tray)
