@@ -6,8 +6,23 @@ pub const max_weights = 12
 pub type TraySize = Int where 3 <= it <= max_weights, "Choose from 3 to 12 weights."
 pub type PanLimit = Int where 1 <= it <= max_weights / 2, "A pan holds from 1 to 6 weights."
 
-// How many weights there are, and how many of them fit on one pan.
-pub data Puzzle { size: TraySize, pan_limit: PanLimit = 6 }
+// Which ways a weight may be odd. An editor's mark says so at the start, where `either` is no mark.
+pub type Suspicion = either | heavy | light | sound
+
+// With fewer suspects, a game would be over before it began.
+pub type Marks = List<Suspicion>
+  where it.count(mark => mark != :sound) >= 2, "At least two weights must be under suspicion."
+
+// How many weights there are, how many of them fit on one pan, and each one's mark. A puzzle that
+// has no `marks`, as an older release's don't, is unmarked.
+pub data Puzzle { size: TraySize, pan_limit: PanLimit = 6, marks: Marks? = none }
+  where (marks?.size else size) == size, "Give one mark for each weight."
+
+pub fn Puzzle.mark_of(self, weight: Weight) -> Suspicion {
+  require weight < @size
+
+  if @marks is some(marks) { marks[weight] } else { :either }
+}
 
 // Whether the pans are too small for some weighing that the tray would allow.
 pub fn Puzzle.has_small_pans(self) -> Bool { @pan_limit < @size / 2 }
@@ -23,22 +38,31 @@ pub type Fault = heavy | light
 // One way that things could be, such as "the third weight is light".
 pub data Explanation { weight: Weight, fault: Fault }
 
+// Whether the tray has this weight, and its mark lets it be odd in this way.
+pub spec fn Puzzle.allows(self, explanation: Explanation) -> Bool {
+  if explanation.weight >= @size { return false }
+  marks = @marks else return true
+  (marks[explanation.weight], explanation.fault) is (:either, _)
+    | (:heavy, :heavy)
+    | (:light, :light)
+}
+
+// Those that a game starts with.
 pub fn Puzzle.explanations(self) -> List<Explanation> {
-  claim every explanation: Explanation { result.has(explanation) == (explanation.weight < @size) }
-  claim result.size == 2 * @size
+  claim every explanation: Explanation { result.has(explanation) == @allows(explanation) }
+  claim result.size <= 2 * @size
 
   var all = List<Explanation>()
   for weight in 0..@size {
-    all.push(Explanation { weight, fault: :heavy })
-    all.push(Explanation { weight, fault: :light })
+    mark = @mark_of(weight)
+    if mark is :either | :heavy { all.push(Explanation { weight, fault: :heavy }) }
+    if mark is :either | :light { all.push(Explanation { weight, fault: :light }) }
   }
 
   all
 }
 
 // What some explanations say about one weight.
-pub type Suspicion = either | heavy | light | sound
-
 pub fn suspicion_of(weight: Weight, explanations: [Explanation]) -> Suspicion {
   may_be_heavy = explanations.has(Explanation { weight, fault: :heavy })
   may_be_light = explanations.has(Explanation { weight, fault: :light })

@@ -9,6 +9,37 @@ pub fn pans(layout: Str) -> Weighing {
   }
 }
 
+// Reads marks such as "EHLS": unmarked, heavy if odd, light if odd and sound.
+pub fn marked(letters: Str, pan_limit: PanLimit = 6) -> Puzzle {
+  marks = letters.bytes.map(letter => match letter {
+    'H' => Suspicion.heavy
+    'L' => Suspicion.light
+    'S' => Suspicion.sound
+    else => Suspicion.either
+  })
+
+  Puzzle { size: letters.size, pan_limit, marks: Marks.of(marks) else panic("too few suspects") }
+}
+
+// For a generated test. The first `size` marks are used, unless they have too few suspects.
+pub fn drawn_puzzle(
+  size: TraySize,
+  pan_limit: PanLimit,
+  marks: [Suspicion; max_weights],
+) -> Puzzle {
+  Puzzle { size, pan_limit, marks: Marks.of(marks[..size]) }
+}
+
+test "a game starts with just the explanations that the marks allow" {
+  expect marked("SLEH").explanations() == [
+    Explanation { weight: 1, fault: :light },
+    Explanation { weight: 2, fault: :heavy },
+    Explanation { weight: 2, fault: :light },
+    Explanation { weight: 3, fault: :heavy },
+  ]
+  expect marked("EEEE").explanations() == Puzzle { size: 4 }.explanations()
+}
+
 test "an explanation predicts what the pans' masses would do" (
   weighing: Weighing,
   explanation: Explanation,

@@ -19,10 +19,10 @@ fn may_follow(puzzle: Puzzle, earlier: [Step], step: Step) -> Bool {
     and step.answer == balance.answer_to(fitting, step.weighing)
 }
 
-// The explanations that fit all of these steps.
+// The explanations that the marks allow, and that fit all of these steps.
 pub fn fitting_after(puzzle: Puzzle, steps: [Step]) -> List<Explanation> {
   claim every explanation: Explanation {
-    result.has(explanation) == (explanation.weight < puzzle.size and fits(explanation, steps))
+    result.has(explanation) == (puzzle.allows(explanation) and fits(explanation, steps))
   }
 
   puzzle.explanations().filter(explanation => fits(explanation, steps))
@@ -60,15 +60,15 @@ pub fn Inquiry.after(self, weighing: Weighing) -> Inquiry {
     == @steps + [Step { weighing, answer: balance.answer_to(@fitting(), weighing) }]
 
   step = Step { weighing, answer: balance.answer_to(@fitting(), weighing) }
-  Inquiry { puzzle: @puzzle, steps: copy @steps + [step] }
+  Inquiry { puzzle: @puzzle, steps: @steps + [step] }
 }
 
 // ## What's true of every inquiry
 
-// The balance never lies: some weight could have been odd all along.
+// The balance never lies: some weight could have been odd all along, in a way that its mark allows.
 pub proof fn some_explanation_fits(inquiry: Inquiry) {
   claim any explanation: Explanation {
-    explanation.weight < inquiry.puzzle.size and fits(explanation, inquiry.steps)
+    inquiry.puzzle.allows(explanation) and fits(explanation, inquiry.steps)
   }
 
   some_fits_first(inquiry, inquiry.steps.size)
@@ -101,7 +101,7 @@ pub proof fn each_answer_kept_the_most(inquiry: Inquiry, index: Int, other: Answ
 // narrowed it to one weight is kept from winning.
 pub proof fn a_win_leaves_no_doubt(inquiry: Inquiry, weight: Weight) {
   claim (inquiry.culprit() == weight) == every explanation: Explanation {
-    if explanation.weight < inquiry.puzzle.size and fits(explanation, inquiry.steps) {
+    if inquiry.puzzle.allows(explanation) and fits(explanation, inquiry.steps) {
       explanation.weight == weight
     }
   }

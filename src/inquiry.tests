@@ -1,4 +1,6 @@
-import ../share/puzzle { Place, pans }
+import ../share/puzzle {
+  PanLimit, Place, Suspicion, TraySize, drawn_puzzle, marked, max_weights, pans,
+}
 
 pub fn played(puzzle: Puzzle, layouts: [Str]) -> Inquiry {
   var inquiry = Inquiry { puzzle }
@@ -29,6 +31,11 @@ test "an answer that the balance wouldn't give can't be part of an inquiry" {
   expect not is_fair(Puzzle { size: 4 }, [Step { weighing: pans("LR.."), answer: :left_sinks }])
 }
 
+test "an answer can't rest on an explanation that the marks rule out" {
+  steps = [Step { weighing: pans("LR.."), answer: :level }]
+  expect is_fair(marked("EEEE"), steps) and not is_fair(marked("EESS"), steps)
+}
+
 // ## A plain model, which adds up masses
 
 // What a real balance does when weight `odd` is `excess` grams over the others' 100.
@@ -57,11 +64,19 @@ fn paired_off(puzzle: Puzzle, pairs: [(Weight, Weight)]) -> Weighing {
 }
 
 test "an inquiry agrees with real masses on a real balance" (
-  puzzle: Puzzle,
+  size: TraySize,
+  pan_limit: PanLimit,
+  marks: [Suspicion; max_weights],
   turns: List<List<(Weight, Weight)>>,
 ) {
+  puzzle = each(Puzzle { size, pan_limit }, drawn_puzzle(size, pan_limit, marks))
   var inquiry = Inquiry { puzzle }, worlds = List<(Int, Int)>()
   for odd in 0..puzzle.size { worlds.extend([(odd, 1), (odd, -1)]) }
+  if puzzle.marks is not none {
+    worlds.retain(
+      ((odd, excess)) => (marks[odd], excess) is not (:sound, _) | (:heavy, -1) | (:light, 1)
+    )
+  }
 
   for pairs in turns {
     weighing = paired_off(puzzle, pairs)

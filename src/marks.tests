@@ -2,14 +2,58 @@
 import test_tabs { css }
 import server/scenarios { start, write_file }
 import ./account { signed_in }
-import ./games { take_turn, winning_line }
-import ./main { with_new_key }
-import ./trays { Wording }
-import ../share/puzzle { Puzzle }
+import ./games { my_game, play_alone, take_turn, winning_line }
+import ./main { play, with_new_key }
+import ./trays { Wording, close_tray, post_tray }
+import ../share/puzzle { Answer, Puzzle, marked }
 import ./lobby
+import ./league
+import ./review
 import ./standings
+import ./teams { founder }
 
 with scenarios, test_tabs
+
+const cant_tell = "That can't rule anything out, so it wasn't counted. Try other weights."
+
+test "two teams play EHHSS, and par, the standings and the league follow from its marks" {
+  play(() => {
+    (owl, fox) = (founder("ann", "Owls"), founder("cy", "Foxes"))
+    tray = post_tray("Five", marked("EHHSS"))
+    expect owl.send(Server.trays.one(tray)).par == 1
+    expect play_alone(owl, tray, ["...LR"]) fails e and e.message == cant_tell
+    play_alone(owl, tray, [".RRLL", ".LR.."])
+    rounds = my_game(owl, tray).review.rounds
+    expect rounds.map(it => it.answer) == [Answer.right_sinks, Answer.left_sinks]
+    expect rounds[0].choices.map(it => it.kept) == [0, 2, 2]
+    tab = owl.open_tab("/trays/{tray}")
+    expect tab.is_visible("It's B, and it's heavy")
+    expect tab.is_visible("Owls found it in 2 weighings, 1 over par.")
+
+    play_alone(fox, tray, [".LR.."])
+    expect my_game(fox, tray).review.rounds.map(it => it.answer) == [Answer.level]
+    expect fox.open_tab("/trays/{tray}").is_visible("It's A, whether heavy or light")
+
+    close_tray(tray)
+    standings = owl.send(Server.standings.of_tray(tray)) else panic("it has closed")
+    expect standings.map(it => "{it.place else 0} {it.team_name}") == ["1 Foxes", "2 Owls"]
+    expect owl.send(Server.league.latest()).map(it => "{it.team_name} {it.record.over_par}")
+      == ["Foxes 0", "Owls 1"]
+    expect owl.send(Server.review.of_par(tray)).rounds.size == 1
+  })
+}
+
+test "a first weighing whose answer the marks give away is refused" {
+  play(() => {
+    (ann, tray) = (founder("ann", "Owls"), post_tray("Three", marked("HLS")))
+    expect play_alone(ann, tray, ["LR."]) fails e and e.message == cant_tell
+    take_turn(ann, tray, "L.R")
+    tab = ann.open_tab("/trays/{tray}")
+    expect tab.texts(css(".round h3")) == ["A against C, and the pans stayed level"]
+    expect tab.is_visible("It's B, and it's light")
+    expect tab.is_visible("Owls found it in 1 weighing, on par.")
+  })
+}
 
 // A store that was saved in a scene, by the last release that had no marks. Ann is the Owls, and Cy
 // is the Foxes.

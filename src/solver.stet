@@ -5,16 +5,18 @@ import ./par
 
 pub fn best_inquiry(puzzle: Puzzle) -> Inquiry {
   var so_far = Inquiry { puzzle }
-  for to_go in reverse 0..par.of(puzzle) { so_far = after_best_weighing(so_far, to_go) }
+  for to_go in reverse 0..par.of(puzzle) { make_best_weighing(edit so_far, to_go) }
   so_far
 }
 
-// Makes the first weighing that leaves just `to_go` more to be made.
-fn after_best_weighing(so_far: Inquiry, to_go: Int) -> Inquiry {
+// That's the first one that leaves just `to_go` more to be made.
+fn make_best_weighing(edit so_far: Inquiry, to_go: Int) {
   for weighing in distinct_weighings(so_far) {
     if so_far.objection_to(weighing) is not none { continue }
     next = so_far.after(weighing)
-    if par.weighings_left(next.puzzle, next.fitting()) == to_go { return next }
+    if par.weighings_left(next.puzzle, next.fitting()) != to_go { continue }
+    so_far = next
+    return
   }
 
   panic("some weighing keeps to par")

@@ -1,4 +1,4 @@
-import ../share/puzzle { Explanation, Place }
+import ../share/puzzle { Explanation, PanLimit, Place, TraySize, drawn_puzzle, marked, max_weights }
 import ./balance
 
 test "with roomy pans, par is two for up to four weights, and three for up to a dozen" {
@@ -12,8 +12,12 @@ test "with one weight to a pan, each weighing clears two, and the last pair take
 }
 
 test "every tray that can be posted can be solved" {
-  set_time_limit(2m)
-  expect best_inquiry(Puzzle { size: each(3..=12), pan_limit: each(1..=6) }).is_solved()
+  set_time_limit(5m)
+  plain = Puzzle { size: each(3..=12), pan_limit: each(1..=6) }
+  for puzzle in [plain] + every_marking(plain.size).map(it => marked(it, plain.pan_limit)) {
+    best = best_inquiry(puzzle)
+    expect best.is_solved() and best.steps.size == par.of(puzzle)
+  }
 }
 
 // ## A plain search, which tries every weighing
@@ -39,6 +43,18 @@ test "nobody can beat par on a small tray" {
   set_time_limit(2m)
   puzzle = Puzzle { size: each(3..=7), pan_limit: each(1..=3) }
   expect not can_win(puzzle.explanations(), every_weighing(puzzle), par.of(puzzle) - 1)
+}
+
+test "par can be made, and on a small tray can't be beaten, whatever order the marks are in" (
+  size: TraySize,
+  pan_limit: PanLimit,
+  marks: [Suspicion; max_weights],
+) {
+  set_time_limit(2m)
+  puzzle = drawn_puzzle(size, pan_limit, marks)
+  best = best_inquiry(puzzle)
+  expect best.is_solved() and best.steps.size == par.of(puzzle)
+  expect size > 6 or not can_win(puzzle.explanations(), every_weighing(puzzle), par.of(puzzle) - 1)
 }
 
 // ## A second balance, which is quick enough to try every weighing of a dozen
@@ -76,26 +92,59 @@ fn Suspects.after(self, pans: Pans) -> Suspects {
   kept
 }
 
-// It skips a position that is an earlier one with its weights renamed, but never skips a weighing.
-fn fewest_weighings(puzzle: Puzzle) -> Int {
-  (loads, all) = (every_load(puzzle), (1 << puzzle.size) - 1)
-  var reached: List<Suspects> = [Suspects { heavy: all, light: all }]
-  var seen = Set<(Int, Int, Int)>(), count = 0
-  loop {
-    count += 1
-    for position in replace(edit reached, []) {
-      for load in loads {
-        next = position.after(load)
-        suspects = size_of(next.heavy | next.light)
-        if suspects == 1 { return count }
-        if seen.add((size_of(next.heavy), size_of(next.light), suspects)) { reached.push(next) }
+// `known` lets it skip a position that is an earlier one with its weights renamed, but it never
+// skips a weighing.
+fn Suspects.fewest_weighings(self, loads: [Pans], edit known: List<Int?>) -> Int {
+  suspects = size_of(@heavy | @light)
+  if suspects == 1 { return 0 }
+  shape = (suspects * 13 + size_of(@heavy)) * 13 + size_of(@light)
+  if known[shape] is some(count) { return count }
+  var fewest = Int.max_value()
+  for load in loads {
+    next = @after(load)
+    if next != self {
+      fewest = min(fewest, 1 + next.fewest_weighings(loads, edit known))
+    }
+  }
+
+  known[shape] = fewest
+  fewest
+}
+
+fn at_start(letters: Str) -> Suspects {
+  var heavy = 0, light = 0
+  for weight, letter in letters.bytes {
+    if letter is 'E' | 'H' { heavy |= 1 << weight }
+    if letter is 'E' | 'L' { light |= 1 << weight }
+  }
+
+  Suspects { heavy, light }
+}
+
+// One order of the marks for each count of them that can be posted.
+pub fn every_marking(size: Int) -> List<Text> {
+  var markings = List<Text>()
+  for sound in 0..=size - 2 {
+    for heavy in 0..=size - sound {
+      for light in 0..=size - sound - heavy {
+        markings.push(
+          ("H".repeat(heavy) + "S".repeat(sound) + "L".repeat(light)).pad_end(size, 'E')
+        )
       }
     }
   }
+
+  markings
 }
 
 test "par is the fewest weighings that win, on every tray that can be posted" {
   set_time_limit(5m)
-  puzzle = Puzzle { size: each(3..=12), pan_limit: each(1..=6) }
-  expect par.of(puzzle) == fewest_weighings(puzzle)
+  plain = Puzzle { size: each(3..=12), pan_limit: each(1..=6) }
+  loads = every_load(plain)
+  var known = List<Int?>.filled(13 * 13 * 13, none)
+  expect par.of(plain) == at_start("E".repeat(plain.size)).fewest_weighings(loads, edit known)
+  for letters in every_marking(plain.size) {
+    expect (letters, par.of(marked(letters, plain.pan_limit)))
+      == (letters, at_start(letters).fewest_weighings(loads, edit known))
+  }
 }

@@ -1,7 +1,7 @@
 // These tests break each rule in `State.rules` on purpose. The mutations never do, so nothing else
 // would notice if a rule were weakened or removed. The same works for a rule that you add.
 
-import ../share/puzzle { Puzzle, TraySize, pans }
+import ../share/puzzle { Puzzle, TraySize, marked, pans }
 import ./games { dozen_in_three }
 import ./inquiry { Inquiry }
 import ./rows { Wording }
@@ -241,6 +241,12 @@ test "a tray keeps its puzzle, and never reopens" {
   expect broken_rule("ed", editor, db => db.trays.put("open", smaller(tray_closing_in(1h))))
     .contains("keeps its puzzle")
   expect broken_rule("ed", editor, db => db.trays.remove("open")).contains("keeps its puzzle")
+}
+
+test "not even an editor changes a tray's marks" {
+  remarked = Tray { ..tray_closing_in(1h), puzzle: marked("EEEEEEEEEEES") }
+  expect broken_rule("ed", editor, db => db.trays.put("open", remarked))
+    .contains("keeps its puzzle")
 }
 
 test "a tray can be closed now or later, but not in the past" {

@@ -72,6 +72,37 @@ test "the server refuses a tray of two weights, or of thirteen" {
   })
 }
 
+// Posts a puzzle that's written in JSON, as no page would send it.
+fn post_json(puzzle: Str) -> scenarios.Reply {
+  body = `{"wording": {"title": "Odd", "note": ""}, "term": "day", "puzzle": ` + puzzle + "}"
+  with_new_key(signed_in("admin")).post("/_calls/trays/post", body)
+}
+
+test "the server refuses a tray with fewer than two suspects" {
+  play(() => {
+    reply = post_json(
+      `{"size": 3, "marks": ["` + each("either", "heavy", "sound") + `", "sound", "sound"]}`
+    )
+    expect reply.status() == 400 and reply.contains("At least two weights must be under suspicion.")
+    expect post_json(`{"size": 3, "marks": ["heavy", "light", "sound"]}`).status() == 200
+  })
+}
+
+test "the server refuses marks that don't match the weights" {
+  play(() => {
+    marks = each(
+      `[]`,
+      `["heavy", "light"]`,
+      `["heavy", "light", "sound", "sound"]`,
+      `["heavy", "light", "odd"]`,
+      `["heavy", "light", null]`,
+      `"HLS"`,
+    )
+    expect post_json(`{"size": 3, "marks": ` + marks + "}").status() == 400
+    expect signed_in("admin").send(Server.lobby.open()).is_empty()
+  })
+}
+
 test "open trays are listed by how soon they close, until they do" {
   play(() => {
     ann = joined("ann")
