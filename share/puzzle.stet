@@ -24,6 +24,10 @@ pub fn Puzzle.mark_of(self, weight: Weight) -> Suspicion {
   if @marks is some(marks) { marks[weight] } else { :either }
 }
 
+pub fn Puzzle.all_marks(self) -> List<Suspicion> { List.filled_by(@size, it => @mark_of(it)) }
+
+pub fn Puzzle.has_marks(self) -> Bool { @all_marks().any(mark => mark != :either) }
+
 // Whether the pans are too small for some weighing that the tray would allow.
 pub fn Puzzle.has_small_pans(self) -> Bool { @pan_limit < @size / 2 }
 

@@ -1,7 +1,7 @@
 // Scenes run the real main on a simulated network, disk and clock.
 import test_tabs { css, open_tab }
 import server/scenarios
-import ../share/puzzle { Puzzle }
+import ../share/puzzle { Puzzle, marked }
 import ./account { joined, joined_as, signed_in }
 import ./games { dozen_in_three, play_alone }
 import ./talk
@@ -51,7 +51,7 @@ test "a visitor is told what the game is, and a player can read the guide"
     expect open_tab("/").texts(css("h1")) == ["The Contrary Balance"]
     tab = joined("ann").open_tab("/")
     tab.click("Guide")
-    expect tab.texts(css("h1")) == ["How to play"]
+    expect tab.texts(css("h1")) == ["How to play"] and tab.is_visible("Read the marks")
   })
 }
 
@@ -71,6 +71,8 @@ test "every screen fits a phone, with the longest names and words that are allow
     play_alone(ann, open, dozen_in_three[..1])
     bo.send(Server.talk.say(open, "W".repeat(500)))
     close_tray(lost)
+    with_marks = post_tray(title, marked("EEEEHHHHLLLS", 1))
+    play_alone(ann, with_marks, ["LR.........."])
     late = joined("di")
     move_to_team(late, ann)
     move_to_team(cy, ann)
@@ -82,9 +84,9 @@ test "every screen fits a phone, with the longest names and words that are allow
     anns = ["/", "/teams", "/league", "/account", "/trays/{open}", "/trays/{won}", "/trays/{lost}"]
     visits: List<(scenarios.TestClient, List<Text>)> = [
       (ann, anns),
-      (bo, ["/trays/{open}"]),
+      (bo, ["/trays/{open}", "/trays/{with_marks}"]),
       (cy, ["/", "/teams", review]),
-      (late, ["/trays/{open}"]),
+      (late, ["/trays/{open}", "/trays/{with_marks}"]),
       (signed_in("admin"), ["/people"]),
     ]
 

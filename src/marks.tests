@@ -1,8 +1,8 @@
 // Trays whose weights have marks, and those that were saved before there were any.
 import test_tabs { css }
 import server/scenarios { start, write_file }
-import ./account { signed_in }
-import ./games { my_game, play_alone, take_turn, winning_line }
+import ./account { joined, signed_in }
+import ./games { load_pans, my_game, play_alone, take_turn, winning_line }
 import ./main { play, with_new_key }
 import ./trays { Wording, close_tray, post_tray }
 import ../share/puzzle { Answer, Puzzle, marked }
@@ -15,6 +15,82 @@ import ./teams { founder }
 with scenarios, test_tabs
 
 const cant_tell = "That can't rule anything out, so it wasn't counted. Try other weights."
+
+test "a team plays EEEEHHHHLLLS, and is shown just what the marks allow" {
+  play(() => {
+    (ann, tray) = (founder("ann", "Owls"), post_tray("Monday", marked("EEEEHHHHLLLS", 3)))
+    tab = ann.open_tab("/trays/{tray}")
+    expect tab.texts(css(".facts")) == [
+      "12 weights (4 heavy if odd, 3 light if odd, 1 sound), 3 to a pan · par 3 · closes Mar 2, 9:00 AM",
+    ]
+    tab.click("Begin")
+    expect tab.texts(css(".caption")) == ["All 15 explanations fit."]
+    expect tab.texts(css(".suspicion")).join(" ")
+      == "either? either? either? either? heavy? heavy? heavy? heavy? light? light? light? sound"
+
+    load_pans(tab, "AEI", "BFJ")
+    tab.click("Weigh")
+    expect tab.texts(css(".kept")) == ["keeps 4", "keeps 7", "keeps 4"]
+    expect tab.is_visible("7 of 15 explanations still fit.")
+    for (left, right) in [("AB", "CD"), ("G", "H")] {
+      load_pans(tab, left, right)
+      tab.click("Weigh")
+    }
+
+    expect tab.texts(css(".given dt")) == ["Level", "Level", "Level"]
+    expect tab.texts(css(".ruled-out")) == [
+      "Ruled out 8: E F heavy; I J light; A B either way. That leaves 7.",
+      "Ruled out 4: C D either way. That leaves 3.",
+      "Ruled out 2: G H heavy. That leaves 1.",
+    ]
+    expect tab.is_visible("It's K, and it's light")
+    expect tab.is_visible("Owls found it in 3 weighings, on par.")
+
+    // The chart has a letter for what was ruled out earlier, and none for what never could be.
+    expect tab.texts(css(".round:nth-child(2) .fits")) == ["G", "H", "K"]
+    earlier = "span:not(.fits, .cut, .barred)"
+    expect tab.texts(css(".round:nth-child(2) .if-heavy {earlier}")) == ["A", "B", "E", "F"]
+    expect tab.texts(css(".round:nth-child(2) .if-light {earlier}")) == ["A", "B", "I", "J"]
+    expect tab.count(css(".round:nth-child(2) .barred")) == 9
+    expect tab.has_text(css(".legend"), "excluded by its mark")
+  })
+}
+
+test "anyone who opens a tray can read each weight's mark, at every stage" {
+  play(() => {
+    (ann, tray) = (founder("ann", "Owls"), post_tray("Five", marked("LESHL")))
+    for person in [copy ann, joined("bo")] {
+      expect person.open_tab("/trays/{tray}").texts(css(".mark"))
+        == ["light if odd", "unmarked", "sound", "heavy if odd", "light if odd"]
+    }
+
+    in_words: List<Text> = ["Marks: B unmarked; D heavy if odd; A E light if odd; C sound."]
+    for layout in ["L...R", ".LR.."] {
+      play_alone(ann, tray, [layout])
+      expect ann.open_tab("/trays/{tray}").texts(css(".marks")) == in_words
+    }
+
+    close_tray(tray)
+    for path in ["/trays/{tray}", "/trays/{tray}/par"] {
+      expect signed_in("bo").open_tab(path).texts(css(".marks")) == in_words
+    }
+  })
+}
+
+test "the summary leaves out a count of nought, and an unmarked tray says nothing of marks" {
+  play(() => {
+    (letters, summary) = each(
+      ("EHHSS", "5 weights (2 heavy if odd, 2 sound) · par 1"),
+      ("LLL", "3 weights (3 light if odd) · par 1"),
+      ("EEEE", "4 weights · par 2"),
+    )
+    (ann, tray) = (founder("ann", "Owls"), post_tray("Small", marked(letters)))
+    play_alone(ann, tray, ["LR".pad_end(letters.size, '.')])
+    tab = ann.open_tab("/trays/{tray}")
+    expect tab.texts(css(".facts")) == ["{summary} · closes Mar 2, 9:00 AM"]
+    expect tab.screen().lower_ascii().contains("mark") == (letters != "EEEE")
+  })
+}
 
 test "two teams play EHHSS, and par, the standings and the league follow from its marks" {
   play(() => {

@@ -27,7 +27,13 @@ view GuideScreen() at "/how-to-play" in Shell {
       <li>
         <h2>"One weight is odd"</h2>
         <p>
-          "The weights on a tray look alike, but one is heavy or light. With a dozen, that makes 24 explanations: A is heavy, A is light, B is heavy, and so on."
+          "The weights on a tray look alike, but one is heavy or light. With an unmarked dozen, that makes 24 explanations: A is heavy, A is light, B is heavy, and so on."
+        </p>
+      </li>
+      <li>
+        <h2>"Read the marks"</h2>
+        <p>
+          "Some trays give you a start. A weight that's marked \"heavy if odd\" can't be light, one that's \"light if odd\" can't be heavy, and a \"sound\" one isn't the odd one, though you can still put it on a pan. An unmarked weight may be odd either way. You begin with just the explanations that the marks allow."
         </p>
       </li>
       <li>
@@ -52,7 +58,7 @@ view GuideScreen() at "/how-to-play" in Shell {
     <div class="stack">
       <div class="felt poster"><Scale weighing={three_a_side} answer={:level}/></div>
       <p>
-        "Weigh three against three from a dozen, and the pans will stay level. That keeps 12 explanations, where tilting either way would keep only 6."
+        "Weigh three against three from an unmarked dozen, and the pans will stay level. That keeps 12 explanations, where tilting either way would keep only 6."
       </p>
       <p class="muted">
         "So you can't get lucky. Look for a weighing whose three possible answers are about equally good for you."

@@ -5,6 +5,7 @@ import ../../src/trays { ShownTray }
 import ./layout { Shell }
 import ./outcome { Outcome }
 import ./rounds { Rounds }
+import ./weights { MarksLine }
 
 view TeamReviewScreen(id: Text, team_id: Text) at "/trays/{id}/teams/{team_id}" in Shell {
   live tray = await Server.trays.one(id)
@@ -26,6 +27,7 @@ view ReviewPage(tray: ShownTray, who: Str, review: Review) {
     <h1>{who}</h1>
     <p><a href="/trays/{tray.id}"><Icon name={icons.arrow_left}/>" {tray.wording.title}"</a></p>
   </hgroup>
+  <MarksLine puzzle={tray.puzzle}/>
   <Outcome tray={tray} who={who} review={review}/>
-  <Rounds title="What each weighing ruled out" size={tray.puzzle.size} review={review}/>
+  <Rounds title="What each weighing ruled out" puzzle={tray.puzzle} review={review}/>
 }

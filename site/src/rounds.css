@@ -27,6 +27,7 @@
 .chart span {
   display: grid;
   flex: 0 1 2.1rem;
+  min-width: 0;
   place-items: center;
   aspect-ratio: 1;
   border: 1px dashed var(--border);
@@ -43,6 +44,12 @@
   color: light-dark(#8f2d19, #ffb9a8);
 }
 
-.legend { display: flex; align-items: center; gap: 0.35rem; color: var(--muted-foreground); font-size: 0.85em }
+/* No weighing ruled this out, so it's a dot and has no letter. */
+.chart .barred {
+  border-color: transparent;
+  background: radial-gradient(circle, var(--muted-foreground) 1.5px, transparent 2.5px);
+}
+
+.legend { display: flex; flex-wrap: wrap; gap: 0.2rem 0.85rem; font-size: 0.85em }
+.legend small { display: flex; align-items: center; gap: 0.35rem; width: auto; font-size: inherit }
 .legend span { flex: none; width: 0.9rem; border-radius: 0.2rem }
-.legend span + span { margin-inline-start: 0.5rem }

@@ -1,9 +1,9 @@
 // A game's weighings, each with what it ruled out.
-import ../../share/puzzle { Answer, Explanation, Fault, TraySize }
+import ../../share/puzzle { Answer, Explanation, Fault, Puzzle }
 import ../../src/review { Review, Round }
 import ./words
 
-view RoundList(size: TraySize, review: Review) {
+view RoundList(puzzle: Puzzle, review: Review) {
   if review.rounds.is_empty() { <p class="empty">"Nothing was weighed."</p> }
   <ol class="rounds">
     for i, round in review.rounds key i {
@@ -19,7 +19,7 @@ view RoundList(size: TraySize, review: Review) {
           <Choices round={round}/>
         </div>
         <div class="stack">
-          <Chart size={size} round={round}/>
+          <Chart puzzle={puzzle} round={round}/>
           <p class="ruled-out">
             <strong>"Ruled out {round.ruled_out.size}: "</strong>
             "{words.explanations(round.ruled_out)}. That leaves {round.fitting.size}."
@@ -52,18 +52,21 @@ table choice_label(answer: Answer) -> Str {
 }
 
 // A cell for each explanation. The sentence below it says the same to a screen reader.
-view Chart(size: TraySize, round: Round) {
+view Chart(puzzle: Puzzle, round: Round) {
+  live allowed = puzzle.explanations()
+
   <div class="chart" aria-hidden="true">
     for fault in Fault.all key fault {
       <div class="if-{fault.name}">
         <small>{fault.name}</small>
-        for weight in 0..size {
+        for weight in 0..puzzle.size {
           explanation = Explanation { weight, fault }
           <span
             class.fits={round.fitting.has(explanation)}
             class.cut={round.ruled_out.has(explanation)}
+            class.barred={not @allowed.has(explanation)}
           >
-            {words.letter(weight)}
+            if @allowed.has(explanation) { {words.letter(weight)} }
           </span>
         }
       </div>
@@ -71,16 +74,17 @@ view Chart(size: TraySize, round: Round) {
   </div>
 }
 
-pub view Rounds(title: Str, size: TraySize, review: Review) {
+pub view Rounds(title: Str, puzzle: Puzzle, review: Review) {
   <section>
     <header>
       <h2>{title}</h2>
       <p class="chart legend" aria-hidden="true">
-        <span class="fits"></span>"still fits"
-        <span class="cut"></span>"ruled out here"
-        <span></span>"ruled out earlier"
+        <small><span class="fits"></span>"still fits"</small>
+        <small><span class="cut"></span>"ruled out here"</small>
+        <small><span></span>"ruled out earlier"</small>
+        if puzzle.has_marks() { <small><span class="barred"></span>"excluded by its mark"</small> }
       </p>
     </header>
-    <RoundList size={size} review={review}/>
+    <RoundList puzzle={puzzle} review={review}/>
   </section>
 }

@@ -8,7 +8,7 @@ import ./playing { Playing }
 import ./rounds { Rounds }
 import ./standings_table { StandingsTable }
 import ./tray_tools { TrayTools }
-import ./weights { TrayPicture }
+import ./weights { MarkedTray, MarksLine }
 import ./words
 import ../../src/standings
 
@@ -27,6 +27,7 @@ view TrayScreen(id: Text) at "/trays/{id}" in Shell {
     if @is_editor { <TrayTools tray={@tray}/> }
   </header>
   if not @tray.wording.note.is_blank() { <p class="note">{@tray.wording.note}</p> }
+  if @seating is :seated(_) or not @tray.is_open { <MarksLine puzzle={@tray.puzzle}/> }
   if @seating is :seated(game) {
     if game.review.culprit is none and @tray.is_open {
       <Playing puzzle={@tray.puzzle} game={game}/>
@@ -38,7 +39,7 @@ view TrayScreen(id: Text) at "/trays/{id}" in Shell {
   }
   if @standings is some(rows) { <StandingsTable tray={@tray} standings={rows}/> }
   if @seating is :seated(game) and not game.review.rounds.is_empty() {
-    <Rounds title="Your weighings" size={@tray.puzzle.size} review={game.review}/>
+    <Rounds title="Your weighings" puzzle={@tray.puzzle} review={game.review}/>
   }
 }
 
@@ -51,7 +52,7 @@ pub view TrayFacts(tray: ShownTray) {
 // What someone sees of an open tray if they have no seat.
 view Doorway(tray: ShownTray, seating: Seating) {
   <div class="stack doorway">
-    <TrayPicture size={tray.puzzle.size}/>
+    <MarkedTray marks={tray.puzzle.all_marks()}/>
     match seating {
       :not_begun(team_name) => {
         <p>"Your team gets one try. Beginning seats all of {team_name}, and you go first."</p>

@@ -14,3 +14,13 @@
   border-bottom: 5px solid var(--wood);
   background: var(--felt);
 }
+
+.marked { flex-wrap: wrap; align-items: start; gap: 0.75rem 0.2rem; margin: 0; list-style: none }
+.marked li { display: grid; justify-items: center; gap: 0.25rem; width: 4rem; margin: 0 }
+.marked .is-sound { --brass: #b9bdb4; --brass-dark: #62675f }
+
+.mark { color: #f4eddc; font-size: 0.78rem; font-weight: 600; line-height: 1.2; text-align: center }
+.is-heavy .mark, .is-light .mark { max-width: 3.1em }
+.is-heavy .mark { color: #ffb59c }
+.is-light .mark { color: #a9d6ff }
+.is-either .mark, .is-sound .mark { color: #c3ccc2; font-weight: 400 }

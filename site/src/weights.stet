@@ -1,5 +1,5 @@
 // Pictures of the brass weights.
-import ../../share/puzzle { TraySize, Weight }
+import ../../share/puzzle { Puzzle, Suspicion, TraySize, Weight }
 import ./words
 
 // For use inside an <svg>. It's 40 wide and 48 high, and stands on the point (x, y).
@@ -22,4 +22,26 @@ pub view TrayPicture(size: TraySize) {
   <div class="tray-picture" role="img" aria-label="A tray of {size} weights">
     for weight in 0..size { <WeightPicture weight={weight}/> }
   </div>
+}
+
+// The tray, with each weight's mark written under it.
+pub view MarkedTray(marks: [Suspicion]) {
+  if marks.all(mark => mark == :either) {
+    <TrayPicture size={marks.size}/>
+  } else {
+    <ul class="tray-picture marked" aria-label="A tray of {marks.size} weights">
+      for weight, mark in marks key weight {
+        <li class="is-{mark.name}">
+          <WeightPicture weight={weight}/>
+          <span class="sr-only">"{words.letter(weight)}: "</span>
+          <span class="mark">{words.mark(mark)}</span>
+        </li>
+      }
+    </ul>
+  }
+}
+
+// For where there's no picture of the tray, or it shows what has been found out since.
+pub view MarksLine(puzzle: Puzzle) {
+  if puzzle.has_marks() { <p class="marks"><strong>"Marks: "</strong>"{words.marks(puzzle)}."</p> }
 }

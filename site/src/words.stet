@@ -8,9 +8,38 @@ pub fn letter(weight: Weight) -> Text { "ABCDEFGHIJKL"[weight..weight + 1] }
 
 pub fn weighings(count: Int) -> Text { count.with_noun("weighing", "weighings") }
 
+pub table mark(given: Suspicion) -> Str {
+  :either => "unmarked"
+  :heavy  => "heavy if odd"
+  :light  => "light if odd"
+  :sound  => "sound"
+}
+
+// As in "A B unmarked; C heavy if odd; D E sound".
+pub fn marks(puzzle: Puzzle) -> Text {
+  var parts = List<Text>()
+  for given in Suspicion.all {
+    var weights = List<Weight>()
+    for weight in 0..puzzle.size {
+      if puzzle.mark_of(weight) == given { weights.push(weight) }
+    }
+
+    if not weights.is_empty() { parts.push("{letters(weights)} {mark(given)}") }
+  }
+
+  parts.join("; ")
+}
+
 pub fn puzzle_summary(puzzle: Puzzle) -> Text {
+  var counts = List<Text>()
+  for given in [Suspicion.heavy, :light, :sound] {
+    count = puzzle.all_marks().count(it => it == given)
+    if count > 0 { counts.push("{count} {mark(given)}") }
+  }
+
+  marked = if counts.is_empty() { "" } else { " ({counts.join(", ")})" }
   limit = if puzzle.has_small_pans() { ", {puzzle.pan_limit} to a pan" } else { "" }
-  "{puzzle.size} weights{limit}"
+  "{puzzle.size} weights{marked}{limit}"
 }
 
 pub fn moment(at: Moment) -> Text {
@@ -39,7 +68,7 @@ pub table suspicion(held: Suspicion) -> Str {
 }
 
 pub fn still_fitting(count: Int, puzzle: Puzzle) -> Text {
-  total = 2 * puzzle.size
+  total = puzzle.explanations().size
   if count == total {
     "All {total} explanations fit."
   } else {
