@@ -26,7 +26,9 @@ pub fn Puzzle.mark_of(self, weight: Weight) -> Suspicion {
 
 pub fn Puzzle.all_marks(self) -> List<Suspicion> { List.filled_by(@size, it => @mark_of(it)) }
 
-pub fn Puzzle.has_marks(self) -> Bool { @all_marks().any(mark => mark != :either) }
+pub fn Puzzle.count_marked(self, mark: Suspicion) -> Int { @all_marks().count(it => it == mark) }
+
+pub fn Puzzle.has_marks(self) -> Bool { @count_marked(:either) < @size }
 
 // Whether the pans are too small for some weighing that the tray would allow.
 pub fn Puzzle.has_small_pans(self) -> Bool { @pan_limit < @size / 2 }

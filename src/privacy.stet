@@ -1,8 +1,9 @@
 // Proves that teams can't see each other's work: if a game that's hidden from someone had gone any
 // other way, each query would give them the same reply, or the same refusal. Nothing calls this.
-import server/backend { Now, User }
+import server/backend { Now, Staff, User }
 import server/members { Members }
 import server/private_rows { Private }
+import ../share/puzzle { Puzzle }
 import ./access { Score }
 import ./account
 import ./game { Game }
@@ -15,6 +16,7 @@ import ./state { State }
 import ./talk
 import ./teams
 import ./trays
+import ./twins
 
 // Every query that takes the State, with its parameters. Add a case for each new one.
 pub type Query =
@@ -30,6 +32,7 @@ pub type Query =
   | my_team
   | other_teams
   | tray(id: Text)
+  | twin(editor: Staff, puzzle: Puzzle)
 
 // A team's game on a tray, and another way that it might have gone.
 pub data Secret { tray_id: Text, team_id: Text, instead: Game }
@@ -93,6 +96,7 @@ pub fn a_hidden_game_changes_no_reply(
     :my_team => agree(db, other, it => teams.own_team(user, it, accounts))
     :other_teams => agree(db, other, it => teams.others(user, it))
     :tray(id) => agree(db, other, it => trays.one(user, it, id))
+    :twin(editor, puzzle) => agree(db, other, it => twins.of_puzzle(editor, it, puzzle))
   }
 }
 

@@ -15,6 +15,7 @@ import ./state { database }
 import ./talk
 import ./teams
 import ./trays
+import ./twins
 
 // To keep one user from filling the server, add `calls_per_tenant` (`stet doc OVERLOAD`).
 pub fn config() -> http.Config {
@@ -36,6 +37,7 @@ pub fn add(edit router: backend.Router) {
   talk.add_routes(edit router)
   teams.add_routes(edit router)
   trays.add_routes(edit router)
+  twins.add_routes(edit router)
   backend.add_sign_out(edit router, database)
   router.background(() => account_mail.send_codes(database))
   router.background(() => account_mail.send_links(database))

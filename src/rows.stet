@@ -28,12 +28,24 @@ pub data Tray {
   is_closed: Bool = false,
 }
 
-// Both are by closing time.
-pub data TrayIndexes { open: store.Due, closed: store.Index<Moment> }
+// Two trays are twins if they're of one kind. That's their par, how many weights are unmarked, and
+// how many can be odd in just the commoner way and in just the rarer.
+pub type Kind = (Int, Int, Int, Int)
+
+pub fn kind_of(puzzle: Puzzle, par: Int) -> Kind {
+  (heavy, light) = (puzzle.count_marked(:heavy), puzzle.count_marked(:light))
+  (par, puzzle.count_marked(:either), max(heavy, light), min(heavy, light))
+}
+
+pub fn Tray.kind(self) -> Kind { kind_of(@puzzle, @par) }
+
+// The first two are by closing time.
+pub data TrayIndexes { open: store.Due, closed: store.Index<Moment>, kind: store.Index<Kind> }
 
 pub TrayIndexes is store.Indexes<Text, Tray> {
   fn add_keys(edit self, _id: Text, tray: Tray) {
     if tray.is_closed { @closed.add(tray.closes_at) } else { @open.add(tray.closes_at) }
+    @kind.add(tray.kind())
   }
 }
 

@@ -1,6 +1,7 @@
 // How a row may change. `State.rules` applies these to every change, whichever mutation made it.
 import server/saved_state { Tx }
 import server/store
+import ../share/puzzle { Puzzle }
 import ./balance
 import ./game { Game }
 import ./rows { Membership, MembershipIndexes, Tray }
@@ -19,6 +20,15 @@ pub fn keeps_its_terms(was: Tray, now: Tray, time: Moment) -> Bool {
 
 pub fn closes_on_time(was: Tray, now: Tray?, time: Moment) -> Bool {
   was.closes_at <= time and now == Tray { ..was, is_closed: true }
+}
+
+// This is the rule as NOTES.md gives it. It doesn't use `kind_of`, or a slip there would change it.
+pub fn are_twins(one: Puzzle, par: Int, other: Tray) -> Bool {
+  ours = (one.count_marked(:heavy), one.count_marked(:light))
+  (heavy, light) = (other.puzzle.count_marked(:heavy), other.puzzle.count_marked(:light))
+  par == other.par
+    and one.count_marked(:either) == other.puzzle.count_marked(:either)
+    and (ours == (heavy, light) or ours == (light, heavy))
 }
 
 // They've started the team, or asked to join it and been let in by a member.

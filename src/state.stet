@@ -148,7 +148,7 @@ pub State is saved_state.Stored {
       posted = new_tray else return true
       old_tray is not none or after.open_trays().all(other_id => {
         other = trays.get(other_id) else return true
-        other_id == id or other.puzzle.size != posted.puzzle.size or other.par != posted.par
+        other_id == id or not rules.are_twins(posted.puzzle, posted.par, other)
       })
     })
 

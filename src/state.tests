@@ -99,6 +99,22 @@ test "no tray is posted while its twin is open, or could be if the clock went ba
   expect if is_allowed { broken == "" } else { broken.contains("its twin is open") }
 }
 
+test "twins go by the counts of their marks, either way round, and not by sound weights" {
+  (letters, is_allowed) = each(
+    ("EEEEHHHHLLLS", false),
+    ("SLLLLHHHEEEE", false),
+    ("EEEEHHHHLLL", false),
+    ("EEEEHHHHHLLS", true),
+    ("EEEEEHHHHLLL", true),
+    ("EEEEEEEEEEEE", true),
+  )
+  var before = State {}
+  before.trays.insert("other", Tray { ..tray_closing_in(1h), puzzle: marked("EEEEHHHHLLLS", 3) })
+  posted = Tray { ..tray_closing_in(1h), puzzle: marked(letters) }
+  broken = rule_broken_from(before, "ed", editor, db => db.trays.put("new", posted))
+  expect if is_allowed { broken == "" } else { broken.contains("its twin is open") }
+}
+
 test "nobody asks to join a team for someone else" {
   expect broken_rule("ed", db => db.requests.put("ed", "owls")) == ""
   expect broken_rule("ann", db => db.requests.put("ed", "owls")).contains("for someone else")

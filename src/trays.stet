@@ -8,6 +8,7 @@ import ./closing
 import ./par
 import ./rows { Tray }
 import ./state { State }
+import ./twins
 
 pub type Wording = rows.Wording
 
@@ -42,19 +43,12 @@ export mutation post(
   id = tx.new_id()
   tray = Tray { wording, puzzle, par: par.of(puzzle), closes_at: tx.now + term.length }
   closing.close_all_due(edit db, edit tx)  // so that a twin whose time is up is no obstacle
-  check_has_no_open_twin(db, tray)
+  if twins.open_twin(db, tray.kind()) is some(twin) {
+    fail calls.invalid("\"{twin.wording.title}\" is still open, and is a twin of this puzzle.")
+  }
+
   db.trays.insert(id, tray)
   id
-}
-
-// One perfect game serves for two trays with the same number of weights and the same par.
-fn check_has_no_open_twin(db: State, tray: Tray) {
-  open = db.trays.all_by(it => it.open.index).values()
-  twin =
-    open.first_where(it => it.puzzle.size == tray.puzzle.size and it.par == tray.par) else return
-  fail calls.invalid(
-    "\"{twin.wording.title}\" is still open, and has the same number of weights and the same par."
-  )
 }
 
 export mutation reword(_editor: Staff, edit db: State, id: Text, change: Edit<Wording>) -> Wording {

@@ -196,10 +196,7 @@ test "the form names the open twin, and keeps what the editor typed" with test_t
     ]
     for (field, text) in typed { tab.type(field, text) }
     tab.click("Post the tray")
-    expect tab.has_text(
-      css("form"),
-      `"Monday" is still open, and has the same number of weights and the same par.`,
-    )
+    expect tab.has_text(css("form"), `"Monday" is still open, and is a twin of this puzzle.`)
     for (field, text) in typed { expect tab.value(field) == text }
 
     close_tray(monday)

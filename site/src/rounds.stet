@@ -82,7 +82,9 @@ pub view Rounds(title: Str, puzzle: Puzzle, review: Review) {
         <small><span class="fits"></span>"still fits"</small>
         <small><span class="cut"></span>"ruled out here"</small>
         <small><span></span>"ruled out earlier"</small>
-        if puzzle.has_marks() { <small><span class="barred"></span>"excluded by its mark"</small> }
+        if puzzle.has_marks() {
+          <small><span class="barred"></span>"excluded by its mark"</small>
+        }
       </p>
     </header>
     <RoundList puzzle={puzzle} review={review}/>

@@ -43,5 +43,7 @@ pub view MarkedTray(marks: [Suspicion]) {
 
 // For where there's no picture of the tray, or it shows what has been found out since.
 pub view MarksLine(puzzle: Puzzle) {
-  if puzzle.has_marks() { <p class="marks"><strong>"Marks: "</strong>"{words.marks(puzzle)}."</p> }
+  if puzzle.has_marks() {
+    <p class="marks"><strong>"Marks: "</strong>"{words.marks(puzzle)}."</p>
+  }
 }

@@ -33,7 +33,7 @@ pub fn marks(puzzle: Puzzle) -> Text {
 pub fn puzzle_summary(puzzle: Puzzle) -> Text {
   var counts = List<Text>()
   for given in [Suspicion.heavy, :light, :sound] {
-    count = puzzle.all_marks().count(it => it == given)
+    count = puzzle.count_marked(given)
     if count > 0 { counts.push("{count} {mark(given)}") }
   }
 

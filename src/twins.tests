@@ -1,0 +1,65 @@
+import calls { Seen }
+import server/scenarios { wait }
+import ../share/puzzle { marked }
+import ./account { joined, signed_in }
+import ./main { play }
+import ./trays { close_tray, post_tray }
+
+with scenarios
+
+pub fn twin_of(puzzle: Puzzle) -> Twin? { signed_in("admin").send(Server.twins.of_puzzle(puzzle)) }
+
+pub fn remove_tray(id: Str) {
+  admin = signed_in("admin")
+  admin.send(Server.trays.remove(Seen.of(admin.send(Server.trays.one(id)))))
+}
+
+test "an open tray's twins are named and refused, and other puzzles are posted" {
+  play(() => {
+    monday = marked("EEEEHHHHLLLS", 3)
+    (open, puzzle, its_par, is_twin) = each(
+      (monday, marked("SLLLLHHHEEEE"), 3, true),
+      (monday, marked("EEEEHHHHLLL"), 3, true),
+      (monday, marked("EEEEHHHHLLLS", 1), 5, false),
+      (monday, marked("EEEEHHHHHLLS"), 3, false),
+      (Puzzle { size: 11 }, marked("EEEEEEEEEEES"), 3, true),
+      (Puzzle { size: 5 }, marked("EEEEE"), 3, true),
+      (Puzzle { size: 5 }, marked("EEEEES"), 2, false),
+    )
+    _ = post_tray("Monday", open)
+    expect signed_in("admin").send(Server.trays.par_for(puzzle)) == its_par
+    if is_twin {
+      expect twin_of(puzzle) == Twin { title: "Monday", is_open: true }
+      expect post_tray("Tuesday", puzzle) fails e
+        and e.message.starts_with(`"Monday" is still open`)
+    } else {
+      expect twin_of(puzzle) is none
+      _ = post_tray("Tuesday", puzzle)
+    }
+  })
+}
+
+test "the twin that closed last is named, unless one is open, and a removed one never is" {
+  play(() => {
+    lights = marked("LLLLLLLLL")
+    first = post_tray("Week 1", marked("HHHHHHHHH"), :month)
+    close_tray(first)
+    expect twin_of(lights) == Twin { title: "Week 1", is_open: false }
+    second = post_tray("Week 2", lights)
+    expect twin_of(lights) == Twin { title: "Week 2", is_open: true }
+    wait(1m)
+    close_tray(second)
+    expect twin_of(lights) == Twin { title: "Week 2", is_open: false }
+    remove_tray(second)
+    expect twin_of(lights) == Twin { title: "Week 1", is_open: false }
+    remove_tray(first)
+    expect twin_of(lights) is none
+  })
+}
+
+test "a player can't ask after twins" {
+  play(() => {
+    expect joined("ann").send(Server.twins.of_puzzle(marked("HLS"))) fails e
+      and e.kind is :forbidden
+  })
+}
