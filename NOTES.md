@@ -66,7 +66,7 @@ None.
   odd either way, and sound ones can go on the pans. A tray has a mark for each weight, or else no
   marks at all, as an older release's trays do.
 - Changing the number of weights in the form keeps the marks of those that remain. A weight that's
-  added is unmarked, even if one in its place had a mark before.
+  taken off and put back has its mark again, so dragging the slider too far loses nothing.
 - A tray's page names each weight's mark in words, whoever opens it and however far their game has
   got. The summary counts the marks, and leaves out a count of nought.
 - Counts of explanations are out of those that the marks allow. A review's chart draws the others

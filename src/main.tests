@@ -87,7 +87,7 @@ test "every screen fits a phone, with the longest names and words that are allow
       (bo, ["/trays/{open}", "/trays/{with_marks}"]),
       (cy, ["/", "/teams", review]),
       (late, ["/trays/{open}", "/trays/{with_marks}"]),
-      (signed_in("admin"), ["/people"]),
+      (signed_in("admin"), ["/people", "/new-tray"]),
     ]
 
     var too_wide = List<Text>()

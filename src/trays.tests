@@ -1,6 +1,7 @@
 import tasks
-import test_tabs { css, open_tab }
+import test_tabs { BrowserTab, css, open_tab }
 import server/scenarios { anonymous, move_clock, wait }
+import ../share/puzzle { Suspicion, marked }
 import ./account { join_by_form, joined, signed_in }
 import ./main { play, play_on_old_trays, with_new_key }
 import ./people { invited }
@@ -48,6 +49,55 @@ test "an editor sees a puzzle's par as they set it up, and posts it" with test_t
     expect tab.texts(css("h1")) == ["Small pans"] and tab.is_visible("Good luck")
     expect tab.texts(css(".facts")) == ["10 weights, 2 to a pan · par 4 · closes Mar 4, 9:00 AM"]
     expect tab.count(css(".tray-picture .weight")) == 10
+  })
+}
+
+// Sets the form's weights and marks from letters such as "EHLS".
+pub fn enter_marks(tab: BrowserTab, letters: Str) {
+  tab.type("Weights", "{letters.size}")
+  for weight, letter in letters.bytes {
+    mark = Suspicion.all["EHLS".find(letter) else panic("that's no mark")]
+    tab.type("Mark for {"ABCDEFGHIJKL"[weight..weight + 1]}", mark.name)
+  }
+}
+
+test "par follows the marks, which stay as the number of weights changes, and are posted"
+    with test_tabs {
+  play(() => {
+    tab = signed_in("admin").open_tab("/new-tray")
+    enter_marks(tab, "HLEEESE")
+    expect tab.texts(css("h2")) == ["7 weights (1 heavy if odd, 1 light if odd, 1 sound) · par 2"]
+    tab.type("Mark for F", "either")
+    expect tab.texts(css("h2")) == ["7 weights (1 heavy if odd, 1 light if odd) · par 3"]
+    tab.type("Mark for F", "sound")
+    tab.type("Weights", "3")
+    expect tab.texts(css(".mark")) == ["heavy if odd", "light if odd", "unmarked"]
+    tab.type("Weights", "7")
+    expect tab.value("Mark for F") == "sound"
+
+    tab.type("Weights", "4")
+    tab.type("Title", "Four")
+    tab.click("Post the tray")
+    expect tab.texts(css("h1")) == ["Four"]
+    expect signed_in("admin").send(Server.lobby.open())[0].tray.puzzle == marked("HLEE")
+  })
+}
+
+test "the form refuses fewer than two suspects, and keeps what was entered" with test_tabs {
+  play(() => {
+    (tab, letters) = (signed_in("admin").open_tab("/new-tray"), each("ESS", "HSS", "SSS"))
+    tab.type("Title", "Too easy")
+    enter_marks(tab, letters)
+    expect tab.texts(css("h2")) == ["At least two weights must be under suspicion."]
+    tab.click("Post the tray")
+    expect tab.has_text(css("form"), "At least two weights must be under suspicion.")
+    expect tab.value("Title") == "Too easy" and tab.value("Weights") == "3"
+    expect tab.value("Mark for B") == "sound" and tab.value("Mark for C") == "sound"
+    expect signed_in("admin").send(Server.lobby.open()).is_empty()
+
+    enter_marks(tab, "HLS")
+    tab.click("Post the tray")
+    expect tab.texts(css("h1")) == ["Too easy"]
   })
 }
 

@@ -1,9 +1,10 @@
 import calls { Seen }
+import test_tabs { css }
 import server/scenarios { wait }
 import ../share/puzzle { marked }
 import ./account { joined, signed_in }
 import ./main { play }
-import ./trays { close_tray, post_tray }
+import ./trays { close_tray, enter_marks, post_tray }
 
 with scenarios
 
@@ -54,6 +55,32 @@ test "the twin that closed last is named, unless one is open, and a removed one 
     expect twin_of(lights) == Twin { title: "Week 1", is_open: false }
     remove_tray(first)
     expect twin_of(lights) is none
+  })
+}
+
+test "the form names an open twin before posting, and warns of it once it has closed"
+    with test_tabs {
+  play(() => {
+    monday = post_tray("Monday", marked("EEEEHHHHLLLS", 3))
+    tab = signed_in("admin").open_tab("/new-tray")
+    tab.type("Title", "Tuesday")
+    for letters in ["SLLLLHHHEEEE", "EEEEHHHHLLL"] {
+      enter_marks(tab, "EEEEHHHHHLLS")
+      expect tab.count(css(".twin")) == 0
+      enter_marks(tab, letters)
+      expect tab.texts(css(".twin"))
+        == [`"Monday" is this puzzle's twin, so you can't post it until that has closed.`]
+      tab.click("Post the tray")
+      expect tab.has_text(css("form"), `"Monday" is still open`)
+    }
+
+    close_tray(monday)
+    wait(3s)
+    expect tab.texts(css(".twin")) == [
+      `"Monday" was this puzzle's twin, and its reviews give this one away. You can still post it.`,
+    ]
+    tab.click("Post the tray")
+    expect tab.texts(css("h1")) == ["Tuesday"]
   })
 }
 

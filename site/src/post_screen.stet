@@ -1,13 +1,16 @@
 // Where an editor posts a tray.
 import calls
 import router
-import ../../share/puzzle { PanLimit, Puzzle, TraySize, max_weights }
+import ../../share/puzzle { Marks, PanLimit, Puzzle, Suspicion, TraySize, max_weights }
 import ../../share/terms { Term }
 import ../../src/account
 import ../../src/trays { Wording }
+import ../../src/twins
 import ./layout { Field, Shell }
-import ./weights { TrayPicture }
+import ./weights { MarkedTray }
 import ./words
+
+const too_few_suspects = "At least two weights must be under suspicion."
 
 view PostScreen() at "/new-tray" in Shell {
   live is_editor = await Server.account.is_editor()
@@ -20,14 +23,17 @@ view PostScreen() at "/new-tray" in Shell {
 view PostForm() {
   var size: TraySize = 12
   var pan_limit: PanLimit = 6
-  live puzzle = Puzzle { size: @size, pan_limit: @pan_limit }
-  live latest_par = Server.trays.par_for(@puzzle)
-  live par = calls.keep_previous(@latest_par)
+
+  // Only the first `size` are on the tray. The rest keep their marks in case they're put back.
+  var marks = List.filled(max_weights, Suspicion.either)
+  live puzzle = Marks.of(@marks[..@size])
+    .map(valid => Puzzle { size: @size, pan_limit: @pan_limit, marks: valid })
 
   action post(wording: Wording, term: Term) {
     skip if running
 
-    id = await Server.trays.post(wording, @puzzle, term)
+    chosen = @puzzle else fail calls.invalid(too_few_suspects)
+    id = await Server.trays.post(wording, chosen, term)
     router.push("/trays/{id}")
   }
 
@@ -39,6 +45,17 @@ view PostForm() {
         "Weights: {@size}"
         <input type="range" aria-label="Weights" min="3" max={max_weights} value={edit @size}/>
       </label>
+      <fieldset class="mark-fields">
+        <legend>"Marks"</legend>
+        for weight in 0..@size {
+          <label>
+            {words.letter(weight)}
+            <select aria-label="Mark for {words.letter(weight)}" value={edit @marks[weight]}>
+              for mark in Suspicion.all { <option value={mark.name}>{words.mark(mark)}</option> }
+            </select>
+          </label>
+        }
+      </fieldset>
       <label>
         "Most weights on a pan: {@pan_limit}"
         <input
@@ -55,20 +72,50 @@ view PostForm() {
           for term in Term.all { <option value={term.name}>{term.label}</option> }
         </select>
       </label>
+      if @puzzle is some(puzzle) { <TwinNotice puzzle={puzzle}/> }
       <button class="primary">"Post the tray"</button>
     </form>
     <div class="stack">
-      <TrayPicture size={@size}/>
+      <MarkedTray marks={@marks[..@size]}/>
       <h2 role="status">
-        {words.puzzle_summary(@puzzle)}
-        if @par.value is some(par) { " · par {par}" }
+        if @puzzle is some(puzzle) { <Summary puzzle={puzzle}/> } else { {too_few_suspects} }
       </h2>
       <p class="muted">
         "Par is the fewest weighings that can beat the balance. Small pans make for a longer game."
+      </p>
+      <p class="muted">
+        "Two trays are twins if they have the same par, as many unmarked weights, and the same numbers of heavy and light marks, either way round."
       </p>
       <p class="muted">
         "You don't choose the odd weight, and nobody knows it, so you can play this tray too."
       </p>
     </div>
   </div>
+}
+
+view Summary(puzzle: Puzzle) {
+  live latest_par = Server.trays.par_for(puzzle)
+  live par = calls.keep_previous(@latest_par)
+
+  {words.puzzle_summary(puzzle)}
+  if @par.value is some(par) { " · par {par}" }
+}
+
+view TwinNotice(puzzle: Puzzle) {
+  live twin = Server.twins.of_puzzle(puzzle)
+
+  if @twin is some(some(twin)) {
+    <p
+      class="alert twin"
+      class.danger={twin.is_open}
+      class.warning={not twin.is_open}
+      role="status"
+    >
+      if twin.is_open {
+        "\"{twin.title}\" is this puzzle's twin, so you can't post it until that has closed."
+      } else {
+        "\"{twin.title}\" was this puzzle's twin, and its reviews give this one away. You can still post it."
+      }
+    </p>
+  }
 }
