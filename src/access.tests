@@ -1,7 +1,7 @@
 import server/access_test { Customer }
 import server/scenarios { Reply, TestClient, anonymous }
 import server/two_worlds
-import ../share/puzzle { PanLimit, Puzzle, pans }
+import ../share/puzzle { PanLimit, Puzzle, marked, pans }
 import ./account { joined, joined_as, signed_in }
 import ./games { play_alone, take_turn, this_turn }
 import ./main { play }
@@ -9,7 +9,9 @@ import ./people { invited }
 import ./talk { MessageText }
 import ./teams { TeamName, ask, founder, id_of_team, move_to_team, recruit }
 import ./trays { close_tray, post_tray }
+import ./fresh
 import ./review
+import ./twins
 
 // This fails if a user can see or change what's another's, or use what's only for staff. It finds
 // each export by itself. What's meant for everyone is listed here.
@@ -179,10 +181,18 @@ fn set_up_users(name: Str) -> Customer {
   _ = user.send(Server.review.of_par(closed))
   wording = leaver.send(Server.trays.one(tray)).wording
   _ = leaver.send(Server.trays.reword(tray, calls.Edit.of(wording, wording)))
+  _ = clerk.send(Server.trays.par_for(marked("EHLS")))
+  _ = clerk.send(Server.twins.of_puzzle(marked("EHLS")))
+  _ = clerk.send(Server.fresh.find(marked("EHLS")))
   Customer {
     people: [user, mate, applicant],
     staff: [copy admin, copy clerk],  // They may see every user's data.
-    staff_only: ["/_calls/people/*", "/_calls/trays/* except /_calls/trays/one", "/_calls/twins/*"],
+    staff_only: [
+      "/_calls/people/*",
+      "/_calls/trays/* except /_calls/trays/one",
+      "/_calls/twins/*",
+      "/_calls/fresh/*",
+    ],
     refused: [(signed_out, "/_calls/account/my_name"), (clerk, only_for_admins)],
     leavers: [(leaver, admin.new_call(Server.people.set_disabled(leaver_id, true)))],
   }

@@ -25,11 +25,15 @@ fn suspects_among(held: [Suspicion]) -> Suspects {
   }
 }
 
+// Every position on a tray of this size. Each comes after all those that a weighing can lead to.
+pub fn positions(size: Int) -> List<Suspects> {
+  Suspects { either: size, heavy: size, light: size }.groups(at_most: size)
+}
+
 fn solve_all() -> Map<(Int, Int, Suspects), Int> {
   var solved = Map<(Int, Int, Suspects), Int>()
   for size in 3..=max_weights {
-    // In this order, a position comes after all those that a weighing can lead to.
-    for position in Suspects { either: size, heavy: size, light: size }.groups(at_most: size) {
+    for position in positions(size) {
       outcomes = position.outcomes(size)
       for capacity in 1..=size / 2 {
         solved[(size, capacity, position)] = if position.count() <= 1 {

@@ -6,6 +6,7 @@ import server/private_rows { Private }
 import ../share/puzzle { Puzzle }
 import ./access { Score }
 import ./account
+import ./fresh
 import ./game { Game }
 import ./games
 import ./league
@@ -21,6 +22,7 @@ import ./twins
 // Every query that takes the State, with its parameters. Add a case for each new one.
 pub type Query =
   | my_name
+  | fresh(editor: Staff, in_form: Puzzle?)
   | my_game(tray_id: Text)
   | league
   | open_trays
@@ -84,6 +86,7 @@ pub fn a_hidden_game_changes_no_reply(
   prove is_swapped(db, other, secret)
   match query {
     :my_name => agree(db, other, it => account.my_name(user, it))
+    :fresh(editor, in_form) => agree(db, other, it => fresh.find(editor, it, in_form))
     :my_game(tray_id) => agree(db, other, it => games.mine(user, it, now, tray_id))
     :league => league_agrees(db, other, secret, user)
     :open_trays => agree(db, other, it => lobby.open(user, it))

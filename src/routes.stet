@@ -4,6 +4,7 @@ import server/http
 import ./account
 import ./account_mail
 import ./closing
+import ./fresh
 import ./games
 import ./league
 import ./lobby
@@ -27,6 +28,7 @@ pub fn config() -> http.Config {
 // A file's add_routes serves its queries and mutations.
 pub fn add(edit router: backend.Router) {
   account.add_routes(edit router)
+  fresh.add_routes(edit router)
   games.add_routes(edit router)
   league.add_routes(edit router)
   lobby.add_routes(edit router)

@@ -1,0 +1,99 @@
+import calls { Seen }
+import server/scenarios
+import ../share/puzzle { marked }
+import ./account { joined, signed_in }
+import ./main { play }
+import ./rows { Tray, Wording }
+import ./solver { every_marking }
+import ./twins { remove_tray }
+import ./trays
+
+with scenarios
+
+fn are_twins(one: Puzzle, other: Puzzle) -> Bool {
+  rules.are_twins(one, par.of(one), closed_tray(other))
+}
+
+fn closed_tray(puzzle: Puzzle) -> Tray {
+  wording = Wording { title: "Used", note: "" }
+  Tray { wording, puzzle, par: par.of(puzzle), closes_at: Moment.epoch(), is_closed: true }
+}
+
+// How far apart two puzzles' counts of marks are, whichever way round heavy and light are read.
+fn distance(one: Puzzle, other: Puzzle) -> Int {
+  gaps = [(Suspicion.heavy, Suspicion.light), (:light, :heavy)].map(((first, second)) => {
+    (one.count_marked(:heavy) - other.count_marked(first)).abs()
+      + (one.count_marked(:light) - other.count_marked(second)).abs()
+  })
+
+  (one.count_marked(:either) - other.count_marked(:either)).abs() + min(gaps[0], gaps[1])
+}
+
+test "an editor finds and posts 333 fresh puzzles, and then one more for each that's removed" {
+  set_time_limit(5m)
+  play(() => {
+    (admin, dozen) = (signed_in("admin"), Puzzle { size: 12 })
+    var posted = List<trays.ShownTray>()
+    while admin.send(Server.fresh.find(dozen)) is some(offer) {
+      expect admin.send(Server.twins.of_puzzle(offer)) is none
+      expect posted.all(it => not are_twins(it.puzzle, offer))
+      id = admin.send(Server.trays.post(Wording { title: "Weekly", note: "" }, offer, :week))
+      posted.push(admin.send(Server.trays.one(id)))
+      if posted.size % 3 != 0 {
+        admin.send(Server.trays.close(Seen.of(posted[posted.size - 1])))
+      }
+    }
+
+    expect posted.size == 333
+    expect (posted.count(it => it.par == 3), posted.count(it => it.par == 4)) == (221, 112)
+    expect every week in 1..260 { distance(posted[week - 1].puzzle, posted[week].puzzle) > 3 }
+
+    for removed in posted[100..103] {
+      remove_tray(removed.id)
+      offer = admin.send(Server.fresh.find(dozen)) else panic("one kind is free again")
+      expect are_twins(offer, removed.puzzle)
+      expect admin.send(Server.fresh.find(offer)) == offer  // There's no other to give.
+      _ = admin.send(Server.trays.post(removed.wording, offer, :week))
+    }
+
+    expect admin.send(Server.fresh.find(none)) is none
+  })
+}
+
+test "pressing again and again gives a different kind each time, and no near copy of the last" {
+  set_time_limit(2m)
+  play(() => {
+    admin = signed_in("admin")
+    var shown: List<Puzzle> = [each(Puzzle { size: 12 }, marked("HLS"))]
+    for _ in 0..100 {
+      last = copy shown[shown.size - 1]
+      offer = admin.send(Server.fresh.find(last)) else panic("none has been used")
+      expect distance(last, offer) > 3 and shown.all(it => not are_twins(it, offer))
+      shown.push(offer)
+    }
+
+    first = shown[1..11]
+    expect Set.of(first.map(par.of)).size == 2
+    expect Set.of(first.map(it => it.pan_limit)).size >= 3
+    expect Set.of(first.map(it => it.count_marked(:either))).size >= 4
+  })
+}
+
+test "every puzzle of par 3 or 4 has just one twin among the offers" {
+  size = each(3..=12)
+  offered = offers.map(closed_tray)
+  for letters in every_marking(size) {
+    for pan_limit in 1..=6 {
+      puzzle = marked(letters, pan_limit)
+      its_par = par.of(puzzle)
+      expect offered.count(it => rules.are_twins(puzzle, its_par, it))
+        == if its_par is 3 | 4 { 1 } else { 0 }
+    }
+  }
+}
+
+test "a player can't ask for a fresh puzzle" {
+  play(() => {
+    expect joined("ann").send(Server.fresh.find(none)) fails e and e.kind is :forbidden
+  })
+}
