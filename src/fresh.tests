@@ -1,4 +1,5 @@
 import calls { Seen }
+import test_tabs { BrowserTab, css }
 import server/scenarios
 import ../share/puzzle { marked }
 import ./account { joined, signed_in }
@@ -6,7 +7,8 @@ import ./main { play }
 import ./rows { Tray, Wording }
 import ./solver { every_marking }
 import ./twins { remove_tray }
-import ./trays
+import ./trays { enter_marks }
+import ./lobby
 
 with scenarios
 
@@ -90,6 +92,58 @@ test "every puzzle of par 3 or 4 has just one twin among the offers" {
         == if its_par is 3 | 4 { 1 } else { 0 }
     }
   }
+}
+
+// The puzzle that the form's fields hold.
+fn entered(tab: BrowserTab) -> Puzzle {
+  size = tab.value("Weights").to_int() else panic("it's a number")
+  pan_limit = tab.value("Most weights on a pan").to_int() else panic("it's a number")
+  marks = List.filled_by(size, weight => {
+    name = tab.value("Mark for {"ABCDEFGHIJKL"[weight..weight + 1]}")
+    Suspicion.from_name(name) else panic("it's a mark")
+  })
+
+  Puzzle { size, pan_limit, marks: Marks.of(marks) }
+}
+
+test "the button fills in the weights, marks and pans, and nothing else" with test_tabs {
+  play(() => {
+    admin = signed_in("admin")
+    tab = admin.open_tab("/new-tray")
+    typed = [("Title", "Week 1"), ("A note for the teams", "Good luck"), ("Open for", "days")]
+    for (field, text) in typed { tab.type(field, text) }
+    enter_marks(tab, "ESS")
+    var expected: Puzzle? = none
+    for _ in 0..5 {
+      expected = admin.send(Server.fresh.find(expected))
+      tab.click("Find a fresh puzzle")
+      expect entered(tab) == expected
+      expect tab.texts(css("h2"))[0].ends_with("par {par.of(entered(tab))}")
+    }
+
+    for (field, text) in typed { expect tab.value(field) == text }
+    expect admin.send(Server.lobby.open()).is_empty()
+    tab.click("Post the tray")
+    expect admin.send(Server.lobby.open())[0].tray.puzzle == expected
+  })
+}
+
+test "when none is left, the button says so and leaves the form alone" with test_tabs {
+  set_time_limit(2m)
+  play(() => {
+    admin = signed_in("admin")
+    ids = offers.map(
+      it => admin.send(Server.trays.post(Wording { title: "Used", note: "" }, it, :week))
+    )
+    tab = admin.open_tab("/new-tray")
+    enter_marks(tab, "EHHSS")
+    tab.click("Find a fresh puzzle")
+    expect tab.has_text(css("form"), "No fresh puzzle is left.") and entered(tab) == marked("EHHSS")
+
+    remove_tray(ids[7])
+    tab.click("Find a fresh puzzle")
+    expect not tab.has_text(css("form"), "No fresh puzzle is left.") and entered(tab) == offers[7]
+  })
 }
 
 test "a player can't ask for a fresh puzzle" {

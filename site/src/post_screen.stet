@@ -1,9 +1,11 @@
 // Where an editor posts a tray.
 import calls
+import icons { Icon }
 import router
 import ../../share/puzzle { Marks, PanLimit, Puzzle, Suspicion, TraySize, max_weights }
 import ../../share/terms { Term }
 import ../../src/account
+import ../../src/fresh
 import ../../src/trays { Wording }
 import ../../src/twins
 import ./layout { Field, Shell }
@@ -29,6 +31,17 @@ view PostForm() {
   live puzzle = Marks.of(@marks[..@size])
     .map(valid => Puzzle { size: @size, pan_limit: @pan_limit, marks: valid })
 
+  var is_none_left = false
+
+  fn find_fresh() {
+    found = await Server.fresh.find(@puzzle)
+    @is_none_left = found is none
+    offer = found else return
+    @size = offer.size
+    @pan_limit = offer.pan_limit
+    @marks = offer.all_marks() + List.filled(max_weights - offer.size, Suspicion.either)
+  }
+
   action post(wording: Wording, term: Term) {
     skip if running
 
@@ -41,6 +54,15 @@ view PostForm() {
     <form class="card" on.submit={post(form)}>
       <Field label="Title" name="title" required autocomplete="off"/>
       <div><label>"A note for the teams" <textarea name="note"></textarea></label></div>
+      <button type="button" on.click={await find_fresh()}>
+        <Icon name={icons.sparkles}/>
+        "Find a fresh puzzle"
+      </button>
+      if @is_none_left {
+        <p class="alert" role="status">
+          "No fresh puzzle is left. Every one of par 3 or 4 is the twin of some tray."
+        </p>
+      }
       <label>
         "Weights: {@size}"
         <input type="range" aria-label="Weights" min="3" max={max_weights} value={edit @size}/>

@@ -20,7 +20,6 @@
 .marked .is-sound { --brass: #b9bdb4; --brass-dark: #62675f }
 
 .mark { color: #f4eddc; font-size: 0.78rem; font-weight: 600; line-height: 1.2; text-align: center }
-.is-heavy .mark, .is-light .mark { max-width: 3.1em }
-.is-heavy .mark { color: #ffb59c }
-.is-light .mark { color: #a9d6ff }
+.is-heavy .mark { color: #ffb59c; max-width: 3.1em }
+.is-light .mark { color: #a9d6ff; max-width: 2.9em }
 .is-either .mark, .is-sound .mark { color: #c3ccc2; font-weight: 400 }
