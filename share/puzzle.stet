@@ -56,10 +56,20 @@ pub spec fn Puzzle.allows(self, explanation: Explanation) -> Bool {
 // Those that a game starts with.
 pub fn Puzzle.explanations(self) -> List<Explanation> {
   claim every explanation: Explanation { result.has(explanation) == @allows(explanation) }
-  claim result.size <= 2 * @size
+  claim 2 <= result.size <= 2 * @size
+  claim result[0].weight != result[result.size - 1].weight  // So no game is won before it begins.
 
   var all = List<Explanation>()
   for weight in 0..@size {
+    spec suspects = if @marks is some(marks) {
+      marks[..weight].count(it => it != :sound)
+    } else {
+      weight
+    }
+
+    invariant all.size >= suspects
+    invariant if suspects >= 2 { all[0].weight < all[all.size - 1].weight }
+
     mark = @mark_of(weight)
     if mark is :either | :heavy { all.push(Explanation { weight, fault: :heavy }) }
     if mark is :either | :light { all.push(Explanation { weight, fault: :light }) }

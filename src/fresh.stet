@@ -13,11 +13,7 @@ const offers: List<Puzzle> = one_of_each_kind()
 // `in_form` is the puzzle that the editor is looking at, unless its marks have too few suspects.
 // Returns none if every kind has been used.
 export query find(_editor: Staff, db: State, in_form: Puzzle?) -> Puzzle? {
-  claim if succeeds and result is some(offer) {
-    every id: Text {
-      if db.trays.row(id) is some(tray) { not rules.are_twins(offer, par.of(offer), tray) }
-    }
-  }
+  claim if succeeds and result is some(offer) { is_fresh(db, offer) }
 
   shown = in_form.map(kind)
   newest = db.trays.all().reversed().limit(1).values().first()?.kind()
@@ -25,7 +21,7 @@ export query find(_editor: Staff, db: State, in_form: Puzzle?) -> Puzzle? {
   // It goes on from the form's puzzle, so that pressing again and again doesn't go to and fro.
   start = offers.find_where(offer => kind(offer) == shown) else 0
   in_turn = List.filled_by(offers.size, i => (start + i) % offers.size)
-  unused = in_turn.filter(at => is_unused(db, kind(offers[at])))
+  unused = in_turn.filter(at => is_unused(db, offers[at]))
   best = try unused.min_by(at => {
     offered = kind(offers[at])
     (offered == shown, is_near(offered, shown), is_near(offered, newest))
@@ -34,9 +30,20 @@ export query find(_editor: Staff, db: State, in_form: Puzzle?) -> Puzzle? {
   offers[best]
 }
 
+// Whether it's no twin of any tray, open or closed.
+spec fn is_fresh(db: State, puzzle: Puzzle) -> Bool {
+  every id: Text {
+    if db.trays.row(id) is some(tray) { not rules.are_twins(puzzle, par.of(puzzle), tray) }
+  }
+}
+
 fn kind(puzzle: Puzzle) -> Kind { kind_of(puzzle, par.of(puzzle)) }
 
-fn is_unused(db: State, wanted: Kind) -> Bool { db.trays.count_by(it => it.kind, wanted) == 0 }
+fn is_unused(db: State, puzzle: Puzzle) -> Bool {
+  claim if result { is_fresh(db, puzzle) }
+
+  db.trays.count_by(it => it.kind, kind(puzzle)) == 0
+}
 
 // A near copy has about as many weights under each suspicion, whatever its par.
 fn is_near(one: Kind, other: Kind?) -> Bool {

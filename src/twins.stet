@@ -15,6 +15,10 @@ export query of_puzzle(_editor: Staff, db: State, puzzle: Puzzle) -> Twin? {
 }
 
 pub fn open_twin(db: State, kind: Kind) -> Tray? {
+  claim (result is none) == every id: Text {
+    if db.trays.row(id) is some(tray) { tray.is_closed or tray.kind() != kind }
+  }
+
   db.trays.all_by(it => it.open.index).values().first_where(it => it.kind() == kind)
 }
 
