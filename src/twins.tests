@@ -84,6 +84,18 @@ test "the form names an open twin before posting, and warns of it once it has cl
   })
 }
 
+test "the form doesn't take the tray that it has just posted for a twin" with test_tabs {
+  play(() => {
+    tab = signed_in("admin").open_tab("/new-tray")
+    tab.type("Title", "Monday")
+    tab.set_network(:late_reply(3s), only: "trays/one")
+    tab.click("Post the tray")
+    expect tab.texts(css("h1")) == ["Post a tray"] and tab.count(css(".twin")) == 0
+    wait(4s)
+    expect tab.texts(css("h1")) == ["Monday"]
+  })
+}
+
 test "a player can't ask after twins" {
   play(() => {
     expect joined("ann").send(Server.twins.of_puzzle(marked("HLS"))) fails e

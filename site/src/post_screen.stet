@@ -33,6 +33,9 @@ view PostForm() {
 
   var is_none_left = false
 
+  // The form stays until the new tray's page has loaded, and that tray is its twin.
+  var is_posted = false
+
   fn find_fresh() {
     found = await Server.fresh.find(@puzzle)
     @is_none_left = found is none
@@ -47,6 +50,7 @@ view PostForm() {
 
     chosen = @puzzle else fail calls.invalid(too_few_suspects)
     id = await Server.trays.post(wording, chosen, term)
+    @is_posted = true
     router.push("/trays/{id}")
   }
 
@@ -94,7 +98,7 @@ view PostForm() {
           for term in Term.all { <option value={term.name}>{term.label}</option> }
         </select>
       </label>
-      if @puzzle is some(puzzle) { <TwinNotice puzzle={puzzle}/> }
+      if @puzzle is some(puzzle) and not @is_posted { <TwinNotice puzzle={puzzle}/> }
       <button class="primary">"Post the tray"</button>
     </form>
     <div class="stack">
