@@ -2,7 +2,8 @@
 """Runs the largest puzzles through the built server.
 
 It posts a dozen weights with every size of pan, plays a game that clears one weight at a time,
-restarts the server, and reads the review back.
+restarts the server, and reads the review back. Then it posts every fresh puzzle, reads each one's
+perfect game, and times the offers.
 """
 import contextlib
 import http.cookiejar
@@ -48,9 +49,13 @@ def server():
         process.wait()
 
 
-def post_dozen(pan_limit):
+def post(puzzle):
     wording = {"title": "W" * 60, "note": "n" * 300}
-    return call("trays/post", wording=wording, puzzle={"size": 12, "pan_limit": pan_limit}, term="day")
+    return call("trays/post", wording=wording, puzzle=puzzle, term="day")
+
+
+def post_dozen(pan_limit):
+    return post({"size": 12, "pan_limit": pan_limit})
 
 
 def weigh_first_against(tray, turn, other):
@@ -79,3 +84,19 @@ with server():
     review = call("review/of_team", tray_id=tray, team_id=standing["team_id"])["review"]
     assert [len(each["ruled_out"]) for each in review["rounds"]] == [4] + [2] * 9, review
     assert review["culprit"] == 11, review
+
+    offers, slowest = 0, 0
+    while True:
+        began = time.monotonic()
+        offer = call("fresh/find", in_form={"size": 12, "pan_limit": 6})
+        slowest = max(slowest, time.monotonic() - began)
+        if offer is None:
+            break
+        offers += 1
+        shown = call("trays/one", id=post(offer))
+        call("trays/close", seen=shown)
+        perfect = call("review/of_par", tray_id=shown["id"])
+        assert len(perfect["rounds"]) == shown["par"] and perfect["culprit"] is not None, shown
+
+    assert offers == 333 - 2, offers  # The dozens of par 3 and par 4 were posted above.
+    assert slowest < 2, slowest
