@@ -26,7 +26,14 @@ pub fn Puzzle.mark_of(self, weight: Weight) -> Suspicion {
 
 pub fn Puzzle.all_marks(self) -> List<Suspicion> { List.filled_by(@size, it => @mark_of(it)) }
 
-pub fn Puzzle.count_marked(self, mark: Suspicion) -> Int { @all_marks().count(it => it == mark) }
+pub fn Puzzle.count_marked(self, mark: Suspicion) -> Int {
+  claim if @marks is some(marks) { result == marks.count(it => it == mark) }
+  claim if @marks is none {
+    result == if mark == :either { @size } else { 0 }
+  }
+
+  @all_marks().count(it => it == mark)
+}
 
 pub fn Puzzle.has_marks(self) -> Bool { @count_marked(:either) < @size }
 
