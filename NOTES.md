@@ -78,8 +78,8 @@ None.
 - When a tray is refused, the form keeps what was entered.
 - "Find a fresh puzzle" is for editors. It fills in the weights, marks and pans with a puzzle of par
   3 or 4, and changes nothing else. That's no twin of the form's puzzle unless no other is left, and
-  no near copy of it while there's a choice. With none left, it says so and leaves the form alone.
-  It answers within two seconds and holds up no player.
+  while there's a choice it's no near copy of that or of the newest tray. With none left, it says so
+  and leaves the form alone. It answers within two seconds and holds up no player.
 - An offer isn't reserved, so two editors may be given the same one.
 - Both pans hold the same number of weights, and at least one. An editor may limit how many fit.
 - A tray closes at the time that its editor chose, or when an editor closes it early. A team that

@@ -4,7 +4,9 @@ A weighing puzzle for teams. An editor posts a tray of up to a dozen weights, on
 or light, and teammates take turns loading the pans to find it. But no weight is picked in advance:
 the balance gives whichever truthful answer keeps the most explanations alive. Teams are ranked by
 how few weighings they need, and a review shows what each weighing ruled out. There's also a par
-for each tray, team talk with suggested weighings, and a league.
+for each tray, team talk with suggested weighings, and a league. An editor can mark weights "heavy
+if odd", "light if odd" or "sound", which makes 333 different puzzles of par 3 or 4, and a button
+finds one that hasn't been used.
 
     ADMIN_EMAIL=you@example.com ADMIN_PASSWORD=a-long-password stet run --watch
 
@@ -16,13 +18,17 @@ post trays. Admins give out roles under People, and can demote or disable each o
 NOTES.md has the rules, and the open questions. To read the code, start with share/puzzle.stet,
 src/balance.stet and src/inquiry.stet, which are the game itself. src/state.stet and src/rules.stet
 say how saved data may change, and src/access.stet who may see it. src/privacy.stet is only a proof.
-The page is in site/src/.
+The page is in site/src/. The constants in src/par.stet and src/fresh.stet are worked out as the
+program is built, so that no request waits for them. Stet notes that they're slow, which is about a
+second.
 
 ## What's proved
 
 For every game that can be saved (share/puzzle.stet, and balance, inquiry and review in src/):
 - An explanation predicts that the heavier pan sinks, whatever the weights' real masses are.
-- At least one explanation fits all of a game's answers.
+- A game starts with exactly the explanations that its marks allow, and those name at least two
+  weights. All that follows is about those, so no answer, review or win rests on any other.
+- At least one of them fits all of a game's answers.
 - Each answer keeps the most explanations. A tie goes to the one with more suspects, and then to
   level, left and right, in that order.
 - Two games of one puzzle that begin with the same weighings have the same answers to them.
@@ -54,15 +60,19 @@ For every mutation, including any that's added later (src/state.stet and src/rul
   that ends one request, perhaps lets that person in, and touches no other row of the app's tables.
   Letting in, turning away and withdrawing end no request but the one that was meant.
 - No outsider changes a team's name, and a team stays while it has a member or a game.
-- Only an editor posts or changes a tray, except to close one whose time is up. Its puzzle and par
-  never change, and its closing time is never moved into the past. It takes no move from that time
-  on. Once it's saved as closed, it stays so and none of its games changes, whatever the clock says.
-- No tray is posted while its twin is open, which is one with as many weights and the same par.
+- Only an editor posts or changes a tray, except to close one whose time is up. Its puzzle, marks and
+  par never change, and its closing time is never moved into the past. It takes no move from that
+  time on. Once it's saved as closed, it stays so and none of its games changes, whatever the clock
+  says.
+- No tray is posted while its twin is open. That's one with the same par, as many unmarked weights,
+  and the same numbers of "heavy if odd" and "light if odd", either way round.
 - A message is saved only in its writer's name and game, with its true time, while they're in the
   order of turns and the game hasn't ended. None is changed or removed, and none is added to a game
   that has 1,000.
 
-For the queries (privacy, access, closing, standings and teams in src/):
+For the queries (privacy, access, closing, fresh, standings and teams in src/):
+- A puzzle that's offered as fresh is no twin of any tray, open or closed. That one is offered
+  whenever one is left, and that pars are right, is only tested.
 - A tray's page says that it's closed only once that's saved. The same goes for showing its perfect
   game, another team's review, or the score of a team that hasn't won.
 - **Teams can't see each other's work.** While a tray is open, if a team's game had gone any other
@@ -100,8 +110,9 @@ A change that breaks one of these is refused, and saves nothing:
 - Only an editor sets someone else's name.
 - No team takes a name that another has. Which names count as the same is only tested.
 
-Each game's answers are also checked when it's read from the disk. A new build doesn't start if a
-saved game lists someone twice.
+Each game's answers are also checked when it's read from the disk. A puzzle's marks are checked
+whenever one is sent or read: there's one for each weight, and at least two aren't "sound". A new
+build doesn't start if a saved game lists someone twice.
 
 ## What's only tested
 
@@ -121,10 +132,14 @@ saved game lists someone twice.
   is moved and the power is cut in drawn orders. Trays that had closed under an older release are
   tried on src/old_trays/.
 - That the first screen's badges are true. They're compared with the model of comings and goings.
-- That a tray with no open twin can be posted, and that a refusal names the twin.
-- That par is the best possible. On all sixty trays that can be posted, it's compared with a search
-  of every weighing on a second balance, which takes it that the weights' names don't matter. Up to
-  seven weights, the real balance is searched too.
+- That a tray with no open twin can be posted, and that the form and a refusal name the right twin.
+- That par is the best possible. For every size, pan and count of marks that can be posted, it's
+  compared with a search of every weighing on a second balance, and a perfect game makes it on the
+  real one. That takes it that the order of the weights doesn't matter, so drawn orders are tried
+  too, and on small trays the real balance is searched.
+- That the fresh puzzles have par 3 or 4, vary, and leave none out. All 333 are found and posted in
+  a scene, and test/longest_game.py times the offers on the built server.
+- That trays and games from before marks carry on. They're tried on src/old_unmarked/.
 - That each rule refuses a bad change (src/state.tests).
 - The order of the lists, the league, the accounts, and everything that the page shows.
 
@@ -141,11 +156,15 @@ The page uses the starter's look, extra/data_table, icons, avatar, and the dialo
 tooltips and relative_time widgets. It leaves out extra/sortable for loading the pans: order on a
 pan means nothing, and a weight should keep its place on the tray so that its marks are easy to
 scan. The review's grid of explanations is a drawing with nothing to sort, so it isn't a data table.
+A weight's mark is one of four plain choices, so it's the browser's select, and not a combobox or a
+menu.
 
 ## Putting it online
 Stet's pages are experimental, and `stet doc KNOWN.pages` lists their known bugs.
 
 Keep the server's clock right. Setting it back never reopens a closed tray, so **a clock that's wrongly fast closes trays for good.** Check it too before the first start on data from a release that didn't save closings, since that start goes by the clock to tell which trays had closed. Take a backup first, as that release won't start on the data afterward.
+
+Data from before marks opens as it is. Once a tray has been posted from this release's form, the release before it won't start on that data, so take a backup first.
 
 For a hosting service, run `stet release --verify --target x86_64-linux-gnu` and then `stet deploy docker`, which adds a Dockerfile and out/backup. Ship everything in out/, and give it these settings. `stet doc DEPLOY BACKUPS` has the rest.
 - HOST=0.0.0.0 serves other machines, and PORT is 8080 by default. HOSTS lists the names that people call it by, separated by commas, such as notes.example.com or a router's nas.lan or nas.fritz.box. The server refuses any other, apart from an address or a local name such as localhost.
