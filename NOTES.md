@@ -2,7 +2,9 @@
 
 ## Open questions about the spec
 
-None.
+- Should a team's page show a win on an open tray to everyone? The ticket lets anyone open the page
+  and lists open trays, but a score is hidden from those who haven't solved that tray. That rule is
+  kept, so until a tray closes, two people may read different totals for one team.
 
 ## Rules that must always hold
 
@@ -33,6 +35,8 @@ None.
 - A request to join ends only by its asker's own act, by the answer of a member of that team, when
   that team breaks up, or when the asker's account is disabled.
 - A team that needed fewer weighings is ranked higher. Teams that needed equally many share a place.
+- Each row on a team's page agrees with that tray's standings, on weighings and on place. Its totals
+  count no tray twice, and include every tray that's listed.
 
 ### Who sees and does what
 - A **visitor** can only sign in, join, or reset a password.
@@ -41,6 +45,8 @@ None.
 - While a tray is open, nobody sees a team's weighings but those who are playing in that game, not
   even a team that has finished. Nobody sees its score either, until they've solved the tray
   themselves. Anyone can see how many teams have begun it.
+- A team's page lists or counts an open tray only for someone who may see that tray's standings. For
+  anyone else, even a member with no seat in the game, it's as if the team hadn't solved it yet.
 - While a tray is open, nobody sees or changes a team's game unless they're on that team now.
   Someone who has left, been removed or been disabled gets no more of it than any outsider.
 - A team's talk is only ever seen by those who played in that game, and only while they're on the
@@ -69,6 +75,9 @@ None.
   taken off and put back has its mark again, so dragging the slider too far loses nothing.
 - A tray's page names each weight's mark in words, whoever opens it and however far their game has
   got. The summary counts the marks, and leaves out a count of nought.
+- A weight that's grey on the tray, by its mark or by the weighings so far, stays grey on a pan while
+  a weighing is being loaded. The first screen's card greys only those that are marked sound.
+- On a phone, the form for posting has the summary and par above its Post button.
 - Counts of explanations are out of those that the marks allow. A review's chart draws the others
   differently from those that a weighing ruled out.
 - Before posting, the form names an open twin, or else the twin with the latest closing time, and
@@ -124,3 +133,10 @@ None.
 - A game's talk holds 1,000 messages and suggestions. After that the team can still weigh.
 - The league covers the last ten trays to close. It ranks teams by how many of those they solved,
   and then by how few weighings over par they needed.
+- A team's name, in the league and on the Teams page, leads to its page, which anyone who is signed
+  in can open. That counts every tray that the team has ever solved, and how many were on par, and
+  lists the five with the latest closing times. Of two that close together, the one that was posted
+  later is first. A tray that it began and didn't solve is left out.
+- A team's page keeps up without reloading, and a place on an open tray has "so far" after it. With
+  nothing to list, it says "No results yet." It stays after the last member has gone, if the team
+  has begun any tray, and otherwise says "There's no such team."
