@@ -4,7 +4,7 @@ import calls
 import server/backend { Tx, User }
 import server/private_rows { Private }
 import ./game { Game }
-import ./rows { GameKey, Message, Tray }
+import ./rows { GameKey, Message, Team, Tray }
 import ./rules
 import ./state { Messages, State }
 
@@ -40,6 +40,11 @@ pub fn closed_tray(db: State, id: Str) -> Tray {
 }
 
 // ## Teams
+
+// Everyone who is signed in may see every team, even one whose last member has gone.
+pub fn team(db: State, id: Str) -> Team {
+  db.teams.get(id) else fail calls.not_found("There's no such team.")
+}
 
 // Returns the caller's team, if this person is asking to join it.
 pub fn team_asked_for(db: State, tx: Tx, person_id: Str) -> Text {
@@ -279,6 +284,26 @@ pub fn scores(db: State, user: User, tray_id: Str) -> List<Score>? {
   prove every score in all { is_true_score(db, tray_id, score) }
   prove all.strictly_sorted((a, b) => a.team_id < b.team_id)
   all.filter(score => score.is_solved or not is_open)
+}
+
+// What `scores` has for one team, without reading every other team's game.
+pub fn team_score(db: State, user: User, tray_id: Str, team_id: Str) -> Score? {
+  spec is_closed = db.trays.row(tray_id) is some(posted) and posted.is_closed
+  spec has_won = own_game(db, user, tray_id) is some((_, own)) and own.inquiry.is_solved()
+  claim (result is not none)
+    == (saved_game(db, tray_id, team_id) is some(game)
+      and (is_closed or (has_won and game.inquiry.is_solved())))
+
+  claim if result is some(score) {
+    score.team_id == team_id and is_true_score(db, tray_id, score)
+  }
+
+  is_open = not (try db.trays.get(tray_id)).is_closed
+  if is_open and not has_solved(db, user, tray_id) { return none }
+  stored = try db.games.get((tray_id, team_id))
+  score = score_of(team_id, try stored.read(private_rows.read_as(team_id)))
+  if is_open and not score.is_solved { return none }
+  score
 }
 
 pub spec fn is_true_score(db: State, tray_id: Str, score: Score) -> Bool {

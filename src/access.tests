@@ -21,6 +21,7 @@ test "each route keeps users apart" with scenarios {
     :shared("/_calls/account/join"),
     :shared("/_calls/reset/*"),
     :shared_input("/_calls/games/*", "tray_id"),
+    :shared("/_calls/results/of_team"),
     :shared_input("/_calls/review/of_team", "tray_id"),
     :shared("/_calls/review/of_par"),
     :shared_input("/_calls/standings/of_tray", "tray_id"),

@@ -27,6 +27,7 @@ claim never uses private_rows.read_as except [
   access.game_to_review,
   access.messages,
   access.scores,
+  access.team_score,
   access.without_leavers,
   state.State.invariants,
   state.State.rules,

@@ -10,6 +10,7 @@ import ./league
 import ./lobby
 import ./people
 import ./reset
+import ./results
 import ./review
 import ./standings
 import ./state { database }
@@ -34,6 +35,7 @@ pub fn add(edit router: backend.Router) {
   lobby.add_routes(edit router)
   people.add_routes(edit router)
   reset.add_routes(edit router)
+  results.add_routes(edit router)
   review.add_routes(edit router)
   standings.add_routes(edit router)
   talk.add_routes(edit router)

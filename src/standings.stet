@@ -45,7 +45,12 @@ pub fn place_of(score: Score, scores: [Score]) -> Int? {
   claim (result is not none) == score.is_solved
 
   if not score.is_solved { return none }
-  1 + scores.count(other => other.is_solved and other.weighings < score.weighings)
+  place_for(score.weighings, scores)
+}
+
+// The place of a team that solved the tray in this many weighings.
+pub fn place_for(weighings: Int, scores: [Score]) -> Int {
+  1 + scores.count(other => other.is_solved and other.weighings < weighings)
 }
 
 // No team is placed behind one that needed more weighings, or level with it.

@@ -80,6 +80,11 @@ pub fn State.joining_times(self, team_id: Str) -> List<Moment> {
   @memberships.all_with_key(it => it.team, team_id).to_list().map(member => member.1.since)
 }
 
+// Their ids.
+pub fn State.trays_begun_by(self, team_id: Str) -> List<Text> {
+  @games.all_with_key(it => it.team, team_id).keys().map(key => key.0)
+}
+
 pub fn State.applicants_to(self, team_id: Str) -> List<Text> {
   @requests.all_with_key(it => it.team, team_id).keys()
 }
