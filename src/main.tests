@@ -80,12 +80,13 @@ test "every screen fits a phone, with the longest names and words that are allow
     cy.send(Server.teams.leave())
     ask(cy, team)
 
-    review = "/trays/{won}/teams/{id_of_team(cy, team)}"
+    team_page = "/teams/{id_of_team(cy, team)}"
+    review = "/trays/{won}{team_page}"
     anns = ["/", "/teams", "/league", "/account", "/trays/{open}", "/trays/{won}", "/trays/{lost}"]
     visits: List<(scenarios.TestClient, List<Text>)> = [
       (ann, anns),
       (bo, ["/trays/{open}", "/trays/{with_marks}"]),
-      (cy, ["/", "/teams", review]),
+      (cy, ["/", "/teams", team_page, review]),
       (late, ["/trays/{open}", "/trays/{with_marks}"]),
       (signed_in("admin"), ["/people", "/new-tray"]),
     ]

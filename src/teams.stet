@@ -12,7 +12,7 @@ pub type TeamName = rows.TeamName
 
 pub data Teammate { key id: Text, name: Text, is_me: Bool, may_remove: Bool }
 pub data Applicant { key id: Text, name: Text, email: Text }
-pub data MyTeam { name: Text, members: List<Teammate>, applicants: List<Applicant> }
+pub data MyTeam { id: Text, name: Text, members: List<Teammate>, applicants: List<Applicant> }
 pub data OtherTeam { key id: Text, name: Text, members: List<Text>, has_asked: Bool }
 
 // A query that takes the State can't read the accounts, so this one fetches both.
@@ -41,7 +41,7 @@ pub fn own_team(user: User, db: State, accounts: Members) -> MyTeam? {
     email: accounts.get(id)?.name else panic("an account that has been used is never removed"),
   })
 
-  MyTeam { name: db.team_name(team_id), members: teammates, applicants }
+  MyTeam { id: team_id, name: db.team_name(team_id), members: teammates, applicants }
 }
 
 // These are in the order of their names.

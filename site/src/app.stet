@@ -11,6 +11,7 @@ import ./people_screen
 import ./post_screen
 import ./reset_screens
 import ./review_screens
+import ./team_screen
 import ./teams_screen
 import ./tray_screen
 

@@ -53,7 +53,7 @@ view MyTeamCard(team: MyTeam) {
 
   <div class="card stack">
     <div class="row">
-      <h2>{team.name}</h2>
+      <h2><a href="/teams/{team.id}">{team.name}</a></h2>
       <button class="ghost small end" on.click={await leave()}>"Leave the team"</button>
     </div>
     <ul class="list members" tabindex="-1">
@@ -121,7 +121,7 @@ view ApplicantRow(applicant: Applicant) {
 
 view OtherTeamRow(team: OtherTeam, may_ask: Bool) {
   <li>
-    <div><strong>{team.name}</strong><small>{locale.list(team.members)}</small></div>
+    <div><strong><a href="/teams/{team.id}">{team.name}</a></strong><small>{locale.list(team.members)}</small></div>
     if team.has_asked {
       <span class="badge warning">"Waiting to be let in"</span>
       <button class="ghost small" on.click={await Server.teams.stop_asking()}>"Withdraw"</button>

@@ -1,0 +1,2 @@
+.tray-title { overflow-wrap: anywhere }
+small { display: block }
