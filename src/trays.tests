@@ -83,12 +83,30 @@ test "par follows the marks, which stay as the number of weights changes, and ar
   })
 }
 
+test "on a phone the summary and par are above the Post button, and they only ever show once"
+    with test_tabs {
+  play(() => {
+    tab = signed_in("admin").open_tab("/new-tray")
+    tab.resize(390, 800)
+    enter_marks(tab, "EEEEHHHHLLLS")
+    tab.type("Most weights on a pan", "3")
+    summary = "12 weights (4 heavy if odd, 3 light if odd, 1 sound), 3 to a pan · par 3"
+    expect tab.texts(css(".summary, h2")) == [summary]
+    box = tab.bounding_box(css(".summary"))
+    expect box.y + box.height <= tab.bounding_box("Post the tray").y
+
+    tab.resize(1200, 800)
+    expect tab.texts(css(".summary, h2")) == [summary] and not tab.is_visible(css(".summary"))
+  })
+}
+
 test "the form refuses fewer than two suspects, and keeps what was entered" with test_tabs {
   play(() => {
     (tab, letters) = (signed_in("admin").open_tab("/new-tray"), each("ESS", "HSS", "SSS"))
     tab.type("Title", "Too easy")
     enter_marks(tab, letters)
     expect tab.texts(css("h2")) == ["At least two weights must be under suspicion."]
+    expect not tab.has_text(css("form"), "At least two weights must be under suspicion.")
     tab.click("Post the tray")
     expect tab.has_text(css("form"), "At least two weights must be under suspicion.")
     expect tab.value("Title") == "Too easy" and tab.value("Weights") == "3"

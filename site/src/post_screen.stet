@@ -98,14 +98,15 @@ view PostForm() {
           for term in Term.all { <option value={term.name}>{term.label}</option> }
         </select>
       </label>
+
+      // On a phone the other column is below the button, so the summary moves here.
+      <p class="summary narrow-only" role="status"><Summary puzzle={@puzzle}/></p>
       if @puzzle is some(puzzle) and not @is_posted { <TwinNotice puzzle={puzzle}/> }
       <button class="primary">"Post the tray"</button>
     </form>
     <div class="stack">
       <MarkedTray marks={@marks[..@size]}/>
-      <h2 role="status">
-        if @puzzle is some(puzzle) { <Summary puzzle={puzzle}/> } else { {too_few_suspects} }
-      </h2>
+      <h2 class="wide-only" role="status"><Summary puzzle={@puzzle}/></h2>
       <p class="muted">
         "Par is the fewest weighings that can beat the balance. Small pans make for a longer game."
       </p>
@@ -119,7 +120,11 @@ view PostForm() {
   </div>
 }
 
-view Summary(puzzle: Puzzle) {
+view Summary(puzzle: Puzzle?) {
+  if puzzle is some(valid) { <SummaryWithPar puzzle={valid}/> } else { {too_few_suspects} }
+}
+
+view SummaryWithPar(puzzle: Puzzle) {
   live latest_par = Server.trays.par_for(puzzle)
   live par = calls.keep_previous(@latest_par)
 
