@@ -1,5 +1,5 @@
 // Trays whose weights have marks, and those that were saved before there were any.
-import test_tabs { css }
+import test_tabs { BrowserTab, css }
 import server/scenarios { start, write_file }
 import ./account { joined, signed_in }
 import ./games { load_pans, my_game, play_alone, take_turn, winning_line }
@@ -74,6 +74,31 @@ test "anyone who opens a tray can read each weight's mark, at every stage" {
     for path in ["/trays/{tray}", "/trays/{tray}/par"] {
       expect signed_in("bo").open_tab(path).texts(css(".marks")) == in_words
     }
+  })
+}
+
+// The letters of the weights that are drawn grey in one part of the page.
+fn grey_in(tab: BrowserTab, part: Str) -> Text {
+  tab.texts(css("{part} .weight-shape.is-sound text")).join("")
+}
+
+test "a sound weight is grey on the first screen's card, and on a pan that's being loaded" {
+  play(() => {
+    _ = post_tray("Monday", marked("EEEEHHHHLLLS", 3))
+    tab = founder("ann", "Owls").open_tab("/")
+    expect grey_in(tab, ".tray-cards") == "L" and tab.count(css(".weight-shape")) == 12
+    tab.click("Monday")
+    expect grey_in(tab, ".doorway") == "L"
+    tab.click("Begin")
+    load_pans(tab, "L", "A")
+    expect grey_in(tab, ".pan") == "L" and tab.texts(css(".pan text")) == ["L", "A"]
+
+    // The pans stay level, which clears A. It's then grey on the tray, and so on a pan too.
+    tab.click("Weigh")
+    load_pans(tab, "B", "A")
+    expect grey_in(tab, ".pan") == "A" and tab.texts(css(".pan text")) == ["B", "A"]
+    tab.visit("/")
+    expect grey_in(tab, ".tray-cards") == "L"
   })
 }
 

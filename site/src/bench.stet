@@ -13,10 +13,12 @@ import ./words
 pub view Bench(puzzle: Puzzle, game: MyGame, edit draft: Weighing) {
   live last = game.review.rounds.last()
   live on_show = if @draft.is_empty() { @last } else { none }
+  live loaded = @draft.weights_on(:left) + @draft.weights_on(:right)
+  live sound = @loaded.filter(weight => suspicion_of(weight, game.fitting) == :sound)
 
   <div class="felt bench">
     <div class="stage">
-      <Scale weighing={@on_show?.weighing else @draft} answer={@on_show?.answer}/>
+      <Scale weighing={@on_show?.weighing else @draft} answer={@on_show?.answer} sound={@sound}/>
     </div>
     <p class="caption" role="status">
       if @last is some(round) {

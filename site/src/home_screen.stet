@@ -50,7 +50,7 @@ view TrayCard(listed: OpenTray) {
   live tray = listed.tray
 
   <li class="card stack">
-    <TrayPicture size={@tray.puzzle.size}/>
+    <TrayPicture marks={@tray.puzzle.all_marks()}/>
     <div>
       <h2><a href="/trays/{@tray.id}">{@tray.wording.title}</a></h2>
       <TrayFacts tray={@tray}/>
