@@ -2,8 +2,8 @@
 """Runs the largest puzzles through the built server.
 
 It posts a dozen weights with every size of pan, plays a game that clears one weight at a time,
-restarts the server, and reads the review back. Then it posts every fresh puzzle, reads each one's
-perfect game, and times the offers.
+restarts the server, and reads the review back. Then it posts every fresh puzzle, plays each one's
+perfect game on a twin, and times the offers and the team's page.
 """
 import contextlib
 import http.cookiejar
@@ -85,7 +85,7 @@ with server():
     assert [len(each["ruled_out"]) for each in review["rounds"]] == [4] + [2] * 9, review
     assert review["culprit"] == 11, review
 
-    offers, slowest = 0, 0
+    offers, slowest, wins = 0, 0, []
     while True:
         began = time.monotonic()
         offer = call("fresh/find", in_form={"size": 12, "pan_limit": 6})
@@ -98,5 +98,20 @@ with server():
         perfect = call("review/of_par", tray_id=shown["id"])
         assert len(perfect["rounds"]) == shown["par"] and perfect["culprit"] is not None, shown
 
+        twin = post(offer)
+        call("games/sit_down", tray_id=twin)
+        for turn, each in enumerate(perfect["rounds"]):
+            call("games/weigh", seen={"tray_id": twin, "number": turn}, weighing=each["weighing"])
+        call("trays/close", seen=call("trays/one", id=twin))
+        wins.append(twin)
+
     assert offers == 333 - 2, offers  # The dozens of par 3 and par 4 were posted above.
     assert slowest < 2, slowest
+
+    began = time.monotonic()
+    results = call("results/of_team", team_id=standing["team_id"])
+    assert time.monotonic() - began < 2
+    assert (results["solved"], results["on_par"]) == (1 + offers, offers), results
+
+    # The first win's tray is still open, so it has the latest closing time.
+    assert [row["tray_id"] for row in results["latest"]] == [tray] + wins[::-1][:4], results
