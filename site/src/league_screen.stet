@@ -34,7 +34,9 @@ view LeagueTable(rows: List<LeagueRow>) {
     view cell(row, field) {
       match field {
         "place" => <Place place={row.place}/>
-        "team_name" => <strong class.mine={row.is_mine}><a href="/teams/{row.team_id}">{row.team_name}</a></strong>
+        "team_name" => <strong class.mine={row.is_mine}>
+          <a href="/teams/{row.team_id}">{row.team_name}</a>
+        </strong>
         "record.solved" => "{row.record.solved} of {row.record.played}"
         else => "{@table.cell_text(row, field)}"
       }

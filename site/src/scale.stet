@@ -37,7 +37,12 @@ view Pan(weighing: Weighing, sound: [Weight], place: Place, x: F64) {
   <g class="pan {place.name}">
     <path class="chain" d="M{x - 128.0} 222L{x} 50L{x + 128.0} 222"/>
     for i, weight in @load key weight {
-      <WeightShape weight={weight} is_sound={sound.has(weight)} x={@first_x + 40.0 * F64(i)} y={222.0}/>
+      <WeightShape
+        weight={weight}
+        is_sound={sound.has(weight)}
+        x={@first_x + 40.0 * F64(i)}
+        y={222.0}
+      />
     }
     <path class="brass" d="M{x - 130.0} 222h260q-30 22 -130 22t-130 -22z"/>
   </g>

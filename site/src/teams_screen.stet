@@ -121,7 +121,10 @@ view ApplicantRow(applicant: Applicant) {
 
 view OtherTeamRow(team: OtherTeam, may_ask: Bool) {
   <li>
-    <div><strong><a href="/teams/{team.id}">{team.name}</a></strong><small>{locale.list(team.members)}</small></div>
+    <div>
+      <strong><a href="/teams/{team.id}">{team.name}</a></strong>
+      <small>{locale.list(team.members)}</small>
+    </div>
     if team.has_asked {
       <span class="badge warning">"Waiting to be let in"</span>
       <button class="ghost small" on.click={await Server.teams.stop_asking()}>"Withdraw"</button>

@@ -20,7 +20,9 @@ pub view WeightPicture(weight: Weight, is_sound: Bool = false) {
 
 pub view TrayPicture(marks: [Suspicion]) {
   <div class="tray-picture" role="img" aria-label="A tray of {marks.size} weights">
-    for weight, mark in marks key weight { <WeightPicture weight={weight} is_sound={mark == :sound}/> }
+    for weight, mark in marks key weight {
+      <WeightPicture weight={weight} is_sound={mark == :sound}/>
+    }
   </div>
 }
 
