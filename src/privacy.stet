@@ -11,6 +11,7 @@ import ./game { Game }
 import ./games
 import ./league
 import ./lobby
+import ./results
 import ./review
 import ./standings
 import ./state { State }
@@ -27,6 +28,7 @@ pub type Query =
   | league
   | open_trays
   | closed_trays(before: Text?)
+  | team_results(team_id: Text)
   | team_review(tray_id: Text, team_id: Text)
   | par_review(tray_id: Text)
   | standings(tray_id: Text)
@@ -62,6 +64,15 @@ spec fn may_tell_by_score(db: State, secret: Secret, person_id: Str) -> Bool {
     and not has_same_score(game, secret.instead)
 }
 
+// The exception is for the tray's standings, and for the page of a team that has begun it.
+spec fn shows_scores(db: State, query: Query, tray_id: Str) -> Bool {
+  match query {
+    :standings(id) => id == tray_id
+    :team_results(team_id) => db.games.row((tray_id, team_id)) is not none
+    else => false
+  }
+}
+
 spec fn has_same_score(one: Game, other: Game) -> Bool {
   if not one.inquiry.is_solved() { return not other.inquiry.is_solved() }
   other.inquiry.is_solved()
@@ -78,7 +89,7 @@ pub fn a_hidden_game_changes_no_reply(
   query: Query,
 ) -> ProofOnly<Bool> fails nothing {
   proved require is_hidden(db, secret, user.id)
-  proved require not (query == :standings(secret.tray_id)
+  proved require not (shows_scores(db, query, secret.tray_id)
     and may_tell_by_score(db, secret, user.id))
   claim result
 
@@ -91,6 +102,7 @@ pub fn a_hidden_game_changes_no_reply(
     :league => league_agrees(db, other, secret, user)
     :open_trays => agree(db, other, it => lobby.open(user, it))
     :closed_trays(before) => closed_trays_agree(db, other, secret, user, before)
+    :team_results(team_id) => team_results_agree(db, other, secret, user, team_id)
     :team_review(tray_id, team_id) =>
       agree(db, other, it => review.of_team(user, it, tray_id, team_id))
     :par_review(tray_id) => agree(db, other, it => review.of_par(user, it, tray_id))
@@ -205,4 +217,40 @@ fn closed_trays_agree(
   }
 
   agree(db, other, it => lobby.closed(user, it, before))
+}
+
+fn team_results_agree(
+  db: State,
+  other: State,
+  secret: Secret,
+  user: User,
+  team_id: Text,
+) -> ProofOnly<Bool> {
+  proved require is_swapped(db, other, secret) and is_hidden(db, secret, user.id)
+  proved require db.games.row((secret.tray_id, team_id)) is none
+    or not may_tell_by_score(db, secret, user.id)
+  claim result
+
+  // The team has begun the same trays, so the same wins are counted, and they get the same places.
+  ours = db.trays_begun_by(team_id)
+  theirs = other.trays_begun_by(team_id)
+  proof same_members_sorted(ours, theirs, (a, b) => a < b)
+  prove every id in ours {
+    identical(access.team_score(db, user, id, team_id), access.team_score(other, user, id, team_id))
+  }
+
+  counted = results.wins(db, user, team_id)
+  recounted = results.wins(other, user, team_id)
+  prove every win in counted { recounted.has(win) }
+  prove every win in recounted { counted.has(win) }
+  proof same_members_sorted(counted, recounted, (a, b) => a.tray_id < b.tray_id)
+  listed = results.latest(counted)
+  a = results.rows_of(db, user, listed)
+  b = results.rows_of(other, user, listed)
+  prove every i in 0..listed.size { identical(a[i], b[i]) } by {
+    same_scores(db, other, secret, user, listed[i].tray_id)
+  }
+
+  prove identical(a, b)
+  agree(db, other, it => results.of_team(user, it, team_id))
 }

@@ -82,7 +82,24 @@ pub fn State.joining_times(self, team_id: Str) -> List<Moment> {
 
 // Their ids.
 pub fn State.trays_begun_by(self, team_id: Str) -> List<Text> {
-  @games.all_with_key(it => it.team, team_id).keys().map(key => key.0)
+  claim every id: Text {
+    result.has(id) == (@games.row((id, team_id))?.owner == team_id)
+  }
+
+  claim result.strictly_sorted((a, b) => a < b)
+
+  // The index goes by a row's owner, and a proof doesn't know that its key names the same team.
+  owned = @games.all_with_key(it => it.team, team_id).keys()
+  prove every id: Text {
+    owned.has((id, team_id)) == (@games.row((id, team_id))?.owner == team_id)
+  }
+
+  keys = owned.filter(key => key.1 == team_id)
+  prove every id: Text { keys.has((id, team_id)) == owned.has((id, team_id)) }
+  prove keys.strictly_sorted((a, b) => a.0 < b.0)
+  ids = keys.map(key => key.0)
+  prove every i, key in keys { ids.has(ids[i]) and ids[i] == key.0 }
+  ids
 }
 
 pub fn State.applicants_to(self, team_id: Str) -> List<Text> {
