@@ -77,6 +77,7 @@
   got. The summary counts the marks, and leaves out a count of nought.
 - A weight that's grey on the tray, by its mark or by the weighings so far, stays grey on a pan while
   a weighing is being loaded. The first screen's card greys only those that are marked sound.
+  Once a weighing has its answer, the picture of it has every weight in gold.
 - On a phone, the form for posting has the summary and par above its Post button.
 - Counts of explanations are out of those that the marks allow. A review's chart draws the others
   differently from those that a weighing ruled out.

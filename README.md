@@ -4,9 +4,9 @@ A weighing puzzle for teams. An editor posts a tray of up to a dozen weights, on
 or light, and teammates take turns loading the pans to find it. But no weight is picked in advance:
 the balance gives whichever truthful answer keeps the most explanations alive. Teams are ranked by
 how few weighings they need, and a review shows what each weighing ruled out. There's also a par
-for each tray, team talk with suggested weighings, and a league. An editor can mark weights "heavy
-if odd", "light if odd" or "sound", which makes 333 different puzzles of par 3 or 4, and a button
-finds one that hasn't been used.
+for each tray, team talk with suggested weighings, a league, and a page of results for each team. An
+editor can mark weights "heavy if odd", "light if odd" or "sound", which makes 333 different puzzles
+of par 3 or 4, and a button finds one that hasn't been used.
 
     ADMIN_EMAIL=you@example.com ADMIN_PASSWORD=a-long-password stet run --watch
 
@@ -70,25 +70,30 @@ For every mutation, including any that's added later (src/state.stet and src/rul
   order of turns and the game hasn't ended. None is changed or removed, and none is added to a game
   that has 1,000.
 
-For the queries (privacy, access, closing, fresh, standings and teams in src/):
+For the queries (privacy, access, closing, fresh, results, standings and teams in src/):
 - A puzzle that's offered as fresh is no twin of any tray, open or closed. That one is offered
   whenever one is left, and that pars are right, is only tested.
 - A tray's page says that it's closed only once that's saved. The same goes for showing its perfect
   game, another team's review, or the score of a team that hasn't won.
 - **Teams can't see each other's work.** While a tray is open, if a team's game had gone any other
   way, every query's reply or refusal would be the same for anyone who is off that team, has no seat
-  in the game, or has yet to take theirs again. The one exception is that tray's standings, for
-  someone whose own team has won it. Those depend only on whether the other team has won too, and if
-  so with how many weighings and which players.
-- Only five functions in src/access.stet, and the rules, can look inside a saved game or message.
-  One unseats those who have gone, and gives the game back sealed. The others give a game only to
-  someone who has had a seat in it and is on its team now, unless its tray has closed. They give a
-  message only to someone who has played in its game and is on its team now, and only from the tray
-  that was asked for.
+  in the game, or has yet to take theirs again. The one exception is for someone whose own team
+  has won that tray, in its standings and on the pages of the teams that have begun it. Those depend
+  only on whether the other team has won too, and if so with how many weighings and which players.
+- Only six functions in src/access.stet, and the rules, can look inside a saved game or message.
+  One unseats those who have gone, and gives the game back sealed. Two give scores, and while a tray
+  is open, only winners' scores to someone who has won it. The others give a game only to someone
+  who has had a seat in it and is on its team now, unless its tray has closed. They give a message
+  only to someone who has played in its game and is on its team now, and only from the tray that was
+  asked for.
 - The applicants that a player is shown are asking to join that player's own team now, and each
   address beside one is that applicant's.
 - The scores that are ranked are those of the saved games, and none that may be shown is left out. A
   team that solved a tray in fewer weighings gets a better place number, and a tie the same one.
+- Each row on a team's page has the weighings and the place that the same person would find in that
+  tray's standings. So no row is from a tray whose standings they may not see.
+- A team's totals count each of its wins that the reader may see, once, and nothing else. Five of
+  those are listed, or all if there are fewer, and none twice.
 
 Where those proofs stop:
 - The proof about replies covers the queries that take the State, and the one for a player's own
@@ -139,6 +144,8 @@ build doesn't start if a saved game lists someone twice.
   too, and on small trays the real balance is searched.
 - That the fresh puzzles have par 3 or 4, vary, and leave none out. All 333 are found and posted in
   a scene, and test/longest_game.py times the offers on the built server.
+- That a team's page opens for anyone who is signed in, and keeps up without reloading.
+  test/longest_game.py reads one with 332 wins on the built server.
 - That trays and games from before marks carry on. They're tried on src/old_unmarked/.
 - That each rule refuses a bad change (src/state.tests).
 - The order of the lists, the league, the accounts, and everything that the page shows.
