@@ -24,84 +24,89 @@ second.
 
 ## What's proved
 
-For every game that can be saved (share/puzzle.stet, and balance, inquiry and review in src/):
-- An explanation predicts that the heavier pan sinks, whatever the weights' real masses are.
-- A game starts with exactly the explanations that its marks allow, and those name at least two
-  weights. All that follows is about those, so no answer, review or win rests on any other.
-- At least one of them fits all of a game's answers.
-- Each answer keeps the most explanations. A tie goes to the one with more suspects, and then to
-  level, left and right, in that order.
-- Two games of one puzzle that begin with the same weighings have the same answers to them.
-- It's won exactly when all the explanations that fit name one weight. Until then, the tray always
-  allows some weighing whose answer isn't known.
-- A review has each weighing and its answer, and its "ruled out" is exactly what fitted before that
-  weighing and doesn't after it. What it says that an answer would have kept is the true count.
+An *explanation* is one way that things could be, such as "C is light". A *suspect* is a weight that
+some remaining explanation names. A player has a *seat* in a game once they've been put in its order
+of turns. All the proofs are about the server, and "Where those proofs stop" has their gaps.
 
-For every mutation, including any that's added later (src/state.stet and src/rules.stet):
-- A game begins with the tray's puzzle and no weighings, and with a full turn for whoever began it.
-- A weighing is added only by the player whose turn it is, while the tray is open, and ends their
-  turn. None is changed, taken back or put under another name. Each rules something out, so every
-  game ends.
-- A turn is skipped only by another player in the order, after ten minutes. Each turn has a higher
-  number than the last, and its ten minutes start when it does.
-- Only someone who is on a team now can move its game on. All that anyone else can do to it is move
-  those who have gone from the order of turns to its former players. No member loses their place or
-  is made a former player, and nobody is listed twice.
-- Whoever goes off a team is out of the order of turns in all its open games at once, and only a
-  member is put into one. The game still lists them as having played.
-- Nobody gets seats with two teams on one tray, or a seat in a game that isn't their team's or has
-  closed. Nobody gets a first seat in a game that has been won, and each new seat comes with a place
-  in the order.
-- Nobody joins a team without asking and being let in by one of its members. They're then junior to
-  every teammate, whatever the clock says. Only they, a senior teammate or an editor can take them
-  off it.
-- A request to join ends only by its asker's own act, by the answer of a member of that team, when
-  that team breaks up, or when the asker's account is disabled. An answer is any change by a member
-  that ends one request, perhaps lets that person in, and touches no other row of the app's tables.
-  Letting in, turning away and withdrawing end no request but the one that was meant.
+**The balance,** in every game that can be saved (share/puzzle.stet, and balance, inquiry and review
+in src/):
+- Each explanation predicts what a real balance would do, whatever the weights' masses are.
+- A game starts with exactly the explanations that the tray's marks allow, and with at least two
+  suspects. No answer, review or win rests on any other explanation.
+- At least one explanation fits all of a game's answers.
+- Each answer keeps the most explanations. A tie goes to the answer that leaves more suspects, and
+  then to level, left and right, in that order.
+- Two games of one puzzle that begin with the same weighings get the same answers to them.
+- A game is won exactly when one suspect is left. Until then, some allowed weighing can still rule
+  something out.
+- A review has each weighing, its answer, and exactly what it ruled out. Its counts of what the other
+  answers would have kept are true.
+
+**Playing.** This and the next two lists hold for every change that the server saves, including any
+that's added later (src/state.stet and src/rules.stet):
+- A game begins with the tray's puzzle and no weighings. Whoever began it goes first.
+- Only the player whose turn it is can weigh, and that ends their turn. No weighing is changed, taken
+  back or put under another name.
+- Each weighing rules something out, so a game has fewer than 24.
+- A turn is skipped only by another player in the order, and only ten minutes after it began. No two
+  turns have the same number.
+- Only someone who is on the team now can play its game, or be put in its order of turns.
+- Whoever goes off a team is out of the order in all its open games at once, and is still listed as
+  having played. That's the only change that an outsider can cause in a game.
+- Nobody loses their place in the order while they're on the team, and no game lists anyone twice.
+- Nobody plays one tray for two teams. A new seat is always in their own team's game, while it's open
+  and not yet won.
+- A message is saved under its true writer, game and time. Only a player in the order can write, and
+  only until the game ends. No message is changed or removed, and a game takes no more than 1,000.
+
+**Teams:**
+- Apart from its founder, nobody joins a team without asking and being let in by a member.
+- A newcomer is junior to every teammate, whatever the clock says. Only they, a senior teammate or an
+  editor can take them off the team.
+- A request to join ends only if its asker ends it, a member of that team answers it, the team breaks
+  up, or the asker's account is disabled. Answering or withdrawing one request ends no other.
 - No outsider changes a team's name, and a team stays while it has a member or a game.
-- Only an editor posts or changes a tray, except to close one whose time is up. Its puzzle, marks and
-  par never change, and its closing time is never moved into the past. It takes no move from that
-  time on. Once it's saved as closed, it stays so and none of its games changes, whatever the clock
-  says.
-- No tray is posted while its twin is open. That's one with the same par, as many unmarked weights,
-  and the same numbers of "heavy if odd" and "light if odd", either way round.
-- A message is saved only in its writer's name and game, with its true time, while they're in the
-  order of turns and the game hasn't ended. None is changed or removed, and none is added to a game
-  that has 1,000.
 
-For the queries (privacy, access, closing, fresh, results, standings and teams in src/):
-- A puzzle that's offered as fresh is no twin of any tray, open or closed. That one is offered
-  whenever one is left, and that pars are right, is only tested.
-- A tray's page says that it's closed only once that's saved. The same goes for showing its perfect
-  game, another team's review, or the score of a team that hasn't won.
-- **Teams can't see each other's work.** While a tray is open, if a team's game had gone any other
-  way, every query's reply or refusal would be the same for anyone who is off that team, has no seat
-  in the game, or has yet to take theirs again. The one exception is for someone whose own team
-  has won that tray, in its standings and on the pages of the teams that have begun it. Those depend
-  only on whether the other team has won too, and if so with how many weighings and which players.
-- Only six functions in src/access.stet, and the rules, can look inside a saved game or message.
-  One unseats those who have gone, and gives the game back sealed. Two give scores, and while a tray
-  is open, only winners' scores to someone who has won it. The others give a game only to someone
-  who has had a seat in it and is on its team now, unless its tray has closed. They give a message
-  only to someone who has played in its game and is on its team now, and only from the tray that was
-  asked for.
-- The applicants that a player is shown are asking to join that player's own team now, and each
-  address beside one is that applicant's.
-- The scores that are ranked are those of the saved games, and none that may be shown is left out. A
-  team that solved a tray in fewer weighings gets a better place number, and a tie the same one.
-- Each row on a team's page has the weighings and the place that the same person would find in that
-  tray's standings. So no row is from a tray whose standings they may not see.
-- A team's totals count each of its wins that the reader may see, once, and nothing else. Five of
-  those are listed, or all if there are fewer, and none twice.
+**Trays:**
+- Only an editor posts, changes or removes a tray, except that one closes when its time is up.
+- A tray's puzzle, marks and par never change, and its closing time is never moved into the past.
+- A tray takes no move from its closing time on. Once it's saved as closed, it never reopens and none
+  of its games changes, whatever the clock says.
+- No tray is posted while its twin is open. A twin has the same par, as many unmarked weights, and
+  the same numbers of "heavy if odd" and "light if odd", either way round.
 
-Where those proofs stop:
-- The proof about replies covers the queries that take the State, and the one for a player's own
-  team, which fetches it. test/queries_are_proved.py fails if a new one is missing from it, and
-  names the four that are left out. Of those, only the list of people reads saved data. The proof
-  doesn't cover what a mutation replies or copies into another table, how long a reply takes, a
-  panic, or how many messages a team has. That a team has begun is no secret, and a member who is
-  refused a seat learns that it has won.
+**What people are told** (privacy, access, closing, fresh, results, standings and teams in src/):
+- **Teams can't see each other's work.** While a tray is open, nothing that an outsider can look up
+  depends on how a team's game has gone. A member counts as an outsider until they take a seat, or
+  take theirs again after leaving.
+- The one exception is for someone whose own team has won that tray. Its standings and the teams'
+  pages may tell them who else has won, with how many weighings and which players.
+- A team's talk is given only to those who played in that game and are on the team now. Only six
+  functions in src/access.stet, and the rules, can look inside a saved game or message.
+- Until a tray is saved as closed, nobody is told that it has closed, or is shown its perfect game,
+  another team's review, or the score of a team that hasn't won.
+- A player is shown only the people who are asking to join their own team, each with their own email
+  address.
+- A tray's standings have the weighings of the saved games, and leave out no team that the reader may
+  see. Of the teams that solved it, one with fewer weighings has a better place, and a tie shares one.
+- Each row on a team's page has the weighings and the place that the reader would find in that tray's
+  standings. No row is from a tray whose standings they may not see.
+- A team's totals count each of its wins that the reader may see, once, and nothing else. The page
+  lists five of those, or all if there are fewer, and none twice.
+- A puzzle that's offered as fresh is no twin of any tray, open or closed.
+
+**Where those proofs stop:**
+- They say what can't be saved or shown. That a fair move is accepted, that a fresh puzzle is offered
+  whenever one is left, and that the page draws what it's sent are only tested.
+- That par is right is only tested. Twins, fresh puzzles and "on par" all go by it.
+- Places are proved to be in the right order. That they're numbered 1, 1, 3 is only tested, and so are
+  the league, and that a team's page lists its *latest* five wins.
+- The proof that teams can't see each other's work is about looking things up. It doesn't cover the
+  reply to an action, what an action copies into another table, how long a reply takes, a panic, or
+  how many messages a team has. That a team has begun is no secret, and a member who is refused a
+  seat learns that it has won.
+- That proof leaves out four queries, of which only the list of people reads saved data.
+  test/queries_are_proved.py names them, and fails if a new one is left out.
 - The rules are about changes, so they don't vouch for rows that an older release saved.
 - Times are the server's. See "Putting it online" for what a wrong clock does.
 - They take Stet's store and sign-in on trust.
@@ -113,7 +118,8 @@ A change that breaks one of these is refused, and saves nothing:
   teammate.
 - Disabling an account does mark it as disabled, which the proof about requests relies on.
 - Only an editor sets someone else's name.
-- No team takes a name that another has. Which names count as the same is only tested.
+- No team takes a name that another has. Which names count as the same is only tested, and some
+  invisible characters get past it (see REVIEWS.md).
 
 Each game's answers are also checked when it's read from the disk. A puzzle's marks are checked
 whenever one is sent or read: there's one for each weight, and at least two aren't "sound". A new
