@@ -54,8 +54,8 @@ that's added later (src/state.stet and src/rules.stet):
 - Whoever goes off a team is out of the order in all its open games at once, and is still listed as
   having played. That's the only change that an outsider can cause in a game.
 - Nobody loses their place in the order while they're on the team, and no game lists anyone twice.
-- Nobody plays one tray for two teams. A new seat is always in their own team's game, while it's open
-  and not yet won.
+- Nobody plays one tray for two teams. Their first seat on a tray is always in their own team's game,
+  while that's open and not yet won.
 - A message is saved under its true writer, game and time. Only a player in the order can write, and
   only until the game ends. No message is changed or removed, and a game takes no more than 1,000.
 
