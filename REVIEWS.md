@@ -61,3 +61,59 @@ Each of these was tried, and could hurt someone. README.md or NOTES.md allows th
 - A rival's open page made no request and got no data while a team weighed and talked.
 
 Data from older releases, and damaged data files, weren't tried.
+
+## 2027-01-09, a second look, at 9a81229
+
+This looked where the review above didn't: at accounts and mail, upgrades, damaged data, slow
+networks and large contests. It found one bug. The code hasn't changed, so the two above still stand.
+
+### Bugs
+
+**1. A stranger can show on the People page under someone else's email address.**
+- Input: Ed joins as "Ed Smith", with ed.smith@example.com. A stranger uses "Create an account" with
+  their own address, moc.elpmaxe@htims.de, and the name `Ed Smith ` + U+202E (right-to-left
+  override). An admin opens People to give Ed a role.
+- Right answer: the stranger's row shows their real address, or else that name is refused. NOTES.md
+  lets people share a name, so the address is all that tells an admin who is who.
+- What it did: in Chromium, both rows read "Ed Smith (ed.smith@example.com)", and looked the same.
+  One click on the stranger's "Make admin" gave them the role, with no question asked. They then
+  disabled the first admin.
+- This is a person's name, where bug 2 above is a team's. An exact copy needs an address that's
+  still one when it's read backward. A team's "Asking to join" list showed the real address.
+
+### For the owner to decide
+
+Each of these was tried, and could hurt someone.
+- **A click that's meant for "Suggest" can make the team's weighing.** On Bo's turn, Ann loads A
+  against B to suggest it, and Bo passes. Her pans stay loaded, and "Weigh" takes the very place
+  where "Suggest" was, on a phone too. Her click, 0.15 seconds after the pass, made that weighing,
+  which counts against the team and can't be taken back.
+- **"Disable" asks no question, and "Enable" doesn't undo it.** One click took a player off their
+  team in mid-game. With the review above's team of one, a slip on People ends that team for good.
+- **An admin's invitations outlive them.** One invited a new address as an admin, and was then
+  disabled. The link still worked, and gave that role. People does list it as "admin, invited".
+- **A turn that began on a fast clock can't be skipped until the real time catches up.** In a scene,
+  the clock was five hours ahead for one weighing, and was then put right. The next turn couldn't be
+  skipped after half an hour, and could after five more hours.
+
+### What else was tried, and held
+
+- **Upgrades:** four older releases (354ee5f, 41232b7, d3bc364 and 0fc37ff) each saved three drawn
+  histories of 900 steps. Today's build opened all twelve, with the same league, final standings and
+  reviews, and play went on. A tab left open across an upgrade either worked or asked for a reload.
+  Going back to a release from before marks was refused, and lost nothing.
+- **Damaged data:** each file was removed, emptied, cut short and given a wrong bit. The server kept
+  every result or refused to start, but for a journal that was cut in half after a kill. That started
+  with 4 of 12 wins, and logged a warning. A second server on the folder was refused, and a link to
+  the folder worked. With the folder replaced while in use, a post was refused.
+- **Size:** 298 teams of one made 35,760 weighings on twelve trays, beside a team of 100. The lists
+  of trays, the league, the standings and a team's page each took under 20 ms. In races, a closing
+  kept exactly the wins that had been accepted, and one name or twin was accepted just once.
+- **Accounts and mail:** joining twice, capitals in an address or a code, a weak password, a disabled
+  person's invitation, and someone else signing in on an ended session. A refused or stalled mail
+  held up no other, and an invitation got through a relay that was down and a kill.
+- **In Chromium:** typing in the talk on a slow network, jumping between two games by history, two
+  editors rewording at once, double clicks on People, a question that's overtaken before it's
+  answered, removing trays while paging, a restart under an open game, and Hebrew and Arabic names.
+
+A full disk, `stet release` and out/backup weren't tried.
