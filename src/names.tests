@@ -1,14 +1,16 @@
 // What a person's or a team's name may hold, and how it's shown.
 import test_tabs { BrowserTab, css, in_row, open_tab }
 import server/scenarios { TestClient, checkpoint, stored_rows, wait }
+import ../share/puzzle { Puzzle }
 import ./account { joined, joined_as, signed_in }
-import ./games { dozen_in_three, my_game, play_alone }
+import ./games { dozen_in_three, my_game, play_alone, take_turn }
 import ./main { play }
 import ./people
 import ./standings
 import ./lobby
-import ./teams { my_team }
-import ./trays { post_tray }
+import ./talk
+import ./teams { move_to_team, my_team }
+import ./trays { close_tray, post_tray }
 
 with scenarios
 
@@ -115,5 +117,98 @@ test "saved names leave the winners, a review and an address the right way round
     expect tab.is_visible("Ants found it in 3 weighings, on par.")
     tab.click("People")
     expect tab.texts(in_row(strangers_address, css(".name"))) == ["Ed Smith"]
+  })
+}
+
+// ## On every screen
+
+// Two Hebrew letters. They pull digits, commas and other such names around them into their order.
+const hebrew = "\u{5D0}\u{5D1}"
+
+// The elements in which a name may have a line or a box to itself.
+const own_lines =
+  "h1, h2, .name, .queue span, .members div, .applicants span, .list strong, td strong"
+
+// How often `text` has Hebrew that isn't set apart, between Unicode's U+2068 and U+2069.
+fn loose_hebrew(text: Str) -> Int {
+  loose = text.split_text("\u{2069}").list().map(part => Text(part.cut_text("\u{2068}").0))
+  loose.join(" ").split_text(hebrew).list().size - 1
+}
+
+fn expect_nothing_turned(tab: BrowserTab, hebrew_names: [Text]) {
+  (page, title) = (tab.texts(css("body")).join(""), tab.title())
+  for char in "\u{202A}\u{202B}\u{202C}\u{202D}\u{202E}\u{2066}\u{2067}".chars {
+    expect not page.contains("{char}") and not title.contains("{char}")
+  }
+
+  expect page.split_text("\u{2068}").list().size == page.split_text("\u{2069}").list().size
+  expect loose_hebrew(page) == tab.texts(css(own_lines)).count(text => hebrew_names.has(text))
+  expect loose_hebrew(title) == 0 or hebrew_names.has(title)
+}
+
+// Takes two people through each state in which a screen names one of them, or the first one's team.
+fn expect_no_screen_turned(host: TestClient, mate: TestClient, hebrew_names: [Text]) {
+  (tray, lost) = (post_tray("Another"), post_tray("Lost", Puzzle { size: 4 }))
+  team_page = "/teams/{my_team(host).id}"
+  tabs = [host.open_tab("/"), mate.open_tab("/"), signed_in("admin").open_tab("/")]
+  for stage in 0..8 {
+    var paths: List<Text> = ["/", "/teams", "/trays/{tray}"]
+    match stage {
+      0 => mate.send(Server.teams.ask_to_join(my_team(host).id))
+      1 => {
+        play_alone(host, tray, dozen_in_three[..1])
+        move_to_team(mate, host)
+      }
+      2 => {
+        mate.send(Server.games.sit_down(tray))
+        mate.send(Server.talk.say(tray, "Hello"))
+      }
+      3 => wait(10m)
+      4 => mate.send(Server.teams.leave())
+      5 => move_to_team(mate, host)
+      6 => {
+        for layout in dozen_in_three[1..] { take_turn(host, tray, layout) }
+        play_alone(host, lost, [])
+      }
+      else => {
+        for id in [tray, lost] {
+          close_tray(id)
+          paths.push("/trays/{id}{team_page}")
+        }
+
+        paths += ["/league", "/people", "/account", team_page]
+      }
+    }
+
+    for tab in tabs {
+      for path in paths {
+        tab.visit(path)
+        expect_nothing_turned(tab, hebrew_names)
+      }
+    }
+  }
+
+  tabs[0].visit("/teams")
+  for button in ["Leave the team", css(".members button")] {
+    tabs[0].click(button)
+    expect_nothing_turned(tabs[0], hebrew_names)
+    tabs[0].click("Cancel")
+  }
+}
+
+test "no screen lets a name that was saved before turn what's around it" with test_tabs {
+  set_time_limit(2m)
+  play_on_old_names(() => {
+    expect_no_screen_turned(signed_in("ann"), stranger(), ["Bea {hebrew}"])
+  })
+}
+
+test "no screen lets a name in Hebrew turn what's around it" with test_tabs {
+  set_time_limit(2m)
+  play(() => {
+    names = List.filled_by(3, i => "{hebrew} {i}")
+    host = joined_as("ann", names[0])
+    host.send(Server.teams.start(names[1]))
+    expect_no_screen_turned(host, joined_as("bo", names[2]), names)
   })
 }

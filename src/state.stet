@@ -4,6 +4,7 @@ import server/members
 import server/private_rows { Private }
 import server/saved_state
 import server/store
+import ../share/names { can_be_used }
 import ./game { Game }
 import ./roles { Role }
 import ./rows {
@@ -146,6 +147,12 @@ pub State is saved_state.Stored {
 
     only_own_name = names.all_changes(before.names, (member_id, _, _) => member_id == tx.user_id)
     tx.guard_rule("only an editor can set someone else's name", only_own_name or is_editor)
+
+    usable_names = names.all_new_values(before.names, name => name, name => can_be_used(name))
+      and teams.all_new_values(before.teams, team => team.name, name => can_be_used(name))
+
+    kept_usable_names = tx.keeps_rule("a new name has no forbidden character", usable_names)
+    proved require kept_usable_names
 
     by_editors = trays.all_changes(before.trays, (_, old_tray, new_tray) => {
       is_editor or (old_tray is some(was) and rules.closes_on_time(was, new_tray, tx.now))

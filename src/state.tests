@@ -77,6 +77,18 @@ test "only an editor can set someone else's name" {
   expect broken_rule("bo", db => db.names.put("ann", "Ann")).contains("someone else's name")
 }
 
+test "no change gives a name a forbidden character, but an older name can keep one" {
+  name = "Ants\u{202E}"
+  expect broken_rule("cy", db => db.names.put("cy", name)).contains("forbidden character")
+  expect broken_rule("cy", db => db.teams.put("foxes", Team { name }))
+    .contains("forbidden character")
+
+  var before = sample_state()
+  before.names.put("di", name)
+  before.teams.put("owls", Team { name })
+  expect rule_broken_from(before, "bo", db => put_on_team(edit db, "di", "owls")) == ""
+}
+
 test "only an editor can post or change a tray" {
   (id, tray) = each(("new", smaller(tray_closing_in(1m))), ("open", tray_closing_in(1m)))
   expect broken_rule("ann", editor, db => db.trays.put(id, tray)) == ""
