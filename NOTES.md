@@ -38,6 +38,11 @@
 - Each row on a team's page agrees with that tray's standings, on weighings and on place. Its totals
   count no tray twice, and include every tray that's listed.
 
+### Names and saved data
+- No name, new or already saved, turns another name, an address or the page's own words back to
+  front.
+- Everything that was saved before still opens, with the same teams, games and results.
+
 ### Who sees and does what
 - A **visitor** can only sign in, join, or reset a password.
 - A **player** sees the trays, the teams and who is on them, and the results of closed trays. They
@@ -101,6 +106,9 @@
 - A person is on one team at a time, and asks to join one at a time. A team may have one member.
 - People may share a name. Before someone asks to join a team, the page tells them that it will see
   their email address.
+- A new name, a person's or a team's, is refused if it holds any of U+202A to U+202E or U+2066 to
+  U+2069. The form says "That name has a character that can't be used." by the field, and keeps what
+  was entered.
 - A team can't take another's name, whatever its capitals, extra spaces or invisible characters, and
   something in its name has to show. Names that only look alike, as in another alphabet, are allowed.
 - A member can leave, or remove a teammate who joined after them. Disabling an account takes it off

@@ -2,12 +2,13 @@
 import calls
 import server/backend { Password, Session, User }
 import ../share/joining { anyone_may_join }
+import ../share/names { NewName }
 import ./account_mail
 import ./roles { Role }
-import ./rows
 import ./state { database, State }
 
-pub type UserName = rows.UserName
+pub type UserName = NewName
+  where not it.is_blank() and it.char_count() <= 100, "Enter a name of up to 100 characters."
 
 pub fn name_of(db: State, user_id: Str) -> Text { db.names.get(user_id) else "" }
 

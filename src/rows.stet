@@ -5,7 +5,8 @@ import server/store
 import ../share/puzzle { Puzzle, Weighing }
 import ./game { Game }
 
-// A form shows the message that follows each `where`.
+// A form shows the message that follows each `where`. The two types of name are what any release
+// may have saved, and account.stet and teams.stet ask more of a new one.
 pub type UserName = Text
   where not it.is_blank() and it.char_count() <= 100, "Enter a name of up to 100 characters."
 

@@ -3,12 +3,14 @@ import calls
 import server/backend { Tx, User }
 import server/members { Members }
 import server/rules
+import ../share/names { NewName }
 import ./access
 import ./account
 import ./rows { GameKey, Membership, Team }
 import ./state { database, State }
 
-pub type TeamName = rows.TeamName
+pub type TeamName = NewName
+  where not it.is_blank() and it.char_count() <= 40, "Enter a name of up to 40 characters."
 
 pub data Teammate { key id: Text, name: Text, is_me: Bool, may_remove: Bool }
 pub data Applicant { key id: Text, name: Text, email: Text }
