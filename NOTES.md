@@ -109,6 +109,9 @@
 - A new name, a person's or a team's, is refused if it holds any of U+202A to U+202E or U+2066 to
   U+2069. The form says "That name has a character that can't be used." by the field, and keeps what
   was entered.
+- A saved name is shown without those characters, and with a space for each control character or line
+  break. A name in Hebrew or Arabic keeps its own direction, and leaves its neighbours in theirs.
+- On People, an address has a line of its own, under the name.
 - A team can't take another's name, whatever its capitals, extra spaces or invisible characters, and
   something in its name has to show. Names that only look alike, as in another alphabet, are allowed.
 - A member can leave, or remove a teammate who joined after them. Disabling an account takes it off

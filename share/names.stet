@@ -1,9 +1,45 @@
-// What a person's or a team's name may hold.
+// What a person's or a team's name may hold, and how it's kept from turning the text around it.
+import unicode
 
 // What a new name has to be. The types that are saved allow more, since older releases did.
 pub type NewName = Text where can_be_used(it), "That name has a character that can't be used."
 
 pub fn can_be_used(name: Str) -> Bool { not name.chars.any(sets_direction) }
 
+// A saved name as the server sends it, with nothing in it that could break out of `set_apart`.
+pub fn shown(saved: Str) -> Text {
+  var name = ""
+  for char in saved.chars {
+    if is_control_or_break(char) {
+      name.push(' ')
+    } else if not sets_direction(char) {
+      name.push_char(char)
+    }
+  }
+
+  name
+}
+
+// For a name that shares its line with other text. Hebrew or Arabic would draw the digits, commas
+// and other such names beside it in its own order, unless it's between these two marks.
+pub fn set_apart(name: Str) -> Text {
+  if name.chars.any(may_run_right_to_left) { "\u{2068}{name}\u{2069}" } else { name }
+}
+
 // These set the direction of all that follows them, or end a stretch that has one of its own.
 fn sets_direction(char: Char) -> Bool { char is '\u{202A}'..='\u{202E}' | '\u{2066}'..='\u{2069}' }
+
+fn is_control_or_break(char: Char) -> Bool {
+  unicode.category(char) == :control or char is '\u{2028}' | '\u{2029}'
+}
+
+// The right-to-left mark, and the blocks that Unicode keeps for scripts that run that way.
+table may_run_right_to_left(char: Char) -> Bool {
+  '\u{200F}'                => true
+  '\u{590}'..='\u{8FF}'     => true
+  '\u{FB1D}'..='\u{FDFF}'   => true
+  '\u{FE70}'..='\u{FEFF}'   => true
+  '\u{10800}'..='\u{10FFF}' => true
+  '\u{1E800}'..='\u{1EFFF}' => true
+  else                      => false
+}

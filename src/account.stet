@@ -10,7 +10,8 @@ import ./state { database, State }
 pub type UserName = NewName
   where not it.is_blank() and it.char_count() <= 100, "Enter a name of up to 100 characters."
 
-pub fn name_of(db: State, user_id: Str) -> Text { db.names.get(user_id) else "" }
+// Each reply gets a person's name from here, so none has a character that turns the text around it.
+pub fn name_of(db: State, user_id: Str) -> Text { names.shown(db.names.get(user_id) else "") }
 
 export query my_name(user: User, db: State) -> Text { name_of(db, user.id) }
 

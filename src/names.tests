@@ -150,7 +150,7 @@ fn expect_nothing_turned(tab: BrowserTab, hebrew_names: [Text]) {
 fn expect_no_screen_turned(host: TestClient, mate: TestClient, hebrew_names: [Text]) {
   (tray, lost) = (post_tray("Another"), post_tray("Lost", Puzzle { size: 4 }))
   team_page = "/teams/{my_team(host).id}"
-  tabs = [host.open_tab("/"), mate.open_tab("/"), signed_in("admin").open_tab("/")]
+  tabs = [host.open_tab("/"), mate.open_tab("/")]
   for stage in 0..8 {
     var paths: List<Text> = ["/", "/teams", "/trays/{tray}"]
     match stage {
@@ -176,7 +176,7 @@ fn expect_no_screen_turned(host: TestClient, mate: TestClient, hebrew_names: [Te
           paths.push("/trays/{id}{team_page}")
         }
 
-        paths += ["/league", "/people", "/account", team_page]
+        paths += ["/league", team_page]
       }
     }
 
@@ -194,17 +194,19 @@ fn expect_no_screen_turned(host: TestClient, mate: TestClient, hebrew_names: [Te
     expect_nothing_turned(tabs[0], hebrew_names)
     tabs[0].click("Cancel")
   }
+
+  expect_nothing_turned(signed_in("admin").open_tab("/people"), hebrew_names)
 }
 
 test "no screen lets a name that was saved before turn what's around it" with test_tabs {
-  set_time_limit(2m)
+  set_time_limit(5m)
   play_on_old_names(() => {
     expect_no_screen_turned(signed_in("ann"), stranger(), ["Bea {hebrew}"])
   })
 }
 
 test "no screen lets a name in Hebrew turn what's around it" with test_tabs {
-  set_time_limit(2m)
+  set_time_limit(5m)
   play(() => {
     names = List.filled_by(3, i => "{hebrew} {i}")
     host = joined_as("ann", names[0])

@@ -26,10 +26,10 @@ pub ResultRow is fields.Fields
 pub data Win { tray_id: Text, tray: Tray, weighings: Int }
 
 export query of_team(user: User, db: State, team_id: Text) -> TeamResults {
-  team = access.team(db, team_id)
+  _ = access.team(db, team_id)
   all = wins(db, user, team_id)
   TeamResults {
-    team_name: team.name,
+    team_name: db.team_name(team_id),
     solved: all.size,
     on_par: all.count(win => win.weighings == win.tray.par),
     latest: rows_of(db, user, latest(all)),

@@ -4,7 +4,7 @@ import server/members
 import server/private_rows { Private }
 import server/saved_state
 import server/store
-import ../share/names { can_be_used }
+import ../share/names { can_be_used, shown }
 import ./game { Game }
 import ./roles { Role }
 import ./rows {
@@ -67,8 +67,9 @@ pub fn closed_page(trays: Trays, cursor: Str, size: Int) -> store.Page<(Text, Tr
 
 pub fn State.team_of(self, person_id: Str) -> Text? { @memberships.get(person_id)?.team_id }
 
+// Each reply gets a team's name from here, so none has a character that turns the text around it.
 pub fn State.team_name(self, team_id: Str) -> Text {
-  @teams.get(team_id)?.name else panic("a team stays while it has members or games")
+  shown(@teams.get(team_id)?.name else panic("a team stays while it has members or games"))
 }
 
 // Their ids, in the order that they joined.

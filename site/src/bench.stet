@@ -2,6 +2,7 @@
 import calls
 import icons { Icon }
 import widgets/toasts
+import ../../share/names { set_apart }
 import ../../share/puzzle { Place, Puzzle, Suspicion, Weighing, Weight, suspicion_of }
 import ../../src/games { MyGame, Turn }
 import ../../src/talk
@@ -51,7 +52,7 @@ view Controls(puzzle: Puzzle, game: MyGame, edit draft: Weighing) {
       } else if @is_my_turn {
         "It's your turn. Use the arrows to put weights on the pans."
       } else {
-        "It's {game.players[0].name}'s turn, but you can load the pans and suggest a weighing."
+        "It's {set_apart(game.players[0].name)}'s turn, but you can load the pans and suggest a weighing."
       }
     </p>
     <button class="ghost" disabled={@draft.is_empty()} on.click={@draft = puzzle.empty_pans()}>

@@ -1,12 +1,13 @@
 // The first screen, which lists the trays.
 import icons { Icon }
-import locale
+import ../../share/names { set_apart }
 import ../../src/account
 import ../../src/lobby { ClosedTray, OpenTray, Progress }
 import ../../src/teams
 import ./layout { Shell }
 import ./tray_screen { TrayFacts }
 import ./weights { TrayPicture }
+import ./words
 
 view HomeScreen(before: Text? = none) at "/" in Shell {
   live open = await Server.lobby.open()
@@ -72,9 +73,9 @@ view ProgressBadge(progress: Progress) {
   match progress {
     :not_begun => <span class="badge">"Not begun"</span>
     :begun_without_me => <span class="badge">"Your team has begun"</span>
-    :played_for(team_name) => <span class="badge">"Played for {team_name}"</span>
+    :played_for(team_name) => <span class="badge">"Played for {set_apart(team_name)}"</span>
     :my_turn => <span class="badge warning">"Your turn"</span>
-    :waiting_for(name) => <span class="badge">"Waiting for {name}"</span>
+    :waiting_for(name) => <span class="badge">"Waiting for {set_apart(name)}"</span>
     :solved(weighings) => <span class="badge success">"Solved in {weighings}"</span>
   }
 }
@@ -88,7 +89,7 @@ view ClosedRow(listed: ClosedTray) {
     if listed.winners.is_empty() {
       <div class="winners muted">"Nobody solved it"</div>
     } else {
-      <div class="winners"><Icon name={icons.trophy}/>{locale.list(listed.winners)}</div>
+      <div class="winners"><Icon name={icons.trophy}/>{words.name_list(listed.winners)}</div>
     }
     if listed.my_place is some(place) { <span class="badge">"Your place: {place}"</span> }
   </li>

@@ -1,4 +1,5 @@
 // How a game ended.
+import ../../share/names { set_apart }
 import ../../src/review { Review }
 import ../../src/trays { ShownTray }
 import ./scale { Scale }
@@ -15,11 +16,11 @@ pub view Outcome(tray: ShownTray, who: Str, review: Review) {
         <WeightPicture weight={weight}/>
         <h2>{words.verdict(weight, round.fitting)}</h2>
         <p>
-          "{who} found it in {words.weighings(@count)}, {words.against_par(@count - tray.par)}."
+          "{set_apart(who)} found it in {words.weighings(@count)}, {words.against_par(@count - tray.par)}."
         </p>
       </div>
     </div>
   } else if not tray.is_open {
-    <p class="alert">"The tray closed before {who} found the odd weight."</p>
+    <p class="alert">"The tray closed before {set_apart(who)} found the odd weight."</p>
   }
 }

@@ -1,6 +1,7 @@
 // A game that's under way.
 import avatar { Avatar }
 import calls
+import ../../share/names { set_apart }
 import ../../share/puzzle { Puzzle }
 import ../../src/games { MyGame, Turn }
 import ./bench { Bench }
@@ -34,9 +35,9 @@ view Turns(game: MyGame) {
   <div class="card stack turns" class.mine={@next.is_me}>
     <hgroup>
       <h2 role="status">
-        if @next.is_me { "Your turn" } else { "{@next.name}'s turn" }
+        if @next.is_me { "Your turn" } else { "{set_apart(@next.name)}'s turn" }
       </h2>
-      <p>"{game.team_name} · weighing {game.review.rounds.size + 1}"</p>
+      <p>"{set_apart(game.team_name)} · weighing {game.review.rounds.size + 1}"</p>
     </hgroup>
     <ol class="queue" aria-label="The order of turns">
       for player in game.players {
@@ -47,10 +48,14 @@ view Turns(game: MyGame) {
       <EndTurnButton
         key={game.turn.number}
         turn={game.turn}
-        label="Pass to {game.players[1].name}"
+        label="Pass to {set_apart(game.players[1].name)}"
       />
     } else if game.may_skip {
-      <EndTurnButton key={game.turn.number} turn={game.turn} label="Skip {@next.name}'s turn"/>
+      <EndTurnButton
+        key={game.turn.number}
+        turn={game.turn}
+        label="Skip {set_apart(@next.name)}'s turn"
+      />
     } else if not @next.is_me {
       <small class="muted">"If they're away, you can skip their turn after ten minutes."</small>
     }

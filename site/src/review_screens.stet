@@ -1,5 +1,6 @@
 // The reviews that everyone may read once a tray has closed.
 import icons { Icon }
+import ../../share/names { set_apart }
 import ../../src/review { Review }
 import ../../src/trays { ShownTray }
 import ./layout { Shell }
@@ -22,7 +23,7 @@ view ParReviewScreen(id: Text) at "/trays/{id}/par" in Shell {
 }
 
 view ReviewPage(tray: ShownTray, who: Str, review: Review) {
-  <title>"{who} on {tray.wording.title}"</title>
+  <title>"{set_apart(who)} on {tray.wording.title}"</title>
   <hgroup>
     <h1>{who}</h1>
     <p><a href="/trays/{tray.id}"><Icon name={icons.arrow_left}/>" {tray.wording.title}"</a></p>

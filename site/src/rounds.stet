@@ -1,4 +1,5 @@
 // A game's weighings, each with what it ruled out.
+import ../../share/names { set_apart }
 import ../../share/puzzle { Answer, Explanation, Fault, Puzzle }
 import ../../src/review { Review, Round }
 import ./words
@@ -12,7 +13,7 @@ view RoundList(puzzle: Puzzle, review: Review) {
           <div>
             <small class="muted byline">
               "Weighing {i + 1}"
-              if review.weighers.get(i) is some(name) { ", by {name}" }
+              if review.weighers.get(i) is some(name) { ", by {set_apart(name)}" }
             </small>
             <h3>{words.weighed(round.weighing, round.answer)}</h3>
           </div>

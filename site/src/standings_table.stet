@@ -1,5 +1,4 @@
 // How the teams did on one tray.
-import locale
 import extra/data_table
 import ../../src/standings { Standing }
 import ../../src/trays { ShownTray }
@@ -55,7 +54,7 @@ view Cell(tray: ShownTray, standing: Standing, field: Str) {
           </a>
         }
       </strong>
-      <small class="muted">{locale.list(standing.players)}</small>
+      <small class="muted">{words.name_list(standing.players)}</small>
     }
     else => {
       <b class="score">"{standing.weighings}"</b>

@@ -1,6 +1,7 @@
 // The messages and suggestions beside a game.
 import icons { Icon }
 import widgets/relative_time { RelativeTime }
+import ../../share/names { set_apart }
 import ../../share/puzzle { Weighing }
 import ../../src/talk { ShownMessage }
 import ./words
@@ -42,7 +43,7 @@ pub view TeamTalk(tray_id: Str, on.choose: Weighing) {
 view MessageRow(message: ShownMessage, on.choose: Weighing) {
   <div>
     <small>
-      <strong>{message.author}</strong>
+      <strong>{set_apart(message.author)}</strong>
       " "
       <RelativeTime class="muted" at={message.sent_at} is_past={true}/>
     </small>

@@ -1,9 +1,10 @@
 // A player's own team, and the others that there are.
 import avatar { Avatar }
-import locale
 import widgets/dialog
+import ../../share/names { set_apart }
 import ../../src/teams { Applicant, MyTeam, OtherTeam, Teammate }
 import ./layout { Field, Shell }
+import ./words
 
 view TeamsScreen() at "/teams" in Shell {
   live mine = await Server.teams.mine()
@@ -46,7 +47,7 @@ view MyTeamCard(team: MyTeam) {
   fn leave() {
     detail =
       "You'll lose your seat in the team's games, and can't play those trays for another team."
-    if await dialog.confirm("Leave {team.name}?", detail: detail, accept: "Leave") {
+    if await dialog.confirm("Leave {set_apart(team.name)}?", detail: detail, accept: "Leave") {
       await Server.teams.leave()
     }
   }
@@ -74,7 +75,7 @@ view MyTeamCard(team: MyTeam) {
 
 view MemberRow(member: Teammate) {
   fn remove() {
-    question = "Remove {member.name}?"
+    question = "Remove {set_apart(member.name)}?"
     detail =
       "They'll lose their seat in the team's games, and can't play those trays for another team."
     if await dialog.confirm(question, detail: detail, accept: "Remove", is_destructive: true) {
@@ -123,7 +124,7 @@ view OtherTeamRow(team: OtherTeam, may_ask: Bool) {
   <li>
     <div>
       <strong><a href="/teams/{team.id}">{team.name}</a></strong>
-      <small>{locale.list(team.members)}</small>
+      <small>{words.name_list(team.members)}</small>
     </div>
     if team.has_asked {
       <span class="badge warning">"Waiting to be let in"</span>

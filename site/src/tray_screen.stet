@@ -1,4 +1,5 @@
 // One tray, as it stands for this player.
+import ../../share/names { set_apart }
 import ../../src/account
 import ../../src/games { Seating }
 import ../../src/trays { ShownTray }
@@ -55,19 +56,27 @@ view Doorway(tray: ShownTray, seating: Seating) {
     <MarkedTray marks={tray.puzzle.all_marks()}/>
     match seating {
       :not_begun(team_name) => {
-        <p>"Your team gets one try. Beginning seats all of {team_name}, and you go first."</p>
+        <p>
+          "Your team gets one try. Beginning seats all of {set_apart(team_name)}, and you go first."
+        </p>
         <button class="primary" on.click={await Server.games.sit_down(tray.id)}>"Begin"</button>
       }
       :begun_without_me(team_name) => {
-        <p>"{team_name} began this tray before you joined. You can only play it for one team."</p>
+        <p>
+          "{set_apart(team_name)} began this tray before you joined. You can only play it for one team."
+        </p>
         <SeatButton tray_id={tray.id}/>
       }
       :back_on_team(team_name) => {
-        <p>"You've played this tray for {team_name}. Take your seat again to carry on."</p>
+        <p>
+          "You've played this tray for {set_apart(team_name)}. Take your seat again to carry on."
+        </p>
         <SeatButton tray_id={tray.id}/>
       }
       :played_for(team_name) => {
-        <p>"You played this tray for {team_name}, so you can't play it for another team."</p>
+        <p>
+          "You played this tray for {set_apart(team_name)}, so you can't play it for another team."
+        </p>
       }
       else => {
         <p>"You need a team to play, even if it's a team of one."</p>

@@ -1,10 +1,13 @@
 // How the page words the puzzle.
 import locale
+import ../../share/names { set_apart }
 import ../../share/puzzle {
   Answer, Explanation, Puzzle, Suspicion, Weighing, Weight, max_weights, suspicion_of,
 }
 
 pub fn letter(weight: Weight) -> Text { "ABCDEFGHIJKL"[weight..weight + 1] }
+
+pub fn name_list(names: [Text]) -> Text { locale.list(names.map(name => set_apart(name))) }
 
 pub fn weighings(count: Int) -> Text { count.with_noun("weighing", "weighings") }
 
