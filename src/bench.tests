@@ -1,9 +1,12 @@
 // Where the buttons under the balance are, as the turn goes round.
 import test_tabs { BoundingBox, BrowserTab, css }
 import server/scenarios { wait }
-import ./games { load_pans, my_game, owls_at_play, take_turn, this_turn, winning_line }
+import ./account { joined_as, signed_in }
+import ./games { load_pans, my_game, owls_at_play, play_alone, take_turn, this_turn, winning_line }
 import ./main { play }
-import ./teams
+import ./people { id_of }
+import ./teams { founder, move_to_team }
+import ./trays { post_tray }
 
 with scenarios, test_tabs
 
@@ -38,5 +41,60 @@ test "a click that's meant for Suggest still suggests, when the turn has just co
     tab.click("Weigh")
     expect tab.texts(css(".caption"))
       == ["Last weighing: A against B, and the pans stayed level. 6 of 24 explanations still fit."]
+  })
+}
+
+type Ending = weighs | passes | is_skipped | leaves | is_removed | is_disabled
+
+// Makes the change, while the player has the buttons as high in each window as they can scroll
+// them.
+fn expect_buttons_stay(tabs: [BrowserTab], change_turn: fn()) {
+  for tab in tabs {
+    tab.scroll_by(css(".controls"), 0.0, tab.bounding_box("Clear").y - 100.0)
+  }
+
+  before = tabs.map(clear_and_suggest)
+  others = tabs.map(tab => tab.bounding_boxes(css("button:not(.controls .primary)")))
+  change_turn()
+  wait(3s)
+  for i, tab in tabs {
+    expect clear_and_suggest(tab) == before[i]
+    if not tab.is_visible("Weigh") { continue }
+    weigh = tab.bounding_box("Weigh")
+    expect not others[i].any(other => other.overlaps(weigh))
+  }
+}
+
+// Bo's long name, and the longest caption, make the text around the buttons grow and shrink.
+test "however a turn ends, Clear and Suggest stay put, and Weigh takes no button's place" {
+  set_time_limit(5m)
+  play(() => {
+    (ann, bo) = (founder("ann", "Owls"), joined_as("bo", "Wilhelmina ".repeat(9)))
+    (admin, tray) = (signed_in("admin"), post_tray("A dozen"))
+    move_to_team(bo, ann)
+    play_alone(ann, tray, [])
+    tabs = [1280, 390, 320].map(width => {
+      tab = ann.open_tab("/trays/{tray}", browser: "{width} wide")
+      tab.resize(width, 800)
+      tab
+    })
+
+    if each(false, true) {
+      for tab in tabs { load_pans(tab, "A", "B") }
+    }
+
+    expect_buttons_stay(tabs, () => ann.send(Server.games.end_turn(this_turn(ann, tray))))
+    ending = Ending.all[each(0..Ending.all.size)]
+    if ending == :is_skipped { wait(11m) }
+    expect_buttons_stay(tabs, () => match ending {
+      :weighs => take_turn(bo, tray, "LLLLLLRRRRRR")
+      :passes => bo.send(Server.games.end_turn(this_turn(bo, tray)))
+      :is_skipped => ann.send(Server.games.end_turn(this_turn(ann, tray)))
+      :leaves => bo.send(Server.teams.leave())
+      :is_removed => ann.send(Server.teams.remove(id_of(admin, "bo")))
+      :is_disabled => admin.send(Server.people.set_disabled(id_of(admin, "bo"), true))
+    })
+
+    expect tabs.all(tab => tab.is_visible("Weigh"))
   })
 }
