@@ -24,6 +24,7 @@
 
 ### Playing
 - Only the player whose turn it is can weigh, and only while the tray is open.
+- A change of turn never puts "Weigh" under a click that was meant for another button.
 - A game never waits for the turn of someone who is off the team.
 - While someone stays on the team, they keep their place in the order of turns. No game lists
   anyone twice.
@@ -139,6 +140,10 @@
   the standings whenever they're on that team, but never the talk.
 - A player can pass their turn. Once a turn has waited ten minutes, any teammate can skip it.
   Neither counts as a weighing.
+- "Clear" and "Suggest" stay where they are when the turn changes, for whatever reason, on a phone
+  too. "Weigh" has a place of its own, which is empty on other people's turns, and takes one click.
+- Loaded pans stay loaded when a turn is passed or skipped, or its player goes. A weighing clears
+  everyone's, so that they see its answer.
 - Any player in a game can write to the others or suggest a weighing, until the game ends. The
   latest 50 messages are shown beside the balance, once a second person has played, and stay there
   if only one is left.

@@ -4,7 +4,10 @@
 }
 
 .stage { padding: 1rem 0.5rem 0; background: radial-gradient(60% 90% at 50% 30%, #ffffff1f, transparent) }
-.caption { margin: 0; max-width: none; padding: 0.6rem 1rem; background: #0005; text-align: center }
+
+.caption-band { display: grid; align-items: center; padding: 0.6rem 1rem; background: #0005 }
+.caption-band::before { content: attr(data-longest); grid-area: 1 / 1; visibility: hidden; font-weight: 600 }
+.caption { grid-area: 1 / 1; margin: 0; max-width: none; text-align: center }
 
 .tiles {
   display: flex;
@@ -36,5 +39,13 @@
 .sides button:disabled { opacity: 0.35 }
 .sides button:focus-visible { outline: 2px solid #fff; outline-offset: 1px }
 
-.controls { display: flex; flex-wrap: wrap; align-items: center; justify-content: end; gap: 0.5rem }
-.controls > p { flex: 1 1 21rem; max-width: none; margin: 0; min-height: 1lh }
+/* The hint's length changes with the turn, so it goes beside the buttons or under them. */
+.controls { position: relative; display: flex; flex-wrap: wrap-reverse; align-items: start; justify-content: end; gap: 0.5rem }
+.controls > p { flex: 1 1 21rem; max-width: none; margin: 0.4rem 0 0; min-height: 1lh }
+
+.buttons { display: flex; flex-wrap: wrap; justify-content: end; gap: 0.5rem }
+.out-of-turn { visibility: hidden }
+
+/* A page that's scrolled to its end slides down when what's below the buttons gets shorter. This
+   keeps the end out of reach while they're in view. */
+.buttons::after { content: ""; position: absolute; top: 0; width: 1px; height: calc(100vh + 3rem); visibility: hidden }

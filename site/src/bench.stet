@@ -10,6 +10,10 @@ import ./scale { Scale }
 import ./weights { WeightPicture }
 import ./words
 
+// There's always room for this, or a weighing would move the buttons.
+const longest_caption =
+  "Last weighing: A B C D E F against G H I J K L, and the pans stayed level. 20 of 24 explanations still fit."
+
 // `draft` is what this player has put on the pans. While that's nothing, the last weighing shows.
 pub view Bench(puzzle: Puzzle, game: MyGame, edit draft: Weighing) {
   live last = game.review.rounds.last()
@@ -21,12 +25,14 @@ pub view Bench(puzzle: Puzzle, game: MyGame, edit draft: Weighing) {
     <div class="stage">
       <Scale weighing={@on_show?.weighing else @draft} answer={@on_show?.answer} sound={@sound}/>
     </div>
-    <p class="caption" role="status">
-      if @last is some(round) {
-        <span>"Last weighing: {words.weighed(round.weighing, round.answer)}. "</span>
-      }
-      <strong>{words.still_fitting(game.fitting.size, puzzle)}</strong>
-    </p>
+    <div class="caption-band" data-longest={longest_caption}>
+      <p class="caption" role="status">
+        if @last is some(round) {
+          <span>"Last weighing: {words.weighed(round.weighing, round.answer)}. "</span>
+        }
+        <strong>{words.still_fitting(game.fitting.size, puzzle)}</strong>
+      </p>
+    </div>
     <ul class="tiles">
       for weight in 0..puzzle.size {
         <Tile
@@ -41,6 +47,7 @@ pub view Bench(puzzle: Puzzle, game: MyGame, edit draft: Weighing) {
   <Controls puzzle={puzzle} game={game} draft={edit @draft}/>
 }
 
+// A weighing can't be taken back, so no change of turn may move a button. bench.css sees to that.
 view Controls(puzzle: Puzzle, game: MyGame, edit draft: Weighing) {
   live objection = puzzle.objection_to(@draft)
   live is_my_turn = game.players[0].is_me
@@ -55,28 +62,30 @@ view Controls(puzzle: Puzzle, game: MyGame, edit draft: Weighing) {
         "It's {set_apart(game.players[0].name)}'s turn, but you can load the pans and suggest a weighing."
       }
     </p>
-    <button class="ghost" disabled={@draft.is_empty()} on.click={@draft = puzzle.empty_pans()}>
-      "Clear"
-    </button>
-    if game.has_talk {
-      <button
-        disabled={@objection is not none}
-        on.click={
-          await Server.talk.suggest(game.turn.tray_id, @draft)
-          toasts.show("Your suggestion is in the team talk.", kind: :success)
-        }
-      >
-        "Suggest"
+    <div class="buttons">
+      <button class="ghost" disabled={@draft.is_empty()} on.click={@draft = puzzle.empty_pans()}>
+        "Clear"
       </button>
-    }
-    if @is_my_turn {
-      <WeighButton
-        key={game.turn.number}
-        turn={game.turn}
-        weighing={@draft}
-        disabled={@objection is not none}
-      />
-    }
+      if game.has_talk {
+        <button
+          disabled={@objection is not none}
+          on.click={
+            await Server.talk.suggest(game.turn.tray_id, @draft)
+            toasts.show("Your suggestion is in the team talk.", kind: :success)
+          }
+        >
+          "Suggest"
+        </button>
+      }
+      <div class.out-of-turn={not @is_my_turn}>
+        <WeighButton
+          key={game.turn.number}
+          turn={game.turn}
+          weighing={@draft}
+          disabled={not @is_my_turn or @objection is not none}
+        />
+      </div>
+    </div>
   </div>
 }
 
