@@ -165,12 +165,13 @@ player off their team, which ends a team of one's game for good.
 
 ## Stet's parts
 
-The page uses the starter's look, extra/data_table, icons, avatar, and the dialog, menus, toasts,
-tooltips and relative_time widgets. It leaves out extra/sortable for loading the pans: order on a
+The page uses the starter's look, extra/data_table, icons, avatar, and the dialog, menus, tooltips
+and relative_time widgets. It leaves out extra/sortable for loading the pans: order on a
 pan means nothing, and a weight should keep its place on the tray so that its marks are easy to
 scan. The review's grid of explanations is a drawing with nothing to sort, so it isn't a data table.
 A weight's mark is one of four plain choices, so it's the browser's select, and not a combobox or a
-menu.
+menu. The word that a suggestion was sent isn't a toast, since on a phone a toast's × lies over
+"Weigh", and then goes by itself.
 
 ## Putting it online
 Stet's pages are experimental, and `stet doc KNOWN.pages` lists their known bugs.

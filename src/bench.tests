@@ -44,6 +44,20 @@ test "a click that's meant for Suggest still suggests, when the turn has just co
   })
 }
 
+test "the word that a suggestion was sent puts no button over the place that's kept for Weigh" {
+  play(() => {
+    (_, bo, tray) = owls_at_play()
+    tab = bo.open_tab("/trays/{tray}")
+    load_pans(tab, "A", "B")
+    button_count = tab.count(css("button:not(.talk *)"))
+    tab.click("Suggest")
+    expect tab.is_visible("Your suggestion is in the team talk.")
+    expect tab.count(css("button:not(.talk *)")) == button_count
+    load_pans(tab, "C", "D")
+    expect not tab.is_visible("Your suggestion is in the team talk.")
+  })
+}
+
 type Ending = weighs | passes | is_skipped | leaves | is_removed | is_disabled
 
 // Makes the change, while the player has the buttons as high in each window as they can scroll

@@ -1,7 +1,6 @@
 // The balance and the tray, where a player loads the pans and weighs.
 import calls
 import icons { Icon }
-import widgets/toasts
 import ../../share/names { set_apart }
 import ../../share/puzzle { Place, Puzzle, Suspicion, Weighing, Weight, suspicion_of }
 import ../../src/games { MyGame, Turn }
@@ -51,6 +50,12 @@ pub view Bench(puzzle: Puzzle, game: MyGame, edit draft: Weighing) {
 view Controls(puzzle: Puzzle, game: MyGame, edit draft: Weighing) {
   live objection = puzzle.objection_to(@draft)
   live is_my_turn = game.players[0].is_me
+  var suggested: Weighing? = none
+
+  fn suggest(weighing: Weighing) {
+    await Server.talk.suggest(game.turn.tray_id, weighing)
+    @suggested = weighing
+  }
 
   <div class="controls">
     <p class="muted">
@@ -61,21 +66,17 @@ view Controls(puzzle: Puzzle, game: MyGame, edit draft: Weighing) {
       } else {
         "It's {set_apart(game.players[0].name)}'s turn, but you can load the pans and suggest a weighing."
       }
+      // This isn't a toast, whose × would lie over "Weigh" on a phone, and then go by itself.
+      <span role="status">
+        if @suggested == @draft { "Your suggestion is in the team talk." }
+      </span>
     </p>
     <div class="buttons">
       <button class="ghost" disabled={@draft.is_empty()} on.click={@draft = puzzle.empty_pans()}>
         "Clear"
       </button>
       if game.has_talk {
-        <button
-          disabled={@objection is not none}
-          on.click={
-            await Server.talk.suggest(game.turn.tray_id, @draft)
-            toasts.show("Your suggestion is in the team talk.", kind: :success)
-          }
-        >
-          "Suggest"
-        </button>
+        <button disabled={@objection is not none} on.click={await suggest(@draft)}>"Suggest"</button>
       }
       <div class.out-of-turn={not @is_my_turn}>
         <WeighButton

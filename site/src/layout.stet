@@ -3,7 +3,6 @@ import avatar { Avatar }
 import icons { Icon }
 import router
 import widgets/dialog
-import widgets/toasts
 import widgets/tooltips
 import ../../src/account
 import ../../src/teams
@@ -71,7 +70,6 @@ pub view Shell(children: view()) in Layout {
     </header>
     <main class="flow">children()</main>
     <dialog.ConfirmDialog/>
-    <toasts.ToastList/>
     <tooltips.Tooltips/>
   </div>
 }
