@@ -1,4 +1,5 @@
 // What a person's or a team's name may hold, and how it's shown.
+import json
 import test_tabs { BrowserTab, css, in_row, open_tab }
 import server/scenarios { TestClient, checkpoint, stored_rows, wait }
 import ../share/puzzle { Puzzle }
@@ -9,7 +10,7 @@ import ./people
 import ./standings
 import ./lobby
 import ./talk
-import ./teams { move_to_team, my_team }
+import ./teams { founder, move_to_team, my_team }
 import ./trays { close_tray, post_tray }
 
 with scenarios
@@ -18,8 +19,8 @@ const refusal = "That name has a character that can't be used."
 const strangers_address = "moc.elpmaxe@htims.de"
 
 // Whether the form says so beside this field, which still has the name.
-fn is_refused_at(tab: BrowserTab, field: Str, name: Str) -> Bool {
-  tab.has_text(css("div:has(> label > [name=name])"), refusal) and tab.value(field) == name
+fn is_refused_at(tab: BrowserTab, field: Str, name: Str, reason: Str = refusal) -> Bool {
+  tab.has_text(css("div:has(> label > [name=name])"), reason) and tab.value(field) == name
 }
 
 test "nobody joins, or is invited, with a name that would turn their address round" with test_tabs {
@@ -61,6 +62,61 @@ test "on People, an address has a line of its own, which no name can pass for" w
         expect addresses[i].y >= name.y + name.height
       }
     }
+  })
+}
+
+// These go as JSON, since a call's own types wouldn't hold them.
+test "a name that could pass for another's, or for none, is refused for a team and for a person" {
+  play(() => {
+    (_, admin) = (founder("ann", "Owls"), signed_in("admin"))
+    names: [Str] = [
+      "Owls\u{FFF9}", "Owls\u{FFFC}", "Owls\u{2800}", "Owls\u{1D159}", "\u{2800}", "\u{202E}slwO",
+      "Ants\u{202E}", "Ants\u{2067}", "Two\nlines", "Two\u{2028}lines", "Two\twords", "\t",
+    ]
+    for name in names {
+      named = `"name": ` + json.encode(name)
+      person = named + `, "email": "bo@example.com"`
+      for reply in [
+        admin.post("/_calls/teams/start", "\{{named}}"),
+        admin.post("/_calls/people/invite", "\{{person}, \"role\": \"player\"}"),
+        scenarios.anonymous()
+          .post("/_calls/account/join", "\{{person}, \"password\": \"a-password\"}"),
+      ] {
+        expect reply.contains(refusal) and reply.text_at("field") == "name"
+      }
+    }
+
+    expect stored_rows("teams").size == 1 and stored_rows("names").size == 2
+  })
+}
+
+test "the form for starting a team says why a name is refused, and keeps it" with test_tabs {
+  play(() => {
+    (_, tab) = (founder("ann", "Owls"), joined("mal").open_tab("/teams"))
+    for (name, reason) in [
+      ("Owls\u{2800}", refusal),
+      ("Owls\u{200B}", "Another team has that name."),
+      ("\u{3164}", "Enter a name that can be seen."),
+    ] {
+      tab.type("Team name", name)
+      tab.click("Start the team")
+      expect is_refused_at(tab, "Team name", name, reason)
+    }
+  })
+}
+
+test "names in other scripts, and with emoji, are accepted and shown as typed" with test_tabs {
+  play(() => {
+    name = each(
+      "ינשופים",
+      "Zoë's 2nd XI",
+      "می\u{200C}خواهم",
+      "Fam \u{1F468}\u{200D}\u{1F469}\u{200D}\u{1F467}",
+    )
+    tab = joined_as("ann", name).open_tab("/teams")
+    tab.type("Team name", name)
+    tab.click("Start the team")
+    expect tab.texts(css(".card h2, .members li > div")) == [name, name]
   })
 }
 
