@@ -40,3 +40,29 @@ test shown {
   "Two\u{2028}lines"     => "Two lines"
   "Owls\u{2800}"         => "Owls\u{2800}"
 }
+
+// This is the list in NOTES.md. The first two are the control characters.
+const forbidden: [(Int, Int)] = [
+  (0x0, 0x1F),
+  (0x7F, 0x9F),
+  (0x2028, 0x2029),
+  (0x202A, 0x202E),
+  (0x2066, 0x2069),
+  (0x2800, 0x2800),
+  (0xFFF9, 0xFFFC),
+  (0x1D159, 0x1D159),
+]
+
+test "of all the characters that there are, just the forbidden ones are refused or changed" {
+  set_time_limit(2m)
+  var misjudged = List<Text>()
+  for code in 0..=0x10FFFF {
+    char = Char.of(u32(code)) else continue
+    (name, is_allowed) = ("a{char}b", not forbidden.any(((from, to)) => from <= code <= to))
+    if can_be_used(name) != is_allowed or (is_allowed and shown(name) != name) {
+      misjudged.push(code.hex(4))
+    }
+  }
+
+  expect misjudged == []
+}
