@@ -107,11 +107,12 @@
 - A person is on one team at a time, and asks to join one at a time. A team may have one member.
 - People may share a name. Before someone asks to join a team, the page tells them that it will see
   their email address.
-- A new name, a person's or a team's, is refused if it holds any of U+202A to U+202E or U+2066 to
-  U+2069. The form says "That name has a character that can't be used." by the field, and keeps what
-  was entered.
-- A saved name is shown without those characters, and with a space for each control character or line
-  break. A name in Hebrew or Arabic keeps its own direction, and leaves its neighbours in theirs.
+- A new name, a person's or a team's, is refused if it holds a control character (tabs included),
+  any line break, U+202A to U+202E, U+2066 to U+2069, U+FFF9 to U+FFFC, U+2800 or U+1D159. The form
+  says "That name has a character that can't be used." by the field, and keeps what was entered.
+- An older name that has those still works. It's shown without U+202A to U+202E and U+2066 to U+2069,
+  and with a space for each control character or line break.
+- A name in Hebrew or Arabic keeps its own direction, and leaves its neighbours in theirs.
 - On People, an address has a line of its own, under the name.
 - A team can't take another's name, whatever its capitals, extra spaces or invisible characters, and
   something in its name has to show. Names that only look alike, as in another alphabet, are allowed.

@@ -4,7 +4,9 @@ import unicode
 // What a new name has to be. The types that are saved allow more, since older releases did.
 pub type NewName = Text where can_be_used(it), "That name has a character that can't be used."
 
-pub fn can_be_used(name: Str) -> Bool { not name.chars.any(sets_direction) }
+pub fn can_be_used(name: Str) -> Bool {
+  not name.chars.any(char => sets_direction(char) or is_control_or_break(char) or is_filler(char))
+}
 
 // A saved name as the server sends it, with nothing in it that could break out of `set_apart`.
 pub fn shown(saved: Str) -> Text {
@@ -32,6 +34,9 @@ fn sets_direction(char: Char) -> Bool { char is '\u{202A}'..='\u{202E}' | '\u{20
 fn is_control_or_break(char: Char) -> Bool {
   unicode.category(char) == :control or char is '\u{2028}' | '\u{2029}'
 }
+
+// These may draw nothing, though Unicode counts them neither as spaces nor as invisible.
+fn is_filler(char: Char) -> Bool { char is '\u{FFF9}'..='\u{FFFC}' | '\u{2800}' | '\u{1D159}' }
 
 // The right-to-left mark, and the blocks that Unicode keeps for scripts that run that way.
 table may_run_right_to_left(char: Char) -> Bool {

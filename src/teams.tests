@@ -155,7 +155,7 @@ const gaps: [Str] = [" ", "\t", "\n", "\u{A0}", "\u{2003}"]
 type Padding = List<(u8, u8)> where it.size <= 20
 
 // Puts unseen characters anywhere, and more space at either end or where there's some already.
-fn padded(name: Str, padding: Padding) -> TeamName {
+fn padded(name: Str, padding: Padding) -> rows.TeamName {
   var parts = List<Text>()
   for letter in name.chars { parts.push("{letter}") }
   for (place, choice) in padding {
@@ -165,7 +165,7 @@ fn padded(name: Str, padding: Padding) -> TeamName {
     parts.insert(at, choices[Int(choice) % choices.size])
   }
 
-  TeamName.of(parts.join("")) else panic("that's short enough")
+  rows.TeamName.of(parts.join("")) else panic("that's short enough")
 }
 
 test "however two names are padded, the second is taken just if it shows as the first" (
@@ -175,11 +175,14 @@ test "however two names are padded, the second is taken just if it shows as the 
   (name, is_same) = each(("night OWLS", true), ("NightOwls", false), ("Night Owl", false))
   var db = State {}, tx = saved_state.fake_tx("bo", Moment.epoch())
   db.teams.insert("owls", Team { name: padded("Night Owls", first) })
+  typed = padded(name, second)
+  new_name: TeamName = typed.replace("\u{0}", "").replace("\t", " ").replace("\n", " ")
+  expect (TeamName.of(typed) is none) == (typed != new_name)
   if is_same {
-    expect start(edit db, edit tx, padded(name, second)) fails calls.CallError(e)
+    expect start(edit db, edit tx, new_name) fails calls.CallError(e)
       and e.message.contains("has that name")
   } else {
-    start(edit db, edit tx, padded(name, second))
+    start(edit db, edit tx, new_name)
   }
 }
 
