@@ -1,10 +1,13 @@
-import test_tabs { open_tab }
+import test_tabs { css, open_tab }
 import server/scenarios { TestClient, anonymous, checkpoint }
-import ./account { mailed_code, signed_in }
+import ./account { joined_as, mailed_code, signed_in }
+import ./games { play_alone, take_turn }
 import ./main { play }
 import ./people
 import ./reset
 import ./roles { Role }
+import ./teams { my_team }
+import ./trays { post_tray }
 
 // Returns someone whom the admin has invited, and their account's id.
 pub fn invited(name: Str, role: Role = :player) -> (TestClient, Text) {
@@ -56,5 +59,35 @@ test "an admin can disable another, even the first, but not themselves" with sce
     ann.send(Server.people.set_disabled(id_of(ann, "admin"), true))
     expect first.send(Server.people.list()) fails e and e.kind is :signed_out
     expect ann.send(Server.people.set_disabled(ann_id, true)) fails e and e.kind is :forbidden
+  })
+}
+
+test "Disable asks first, and says who it is and what can't be undone" with scenarios, test_tabs {
+  play(() => {
+    (cy, tray) = (joined_as("cy", "Cy"), post_tray("A dozen"))
+    cy.send(Server.teams.start("Foxes"))
+    play_alone(cy, tray, [])
+    office = invited("ed", :editor).0.open_tab("/people")
+    office.click("Disable cy@example.com")
+    expect my_team(cy).name == "Foxes"
+    for words in [
+      "Cy",
+      "cy@example.com",
+      "go off their team",
+      "Enabling them won't put them back",
+      "a team with nobody left ends for good",
+    ] {
+      expect office.has_text(css("dialog"), words)
+    }
+
+    if each(true, false) { office.click("Cancel") } else { office.press("escape") }
+    expect my_team(cy).name == "Foxes"
+    take_turn(cy, tray, "LR..........")
+
+    office.click("Disable cy@example.com")
+    office.click("Disable")
+    expect cy.send(Server.teams.mine()) fails e and e.kind is :signed_out
+    office.click("Enable cy@example.com")
+    expect signed_in("cy").send(Server.teams.mine()) is none
   })
 }
