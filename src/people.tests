@@ -1,12 +1,12 @@
-import test_tabs { css, open_tab }
-import server/scenarios { TestClient, anonymous, checkpoint }
+import test_tabs { css, open_tab, role }
+import server/scenarios { TestClient, anonymous, checkpoint, stored_rows }
 import ./account { joined_as, mailed_code, signed_in }
 import ./games { play_alone, take_turn }
 import ./main { play }
 import ./people
 import ./reset
 import ./roles { Role }
-import ./teams { my_team }
+import ./teams { founder, my_team, recruit }
 import ./trays { post_tray }
 
 // Returns someone whom the admin has invited, and their account's id.
@@ -89,5 +89,24 @@ test "Disable asks first, and says who it is and what can't be undone" with scen
     expect cy.send(Server.teams.mine()) fails e and e.kind is :signed_out
     office.click("Enable cy@example.com")
     expect signed_in("cy").send(Server.teams.mine()) is none
+  })
+}
+
+// This finds each button by itself, so it covers any that's added later.
+test "no single click takes anyone off a team" with scenarios, test_tabs {
+  play(() => {
+    admin = signed_in("admin")
+    admin.send(Server.teams.start("Owls"))
+    (_, _) = (recruit("bo", admin), founder("cy", "Foxes"))
+    memberships = stored_rows("memberships")
+    path = each("/people", "/teams")
+    tab = admin.open_tab(path)
+    for part in tab.screen().split('[') {
+      (label, some(_)) = part.cut(']') else continue
+      if tab.count(role(:button, label)) == 0 or label == "Sign out" { continue }
+      tab.click(role(:button, label))
+      expect stored_rows("memberships") == memberships
+      tab.visit(path)
+    }
   })
 }
