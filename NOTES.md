@@ -118,6 +118,9 @@
   something in its name has to show. Names that only look alike, as in another alphabet, are allowed.
 - A member can leave, or remove a teammate who joined after them. Disabling an account takes it off
   its team.
+- "Disable" asks first, with the person's name and address. It warns that they'll go off their team,
+  that enabling them won't put them back, and that a team with nobody left ends for good. "Enable"
+  asks nothing.
 - Someone who goes off a team drops out of the order of turns on each open tray. If it was their
   turn, the next player's begins, with a fresh ten minutes. If nobody is left, the game waits for a
   member to take a seat.

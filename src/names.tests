@@ -251,7 +251,9 @@ fn expect_no_screen_turned(host: TestClient, mate: TestClient, hebrew_names: [Te
     tabs[0].click("Cancel")
   }
 
-  expect_nothing_turned(signed_in("admin").open_tab("/people"), hebrew_names)
+  office = signed_in("admin").open_tab("/people")
+  office.click("Disable ann@example.com")
+  expect_nothing_turned(office, hebrew_names)
 }
 
 test "no screen lets a name that was saved before turn what's around it" with test_tabs {

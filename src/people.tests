@@ -38,6 +38,7 @@ test "an admin invites someone as an editor, demotes them, and disables them"
     office.click("Make ann@example.com player")
     expect ann.send(Server.people.list()) fails e and e.kind is :forbidden
     office.click("Disable ann@example.com")
+    office.click("Disable")
     expect ann.send(Server.people.list()) fails e and e.kind is :signed_out
   })
 }

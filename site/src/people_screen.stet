@@ -1,4 +1,6 @@
 // The editors' list of accounts. For anyone else the query is refused, and they get the error page.
+import widgets/dialog
+import ../../share/names { set_apart }
 import ../../src/account
 import ../../src/people { Person }
 import ../../src/roles { Role }
@@ -39,6 +41,16 @@ view PeopleScreen() at "/people" in Shell {
 }
 
 view PersonRow(person: Person, is_admin: Bool) {
+  // The address is the question's title, since a name could pass for another address there.
+  fn disable() {
+    detail =
+      "{set_apart(person.name)} will be signed out, and they'll go off their team. Enabling them won't put them back, and a team with nobody left ends for good."
+    question = "Disable {person.email}?"
+    if await dialog.confirm(question, detail: detail, accept: "Disable", is_destructive: true) {
+      await Server.people.set_disabled(person.id, true)
+    }
+  }
+
   <li tabindex="-1">
     <div>
       <div class="name">{person.name}</div>
@@ -60,7 +72,13 @@ view PersonRow(person: Person, is_admin: Bool) {
       verb = if person.is_disabled { "Enable" } else { "Disable" }
       <button
         aria-label="{verb} {person.email}"
-        on.click={await Server.people.set_disabled(person.id, not person.is_disabled)}
+        on.click={
+          if person.is_disabled {
+            await Server.people.set_disabled(person.id, false)
+          } else {
+            await disable()
+          }
+        }
       >
         {verb}
       </button>
