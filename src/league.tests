@@ -48,6 +48,30 @@ test "a tray drops out of the league once ten more have closed" {
   })
 }
 
+test "on a phone, a long name wraps, and leaves all four columns in view" with test_tabs {
+  play(() => {
+    (tray, names) =
+      (post_tray("A dozen"), ["Donaudampfschifffahrtsgesellschaft", "Owls", "W".repeat(40)])
+    for i, name in names { play_alone(founder("player{i}", name), tray, dozen_in_three) }
+    close_tray(tray)
+    tab = joined("ann").open_tab("/league")
+    width = each(320, 390)
+    tab.resize(width, 800)
+    expect tab.texts(css("th")) == ["Place", "Team", "Solved", "Over par"]
+    expect tab.texts(css("tbody td")).chunks(4).map(row => row.join(" | "))
+      == names.map(name => "1 | {name} | 1 of 1 | 0")
+    expect tab.bounding_boxes(css("th, td"))
+      .all(box => box.x >= 0.0 and box.x + box.width <= F64(width))
+    expect not tab.overflows_horizontally(css("td, :has(table)"))
+
+    for name in names {
+      tab.click(name)
+      expect tab.texts(css("h1")) == [name]
+      tab.back()
+    }
+  })
+}
+
 test "an empty league says when it will fill" with test_tabs {
   play(() => {
     tab = joined("ann").open_tab("/league")
