@@ -62,7 +62,7 @@ test "on a phone, a long name wraps, and leaves all four columns in view" with t
       == names.map(name => "1 | {name} | 1 of 1 | 0")
     expect tab.bounding_boxes(css("th, td"))
       .all(box => box.x >= 0.0 and box.x + box.width <= F64(width))
-    expect not tab.overflows_horizontally(css("td, :has(table)"))
+    expect not tab.overflows_horizontally(css("html, div:has(table), td"))
 
     for name in names {
       tab.click(name)

@@ -94,10 +94,16 @@ test "every screen fits a phone, with the longest names and words that are allow
     var too_wide = List<Text>()
     for (person, paths) in visits {
       tab = person.open_tab("/")
-      tab.resize(360, 740)
       for path in paths {
         tab.visit(path)
-        if tab.overflows_horizontally(css("html")) { too_wide.push(path) }
+        for width in [320, 360] {
+          tab.resize(width, 740)
+
+          // A table that's too wide scrolls in a box of its own, and the page still fits.
+          if tab.overflows_horizontally(css("html, div:has(table), td")) {
+            too_wide.push("{path} at {width}")
+          }
+        }
       }
 
       tab.close()
