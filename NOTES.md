@@ -154,6 +154,8 @@
 - A game's talk holds 1,000 messages and suggestions. After that the team can still weigh.
 - The league covers the last ten trays to close. It ranks teams by how many of those they solved,
   and then by how few weighings over par they needed.
+- From 320 pixels up, the league and a tray's standings show all their columns without scrolling
+  sideways. A long name wraps, and none of it is lost.
 - A team's name, in the league and on the Teams page, leads to its page, which anyone who is signed
   in can open. That counts every tray that the team has ever solved, and how many were on par, and
   lists the five with the latest closing times. Of two that close together, the one that was posted

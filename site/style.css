@@ -39,6 +39,9 @@ fieldset[name=code] { display: contents }
 /* A player's own team stands out in a table. */
 tr:has(.mine) { --row-background: color-mix(in srgb, var(--brass) 16%, var(--background)) }
 
+/* A long word in a name or a title would otherwise push the figures beside it out of sight. */
+td.wrap { overflow-wrap: anywhere }
+
 /* The standings and the league stay tables on a phone, so their cells have to be tighter. */
 @media (max-width: 40rem) {
   main table :is(th, td) { min-width: 0; padding-inline: 0.3rem }

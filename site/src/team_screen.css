@@ -1,2 +1,1 @@
-.tray-title { overflow-wrap: anywhere }
 small { display: block }

@@ -36,7 +36,7 @@ view ResultsTable(rows: List<ResultRow>) {
   <data_table.Table table={@table} label="Latest results" cards={false}>
     view cell(row, field) {
       match field {
-        "title" => <a class="tray-title" href="/trays/{row.tray_id}">{row.title}</a>
+        "title" => <a href="/trays/{row.tray_id}">{row.title}</a>
         "weighings" => {
           <b class="score">{words.weighings(row.weighings)}</b>
           <small class="muted against-par">{words.against_par(row.over_par)}</small>
