@@ -2,9 +2,9 @@
 
 ## Open questions about the spec
 
-- Should a team's page show a win on an open tray to everyone? The ticket lets anyone open the page
-  and lists open trays, but a score is hidden from those who haven't solved that tray. That rule is
-  kept, so until a tray closes, two people may read different totals for one team.
+- Should a player's loaded pans outlast a teammate's weighing? "Loaded pans stay loaded" when the turn
+  changes, but the balance can only show an answer on pans that have been cleared. So they stay for
+  every other change of turn, and a weighing clears them.
 
 ## Rules that must always hold
 

@@ -59,13 +59,15 @@ that's added later (src/state.stet and src/rules.stet):
 - A message is saved under its true writer, game and time. Only a player in the order can write, and
   only until the game ends. No message is changed or removed, and a game takes no more than 1,000.
 
-**Teams:**
+**Teams and names:**
 - Apart from its founder, nobody joins a team without asking and being let in by a member.
 - A newcomer is junior to every teammate, whatever the clock says. Only they, a senior teammate or an
   editor can take them off the team.
 - A request to join ends only if its asker ends it, a member of that team answers it, the team breaks
   up, or the asker's account is disabled. Answering or withdrawing one request ends no other.
 - No outsider changes a team's name, and a team stays while it has a member or a game.
+- Every new name, a person's or a team's, has passed the check for forbidden characters. Which ones
+  that check refuses, and how a name is shown, are only tested.
 
 **Trays:**
 - Only an editor posts, changes or removes a tray, except that one closes when its time is up.
@@ -118,8 +120,7 @@ A change that breaks one of these is refused, and saves nothing:
   teammate.
 - Disabling an account does mark it as disabled, which the proof about requests relies on.
 - Only an editor sets someone else's name.
-- No team takes a name that another has. Which names count as the same is only tested, and some
-  invisible characters get past it (see REVIEWS.md).
+- No team takes a name that another has. Which names count as the same is only tested.
 
 Each game's answers are also checked when it's read from the disk. A puzzle's marks are checked
 whenever one is sent or read: there's one for each weight, and at least two aren't "sound". A new
@@ -153,8 +154,26 @@ build doesn't start if a saved game lists someone twice.
 - That a team's page opens for anyone who is signed in, and keeps up without reloading.
   test/longest_game.py reads one with 332 wins on the built server.
 - That trays and games from before marks carry on. They're tried on src/old_unmarked/.
+- That just the forbidden characters are refused in a name. Every character in Unicode is tried.
+- That no name turns the text around it. Each screen that names someone is read with names in Hebrew,
+  and with those in src/old_names/, which an older release saved. That goes by the characters on the
+  page, and not by where the browser draws them.
+- That a change of turn moves neither "Clear" nor "Suggest", and puts "Weigh" in no other button's
+  place. A turn is ended in each way that it can be, at three widths, in Chromium.
+- That no single click on People or Teams takes anyone off a team.
 - That each rule refuses a bad change (src/state.tests).
 - The order of the lists, the league, the accounts, and everything that the page shows.
+
+## What to watch for
+
+No rule can catch every look-alike name. "Owls" with a Cyrillic O is another team, and people may
+share a name, so tell people apart by their addresses, and look at who is on a team before asking to
+join it.
+
+- A player who is seated and then removed has used their try, even if they never opened the tray.
+- A last member who leaves ends the team.
+- A disabled admin's invitations work until they're deleted.
+- A turn that began on a fast clock can't be skipped until the time catches up.
 
 Nothing stops people from telling each other a solution, or rehearsing with a second account. For a
 serious contest, set `anyone_may_join` to false in share/joining.stet, and invite the players. Keep

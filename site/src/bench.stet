@@ -10,8 +10,7 @@ import ./weights { WeightPicture }
 import ./words
 
 // There's always room for this, or a weighing would move the buttons.
-const longest_caption =
-  "Last weighing: A B C D E F against G H I J K L, and the pans stayed level. 20 of 24 explanations still fit."
+const longest_caption = "Last weighing: A B C D E F against G H I J K L, and the pans stayed level. 20 of 24 explanations still fit."
 
 // `draft` is what this player has put on the pans. While that's nothing, the last weighing shows.
 pub view Bench(puzzle: Puzzle, game: MyGame, edit draft: Weighing) {
@@ -76,7 +75,9 @@ view Controls(puzzle: Puzzle, game: MyGame, edit draft: Weighing) {
         "Clear"
       </button>
       if game.has_talk {
-        <button disabled={@objection is not none} on.click={await suggest(@draft)}>"Suggest"</button>
+        <button disabled={@objection is not none} on.click={await suggest(@draft)}>
+          "Suggest"
+        </button>
       }
       <div class.out-of-turn={not @is_my_turn}>
         <WeighButton

@@ -43,8 +43,7 @@ view PeopleScreen() at "/people" in Shell {
 view PersonRow(person: Person, is_admin: Bool) {
   // The address is the question's title, since a name could pass for another address there.
   fn disable() {
-    detail =
-      "{set_apart(person.name)} will be signed out, and they'll go off their team. Enabling them won't put them back, and a team with nobody left ends for good."
+    detail = "{set_apart(person.name)} will be signed out, and they'll go off their team. Enabling them won't put them back, and a team with nobody left ends for good."
     question = "Disable {person.email}?"
     if await dialog.confirm(question, detail: detail, accept: "Disable", is_destructive: true) {
       await Server.people.set_disabled(person.id, true)
