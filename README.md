@@ -15,7 +15,7 @@ which `stet run` prints. The server starts with no settings too, but only an adm
 post trays. Admins give out roles under People, and can demote or disable each other. The tests and
 `--watch` need Node 22.15 or later, and a few tests need Chromium.
 
-NOTES.md has the rules, and the open questions. To read the code, start with share/puzzle.stet,
+NOTES.md has the rules. To read the code, start with share/puzzle.stet,
 src/balance.stet and src/inquiry.stet, which are the game itself. src/state.stet and src/rules.stet
 say how saved data may change, and src/access.stet who may see it. src/privacy.stet is only a proof.
 The page is in site/src/. The constants in src/par.stet and src/fresh.stet are worked out as the
