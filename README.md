@@ -137,12 +137,12 @@ build doesn't start if a saved game lists someone twice.
   answered. Those scenes are played twice too.
 - That beginning a tray seats every teammate who may play, and that a player who is let back in can
   take a seat. People come, go, play and write in drawn orders, and what each sees is compared with
-  a model. An older release's onlookers are tried on src/old_trays/.
-- That a start unseats those who left under an older release. It's tried on src/old_data/, which is
+  a model. An older release's onlookers are tried on src/old_stores/unsaved_closings/.
+- That a start unseats those who left under an older release. It's tried on src/old_stores/seated_leavers/, which is
   a store that one saved in a test.
 - That a tray does close by itself, within five seconds, and stays closed through crashes. The clock
   is moved and the power is cut in drawn orders. Trays that had closed under an older release are
-  tried on src/old_trays/.
+  tried on src/old_stores/unsaved_closings/.
 - That the first screen's badges are true. They're compared with the model of comings and goings.
 - That a tray with no open twin can be posted, and that the form and a refusal name the right twin.
 - That par is the best possible. For every size, pan and count of marks that can be posted, it's
@@ -153,10 +153,10 @@ build doesn't start if a saved game lists someone twice.
   a scene, and test/longest_game.py times the offers on the built server.
 - That a team's page opens for anyone who is signed in, and keeps up without reloading.
   test/longest_game.py reads one with 332 wins on the built server.
-- That trays and games from before marks carry on. They're tried on src/old_unmarked/.
+- That trays and games from before marks carry on. They're tried on src/old_stores/unmarked_trays/.
 - That just the forbidden characters are refused in a name. Every character in Unicode is tried.
 - That no name turns the text around it. Each screen that names someone is read with names in Hebrew,
-  and with those in src/old_names/, which an older release saved. That goes by the characters on the
+  and with those in src/old_stores/unchecked_names/, which an older release saved. That goes by the characters on the
   page, and not by where the browser draws them.
 - That a change of turn moves neither "Clear" nor "Suggest", and puts "Weigh" in no other button's
   place. A turn is ended in each way that it can be, at three widths, in Chromium.

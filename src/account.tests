@@ -38,9 +38,11 @@ pub fn mailed_code(name: Str, since: Checkpoint) -> Text {
 }
 
 // The settings in `play` add an admin, who is `signed_in("admin")`.
-pub fn signed_in(name: Str) -> TestClient {
-  signing_in = Server.account.sign_in("{name}@example.com", "a-password")
-  as_user(name).with_login(anonymous().post_call(signing_in))
+pub fn signed_in(name: Str) -> TestClient { signed_in_at("{name}@example.com") }
+
+// The client is named by its address, and old_stores.tests relies on that.
+pub fn signed_in_at(address: Str) -> TestClient {
+  as_user(address).with_login(anonymous().post_call(Server.account.sign_in(address, "a-password")))
 }
 
 pub fn join_by_form(tab: BrowserTab, name: Str) {

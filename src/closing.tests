@@ -4,7 +4,8 @@ import server/scenarios { TestClient, becomes_true, kill, move_clock, power_loss
 import ./account { joined, signed_in }
 import ./games { owls_at_play, play_alone, queue, take_turn, this_turn, winning_line }
 import ./league
-import ./main { play, play_on_old_trays, with_new_key }
+import ./main { play }
+import ./old_stores { play_on_old }
 import ./standings
 import ./talk
 import ./teams { founder, id_of_team }
@@ -59,7 +60,7 @@ test "a tray that has closed by itself stays closed if the server starts at an e
 }
 
 test "the trays that had closed in older data stay closed too, and the rest stay open" {
-  play_on_old_trays(() => {
+  play_on_old(:unsaved_closings, () => {
     move_clock(-5m)
     if each(false, true) {
       kill()
@@ -70,8 +71,7 @@ test "the trays that had closed in older data stay closed too, and the rest stay
     expect closed_titles(ann) == ["Closed early", "Lapsed"] and open_titles(ann) == ["Won", "Twin"]
     for listed in ann.send(Server.lobby.closed(none)).trays {
       expect listed.winners == ["Foxes"]
-      expect take_turn(with_new_key(ann), listed.tray.id, winning_line[0]) fails e
-        and e.message == has_closed
+      expect take_turn(ann, listed.tray.id, winning_line[0]) fails e and e.message == has_closed
     }
   })
 }

@@ -4,7 +4,8 @@ import server/scenarios { TestClient, kill, start, wait }
 import ../share/puzzle { Puzzle, pans }
 import ./account { joined, signed_in }
 import ./lobby
-import ./main { play, play_on_old_trays, with_new_key }
+import ./main { play }
+import ./old_stores { old_onlooker, play_on_old }
 import ./standings
 import ./talk
 import ./teams { founder, id_of_team, move_to_team, recruit }
@@ -175,16 +176,10 @@ test "leaving a bad game for a new team doesn't give a second try" {
   })
 }
 
-// Ann, Di and the tray that Di looked on at, in `play_on_old_trays`.
-pub fn old_onlooker() -> (TestClient, TestClient, Text) {
-  ann = signed_in("ann")
-  (ann, signed_in("di"), ann.send(Server.lobby.open())[0].tray.id)
-}
-
 test "a teammate who looked on under an older release can still look, but isn't a player" {
-  play_on_old_trays(() => {
+  play_on_old(:unsaved_closings, () => {
     (_, di, tray) = old_onlooker()
-    with_new_key(di).send(Server.games.sit_down(tray))
+    di.send(Server.games.sit_down(tray))
     expect queue(di, tray) == ["ann"] and my_game(di, tray).review.culprit == 3
     expect di.send(Server.standings.of_tray(tray))?.size == 1
   })

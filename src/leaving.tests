@@ -2,13 +2,12 @@
 import calls { Seen }
 import tasks
 import test_tabs { css }
-import server/scenarios { TestClient, kill, start, wait, write_file }
+import server/scenarios { TestClient, kill, start, wait }
 import ../share/puzzle { Puzzle, pans }
 import ./account { signed_in }
-import ./games {
-  dozen_in_three, my_game, old_onlooker, owls_at_play, play_alone, queue, take_turn, this_turn,
-}
-import ./main { play, play_on_old_trays, with_new_key }
+import ./games { dozen_in_three, my_game, owls_at_play, play_alone, queue, take_turn, this_turn }
+import ./main { play }
+import ./old_stores { old_onlooker, play_on_old }
 import ./people { id_of }
 import ./teams { ask, founder, id_of_team, move_to_team, my_team, recruit }
 import ./trays { close_tray, post_tray }
@@ -175,14 +174,14 @@ test "someone who is let back in plays again once they take a seat, at the back"
 }
 
 test "someone who only looked on after the win can look just while they're on the team" {
-  play_on_old_trays(() => {
+  play_on_old(:unsaved_closings, () => {
     (ann, di, tray) = old_onlooker()
     di_id = my_team(ann).members[1].id
-    with_new_key(di).send(Server.teams.leave())
+    di.send(Server.teams.leave())
     expect di.send(Server.games.mine(tray)) == :played_for("Owls")
     expect di.send(Server.standings.of_tray(tray)) is none
-    ask(with_new_key(di), "Owls")
-    with_new_key(ann).send(Server.teams.let_in(di_id))
+    ask(di, "Owls")
+    ann.send(Server.teams.let_in(di_id))
     expect queue(di, tray) == ["ann"]
   })
 }
@@ -246,15 +245,8 @@ test "a weighing that races its player's removal counts if it's accepted, and on
   })
 }
 
-// A store that was saved in a scene, by a build in which leavers kept their seats. It's as
-// `at_bos_turn` leaves it, after Ann has written a message and Bo has moved to the Foxes.
-const old_data = embed "old_data/"
-
 test "a server that starts on older data unseats those who had already left" {
-  scenarios.run(main.main, autostart: false, () => {
-    for (name, bytes) in old_data { write_file("data/{name}", bytes) }
-    wait(1h)
-    start([])
+  play_on_old(:seated_leavers, () => {
     (ann, bo, di) = (signed_in("ann"), signed_in("bo"), signed_in("di"))
     tray = ann.send(Server.lobby.open())[0].tray.id
     expect bo.send(Server.games.mine(tray)) == :played_for("Owls")
@@ -268,8 +260,7 @@ test "a server that starts on older data unseats those who had already left" {
     start([])
     expect my_game(ann, tray).may_skip
 
-    // The store remembers the keys that its scene's calls had, which this scene would use again.
-    take_turn(di.with_header("idempotency-key", "after-the-upgrade"), tray, dozen_in_three[1])
+    take_turn(di, tray, dozen_in_three[1])
     wait(24h + 5s)
     expect bo.send(Server.standings.of_tray(tray))?.first()?.players.join(" ") == "ann bo di"
   })

@@ -21,30 +21,6 @@ pub fn play(scene: fn()) {
   scenarios.run(main, settings: settings, scene)
 }
 
-// A store that was saved in a scene, 61 minutes in, by a build that went by the clock alone to
-// close a tray, and allowed twins and onlookers. Ann is on the Owls, Cy is the Foxes, and Bo is
-// asking to join the Owls. Its four trays are all dozens:
-// - "Lapsed" closed after an hour, and an editor has just closed "Closed early". On each, the Foxes
-//   won in three, and the Owls only began.
-// - "Won" is open for a day. Ann wrote a message and won it, and Di then joined and took a seat.
-// - "Twin" is open for a week, and nobody has begun it.
-const old_trays = embed "old_trays/"
-
-pub fn play_on_old_trays(scene: fn()) {
-  scenarios.run(main, autostart: false, () => {
-    for (name, bytes) in old_trays { scenarios.write_file("data/{name}", bytes) }
-    scenarios.wait(62m)
-    scenarios.start([])
-    scene()
-  })
-}
-
-// For one mutation on that store. It remembers the keys that its scene's calls had, which a new
-// scene would use again.
-pub fn with_new_key(client: scenarios.TestClient) -> scenarios.TestClient {
-  client.with_header("idempotency-key", "at-{scenarios.checkpoint().at}")
-}
-
 test "a visitor is told what the game is, and a player can read the guide"
     with scenarios, test_tabs {
   play(() => {

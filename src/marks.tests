@@ -1,10 +1,11 @@
 // Trays whose weights have marks, and those that were saved before there were any.
 import test_tabs { BrowserTab, css }
-import server/scenarios { start, write_file }
+import server/scenarios
 import ./account { joined, signed_in }
 import ./games { load_pans, my_game, play_alone, take_turn, winning_line }
-import ./main { play, with_new_key }
-import ./trays { Wording, close_tray, post_tray }
+import ./main { play }
+import ./old_stores { play_on_old }
+import ./trays { close_tray, post_tray }
 import ../share/puzzle { Answer, Puzzle, marked }
 import ./lobby
 import ./league
@@ -156,17 +157,8 @@ test "a first weighing whose answer the marks give away is refused" {
   })
 }
 
-// A store that was saved in a scene, by the last release that had no marks. Ann is the Owls, and Cy
-// is the Foxes.
-// - "Small pans" has ten weights, two to a pan. It has closed, with wins in four and in five.
-// - "A dozen" is open, and the Owls have weighed A B C D against E F G H.
-const old_unmarked = embed "old_unmarked/"
-
 test "trays and games from before marks carry on as unmarked ones" {
-  scenarios.run(main.main, autostart: false, () => {
-    for (name, bytes) in old_unmarked { write_file("data/{name}", bytes) }
-    scenarios.wait(1h)
-    start([])
+  play_on_old(:unmarked_trays, () => {
     ann = signed_in("ann")
     tab = ann.open_tab("/")
     expect tab.texts(css(".facts")) == [
@@ -181,14 +173,12 @@ test "trays and games from before marks carry on as unmarked ones" {
     tab.click("A dozen")
     expect tab.is_visible("8 of 24 explanations still fit.")
     dozen = ann.send(Server.lobby.open())[0].tray.id
-    for layout in winning_line[1..] { take_turn(with_new_key(ann), dozen, layout) }
+    for layout in winning_line[1..] { take_turn(ann, dozen, layout) }
     tab.reload()
     expect tab.texts(css(".given dt")) == ["Left sinks", "Level", "Level"]
     expect tab.is_visible("It's D, and it's heavy")
     expect tab.is_visible("Owls found it in 3 weighings, on par.")
 
-    posting = Server.trays.post(Wording { title: "Again", note: "" }, Puzzle { size: 12 }, :day)
-    expect with_new_key(signed_in("admin")).send(posting) fails e
-      and e.message.contains(`"A dozen" is still open`)
+    expect post_tray("Again") fails e and e.message.contains(`"A dozen" is still open`)
   })
 }

@@ -3,9 +3,10 @@ import json
 import test_tabs { BrowserTab, css, in_row, open_tab }
 import server/scenarios { TestClient, checkpoint, stored_rows, wait }
 import ../share/puzzle { Puzzle }
-import ./account { joined, joined_as, signed_in }
+import ./account { joined, joined_as, signed_in, signed_in_at }
 import ./games { dozen_in_three, my_game, play_alone, take_turn }
 import ./main { play }
+import ./old_stores { play_on_old }
 import ./people
 import ./standings
 import ./lobby
@@ -122,29 +123,10 @@ test "names in other scripts, and with emoji, are accepted and shown as typed" w
 
 // ## Names that were saved before
 
-// A store that was saved in a scene, by the last release that took any character in a name.
-// - Ann + U+202E is the Ants + U+202E, Cy is the Foxes, and Di is the Owls.
-// - Bea + U+2029 + two Hebrew letters is the Bees + U+2069 + U+202E.
-// - Those four won "A dozen" in three weighings, and it has closed. Mal is the Owls + U+2800.
-// - Ed Smith has ed.smith@example.com, and the stranger is "Ed Smith " + U+202E.
-const old_names = embed "old_names/"
-
-fn play_on_old_names(scene: fn()) {
-  scenarios.run(main.main, autostart: false, () => {
-    for (name, bytes) in old_names { scenarios.write_file("data/{name}", bytes) }
-    scenarios.wait(48h)  // By then it has forgotten the keys of its own scene's calls.
-    scenarios.start([])
-    scene()
-  })
-}
-
-fn stranger() -> TestClient {
-  signing_in = Server.account.sign_in(strangers_address, "a-password")
-  scenarios.as_user("stranger").with_login(scenarios.anonymous().post_call(signing_in))
-}
+fn stranger() -> TestClient { signed_in_at(strangers_address) }
 
 test "people and teams whose names an older release let through keep their results, and play on" {
-  play_on_old_names(() => {
+  play_on_old(:unchecked_names, () => {
     (ann, newcomer) = (signed_in("ann"), stranger())
     closed = ann.send(Server.lobby.closed(none)).trays[0].tray.id
     standings = ann.send(Server.standings.of_tray(closed)) else panic("it has closed")
@@ -165,7 +147,7 @@ test "people and teams whose names an older release let through keep their resul
 }
 
 test "saved names leave the winners, a review and an address the right way round" with test_tabs {
-  play_on_old_names(() => {
+  play_on_old(:unchecked_names, () => {
     tab = signed_in("admin").open_tab("/")
     expect tab.texts(css(".winners")) == ["Ants, Bees, Foxes, and Owls"]
     tab.click("A dozen")
@@ -258,7 +240,7 @@ fn expect_no_screen_turned(host: TestClient, mate: TestClient, hebrew_names: [Te
 
 test "no screen lets a name that was saved before turn what's around it" with test_tabs {
   set_time_limit(5m)
-  play_on_old_names(() => {
+  play_on_old(:unchecked_names, () => {
     expect_no_screen_turned(signed_in("ann"), stranger(), ["Bea {hebrew}"])
   })
 }

@@ -4,7 +4,8 @@ import server/scenarios { TestClient, anonymous, move_clock, wait }
 import ../share/puzzle { marked }
 import ./account { joined, signed_in }
 import ./games { load_pans, play_alone, take_turn }
-import ./main { play, play_on_old_trays }
+import ./main { play }
+import ./old_stores { play_on_old }
 import ./standings { dozen_in_four }
 import ./teams { founder, id_of_team, recruit }
 import ./trays { Wording, close_tray, post_tray }
@@ -86,7 +87,7 @@ test "a team that has broken up keeps its results only if it began a tray" {
 }
 
 test "wins that an older release saved are counted, and its onlooker sees the open one" {
-  play_on_old_trays(() => {
+  play_on_old(:unsaved_closings, () => {
     (cy, di) = (signed_in("cy"), signed_in("di"))
     (owls, foxes) = (id_of_team(cy, "Owls"), id_of_team(di, "Foxes"))
     expect told(di, foxes)

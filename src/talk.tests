@@ -2,8 +2,9 @@ import test_tabs { css }
 import server/scenarios { wait }
 import ../share/puzzle { Puzzle, pans }
 import ./account { signed_in }
-import ./games { dozen_in_three, load_pans, old_onlooker, owls_at_play, play_alone, take_turn }
-import ./main { play, play_on_old_trays }
+import ./games { dozen_in_three, load_pans, owls_at_play, play_alone, take_turn }
+import ./main { play }
+import ./old_stores { old_onlooker, play_on_old }
 import ./teams { founder, recruit }
 import ./trays { post_tray }
 
@@ -45,7 +46,7 @@ test "nobody else reads a team's talk, even after the tray has closed" {
 }
 
 test "someone who only looked on after the win doesn't read the talk" {
-  play_on_old_trays(() => {
+  play_on_old(:unsaved_closings, () => {
     (ann, onlooker, tray) = old_onlooker()
     wait(each(0s, 24h + 5s))
     expect ann.send(Server.talk.latest(tray)).size == 1

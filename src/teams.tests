@@ -3,7 +3,8 @@ import test_tabs { css }
 import server/saved_state
 import server/scenarios { TestClient, becomes_true, move_clock, wait }
 import ./account { joined, joined_as, signed_in }
-import ./main { play, play_on_old_trays }
+import ./main { play }
+import ./old_stores { play_on_old }
 import ./people { invited }
 
 with scenarios
@@ -316,7 +317,7 @@ test "before someone asks, they're told that the team will see their address" wi
 }
 
 test "a request that was already waiting in older data has its address too" {
-  play_on_old_trays(() => {
+  play_on_old(:unsaved_closings, () => {
     expect my_team(signed_in(each("ann", "di"))).applicants.map(it => it.email)
       == ["bo@example.com"]
   })

@@ -3,7 +3,8 @@ import test_tabs { BrowserTab, css, open_tab }
 import server/scenarios { anonymous, move_clock, wait }
 import ../share/puzzle { Suspicion, marked }
 import ./account { join_by_form, joined, signed_in }
-import ./main { play, play_on_old_trays, with_new_key }
+import ./main { play }
+import ./old_stores { play_on_old }
 import ./people { invited }
 import ./teams { founder }
 import ./games { play_alone, take_turn }
@@ -143,7 +144,8 @@ test "the server refuses a tray of two weights, or of thirteen" {
 // Posts a puzzle that's written in JSON, as no page would send it.
 fn post_json(puzzle: Str) -> scenarios.Reply {
   body = `{"wording": {"title": "Odd", "note": ""}, "term": "day", "puzzle": ` + puzzle + "}"
-  with_new_key(signed_in("admin")).post("/_calls/trays/post", body)
+  admin = signed_in("admin").with_header("idempotency-key", "at-{scenarios.checkpoint().at}")
+  admin.post("/_calls/trays/post", body)
 }
 
 test "the server refuses a tray with fewer than two suspects" {
@@ -303,15 +305,15 @@ test "of two editors who post the dozen at the same moment, just one succeeds" {
 }
 
 test "twins that an older release left open carry on" {
-  play_on_old_trays(() => {
+  play_on_old(:unsaved_closings, () => {
     (cy, admin) = (signed_in("cy"), signed_in("admin"))
     twins = cy.send(Server.lobby.open()).map(it => it.tray)
     expect twins.size == 2
     for tray in twins {
-      with_new_key(cy).send(Server.games.sit_down(tray.id))
-      take_turn(with_new_key(cy), tray.id, "LR..........")
+      cy.send(Server.games.sit_down(tray.id))
+      take_turn(cy, tray.id, "LR..........")
       change = Edit.of(tray.wording, Wording { title: "Twelve", note: "" })
-      expect with_new_key(admin).send(Server.trays.reword(tray.id, change)).title == "Twelve"
+      expect admin.send(Server.trays.reword(tray.id, change)).title == "Twelve"
     }
   })
 }
