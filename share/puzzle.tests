@@ -30,6 +30,22 @@ pub fn drawn_puzzle(
   Puzzle { size, pan_limit, marks: Marks.of(marks[..size]) }
 }
 
+// One order of the marks for each count of them that can be posted.
+pub fn every_marking(size: Int) -> List<Text> {
+  var markings = List<Text>()
+  for sound in 0..=size - 2 {
+    for heavy in 0..=size - sound {
+      for light in 0..=size - sound - heavy {
+        markings.push(
+          ("H".repeat(heavy) + "S".repeat(sound) + "L".repeat(light)).pad_end(size, 'E')
+        )
+      }
+    }
+  }
+
+  markings
+}
+
 test "a game starts with just the explanations that the marks allow" {
   expect marked("SLEH").explanations() == [
     Explanation { weight: 1, fault: :light },

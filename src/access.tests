@@ -3,7 +3,7 @@ import server/scenarios { Reply, TestClient, anonymous }
 import server/two_worlds
 import ../share/puzzle { PanLimit, Puzzle, marked, pans }
 import ./account { joined, joined_as, signed_in }
-import ./games { play_alone, take_turn, this_turn }
+import ./games { pass_or_skip, play_alone, take_turn, this_turn }
 import ./main { play }
 import ./people { invited }
 import ./talk { MessageText }
@@ -174,7 +174,7 @@ fn set_up_users(name: Str) -> Customer {
   applicant = joined("new-{name}")
   ask(applicant, "Team {name}")
   play_alone(user, tray, ["LR.........."])
-  mate.send(Server.games.end_turn(this_turn(mate, tray)))
+  pass_or_skip(mate, tray)
   user.send(Server.talk.say(tray, MessageText.of("Plan of {name}") else panic("it's short")))
   user.send(Server.talk.suggest(tray, pans("..LR........")))
   closed = post_tray("Closed tray of {name}", Puzzle { size: 3 })

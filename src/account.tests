@@ -16,10 +16,10 @@ pub fn joined(name: Str) -> TestClient {
   as_user(name).with_login(post_join(name, mailed_code(name, since)))
 }
 
-// The same for someone who is shown by a name that couldn't be in an address.
-pub fn joined_as(name: Str, shown: UserName) -> TestClient {
+// Has the admin invite someone, who may be shown by a name that couldn't be in an address.
+pub fn joined_as(name: Str, shown: UserName, role: Role = :player) -> TestClient {
   since = checkpoint()
-  signed_in("admin").send(Server.people.invite(shown, "{name}@example.com", :player))
+  signed_in("admin").send(Server.people.invite(shown, "{name}@example.com", role))
   anonymous().send(Server.reset.set_password(mailed_code(name, since), "a-password"))
   signed_in(name)
 }

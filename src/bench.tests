@@ -1,10 +1,12 @@
 // Where the buttons under the balance are, as the turn goes round.
 import test_tabs { BoundingBox, BrowserTab, css }
 import server/scenarios { wait }
-import ./account { joined_as, signed_in }
-import ./games { load_pans, my_game, owls_at_play, play_alone, take_turn, this_turn, winning_line }
+import ./account { joined_as }
+import ./games {
+  load_pans, my_game, owls_at_play, pass_or_skip, play_alone, take_turn, this_turn, winning_line,
+}
 import ./main { play }
-import ./people { id_of }
+import ./people { disable, id_of }
 import ./teams { founder, move_to_team }
 import ./trays { post_tray }
 
@@ -84,7 +86,7 @@ test "however a turn ends, Clear and Suggest stay put, and Weigh takes no button
   set_time_limit(5m)
   play(() => {
     (ann, bo) = (founder("ann", "Owls"), joined_as("bo", "Wilhelmina ".repeat(9)))
-    (admin, tray) = (signed_in("admin"), post_tray("A dozen"))
+    tray = post_tray("A dozen")
     move_to_team(bo, ann)
     play_alone(ann, tray, [])
     tabs = [1280, 390, 320].map(width => {
@@ -97,16 +99,16 @@ test "however a turn ends, Clear and Suggest stay put, and Weigh takes no button
       for tab in tabs { load_pans(tab, "A", "B") }
     }
 
-    expect_buttons_stay(tabs, () => ann.send(Server.games.end_turn(this_turn(ann, tray))))
+    expect_buttons_stay(tabs, () => pass_or_skip(ann, tray))
     ending = Ending.all[each(0..Ending.all.size)]
     if ending == :is_skipped { wait(11m) }
     expect_buttons_stay(tabs, () => match ending {
       :weighs => take_turn(bo, tray, "LLLLLLRRRRRR")
-      :passes => bo.send(Server.games.end_turn(this_turn(bo, tray)))
-      :is_skipped => ann.send(Server.games.end_turn(this_turn(ann, tray)))
+      :passes => pass_or_skip(bo, tray)
+      :is_skipped => pass_or_skip(ann, tray)
       :leaves => bo.send(Server.teams.leave())
-      :is_removed => ann.send(Server.teams.remove(id_of(admin, "bo")))
-      :is_disabled => admin.send(Server.people.set_disabled(id_of(admin, "bo"), true))
+      :is_removed => ann.send(Server.teams.remove(id_of("bo")))
+      :is_disabled => disable("bo")
     })
 
     expect tabs.all(tab => tab.is_visible("Weigh"))

@@ -4,6 +4,7 @@ import server/scenarios { TestClient, becomes_true, kill, move_clock, power_loss
 import ./account { joined, signed_in }
 import ./games { owls_at_play, play_alone, queue, take_turn, this_turn, winning_line }
 import ./league
+import ./lobby { closed_titles, open_titles }
 import ./main { play }
 import ./old_stores { play_on_old }
 import ./standings
@@ -14,14 +15,6 @@ import ./trays { close_tray, post_tray }
 with scenarios
 
 const has_closed = "This tray has closed."
-
-fn open_titles(player: TestClient) -> List<Text> {
-  player.send(Server.lobby.open()).map(it => "{it.tray.wording.title}")
-}
-
-fn closed_titles(player: TestClient) -> List<Text> {
-  player.send(Server.lobby.closed(none)).trays.map(it => "{it.tray.wording.title}")
-}
 
 test "a tray that an editor has closed stays closed when the clock goes back, and after a restart" {
   play(() => {

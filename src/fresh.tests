@@ -1,13 +1,11 @@
-import calls { Seen }
 import test_tabs { BrowserTab, css }
 import server/scenarios
-import ../share/puzzle { marked }
+import ../share/puzzle { every_marking, marked }
 import ./account { joined, signed_in }
 import ./main { play }
 import ./rows { Tray, Wording }
-import ./solver { every_marking }
-import ./twins { remove_tray }
-import ./trays { enter_marks }
+import ./twins
+import ./trays { close_tray, enter_marks, post_tray, remove_tray }
 import ./lobby
 
 with scenarios
@@ -39,11 +37,9 @@ test "an editor finds and posts 333 fresh puzzles, and then one more for each th
     while admin.send(Server.fresh.find(dozen)) is some(offer) {
       expect admin.send(Server.twins.of_puzzle(offer)) is none
       expect posted.all(it => not are_twins(it.puzzle, offer))
-      id = admin.send(Server.trays.post(Wording { title: "Weekly", note: "" }, offer, :week))
+      id = post_tray("Weekly", offer, :week)
       posted.push(admin.send(Server.trays.one(id)))
-      if posted.size % 3 != 0 {
-        admin.send(Server.trays.close(Seen.of(posted[posted.size - 1])))
-      }
+      if posted.size % 3 != 0 { close_tray(id) }
     }
 
     expect posted.size == 333
@@ -55,7 +51,7 @@ test "an editor finds and posts 333 fresh puzzles, and then one more for each th
       offer = admin.send(Server.fresh.find(dozen)) else panic("one kind is free again")
       expect are_twins(offer, removed.puzzle)
       expect admin.send(Server.fresh.find(offer)) == offer  // There's no other to give.
-      _ = admin.send(Server.trays.post(removed.wording, offer, :week))
+      _ = post_tray("Weekly", offer, :week)
     }
 
     expect admin.send(Server.fresh.find(none)) is none
@@ -131,11 +127,8 @@ test "the button fills in the weights, marks and pans, and nothing else" with te
 test "when none is left, the button says so and leaves the form alone" with test_tabs {
   set_time_limit(2m)
   play(() => {
-    admin = signed_in("admin")
-    ids = offers.map(
-      it => admin.send(Server.trays.post(Wording { title: "Used", note: "" }, it, :week))
-    )
-    tab = admin.open_tab("/new-tray")
+    ids = offers.map(it => post_tray("Used", it, :week))
+    tab = signed_in("admin").open_tab("/new-tray")
     enter_marks(tab, "EHHSS")
     tab.click("Find a fresh puzzle")
     expect tab.has_text(css("form"), "No fresh puzzle is left.") and entered(tab) == marked("EHHSS")

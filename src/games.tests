@@ -19,6 +19,9 @@ pub const dozen_in_three: [Str] = ["LLLLRRRR....", "LLR.LR..R...", "......LR....
 // So do these: A B C D against E F G H, E I J K against A F G H, and B against C.
 pub const winning_line: [Str] = ["LLLLRRRR....", "R...LRRRLLL.", ".LR........."]
 
+// These take one more than par.
+pub const dozen_in_four: [Str] = ["LLLRRR......", "......LLRR..", "......LR....", "........LR.."]
+
 pub const already_solved =
   "Your team has already solved this tray. You can see its game once the tray closes."
 
@@ -33,6 +36,10 @@ pub fn this_turn(player: TestClient, tray_id: Str) -> Seen<Turn> {
 
 pub fn take_turn(player: TestClient, tray_id: Str, layout: Str) {
   player.send(Server.games.weigh(this_turn(player, tray_id), pans(layout)))
+}
+
+pub fn pass_or_skip(player: TestClient, tray_id: Str) {
+  player.send(Server.games.end_turn(this_turn(player, tray_id)))
 }
 
 // Has a team of one begin a tray and make these weighings.
@@ -83,13 +90,13 @@ test "a turn can be passed at once, but skipped only after ten minutes" {
   play(() => {
     (ann, bo, tray) = owls_at_play()
     wait(1h)
-    ann.send(Server.games.end_turn(this_turn(ann, tray)))
+    pass_or_skip(ann, tray)
     wait(9m)
     expect not my_game(ann, tray).may_skip
-    expect ann.send(Server.games.end_turn(this_turn(ann, tray))) fails e and e.kind is :forbidden
+    expect pass_or_skip(ann, tray) fails e and e.kind is :forbidden
     wait(1m)
     expect my_game(ann, tray).may_skip and not my_game(bo, tray).may_skip
-    ann.send(Server.games.end_turn(this_turn(ann, tray)))
+    pass_or_skip(ann, tray)
     expect queue(bo, tray) == ["ann", "bo"]
   })
 }

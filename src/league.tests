@@ -2,9 +2,8 @@ import test_tabs { css }
 import server/scenarios { wait }
 import ../share/puzzle { Puzzle }
 import ./account { joined }
-import ./games { dozen_in_three, play_alone }
+import ./games { dozen_in_four, dozen_in_three, play_alone }
 import ./main { play }
-import ./standings { dozen_in_four }
 import ./teams { founder }
 import ./trays { close_tray, post_tray }
 

@@ -5,10 +5,12 @@ import test_tabs { css }
 import server/scenarios { TestClient, kill, start, wait }
 import ../share/puzzle { Puzzle, pans }
 import ./account { signed_in }
-import ./games { dozen_in_three, my_game, owls_at_play, play_alone, queue, take_turn, this_turn }
+import ./games {
+  dozen_in_three, my_game, owls_at_play, pass_or_skip, play_alone, queue, take_turn, this_turn,
+}
 import ./main { play }
 import ./old_stores { old_onlooker, play_on_old }
-import ./people { id_of }
+import ./people { disable }
 import ./teams { ask, founder, id_of_team, move_to_team, my_team, recruit }
 import ./trays { close_tray, post_tray }
 import ./talk
@@ -67,15 +69,6 @@ test "someone who was removed or has left can't watch or play the team's game" w
   })
 }
 
-pub fn disable(name: Str) {
-  admin = signed_in("admin")
-  admin.send(Server.people.set_disabled(id_of(admin, name), true))
-}
-
-pub fn end_turn(player: TestClient, tray_id: Str) {
-  player.send(Server.games.end_turn(this_turn(player, tray_id)))
-}
-
 test "when the player whose turn it is is disabled, the next one's begins with a fresh ten minutes" {
   play(() => {
     Cast { ann, bo: _, cy: _, di, tray } = at_bos_turn()
@@ -86,11 +79,11 @@ test "when the player whose turn it is is disabled, the next one's begins with a
 
     for pause in [2m, 470s] {
       wait(pause)
-      expect end_turn(ann, tray) fails e and e.message.contains("ten minutes")
+      expect pass_or_skip(ann, tray) fails e and e.message.contains("ten minutes")
     }
 
     wait(10s)
-    end_turn(ann, tray)
+    pass_or_skip(ann, tray)
     expect queue(ann, tray) == ["ann", "di"]
   })
 }

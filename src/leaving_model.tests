@@ -1,11 +1,11 @@
 // Has people come, go and play in any order, and compares what each is shown with a plain model.
 import server/scenarios { TestClient, kill, start, wait }
 import ./account { signed_in }
-import ./games { already_solved, dozen_in_three, take_turn }
-import ./leaving { Cast, at_bos_turn, end_turn }
+import ./games { already_solved, dozen_in_three, pass_or_skip, take_turn }
+import ./leaving { Cast, at_bos_turn }
 import ./lobby { Progress }
 import ./main { play }
-import ./people { id_of }
+import ./people { disable, enable, id_of }
 import ./teams { move_to_team }
 import ./review
 import ./standings
@@ -106,15 +106,12 @@ fn take_step(edit model: Model, edit clients: List<TestClient>, tray: Str, step:
     :remove(person) => {
       oldest = model.teammates(model.team_of(person) else return)[0]
       if oldest == person { return }
-      clients[Int(oldest)].send(Server.teams.remove(id_of(signed_in("admin"), person.name)))
+      clients[Int(oldest)].send(Server.teams.remove(id_of(person.name)))
       model.leave(person)
     }
     :disable(person) => {
-      admin = signed_in("admin")
-      for is_disabled in [true, false] {
-        admin.send(Server.people.set_disabled(id_of(admin, person.name), is_disabled))
-      }
-
+      disable(person.name)
+      enable(person.name)
       clients[Int(person)] = signed_in(person.name)
       model.leave(person)
     }
@@ -144,11 +141,11 @@ fn take_step(edit model: Model, edit clients: List<TestClient>, tray: Str, step:
     :end_turn(person) => {
       game = model.game_of(person) else return
       if game.is_won() or (game.order[0] != person and game.minutes_waited < 10) {
-        expect end_turn(clients[Int(person)], tray) fails _
+        expect pass_or_skip(clients[Int(person)], tray) fails _
         return
       }
 
-      end_turn(clients[Int(person)], tray)
+      pass_or_skip(clients[Int(person)], tray)
       model.games[copy model.played_for[person]].next_turn()
     }
     :say(person) => {

@@ -2,13 +2,22 @@ import test_tabs { css }
 import server/scenarios { TestClient, wait }
 import ../share/puzzle { Puzzle }
 import ./account { joined, joined_as }
-import ./games { already_solved, dozen_in_three, owls_at_play, play_alone, take_turn, winning_line }
+import ./games {
+  already_solved, dozen_in_four, dozen_in_three, owls_at_play, play_alone, take_turn, winning_line,
+}
 import ./main { play }
-import ./standings { dozen_in_four }
 import ./teams { founder, move_to_team, recruit }
 import ./trays { close_tray, post_tray }
 
 with scenarios, test_tabs
+
+pub fn open_titles(player: TestClient) -> List<Text> {
+  player.send(Server.lobby.open()).map(it => "{it.tray.wording.title}")
+}
+
+pub fn closed_titles(player: TestClient) -> List<Text> {
+  player.send(Server.lobby.closed(none)).trays.map(it => "{it.tray.wording.title}")
+}
 
 test "each open tray says how the player's own game stands, and the soonest to close is first" {
   play(() => {

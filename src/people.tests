@@ -11,15 +11,21 @@ import ./trays { post_tray }
 
 // Returns someone whom the admin has invited, and their account's id.
 pub fn invited(name: Str, role: Role = :player) -> (TestClient, Text) {
-  (admin, since) = (signed_in("admin"), checkpoint())
-  admin.send(Server.people.invite(name, "{name}@example.com", role))
-  anonymous().send(Server.reset.set_password(mailed_code(name, since), "a-password"))
-  (signed_in(name), id_of(admin, name))
+  (joined_as(name, name, role), id_of(name))
 }
 
-pub fn id_of(staff: TestClient, name: Str) -> Text {
-  everyone = staff.send(Server.people.list())
+pub fn id_of(name: Str) -> Text {
+  everyone = signed_in("admin").send(Server.people.list())
   copy (everyone.first_where(it => it.email == "{name}@example.com") else panic("not listed")).id
+}
+
+// Has the admin disable their account.
+pub fn disable(name: Str) {
+  signed_in("admin").send(Server.people.set_disabled(id_of(name), true))
+}
+
+pub fn enable(name: Str) {
+  signed_in("admin").send(Server.people.set_disabled(id_of(name), false))
 }
 
 test "an admin invites someone as an editor, demotes them, and disables them"
@@ -57,7 +63,7 @@ test "an editor can't give a role, or change their equals or an admin" with scen
 test "an admin can disable another, even the first, but not themselves" with scenarios {
   play(() => {
     ((ann, ann_id), first) = (invited("ann", :admin), signed_in("admin"))
-    ann.send(Server.people.set_disabled(id_of(ann, "admin"), true))
+    ann.send(Server.people.set_disabled(id_of("admin"), true))
     expect first.send(Server.people.list()) fails e and e.kind is :signed_out
     expect ann.send(Server.people.set_disabled(ann_id, true)) fails e and e.kind is :forbidden
   })

@@ -3,10 +3,9 @@ import test_tabs { BrowserTab, css, open_tab }
 import server/scenarios { TestClient, anonymous, move_clock, wait }
 import ../share/puzzle { marked }
 import ./account { joined, signed_in }
-import ./games { load_pans, play_alone, take_turn }
+import ./games { dozen_in_four, load_pans, play_alone, take_turn }
 import ./main { play }
 import ./old_stores { play_on_old }
-import ./standings { dozen_in_four }
 import ./teams { founder, id_of_team, recruit }
 import ./trays { Wording, close_tray, post_tray }
 

@@ -1,4 +1,6 @@
-import ../share/puzzle { Explanation, PanLimit, Place, TraySize, drawn_puzzle, marked, max_weights }
+import ../share/puzzle {
+  Explanation, PanLimit, Place, TraySize, drawn_puzzle, every_marking, marked, max_weights,
+}
 import ./balance
 
 test "with roomy pans, par is two for up to four weights, and three for up to a dozen" {
@@ -119,22 +121,6 @@ fn at_start(letters: Str) -> Suspects {
   }
 
   Suspects { heavy, light }
-}
-
-// One order of the marks for each count of them that can be posted.
-pub fn every_marking(size: Int) -> List<Text> {
-  var markings = List<Text>()
-  for sound in 0..=size - 2 {
-    for heavy in 0..=size - sound {
-      for light in 0..=size - sound - heavy {
-        markings.push(
-          ("H".repeat(heavy) + "S".repeat(sound) + "L".repeat(light)).pad_end(size, 'E')
-        )
-      }
-    }
-  }
-
-  markings
 }
 
 test "par is the fewest weighings that win, on every tray that can be posted" {

@@ -1,14 +1,12 @@
 import test_tabs { css }
 import server/scenarios { TestClient, wait }
 import ./account { joined, signed_in }
-import ./games { dozen_in_three, play_alone }
+import ./games { dozen_in_four, dozen_in_three, play_alone }
 import ./main { play }
 import ./teams { founder }
 import ./trays { post_tray }
 
 with scenarios
-
-pub const dozen_in_four: [Str] = ["LLLRRR......", "......LLRR..", "......LR....", "........LR.."]
 
 // The Owls and the Foxes make par, the Moles need one more, and the Bats stop after a weighing.
 // Returns the tray's id, with a client for the Moles and one for the Bats.

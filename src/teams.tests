@@ -5,7 +5,7 @@ import server/scenarios { TestClient, becomes_true, move_clock, wait }
 import ./account { joined, joined_as, signed_in }
 import ./main { play }
 import ./old_stores { play_on_old }
-import ./people { invited }
+import ./people { disable, invited }
 
 with scenarios
 
@@ -88,15 +88,15 @@ type Event = asker_leaves | asker_disabled | other_disabled | one_removed | one_
 
 test "a request ends if its asker goes or its team breaks up, and outlasts other comings and goings" {
   play(() => {
-    (ann, (bo, bo_id), admin) = (founder("ann", "Owls"), invited("bo"), signed_in("admin"))
+    (ann, (bo, _)) = (founder("ann", "Owls"), invited("bo"))
     di = recruit("di", ann)
     di_id = my_team(ann).members[1].id
     ask(bo, "Owls")
     event = Event.all[each(0..Event.all.size)]
     match event {
       :asker_leaves => bo.send(Server.teams.leave())
-      :asker_disabled => admin.send(Server.people.set_disabled(bo_id, true))
-      :other_disabled => admin.send(Server.people.set_disabled(di_id, true))
+      :asker_disabled => disable("bo")
+      :other_disabled => disable("di")
       :one_removed => ann.send(Server.teams.remove(di_id))
       :one_leaves => ann.send(Server.teams.leave())
       :all_leave => for member in [ann, di] { member.send(Server.teams.leave()) }
@@ -234,10 +234,10 @@ test "a newcomer is the junior member, even if the server's clock has been set b
 
 test "disabling an account takes it off its team" {
   play(() => {
-    (ann, ann_id) = invited("ann")
+    (ann, _) = invited("ann")
     ann.send(Server.teams.start("Owls"))
     bo = recruit("bo", ann)
-    signed_in("admin").send(Server.people.set_disabled(ann_id, true))
+    disable("ann")
     expect my_team(bo).members.map(it => it.name) == ["bo"]
   })
 }

@@ -8,7 +8,7 @@ import ./old_stores { play_on_old }
 import ./people { invited }
 import ./teams { founder }
 import ./games { play_alone, take_turn }
-import ./lobby
+import ./lobby { open_titles }
 
 with scenarios
 
@@ -20,6 +20,11 @@ pub fn post_tray(title: Str, puzzle: Puzzle = Puzzle { size: 12 }, term: Term = 
 pub fn close_tray(id: Str) {
   admin = signed_in("admin")
   admin.send(Server.trays.close(Seen.of(admin.send(Server.trays.one(id)))))
+}
+
+pub fn remove_tray(id: Str) {
+  admin = signed_in("admin")
+  admin.send(Server.trays.remove(Seen.of(admin.send(Server.trays.one(id)))))
 }
 
 test "a new server has no trays, and a visitor can't ask for them" with test_tabs {
@@ -130,22 +135,19 @@ test "a player can't post a tray" with test_tabs {
   })
 }
 
-test "the server refuses a tray of two weights, or of thirteen" {
-  play(() => {
-    for (size, status) in [(2, 400), (3, 200), (13, 400)] {
-      puzzle = "\{\"size\": {size}, \"pan_limit\": 6}"
-      body = `{"wording": {"title": "Odd", "note": ""}, "term": "day", "puzzle": ` + puzzle + "}"
-      admin = signed_in("admin").with_header("idempotency-key", "size-{size}")
-      expect admin.post("/_calls/trays/post", body).status() == status
-    }
-  })
-}
-
 // Posts a puzzle that's written in JSON, as no page would send it.
 fn post_json(puzzle: Str) -> scenarios.Reply {
   body = `{"wording": {"title": "Odd", "note": ""}, "term": "day", "puzzle": ` + puzzle + "}"
   admin = signed_in("admin").with_header("idempotency-key", "at-{scenarios.checkpoint().at}")
   admin.post("/_calls/trays/post", body)
+}
+
+test "the server refuses a tray of two weights, or of thirteen" {
+  play(() => {
+    for (size, status) in [(2, 400), (3, 200), (13, 400)] {
+      expect post_json("\{\"size\": {size}, \"pan_limit\": 6}").status() == status
+    }
+  })
 }
 
 test "the server refuses a tray with fewer than two suspects" {
@@ -177,9 +179,9 @@ test "open trays are listed by how soon they close, until they do" {
   play(() => {
     ann = joined("ann")
     _ = (post_tray("Slow", term: :week), post_tray("Quick", Puzzle { size: 4 }, :hour))
-    expect ann.send(Server.lobby.open()).map(it => "{it.tray.wording.title}") == ["Quick", "Slow"]
+    expect open_titles(ann) == ["Quick", "Slow"]
     wait(1h + 5s)
-    expect ann.send(Server.lobby.open()).map(it => "{it.tray.wording.title}") == ["Slow"]
+    expect open_titles(ann) == ["Slow"]
   })
 }
 
@@ -248,8 +250,7 @@ test "a tray is refused while one with as many weights and the same par is open"
       and e.message.contains("Monday")
     _ = post_tray("Par four", Puzzle { size: 12, pan_limit: 2 })
     _ = post_tray("Eleven", Puzzle { size: 11, pan_limit: 5 })
-    expect joined("ann").send(Server.lobby.open()).map(it => "{it.tray.wording.title}")
-      == ["Other", "Monday", "Par four", "Eleven"]
+    expect open_titles(joined("ann")) == ["Other", "Monday", "Par four", "Eleven"]
   })
 }
 
@@ -280,7 +281,7 @@ test "a twin that's closed, removed or out of time is no obstacle, and no clock 
     (admin, monday) = (signed_in("admin"), post_tray("Monday", term: :hour))
     match each(0..3) {
       0 => close_tray(monday)
-      1 => admin.send(Server.trays.remove(Seen.of(admin.send(Server.trays.one(monday)))))
+      1 => remove_tray(monday)
       else => move_clock(1h)
     }
 

@@ -1,19 +1,13 @@
-import calls { Seen }
 import test_tabs { css }
 import server/scenarios { wait }
 import ../share/puzzle { marked }
 import ./account { joined, signed_in }
 import ./main { play }
-import ./trays { close_tray, enter_marks, post_tray }
+import ./trays { close_tray, enter_marks, post_tray, remove_tray }
 
 with scenarios
 
-pub fn twin_of(puzzle: Puzzle) -> Twin? { signed_in("admin").send(Server.twins.of_puzzle(puzzle)) }
-
-pub fn remove_tray(id: Str) {
-  admin = signed_in("admin")
-  admin.send(Server.trays.remove(Seen.of(admin.send(Server.trays.one(id)))))
-}
+fn twin_of(puzzle: Puzzle) -> Twin? { signed_in("admin").send(Server.twins.of_puzzle(puzzle)) }
 
 test "an open tray's twins are named and refused, and other puzzles are posted" {
   play(() => {
