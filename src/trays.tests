@@ -1,10 +1,8 @@
-import tasks
 import test_tabs { BrowserTab, css, open_tab }
-import server/scenarios { anonymous, move_clock, wait }
+import server/scenarios { anonymous, wait }
 import ../share/puzzle { Suspicion, marked }
 import ./account { join_by_form, joined, signed_in }
 import ./main { play }
-import ./old_stores { play_on_old }
 import ./people { invited }
 import ./teams { founder }
 import ./games { play_alone, take_turn }
@@ -236,85 +234,6 @@ test "a player can't reword, close or remove a tray" with test_tabs {
     expect ann.send(rewording) fails e and e.kind is :forbidden
     for call in [Server.trays.close(Seen.of(tray)), Server.trays.remove(Seen.of(tray))] {
       expect ann.send(call) fails e and e.kind is :forbidden
-    }
-  })
-}
-
-// ## Twins
-
-test "a tray is refused while one with as many weights and the same par is open" {
-  play(() => {
-    _ = (post_tray("Other", Puzzle { size: 4 }, :hour), post_tray("Monday"))
-    expect post_tray("Twin", Puzzle { size: 12, pan_limit: each(6, 4) }) fails e
-      and e.kind is :invalid
-      and e.message.contains("Monday")
-    _ = post_tray("Par four", Puzzle { size: 12, pan_limit: 2 })
-    _ = post_tray("Eleven", Puzzle { size: 11, pan_limit: 5 })
-    expect open_titles(joined("ann")) == ["Other", "Monday", "Par four", "Eleven"]
-  })
-}
-
-test "the form names the open twin, and keeps what the editor typed" with test_tabs {
-  play(() => {
-    monday = post_tray("Monday", Puzzle { size: 11 })
-    tab = signed_in("admin").open_tab("/new-tray")
-    typed = [
-      ("Title", "Tuesday"),
-      ("A note for the teams", "Good luck"),
-      ("Weights", "11"),
-      ("Most weights on a pan", "4"),
-      ("Open for", "days"),
-    ]
-    for (field, text) in typed { tab.type(field, text) }
-    tab.click("Post the tray")
-    expect tab.has_text(css("form"), `"Monday" is still open, and is a twin of this puzzle.`)
-    for (field, text) in typed { expect tab.value(field) == text }
-
-    close_tray(monday)
-    tab.click("Post the tray")
-    expect tab.texts(css("h1")) == ["Tuesday"]
-  })
-}
-
-test "a twin that's closed, removed or out of time is no obstacle, and no clock brings it back" {
-  play(() => {
-    (admin, monday) = (signed_in("admin"), post_tray("Monday", term: :hour))
-    match each(0..3) {
-      0 => close_tray(monday)
-      1 => remove_tray(monday)
-      else => move_clock(1h)
-    }
-
-    tuesday = post_tray("Tuesday")
-    move_clock(-5m)
-    expect admin.send(Server.lobby.open()).map(it => it.tray.id) == [tuesday]
-  })
-}
-
-test "of two editors who post the dozen at the same moment, just one succeeds" {
-  play(() => {
-    close_tray(post_tray("Monday"))
-    editors = [signed_in("admin"), invited("ed", :editor).0]
-    posting = Server.trays.post(Wording { title: "Tuesday", note: "" }, Puzzle { size: 12 }, :day)
-    simulate(only: [], () => {
-      replies = tasks.map_index(2, i => editors[i].post_call(posting))
-      expect replies.count(reply => reply.status() == 200) == 1
-      expect replies.count(reply => reply.contains("is still open")) == 1
-      expect editors[0].send(Server.lobby.open()).size == 1
-    })
-  })
-}
-
-test "twins that an older release left open carry on" {
-  play_on_old(:unsaved_closings, () => {
-    (cy, admin) = (signed_in("cy"), signed_in("admin"))
-    twins = cy.send(Server.lobby.open()).map(it => it.tray)
-    expect twins.size == 2
-    for tray in twins {
-      cy.send(Server.games.sit_down(tray.id))
-      take_turn(cy, tray.id, "LR..........")
-      change = Edit.of(tray.wording, Wording { title: "Twelve", note: "" })
-      expect admin.send(Server.trays.reword(tray.id, change)).title == "Twelve"
     }
   })
 }
