@@ -1,6 +1,6 @@
 import tasks
 import test_tabs { BrowserTab, css }
-import server/scenarios { TestClient, kill, start, wait }
+import server/scenarios { TestClient, kill, move_clock, start, wait }
 import ../share/puzzle { Puzzle, pans }
 import ./account { joined, signed_in }
 import ./lobby
@@ -98,6 +98,21 @@ test "a turn can be passed at once, but skipped only after ten minutes" {
     expect my_game(ann, tray).may_skip and not my_game(bo, tray).may_skip
     pass_or_skip(ann, tray)
     expect queue(bo, tray) == ["ann", "bo"]
+  })
+}
+
+test "a turn that began on a fast clock can't be skipped until the time catches up" {
+  play(() => {
+    (ann, _, tray) = owls_at_play()
+    move_clock(1h)
+    pass_or_skip(ann, tray)
+    move_clock(-1h)
+    wait(69m)
+    expect pass_or_skip(ann, tray) fails e
+      and e.message == "Give your teammate ten minutes before you skip their turn."
+    wait(2m)
+    pass_or_skip(ann, tray)
+    expect queue(ann, tray) == ["ann", "bo"]
   })
 }
 
@@ -302,6 +317,24 @@ test "two teammates solve a dozen, and each sees every answer" with test_tabs {
     for tab in [ann, bo] {
       expect tab.is_visible("It's H, and it's light")
       expect tab.is_visible("Owls found it in 3 weighings, on par.")
+    }
+  })
+}
+
+test "a weighing clears a teammate's loaded pans, and a skip leaves them loaded" with test_tabs {
+  play(() => {
+    (ann, bo, tray) = owls_at_play()
+    tab = bo.open_tab("/trays/{tray}")
+    load_pans(tab, "I", "J")
+    if each(true, false) {
+      take_turn(ann, tray, "LLLLRRRR....")
+      wait(3s)
+      expect on_pans(tab) == "ABCD|EFGH" and tab.is_visible("8 of 24 explanations still fit.")
+      expect tab.is_visible("Your turn") and tab.is_disabled("Clear") and tab.is_disabled("Weigh")
+    } else {
+      wait(10m + 5s)
+      tab.click("Skip ann's turn")
+      expect on_pans(tab) == "I|J" and tab.is_visible("Your turn") and not tab.is_disabled("Weigh")
     }
   })
 }

@@ -166,6 +166,39 @@ test "someone who is let back in plays again once they take a seat, at the back"
   })
 }
 
+// What they're told as they try to weigh, to end the turn and to write.
+fn refusals(player: TestClient, turn: Seen<games.Turn>) -> List<Text> {
+  moves = [
+    Server.games.weigh(turn, pans("L........R..")),
+    Server.games.end_turn(turn),
+    Server.talk.say(turn.value.tray_id, "Hello"),
+  ]
+
+  moves.map(move => player.post_call(move).text_at("message"))
+}
+
+const not_playing: List<Text> = List.filled(3, "You aren't playing this tray.")
+const already_won: List<Text> = List.filled(3, "Your team has already found the odd weight.")
+
+test "no refusal tells someone who is let back in of the win, until they take their seat" {
+  play(() => {
+    (ann, bo, tray) = owls_at_play()
+    move_to_team(bo, ann)
+    expect refusals(bo, this_turn(ann, tray)) == not_playing
+    play_alone(ann, tray, dozen_in_three)
+    expect refusals(bo, this_turn(ann, tray)) == not_playing
+    bo.send(Server.games.sit_down(tray))
+    expect refusals(bo, this_turn(ann, tray)) == already_won
+  })
+}
+
+test "someone who only looked on after the win is told of it when they try to play" {
+  play_on_old(:unsaved_closings, () => {
+    (_, di, tray) = old_onlooker()
+    expect refusals(di, this_turn(di, tray)) == already_won
+  })
+}
+
 test "someone who only looked on after the win can look just while they're on the team" {
   play_on_old(:unsaved_closings, () => {
     (ann, di, tray) = old_onlooker()

@@ -3,7 +3,7 @@ import json
 import test_tabs { BrowserTab, css, in_row, open_tab }
 import server/scenarios { TestClient, checkpoint, stored_rows, wait }
 import ../share/puzzle { Puzzle }
-import ./account { joined, joined_as, signed_in, signed_in_at }
+import ./account { joined, joined_as, mailed_code, signed_in, signed_in_at }
 import ./games { dozen_in_three, my_game, play_alone, take_turn }
 import ./main { play }
 import ./old_stores { play_on_old }
@@ -24,21 +24,67 @@ fn is_refused_at(tab: BrowserTab, field: Str, name: Str, reason: Str = refusal) 
   tab.has_text(css("div:has(> label > [name=name])"), reason) and tab.value(field) == name
 }
 
+fn try_joining(name: Str, address: Str) -> BrowserTab {
+  visitor = open_tab("/")
+  visitor.click("Create an account")
+  visitor.type("Email", address)
+  visitor.type("Name", name)
+  visitor.type("Password", "a-password")
+  visitor.click("Join")
+  visitor
+}
+
+fn try_inviting(name: Str, address: Str) -> BrowserTab {
+  office = signed_in("admin").open_tab("/people")
+  office.type("Their name", name)
+  office.type("Their email", address)
+  office.click("Invite")
+  office
+}
+
+// Names that are refused where `limit` characters are allowed, each with the reason that's given.
+fn misfits(limit: Int) -> List<(Text, Text)> {
+  (too_long, reason) = ("é".repeat(limit + 1), "Enter a name of up to {limit} characters.")
+  [(too_long, reason), (" ", reason), ("{too_long}\u{202E}", refusal)]
+}
+
+test "a person's name isn't blank, and has up to 100 characters" with test_tabs {
+  play(() => {
+    (name, reason) = misfits(100)[each(0..3)]
+    expect is_refused_at(try_joining(name, "ann@example.com"), "Name", name, reason)
+    expect is_refused_at(try_inviting(name, "bo@example.com"), "Their name", name, reason)
+
+    (longest, since) = ("é".repeat(100), checkpoint())
+    visitor = try_joining(longest, "ann@example.com")
+    visitor.type("Code", mailed_code("ann", since))
+    visitor.click("Join")
+    expect try_inviting(longest, "bo@example.com").texts(css(".name")).sorted()
+      == ["Admin", longest, longest]
+  })
+}
+
+test "a team's name isn't blank, and has up to 40 characters" with test_tabs {
+  play(() => {
+    tab = joined("ann").open_tab("/teams")
+    for (name, reason) in misfits(40) {
+      tab.type("Team name", name)
+      tab.click("Start the team")
+      expect is_refused_at(tab, "Team name", name, reason)
+    }
+
+    tab.type("Team name", "é".repeat(40))
+    tab.click("Start the team")
+    expect tab.texts(css(".card h2")) == ["é".repeat(40)]
+  })
+}
+
 test "nobody joins, or is invited, with a name that would turn their address round" with test_tabs {
   play(() => {
     (name, since) = ("Ed Smith \u{202E}", checkpoint())
-    visitor = open_tab("/")
-    visitor.click("Create an account")
-    visitor.type("Email", strangers_address)
-    visitor.type("Name", name)
-    visitor.type("Password", "a-password")
-    visitor.click("Join")
+    visitor = try_joining(name, strangers_address)
     expect is_refused_at(visitor, "Name", name) and visitor.value("Email") == strangers_address
 
-    office = signed_in("admin").open_tab("/people")
-    office.type("Their name", name)
-    office.type("Their email", strangers_address)
-    office.click("Invite")
+    office = try_inviting(name, strangers_address)
     expect is_refused_at(office, "Their name", name)
     expect office.value("Their email") == strangers_address
 

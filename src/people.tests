@@ -1,6 +1,6 @@
-import test_tabs { css, open_tab, role }
+import test_tabs { BrowserTab, css, in_row, open_tab, role }
 import server/scenarios { TestClient, anonymous, checkpoint, stored_rows }
-import ./account { joined_as, mailed_code, signed_in }
+import ./account { join_by_form, joined_as, mailed_code, signed_in }
 import ./games { play_alone, take_turn }
 import ./main { play }
 import ./people
@@ -46,6 +46,47 @@ test "an admin invites someone as an editor, demotes them, and disables them"
     office.click("Disable ann@example.com")
     office.click("Disable")
     expect ann.send(Server.people.list()) fails e and e.kind is :signed_out
+  })
+}
+
+// Returns the code in Gus's link.
+fn invite_gus(admin: TestClient, given: Role) -> Text {
+  since = checkpoint()
+  admin.send(Server.people.invite("Gus", "gus@example.com", given))
+  mailed_code("gus", since)
+}
+
+fn choose_password(code: Str) -> BrowserTab {
+  tab = open_tab("/reset#{code}")
+  tab.type("Password", "a-password")
+  tab.click("Set password")
+  tab
+}
+
+test "deleting an invitation ends its link, and frees its address" with scenarios, test_tabs {
+  play(() => {
+    admin = signed_in("admin")
+    code = invite_gus(admin, :player)
+    office = admin.open_tab("/people")
+    expect office.texts(in_row("Gus", css("small"))) == ["gus@example.com", "player, invited"]
+    office.click("Delete gus@example.com")
+    expect office.texts(css(".name")) == ["Admin"]
+
+    gus = choose_password(code)
+    expect gus.is_visible("This link has been used or has expired.")
+    gus.visit("/")
+    join_by_form(gus, "gus")
+    expect gus.is_visible("Sign out")
+  })
+}
+
+test "an invitation still works once the admin who sent it is disabled" with scenarios, test_tabs {
+  play(() => {
+    code = invite_gus(invited("ann", :admin).0, :editor)
+    disable("ann")
+    expect choose_password(code).is_visible("Your password has been set.")
+    gus = signed_in("gus")
+    expect gus.send(Server.account.is_editor()) and not gus.send(Server.account.is_admin())
   })
 }
 

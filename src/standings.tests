@@ -1,10 +1,11 @@
 import test_tabs { css }
 import server/scenarios { TestClient, wait }
+import ../share/puzzle { Puzzle }
 import ./account { joined, signed_in }
-import ./games { dozen_in_four, dozen_in_three, play_alone }
+import ./games { dozen_in_four, dozen_in_three, owls_at_play, play_alone }
 import ./main { play }
-import ./teams { founder }
-import ./trays { post_tray }
+import ./teams { founder, id_of_team }
+import ./trays { close_tray, post_tray }
 
 with scenarios
 
@@ -54,6 +55,26 @@ test "ties share a place, and a team that didn't finish has none" with test_tabs
     tab.back()
     tab.click("See a perfect game")
     expect tab.count(css(".round")) == 3
+  })
+}
+
+test "a team that weighed nothing is listed as unsolved, and one that never began isn't"
+    with test_tabs {
+  play(() => {
+    (ann, _, tray) = owls_at_play()
+    (cy, unplayed) = (founder("cy", "Foxes"), post_tray("Four", Puzzle { size: 4 }))
+    for id in [copy tray, copy unplayed] { close_tray(id) }
+    tab = cy.open_tab("/trays/{tray}")
+    expect tab.texts(css("tbody :is(.place, strong, .score, .against-par)"))
+      == ["–", "Owls", "0", "unsolved"]
+
+    tab.click("Review Owls")
+    expect tab.is_visible("The tray closed before Owls found the odd weight.")
+    expect tab.is_visible("Nothing was weighed.")
+    tab.visit("/trays/{tray}/teams/{id_of_team(ann, "Foxes")}")
+    expect tab.texts(css("h1")) == ["That team didn't play."]
+    tab.visit("/trays/{unplayed}")
+    expect tab.is_visible("No team played this tray.")
   })
 }
 

@@ -29,6 +29,19 @@ test "a teammate suggests a weighing, and the player whose turn it is makes it" 
   })
 }
 
+test "a message has up to 500 characters" with test_tabs {
+  play(() => {
+    (ann, _, tray) = owls_at_play()
+    tab = ann.open_tab("/trays/{tray}")
+    tab.type("Message", "é".repeat(501))
+    tab.click("Send")
+    expect tab.is_visible("Write a message of up to 500 characters.")
+    tab.type("Message", "é".repeat(500))
+    tab.click("Send")
+    expect tab.texts(css(".messages p")) == ["é".repeat(500)]
+  })
+}
+
 test "nobody else reads a team's talk, even after the tray has closed" {
   play(() => {
     (ann, bo, tray) = owls_at_play()

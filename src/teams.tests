@@ -270,6 +270,22 @@ test "one player starts a team, and another asks, is let in and leaves" with tes
   })
 }
 
+test "withdrawing a request takes its badge and its address off the team's open page"
+    with test_tabs {
+  play(() => {
+    (ann, bo) = (founder("ann", "Owls").open_tab("/teams"), joined("bo").open_tab("/teams"))
+    bo.click("Ask to join Owls")
+    wait(3s)
+    expect ann.texts(css("nav [href='/teams'] .badge")) == ["1"]
+    expect ann.is_visible("bo@example.com")
+
+    bo.click("Withdraw")
+    wait(3s)
+    expect ann.count(css("nav .badge")) == 0 and not ann.screen().contains("bo@example.com")
+    expect bo.is_visible("Ask to join Owls") and not bo.is_visible("Withdraw")
+  })
+}
+
 test "a member turns one person away, and removes another" with test_tabs {
   play(() => {
     ann = founder("ann", "Owls")

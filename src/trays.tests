@@ -56,6 +56,19 @@ test "an editor sees a puzzle's par as they set it up, and posts it" with test_t
   })
 }
 
+test "a tray's note has up to 300 characters" with test_tabs {
+  play(() => {
+    tab = signed_in("admin").open_tab("/new-tray")
+    tab.type("Title", "Monday")
+    tab.type("A note for the teams", "é".repeat(301))
+    tab.click("Post the tray")
+    expect tab.is_visible("Keep the note to 300 characters.")
+    tab.type("A note for the teams", "é".repeat(300))
+    tab.click("Post the tray")
+    expect tab.texts(css("h1, .note")) == ["Monday", "é".repeat(300)]
+  })
+}
+
 // Sets the form's weights and marks from letters such as "EHLS".
 pub fn enter_marks(tab: BrowserTab, letters: Str) {
   tab.type("Weights", "{letters.size}")
