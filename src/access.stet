@@ -4,8 +4,8 @@ import calls
 import server/backend { Tx, User }
 import server/private_rows { Private }
 import ./game { Game }
+import ./game_rules
 import ./rows { GameKey, Message, Team, Tray }
-import ./rules
 import ./state { Messages, State }
 
 // ## Trays
@@ -206,7 +206,7 @@ pub fn without_leavers(db: State, key: GameKey, now: Moment) -> Private<Game>? {
   prove next.players == game.players.filter(id => db.memberships.get(id)?.team_id == team_id)
   prove every id in next.players { game.players.has(id) and db.team_of(id) == team_id }
   prove (next.players.first() == game.players.first()) == not leavers.has(game.players[0])
-  prove rules.only_loses_leavers(game, next, db.memberships, team_id, now)
+  prove game_rules.only_loses_leavers(game, next, db.memberships, team_id, now)
   prove leavers.has(leavers[0])
   prove every id in leavers { game.players.has(id) }
   prove every id in game.players { next.players.has(id) or next.former_players.has(id) }
@@ -227,7 +227,7 @@ pub spec fn is_unseated(db: State, key: GameKey, row: Private<Game>, now: Moment
   was = saved_game(db, key.0, key.1) else return false
   next = row.read(private_rows.read_as(key.1)) else return false
   is_still_open(db, key.0)
-    and rules.only_loses_leavers(was, next, db.memberships, key.1, now)
+    and game_rules.only_loses_leavers(was, next, db.memberships, key.1, now)
     and (every id in next.players { was.players.has(id) and is_on(db, id, key.1) })
     and (every id in was.players { next.players.has(id) or next.former_players.has(id) })
     and (every id in was.former_players { next.former_players.has(id) })

@@ -417,13 +417,13 @@ test "a turn that ends is counted once, the next begins then, and nobody is made
   expect not may_save("bo", Game { ..next, former_players: ["di"] })
 }
 
-// Whether this person may change the Owls' game from `was` to `now`. Di is an Owl, and has a seat.
-fn may_change(user_id: Str, was: Game, now: Game) -> Bool {
+// Whether this person may change the Owls' game from `was` to `next`. Di is an Owl, and has a seat.
+fn may_change(user_id: Str, was: Game, next: Game) -> Bool {
   var before = sample_state()
   put_on_team(edit before, "di", "owls")
   before.seats.put(("open", "di"), "owls")
   put_game(edit before, "open", "owls", was)
-  rule_broken_from(before, user_id, db => put_game(edit db, "open", "owls", now)) == ""
+  rule_broken_from(before, user_id, db => put_game(edit db, "open", "owls", next)) == ""
 }
 
 fn won_game() -> Game {
@@ -462,7 +462,7 @@ test "nobody is in a game twice, in the queue or out of it" {
     .contains("nobody twice")
   without_bo = game.after_losing(["bo"], start)
   expect not may_save_as_one_goes("bo", Game { ..without_bo, former_players: ["bo", "bo"] })
-  expect not rules.lists_each_once(Game { ..game, former_players: ["ann"] })
+  expect not game_rules.lists_each_once(Game { ..game, former_players: ["ann"] })
 }
 
 test "after the win, only someone who had played before it can take a seat" {
