@@ -4,8 +4,7 @@ import calls
 import server/backend { Tx, User }
 import server/private_rows { Private }
 import ./game { Game }
-import ./game_rules
-import ./rows { GameKey, Message, Team, Tray }
+import ./rows { Message, Team, Tray }
 import ./state { Messages, State }
 
 // ## Trays
@@ -68,11 +67,11 @@ pub fn may_remove(db: State, remover_id: Str, person_id: Str) -> Bool {
 
 const not_playing = "You aren't playing this tray."
 
-spec fn is_still_open(db: State, tray_id: Str) -> Bool {
+pub spec fn is_still_open(db: State, tray_id: Str) -> Bool {
   db.trays.row(tray_id) is some(posted) and not posted.is_closed
 }
 
-spec fn is_on(db: State, person_id: Str, team_id: Str) -> Bool {
+pub spec fn is_on(db: State, person_id: Str, team_id: Str) -> Bool {
   db.memberships.row(person_id)?.team_id == team_id
 }
 
@@ -187,51 +186,6 @@ fn newest_messages(
   prove every (key, _) in newest { key.0 == tray_id and key.1 == reader.owner }
 
   newest.filter_map(((key, stored)) => (key.2, try stored.read(reader)))
-}
-
-// The row to save for an open game whose order of turns has someone who is off its team, or else
-// none. Even an editor who isn't playing can cause that, so the game is given back sealed.
-pub fn without_leavers(db: State, key: GameKey, now: Moment) -> Private<Game>? {
-  claim (result is none) == has_no_leavers(db, key)
-  claim if result is some(row) { is_unseated(db, key, row, now) }
-
-  (tray_id, team_id) = key
-  if (try db.trays.get(tray_id)).is_closed { return none }
-  stored = try db.games.get(key)
-  game = try stored.read(private_rows.read_as(team_id))
-  leavers = game.players.filter(id => db.team_of(id) != team_id)
-  if leavers.is_empty() { return none }
-  next = game.after_losing(leavers, now)
-  prove every id in game.players { leavers.has(id) == (db.team_of(id) != team_id) }
-  prove next.players == game.players.filter(id => db.memberships.get(id)?.team_id == team_id)
-  prove every id in next.players { game.players.has(id) and db.team_of(id) == team_id }
-  prove (next.players.first() == game.players.first()) == not leavers.has(game.players[0])
-  prove game_rules.only_loses_leavers(game, next, db.memberships, team_id, now)
-  prove leavers.has(leavers[0])
-  prove every id in leavers { game.players.has(id) }
-  prove every id in game.players { next.players.has(id) or next.former_players.has(id) }
-  prove every id in game.former_players { next.former_players.has(id) }
-  prove if game.has_no_repeats() { leavers.all_distinct(id => id) }
-  prove if game.has_no_repeats() { next.has_no_repeats() }
-  Private(team_id, next)
-}
-
-// Whether this game, if it's open, has only members of its team in the order of turns.
-pub spec fn has_no_leavers(db: State, key: GameKey) -> Bool {
-  game = saved_game(db, key.0, key.1) else return true
-  not is_still_open(db, key.0) or every id in game.players { is_on(db, id, key.1) }
-}
-
-// Whether `row` is this open game, with its leavers made former players.
-pub spec fn is_unseated(db: State, key: GameKey, row: Private<Game>, now: Moment) -> Bool {
-  was = saved_game(db, key.0, key.1) else return false
-  next = row.read(private_rows.read_as(key.1)) else return false
-  is_still_open(db, key.0)
-    and game_rules.only_loses_leavers(was, next, db.memberships, key.1, now)
-    and (every id in next.players { was.players.has(id) and is_on(db, id, key.1) })
-    and (every id in was.players { next.players.has(id) or next.former_players.has(id) })
-    and (every id in was.former_players { next.former_players.has(id) })
-    and if was.has_no_repeats() { next.has_no_repeats() }
 }
 
 // ## Scores

@@ -63,12 +63,13 @@ pub fn Game.after_seating(self, person_id: Str, now: Moment) -> Game {
 
 // Takes these people out of the queue. If it was the turn of one of them, the next player's begins.
 pub fn Game.after_losing(self, leavers: [Text], now: Moment) -> Game {
-  claim every id: Text {
-    result.players.has(id) == (@players.has(id) and not leavers.has(id))
-  }
-
-  claim every id: Text {
-    result.former_players.has(id) == (@former_players.has(id) or leavers.has(id))
+  claim result.players == @players.filter(id => not leavers.has(id))
+  claim result.former_players == @former_players + leavers
+  claim result.inquiry == @inquiry and result.weighers == @weighers
+  claim if @players.first() is some(first) and leavers.has(first) {
+    result.turn == @turn + 1 and result.turn_began == now
+  } else {
+    result.turn == @turn and result.turn_began == @turn_began
   }
 
   claim if @has_no_repeats()

@@ -14,11 +14,11 @@ import server/private_rows
 import server/saved_state
 import ./access
 import ./closing
+import ./leaving
 import ./people
 import ./privacy
 import ./routes
 import ./state { database }
-import ./teams
 
 // Only these can look inside a saved game or message, and each in access.stet that gives one out
 // claims whom it does that for. privacy.stet proves that no reply depends on a hidden game.
@@ -28,7 +28,7 @@ claim never uses private_rows.read_as except [
   access.messages,
   access.scores,
   access.team_score,
-  access.without_leavers,
+  leaving.without_leavers,
   state.State.invariants,
   state.State.rules,
 ]
@@ -44,7 +44,7 @@ fn main() {
     earlier_pages.remember(edit page, database.upload_folder().path)
     people.add_first_admin()
     closing.close_overdue_trays()
-    teams.unseat_earlier_leavers()
+    leaving.unseat_earlier_leavers()
 
     // Up to four cores serve requests. They share what's provided above, and each has its own
     // copy of anything that's created inside this call (stet doc SERVICE.cores).

@@ -28,8 +28,8 @@ pub type State {
   // they go off that team, so that they can't play the tray for another.
   pub seats: store.Table<(Text, Text), Text> = store.Table(),
 
-  // These rows are owned by their team, and only access.stet can look inside them. A message's key
-  // is its game's, and then its own id.
+  // These rows are owned by their team, and main.stet lists the functions that can look inside
+  // them. A message's key is its game's, and then its own id.
   pub games: store.Table<GameKey, Private<Game>, store.InMemory, GameIndexes> = store.Table(),
   pub messages: store.Table<(Text, Text, Text), Private<Message>> = store.Table(),
 }

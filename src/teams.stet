@@ -2,11 +2,11 @@
 import calls
 import server/backend { Tx, User }
 import server/members { Members }
-import server/rules
 import ../share/names { NewName }
 import ./access
 import ./account
-import ./rows { GameKey, Membership, Team }
+import ./leaving
+import ./rows { Membership, Team }
 import ./state { database, State }
 
 pub type TeamName = NewName
@@ -139,8 +139,8 @@ pub fn take_off_team(edit db: State, person_id: Str, now: Moment) {
   }
 
   db.memberships.remove(person_id)
-  unseat_leavers(edit db, db.open_trays().map(tray_id => (tray_id, team_id)), now)
-  prove every tray_id: Text { access.has_no_leavers(db, (tray_id, team_id)) }
+  leaving.unseat_leavers(edit db, db.open_trays().map(tray_id => (tray_id, team_id)), now)
+  prove every tray_id: Text { leaving.has_no_leavers(db, (tray_id, team_id)) }
   if db.memberships.count_by(it => it.team, team_id) > 0 { return }
 
   end_requests_to(edit db, team_id)
@@ -156,33 +156,4 @@ fn end_requests_to(edit db: State, team_id: Str) {
   }
 
   for applicant in db.applicants_to(team_id) { db.requests.remove(applicant) }
-}
-
-// For when the server starts. An older release may have saved a game that still seats someone who
-// is off its team.
-pub fn unseat_earlier_leavers() {
-  database.change(
-    rules.no_caller(),
-    (db, tx) => unseat_leavers(edit db, db.games.all().keys(), tx.now),
-  )
-}
-
-fn unseat_leavers(edit db: State, games: [GameKey], now: Moment) {
-  claim identical(db, State { ..old db, games: db.games })
-  claim only_unseats(old db, db, now)
-  claim every key in games { access.has_no_leavers(db, key) }
-
-  for done, key in games {
-    invariant only_unseats(old db, db, now)
-    invariant every i in 0..done { access.has_no_leavers(db, games[i]) }
-
-    if access.without_leavers(db, key, now) is some(row) { db.games.put(key, row) }
-  }
-}
-
-spec fn only_unseats(before: State, after: State, now: Moment) -> Bool {
-  every key: GameKey {
-    identical(after.games.row(key), before.games.row(key))
-      or (after.games.row(key) is some(row) and access.is_unseated(before, key, row, now))
-  }
 }
