@@ -94,7 +94,7 @@ spec fn may_see(db: State, person_id: Str, tray_id: Str, team_id: Str) -> Bool {
 
 // The game that the user has a seat in, with its team's id. A player who went off that team and was
 // let back in has to take a seat again, unless the tray has closed.
-pub fn own_game(db: State, user: User, tray_id: Str) -> (Text, Game)? {
+pub fn game_to_see(db: State, user: User, tray_id: Str) -> (Text, Game)? {
   claim every team_id: Text {
     (result?.0 == team_id) == may_see(db, user.id, tray_id, team_id)
   }
@@ -103,33 +103,38 @@ pub fn own_game(db: State, user: User, tray_id: Str) -> (Text, Game)? {
     identical(saved_game(db, tray_id, team_id), some(game))
   }
 
-  (team_id, game) = try seated_game(db, user.id, tray_id)
+  (team_id, game) = try game_ever_seated_in(db, user.id, tray_id)
   is_open = not (try db.trays.get(tray_id)).is_closed
   if is_open and game.former_players.has(user.id) { return none }
   (team_id, game)
 }
 
-// This is also for someone who is back on the team, and is about to take a seat again.
-pub fn game_to_change(db: State, tx: Tx, tray_id: Str) -> (Text, Game) {
+// Unlike `game_to_see`, this is also for someone who is back on the team and has yet to sit again.
+// So a reply mustn't show it.
+pub fn game_to_take_seat_in(db: State, tx: Tx, tray_id: Str) -> (Text, Game) {
   claim if succeeds { plays_for(db, tx.user_id, tray_id, result.0) }
 
   _ = tray_to_play(db, tx, tray_id)
-  seated_game(db, tx.user_id, tray_id) else fail calls.forbidden(not_playing)
+  game_ever_seated_in(db, tx.user_id, tray_id) else fail calls.forbidden(not_playing)
 }
 
-pub fn game_under_way(db: State, tx: Tx, tray_id: Str) -> (Text, Game) {
-  (team_id, game) = game_to_change(db, tx, tray_id)
+// For someone in the order of turns of a game that hasn't ended, whoever's turn it is.
+pub fn game_to_play(db: State, tx: Tx, tray_id: Str) -> (Text, Game) {
+  (team_id, game) = game_to_take_seat_in(db, tx, tray_id)
+
+  // This comes first, since someone who has yet to sit again mustn't learn of the win.
   if game.former_players.has(tx.user_id) { fail calls.forbidden(not_playing) }
   if game.inquiry.is_solved() {
     fail calls.invalid("Your team has already found the odd weight.")
   }
 
+  // This comes last, since an older release's onlooker has no turns, but can see the win.
   if not game.players.has(tx.user_id) { fail calls.forbidden(not_playing) }
   (team_id, game)
 }
 
 // Their team's game, if they've ever had a seat in it.
-fn seated_game(db: State, person_id: Str, tray_id: Str) -> (Text, Game)? {
+fn game_ever_seated_in(db: State, person_id: Str, tray_id: Str) -> (Text, Game)? {
   claim if result is some((team_id, game)) {
     plays_for(db, person_id, tray_id, team_id)
       and identical(saved_game(db, tray_id, team_id), some(game))
@@ -147,7 +152,7 @@ pub fn game_to_review(db: State, user: User, tray_id: Str, team_id: Str) -> Game
       and (may_see(db, user.id, tray_id, team_id) or not is_still_open(db, tray_id))
   }
 
-  if own_game(db, user, tray_id) is some((own_team, game)) and own_team == team_id { return game }
+  if game_to_see(db, user, tray_id) is some((own_team, game)) and own_team == team_id { return game }
 
   _ = closed_tray(db, tray_id)
   stored = db.games.get((tray_id, team_id))
@@ -165,7 +170,7 @@ pub fn messages(db: State, user: User, tray_id: Str, limit: Int) -> List<(Text, 
       and db.messages.row((tray_id, team_id, id))?.read(private_rows.read_as(team_id)) == message
   }
 
-  (team_id, game) = own_game(db, user, tray_id) else return []
+  (team_id, game) = game_to_see(db, user, tray_id) else return []
   if not game.all_players().has(user.id) { return [] }
   newest_messages(db.messages, tray_id, team_id, limit)
 }
@@ -193,24 +198,48 @@ fn newest_messages(
 // All that's told of a game before its review is.
 pub data Score { team_id: Text, players: List<Text>, weighings: Int, is_solved: Bool }
 
-// Once the tray has closed, this has every team. Until then it's none, unless the user has solved
-// the tray, and then has just the teams that have too.
+// Whose scores on a tray someone may see.
+type Visible = nobodys | winners | everyones
+
+fn visible_scores(db: State, user: User, tray_id: Str) -> Visible {
+  posted = db.trays.get(tray_id) else return :nobodys
+  if posted.is_closed { return :everyones }
+  (_, game) = game_to_see(db, user, tray_id) else return :nobodys
+  if game.inquiry.is_solved() { :winners } else { :nobodys }
+}
+
+fn Visible.has(self, score: Score) -> Bool {
+  self is :everyones or (self is :winners and score.is_solved)
+}
+
+// The claims below go by these three, and not by `visible_scores`, so a slip there can't change them.
+spec fn is_closed(db: State, tray_id: Str) -> Bool {
+  db.trays.row(tray_id) is some(posted) and posted.is_closed
+}
+
+spec fn has_won(db: State, user: User, tray_id: Str) -> Bool {
+  game_to_see(db, user, tray_id) is some((_, own)) and own.inquiry.is_solved()
+}
+
+spec fn may_see_score(db: State, user: User, tray_id: Str, team_id: Str) -> Bool {
+  saved_game(db, tray_id, team_id) is some(game)
+    and (is_closed(db, tray_id) or (has_won(db, user, tray_id) and game.inquiry.is_solved()))
+}
+
+// It's none for someone who may see nobody's.
 pub fn scores(db: State, user: User, tray_id: Str) -> List<Score>? {
-  spec is_closed = db.trays.row(tray_id) is some(posted) and posted.is_closed
-  claim (result is not none)
-    == (is_closed or (own_game(db, user, tray_id) is some((_, own)) and own.inquiry.is_solved()))
+  claim (result is not none) == (is_closed(db, tray_id) or has_won(db, user, tray_id))
 
   // Each score is a saved game's, and none that may be shown is left out.
   claim if result is some(shown) {
     every score in shown {
-      is_true_score(db, tray_id, score) and (is_closed or score.is_solved)
+      is_true_score(db, tray_id, score) and may_see_score(db, user, tray_id, score.team_id)
     }
   }
 
   claim if result is some(shown) {
     every team_id: Text {
-      if saved_game(db, tray_id, team_id) is some(game)
-          and (is_closed or game.inquiry.is_solved()) {
+      if may_see_score(db, user, tray_id, team_id) {
         any score in shown { score.team_id == team_id }
       }
     }
@@ -219,14 +248,15 @@ pub fn scores(db: State, user: User, tray_id: Str) -> List<Score>? {
   // Each team comes once, and the order tells nothing.
   claim if result is some(shown) { shown.strictly_sorted((a, b) => a.team_id < b.team_id) }
 
-  is_open = not (try db.trays.get(tray_id)).is_closed
-  if is_open and not has_solved(db, user, tray_id) { return none }
+  visible = visible_scores(db, user, tray_id)
+  if visible is :nobodys { return none }
   keys = db.games.keys_in(:under(tray_id))
   all = keys.map(key => {
     game = db.games.get(key)?.read(private_rows.read_as(key.1)) else panic("it's its team's")
     score_of(key.1, game)
   })
 
+  // `all` has each of the tray's games, truly, and in the order of their keys.
   prove every team_id: Text {
     if db.games.row((tray_id, team_id)) is not none { keys.has((tray_id, team_id)) }
   }
@@ -237,27 +267,21 @@ pub fn scores(db: State, user: User, tray_id: Str) -> List<Score>? {
 
   prove every score in all { is_true_score(db, tray_id, score) }
   prove all.strictly_sorted((a, b) => a.team_id < b.team_id)
-  all.filter(score => score.is_solved or not is_open)
+  all.filter(score => visible.has(score))
 }
 
 // What `scores` has for one team, without reading every other team's game.
 pub fn team_score(db: State, user: User, tray_id: Str, team_id: Str) -> Score? {
-  spec is_closed = db.trays.row(tray_id) is some(posted) and posted.is_closed
-  spec has_won = own_game(db, user, tray_id) is some((_, own)) and own.inquiry.is_solved()
-  claim (result is not none)
-    == (saved_game(db, tray_id, team_id) is some(game)
-      and (is_closed or (has_won and game.inquiry.is_solved())))
-
+  claim (result is not none) == may_see_score(db, user, tray_id, team_id)
   claim if result is some(score) {
     score.team_id == team_id and is_true_score(db, tray_id, score)
   }
 
-  is_open = not (try db.trays.get(tray_id)).is_closed
-  if is_open and not has_solved(db, user, tray_id) { return none }
+  visible = visible_scores(db, user, tray_id)
+  if visible is :nobodys { return none }
   stored = try db.games.get((tray_id, team_id))
   score = score_of(team_id, try stored.read(private_rows.read_as(team_id)))
-  if is_open and not score.is_solved { return none }
-  score
+  if visible.has(score) { score } else { none }
 }
 
 pub spec fn is_true_score(db: State, tray_id: Str, score: Score) -> Bool {
@@ -265,10 +289,6 @@ pub spec fn is_true_score(db: State, tray_id: Str, score: Score) -> Bool {
     and score.players == game.players + game.former_players
     and score.weighings == game.inquiry.steps.size
     and score.is_solved == game.inquiry.is_solved()
-}
-
-fn has_solved(db: State, user: User, tray_id: Str) -> Bool {
-  own_game(db, user, tray_id) is some((_, game)) and game.inquiry.is_solved()
 }
 
 fn score_of(team_id: Str, game: Game) -> Score {

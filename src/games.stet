@@ -38,7 +38,7 @@ pub type Seating =
 
 export query mine(user: User, db: State, now: Now, tray_id: Text) -> Seating {
   _ = access.tray(db, tray_id)
-  if access.own_game(db, user, tray_id) is some((team_id, game)) {
+  if access.game_to_see(db, user, tray_id) is some((team_id, game)) {
     return :seated(MyGame {
       team_name: db.team_name(team_id),
       players: game.players.map(id => Player {
@@ -114,7 +114,7 @@ fn begin(edit db: State, tx: Tx, tray_id: Str, tray: Tray, team_id: Str) {
 
 // A refusal undoes the new seat, so it doesn't use up their one try.
 fn join_late(edit db: State, tx: Tx, tray_id: Str, is_first_seat: Bool) {
-  (team_id, game) = access.game_to_change(db, tx, tray_id)
+  (team_id, game) = access.game_to_take_seat_in(db, tx, tray_id)
   if game.inquiry.is_solved() {
     if is_first_seat {
       fail calls.invalid(
@@ -149,7 +149,7 @@ export mutation end_turn(edit db: State, edit tx: Tx, seen: Seen<Turn>) {
 
 fn game_at_turn(db: State, tx: Tx, seen: Seen<Turn>) -> (Text, Game) {
   tray_id = seen.value.tray_id
-  (team_id, game) = access.game_under_way(db, tx, tray_id)
+  (team_id, game) = access.game_to_play(db, tx, tray_id)
   seen.check_unchanged(
     Turn { tray_id, number: game.turn },
     message: "That turn is over. Have another look at the balance.",

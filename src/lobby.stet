@@ -36,7 +36,7 @@ export query open(user: User, db: State) -> List<OpenTray> {
 }
 
 fn progress_of(db: State, user: User, tray_id: Str) -> Progress {
-  (_, game) = access.own_game(db, user, tray_id) else {
+  (_, game) = access.game_to_see(db, user, tray_id) else {
     return match games.without_seat(db, user, tray_id) {
       :played_for(team_name) => :played_for(team_name)
       :begun_without_me(_) | :back_on_team(_) => :begun_without_me

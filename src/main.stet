@@ -23,7 +23,7 @@ import ./state { database }
 // Only these can look inside a saved game or message, and each in access.stet that gives one out
 // claims whom it does that for. privacy.stet proves that no reply depends on a hidden game.
 claim never uses private_rows.read_as except [
-  access.seated_game,
+  access.game_ever_seated_in,
   access.game_to_review,
   access.messages,
   access.scores,

@@ -28,12 +28,12 @@ export query latest(user: User, db: State, tray_id: Text) -> List<ShownMessage> 
 }
 
 export mutation say(edit db: State, edit tx: Tx, tray_id: Text, text: MessageText) {
-  (team_id, _) = access.game_under_way(db, tx, tray_id)
+  (team_id, _) = access.game_to_play(db, tx, tray_id)
   add(edit db, edit tx, tray_id, team_id, :says(text))
 }
 
 export mutation suggest(edit db: State, edit tx: Tx, tray_id: Text, weighing: Weighing) {
-  (team_id, game) = access.game_under_way(db, tx, tray_id)
+  (team_id, game) = access.game_to_play(db, tx, tray_id)
   if game.inquiry.objection_to(weighing) is some(objection) { fail calls.invalid(objection) }
   add(edit db, edit tx, tray_id, team_id, :suggests(weighing))
 }
