@@ -1,11 +1,33 @@
-// What a person's or a team's name may hold, and how it's kept from turning the text around it.
+// What a person's or a team's name may hold, when two count as the same, and how one is kept from
+// turning the text around it.
 import unicode
 
-// What a new name has to be. The types that are saved allow more, since older releases did.
+// What any release may have saved. Older ones took any character.
+pub type SavedUserName = Text where fits_a_user(it)
+pub type SavedTeamName = Text where fits_a_team(it)
+
+// What may be entered now. A form shows these messages, and a forbidden character's comes first.
 pub type NewName = Text where can_be_used(it), "That name has a character that can't be used."
+pub type NewUserName = NewName where fits_a_user(it), "Enter a name of up to 100 characters."
+pub type NewTeamName = NewName where fits_a_team(it), "Enter a name of up to 40 characters."
+
+fn fits_a_user(name: Str) -> Bool { not name.is_blank() and name.char_count() <= 100 }
+fn fits_a_team(name: Str) -> Bool { not name.is_blank() and name.char_count() <= 40 }
 
 pub fn can_be_used(name: Str) -> Bool {
   not name.chars.any(char => sets_direction(char) or is_control_or_break(char) or is_filler(char))
+}
+
+// Names have the same key if they differ only in capitals, in how much space is around their words,
+// or in characters that don't show. It's empty if nothing shows.
+pub fn team_name_key(name: Str) -> Text {
+  var visible = ""
+  for char in name.chars {
+    is_control = unicode.category(char) == :control and not char.is_space()
+    if not is_control and not unicode.is_default_ignorable(char) { visible.push_char(char) }
+  }
+
+  unicode.name_key(unicode.words(visible).join(" "))
 }
 
 // A saved name as the server sends it, with nothing in it that could break out of `set_apart`.

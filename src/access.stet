@@ -4,7 +4,7 @@ import calls
 import server/backend { Tx, User }
 import server/private_rows { Private }
 import ./game { Game }
-import ./rows { Message, Team, Tray }
+import ./rows { Message, Tray }
 import ./state { Messages, State }
 
 // ## Trays
@@ -41,8 +41,8 @@ pub fn closed_tray(db: State, id: Str) -> Tray {
 // ## Teams
 
 // Everyone who is signed in may see every team, even one whose last member has gone.
-pub fn team(db: State, id: Str) -> Team {
-  db.teams.get(id) else fail calls.not_found("There's no such team.")
+pub fn check_team_exists(db: State, id: Str) {
+  if not db.teams.has(id) { fail calls.not_found("There's no such team.") }
 }
 
 // Returns the caller's team, if this person is asking to join it.
@@ -152,7 +152,9 @@ pub fn game_to_review(db: State, user: User, tray_id: Str, team_id: Str) -> Game
       and (may_see(db, user.id, tray_id, team_id) or not is_still_open(db, tray_id))
   }
 
-  if game_to_see(db, user, tray_id) is some((own_team, game)) and own_team == team_id { return game }
+  if game_to_see(db, user, tray_id) is some((own_team, game)) and own_team == team_id {
+    return game
+  }
 
   _ = closed_tray(db, tray_id)
   stored = db.games.get((tray_id, team_id))
@@ -212,7 +214,8 @@ fn Visible.has(self, score: Score) -> Bool {
   self is :everyones or (self is :winners and score.is_solved)
 }
 
-// The claims below go by these three, and not by `visible_scores`, so a slip there can't change them.
+// The claims below go by these three, and not by `visible_scores`, so a slip there can't change
+// them.
 spec fn is_closed(db: State, tray_id: Str) -> Bool {
   db.trays.row(tray_id) is some(posted) and posted.is_closed
 }

@@ -1,13 +1,14 @@
 import server/access_test { Customer }
 import server/scenarios { Reply, TestClient, anonymous }
 import server/two_worlds
+import ../share/names { NewTeamName }
 import ../share/puzzle { PanLimit, Puzzle, marked, pans }
 import ./account { joined, joined_as, signed_in }
 import ./games { pass_or_skip, play_alone, take_turn, this_turn }
 import ./main { play }
 import ./people { invited }
 import ./talk { MessageText }
-import ./teams { TeamName, ask, founder, id_of_team, move_to_team, recruit }
+import ./teams { ask, founder, id_of_team, move_to_team, recruit }
 import ./trays { close_tray, post_tray }
 import ./fresh
 import ./review
@@ -169,7 +170,7 @@ fn set_up_users(name: Str) -> Customer {
   // The two users' trays have different pars, so they aren't twins.
   pan_limit: PanLimit = if name == access_test.names[0] { 6 } else { 2 }
   tray = post_tray("Tray of {name}", Puzzle { size: 12, pan_limit })
-  user.send(Server.teams.start(TeamName.of("Team {name}") else panic("that's short enough")))
+  user.send(Server.teams.start(NewTeamName.of("Team {name}") else panic("that's short enough")))
   mate = recruit("mate-{name}", user)
   applicant = joined("new-{name}")
   ask(applicant, "Team {name}")

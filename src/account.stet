@@ -2,13 +2,10 @@
 import calls
 import server/backend { Password, Session, User }
 import ../share/joining { anyone_may_join }
-import ../share/names { NewName }
+import ../share/names { NewUserName }
 import ./account_mail
 import ./roles { Role }
 import ./state { database, State }
-
-pub type UserName = NewName
-  where not it.is_blank() and it.char_count() <= 100, "Enter a name of up to 100 characters."
 
 // Each reply gets a person's name from here, so none has a character that turns the text around it.
 pub fn name_of(db: State, user_id: Str) -> Text { names.shown(db.names.get(user_id) else "") }
@@ -24,7 +21,7 @@ export query is_admin(user: User) -> Bool { user.role >= Role.admin.rank() }
 // save rows.
 export mutation join(
   edit session: Session,
-  name: UserName,
+  name: NewUserName,
   email: Text,
   password: Password,
   code: Text?,

@@ -17,7 +17,7 @@ pub fn joined(name: Str) -> TestClient {
 }
 
 // Has the admin invite someone, who may be shown by a name that couldn't be in an address.
-pub fn joined_as(name: Str, shown: UserName, role: Role = :player) -> TestClient {
+pub fn joined_as(name: Str, shown: NewUserName, role: Role = :player) -> TestClient {
   since = checkpoint()
   signed_in("admin").send(Server.people.invite(shown, "{name}@example.com", role))
   anonymous().send(Server.reset.set_password(mailed_code(name, since), "a-password"))

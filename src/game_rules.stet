@@ -72,8 +72,7 @@ pub fn check_games(before: State, after: State, edit tx: Tx) {
     tray = after.trays.get(tray_id) else return false
     next = new_game else return false
     if tray.is_closed { return false }
-    if old_game is some(was)
-        and only_loses_leavers(was, next, after.memberships, team_id, tx.now) {
+    if old_game is some(was) and only_loses_leavers(was, next, after.memberships, team_id, tx.now) {
       return true
     }
 
@@ -237,7 +236,8 @@ pub proof fn nobody_is_cheated(
   members: Memberships,
   team_id: Text,
 ) {
-  require is_fair_play(was, next, tray, tx) or only_loses_leavers(was, next, members, team_id, tx.now)
+  require is_fair_play(was, next, tray, tx)
+    or only_loses_leavers(was, next, members, team_id, tx.now)
   claim every id: Text {
     if members.row(id)?.team_id == team_id {
       (not was.players.has(id) or next.players.has(id))

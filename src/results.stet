@@ -26,7 +26,7 @@ pub ResultRow is fields.Fields
 pub data Win { tray_id: Text, tray: Tray, weighings: Int }
 
 export query of_team(user: User, db: State, team_id: Text) -> TeamResults {
-  _ = access.team(db, team_id)
+  access.check_team_exists(db, team_id)
   all = wins(db, user, team_id)
   TeamResults {
     team_name: db.team_name(team_id),

@@ -1,15 +1,11 @@
 // The rows that the server saves, and their indexes. A game's row is in game.stet.
-import unicode
 import server/private_rows { Private }
 import server/store
+import ../share/names { SavedTeamName, team_name_key }
 import ../share/puzzle { Puzzle, Weighing }
 import ./game { Game }
 
-// A form shows the message that follows each `where`. The two types of name are what any release
-// may have saved, and account.stet and teams.stet ask more of a new one.
-pub type UserName = Text
-  where not it.is_blank() and it.char_count() <= 100, "Enter a name of up to 100 characters."
-
+// A form shows the message that follows each `where`.
 pub type Title = Text
   where not it.is_blank() and it.char_count() <= 60, "Enter a title of up to 60 characters."
 
@@ -50,22 +46,7 @@ pub TrayIndexes is store.Indexes<Text, Tray> {
   }
 }
 
-pub type TeamName = Text
-  where not it.is_blank() and it.char_count() <= 40, "Enter a name of up to 40 characters."
-
-// Names have the same key if they differ only in capitals, in how much space is around their words,
-// or in characters that don't show. It's empty if nothing shows.
-pub fn team_name_key(name: Str) -> Text {
-  var shown = ""
-  for char in name.chars {
-    is_control = unicode.category(char) == :control and not char.is_space()
-    if not is_control and not unicode.is_default_ignorable(char) { shown.push_char(char) }
-  }
-
-  unicode.name_key(unicode.words(shown).join(" "))
-}
-
-pub data Team { name: TeamName }
+pub data Team { name: SavedTeamName }
 
 // `State.rules` keeps a new name unique. The index can't, since older data may have a key twice.
 pub data TeamIndexes { name: store.Index<Text> }

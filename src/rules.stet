@@ -1,9 +1,10 @@
 // How names, trays, teams, memberships and requests may change. game_rules.stet has the other
 // tables. `State.rules` applies both to every change, whichever mutation made it.
 //
-// In both files, `was` is a row before the change, `next` is that row after it, and `now` is the time.
+// In both files, `was` is a row before the change, `next` is that row after it, and `now` is the
+// time.
 import server/saved_state { Tx }
-import ../share/names { can_be_used }
+import ../share/names { can_be_used, team_name_key }
 import ../share/puzzle { Puzzle }
 import ./roles { Role }
 import ./rows { Membership, Tray }
@@ -25,7 +26,9 @@ pub fn check_names(before: State, after: State, edit tx: Tx) {
   team_names_differ = after.teams.all_new_values(
     before.teams,
     team => team.name,
-    name => { after.teams.count_by(it => it.name, rows.team_name_key(name)) == 1 },
+    name => {
+      after.teams.count_by(it => it.name, team_name_key(name)) == 1
+    },
   )
 
   tx.guard_rule("no team takes another's name", team_names_differ)

@@ -4,19 +4,19 @@ import server/members
 import server/private_rows { Private }
 import server/saved_state
 import server/store
-import ../share/names { shown }
+import ../share/names { SavedUserName, shown }
 import ./game { Game }
 import ./game_rules
 import ./roles { Role }
 import ./rows {
   GameIndexes, GameKey, Membership, MembershipIndexes, Message, RequestIndexes, Team, TeamIndexes,
-  Tray, TrayIndexes, UserName,
+  Tray, TrayIndexes,
 }
 import ./rules
 
 pub type State {
   // By user id. Show these to others, and not email addresses.
-  pub names: store.Table<Text, UserName> = store.Table(),
+  pub names: store.Table<Text, SavedUserName> = store.Table(),
   pub trays: store.Table<Text, Tray, store.InMemory, TrayIndexes> = store.Table(),  // by id
   pub teams: store.Table<Text, Team, store.InMemory, TeamIndexes> = store.Table(),  // by id
 

@@ -2,15 +2,12 @@
 import calls
 import server/backend { Tx, User }
 import server/members { Members }
-import ../share/names { NewName }
+import ../share/names { NewTeamName, team_name_key }
 import ./access
 import ./account
 import ./leaving
 import ./rows { Membership, Team }
 import ./state { database, State }
-
-pub type TeamName = NewName
-  where not it.is_blank() and it.char_count() <= 40, "Enter a name of up to 40 characters."
 
 pub data Teammate { key id: Text, name: Text, is_me: Bool, may_remove: Bool }
 pub data Applicant { key id: Text, name: Text, email: Text }
@@ -59,9 +56,9 @@ export query others(user: User, db: State) -> List<OtherTeam> {
   teams.filter(team => not team.members.is_empty())
 }
 
-export mutation start(edit db: State, edit tx: Tx, name: TeamName) {
+export mutation start(edit db: State, edit tx: Tx, name: NewTeamName) {
   check_has_no_team(db, tx.user_id)
-  name_key = rows.team_name_key(name)
+  name_key = team_name_key(name)
   if name_key.is_empty() {
     fail calls.invalid("Enter a name that can be seen.", field: "name")
   }

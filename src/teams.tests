@@ -2,6 +2,7 @@ import tasks
 import test_tabs { css }
 import server/saved_state
 import server/scenarios { TestClient, becomes_true, move_clock, wait }
+import ../share/names { SavedTeamName }
 import ./account { joined, joined_as, signed_in }
 import ./main { play }
 import ./old_stores { play_on_old }
@@ -10,7 +11,7 @@ import ./people { disable, invited }
 with scenarios
 
 // Has someone join the app and start a team.
-pub fn founder(name: Str, team: TeamName) -> TestClient {
+pub fn founder(name: Str, team: NewTeamName) -> TestClient {
   person = joined(name)
   person.send(Server.teams.start(team))
   person
@@ -119,7 +120,7 @@ test "of three people who race for one name, one gets it" {
   play(() => {
     simulate(only: [], () => {
       people = [joined("ann"), joined("bo"), joined("cy")]
-      names: List<TeamName> = ["Owls", "owls", " OWLS"]
+      names: List<NewTeamName> = ["Owls", "owls", " OWLS"]
       replies = tasks.map_index(3, i => people[i].post_call(Server.teams.start(names[i])))
       expect replies.count(reply => reply.contains("Another team has that name.")) == 2
     })
@@ -129,7 +130,7 @@ test "of three people who race for one name, one gets it" {
 test "a team can't take a name that shows as another's, or as nothing" {
   play(() => {
     (_, mal) = (founder("ann", "Night Owls"), joined("mal"))
-    copies: List<TeamName> = ["Night  Owls", "Night Owls\u{200B}"]
+    copies: List<NewTeamName> = ["Night  Owls", "Night Owls\u{200B}"]
     for name in copies {
       expect mal.send(Server.teams.start(name)) fails e and e.message.contains("has that name")
     }
@@ -156,7 +157,7 @@ const gaps: [Str] = [" ", "\t", "\n", "\u{A0}", "\u{2003}"]
 type Padding = List<(u8, u8)> where it.size <= 20
 
 // Puts unseen characters anywhere, and more space at either end or where there's some already.
-fn padded(name: Str, padding: Padding) -> rows.TeamName {
+fn padded(name: Str, padding: Padding) -> SavedTeamName {
   var parts = List<Text>()
   for letter in name.chars { parts.push("{letter}") }
   for (place, choice) in padding {
@@ -166,7 +167,7 @@ fn padded(name: Str, padding: Padding) -> rows.TeamName {
     parts.insert(at, choices[Int(choice) % choices.size])
   }
 
-  rows.TeamName.of(parts.join("")) else panic("that's short enough")
+  SavedTeamName.of(parts.join("")) else panic("that's short enough")
 }
 
 test "however two names are padded, the second is taken just if it shows as the first" (
@@ -177,8 +178,8 @@ test "however two names are padded, the second is taken just if it shows as the 
   var db = State {}, tx = saved_state.fake_tx("bo", Moment.epoch())
   db.teams.insert("owls", Team { name: padded("Night Owls", first) })
   typed = padded(name, second)
-  new_name: TeamName = typed.replace("\u{0}", "").replace("\t", " ").replace("\n", " ")
-  expect (TeamName.of(typed) is none) == (typed != new_name)
+  new_name: NewTeamName = typed.replace("\u{0}", "").replace("\t", " ").replace("\n", " ")
+  expect (NewTeamName.of(typed) is none) == (typed != new_name)
   if is_same {
     expect start(edit db, edit tx, new_name) fails calls.CallError(e)
       and e.message.contains("has that name")

@@ -1,6 +1,7 @@
 // Signing in and joining. Either one loads the page afresh, at the same address.
 import calls
 import ../../share/joining { anyone_may_join }
+import ../../share/names { NewUserName }
 import ../../src/account
 import ./layout { Field }
 
@@ -38,7 +39,7 @@ pub view SignInForm() {
 view JoinForm() {
   var needs_code = false
 
-  action join(name: account.UserName, email: Text, password: Text, code: Text?) {
+  action join(name: NewUserName, email: Text, password: Text, code: Text?) {
     skip if running
 
     await Server.account.join(name, email, password, code) catch error {
