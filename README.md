@@ -18,7 +18,7 @@ post trays. Admins give out roles under People, and can demote or disable each o
 NOTES.md has the rules. To read the code, start with share/puzzle.stet,
 src/balance.stet and src/inquiry.stet, which are the game itself. src/state.stet and src/rules.stet
 say how saved data may change, and src/access.stet who may see it. src/privacy.stet is only a proof.
-The page is in site/src/. The constants in src/par.stet and src/fresh.stet are worked out as the
+The page is in site/src/. The constants in src/par_table.stet and src/fresh.stet are worked out as the
 program is built, so that no request waits for them. Stet notes that they're slow, which is about a
 second.
 

@@ -2,7 +2,7 @@
 import random
 import server/backend { Staff }
 import ../share/puzzle { Marks, Puzzle, Suspicion, max_weights }
-import ./par
+import ./par_table { par_of }
 import ./rows { Kind, kind_of }
 import ./rules
 import ./state { State }
@@ -33,27 +33,30 @@ export query find(_editor: Staff, db: State, in_form: Puzzle?) -> Puzzle? {
 // Whether it's no twin of any tray, open or closed.
 spec fn is_fresh(db: State, puzzle: Puzzle) -> Bool {
   every id: Text {
-    if db.trays.row(id) is some(tray) { not rules.are_twins(puzzle, par.of(puzzle), tray) }
+    if db.trays.row(id) is some(tray) { not rules.are_twins(puzzle, par_of(puzzle), tray) }
   }
 }
 
-fn kind(puzzle: Puzzle) -> Kind { kind_of(puzzle, par.of(puzzle)) }
+fn kind(puzzle: Puzzle) -> Kind { kind_of(puzzle, par_of(puzzle)) }
 
 fn is_unused(db: State, puzzle: Puzzle) -> Bool {
   claim if result { is_fresh(db, puzzle) }
 
-  db.trays.count_by(it => it.kind, kind(puzzle)) == 0
+  db.trays.count_by(it => it.kind, kind(puzzle).index_key()) == 0
 }
 
 // A near copy has about as many weights under each suspicion, whatever its par.
-fn is_near(one: Kind, other: Kind?) -> Bool {
-  (_, either, commoner, rarer) = other else return false
-  (one.1 - either).abs() + (one.2 - commoner).abs() + (one.3 - rarer).abs() <= 3
+fn is_near(ours: Kind, other: Kind?) -> Bool {
+  theirs = other else return false
+  (ours.unmarked - theirs.unmarked).abs()
+      + (ours.commoner - theirs.commoner).abs()
+      + (ours.rarer - theirs.rarer).abs()
+    <= 3
 }
 
 // Shuffling first varies their pans and their sound weights too.
 fn one_of_each_kind() -> List<Puzzle> {
-  var puzzles = every_puzzle().filter(it => par.of(it) is 3 | 4), rng = random.new(1)
+  var puzzles = every_puzzle().filter(it => par_of(it) is 3 | 4), rng = random.new(1)
   rng.shuffle(edit puzzles)
   var by_kind = Map.of(puzzles, it => (kind(it), copy it)).values()
   rng.shuffle(edit by_kind)
@@ -64,7 +67,7 @@ fn one_of_each_kind() -> List<Puzzle> {
 fn every_puzzle() -> List<Puzzle> {
   var puzzles = List<Puzzle>()
   for size in 3..=max_weights {
-    for suspects in par.positions(size) {
+    for suspects in par_table.positions(size) {
       var listed = List.filled(suspects.either, Suspicion.either)
       listed.grow_by(suspects.heavy, :heavy)
       listed.grow_by(suspects.light, :light)

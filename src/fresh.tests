@@ -11,12 +11,12 @@ import ./lobby
 with scenarios
 
 fn are_twins(one: Puzzle, other: Puzzle) -> Bool {
-  rules.are_twins(one, par.of(one), closed_tray(other))
+  rules.are_twins(one, par_of(one), closed_tray(other))
 }
 
 fn closed_tray(puzzle: Puzzle) -> Tray {
   wording = Wording { title: "Used", note: "" }
-  Tray { wording, puzzle, par: par.of(puzzle), closes_at: Moment.epoch(), is_closed: true }
+  Tray { wording, puzzle, par: par_of(puzzle), closes_at: Moment.epoch(), is_closed: true }
 }
 
 // How far apart two puzzles' counts of marks are, whichever way round heavy and light are read.
@@ -71,7 +71,7 @@ test "pressing again and again gives a different kind each time, and no near cop
     }
 
     first = shown[1..11]
-    expect Set.of(first.map(par.of)).size == 2
+    expect Set.of(first.map(par_of)).size == 2
     expect Set.of(first.map(it => it.pan_limit)).size >= 3
     expect Set.of(first.map(it => it.count_marked(:either))).size >= 4
   })
@@ -83,7 +83,7 @@ test "every puzzle of par 3 or 4 has just one twin among the offers" {
   for letters in every_marking(size) {
     for pan_limit in 1..=6 {
       puzzle = marked(letters, pan_limit)
-      its_par = par.of(puzzle)
+      its_par = par_of(puzzle)
       expect offered.count(it => rules.are_twins(puzzle, its_par, it))
         == if its_par is 3 | 4 { 1 } else { 0 }
     }
@@ -114,7 +114,7 @@ test "the button fills in the weights, marks and pans, and nothing else" with te
       expected = admin.send(Server.fresh.find(expected))
       tab.click("Find a fresh puzzle")
       expect entered(tab) == expected
-      expect tab.texts(css("h2"))[0].ends_with("par {par.of(entered(tab))}")
+      expect tab.texts(css("h2"))[0].ends_with("par {par_of(entered(tab))}")
     }
 
     for (field, text) in typed { expect tab.value(field) == text }

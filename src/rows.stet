@@ -25,24 +25,34 @@ pub data Tray {
   is_closed: Bool = false,
 }
 
-// Two trays are twins if they're of one kind. That's their par, how many weights are unmarked, and
-// how many can be odd in just the commoner way and in just the rarer.
-pub type Kind = (Int, Int, Int, Int)
+// Two trays are twins if they're of one kind. Of the marks "heavy if odd" and "light if odd",
+// `commoner` counts the one that more weights have, and `rarer` the other.
+pub data Kind { par: Int, unmarked: Int, commoner: Int, rarer: Int }
 
 pub fn kind_of(puzzle: Puzzle, par: Int) -> Kind {
   (heavy, light) = (puzzle.count_marked(:heavy), puzzle.count_marked(:light))
-  (par, puzzle.count_marked(:either), max(heavy, light), min(heavy, light))
+  Kind {
+    par,
+    unmarked: puzzle.count_marked(:either),
+    commoner: max(heavy, light),
+    rarer: min(heavy, light),
+  }
 }
+
+// An index's key can't be a record.
+pub type KindKey = (Int, Int, Int, Int)
+
+pub fn Kind.index_key(self) -> KindKey { (@par, @unmarked, @commoner, @rarer) }
 
 pub fn Tray.kind(self) -> Kind { kind_of(@puzzle, @par) }
 
 // The first two are by closing time.
-pub data TrayIndexes { open: store.Due, closed: store.Index<Moment>, kind: store.Index<Kind> }
+pub data TrayIndexes { open: store.Due, closed: store.Index<Moment>, kind: store.Index<KindKey> }
 
 pub TrayIndexes is store.Indexes<Text, Tray> {
   fn add_keys(edit self, _id: Text, tray: Tray) {
     if tray.is_closed { @closed.add(tray.closes_at) } else { @open.add(tray.closes_at) }
-    @kind.add(tray.kind())
+    @kind.add(tray.kind().index_key())
   }
 }
 

@@ -1,11 +1,11 @@
 // Finds a perfect game, which beats the balance in as many weighings as the tray's par.
 import ../share/puzzle { Puzzle, Suspicion, Weighing, Weight, suspicion_of }
 import ./inquiry { Inquiry }
-import ./par
+import ./par_table { par_of }
 
 pub fn best_inquiry(puzzle: Puzzle) -> Inquiry {
   var so_far = Inquiry { puzzle }
-  for to_go in reverse 0..par.of(puzzle) { make_best_weighing(edit so_far, to_go) }
+  for to_go in reverse 0..par_of(puzzle) { make_best_weighing(edit so_far, to_go) }
   so_far
 }
 
@@ -14,7 +14,7 @@ fn make_best_weighing(edit so_far: Inquiry, to_go: Int) {
   for weighing in distinct_weighings(so_far) {
     if so_far.objection_to(weighing) is not none { continue }
     next = so_far.after(weighing)
-    if par.weighings_left(next.puzzle, next.fitting()) != to_go { continue }
+    if par_table.weighings_left(next.puzzle, next.fitting()) != to_go { continue }
     so_far = next
     return
   }

@@ -5,12 +5,12 @@ import ./balance
 
 test "with roomy pans, par is two for up to four weights, and three for up to a dozen" {
   size = each(3..=12)
-  expect par.of(Puzzle { size }) == if size <= 4 { 2 } else { 3 }
+  expect par_of(Puzzle { size }) == if size <= 4 { 2 } else { 3 }
 }
 
 test "with one weight to a pan, each weighing clears two, and the last pair takes one more" {
   size = each(3..=12)
-  expect par.of(Puzzle { size, pan_limit: 1 }) == (size + 1) / 2
+  expect par_of(Puzzle { size, pan_limit: 1 }) == (size + 1) / 2
 }
 
 test "every tray that can be posted can be solved" {
@@ -18,7 +18,7 @@ test "every tray that can be posted can be solved" {
   plain = Puzzle { size: each(3..=12), pan_limit: each(1..=6) }
   for puzzle in [plain] + every_marking(plain.size).map(it => marked(it, plain.pan_limit)) {
     best = best_inquiry(puzzle)
-    expect best.is_solved() and best.steps.size == par.of(puzzle)
+    expect best.is_solved() and best.steps.size == par_of(puzzle)
   }
 }
 
@@ -44,7 +44,7 @@ fn can_win(fitting: [Explanation], weighings: [Weighing], within: Int) -> Bool {
 test "nobody can beat par on a small tray" {
   set_time_limit(2m)
   puzzle = Puzzle { size: each(3..=7), pan_limit: each(1..=3) }
-  expect not can_win(puzzle.explanations(), every_weighing(puzzle), par.of(puzzle) - 1)
+  expect not can_win(puzzle.explanations(), every_weighing(puzzle), par_of(puzzle) - 1)
 }
 
 test "par can be made, and on a small tray can't be beaten, whatever order the marks are in" (
@@ -55,8 +55,8 @@ test "par can be made, and on a small tray can't be beaten, whatever order the m
   set_time_limit(2m)
   puzzle = drawn_puzzle(size, pan_limit, marks)
   best = best_inquiry(puzzle)
-  expect best.is_solved() and best.steps.size == par.of(puzzle)
-  expect size > 6 or not can_win(puzzle.explanations(), every_weighing(puzzle), par.of(puzzle) - 1)
+  expect best.is_solved() and best.steps.size == par_of(puzzle)
+  expect size > 6 or not can_win(puzzle.explanations(), every_weighing(puzzle), par_of(puzzle) - 1)
 }
 
 // ## A second balance, which is quick enough to try every weighing of a dozen
@@ -128,9 +128,9 @@ test "par is the fewest weighings that win, on every tray that can be posted" {
   plain = Puzzle { size: each(3..=12), pan_limit: each(1..=6) }
   loads = every_load(plain)
   var known = List<Int?>.filled(13 * 13 * 13, none)
-  expect par.of(plain) == at_start("E".repeat(plain.size)).fewest_weighings(loads, edit known)
+  expect par_of(plain) == at_start("E".repeat(plain.size)).fewest_weighings(loads, edit known)
   for letters in every_marking(plain.size) {
-    expect (letters, par.of(marked(letters, plain.pan_limit)))
+    expect (letters, par_of(marked(letters, plain.pan_limit)))
       == (letters, at_start(letters).fewest_weighings(loads, edit known))
   }
 }

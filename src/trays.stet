@@ -5,7 +5,7 @@ import ../share/puzzle { Puzzle }
 import ../share/terms { Term }
 import ./access
 import ./closing
-import ./par
+import ./par_table { par_of }
 import ./rows { Tray }
 import ./state { State }
 import ./twins
@@ -29,7 +29,7 @@ pub fn shown(id: Str, tray: Tray) -> ShownTray {
 export query one(_user: User, db: State, id: Text) -> ShownTray { shown(id, access.tray(db, id)) }
 
 // Lets an editor see how hard a puzzle is before they post it.
-export query par_for(_editor: Staff, puzzle: Puzzle) -> Int { par.of(puzzle) }
+export query par_for(_editor: Staff, puzzle: Puzzle) -> Int { par_of(puzzle) }
 
 // Returns the new tray's id.
 export mutation post(
@@ -41,7 +41,7 @@ export mutation post(
   term: Term,
 ) -> Text {
   id = tx.new_id()
-  tray = Tray { wording, puzzle, par: par.of(puzzle), closes_at: tx.now + term.length }
+  tray = Tray { wording, puzzle, par: par_of(puzzle), closes_at: tx.now + term.length }
   closing.close_all_due(edit db, edit tx)  // so that a twin whose time is up is no obstacle
   if twins.open_twin(db, tray.kind()) is some(twin) {
     fail calls.invalid("\"{twin.wording.title}\" is still open, and is a twin of this puzzle.")

@@ -21,7 +21,7 @@ pub view Layout(children: view()) {
 }
 
 // Goes around the screens that a visitor may use.
-pub view Lobby(children: view()) in Layout { <main class="flow narrow">children()</main> }
+pub view VisitorShell(children: view()) in Layout { <main class="flow narrow">children()</main> }
 
 // Goes around the screens that need an account.
 pub view Shell(children: view()) in Layout {

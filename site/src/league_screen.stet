@@ -2,7 +2,7 @@
 import extra/data_table
 import ../../src/league { LeagueRow }
 import ./layout { Shell }
-import ./standings_table { Place }
+import ./standings_table { RankBadge }
 
 view LeagueScreen() at "/league" in Shell {
   live latest = await Server.league.latest()
@@ -33,7 +33,7 @@ view LeagueTable(rows: List<LeagueRow>) {
   <data_table.Table table={@table} label="League" cards={false}>
     view cell(row, field) {
       match field {
-        "place" => <Place place={row.place}/>
+        "place" => <RankBadge place={row.place}/>
         "team_name" => <strong class.mine={row.is_mine}>
           <a href="/teams/{row.team_id}">{row.team_name}</a>
         </strong>

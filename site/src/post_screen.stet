@@ -126,10 +126,10 @@ view Summary(puzzle: Puzzle?) {
 
 view SummaryWithPar(puzzle: Puzzle) {
   live latest_par = Server.trays.par_for(puzzle)
-  live par = calls.keep_previous(@latest_par)
+  live kept_par = calls.keep_previous(@latest_par)
 
   {words.puzzle_summary(puzzle)}
-  if @par.value is some(par) { " · par {par}" }
+  if @kept_par.value is some(par) { " · par {par}" }
 }
 
 view TwinNotice(puzzle: Puzzle) {

@@ -40,7 +40,7 @@ pub view StandingsTable(tray: ShownTray, standings: List<Standing>) {
 
 view Cell(tray: ShownTray, standing: Standing, field: Str) {
   match field {
-    "place" => <Place place={standing.place}/>
+    "place" => <RankBadge place={standing.place}/>
     "team_name" => {
       <strong class.mine={standing.is_mine}>
         if tray.is_open {
@@ -69,7 +69,7 @@ view Cell(tray: ShownTray, standing: Standing, field: Str) {
   }
 }
 
-pub view Place(place: Int?) {
+pub view RankBadge(place: Int?) {
   <span class="place" class.first={place == 1}>
     if place is some(number) { "{number}" } else { "–" }
   </span>

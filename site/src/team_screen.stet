@@ -2,7 +2,7 @@
 import extra/data_table
 import ../../src/results { ResultRow }
 import ./layout { Shell }
-import ./standings_table { Place }
+import ./standings_table { RankBadge }
 import ./words
 
 view TeamScreen(id: Text) at "/teams/{id}" in Shell {
@@ -42,7 +42,7 @@ view ResultsTable(rows: List<ResultRow>) {
           <small class="muted against-par">{words.against_par(row.over_par)}</small>
         }
         else => {
-          <Place place={row.place}/>
+          <RankBadge place={row.place}/>
           if row.is_open { <small class="muted">" so far"</small> }
         }
       }

@@ -55,6 +55,10 @@ view Doorway(tray: ShownTray, seating: Seating) {
   <div class="stack doorway">
     <MarkedTray marks={tray.puzzle.all_marks()}/>
     match seating {
+      :no_team => {
+        <p>"You need a team to play, even if it's a team of one."</p>
+        <a class="button primary" href="/teams">"Start or join a team"</a>
+      }
       :not_begun(team_name) => {
         <p>
           "Your team gets one try. Beginning seats all of {set_apart(team_name)}, and you go first."
@@ -78,10 +82,7 @@ view Doorway(tray: ShownTray, seating: Seating) {
           "You played this tray for {set_apart(team_name)}, so you can't play it for another team."
         </p>
       }
-      else => {
-        <p>"You need a team to play, even if it's a team of one."</p>
-        <a class="button primary" href="/teams">"Start or join a team"</a>
-      }
+      :seated(_) => {}  // They're shown their game instead.
     }
   </div>
 }

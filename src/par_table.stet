@@ -9,7 +9,7 @@ pub data Suspects { either: Int, heavy: Int, light: Int }
 // size, and how many weights fit on a pan.
 const fewest: Map<(Int, Int, Suspects), Int> = solve_all()
 
-pub fn of(puzzle: Puzzle) -> Int { weighings_left(puzzle, puzzle.explanations()) }
+pub fn par_of(puzzle: Puzzle) -> Int { weighings_left(puzzle, puzzle.explanations()) }
 
 // How many more weighings a perfect player needs, once only these explanations fit.
 pub fn weighings_left(puzzle: Puzzle, fitting: [Explanation]) -> Int {
