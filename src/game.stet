@@ -46,8 +46,7 @@ pub spec fn Game.has_no_repeats(self) -> Bool {
 
 // Seats someone at the back. If the queue was empty, their turn begins.
 pub fn Game.after_seating(self, person_id: Str, now: Moment) -> Game {
-  claim result.players == @players + [person_id] and result.players.has(person_id)
-  claim every id in @former_players { id == person_id or result.former_players.has(id) }
+  claim result.players == @players + [person_id]
   claim result.former_players == @former_players.filter(id => id != person_id)
   claim result.inquiry == @inquiry and result.weighers == @weighers and result.turn == @turn
   claim result.turn_began == if @players.is_empty() { now } else { @turn_began }

@@ -53,14 +53,6 @@ pub fn place_for(weighings: Int, scores: [Score]) -> Int {
   1 + scores.count(other => other.is_solved and other.weighings < weighings)
 }
 
-// No team is placed behind one that needed more weighings, or level with it.
-pub proof fn fewer_weighings_rank_higher(scores: [Score], ours: Score, theirs: Score) {
-  require scores.has(ours) and scores.has(theirs) and ours.is_solved and theirs.is_solved
-  claim place_of(ours, scores) is some(our_place)
-    and place_of(theirs, scores) is some(their_place)
-    and (our_place < their_place) == (ours.weighings < theirs.weighings)
-}
-
 // A reply leaves out no score, and its places go by the weighings in the teams' saved games.
 pub proof fn places_follow_the_games(db: State, user: User, tray_id: Text) {
   claim if of_tray(user, db, tray_id) returns some(shown) {

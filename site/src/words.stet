@@ -20,14 +20,19 @@ pub table mark(given: Suspicion) -> Str {
 
 // As in "A B unmarked; C heavy if odd; D E sound".
 pub fn marks(puzzle: Puzzle) -> Text {
+  in_groups(puzzle.all_marks(), Suspicion.all.map(given => (given, mark(given))))
+}
+
+// `held` has each weight's suspicion. This lists the weights under each that has a label.
+fn in_groups(held: [Suspicion], labels: [(Suspicion, Str)]) -> Text {
   var parts = List<Text>()
-  for given in Suspicion.all {
+  for (labeled, label) in labels {
     var weights = List<Weight>()
-    for weight in 0..puzzle.size {
-      if puzzle.mark_of(weight) == given { weights.push(weight) }
+    for weight, its_suspicion in held {
+      if its_suspicion == labeled { weights.push(weight) }
     }
 
-    if not weights.is_empty() { parts.push("{letters(weights)} {mark(given)}") }
+    if not weights.is_empty() { parts.push("{letters(weights)} {label}") }
   }
 
   parts.join("; ")
@@ -81,17 +86,8 @@ pub fn still_fitting(count: Int, puzzle: Puzzle) -> Text {
 
 // As in "A B heavy; E light; I J either way".
 pub fn explanations(listed: [Explanation]) -> Text {
-  var parts = List<Text>()
-  for (held, label) in [(Suspicion.heavy, "heavy"), (:light, "light"), (:either, "either way")] {
-    var weights = List<Weight>()
-    for weight in 0..max_weights {
-      if suspicion_of(weight, listed) == held { weights.push(weight) }
-    }
-
-    if not weights.is_empty() { parts.push("{letters(weights)} {label}") }
-  }
-
-  parts.join("; ")
+  held = List.filled_by(max_weights, weight => suspicion_of(weight, listed))
+  in_groups(held, [(:heavy, "heavy"), (:light, "light"), (:either, "either way")])
 }
 
 pub fn verdict(culprit: Weight, fitting: [Explanation]) -> Text {
