@@ -269,6 +269,8 @@ pub fn scores(db: State, user: User, tray_id: Str) -> List<Score>? {
   }
 
   prove every score in all { is_true_score(db, tray_id, score) }
+  prove every key in keys { key.0 == tray_id }
+  prove keys.strictly_sorted((a, b) => a.1 < b.1)
   prove all.strictly_sorted((a, b) => a.team_id < b.team_id)
   all.filter(score => visible.has(score))
 }

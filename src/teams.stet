@@ -108,6 +108,12 @@ fn add_member(edit db: State, person_id: Str, team_id: Str, now: Moment) {
   newest = db.joining_times(team_id).max()
   since = if newest is some(time) and time >= now { time + 1ms } else { now }
   if newest == since { panic("nobody joined at the end of time") }
+
+  // This is for the rule that a newcomer is junior to every teammate.
+  prove every id: Text {
+    if db.memberships.row(id) is some(theirs) and theirs.team_id == team_id { theirs.since < since }
+  }
+
   db.memberships.put(person_id, Membership { team_id, since })
   db.requests.remove(person_id)
 }
