@@ -2,8 +2,8 @@
 import test_tabs { css, open_tab }
 import server/scenarios
 import ../share/puzzle { Puzzle, marked }
-import ./account { joined, joined_as, signed_in }
-import ./games { dozen_in_three, play_alone }
+import ./account { joined, joined_as, sign_in_by_form, signed_in }
+import ./games { dozen_in_three, load_pans, play_alone }
 import ./talk
 import ./teams { ask, id_of_team, move_to_team }
 import ./trays { close_tray, post_tray }
@@ -28,6 +28,37 @@ test "a visitor is told what the game is, and a player can read the guide"
     tab = joined("ann").open_tab("/")
     tab.click("Guide")
     expect tab.texts(css("h1")) == ["How to play"] and tab.is_visible("Read the marks")
+  })
+}
+
+test "the first game in README.md goes as it says" with scenarios, test_tabs {
+  play(() => {
+    tab = open_tab("/")
+    sign_in_by_form(tab, "admin", "a-password")
+    tab.click("Post a tray")
+    tab.type("Title", "Monday")
+    tab.click("Post the tray")
+    expect tab.has_text(css(".facts"), "12 weights · par 3")
+    tab.click("Teams")
+    tab.type("Team name", "Owls")
+    tab.click("Start the team")
+    for label in ["Trays", "Monday", "Begin"] { tab.click(label) }
+    for (left, right) in [("ABCD", "EFGH"), ("EIJK", "AFGH"), ("B", "C")] {
+      load_pans(tab, left, right)
+      tab.click("Weigh")
+    }
+
+    expect tab.is_visible("It's D, and it's heavy") and tab.is_visible("Your weighings")
+    expect tab.is_visible("Owls found it in 3 weighings, on par.")
+    expect tab.texts(css(".given dt")) == ["Left sinks", "Level", "Level"]
+    expect tab.texts(css(".given .kept")) == ["keeps 8", "keeps 3", "keeps 1"]
+
+    review = tab.texts(css(".ruled-out"))
+    for label in ["Edit", "Close the tray now", "Close it"] { tab.click(label) }
+    other = joined("ann").open_tab(tab.address(), browser: "Ann's")
+    expect other.is_visible("See a perfect game")
+    other.click("Review Owls")
+    expect other.texts(css(".ruled-out")) == review
   })
 }
 
